@@ -1,0 +1,16 @@
+import ./layout { Count, Grid, Layout, Tile }
+
+pub fn tile(row: Size, column: Size) -> Tile { Tile { row, column } }
+
+// Makes a title of each letter.
+pub fn titles(letters: Str) -> List<Text> { letters.char_list().map(letter => "{letter}") }
+
+// Makes a layout with a word for each row, and a letter for each title.
+pub fn layout_of(columns: Count, rows: Count, words: Str) -> Layout {
+  var page = Layout.new(Grid { columns, rows })
+  for index, word in words.words().list() {
+    page.set_row(index, titles(word)) catch _ { panic("the rows are added in order") }
+  }
+
+  page
+}

@@ -1,0 +1,106 @@
+// The rows of titles, where the focus is, and so which tiles are in view.
+//
+// The focused tile stays at the top left of the screen while the rows scroll under it, except that
+// the view never scrolls past the end of a row or of the page. Each row remembers its own column.
+
+pub data Tile { row: Size, column: Size }
+
+// How many tiles fit on the screen.
+pub data Grid { columns: Count, rows: Count }
+pub type Count = u16 where it >= 1
+
+pub table Direction | rows: Int | columns: Int {
+  right             | 0         | 1
+  down              | 1         | 0
+  left              | 0         | -1
+  up                | -1        | 0
+}
+
+pub table Refusal | message: LogLine {
+  no_such_row     | "there's no such row"
+  no_such_tile    | "there's no such tile"
+  skipped_row     | "a new row has to come right after the last one"
+}
+
+type Row { titles: List<Text>, focused_column: Size = 0 }
+
+pub type Layout { pub readonly grid: Grid, rows: List<Row> = [], focused_row: Size = 0 }
+
+pub fn Layout.new(grid: Grid) -> Layout { Layout { grid } }
+
+// Moves a position by some steps, and stops at either end of `count` items.
+fn moved(position: Size, steps: Int, count: Size) -> Size {
+  (position + steps).clamp(0, max(count - 1, 0))
+}
+
+// Returns the range of the `count` items that's in a window, when the focus is on one of them.
+fn window(focus: Size, count: Size, window_size: Count) -> (Size, Size) {
+  claim result.0 <= result.1 <= count
+  claim result.1 - result.0 == min(count, Int(window_size))
+  claim if focus < count { result.0 <= focus < result.1 }
+
+  end = min(focus + Int(window_size), count)
+  (max(end - Int(window_size), 0), end)
+}
+
+// Replaces a row's titles, or adds a row at the bottom.
+pub fn Layout.set_row(edit self, index: Size, take titles: List<Text>) {
+  if index > @rows.size { fail Refusal.skipped_row }
+  if index == @rows.size { @rows.push(Row { titles: [] }) }
+
+  @rows[index] = Row { focused_column: moved(@rows[index].focused_column, 0, titles.size), titles }
+}
+
+// Removes a row, so that those below it move up. The focus stays on its row if that's still there.
+pub fn Layout.remove_row(edit self, index: Size) {
+  if index >= @rows.size { fail Refusal.no_such_row }
+
+  @rows.remove(index)
+  @focused_row = moved(@focused_row, if index < @focused_row { -1 } else { 0 }, @rows.size)
+}
+
+pub fn Layout.focus(self) -> Tile { @focus_after(:right, 0) }
+
+// Returns where the focus would be after some presses in one direction.
+pub fn Layout.focus_after(self, direction: Direction, presses: Size) -> Tile {
+  index = moved(@focused_row, direction.rows * presses, @rows.size)
+  row = @rows.get(index) else return Tile { row: 0, column: 0 }
+  column = moved(row.focused_column, direction.columns * presses, row.titles.size)
+  Tile { row: index, column }
+}
+
+// An empty row can have the focus too, at column 0.
+pub fn Layout.set_focus(edit self, tile: Tile) {
+  edit row = @rows.get(tile.row) else fail Refusal.no_such_row
+  if tile.column >= max(row.titles.size, 1) { fail Refusal.no_such_tile }
+
+  row.focused_column = tile.column
+  @focused_row = tile.row
+}
+
+pub fn Layout.title_at(self, tile: Tile) -> Str? {
+  row = try @rows.get(tile.row)
+  title = try row.titles.get(tile.column)
+  title[..]
+}
+
+// Returns the tiles that are in view, each with its title, in reading order.
+pub fn Layout.view(self) -> List<(Tile, Text)> { @view_from(@focus()) }
+
+// Returns what would be in view if the focus were on this tile.
+pub fn Layout.view_from(self, focus: Tile) -> List<(Tile, Text)> {
+  claim every (tile, title) in result { @title_at(tile) == title }
+
+  var tiles = List<(Tile, Text)>()
+  (top, bottom) = window(focus.row, @rows.size, @grid.rows)
+  for index in top..bottom {
+    row = @rows[index]
+    focused_column = if index == focus.row { focus.column } else { row.focused_column }
+    (first, end) = window(focused_column, row.titles.size, @grid.columns)
+    for column in first..end {
+      tiles.push((Tile { row: index, column }, row.titles[column]))
+    }
+  }
+
+  tiles
+}

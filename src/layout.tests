@@ -1,0 +1,60 @@
+import ./helpers { layout_of, tile, titles }
+
+fn Layout.letters(self) -> Text { @view().map(((_, title)) => title).join("") }
+
+fn Layout.press(edit self, direction: Direction, presses: Size = 1) {
+  @set_focus(@focus_after(direction, presses))
+}
+
+test "the focused row scrolls, and stops at its ends" {
+  var page = layout_of(3, 2, "abcdef ghij klm")
+  expect page.letters() == "abcghi"
+  page.press(:right, 2)
+  expect page.letters() == "cdeghi"
+  page.press(:right, 100)
+  expect page.letters() == "defghi" and page.focus() == tile(0, 5)
+  page.press(:left, 100)
+  expect page.letters() == "abcghi" and page.focus() == tile(0, 0)
+}
+
+test "each row remembers its column" {
+  var page = layout_of(3, 2, "abcdef ghij klm")
+  page.press(:right, 2)
+  page.press(:down)
+  expect page.letters() == "ghiklm" and page.focus() == tile(1, 0)
+  page.press(:down, 5)
+  expect page.letters() == "ghiklm" and page.focus() == tile(2, 0)
+  page.press(:up, 2)
+  expect page.letters() == "cdeghi" and page.focus() == tile(0, 2)
+}
+
+test "a row that gets shorter pulls the focus back" {
+  var page = layout_of(3, 1, "abcdef")
+  page.set_focus(tile(0, 5))
+  page.set_row(0, titles("xy"))
+  expect page.letters() == "xy" and page.focus() == tile(0, 1)
+  page.set_row(0, [])
+  expect page.letters() == "" and page.focus() == tile(0, 0)
+}
+
+test "the focus stays on its row when another is removed" {
+  var page = layout_of(3, 1, "a b c d")
+  page.set_focus(tile(2, 0))
+  page.remove_row(0)
+  expect page.letters() == "c"
+  page.remove_row(1)
+  expect page.letters() == "d"
+  page.remove_row(1)
+  expect page.letters() == "b"
+  page.remove_row(0)
+  expect page.letters() == "" and page.focus() == tile(0, 0)
+}
+
+test "a row or a tile that isn't there is refused" {
+  var page = layout_of(3, 1, "ab")
+  expect page.set_row(2, titles("x")) fails :skipped_row
+  expect page.remove_row(1) fails :no_such_row
+  expect page.set_focus(tile(1, 0)) fails :no_such_row
+  expect page.set_focus(tile(0, 2)) fails :no_such_tile
+  expect page.letters() == "ab" and page.focus() == tile(0, 0)
+}
