@@ -22,9 +22,18 @@ pub table Refusal | message: LogLine {
   skipped_row     | "a new row has to come right after the last one"
 }
 
+// The distance of a title that's in no row.
+pub const nowhere = Int.max_value()
+
 type Row { titles: List<Text>, focused_column: Size = 0 }
 
-pub type Layout { pub readonly grid: Grid, rows: List<Row> = [], focused_row: Size = 0 }
+pub type Layout {
+  pub readonly grid: Grid,
+  rows: List<Row> = [],
+  focused_row: Size = 0,
+  // Each title's tiles, so that its distance can be found without searching the rows.
+  places: Map<Text, List<Tile>> = Map(),
+}
 
 pub fn Layout.new(grid: Grid) -> Layout { Layout { grid } }
 
@@ -48,7 +57,9 @@ pub fn Layout.set_row(edit self, index: Size, take titles: List<Text>) {
   if index > @rows.size { fail Refusal.skipped_row }
   if index == @rows.size { @rows.push(Row { titles: [] }) }
 
+  @remove_places(index)
   @rows[index] = Row { focused_column: moved(@rows[index].focused_column, 0, titles.size), titles }
+  @add_places(index)
 }
 
 // Removes a row, so that those below it move up. The focus stays on its row if that's still there.
@@ -57,6 +68,22 @@ pub fn Layout.remove_row(edit self, index: Size) {
 
   @rows.remove(index)
   @focused_row = moved(@focused_row, if index < @focused_row { -1 } else { 0 }, @rows.size)
+  @places.clear()
+  for row in 0..@rows.size { @add_places(row) }
+}
+
+fn Layout.add_places(edit self, row: Size) {
+  for column, title in @rows[row].titles {
+    @places.get_or_insert(title, []).push(Tile { row, column })
+  }
+}
+
+fn Layout.remove_places(edit self, row: Size) {
+  for title in Set.of(@rows[row].titles) {
+    edit tiles = @places[title]
+    tiles.retain(tile => tile.row != row)
+    if tiles.is_empty() { @places.swap_remove(title) }
+  }
 }
 
 pub fn Layout.focus(self) -> Tile { @focus_after(:right, 0) }
@@ -103,4 +130,23 @@ pub fn Layout.view_from(self, focus: Tile) -> List<(Tile, Text)> {
   }
 
   tiles
+}
+
+pub fn Layout.has(self, title: Str) -> Bool { @places.has(title) }
+
+// Returns how many rows and columns have to scroll before the title's nearest tile is in view.
+pub fn Layout.distance(self, title: Str) -> Int {
+  tiles = @places.get(title) else return nowhere
+  tiles.map(tile => @distance_to(tile)).min() else panic("a title with no tiles isn't listed")
+}
+
+fn Layout.distance_to(self, tile: Tile) -> Int {
+  row = @rows[tile.row]
+  gap(tile.row, window(@focused_row, @rows.size, @grid.rows))
+    + gap(tile.column, window(row.focused_column, row.titles.size, @grid.columns))
+}
+
+fn gap(position: Size, range: (Size, Size)) -> Int {
+  (first, end) = range
+  if position < first { first - position } else { max(position - end + 1, 0) }
 }

@@ -58,3 +58,21 @@ test "a row or a tile that isn't there is refused" {
   expect page.set_focus(tile(0, 2)) fails :no_such_tile
   expect page.letters() == "ab" and page.focus() == tile(0, 0)
 }
+
+test "a title's distance is that of its nearest tile" {
+  var page = layout_of(2, 1, "abcdef ghif jkl")
+  expect ["a", "b", "c", "f", "g", "l"].map(title => page.distance(title)) == [0, 0, 1, 3, 1, 3]
+  page.set_focus(tile(0, 4))
+  expect ["a", "d", "f", "i"].map(title => page.distance(title)) == [4, 1, 0, 2]
+  expect page.distance("z") == nowhere
+}
+
+test "distances follow the rows as they change" {
+  var page = layout_of(2, 1, "aba cd ea")
+  page.set_row(0, titles("xb"))
+  expect page.distance("a") == 2 and page.distance("x") == 0
+  page.remove_row(1)
+  expect page.distance("a") == 1 and not page.has("c")
+  page.set_row(1, [])
+  expect not page.has("a") and page.has("b")
+}
