@@ -1,5 +1,14 @@
+import ./artwork { Dimensions, Picture, Sizes }
 import ./layout { Count, Grid, Layout, Tile }
 
+// A small picture takes 4 bytes, and a sharp one 16.
+pub const tiny = Sizes {
+  small: Dimensions { width: 1, height: 1 },
+  sharp: Dimensions { width: 2, height: 2 },
+}
+
+pub fn small(title: Str) -> Picture { Picture { title, quality: :small } }
+pub fn sharp(title: Str) -> Picture { Picture { title, quality: :sharp } }
 pub fn tile(row: Size, column: Size) -> Tile { Tile { row, column } }
 
 // Makes a title of each letter.

@@ -136,6 +136,8 @@ pub fn Layout.has(self, title: Str) -> Bool { @places.has(title) }
 
 // Returns how many rows and columns have to scroll before the title's nearest tile is in view.
 pub fn Layout.distance(self, title: Str) -> Int {
+  claim result >= 0
+
   tiles = @places.get(title) else return nowhere
   tiles.map(tile => @distance_to(tile)).min() else panic("a title with no tiles isn't listed")
 }

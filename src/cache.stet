@@ -1,0 +1,107 @@
+// Accounts for the pictures that the screen holds, and chooses which to free.
+import ./artwork { Picture, Quality, Sizes }
+import ./layout { Layout }
+
+// `best` has each title's best picture. A title keeps its small picture beside its sharp one, so
+// that a visible tile can give up the sharp one without going blank.
+pub type Cache {
+  pub readonly capacity: Size,
+  pub readonly sizes: Sizes,
+  pub readonly used: Size = 0,
+  pub readonly best: Map<Text, Quality> = Map(),
+}
+  claim @used == @best.values().sum(quality => title_bytes(@sizes, quality))
+  claim @used <= @capacity
+
+spec fn title_bytes(sizes: Sizes, best: Quality) -> Int {
+  sizes.small.bytes() + if best is :sharp { sizes.sharp.bytes() } else { 0 }
+}
+
+pub fn Cache.new(capacity: Size, sizes: Sizes) -> Cache { Cache { capacity, sizes } }
+
+pub fn Cache.has(self, picture: Picture) -> Bool {
+  @best.get(picture.title) is some(best) and (best is :sharp or picture.quality is :small)
+}
+
+// Whether this is the picture that its title needs next.
+fn Cache.is_next(self, picture: Picture) -> Bool {
+  match picture.quality {
+    :small => not @best.has(picture.title)
+    :sharp => @best.get(picture.title) == :small
+  }
+}
+
+fn Cache.cost(self, quality: Quality) -> Size { @sizes.of(quality).bytes() }
+
+// A picture can only take the place of one with a greater rank: one that's farther from view, or
+// a sharp one at the same distance. So two pictures never push each other out in turn.
+fn rank(distance: Int, quality: Quality) -> (Int, Bool) { (distance, quality is :sharp) }
+
+// Whether the picture is needed, and would fit once those that matter less were freed.
+pub fn Cache.can_take(self, picture: Picture, page: Layout) -> Bool {
+  claim if result { @is_next(picture) }
+
+  if not @is_next(picture) { return false }
+
+  own_rank = rank(page.distance(picture.title), picture.quality)
+  var lacking = @used + @cost(picture.quality) - @capacity
+  for title, best in @best {
+    if lacking <= 0 { break }
+    distance = page.distance(title)
+    if best is :sharp and rank(distance, :sharp) > own_rank { lacking -= @cost(:sharp) }
+    if rank(distance, :small) > own_rank { lacking -= @cost(:small) }
+  }
+
+  lacking <= 0
+}
+
+// Frees pictures until this one fits, and returns them.
+pub fn Cache.make_room(edit self, picture: Picture, page: Layout) -> List<Picture> {
+  require @can_take(picture, page)
+
+  claim @used + @cost(picture.quality) <= @capacity
+
+  // A title that's in view never loses its last picture.
+  claim every title: Text {
+    if page.distance(title) == 0 and (old @best).has(title) { @best.has(title) }
+  }
+
+  // Nothing is kept that's farther from view than what was freed, and nor is the new picture.
+  claim every gone in result {
+    page.distance(picture.title) <= page.distance(gone.title)
+      and every title, _ in @best { page.distance(title) <= page.distance(gone.title) }
+  }
+
+  // What's returned is exactly what was freed.
+  claim every other: Picture {
+    @has(other) == ((old self).has(other) and not result.has(other))
+  }
+
+  own_rank = rank(page.distance(picture.title), picture.quality)
+  var freed = List<Picture>()
+  while @used + @cost(picture.quality) > @capacity {
+    pictures = @best.map((title, quality) => Picture { title, quality })
+    farthest = pictures.max_by(held => rank(page.distance(held.title), held.quality))
+      else panic("can_take found enough to free")
+    if rank(page.distance(farthest.title), farthest.quality) <= own_rank {
+      panic("can_take found enough that matters less")
+    }
+
+    @used -= @cost(farthest.quality)
+    match farthest.quality {
+      :sharp => @best[farthest.title] = :small
+      :small => @best.swap_remove(farthest.title)
+    }
+
+    freed.push(farthest)
+  }
+
+  freed
+}
+
+pub fn Cache.add(edit self, picture: Picture) {
+  require @is_next(picture), @used + @cost(picture.quality) <= @capacity
+
+  @used += @cost(picture.quality)
+  @best[picture.title] = picture.quality
+}

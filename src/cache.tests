@@ -1,0 +1,57 @@
+import ./helpers { layout_of, sharp, small, tile, tiny, titles }
+
+// Returns what was freed for the picture, or none if it was turned away.
+fn Cache.offer(edit self, picture: Picture, page: Layout) -> List<Picture>? {
+  if not @can_take(picture, page) { return none }
+
+  freed = @make_room(picture, page)
+  @add(picture)
+  freed
+}
+
+fn filled(capacity: Size, pictures: [Picture]) -> Cache {
+  var cache = Cache.new(capacity, tiny)
+  for picture in pictures { cache.add(picture) }
+  cache
+}
+
+test "the farthest titles are freed first, and no more than it takes" {
+  var page = layout_of(1, 1, "abcdefg")
+  page.set_focus(tile(0, 2))
+  var cache = filled(28, titles("abgcdf").map(title => small(title)))
+  expect cache.offer(sharp("c"), page) == [small("g"), small("f"), small("a")]
+  expect cache.used == 28
+}
+
+test "a title that's in no row goes before any other" {
+  var cache = filled(8, [small("z"), small("f")])
+  expect cache.offer(small("a"), layout_of(1, 1, "abcdef")) == [small("z")]
+}
+
+test "a picture doesn't push out a nearer one, or one that's as near" {
+  var page = layout_of(1, 1, "abcd")
+  page.set_focus(tile(0, 1))
+  var cache = filled(8, [small("b"), small("c")])
+  expect cache.offer(small("d"), page) is none and cache.offer(small("a"), page) is none
+}
+
+test "a visible tile gives up its sharp picture to a blank one, and keeps its small one" {
+  page = layout_of(2, 1, "ab")
+  var cache = filled(20, [small("a"), sharp("a")])
+  expect cache.offer(small("b"), page) == [sharp("a")]
+  expect cache.has(small("a")) and not cache.has(sharp("a"))
+  expect cache.offer(sharp("a"), page) is none
+}
+
+test "a title that's visible in one row stays, however far its other tile is" {
+  var cache = filled(8, [small("a"), small("c")])
+  expect cache.offer(small("x"), layout_of(1, 2, "abc xyzwvua")) == [small("c")]
+}
+
+test "a sharp picture is only taken after the small one, and neither is taken twice" {
+  page = layout_of(1, 1, "a")
+  var cache = filled(100, [])
+  expect cache.offer(sharp("a"), page) is none
+  expect cache.offer(small("a"), page) == [] and cache.offer(small("a"), page) is none
+  expect cache.offer(sharp("a"), page) == [] and cache.offer(sharp("a"), page) is none
+}
