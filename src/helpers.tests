@@ -7,6 +7,7 @@ pub const tiny = Sizes {
   sharp: Dimensions { width: 2, height: 2 },
 }
 
+pub fn at(time: Duration) -> MonotonicTime { MonotonicTime.distant_past() + time }
 pub fn small(title: Str) -> Picture { Picture { title, quality: :small } }
 pub fn sharp(title: Str) -> Picture { Picture { title, quality: :sharp } }
 pub fn tile(row: Size, column: Size) -> Tile { Tile { row, column } }

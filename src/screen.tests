@@ -1,0 +1,49 @@
+import ./helpers { at, layout_of, sharp, small, tile, tiny, titles }
+
+fn holding(pictures: [Picture]) -> Cache {
+  var held = Cache.new(1000, tiny)
+  for picture in pictures { held.add(picture) }
+  held
+}
+
+fn paint(row: Size, column: Size, picture: Picture) -> Paint {
+  Paint { tile: tile(row, column), picture }
+}
+
+test "each of a title's visible tiles is painted once with each quality" {
+  page = layout_of(2, 2, "aba ca")
+  var screen = Screen.new()
+  expect screen.follow(page, at(0ms)) == []
+  expect screen.repaint(page, holding([small("a")]), at(1ms))
+    == [paint(0, 0, small("a")), paint(1, 1, small("a"))]
+  expect screen.repaint(page, holding([small("a")]), at(2ms)) == []
+  expect screen.repaint(page, holding([small("a"), sharp("a")]), at(3ms))
+    == [paint(0, 0, sharp("a")), paint(1, 1, sharp("a"))]
+}
+
+test "a painted tile is cleared when it gets another title, or leaves the view" {
+  var page = layout_of(2, 1, "abc"), screen = Screen.new()
+  held = holding([small("a"), small("b")])
+  _ = screen.follow(page, at(0ms))
+  _ = screen.repaint(page, held, at(0ms))
+
+  page.set_row(0, titles("axb"))
+  expect screen.follow(page, at(1ms)) == [tile(0, 1)]
+  expect screen.repaint(page, held, at(1ms)) == []
+
+  page.set_focus(tile(0, 1))
+  expect screen.follow(page, at(2ms)) == [tile(0, 0)]
+  expect screen.repaint(page, held, at(2ms)) == [paint(0, 2, small("b"))]
+}
+
+test "a tile is blank until it's painted, it leaves the view or the count is read" {
+  var page = layout_of(3, 1, "abcd"), screen = Screen.new()
+  _ = screen.follow(page, at(0ms))
+  _ = screen.repaint(page, holding([small("b")]), at(10ms))
+  page.set_focus(tile(0, 1))
+  _ = screen.follow(page, at(100ms))
+  _ = screen.repaint(page, holding([small("b"), small("c")]), at(300ms))
+
+  // That's 100 ms for a, 10 for b, 300 for c, and 900 so far for d.
+  expect screen.blanks(at(1s)) == Blanks { shown: 4, late: 3, total: 1310ms, longest: 900ms }
+}
