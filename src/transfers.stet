@@ -1,0 +1,84 @@
+// The pictures that are on their way, from the start of a download to the end of its decoding.
+import ./artwork { Picture }
+
+// A file or its pixels. These are passed between tasks, and never copied.
+pub type Buffer = Frozen<List<u8>>
+
+pub data Loaded { picture: Picture, pixels: Buffer }
+pub data Encoded { picture: Picture, file: Buffer }
+
+pub type Stage = downloading | canceling | downloaded(Buffer) | decoding | decoded(Buffer)
+pub data Transfer { started: MonotonicTime, stage: Stage }
+
+// A transfer keeps its lane until its file is gone, even while it's being canceled. So the lanes
+// limit the memory for files, and a slow helper holds back the downloads.
+pub type Transfers { pub readonly lanes: Size, pub readonly active: Map<Picture, Transfer> = Map() }
+  claim @active.size <= @lanes
+  claim @active.values().count(transfer => transfer.is_with_helper()) <= 1
+
+fn Transfer.is_with_helper(self) -> Bool { @stage is :decoding | :decoded(_) }
+
+pub fn Transfers.new(lanes: Size) -> Transfers { Transfers { lanes } }
+
+// Sharp pictures are slow to come, so they leave half of the lanes for small ones.
+pub fn Transfers.can_start(self, picture: Picture) -> Bool {
+  // A picture that's on its way isn't downloaded again.
+  claim if result { not @active.has(picture) }
+
+  if @active.size >= @lanes or @active.has(picture) { return false }
+
+  picture.quality is :small
+    or @active.count((other, _) => other.quality is :sharp) < max(@lanes / 2, 1)
+}
+
+pub fn Transfers.start(edit self, picture: Picture, now: MonotonicTime) {
+  proved require @can_start(picture)
+
+  @active[picture] = Transfer { started: now, stage: :downloading }
+}
+
+pub fn Transfers.cancel(edit self, picture: Picture) {
+  edit transfer = @active[picture]
+  if transfer.stage is :downloading { transfer.stage = :canceling }
+}
+
+// A file that arrives just as it's canceled has been paid for, so it's kept.
+pub fn Transfers.note_downloaded(edit self, picture: Picture, take file: Buffer) {
+  edit transfer = @active[picture]
+  transfer.stage = :downloaded(file)
+}
+
+// If the helper is free, returns the waiting file that comes first in `wanted`, or else any.
+pub fn Transfers.start_decoding(edit self, wanted: [Picture]) -> Encoded? {
+  if @active.values().count(transfer => transfer.is_with_helper()) > 0 { return none }
+
+  waiting = @active.filter_map((picture, transfer) => {
+    if transfer.stage is :downloaded(file) { Encoded { picture, file } } else { none }
+  })
+
+  next = try waiting.min_by(encoded => wanted.find(encoded.picture) else wanted.size)
+  edit transfer = @active[next.picture]
+  transfer.stage = :decoding
+  next
+}
+
+pub fn Transfers.note_decoded(edit self, picture: Picture, take pixels: Buffer) {
+  edit transfer = @active[picture]
+  if transfer.stage is not :decoding { panic("the helper only decodes what it's given") }
+
+  transfer.stage = :decoded(pixels)
+}
+
+pub fn Transfers.decoded(self) -> Loaded? {
+  for picture, transfer in @active {
+    if transfer.stage is :decoded(pixels) { return Loaded { picture, pixels } }
+  }
+
+  none
+}
+
+// Frees the picture's lane, and returns how long it had it.
+pub fn Transfers.end(edit self, picture: Picture, now: MonotonicTime) -> Duration {
+  transfer = @active.swap_remove(picture) else panic("a transfer ends once")
+  now - transfer.started
+}
