@@ -1,0 +1,155 @@
+// Makes every decision, and does no input or output. Tell it what has happened with `change` and
+// `note`, and then ask it what to do with `step`.
+import ./artwork { Picture }
+import ./budget { Budget }
+import ./cache { Cache }
+import ./layout { Direction, Layout, Tile }
+import ./retries { Retries }
+import ./screen { Blanks, Paint, Screen }
+import ./transfers { Buffer, Encoded, Loaded, Transfers }
+
+pub type Change = set_row(Size, List<Text>) | remove_row(Size) | press(Direction) | focus(Tile)
+
+// What has become of a picture that's on its way.
+pub type News = downloaded(Buffer) | decoded(Buffer) | canceled | failed
+
+// The screen has to get these in the order of the fields. Then no tile is left with a picture
+// that's been freed, and the room for a picture is free before it's loaded.
+pub data Drawing { clear: List<Tile>, paint: List<Paint>, free: List<Picture>, load: Loaded? }
+
+pub data Step {
+  drawing: Drawing,
+  cancel: List<Picture>,
+  download: List<Picture>,
+  decode: Encoded?,
+  // When to take the next step, if nothing happens before then.
+  wake: MonotonicTime?,
+}
+
+pub data Counts { started: Size = 0, canceled: Size = 0, failed: Size = 0 }
+pub data Report { blanks: Blanks, downloads: Counts, picture_bytes: Size }
+
+pub type Worker {
+  page: Layout,
+  held: Cache,
+  transfers: Transfers,
+  screen: Screen = Screen.new(),
+  retries: Retries = Retries.new(),
+  to_clear: List<Tile> = [],
+  counts: Counts = Counts {},
+}
+
+// Returns none if the budget is below its minimum.
+pub fn Worker.new(limits: Budget) -> Worker? {
+  Worker {
+    page: Layout.new(limits.grid),
+    held: Cache.new(try limits.for_pictures(), limits.sizes),
+    transfers: Transfers.new(limits.lanes),
+  }
+}
+
+pub fn Worker.change(edit self, take change: Change, now: MonotonicTime) {
+  match take change {
+    :set_row(index, titles) => {
+      @page.set_row(index, titles)
+      @retries.forget_removed(@page)
+    }
+    :remove_row(index) => {
+      @page.remove_row(index)
+      @retries.forget_removed(@page)
+    }
+    :press(direction) => @move_focus(@page.focus_after(direction, 1))
+    :focus(tile) => @move_focus(tile)
+  }
+
+  // This can't wait for the step. A tile that changes and changes back has lost its picture.
+  @to_clear.append(@screen.follow(@page, now))
+}
+
+fn Worker.move_focus(edit self, tile: Tile) {
+  if tile != @page.focus() { @page.set_focus(tile) }
+}
+
+pub fn Worker.note(edit self, picture: Picture, take news: News, now: MonotonicTime) {
+  match take news {
+    :downloaded(file) => @transfers.note_downloaded(picture, file)
+    :decoded(pixels) => @transfers.note_decoded(picture, pixels)
+    :canceled => {
+      _ = @transfers.end(picture, now)
+      @counts.canceled += 1
+    }
+    :failed => {
+      _ = @transfers.end(picture, now)
+      @retries.note_failure(picture, now)
+      @counts.failed += 1
+    }
+  }
+}
+
+pub fn Worker.step(edit self, now: MonotonicTime) -> Step {
+  drawing = @draw(now)
+  wanted = @wanted()
+  Step {
+    cancel: @abandon(wanted),
+    download: @start_downloads(wanted, now),
+    decode: @transfers.start_decoding(wanted),
+    wake: if drawing.load is none { @next_wake(wanted, now) } else { now },
+    drawing,
+  }
+}
+
+// A new picture isn't painted until the next step. Its pixels can take a while to send, and a paint
+// that waited behind them could miss a change to the layout.
+fn Worker.draw(edit self, now: MonotonicTime) -> Drawing {
+  load = @take_decoded(now)
+  free = if load is some(loaded) { @held.make_room(loaded.picture, @page) } else { [] }
+  paint = @screen.repaint(@page, @held, now)
+  if load is some(loaded) { @held.add(loaded.picture) }
+  Drawing { clear: replace(edit @to_clear, []), paint, free, load }
+}
+
+// The viewer may have moved since the download began, so the picture may no longer have a place.
+fn Worker.take_decoded(edit self, now: MonotonicTime) -> Loaded? {
+  loaded = try @transfers.decoded()
+  _ = @transfers.end(loaded.picture, now)
+  @retries.note_success(loaded.picture)
+  if @held.can_take(loaded.picture, @page) { loaded } else { none }
+}
+
+// Returns the pictures that are worth having, the most urgent first.
+fn Worker.wanted(self) -> List<Picture> {
+  titles = @page.view().map(((_, title)) => title)
+  titles.map(title => Picture { title, quality: :small })
+    + titles.map(title => Picture { title, quality: :sharp })
+}
+
+fn Worker.abandon(edit self, wanted: [Picture]) -> List<Picture> {
+  unwanted = @transfers.active.filter_map((picture, transfer) => {
+    if transfer.stage is :downloading and not wanted.has(picture) { picture } else { none }
+  })
+
+  for picture in unwanted { @transfers.cancel(picture) }
+  unwanted
+}
+
+fn Worker.start_downloads(edit self, wanted: [Picture], now: MonotonicTime) -> List<Picture> {
+  var started = List<Picture>()
+  for picture in wanted {
+    if @retries.due(picture) is some(due) and now < due { continue }
+    if not @transfers.can_start(picture) or not @held.can_take(picture, @page) { continue }
+
+    @transfers.start(picture, now)
+    @counts.started += 1
+    started.push(picture)
+  }
+
+  started
+}
+
+fn Worker.next_wake(self, wanted: [Picture], now: MonotonicTime) -> MonotonicTime? {
+  wanted.filter_map(picture => @retries.due(picture)).filter(time => time > now).min()
+}
+
+pub fn Worker.report(self, now: MonotonicTime) -> Report {
+  Report { blanks: @screen.blanks(now), downloads: @counts, picture_bytes: @held.used }
+}

@@ -1,0 +1,92 @@
+import ./helpers { at, sharp, small, tile, tiny, titles }
+import ./layout { Count, Grid }
+
+// Makes a worker with a word for each row, and a letter for each title.
+fn worker_of(columns: Count, rows: Count, words: Str, lanes: Count = 4) -> Worker {
+  limits = Budget { total: 10_000, grid: Grid { columns, rows }, sizes: tiny, lanes, max_file: 100 }
+  var worker = Worker.new(limits) else panic("the budget is large enough")
+  for index, word in words.words().list() { worker.change(:set_row(index, titles(word)), at(0ms)) }
+  worker
+}
+
+fn empty() -> Buffer { Frozen.of(List<u8>()) }
+
+// Takes a download through the helper, and returns the step that loads it.
+fn Worker.deliver(edit self, picture: Picture, time: Duration) -> Step {
+  @note(picture, :downloaded(empty()), at(time))
+  expect @step(at(time)).decode?.picture == picture
+  @note(picture, :decoded(empty()), at(time))
+  @step(at(time))
+}
+
+fn Worker.painted_tiles(edit self, time: Duration) -> List<Tile> {
+  @step(at(time)).drawing.paint.map(paint => paint.tile)
+}
+
+test "a title in two rows is downloaded once, and painted on both tiles" {
+  var worker = worker_of(2, 2, "ab ca")
+  expect worker.step(at(0ms)).download == [small("a"), small("b"), small("c")]
+
+  loading = worker.deliver(small("a"), 50ms)
+  expect loading.drawing.load?.picture == small("a") and loading.wake == at(50ms)
+  expect loading.download == [sharp("a")]
+  expect worker.painted_tiles(50ms) == [tile(0, 0), tile(1, 1)]
+}
+
+test "no sharp picture takes a lane that a small one is waiting for" {
+  var worker = worker_of(2, 1, "ab", lanes: 1)
+  expect worker.step(at(0ms)).download == [small("a")]
+  expect worker.deliver(small("a"), 50ms).download == [small("b")]
+  expect worker.deliver(small("b"), 100ms).download == [sharp("a")]
+}
+
+test "a picture follows its title, if the row changes just as it's loaded" {
+  var worker = worker_of(2, 1, "ab")
+  _ = worker.step(at(0ms))
+  _ = worker.deliver(small("a"), 50ms)
+  worker.change(:set_row(0, titles("ba")), at(51ms))
+  expect worker.painted_tiles(51ms) == [tile(0, 1)]
+}
+
+test "a tile that changes and changes back is painted again" {
+  var worker = worker_of(1, 1, "a")
+  _ = worker.step(at(0ms))
+  _ = worker.deliver(small("a"), 50ms)
+  expect worker.painted_tiles(50ms) == [tile(0, 0)]
+  for word in ["b", "a"] { worker.change(:set_row(0, titles(word)), at(60ms)) }
+  drawing = worker.step(at(60ms)).drawing
+  expect drawing.clear == [tile(0, 0)] and drawing.paint.size == 1
+}
+
+test "a download that no longer matters is canceled, and its lane is used again" {
+  var worker = worker_of(1, 1, "a", lanes: 1)
+  _ = worker.step(at(0ms))
+  worker.change(:set_row(0, titles("b")), at(10ms))
+  step = worker.step(at(10ms))
+  expect step.cancel == [small("a")] and step.download == []
+  worker.note(small("a"), :canceled, at(11ms))
+  expect worker.step(at(11ms)).download == [small("b")]
+  expect worker.report(at(11ms)).downloads == Counts { started: 2, canceled: 1 }
+}
+
+test "a download stays while its title is visible in another row" {
+  var worker = worker_of(1, 2, "a a")
+  _ = worker.step(at(0ms))
+  worker.change(:remove_row(0), at(10ms))
+  expect worker.step(at(10ms)).cancel == []
+}
+
+test "a failed picture is tried again later" {
+  var worker = worker_of(1, 1, "a")
+  _ = worker.step(at(0s))
+  worker.note(small("a"), :failed, at(2s))
+  waiting = worker.step(at(2s))
+  expect waiting.download == [] and waiting.wake == at(3s)
+  expect worker.step(at(3s)).download == [small("a")]
+}
+
+test "a press does nothing before there are any rows" {
+  var worker = worker_of(1, 1, "")
+  worker.change(:press(:down), at(0s))
+  expect worker.step(at(0s)).download == []
+}
