@@ -1,0 +1,66 @@
+// The lines that the television sends, and those that it gets back. README.md describes them.
+import codec
+import ./artwork { Picture, Sizes }
+import ./layout { Direction, Tile }
+import ./transfers { Loaded }
+import ./worker { Change, Drawing, Report }
+
+// Pixels are encoded a piece at a time, so that there's never a second copy of a whole picture.
+// This is a multiple of 3, or base64 would pad each piece.
+const pixel_bytes_per_write = 3 * 8192
+
+pub type Request = change(Change) | report
+
+pub table Malformed | message: LogLine {
+  not_utf8          | "the line isn't UTF-8"
+  unknown           | "expected row, remove, focus, left, right, up, down or report, and its values"
+  bad_number        | "a row or a column has to be a number, counting from 0"
+}
+
+// Returns none for a blank line.
+pub fn parse(line: [u8]) -> Request? {
+  text = line.utf8() else fail Malformed.not_utf8
+  words = text.words().list()
+  match words {
+    [] => none
+    ["row", index, ..] => :change(:set_row(number(index), words[2..].map(title => copy title)))
+    ["remove", index] => :change(:remove_row(number(index)))
+    ["focus", row, column] => :change(:focus(Tile { row: number(row), column: number(column) }))
+    ["report"] => :report
+    [key] => :change(:press(Direction.from_name(key) else fail Malformed.unknown))
+    else => fail Malformed.unknown
+  }
+}
+
+fn number(word: Str) -> Size {
+  digits = word.parse_digits(10) else fail Malformed.bad_number
+  Size.of(digits) else fail Malformed.bad_number
+}
+
+fn picture_words(picture: Picture) -> Text { "{picture.title} {picture.quality.name}" }
+
+pub fn write_drawing<E>(drawing: Drawing, sizes: Sizes, write: fn([u8]) fails E) {
+  var lines = ""
+  for tile in drawing.clear { lines.add("clear {tile.row} {tile.column}\n") }
+  for paint in drawing.paint {
+    lines.add("paint {paint.tile.row} {paint.tile.column} {picture_words(paint.picture)}\n")
+  }
+
+  for picture in drawing.free { lines.add("free {picture_words(picture)}\n") }
+  if not lines.is_empty() { write(lines) }
+  if drawing.load is some(loaded) { write_load(loaded, sizes, write) }
+}
+
+fn write_load<E>(loaded: Loaded, sizes: Sizes, write: fn([u8]) fails E) {
+  size = sizes.of(loaded.picture.quality)
+  write("load {picture_words(loaded.picture)} {size.width} {size.height} ")
+  for piece in loaded.pixels.value.chunks(pixel_bytes_per_write) { write(codec.base64(piece)) }
+  write("\n")
+}
+
+pub fn report_line(report: Report) -> Text {
+  Report { blanks, downloads, picture_bytes } = report
+  "report shown={blanks.shown} late={blanks.late} blank_ms={blanks.total.ms()}"
+    + " longest_blank_ms={blanks.longest.ms()} downloads={downloads.started}"
+    + " canceled={downloads.canceled} failed={downloads.failed} picture_bytes={picture_bytes}\n"
+}

@@ -1,0 +1,43 @@
+import ./helpers { sharp, small, tile, tiny }
+import ./screen { Paint }
+
+fn written(drawing: Drawing) -> Text {
+  var output = List<u8>()
+  write_drawing(drawing, tiny, bytes => output.extend(bytes))
+  output.into_text() else panic("the output is UTF-8")
+}
+
+test "each kind of line is read" {
+  expect parse("row 2  alien amélie") == :change(:set_row(2, ["alien", "amélie"]))
+  expect parse("row 0") == :change(:set_row(0, []))
+  expect parse("remove 1") == :change(:remove_row(1))
+  expect parse("focus 1 20") == :change(:focus(tile(1, 20)))
+  expect parse("left") == :change(:press(:left))
+  expect parse("report") == :report
+  expect parse(" ") is none
+}
+
+test "a malformed line is refused" {
+  expect parse(each("row", "sideways", "left 2", "focus 1", "report now")) fails :unknown
+  expect parse(each("row x a", "remove -1", "focus 0 99999999999999999999")) fails :bad_number
+  expect parse([0xff]) fails :not_utf8
+}
+
+test "a drawing is written in the order that keeps the screen safe" {
+  drawing = Drawing {
+    clear: [tile(0, 1)],
+    paint: [Paint { tile: tile(2, 3), picture: small("a") }],
+    free: [sharp("a")],
+    load: Loaded { picture: small("b"), pixels: Frozen.of(copy "RGBA".bytes) },
+  }
+
+  expect written(drawing)
+    == "clear 0 1\npaint 2 3 a small\nfree a sharp\nload b small 1 1 UkdCQQ==\n"
+}
+
+test "pixels that take several writes are still one piece of base64" {
+  pixels = List.filled_by(100_000, index => u8(index % 251))
+  load = Loaded { picture: sharp("a"), pixels: Frozen.of(pixels) }
+  expect written(Drawing { clear: [], paint: [], free: [], load })
+    == "load a sharp 2 2 {codec.base64(pixels)}\n"
+}
