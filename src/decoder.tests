@@ -1,0 +1,46 @@
+import exec { FakeExec, FakeStreams, Script, ScriptStep, Scripts }
+import system { FakeEnv }
+
+with Env = FakeEnv { vars: Map(), arguments: ["--program", "helper"] },
+  Exec, Scripts = FakeExec.new(),
+  Net = FakeStreams.new()
+
+const dot = Dimensions { width: 1, height: 1 }
+
+data Named is cli.Cli { program: cli.Setting }
+
+fn scripted(take steps: List<ScriptStep>) -> Decoder {
+  Exec.register("helper", Script { steps })
+  Decoder.start(cli.read<Named>("test").program, 1s)
+}
+
+test "one helper decodes file after file, even after one that it can't read" {
+  var helper = scripted([
+    :read_until("1 1 5\nfirst"),
+    :stdout("ok\nAAAA"),
+    :read_until("1 1 3\nbad"),
+    :stdout("no\n"),
+    :read_until("1 1 4\nlast"),
+    :stdout("ok\nCC"),
+    :sleep(10ms),
+    :stdout("CC"),
+  ])
+  expect helper.decode("first", dot) == "AAAA".bytes
+  expect helper.decode("bad", dot) fails
+  expect helper.decode("last", dot) == "CCCC".bytes
+  expect Exec.calls.size == 1
+}
+
+test "a helper that's late, quits or talks nonsense is replaced" {
+  var helper = scripted(match each(0..3) {
+    0 => [:read_until("first"), :sleep(1500ms), :stdout("ok\nAAAA"), :read_to_end]
+    1 => [:read_until("first"), :stdout("ok\nAA")]
+    else => [:read_until("first"), :stdout("eh?ok\nAAAA"), :read_to_end]
+  })
+
+  expect helper.decode("first", dot) fails
+
+  Exec.register("helper", Script { steps: [:read_until("second"), :stdout("ok\nBBBB")] })
+  expect helper.decode("second", dot) == "BBBB".bytes
+  expect Exec.calls.size == 2
+}
