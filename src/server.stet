@@ -1,0 +1,42 @@
+// The artwork server, which has each title's pictures at /small/TITLE and /sharp/TITLE.
+import error
+import web
+import ./artwork { Picture }
+
+pub data Server { client: web.Client, max_file: u32, time_limit: Duration }
+
+// `size` is none if the server didn't give one.
+pub data Progress { received: Size, size: Size? }
+
+pub fn Server.download(self, picture: Picture, on_progress: fn(Progress)) -> List<u8> {
+  claim if succeeds { result.size <= @max_file }
+
+  @read_file(picture, on_progress) catch web.SendResult(result) {
+    fail error.other("{result.describe()}")
+  }
+}
+
+fn Server.read_file(self, picture: Picture, on_progress: fn(Progress)) -> List<u8> {
+  claim if succeeds { result.size <= @max_file }
+
+  request = web.Request { max_body: @max_file, timeout: @time_limit }
+  var call = @client.open("/{picture.quality.name}/{picture.title}", request, @time_limit)
+  size = call.response.content_length().map(length => @checked_size(length))
+
+  // A list that grew by doubling could take more than the lane's share of the budget.
+  var file = List<u8>(), piece = List<u8>()
+  file.reserve(size else Int(@max_file))
+  while call.next(edit piece) {
+    received = @checked_size(file.size + piece.size)
+    file.extend(piece)
+    on_progress(Progress { received, size })
+  }
+
+  file
+}
+
+fn Server.checked_size(self, bytes: Int) -> Size {
+  if not (0 <= bytes <= @max_file) { fail error.other("it's over {@max_file} bytes") }
+
+  bytes
+}
