@@ -18,3 +18,18 @@ pub fn Sizes.of(self, quality: Quality) -> Dimensions {
 
 // A pixel has a byte each for red, green, blue and alpha.
 pub fn Dimensions.bytes(self) -> Size { Int(@width) * Int(@height) * 4 }
+
+pub Dimensions is Shown {
+  fn text(self) -> Text { "{@width}x{@height}" }
+}
+
+pub Dimensions is FromText {
+  misfit = "must be a width and a height, as in 320x180"
+
+  fn read(text: Str) -> Dimensions? {
+    (width, height) = text.cut('x')
+    Dimensions { width: try side(width), height: try side(try height) }
+  }
+}
+
+fn side(digits: Str) -> Side? { Side.of(try digits.parse_digits(10)) }

@@ -37,6 +37,7 @@ pub type Worker {
   retries: Retries = Retries.new(),
   to_clear: List<Tile> = [],
   counts: Counts = Counts {},
+  has_input_ended: Bool = false,
 }
 
 // Returns none if the budget is below its minimum.
@@ -69,6 +70,12 @@ pub fn Worker.change(edit self, take change: Change, now: MonotonicTime) {
 fn Worker.move_focus(edit self, tile: Tile) {
   if tile != @page.focus() { @page.set_focus(tile) }
 }
+
+// From now on the worker only finishes the visible tiles, and doesn't try a failed picture again.
+pub fn Worker.end_input(edit self) { @has_input_ended = true }
+
+// Ask this after a step that has no `wake`.
+pub fn Worker.is_done(self) -> Bool { @has_input_ended and @transfers.active.is_empty() }
 
 pub fn Worker.note(edit self, picture: Picture, take news: News, now: MonotonicTime) {
   match take news {
@@ -135,7 +142,7 @@ fn Worker.abandon(edit self, wanted: [Picture]) -> List<Picture> {
 fn Worker.start_downloads(edit self, wanted: [Picture], now: MonotonicTime) -> List<Picture> {
   var started = List<Picture>()
   for picture in wanted {
-    if @retries.due(picture) is some(due) and now < due { continue }
+    if @retries.due(picture) is some(due) and (now < due or @has_input_ended) { continue }
     if not @transfers.can_start(picture) or not @held.can_take(picture, @page) { continue }
 
     @transfers.start(picture, now)
@@ -147,6 +154,8 @@ fn Worker.start_downloads(edit self, wanted: [Picture], now: MonotonicTime) -> L
 }
 
 fn Worker.next_wake(self, wanted: [Picture], now: MonotonicTime) -> MonotonicTime? {
+  if @has_input_ended { return none }
+
   wanted.filter_map(picture => @retries.due(picture)).filter(time => time > now).min()
 }
 

@@ -1,0 +1,209 @@
+// Runs the tasks around the worker. One reads the input, one for each lane downloads, and one talks
+// to the helper. They all report to one loop, which owns the worker and writes the output.
+import cli
+import io
+import queue
+import system
+import tasks
+import ./artwork { Picture, Sizes }
+import ./budget { Budget }
+import ./decoder { Decoder }
+import ./protocol
+import ./server { Server }
+import ./transfers { Encoded }
+import ./worker { News, Step, Worker }
+
+// When the inbox is full, those who write to it wait.
+const inbox_size = 64
+
+pub data Setup { limits: Budget, server: Server, decoder: cli.Setting, decode_limit: Duration }
+
+pub data Fatal { exit_code: u8, message: LogLine }
+
+type Message =
+  | line(text: List<u8>, read_at: MonotonicTime)
+  | news(Picture, News)
+  | input_ended
+  | fatal(Fatal)
+
+shared port Inbox = queue.Queue<Message> { handle }
+shared port Downloads = queue.Queue<Picture> { handle }
+shared port Files = queue.Queue<Encoded> { handle }
+
+fn inbox(take call: queue.Request<Message>) -> queue.Response<Message> { Inbox.handle(call) }
+
+fn downloads(take call: queue.Request<Picture>) -> queue.Response<Picture> {
+  Downloads.handle(call)
+}
+
+fn files(take call: queue.Request<Encoded>) -> queue.Response<Encoded> { Files.handle(call) }
+
+// A download runs for as long as it has a permit.
+shared port Permits = PermitSet { grant, revoke, has }
+
+const revoked = tasks.Notify.new()
+
+type PermitSet { pictures: Set<Picture> = Set() }
+
+fn PermitSet.grant(edit self, picture: Picture) { @pictures.add(picture) }
+fn PermitSet.has(self, picture: Picture) -> Bool { @pictures.has(picture) }
+
+fn PermitSet.revoke(edit self, picture: Picture) {
+  @pictures.swap_remove(picture)
+  revoked.wake_all()
+}
+
+// Works until the input has ended and the visible tiles are done, or the task is canceled. Returns
+// false if a line of input was refused.
+pub fn run(take worker: Worker, setup: Setup) -> Bool {
+  lanes = Int(setup.limits.lanes)
+  var session = Session { worker, sizes: setup.limits.sizes }
+  with Inbox = queue.Queue<Message>.new(inbox_size),
+      Downloads = queue.Queue<Picture>.new(lanes),
+      Files = queue.Queue<Encoded>.new(1),
+      Permits = PermitSet {} {
+    tasks.cancel_when(
+      () => session.coordinate(),
+      () => {
+        _ = tasks.all(
+          read_input,
+          () => tasks.each_index(lanes, _ => run_lane(setup.server)),
+          () => run_decoder(setup),
+        )
+      },
+    )
+  }
+
+  // A signal ends the loop above, and the report is still wanted then.
+  as_cleanup(() => session.print_report())
+  not session.has_refused
+}
+
+// A message is only dropped when the program is stopping.
+fn send(take message: Message) { _ = queue.put(inbox, message) }
+
+fn read_input() {
+  io.each_stdin_line(text => send(:line(text, Clock.monotonic()))) catch e {
+    return send(:fatal(Fatal { exit_code: 2, message: "can't read the input: {e}" }))
+  }
+
+  send(:input_ended)
+}
+
+fn run_lane(server: Server) {
+  while queue.pop(downloads) is :ok(picture) {
+    news = tasks.cancel_when(
+      () => download(server, picture),
+      () => {
+        _ = revoked.wait_until(forever, () => not Permits.has(picture))
+      },
+    )
+    Permits.revoke(picture)
+    send(:news(picture, news))
+  }
+}
+
+fn download(server: Server, picture: Picture) -> News {
+  file = server.download(picture, _ => {}) catch e { return failure(picture, "{e}") }
+  :downloaded(Frozen.of(file))
+}
+
+fn run_decoder(setup: Setup) {
+  var helper = Decoder.start(setup.decoder, setup.decode_limit) catch e {
+    return send(:fatal(Fatal { exit_code: 2, message: "{e}" }))
+  }
+
+  while queue.pop(files) is :ok(encoded) {
+    picture = copy encoded.picture
+    news = decode(edit helper, encoded, setup.limits.sizes)
+    send(:news(picture, news))
+  }
+}
+
+// This takes the file, so that it's gone before its lane is used again.
+fn decode(edit helper: Decoder, take encoded: Encoded, sizes: Sizes) -> News {
+  pixels = helper.decode(encoded.file.value, sizes.of(encoded.picture.quality)) catch e {
+    return failure(encoded.picture, "{e}")
+  }
+
+  :decoded(Frozen.of(pixels))
+}
+
+fn failure(picture: Picture, reason: LogLine) -> News {
+  if tasks.is_canceled() { return :canceled }
+
+  Log.line("artwork: no {picture.quality} picture for {picture.title}: {reason}")
+  :failed
+}
+
+type Session {
+  worker: Worker,
+  sizes: Sizes,
+  line_number: Size = 0,
+  reports_owed: Size = 0,
+  has_refused: Bool = false,
+}
+
+fn Session.coordinate(edit self) {
+  while not tasks.is_canceled() {
+    wake = @carry_out(@worker.step(Clock.monotonic()))
+    for _ in 0..replace(edit @reports_owed, 0) { as_cleanup(() => @print_report()) }
+    if @worker.is_done() and wake is none { return }
+
+    time_left = wake.map(time => time - Clock.monotonic()) else forever
+    _ = tasks.limit_waits(time_left, () => queue.wait_for_item(inbox))
+
+    // Everything that has come is handled before the next step, so that it paints the newest
+    // layout.
+    for message in take queue.drain(inbox) { @handle(message) }
+  }
+}
+
+// Returns when the next step is due.
+fn Session.carry_out(self, take step: Step) -> MonotonicTime? {
+  for picture in step.cancel { Permits.revoke(picture) }
+  for picture in step.download {
+    Permits.grant(picture)
+    if not queue.try_put(downloads, picture) { panic("a download only starts in a free lane") }
+  }
+
+  if step.decode.take() is some(encoded) and not queue.try_put(files, encoded) {
+    panic("the helper gets one file at a time")
+  }
+
+  // A signal mustn't cut a line in two.
+  as_cleanup(() => protocol.write_drawing(step.drawing, @sizes, print))
+  step.wake
+}
+
+fn Session.handle(edit self, take message: Message) {
+  match take message {
+    :line(text, read_at) => @handle_line(text, read_at)
+    :news(picture, news) => @worker.note(picture, news, Clock.monotonic())
+    :input_ended => @worker.end_input()
+    :fatal(fatal) => fail fatal
+  }
+}
+
+fn Session.handle_line(edit self, text: [u8], read_at: MonotonicTime) {
+  @line_number += 1
+  request = protocol.parse(text) catch e { return @refuse(e.message) }
+  match take request {
+    some(:change(change)) => @worker.change(change, read_at) catch e { @refuse(e.message) }
+    some(:report) => @reports_owed += 1
+    none => {}
+  }
+}
+
+fn Session.refuse(edit self, reason: LogLine) {
+  Log.line("artwork: line {@line_number}: {reason}")
+  @has_refused = true
+}
+
+fn Session.print_report(self) {
+  print(protocol.report_line(@worker.report(Clock.monotonic())))
+}
+
+fn print(bytes: [u8]) {
+  io.write_stdout(bytes) catch e { fail Fatal { exit_code: 3, message: "output was lost: {e}" } }
+}
