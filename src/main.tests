@@ -1,8 +1,8 @@
 // These tests run the real main on a simulated machine, with a fake server and a fake helper.
 import io
 import server/scenarios {
-  CommandResult, FakeResponse, HostProcess, PeerRequest, Peers, peer_address, run_command, set_peer,
-  start_command, wait,
+  CommandResult, FakeResponse, HostProcess, PeerRequest, Peers, becomes_true, peer_address,
+  run_command, set_peer, start_command, wait,
 }
 
 // A picture's file is its title, or nothing if the title is "broken". Titles that start with "slow"
@@ -94,5 +94,87 @@ test "a bad option is refused" with scenarios {
     expect run_command(arguments("--budget 2097239")) == CommandResult { exit_code: 2, stderr }
     expect run_command("--server art --decoder helper").exit_code == 2
     expect run_command("--server http://art --decoder helper --small 0x9").exit_code == 2
+  })
+}
+
+fn wait_for_line(worker: HostProcess, line: Str) {
+  expect becomes_true(1s, () => worker.stdout().lines().has(line))
+}
+
+test "slow downloads give up their lanes when the viewer leaves" with scenarios {
+  with_tool(() => {
+    worker = start_command(arguments("--columns 2 --rows 1 --downloads 2"))
+    worker.type_text("row 0 slow1 slow2 c d e f g h\n")
+    wait(200ms)
+    worker.type_text("focus 0 6\n")
+    wait_for_line(worker, "paint 0 7 h sharp")
+
+    worker.close_input()
+    expect worker.wait_for_exit(1s) == 0
+    expect worker.stdout().contains(" canceled=2 failed=0 ") and worker.stderr() == ""
+    expect not worker.stdout().contains("slow")
+  })
+}
+
+test "a tile gets its picture once the server is back" with scenarios {
+  with_tool(() => {
+    worker = start_command(arguments(""))
+    set_peer("art", :status(503))
+    worker.type_text("row 0 alien\n")
+    wait(2500ms)
+    worker.type_text("report\n")
+    set_peer("art", :ok)
+    wait_for_line(worker, "paint 0 0 alien sharp")
+    expect worker.stdout().starts_with("report shown=1 late=1 blank_ms=2")
+    expect worker.stdout().contains(" downloads=2 canceled=0 failed=2 ")
+  })
+}
+
+test "a download that takes too long fails" with scenarios {
+  with_tool(() => {
+    result = run_command(arguments("--timeout 1s"), input: "row 0 slow\n")
+    expect result.exit_code == 0 and result.stdout.contains(" downloads=1 canceled=0 failed=1 ")
+  })
+}
+
+test "a signal stops the downloads, and the report is still written" with scenarios {
+  with_tool(() => {
+    worker = start_command(arguments(""))
+    worker.type_text("row 0 slow\n")
+    wait(1s)
+    worker.signal(:term)
+    expect worker.wait_for_exit(1s) == 143
+    expect worker.stdout().starts_with("report shown=1 late=1 ") and worker.stderr() == ""
+  })
+}
+
+test "the worker stops if the screen goes away" with scenarios {
+  with_tool(() => {
+    worker = start_command(arguments(""))
+    worker.close_output()
+    worker.type_text("row 0 alien\n")
+    expect worker.wait_for_exit(1s) == 3
+  })
+}
+
+test "whatever the server does, a tile only gets its own title's pixels" with scenarios {
+  with_tool(() => {
+    command = arguments("--columns 2")
+    set_peer("art", :flaky(30))
+    input = "row 0 a b c\nrow 1 c a\nright\nrow 0 c b a\n"
+    result = simulate(only: [], () => run_command(command, input: input))
+    expect result.exit_code == 0
+
+    loads = [
+      "load a small 1 1 YWFhYQ==",
+      "load b small 1 1 YmJiYg==",
+      "load c small 1 1 Y2NjYw==",
+      "load a sharp 2 1 YWFhYWFhYWE=",
+      "load b sharp 2 1 YmJiYmJiYmI=",
+      "load c sharp 2 1 Y2NjY2NjY2M=",
+    ]
+    expect lines_of(result.stdout, "load").all(line => loads.has(line))
+    tiles = ["paint 0 1 b", "paint 0 2 a", "paint 1 0 c", "paint 1 1 a"]
+    expect lines_of(result.stdout, "paint").all(line => tiles.has(line.cut_last(' ').0))
   })
 }
