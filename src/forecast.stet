@@ -1,0 +1,89 @@
+// Follows the presses, and predicts which titles will be visible next.
+import ./layout { Direction, Layout }
+
+// The viewer is at rest after this long without a press. Presses in one direction that come
+// sooner are taken as a held button.
+const rest_after = 300ms
+
+// Presses that were read together seem to have no time between them. No remote repeats faster than
+// this.
+const fastest_repeat = 25ms
+
+// How far to look past the point that the viewer will reach while one picture is fetched.
+const horizon = 1s
+
+// Further ahead than this, the viewer will probably have let go.
+const longest_lead = 2s
+
+// `repeat` is the time between presses, if the button is held.
+type Press { direction: Direction?, at: MonotonicTime, repeat: Duration? }
+
+// `latency` is how long a small picture takes, from the start of its download to its pixels.
+pub type Forecast { last: Press? = none, latency: Duration = 100ms }
+
+pub fn Forecast.new() -> Forecast { Forecast {} }
+
+fn smoothed(average: Duration, sample: Duration) -> Duration { (average * 3 + sample) / 4 }
+
+// A jump has no direction.
+pub fn Forecast.note_move(edit self, direction: Direction?, now: MonotonicTime) {
+  var repeat: Duration? = none
+  if direction is not none
+      and @last is some(last)
+      and last.direction == direction
+      and now - last.at < rest_after {
+    gap = max(now - last.at, fastest_repeat)
+    repeat = smoothed(last.repeat else gap, gap)
+  }
+
+  @last = Press { direction, at: now, repeat }
+}
+
+pub fn Forecast.note_latency(edit self, sample: Duration) {
+  @latency = smoothed(@latency, min(sample, longest_lead))
+}
+
+// A download that was canceled only shows that it would have taken longer. Without these, a network
+// that got so slow that every download was left behind would never be noticed.
+pub fn Forecast.note_unfinished(edit self, time_spent: Duration) {
+  if time_spent > @latency { @note_latency(time_spent) }
+}
+
+// Returns when the viewer will be at rest, or none if that's so already.
+pub fn Forecast.moving_until(self, now: MonotonicTime) -> MonotonicTime? {
+  rest = (try @last).at + rest_after
+  if now < rest { rest } else { none }
+}
+
+// Returns the titles that are visible or soon may be, each once, the most urgent first.
+pub fn Forecast.titles(self, page: Layout, now: MonotonicTime) -> List<Text> {
+  var titles = Set<Text>()
+  for (direction, presses) in @likely_views(page, now) {
+    for (_, title) in take page.view_from(page.focus_after(direction, presses)) {
+      titles.add(title)
+    }
+  }
+
+  titles.keys()
+}
+
+// Each view is given as a number of presses from here.
+fn Forecast.likely_views(self, page: Layout, now: MonotonicTime) -> List<(Direction, Size)> {
+  direction = @last?.direction else :right
+  screenful = Int(if direction is :left | :right { page.grid.columns } else { page.grid.rows })
+  if @moving_until(now) is not none and @last?.repeat is some(repeat) {
+    // The titles that are visible now may be gone before their pictures could arrive. So begin with
+    // the nearest view that would still have half of its time on screen left, and leave those
+    // before it until there's a lane to spare.
+    aim = @latency / repeat + screenful / 2
+    ahead = List.filled_by(horizon / repeat + 1, index => aim + index)
+    before = List.filled_by(aim, index => aim - 1 - index)
+    return (ahead + before).map(presses => (direction, presses))
+  }
+
+  // The viewer could press any button next, but will probably go on the same way.
+  var views: List<(Direction, Size)> = [(direction, 0), (direction, 1)]
+  for other in Direction.all { views.push((other, 1)) }
+  for presses in 2..=screenful { views.push((direction, presses)) }
+  views
+}

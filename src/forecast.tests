@@ -1,0 +1,63 @@
+import ./helpers { at, layout_of, tile }
+
+const alphabet = "abcdefghijklmnopqrstuvwxyz"
+
+fn Forecast.letters(self, page: Layout, time: Duration) -> Text { @titles(page, at(time)).join("") }
+
+// The last press is at 1 s.
+fn holding(direction: Direction, repeat: Duration) -> Forecast {
+  var forecast = Forecast.new()
+  for left in reverse 0..3 { forecast.note_move(direction, at(1s - repeat * left)) }
+  forecast
+}
+
+test "at rest, what's visible comes first, then each neighbor, then a screenful onward" {
+  var page = layout_of(2, 1, "12 abcdefghij 34 56"), forecast = Forecast.new()
+  page.set_focus(tile(1, 4))
+  expect forecast.letters(page, 0s) == "efg34d12h"
+  forecast.note_move(:left, at(0s))
+  expect forecast.letters(page, 1s) == "efdg3412c"
+}
+
+test "a held button looks a second ahead, and not behind" {
+  var page = layout_of(2, 1, "{alphabet} 12")
+  page.set_focus(tile(0, 10))
+  expect holding(:right, 200ms).letters(page, 1s) == "lmnopqrk"
+  expect holding(:right, 100ms).letters(page, 1s) == "mnopqrstuvwxlk"
+  expect holding(:left, 200ms).letters(page, 1s) == "jkihgfel"
+}
+
+test "the rows that stay on screen aren't put off while one row flies by" {
+  expect holding(:right, 200ms).letters(layout_of(2, 2, "{alphabet} 12"), 1s) == "bc12defgha"
+}
+
+test "holding down looks at each row where it was left" {
+  var page = layout_of(1, 1, "a bB c d e f g h")
+  page.set_focus(tile(1, 1))
+  page.set_focus(tile(0, 0))
+  expect holding(:down, 250ms).letters(page, 1s) == "aBcde"
+}
+
+test "a slow network aims further ahead" {
+  page = layout_of(2, 1, alphabet)
+  var forecast = holding(:right, 100ms)
+  forecast.note_unfinished(10ms)
+  expect forecast.letters(page, 1s).starts_with("cd")
+  forecast.note_unfinished(1700ms)
+  expect forecast.letters(page, 1s).starts_with("gh")
+}
+
+test "letting go, turning or jumping ends the flight" {
+  page = layout_of(2, 1, alphabet)
+  var forecast = holding(:right, 100ms)
+  expect forecast.moving_until(at(1299ms)) == at(1300ms)
+  expect forecast.moving_until(at(1300ms)) is none and forecast.letters(page, 1300ms) == "abcd"
+
+  way = each(some(Direction.left), none)
+  forecast.note_move(way, at(1100ms))
+  expect forecast.letters(page, 1100ms).starts_with("abc")
+}
+
+test "presses with no time between them look only so far" {
+  expect holding(:right, 0ms).likely_views(layout_of(2, 1, alphabet), at(1s)).size == 46
+}
