@@ -1,8 +1,9 @@
 // Makes every decision, and does no input or output. Tell it what has happened with `change` and
 // `note`, and then ask it what to do with `step`.
-import ./artwork { Picture }
+import ./artwork { Picture, Quality }
 import ./budget { Budget }
 import ./cache { Cache }
+import ./forecast { Forecast }
 import ./layout { Direction, Layout, Tile }
 import ./retries { Retries }
 import ./screen { Blanks, Paint, Screen }
@@ -34,6 +35,7 @@ pub type Worker {
   held: Cache,
   transfers: Transfers,
   screen: Screen = Screen.new(),
+  forecast: Forecast = Forecast.new(),
   retries: Retries = Retries.new(),
   to_clear: List<Tile> = [],
   counts: Counts = Counts {},
@@ -59,16 +61,22 @@ pub fn Worker.change(edit self, take change: Change, now: MonotonicTime) {
       @page.remove_row(index)
       @retries.forget_removed(@page)
     }
-    :press(direction) => @move_focus(@page.focus_after(direction, 1))
-    :focus(tile) => @move_focus(tile)
+    :press(direction) => @move_focus(@page.focus_after(direction, 1), now)
+    :focus(tile) => @move_focus(tile, now)
   }
 
   // This can't wait for the step. A tile that changes and changes back has lost its picture.
   @to_clear.append(@screen.follow(@page, now))
 }
 
-fn Worker.move_focus(edit self, tile: Tile) {
-  if tile != @page.focus() { @page.set_focus(tile) }
+// A move to the next tile counts as a press, however it was sent. A press against the end of a row
+// moves nothing, so the viewer comes to rest there.
+fn Worker.move_focus(edit self, tile: Tile, now: MonotonicTime) {
+  if tile == @page.focus() { return }
+
+  direction = Direction.all.first_where(way => @page.focus_after(way, 1) == tile)
+  @page.set_focus(tile)
+  @forecast.note_move(direction, now)
 }
 
 // From now on the worker only finishes the visible tiles, and doesn't try a failed picture again.
@@ -82,7 +90,8 @@ pub fn Worker.note(edit self, picture: Picture, take news: News, now: MonotonicT
     :downloaded(file) => @transfers.note_downloaded(picture, file)
     :decoded(pixels) => @transfers.note_decoded(picture, pixels)
     :canceled => {
-      _ = @transfers.end(picture, now)
+      time_spent = @transfers.end(picture, now)
+      if picture.quality is :small { @forecast.note_unfinished(time_spent) }
       @counts.canceled += 1
     }
     :failed => {
@@ -95,7 +104,7 @@ pub fn Worker.note(edit self, picture: Picture, take news: News, now: MonotonicT
 
 pub fn Worker.step(edit self, now: MonotonicTime) -> Step {
   drawing = @draw(now)
-  wanted = @wanted()
+  wanted = @wanted(now)
   Step {
     cancel: @abandon(wanted),
     download: @start_downloads(wanted, now),
@@ -118,21 +127,34 @@ fn Worker.draw(edit self, now: MonotonicTime) -> Drawing {
 // The viewer may have moved since the download began, so the picture may no longer have a place.
 fn Worker.take_decoded(edit self, now: MonotonicTime) -> Loaded? {
   loaded = try @transfers.decoded()
-  _ = @transfers.end(loaded.picture, now)
+  time_spent = @transfers.end(loaded.picture, now)
+  if loaded.picture.quality is :small { @forecast.note_latency(time_spent) }
   @retries.note_success(loaded.picture)
   if @held.can_take(loaded.picture, @page) { loaded } else { none }
 }
 
-// Returns the pictures that are worth having, the most urgent first.
-fn Worker.wanted(self) -> List<Picture> {
-  titles = @page.view().map(((_, title)) => title)
-  titles.map(title => Picture { title, quality: :small })
-    + titles.map(title => Picture { title, quality: :sharp })
+// Returns the pictures that are worth starting, the most urgent first. Sharp ones are only for
+// tiles that the viewer has stopped to look at.
+fn Worker.wanted(self, now: MonotonicTime) -> List<Picture> {
+  visible = @page.view().map(((_, title)) => title)
+  if @has_input_ended { return pictures(visible, :small) + pictures(visible, :sharp) }
+
+  small = pictures(@forecast.titles(@page, now), :small)
+  if @forecast.moving_until(now) is none { small + pictures(visible, :sharp) } else { small }
+}
+
+fn pictures(titles: [Text], quality: Quality) -> List<Picture> {
+  titles.map(title => Picture { title, quality })
+}
+
+// A sharp picture that has been started goes on through a press, if its title stays in view.
+fn Worker.matters(self, picture: Picture, wanted: [Picture]) -> Bool {
+  wanted.has(picture) or @page.distance(picture.title) == 0
 }
 
 fn Worker.abandon(edit self, wanted: [Picture]) -> List<Picture> {
   unwanted = @transfers.active.filter_map((picture, transfer) => {
-    if transfer.stage is :downloading and not wanted.has(picture) { picture } else { none }
+    if transfer.stage is :downloading and not @matters(picture, wanted) { picture } else { none }
   })
 
   for picture in unwanted { @transfers.cancel(picture) }
@@ -156,7 +178,9 @@ fn Worker.start_downloads(edit self, wanted: [Picture], now: MonotonicTime) -> L
 fn Worker.next_wake(self, wanted: [Picture], now: MonotonicTime) -> MonotonicTime? {
   if @has_input_ended { return none }
 
-  wanted.filter_map(picture => @retries.due(picture)).filter(time => time > now).min()
+  var times = wanted.filter_map(picture => @retries.due(picture)).filter(time => time > now)
+  if @forecast.moving_until(now) is some(rest) { times.push(rest) }
+  times.min()
 }
 
 pub fn Worker.report(self, now: MonotonicTime) -> Report {

@@ -90,3 +90,46 @@ test "a press does nothing before there are any rows" {
   worker.change(:press(:down), at(0s))
   expect worker.step(at(0s)).download == []
 }
+
+test "the titles beside the view are fetched before any sharp picture" {
+  var worker = worker_of(1, 1, "abc d", lanes: 1)
+  expect worker.step(at(0ms)).download == [small("a")]
+  expect worker.deliver(small("a"), 50ms).download == [small("b")]
+  expect worker.deliver(small("b"), 100ms).download == [small("d")]
+  expect worker.deliver(small("d"), 150ms).download == [sharp("a")]
+}
+
+test "a held button moves the downloads ahead of the view" {
+  var worker = worker_of(2, 1, "abcdefghijklmnop")
+  _ = worker.step(at(0ms))
+  for column in 1..=4 {
+    worker.change(each(Change.press(:right), :focus(tile(0, column))), at(25ms * column))
+  }
+
+  left_behind = worker.step(at(100ms)).cancel
+  expect left_behind == [small("a"), small("b"), small("c"), small("d")]
+  for picture in left_behind { worker.note(picture, :canceled, at(100ms)) }
+  expect worker.step(at(100ms)).download == [small("j"), small("k"), small("l"), small("m")]
+}
+
+test "sharp pictures wait until the viewer is at rest, and go on while they're in view" {
+  var worker = worker_of(2, 1, "ab")
+  _ = worker.step(at(0ms))
+  expect worker.deliver(small("a"), 50ms).download == [sharp("a")]
+  worker.change(:press(:right), at(60ms))
+  expect worker.deliver(small("b"), 70ms).download == []
+
+  moving = worker.step(at(70ms))
+  expect moving.cancel == [] and moving.wake == at(360ms)
+  expect worker.step(at(360ms)).download == [sharp("b")]
+}
+
+test "once the input has ended, only the visible tiles are finished" {
+  var worker = worker_of(1, 1, "abc")
+  expect worker.step(at(0ms)).download == [small("a"), small("b")]
+  worker.end_input()
+  expect worker.step(at(0ms)).cancel == [small("b")] and not worker.is_done()
+  worker.note(small("b"), :canceled, at(0ms))
+  worker.note(small("a"), :failed, at(0ms))
+  expect worker.step(at(1h)).wake is none and worker.is_done()
+}
