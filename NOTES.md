@@ -22,4 +22,5 @@ SPEC.md is a brief, so these were decided here. Each is worth a look from the ow
 4. Space is freed from the tiles farthest from view, and freeing it never blanks a visible tile.
 5. A title's small picture comes before its sharp one, and the helper has one picture at a time.
 6. Once I stop pressing, every tile that I can see gets its picture, if the server has it.
-7. Downloads for titles that I've flown past don't hold up the ones that I'm looking at.
+7. Downloads for titles that I've flown past don't hold up the ones that I'm looking at for more
+   than a fifth of a second.

@@ -111,7 +111,7 @@ test "slow downloads give up their lanes when the viewer leaves" with scenarios 
 
     worker.close_input()
     expect worker.wait_for_exit(1s) == 0
-    expect worker.stdout().contains(" canceled=2 failed=0 ") and worker.stderr() == ""
+    expect worker.stdout().contains(" canceled=2 spared=0 failed=0 ") and worker.stderr() == ""
     expect not worker.stdout().contains("slow")
   })
 }
@@ -126,14 +126,15 @@ test "a tile gets its picture once the server is back" with scenarios {
     set_peer("art", :ok)
     wait_for_line(worker, "paint 0 0 alien sharp")
     expect worker.stdout().starts_with("report shown=1 late=1 blank_ms=2")
-    expect worker.stdout().contains(" downloads=2 canceled=0 failed=2 ")
+    expect worker.stdout().contains(" downloads=2 canceled=0 spared=0 failed=2 ")
   })
 }
 
 test "a download that takes too long fails" with scenarios {
   with_tool(() => {
     result = run_command(arguments("--timeout 1s"), input: "row 0 slow\n")
-    expect result.exit_code == 0 and result.stdout.contains(" downloads=1 canceled=0 failed=1 ")
+    expect result.exit_code == 0
+      and result.stdout.contains(" downloads=1 canceled=0 spared=0 failed=1 ")
   })
 }
 

@@ -62,5 +62,6 @@ pub fn report_line(report: Report) -> Text {
   Report { blanks, downloads, picture_bytes } = report
   "report shown={blanks.shown} late={blanks.late} blank_ms={blanks.total.ms()}"
     + " longest_blank_ms={blanks.longest.ms()} downloads={downloads.started}"
-    + " canceled={downloads.canceled} failed={downloads.failed} picture_bytes={picture_bytes}\n"
+    + " canceled={downloads.canceled} spared={downloads.spared} failed={downloads.failed}"
+    + " picture_bytes={picture_bytes}\n"
 }

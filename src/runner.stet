@@ -79,7 +79,8 @@ pub fn run(take worker: Worker, setup: Setup) -> Bool {
   not session.has_refused
 }
 
-// A message is only dropped when the program is stopping.
+// A message is only dropped if its task is canceled: when the program is stopping, or when it's the
+// progress of a download that has lost its permit.
 fn send(take message: Message) { _ = queue.put(inbox, message) }
 
 fn read_input() {
@@ -104,7 +105,10 @@ fn run_lane(server: Server) {
 }
 
 fn download(server: Server, picture: Picture) -> News {
-  file = server.download(picture, _ => {}) catch e { return failure(picture, "{e}") }
+  file = server.download(picture, progress => send(:news(picture, :progress(progress)))) catch e {
+    return failure(picture, "{e}")
+  }
+
   :downloaded(Frozen.of(file))
 }
 

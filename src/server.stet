@@ -1,12 +1,10 @@
 // The artwork server, which has each title's pictures at /small/TITLE and /sharp/TITLE.
 import error
 import web
+import ./abandon { Progress }
 import ./artwork { Picture }
 
 pub data Server { client: web.Client, max_file: u32, time_limit: Duration }
-
-// `size` is none if the server didn't give one.
-pub data Progress { received: Size, size: Size? }
 
 pub fn Server.download(self, picture: Picture, on_progress: fn(Progress)) -> List<u8> {
   claim if succeeds { result.size <= @max_file }
@@ -25,7 +23,7 @@ fn Server.read_file(self, picture: Picture, on_progress: fn(Progress)) -> List<u
 
   // A list that grew by doubling could take more than the lane's share of the budget.
   var file = List<u8>(), piece = List<u8>()
-  file.reserve(size else Int(@max_file))
+  file.reserve(size else @max_file)
   while call.next(edit piece) {
     received = @checked_size(file.size + piece.size)
     file.extend(piece)
@@ -35,8 +33,8 @@ fn Server.read_file(self, picture: Picture, on_progress: fn(Progress)) -> List<u
   file
 }
 
-fn Server.checked_size(self, bytes: Int) -> Size {
+fn Server.checked_size(self, bytes: Int) -> u32 {
   if not (0 <= bytes <= @max_file) { fail error.other("it's over {@max_file} bytes") }
 
-  bytes
+  u32(bytes)
 }

@@ -6,7 +6,7 @@ fn art() -> Server {
 }
 
 test "a picture is downloaded from its own address, with its progress" {
-  var http = web.FakeHttp { replies: [web.reply(200, "12345678")] }, received = 0
+  var http = web.FakeHttp { replies: [web.reply(200, "12345678")] }, received = u32(0)
   with Http = edit http {
     file = art().download(sharp("ac/dc?"), progress => { received = progress.received })
     expect file == "12345678".bytes and received == 8

@@ -1,4 +1,5 @@
 // The pictures that are on their way, from the start of a download to the end of its decoding.
+import ./abandon { Progress }
 import ./artwork { Picture }
 
 // A file or its pixels. These are passed between tasks, and never copied.
@@ -8,7 +9,14 @@ pub data Loaded { picture: Picture, pixels: Buffer }
 pub data Encoded { picture: Picture, file: Buffer }
 
 pub type Stage = downloading | canceling | downloaded(Buffer) | decoding | decoded(Buffer)
-pub data Transfer { started: MonotonicTime, stage: Stage }
+
+pub data Transfer {
+  started: MonotonicTime,
+  stage: Stage,
+  progress: Progress = Progress {},
+  // When it stopped mattering, if it's being allowed to finish anyway.
+  abandoned: MonotonicTime? = none,
+}
 
 // A transfer keeps its lane until its file is gone, even while it's being canceled. So the lanes
 // limit the memory for files, and a slow helper holds back the downloads.
@@ -35,6 +43,16 @@ pub fn Transfers.start(edit self, picture: Picture, now: MonotonicTime) {
   proved require @can_start(picture)
 
   @active[picture] = Transfer { started: now, stage: :downloading }
+}
+
+pub fn Transfers.note_progress(edit self, picture: Picture, progress: Progress) {
+  edit transfer = @active[picture]
+  transfer.progress = progress
+}
+
+pub fn Transfers.set_abandoned(edit self, picture: Picture, since: MonotonicTime?) {
+  edit transfer = @active[picture]
+  transfer.abandoned = since
 }
 
 pub fn Transfers.cancel(edit self, picture: Picture) {

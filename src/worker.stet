@@ -1,5 +1,6 @@
 // Makes every decision, and does no input or output. Tell it what has happened with `change` and
 // `note`, and then ask it what to do with `step`.
+import ./abandon { Progress }
 import ./artwork { Picture, Quality }
 import ./budget { Budget }
 import ./cache { Cache }
@@ -12,7 +13,7 @@ import ./transfers { Buffer, Encoded, Loaded, Transfers }
 pub type Change = set_row(Size, List<Text>) | remove_row(Size) | press(Direction) | focus(Tile)
 
 // What has become of a picture that's on its way.
-pub type News = downloaded(Buffer) | decoded(Buffer) | canceled | failed
+pub type News = progress(Progress) | downloaded(Buffer) | decoded(Buffer) | canceled | failed
 
 // The screen has to get these in the order of the fields. Then no tile is left with a picture
 // that's been freed, and the room for a picture is free before it's loaded.
@@ -27,7 +28,13 @@ pub data Step {
   wake: MonotonicTime?,
 }
 
-pub data Counts { started: Size = 0, canceled: Size = 0, failed: Size = 0 }
+pub data Counts {
+  started: Size = 0,
+  canceled: Size = 0,
+  spared: Size = 0,  // abandoned, but close enough to finish
+  failed: Size = 0,
+}
+
 pub data Report { blanks: Blanks, downloads: Counts, picture_bytes: Size }
 
 pub type Worker {
@@ -87,7 +94,11 @@ pub fn Worker.is_done(self) -> Bool { @has_input_ended and @transfers.active.is_
 
 pub fn Worker.note(edit self, picture: Picture, take news: News, now: MonotonicTime) {
   match take news {
-    :downloaded(file) => @transfers.note_downloaded(picture, file)
+    :progress(progress) => @transfers.note_progress(picture, progress)
+    :downloaded(file) => {
+      if @transfers.active[picture].abandoned is not none { @counts.spared += 1 }
+      @transfers.note_downloaded(picture, file)
+    }
     :decoded(pixels) => @transfers.note_decoded(picture, pixels)
     :canceled => {
       time_spent = @transfers.end(picture, now)
@@ -106,7 +117,7 @@ pub fn Worker.step(edit self, now: MonotonicTime) -> Step {
   drawing = @draw(now)
   wanted = @wanted(now)
   Step {
-    cancel: @abandon(wanted),
+    cancel: @review_downloads(wanted, now),
     download: @start_downloads(wanted, now),
     decode: @transfers.start_decoding(wanted),
     wake: if drawing.load is none { @next_wake(wanted, now) } else { now },
@@ -152,13 +163,29 @@ fn Worker.matters(self, picture: Picture, wanted: [Picture]) -> Bool {
   wanted.has(picture) or @page.distance(picture.title) == 0
 }
 
-fn Worker.abandon(edit self, wanted: [Picture]) -> List<Picture> {
-  unwanted = @transfers.active.filter_map((picture, transfer) => {
-    if transfer.stage is :downloading and not @matters(picture, wanted) { picture } else { none }
-  })
+// Returns the downloads to cancel.
+fn Worker.review_downloads(edit self, wanted: [Picture], now: MonotonicTime) -> List<Picture> {
+  var canceled = List<Picture>()
+  for picture, transfer in copy @transfers.active {
+    if transfer.stage is not :downloading { continue }
 
-  for picture in unwanted { @transfers.cancel(picture) }
-  unwanted
+    since = transfer.abandoned else now
+    if @matters(picture, wanted) {
+      @transfers.set_abandoned(picture, none)
+    } else if abandon.is_worth_finishing(transfer.progress, now - transfer.started, now - since)
+        and @could_be_shown(picture) {
+      @transfers.set_abandoned(picture, since)
+    } else {
+      @transfers.cancel(picture)
+      canceled.push(picture)
+    }
+  }
+
+  canceled
+}
+
+fn Worker.could_be_shown(self, picture: Picture) -> Bool {
+  @page.has(picture.title) and @held.can_take(picture, @page)
 }
 
 fn Worker.start_downloads(edit self, wanted: [Picture], now: MonotonicTime) -> List<Picture> {
@@ -176,10 +203,15 @@ fn Worker.start_downloads(edit self, wanted: [Picture], now: MonotonicTime) -> L
 }
 
 fn Worker.next_wake(self, wanted: [Picture], now: MonotonicTime) -> MonotonicTime? {
-  if @has_input_ended { return none }
+  var times = @transfers.active.filter_map((_, transfer) => {
+    if transfer.stage is :downloading { (try transfer.abandoned) + abandon.grace } else { none }
+  })
 
-  var times = wanted.filter_map(picture => @retries.due(picture)).filter(time => time > now)
-  if @forecast.moving_until(now) is some(rest) { times.push(rest) }
+  if not @has_input_ended {
+    times.append(wanted.filter_map(picture => @retries.due(picture)).filter(time => time > now))
+    if @forecast.moving_until(now) is some(rest) { times.push(rest) }
+  }
+
   times.min()
 }
 

@@ -133,3 +133,43 @@ test "once the input has ended, only the visible tiles are finished" {
   worker.note(small("a"), :failed, at(0ms))
   expect worker.step(at(1h)).wake is none and worker.is_done()
 }
+
+// At 90 ms the viewer jumps away from "a", when some of its 100 bytes have come.
+fn leaving_a(received: u32) -> Worker {
+  var worker = worker_of(1, 1, "abcdefgh", lanes: 1)
+  _ = worker.step(at(0ms))
+  worker.note(small("a"), :progress(Progress { received, size: 100 }), at(90ms))
+  worker.change(:focus(tile(0, 6)), at(90ms))
+  worker
+}
+
+test "an abandoned download is finished if it's close, and kept for later" {
+  var far = leaving_a(10), close = leaving_a(90)
+  expect far.step(at(90ms)).cancel == [small("a")]
+  expect close.step(at(90ms)).cancel == []
+  expect close.deliver(small("a"), 100ms).drawing.load?.picture == small("a")
+  expect close.painted_tiles(100ms) == []
+  expect close.report(at(100ms)).downloads.spared == 1
+
+  close.change(:focus(tile(0, 0)), at(1s))
+  expect close.painted_tiles(1s) == [tile(0, 0)]
+}
+
+test "an abandoned download that stalls is canceled after all" {
+  var worker = leaving_a(99)
+  expect worker.step(at(90ms)).wake == at(290ms)
+  expect worker.step(at(290ms)).cancel == [small("a")]
+}
+
+test "an abandoned download goes on if the viewer comes back" {
+  var worker = leaving_a(99)
+  _ = worker.step(at(90ms))
+  worker.change(:focus(tile(0, 0)), at(200ms))
+  expect worker.step(at(200ms)).cancel == [] and worker.step(at(5s)).cancel == []
+}
+
+test "a download for a title that's in no row isn't finished, however close it is" {
+  var worker = leaving_a(99)
+  worker.change(:set_row(0, titles("xyz")), at(90ms))
+  expect worker.step(at(90ms)).cancel == [small("a")]
+}
