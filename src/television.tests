@@ -1,0 +1,238 @@
+// Plays random viewers against the worker, on a plain model of a television, a network and a
+// helper. The model is written from README.md, and checks the rules in NOTES.md at every command.
+import random
+import ./abandon { Progress }
+import ./artwork { Picture }
+import ./budget { Budget }
+import ./helpers { at, small, tile, tiny }
+import ./layout { Direction, Grid, Tile }
+import ./worker { Change, Drawing, Step, Worker }
+
+const columns = 3
+const rows = 2
+const lanes = 3
+const max_file = 10
+
+// That's all of the budget that isn't for the screen's pictures.
+const work_bytes = lanes * max_file + 2 * 16
+
+data Row { titles: List<Text>, column: Int }
+type Fetch = running | canceled | waiting_for_helper | with_helper
+
+type Television {
+  worker: Worker,
+  budget: Int,
+  now: Duration = 0ms,
+  wake: MonotonicTime? = none,
+  rows: List<Row> = [],
+  row: Int = 0,
+  loaded: Set<Picture> = Set(),
+  painted: Map<Tile, Picture> = Map(),
+  fetches: Map<Picture, Fetch> = Map(),
+  blank_time: Duration = 0ms,
+}
+
+fn Television.new(picture_bytes: Size) -> Television {
+  total = work_bytes + picture_bytes
+  limits = Budget { total, grid: Grid { columns, rows }, sizes: tiny, lanes, max_file }
+  Television { worker: Worker.new(limits) else panic("it holds a screenful"), budget: total }
+}
+
+// How many places a window has to scroll to show a position.
+fn scroll_to(position: Int, focus: Int, count: Int, window: Int) -> Int {
+  first = max(min(focus, count - window), 0)
+  max(max(first - position, position - (first + window - 1)), 0)
+}
+
+fn Television.tiles(self) -> List<(Tile, Text, Int)> {
+  var tiles = List<(Tile, Text, Int)>()
+  for index, row in @rows {
+    for column, title in row.titles {
+      distance = scroll_to(index, @row, @rows.size, rows)
+        + scroll_to(column, row.column, row.titles.size, columns)
+      tiles.push((tile(index, column), title, distance))
+    }
+  }
+
+  tiles
+}
+
+fn Television.visible(self) -> Map<Tile, Text> {
+  Map.of(@tiles().filter(entry => entry.2 == 0), entry => (entry.0, entry.1))
+}
+
+fn Television.distance(self, title: Str) -> Int {
+  @tiles().filter(entry => entry.1 == title).map(entry => entry.2).min() else 1000
+}
+
+fn within(position: Int, count: Int) -> Int { max(min(position, count - 1), 0) }
+
+fn Television.apply(edit self, change: Change) {
+  match change {
+    :set_row(index, titles) => {
+      if index == @rows.size { @rows.push(Row { titles: [], column: 0 }) }
+      @rows[index] = Row { titles, column: within(@rows[index].column, titles.size) }
+    }
+    :remove_row(index) => {
+      @rows.remove(index)
+      @row = within(if index < @row { @row - 1 } else { @row }, @rows.size)
+    }
+    :press(:up) => @row = within(@row - 1, @rows.size)
+    :press(:down) => @row = within(@row + 1, @rows.size)
+    :press(way) => if edit @rows.get(@row) is some(row) {
+      row.column = within(row.column + if way is :left { -1 } else { 1 }, row.titles.size)
+    }
+    :focus(target) => {
+      @row = target.row
+      @rows[target.row].column = target.column
+    }
+  }
+
+  @worker.change(change, at(@now))
+
+  // A television blanks these tiles by itself, without waiting to be told.
+  visible = @visible()
+  @painted.retain((place, picture) => visible.get(place) == picture.title)
+}
+
+fn Television.draw(edit self, drawing: Drawing) {
+  visible = @visible()
+  was_painted = @painted.keys()
+  for place in drawing.clear { @painted.swap_remove(place) }
+  for paint in drawing.paint {
+    expect visible.get(paint.tile) == paint.picture.title and @loaded.has(paint.picture)
+    @painted[paint.tile] = paint.picture
+  }
+
+  for picture in drawing.free {
+    expect @loaded.all(other => @distance(other.title) <= @distance(picture.title))
+    expect @loaded.swap_remove(picture) and not @painted.values().has(picture)
+  }
+
+  // No visible tile went blank, and none is blank while its title has a picture.
+  expect was_painted.all(place => @painted.has(place))
+  expect visible.all((place, title) => @painted.has(place) or not @loaded.has(small(title)))
+
+  if drawing.load is some(load) {
+    expect load.pixels.value == "pixels of file {load.picture}".bytes
+    expect @loaded.add(load.picture)
+  }
+
+  bytes = @loaded.keys().sum(picture => if picture.quality is :small { 4 } else { 16 })
+  expect bytes + work_bytes <= @budget and bytes == @worker.report(at(@now)).picture_bytes
+}
+
+fn Television.start_work(edit self, step: Step) {
+  for picture in step.cancel { expect @fetches.put(picture, :canceled) == :running }
+  for picture in step.download {
+    expect not @loaded.has(picture) and @fetches.put(picture, :running) is none
+    expect picture.quality is :small or @loaded.has(small(picture.title))
+  }
+
+  expect @fetches.size <= lanes
+  if step.decode is some(encoded) {
+    expect not @fetches.values().has(:with_helper)
+    expect encoded.file.value == "file {encoded.picture}".bytes
+    expect @fetches.put(encoded.picture, :with_helper) == :waiting_for_helper
+  }
+}
+
+fn Television.step(edit self) {
+  step = @worker.step(at(@now))
+  @draw(step.drawing)
+  @start_work(step)
+  @wake = step.wake
+  if @wake is some(time) { expect time > at(@now) or step.drawing.load is not none }
+}
+
+// Lets time pass, with a step whenever the worker asked for one.
+fn Television.wait(edit self, time: Duration) {
+  end = @now + time
+  @step()
+  while @now < end {
+    next = min(@wake.map(wake => wake - at(0ms)) else end, end)
+    @blank_time += (next - @now) * (@visible().size - @painted.size)
+    @now = next
+    @step()
+  }
+}
+
+// Has a download or the helper finish what it's doing.
+fn Television.finish(edit self, picture: Picture, works: Bool) {
+  match @fetches[picture] {
+    :waiting_for_helper => {}
+    :running | :canceled if works => {
+      @fetches[picture] = :waiting_for_helper
+      @worker.note(picture, :downloaded(Frozen.of(copy "file {picture}".bytes)), at(@now))
+    }
+    :with_helper if works => {
+      @fetches.swap_remove(picture)
+      @worker.note(picture, :decoded(Frozen.of(copy "pixels of file {picture}".bytes)), at(@now))
+    }
+    else => {
+      was_canceled = @fetches.swap_remove(picture) == :canceled
+      @worker.note(picture, if was_canceled { :canceled } else { :failed }, at(@now))
+    }
+  }
+}
+
+fn Television.random_change(self, edit rng: random.Rng, held: Direction) -> Change {
+  index = rng.below(min(@rows.size + 1, 5))
+  match rng.below(12) {
+    0 if index < @rows.size => :remove_row(index)
+    1 if index < @rows.size => :focus(tile(index, rng.below(max(@rows[index].titles.size, 1))))
+    0..=3 => :set_row(index, List.filled_by(rng.below(14), _ => "t{rng.below(20)}"))
+    else => :press(held)
+  }
+}
+
+fn Television.play(edit self, seed: u64) {
+  var rng = random.new(seed), held = Direction.right
+  for _ in 0..400 {
+    busy = copy rng.choice(@fetches.keys())
+    match rng.below(12) {
+      0 => held = Direction.all[rng.below(4)]
+      1..=3 => @apply(@random_change(edit rng, held))
+      4 => @wait(1ms * rng.below(400))
+      5..=6 => @wait(1ms * rng.below(30))
+      7 => if busy is some(picture) and @fetches[picture] is :running | :canceled {
+        progress = Progress { received: u32(rng.below(max_file + 1)), size: max_file }
+        @worker.note(picture, :progress(progress), at(@now))
+      }
+      else => if busy is some(picture) { @finish(picture, works: rng.below(8) > 0) }
+    }
+  }
+}
+
+// The viewer lets go, and from now on everything works.
+fn Television.settle(edit self) {
+  @wait(2m)
+  for _ in 0..200 {
+    if @fetches.is_empty() and @wake is none { return }
+    for picture in @fetches.keys() { @finish(picture, works: true) }
+    @wait(10ms)
+  }
+
+  panic("the worker never stops fetching")
+}
+
+// The first only holds a screenful of small pictures, and the last holds every picture.
+table Memory | bytes: Size {
+  least      | 24
+  tight      | 44
+  modest     | 100
+  ample      | 400
+}
+
+test "every rule holds, whatever the viewer and the network do" (seed: u64, memory: Memory) {
+  var television = Television.new(memory.bytes)
+  television.play(seed)
+  television.settle()
+
+  expect television.painted.size == television.visible().size
+  if memory is :ample {
+    expect television.painted.all((_, picture) => picture.quality is :sharp)
+  }
+
+  expect television.worker.report(at(television.now)).blanks.total == television.blank_time
+}
