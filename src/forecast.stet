@@ -73,9 +73,9 @@ fn Forecast.likely_views(self, page: Layout, now: MonotonicTime) -> List<(Direct
   screenful = Int(if direction is :left | :right { page.grid.columns } else { page.grid.rows })
   if @moving_until(now) is not none and @last?.repeat is some(repeat) {
     // The titles that are visible now may be gone before their pictures could arrive. So begin with
-    // the nearest view that would still have half of its time on screen left, and leave those
-    // before it until there's a lane to spare.
-    aim = @latency / repeat + screenful / 2
+    // the first ones that can be ready as they come into view, and leave those before them until
+    // there's a lane to spare.
+    aim = @latency / repeat + screenful
     ahead = List.filled_by(horizon / repeat + 1, index => aim + index)
     before = List.filled_by(aim, index => aim - 1 - index)
     return (ahead + before).map(presses => (direction, presses))

@@ -22,29 +22,29 @@ test "at rest, what's visible comes first, then each neighbor, then a screenful 
 test "a held button looks a second ahead, and not behind" {
   var page = layout_of(2, 1, "{alphabet} 12")
   page.set_focus(tile(0, 10))
-  expect holding(:right, 200ms).letters(page, 1s) == "lmnopqrk"
-  expect holding(:right, 100ms).letters(page, 1s) == "mnopqrstuvwxlk"
-  expect holding(:left, 200ms).letters(page, 1s) == "jkihgfel"
+  expect holding(:right, 200ms).letters(page, 1s) == "mnopqrslk"
+  expect holding(:right, 100ms).letters(page, 1s) == "nopqrstuvwxymlk"
+  expect holding(:left, 200ms).letters(page, 1s) == "ijhgfedkl"
 }
 
 test "the rows that stay on screen aren't put off while one row flies by" {
-  expect holding(:right, 200ms).letters(layout_of(2, 2, "{alphabet} 12"), 1s) == "bc12defgha"
+  expect holding(:right, 200ms).letters(layout_of(2, 2, "{alphabet} 12"), 1s) == "cd12efghiba"
 }
 
 test "holding down looks at each row where it was left" {
   var page = layout_of(1, 1, "a bB c d e f g h")
   page.set_focus(tile(1, 1))
   page.set_focus(tile(0, 0))
-  expect holding(:down, 250ms).letters(page, 1s) == "aBcde"
+  expect holding(:down, 250ms).letters(page, 1s) == "Bcdefa"
 }
 
 test "a slow network aims further ahead" {
   page = layout_of(2, 1, alphabet)
   var forecast = holding(:right, 100ms)
   forecast.note_unfinished(10ms)
-  expect forecast.letters(page, 1s).starts_with("cd")
+  expect forecast.letters(page, 1s).starts_with("de")
   forecast.note_unfinished(1700ms)
-  expect forecast.letters(page, 1s).starts_with("gh")
+  expect forecast.letters(page, 1s).starts_with("hi")
 }
 
 test "letting go, turning or jumping ends the flight" {
@@ -59,5 +59,5 @@ test "letting go, turning or jumping ends the flight" {
 }
 
 test "presses with no time between them look only so far" {
-  expect holding(:right, 0ms).likely_views(layout_of(2, 1, alphabet), at(1s)).size == 46
+  expect holding(:right, 0ms).likely_views(layout_of(2, 1, alphabet), at(1s)).size == 47
 }

@@ -179,3 +179,19 @@ test "whatever the server does, a tile only gets its own title's pixels" with sc
     expect lines_of(result.stdout, "paint").all(line => tiles.has(line.cut_last(' ').0))
   })
 }
+
+test "a viewer who flies past 300 titles sees no blank tile after the first screen" with scenarios {
+  with_tool(() => {
+    worker = start_command(arguments("--rows 1"))
+    worker.type_text("row 0 {List.filled_by(400, index => "t{index}").join(" ")}\n")
+    wait(2s)
+    for _ in 0..300 {
+      worker.type_text("right\n")
+      wait(50ms)
+    }
+
+    worker.close_input()
+    expect worker.wait_for_exit(5s) == 0
+    expect worker.stdout().contains("report shown=306 late=6 ")
+  })
+}

@@ -109,7 +109,7 @@ test "a held button moves the downloads ahead of the view" {
   left_behind = worker.step(at(100ms)).cancel
   expect left_behind == [small("a"), small("b"), small("c"), small("d")]
   for picture in left_behind { worker.note(picture, :canceled, at(100ms)) }
-  expect worker.step(at(100ms)).download == [small("j"), small("k"), small("l"), small("m")]
+  expect worker.step(at(100ms)).download == [small("k"), small("l"), small("m"), small("n")]
 }
 
 test "sharp pictures wait until the viewer is at rest, and go on while they're in view" {
