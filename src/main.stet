@@ -2,6 +2,7 @@
 //
 // Reads row layouts and remote control presses, and writes what the television should paint.
 import cli
+import client
 import io
 import settings
 import sockets
@@ -58,10 +59,18 @@ fn run(options: Options) -> u8 {
   worker = Worker.new(limits)
     else fail bad_option("with these options, --budget has to be at least {limits.minimum()}")
 
-  client = web.Client { site }
-  server = Server { client, max_file: limits.max_file, time_limit: options.timeout }
+  server = Server {
+    client: web.Client { site },
+    max_file: limits.max_file,
+    time_limit: options.timeout,
+  }
+
   setup = Setup { limits, server, decoder: options.decoder, decode_limit: options.timeout }
-  if runner.run(worker, setup) { 0 } else { 1 }
+
+  // The runner logs each failure with its title, so the client needn't.
+  with Http = client.new_pool(quiet: true) {
+    if runner.run(worker, setup) { 0 } else { 1 }
+  }
 }
 
 fn main() -> u8 {

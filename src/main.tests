@@ -135,6 +135,7 @@ test "a download that takes too long fails" with scenarios {
     result = run_command(arguments("--timeout 1s"), input: "row 0 slow\n")
     expect result.exit_code == 0
       and result.stdout.contains(" downloads=1 canceled=0 spared=0 failed=1 ")
+    expect result.stderr.lines().size == 1
   })
 }
 
