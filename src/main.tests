@@ -1,5 +1,7 @@
 // These tests run the real main on a simulated machine, with a fake server and a fake helper.
 import io
+import net
+import tasks
 import server/scenarios {
   CommandResult, FakeResponse, HostProcess, PeerRequest, Peers, becomes_true, peer_address,
   run_command, set_peer, start_command, wait,
@@ -195,4 +197,35 @@ test "a viewer who flies past 300 titles sees no blank tile after the first scre
     expect worker.wait_for_exit(5s) == 0
     expect worker.stdout().contains("report shown=306 late=6 ")
   })
+}
+
+// Sends the first 990 bytes of one 1,000-byte file at once, and the rest after half a second.
+fn serve_in_two_parts() {
+  listener = net.listen("127.0.0.1", 7000)
+  :ok(conn) = listener.next_client() else return
+  _ = conn.next()
+  conn.add("HTTP/1.1 200 OK\r\ncontent-length: 1000\r\n\r\n{"a".repeat(990)}")
+  _ = tasks.sleep(500ms)
+  conn.add("a".repeat(10))
+  _ = tasks.sleep(forever)
+}
+
+test "a download that's nearly done is finished after the viewer has left" with scenarios {
+  scenarios.run(
+    main,
+    autostart: false,
+    other_programs: other_program,
+    beside: () => serve_in_two_parts() catch e { panic("the server broke: {e}") },
+    () => {
+      worker = start_command(
+        "--server http://127.0.0.1:7000 --decoder helper --small 1x1 --columns 1 --downloads 1"
+      )
+      worker.type_text("row 0 a b c d e f\n")
+      wait(450ms)
+      worker.type_text("focus 0 5\n")
+      wait_for_line(worker, "load a small 1 1 YWFhYQ==")
+      worker.type_text("report\n")
+      expect becomes_true(1s, () => worker.stdout().contains(" canceled=0 spared=1 "))
+    },
+  )
 }

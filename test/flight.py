@@ -1,0 +1,82 @@
+#!/usr/bin/env python3
+"""Flies the built program past hundreds of titles, with the demo's real server and helper."""
+import base64
+import os
+import subprocess
+import sys
+import threading
+import time
+from http.server import ThreadingHTTPServer
+from pathlib import Path
+
+DEMO = Path(__file__).resolve().parent.parent / "demo"
+sys.dont_write_bytecode = True
+sys.path.insert(0, str(DEMO))
+import server
+
+# With the default sizes this leaves room for 80 small pictures, so it's always freeing some.
+WORK_BYTES = 4 * 524_288 + 2 * 230_400
+BUDGET = WORK_BYTES + 80 * 14_400
+
+
+def title_at(row, column):
+    return f"title-{row * 100 + column}"
+
+
+def run(row_count, row_size, presses, pause):
+    """Returns the output's lines, for a viewer who holds the right button."""
+    command = [
+        os.environ["PROGRAM"], "--server", f"http://127.0.0.1:{artwork.server_port}",
+        "--decoder", str(DEMO / "decoder.py"), "--budget", str(BUDGET),
+    ]
+    with open("out", "w") as out:
+        worker = subprocess.Popen(command, stdin=subprocess.PIPE, stdout=out, text=True, bufsize=1)
+        for row in range(row_count):
+            titles = " ".join(title_at(row, column) for column in range(row_size))
+            worker.stdin.write(f"row {row} {titles}\n")
+        for _ in range(presses):
+            worker.stdin.write("right\n")
+            time.sleep(pause)
+        worker.stdin.close()
+        assert worker.wait(60) == 0
+
+    return Path("out").read_text().splitlines()
+
+
+def check(lines, last_column):
+    loaded, painted = {}, {}
+    for line in lines:
+        match line.split():
+            case ["load", title, quality, width, height, text]:
+                pixels = bytearray(base64.b64decode(text, validate=True))
+                assert (title, quality) not in loaded
+                loaded[title, quality] = len(pixels)
+                del pixels[3::4]
+                assert pixels == server.rgb_pixels(title, int(width), int(height))
+                assert sum(loaded.values()) + WORK_BYTES <= BUDGET
+            case ["paint", row, column, title, quality]:
+                assert title == title_at(int(row), int(column)) and (title, quality) in loaded
+                painted[int(row), int(column)] = (title, quality)
+            case ["clear", row, column]:
+                del painted[int(row), int(column)]
+            case ["free", title, quality]:
+                assert (title, quality) not in painted.values()
+                del loaded[title, quality]
+            case ["report", *counts]:
+                assert "failed=0" in counts and f"picture_bytes={sum(loaded.values())}" in counts
+            case _:
+                raise AssertionError(line[:80])
+
+    firsts = [last_column, 0, 0]
+    assert set(painted) == {(row, firsts[row] + step) for row in range(3) for step in range(6)}
+    assert lines[-1].startswith("report ")
+    print(lines[-1])
+
+
+artwork = ThreadingHTTPServer(("127.0.0.1", 0), server.Handler)
+threading.Thread(target=artwork.serve_forever, daemon=True).start()
+
+check(run(row_count=5, row_size=400, presses=300, pause=0.03), last_column=300)
+
+# Far more than a television has: 500,000 tiles, and presses as fast as a pipe can bring them.
+check(run(row_count=100, row_size=5000, presses=4000, pause=0), last_column=4000)
