@@ -67,11 +67,14 @@ pub fn Forecast.titles(self, page: Layout, now: MonotonicTime) -> List<Text> {
   titles.keys()
 }
 
-// Each view is given as a number of presses from here.
+// Each view is given as a number of presses from here. Until the viewer is at rest, none of them is
+// behind, so that the downloads for what was just left are abandoned. After a jump, any way may be.
 fn Forecast.likely_views(self, page: Layout, now: MonotonicTime) -> List<(Direction, Size)> {
   direction = @last?.direction else :right
   screenful = Int(if direction is :left | :right { page.grid.columns } else { page.grid.rows })
-  if @moving_until(now) is not none and @last?.repeat is some(repeat) {
+  is_moving = @moving_until(now) is not none
+  if is_moving and @last?.direction is none { return [(direction, 0)] }
+  if is_moving and @last?.repeat is some(repeat) {
     // The titles that are visible now may be gone before their pictures could arrive. So begin with
     // the first ones that can be ready as they come into view, and leave those before them until
     // there's a lane to spare.
@@ -83,7 +86,10 @@ fn Forecast.likely_views(self, page: Layout, now: MonotonicTime) -> List<(Direct
 
   // The viewer could press any button next, but will probably go on the same way.
   var views: List<(Direction, Size)> = [(direction, 0), (direction, 1)]
-  for other in Direction.all { views.push((other, 1)) }
+  for other in Direction.all {
+    if not (is_moving and other.is_opposite(direction)) { views.push((other, 1)) }
+  }
+
   for presses in 2..=screenful { views.push((direction, presses)) }
   views
 }

@@ -53,9 +53,9 @@ test "letting go, turning or jumping ends the flight" {
   expect forecast.moving_until(at(1299ms)) == at(1300ms)
   expect forecast.moving_until(at(1300ms)) is none and forecast.letters(page, 1300ms) == "abcd"
 
-  way = each(some(Direction.left), none)
-  forecast.note_move(way, at(1100ms))
-  expect forecast.letters(page, 1100ms).starts_with("abc")
+  forecast.note_move(each(some(Direction.left), none), at(1100ms))
+  expect forecast.letters(page, 1100ms) == "ab"
+  expect forecast.letters(page, 1400ms).starts_with("abc")
 }
 
 test "presses with no time between them look only so far" {

@@ -16,6 +16,10 @@ pub table Direction | rows: Int | columns: Int {
   up                | -1        | 0
 }
 
+pub fn Direction.is_opposite(self, other: Direction) -> Bool {
+  @rows == -other.rows and @columns == -other.columns
+}
+
 pub table Refusal | message: LogLine {
   no_such_row     | "there's no such row"
   no_such_tile    | "there's no such tile"

@@ -173,3 +173,17 @@ test "a download for a title that's in no row isn't finished, however close it i
   worker.change(:set_row(0, titles("xyz")), at(90ms))
   expect worker.step(at(90ms)).cancel == [small("a")]
 }
+
+test "the row that was just left doesn't keep its lanes from the row that's now in view" {
+  var worker = worker_of(2, 1, "ab cd ef", lanes: 2)
+  expect worker.step(at(0ms)).download == [small("a"), small("b")]
+  worker.change(:press(:down), at(10ms))
+  expect worker.step(at(10ms)).cancel == [small("a"), small("b")]
+}
+
+test "nor does a title that a short jump has just left" {
+  var worker = worker_of(2, 1, "abcdef", lanes: 2)
+  _ = worker.step(at(0ms))
+  worker.change(:focus(tile(0, 2)), at(10ms))
+  expect worker.step(at(10ms)).cancel == [small("a"), small("b")]
+}
