@@ -24,7 +24,7 @@ pub fn Cache.has(self, picture: Picture) -> Bool {
 }
 
 // Whether this is the picture that its title needs next.
-fn Cache.is_next(self, picture: Picture) -> Bool {
+pub fn Cache.is_next(self, picture: Picture) -> Bool {
   match picture.quality {
     :small => not @best.has(picture.title)
     :sharp => @best.get(picture.title) == :small

@@ -88,6 +88,10 @@ pub fn Transfers.note_decoded(edit self, picture: Picture, take pixels: Buffer) 
 }
 
 pub fn Transfers.decoded(self) -> Loaded? {
+  claim if result is some(loaded) {
+    @active.get(loaded.picture)?.stage == :decoded(loaded.pixels)
+  }
+
   for picture, transfer in @active {
     if transfer.stage is :decoded(pixels) { return Loaded { picture, pixels } }
   }

@@ -38,6 +38,7 @@ pub data Counts {
 pub data Report { blanks: Blanks, downloads: Counts, picture_bytes: Size }
 
 pub type Worker {
+  limits: Budget,
   page: Layout,
   held: Cache,
   transfers: Transfers,
@@ -48,10 +49,19 @@ pub type Worker {
   counts: Counts = Counts {},
   has_input_ended: Bool = false,
 }
+  claim @held.sizes == @limits.sizes and @transfers.lanes == @limits.lanes
+  claim @limits.for_pictures() == @held.capacity
+
+  // The screen's pictures, a file for each transfer and two pictures in passing fit in the budget.
+  claim @held.used
+      + @transfers.active.size * @limits.max_file
+      + 2 * max(@limits.sizes.small.bytes(), @limits.sizes.sharp.bytes())
+    <= @limits.total
 
 // Returns none if the budget is below its minimum.
 pub fn Worker.new(limits: Budget) -> Worker? {
   Worker {
+    limits,
     page: Layout.new(limits.grid),
     held: Cache.new(try limits.for_pictures(), limits.sizes),
     transfers: Transfers.new(limits.lanes),
@@ -114,6 +124,33 @@ pub fn Worker.note(edit self, picture: Picture, take news: News, now: MonotonicT
 }
 
 pub fn Worker.step(edit self, now: MonotonicTime) -> Step {
+  // A picture is only painted on a tile that has its title now.
+  claim every paint in result.drawing.paint { @page.title_at(paint.tile) == paint.picture.title }
+
+  // A title that's in view never loses its last picture.
+  claim every title: Text {
+    if @page.distance(title) == 0 and (old @held).best.has(title) { @held.best.has(title) }
+  }
+
+  // The pictures that are counted are exactly those that the screen was told to load and not free.
+  claim every picture: Picture {
+    @held.has(picture)
+      == (result.drawing.load?.picture == picture
+        or ((old @held).has(picture) and not result.drawing.free.has(picture)))
+  }
+
+  // No picture is downloaded while it's held or already being downloaded, or twice in one step.
+  claim every picture in result.download {
+    not @held.has(picture)
+      and (old @transfers).active.get(picture)?.stage != :downloading
+      and result.download.count(other => other == picture) == 1
+  }
+
+  // A sharp picture is only downloaded once its title has a small one.
+  claim every picture in result.download {
+    if picture.quality is :sharp { @held.best.has(picture.title) }
+  }
+
   drawing = @draw(now)
   wanted = @wanted(now)
   Step {
@@ -128,6 +165,21 @@ pub fn Worker.step(edit self, now: MonotonicTime) -> Step {
 // A new picture isn't painted until the next step. Its pixels can take a while to send, and a paint
 // that waited behind them could miss a change to the layout.
 fn Worker.draw(edit self, now: MonotonicTime) -> Drawing {
+  claim every paint in result.paint { @page.title_at(paint.tile) == paint.picture.title }
+  claim every title: Text {
+    if @page.distance(title) == 0 and (old @held).best.has(title) { @held.best.has(title) }
+  }
+
+  claim every picture: Picture {
+    @held.has(picture)
+      == (result.load?.picture == picture
+        or ((old @held).has(picture) and not result.free.has(picture)))
+  }
+
+  claim every picture, transfer in (old @transfers).active {
+    if transfer.stage is :downloading { @transfers.active.has(picture) }
+  }
+
   load = @take_decoded(now)
   free = if load is some(loaded) { @held.make_room(loaded.picture, @page) } else { [] }
   paint = @screen.repaint(@page, @held, now)
@@ -165,6 +217,10 @@ fn Worker.matters(self, picture: Picture, wanted: [Picture]) -> Bool {
 
 // Returns the downloads to cancel.
 fn Worker.review_downloads(edit self, wanted: [Picture], now: MonotonicTime) -> List<Picture> {
+  claim every picture: Picture {
+    @transfers.active.has(picture) == (old @transfers).active.has(picture)
+  }
+
   var canceled = List<Picture>()
   for picture, transfer in copy @transfers.active {
     if transfer.stage is not :downloading { continue }
@@ -189,8 +245,18 @@ fn Worker.could_be_shown(self, picture: Picture) -> Bool {
 }
 
 fn Worker.start_downloads(edit self, wanted: [Picture], now: MonotonicTime) -> List<Picture> {
+  claim every picture in result {
+    @held.is_next(picture)
+      and not (old @transfers).active.has(picture)
+      and result.count(other => other == picture) == 1
+  }
+
   var started = List<Picture>()
   for picture in wanted {
+    invariant every other: Picture {
+      @transfers.active.has(other) == ((old @transfers).active.has(other) or started.has(other))
+    }
+
     if @retries.due(picture) is some(due) and (now < due or @has_input_ended) { continue }
     if not @transfers.can_start(picture) or not @held.can_take(picture, @page) { continue }
 
