@@ -31,12 +31,23 @@ pub const nowhere = Int.max_value()
 
 type Row { titles: List<Text>, focused_column: Size = 0 }
 
+// Each title's tiles, so that its distance can be found without searching the rows.
+type Places = Map<Text, List<Tile>>
+
 pub type Layout {
   pub readonly grid: Grid,
   rows: List<Row> = [],
   focused_row: Size = 0,
-  // Each title's tiles, so that its distance can be found without searching the rows.
-  places: Map<Text, List<Tile>> = Map(),
+  places: Places = Map(),
+}
+  claim lists_every_tile(@places, @rows)
+  claim @focused_row < max(@rows.size, 1)
+  claim every row in @rows { row.focused_column < max(row.titles.size, 1) }
+
+spec fn lists_every_tile(places: Places, rows: [Row]) -> Bool {
+  every index, row in rows {
+    every column, title in row.titles { is_listed(places, title, Tile { row: index, column }) }
+  }
 }
 
 pub fn Layout.new(grid: Grid) -> Layout { Layout { grid } }
@@ -61,9 +72,9 @@ pub fn Layout.set_row(edit self, index: Size, take titles: List<Text>) {
   if index > @rows.size { fail Refusal.skipped_row }
   if index == @rows.size { @rows.push(Row { titles: [] }) }
 
-  @remove_places(index)
+  remove_places(edit @places, index, @rows[index].titles)
   @rows[index] = Row { focused_column: moved(@rows[index].focused_column, 0, titles.size), titles }
-  @add_places(index)
+  add_places(edit @places, index, @rows[index].titles)
 }
 
 // Removes a row, so that those below it move up. The focus stays on its row if that's still there.
@@ -73,20 +84,49 @@ pub fn Layout.remove_row(edit self, index: Size) {
   @rows.remove(index)
   @focused_row = moved(@focused_row, if index < @focused_row { -1 } else { 0 }, @rows.size)
   @places.clear()
-  for row in 0..@rows.size { @add_places(row) }
-}
+  for row in 0..@rows.size {
+    invariant lists_every_tile(@places, @rows[..row])
 
-fn Layout.add_places(edit self, row: Size) {
-  for column, title in @rows[row].titles {
-    @places.get_or_insert(title, []).push(Tile { row, column })
+    add_places(edit @places, row, @rows[row].titles)
   }
 }
 
-fn Layout.remove_places(edit self, row: Size) {
-  for title in Set.of(@rows[row].titles) {
-    edit tiles = @places[title]
+spec fn is_listed(places: Places, title: Text, tile: Tile) -> Bool {
+  places.get(title) is some(tiles) and tiles.has(tile)
+}
+
+fn add_places(edit places: Places, row: Size, titles: [Text]) {
+  claim every column, title in titles { is_listed(places, title, Tile { row, column }) }
+  claim every title: Text, tile: Tile {
+    if is_listed(old places, title, tile) { is_listed(places, title, tile) }
+  }
+
+  for column, title in titles {
+    invariant every done in 0..column {
+      is_listed(places, titles[done], Tile { row, column: done })
+    }
+
+    invariant every other: Text, tile: Tile {
+      if is_listed(old places, other, tile) { is_listed(places, other, tile) }
+    }
+
+    places.get_or_insert(title, []).push(Tile { row, column })
+  }
+}
+
+fn remove_places(edit places: Places, row: Size, titles: [Text]) {
+  claim every title: Text, tile: Tile {
+    if tile.row != row and is_listed(old places, title, tile) { is_listed(places, title, tile) }
+  }
+
+  for title in Set.of(titles) {
+    invariant every other: Text, tile: Tile {
+      if tile.row != row and is_listed(old places, other, tile) { is_listed(places, other, tile) }
+    }
+
+    edit tiles = places[title]
     tiles.retain(tile => tile.row != row)
-    if tiles.is_empty() { @places.swap_remove(title) }
+    if tiles.is_empty() { places.swap_remove(title) }
   }
 }
 
@@ -116,11 +156,18 @@ pub fn Layout.title_at(self, tile: Tile) -> Str? {
 }
 
 // Returns the tiles that are in view, each with its title, in reading order.
-pub fn Layout.view(self) -> List<(Tile, Text)> { @view_from(@focus()) }
+pub fn Layout.view(self) -> List<(Tile, Text)> {
+  claim every (tile, title) in result { @title_at(tile) == title and @distance_to(tile) == 0 }
+
+  @view_from(@focus())
+}
 
 // Returns what would be in view if the focus were on this tile.
 pub fn Layout.view_from(self, focus: Tile) -> List<(Tile, Text)> {
   claim every (tile, title) in result { @title_at(tile) == title }
+  claim if focus == @focus() {
+    every (tile, _) in result { @distance_to(tile) == 0 }
+  }
 
   var tiles = List<(Tile, Text)>()
   (top, bottom) = window(focus.row, @rows.size, @grid.rows)
@@ -141,6 +188,9 @@ pub fn Layout.has(self, title: Str) -> Bool { @places.has(title) }
 // Returns how many rows and columns have to scroll before the title's nearest tile is in view.
 pub fn Layout.distance(self, title: Str) -> Int {
   claim result >= 0
+  claim every (_, visible) in @view() {
+    if visible == title { result == 0 }
+  }
 
   tiles = @places.get(title) else return nowhere
   tiles.map(tile => @distance_to(tile)).min() else panic("a title with no tiles isn't listed")

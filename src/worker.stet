@@ -128,8 +128,8 @@ pub fn Worker.step(edit self, now: MonotonicTime) -> Step {
   claim every paint in result.drawing.paint { @page.title_at(paint.tile) == paint.picture.title }
 
   // A title that's in view never loses its last picture.
-  claim every title: Text {
-    if @page.distance(title) == 0 and (old @held).best.has(title) { @held.best.has(title) }
+  claim every (_, title) in @page.view() {
+    if (old @held).best.has(title) { @held.best.has(title) }
   }
 
   // The pictures that are counted are exactly those that the screen was told to load and not free.
