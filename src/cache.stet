@@ -35,21 +35,46 @@ fn Cache.cost(self, quality: Quality) -> Size { @sizes.of(quality).bytes() }
 
 // A picture can only take the place of one with a greater rank: one that's farther from view, or
 // a sharp one at the same distance. So two pictures never push each other out in turn.
-fn rank(distance: Int, quality: Quality) -> (Int, Bool) { (distance, quality is :sharp) }
+type Rank = (Int, Bool)
+
+fn rank(distance: Int, quality: Quality) -> Rank { (distance, quality is :sharp) }
+
+// How many of a title's bytes could be freed for a picture of this rank.
+fn spare_bytes(sizes: Sizes, distance: Int, best: Quality, own_rank: Rank) -> Size {
+  small = if rank(distance, :small) > own_rank { sizes.small.bytes() } else { 0 }
+  small + if best is :sharp and rank(distance, :sharp) > own_rank { sizes.sharp.bytes() } else { 0 }
+}
+
+spec fn spare_total(
+  sizes: Sizes,
+  titles: [MapEntry<Text, Quality>],
+  page: Layout,
+  own_rank: Rank,
+) -> Int {
+  titles.sum(title => spare_bytes(sizes, page.distance(title.key), title.value, own_rank))
+}
 
 // Whether the picture is needed, and would fit once those that matter less were freed.
 pub fn Cache.can_take(self, picture: Picture, page: Layout) -> Bool {
-  claim if result { @is_next(picture) }
+  spec needed = @used + @cost(picture.quality) - @capacity
+  spec spare = spare_total(
+    @sizes,
+    @best.entry_list(),
+    page,
+    rank(page.distance(picture.title), picture.quality),
+  )
+  claim result == (@is_next(picture) and needed <= spare)
 
   if not @is_next(picture) { return false }
 
   own_rank = rank(page.distance(picture.title), picture.quality)
   var lacking = @used + @cost(picture.quality) - @capacity
-  for title, best in @best {
+  for index in 0..@best.size {
+    invariant lacking == needed - spare_total(@sizes, @best.entry_list()[..index], page, own_rank)
+
     if lacking <= 0 { break }
-    distance = page.distance(title)
-    if best is :sharp and rank(distance, :sharp) > own_rank { lacking -= @cost(:sharp) }
-    if rank(distance, :small) > own_rank { lacking -= @cost(:small) }
+    distance = page.distance(@best.key_at(index))
+    lacking -= spare_bytes(@sizes, distance, @best.value_at(index), own_rank)
   }
 
   lacking <= 0
@@ -80,12 +105,15 @@ pub fn Cache.make_room(edit self, picture: Picture, page: Layout) -> List<Pictur
   own_rank = rank(page.distance(picture.title), picture.quality)
   var freed = List<Picture>()
   while @used + @cost(picture.quality) > @capacity {
+    invariant @used
+        + @cost(picture.quality)
+        - spare_total(@sizes, @best.entry_list(), page, own_rank)
+      <= @capacity
+
     pictures = @best.map((title, quality) => Picture { title, quality })
     farthest = pictures.max_by(held => rank(page.distance(held.title), held.quality))
       else panic("can_take found enough to free")
-    if rank(page.distance(farthest.title), farthest.quality) <= own_rank {
-      panic("can_take found enough that matters less")
-    }
+    prove rank(page.distance(farthest.title), farthest.quality) > own_rank
 
     @used -= @cost(farthest.quality)
     match farthest.quality {
