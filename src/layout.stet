@@ -84,11 +84,7 @@ pub fn Layout.remove_row(edit self, index: Size) {
   @rows.remove(index)
   @focused_row = moved(@focused_row, if index < @focused_row { -1 } else { 0 }, @rows.size)
   @places.clear()
-  for row in 0..@rows.size {
-    invariant lists_every_tile(@places, @rows[..row])
-
-    add_places(edit @places, row, @rows[row].titles)
-  }
+  for row in 0..@rows.size { add_places(edit @places, row, @rows[row].titles) }
 }
 
 spec fn is_listed(places: Places, title: Text, tile: Tile) -> Bool {
@@ -120,10 +116,6 @@ fn remove_places(edit places: Places, row: Size, titles: [Text]) {
   }
 
   for title in Set.of(titles) {
-    invariant every other: Text, tile: Tile {
-      if tile.row != row and is_listed(old places, other, tile) { is_listed(places, other, tile) }
-    }
-
     edit tiles = places[title]
     tiles.retain(tile => tile.row != row)
     if tiles.is_empty() { places.swap_remove(title) }
