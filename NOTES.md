@@ -24,3 +24,26 @@ SPEC.md is a brief, so these were decided here. Each is worth a look from the ow
 6. Once I stop pressing, every tile that I can see gets its picture, if the server has it.
 7. Downloads for titles that I've flown past don't hold up the ones that I'm looking at for more
    than a fifth of a second.
+
+## Other rules
+- Presses in one direction less than 300 ms apart count as a held button. A `focus` on the next tile
+  counts as a press, and a press against the end of a row doesn't.
+- While a button is held, the worker fetches a second's worth of titles, beginning with the first
+  that could be ready in time. At rest it fetches one step each way, and a screenful onward.
+- Sharp pictures are only started for visible tiles, after 300 ms without a move. They take at most
+  half of the downloads, or the only one.
+- A title whose small picture can't be had stays blank. Its sharp one isn't tried.
+- An abandoned download is finished if its speed so far would end it within 200 ms. It's canceled if
+  the server gave no size, its title is in no row, or there would be no room for its picture.
+- A title's distance from view is the rows plus the columns that would have to scroll to show its
+  nearest tile. A picture never pushes out a nearer one.
+- When nothing out of view is left to free, a visible tile goes back to its small picture so that a
+  blank one can be painted.
+- A budget that can't hold the work in progress and a screenful of small pictures is refused.
+- A picture that fails is logged, and tried again after 1 s, and then twice as long each time, up to
+  a minute. That stops once the input has ended, and doesn't change the exit code.
+- Redirects aren't followed.
+- A helper that quits, is late or answers nonsense is replaced, and the picture that it had fails.
+- A line that's refused is logged and changes nothing. A blank line is skipped.
+- When a row gets shorter, its focus moves back to its last title. When the focused row is removed,
+  the focus goes to the row that takes its place, or else the last one.
