@@ -63,25 +63,25 @@ and then a file of SIZE bytes. It writes the line `ok` and WIDTH × HEIGHT × 4 
 line `no` if it can't read the file. demo/decoder.py is an example.
 
 ## What's proved
-The decisions are made in src/worker.stet, which does no input or output. For every input, these
-hold of each decision that it returns:
-- A picture is only painted on a tile that has its title, going by the lines read so far.
+The decisions are made in src/worker.stet and the modules under it, which do no input or output.
+These hold of them for every input:
+- A picture is only painted on a tile that has its title in the worker's layout.
 - No picture is downloaded while it's loaded or already being downloaded, however many rows have its
   title. A sharp picture is only downloaded once the small one is loaded.
 - The loaded pictures, a largest file for each download and two pictures in passing add up to no
   more than the budget. The pictures that are counted are exactly those loaded and not freed.
 - A title that's in view never loses its last picture.
-- Nothing stays loaded that's farther from view than a picture that's freed. How the distance of a
-  title that's out of view is measured is only tested.
+- When room is made, nothing stays loaded that's farther from view than a picture that's freed. How
+  the distance of a title that's out of view is measured is only tested.
 - At most one picture is counted as being with the helper.
 
 The rule for an abandoned download is proved never to spare one after 200 ms. Applying it on time is
 only tested.
 
 ## What's only tested
-- That every visible tile does get its picture, which tiles are in view, the order of the commands,
-  the prediction, the retries and the counts. src/television.tests plays random viewers against a
-  plain model of a television.
+- That the layout and the view follow the lines that were read, that every visible tile does get its
+  picture, the order of the commands, the prediction, the retries and the counts.
+  src/television.tests plays random viewers against a plain model of a television.
 - Everything around the decisions: reading and writing lines, the downloads, their cancellation, the
   helper, and so that a picture's pixels are its own title's. src/main.tests runs the whole command on
   a simulated machine, and test/flight.py runs it with the demo's server and helper.
