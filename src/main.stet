@@ -40,8 +40,8 @@ Options is cli.Cli {
 
 type Timeout = Duration where it > 0s
 
-// Output that's being written when a signal comes has 5 s to finish.
-const grace = 6s
+// After a signal, output that the screen isn't reading is given up within 7 s.
+const grace = 8s
 
 fn bad_option(message: LogLine) -> Fatal { Fatal { exit_code: 2, message } }
 
