@@ -1,20 +1,5 @@
 # Notes
 
-## Open questions
-SPEC.md is a brief, so these were decided here. Each is worth a look from the owner.
-
-- **Who downloads?** The spec says that the worker "receives download progress", and also that it
-  fetches. Here it makes the HTTP calls itself, and the progress comes from those.
-- **What is the decoding helper?** Here it's one long-running program that the operator names, so
-  that a television can use its own decoder. The worker knows no picture format.
-- **How does the screen scroll?** Here the focused tile stays at the top left, except near the end of
-  a row or of the page, and each row remembers its own column.
-- **What does the budget cover?** Here it's artwork: the pictures that the screen holds, the files
-  that are being downloaded, and the pixels on their way from the helper to the screen. It leaves out
-  the row layouts, the program's fixed overhead and the helper's own memory.
-- **What if a paint and a new layout cross in the pipes?** The worker can only go by the input that
-  it has read. So each paint names its title, and the screen should skip one that's out of date.
-
 ## Rules that must always hold
 1. A picture is never painted on a tile that now shows another title.
 2. A title that appears in two rows is downloaded once, and both tiles get the picture.
@@ -26,6 +11,15 @@ SPEC.md is a brief, so these were decided here. Each is worth a look from the ow
    than a fifth of a second.
 
 ## Other rules
+- The worker downloads for itself, and the progress comes from its own HTTP calls.
+- The helper is one long-running program that the operator names. The worker knows no picture format.
+- The focused tile stays at the top left, except near the end of a row or of the page, and each row
+  remembers its own column.
+- The budget covers artwork alone: the pictures that the screen holds, the files that are being
+  downloaded, and the pixels on their way from the helper to the screen. It leaves out the row
+  layouts, the program's fixed overhead and the helper's own memory.
+- A paint and a new layout can cross in the pipes. So each paint names its title, and the screen skips
+  one that's out of date.
 - Presses in one direction less than 300 ms apart count as a held button. A `focus` on the next tile
   counts as a press, and a press against the end of a row doesn't.
 - While a button is held, the worker fetches a second's worth of titles, beginning with the first
