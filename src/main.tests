@@ -8,8 +8,8 @@ import server/scenarios {
 }
 
 // A picture's file is its title, or nothing if the title is "broken". Titles that start with "slow"
-// take 5 s, and others 100 ms.
-shared type ArtServer { asked: List<Text> = [] }
+// take 5 s, and others `delay_ms`.
+shared type ArtServer { asked: List<Text> = [], delay_ms: Int = 100 }
 
 ArtServer is Peers {
   fn respond(edit self, request: PeerRequest) -> FakeResponse {
@@ -17,7 +17,7 @@ ArtServer is Peers {
     @asked.push("{title} {quality}")
     if title == "missing" { return FakeResponse { status: 404 } }
 
-    delay_ms = if title.starts_with("slow") { 5000 } else { 100 }
+    delay_ms = if title.starts_with("slow") { 5000 } else { @delay_ms }
     FakeResponse { body: if title == "broken" { "" } else { title }, delay_ms }
   }
 }
@@ -96,6 +96,29 @@ test "a bad option is refused" with scenarios {
     expect run_command(arguments("--budget 2097239")) == CommandResult { exit_code: 2, stderr }
     expect run_command("--server art --decoder helper").exit_code == 2
     expect run_command("--server http://art --decoder helper --small 0x9").exit_code == 2
+  })
+}
+
+test "the least budget follows the options" with scenarios {
+  with_tool(() => {
+    result = run_command("--server http://art --decoder helper --downloads 1 --budget 1244287")
+    stderr = "artwork: with these options, --budget has to be at least 1244288\n"
+    expect result == CommandResult { exit_code: 2, stderr }
+  })
+}
+
+test "a button that's held over no titles fetches nothing" with scenarios {
+  with_tool(() => {
+    report = "report shown=0 late=0 blank_ms=0 longest_blank_ms=0 "
+      + "downloads=0 canceled=0 spared=0 failed=0 picture_bytes=0\n"
+    expect run_command(arguments(""), input: "right\nright\nright\n")
+      == CommandResult { stdout: report }
+
+    input = "row 0\nrow 1\nrow 2\nright\nright\ndown\nleft\nleft\nreport\n"
+    expect run_command(arguments(""), input: input) == CommandResult { stdout: report.repeat(2) }
+
+    refused = run_command(arguments(""), input: "row 0\nrow 1\nright\nfocus 1 1\nright\n")
+    expect refused.exit_code == 1 and refused.stdout == report and refused.stderr.contains("tile")
   })
 }
 
@@ -196,6 +219,120 @@ test "a viewer who flies past 300 titles sees no blank tile after the first scre
     worker.close_input()
     expect worker.wait_for_exit(5s) == 0
     expect worker.stdout().contains("report shown=306 late=6 ")
+  })
+}
+
+// Ten rows of 300 titles, each named after its tile.
+fn ten_rows() -> Text {
+  var lines = ""
+  for row in 0..10 {
+    lines.add("row {row} {List.filled_by(300, column => "t{row}-{column}").join(" ")}\n")
+  }
+
+  lines
+}
+
+// Presses a button every 50 ms, beginning now.
+fn hold(worker: HostProcess, button: Str, time: Duration) {
+  for _ in 0..time / 50ms {
+    worker.type_text("{button}\n")
+    wait(50ms)
+  }
+}
+
+// The small paints that fill the two rows below this one, in reading order.
+fn paints_below(row: Int) -> List<Text> {
+  [row + 1, row + 2].flat_map(below => {
+    List.filled_by(6, column => "paint {below} {column} t{below}-{column} small")
+  })
+}
+
+fn painted_below(worker: HostProcess, row: Int) -> List<Text> {
+  lines_of(worker.stdout(), "paint").filter(line => {
+    line.starts_with("paint {row + 1} ") or line.starts_with("paint {row + 2} ")
+  })
+}
+
+test "the rows that stand still are painted while the first one flies by" with scenarios {
+  (delay_ms, limit) = each((300, 1500ms), (150, 900ms))
+  with_tool(() => {
+    Peers.delay_ms = delay_ms
+    worker = start_command(arguments(""))
+    worker.type_text(ten_rows())
+    hold(worker, "right", limit)
+    expect painted_below(worker, 0).sorted() == paints_below(0)
+  })
+}
+
+test "the rows that stand still are painted in a flight that follows a jump" with scenarios {
+  (column, button) = each((0, "right"), (200, "left"))
+  with_tool(() => {
+    Peers.delay_ms = 200
+    worker = start_command(arguments(""))
+    worker.type_text(ten_rows())
+    wait(5s)
+    worker.type_text("focus 5 {column}\n")
+    wait(50ms)
+    hold(worker, button, 1250ms)
+    expect painted_below(worker, 5).sorted() == paints_below(5)
+  })
+}
+
+test "with one download, the rows that stand still are painted in reading order" with scenarios {
+  with_tool(() => {
+    worker = start_command(arguments("--downloads 1"))
+    worker.type_text(ten_rows())
+    hold(worker, "right", 1800ms)
+    expect painted_below(worker, 0) == paints_below(0)
+  })
+}
+
+test "a missing picture holds up neither the rows that stand still nor the flight" with scenarios {
+  with_tool(() => {
+    Peers.delay_ms = 300
+    worker = start_command(arguments(""))
+    worker.type_text(ten_rows().replace(" t1-0 ", " missing "))
+    hold(worker, "right", 1500ms)
+    expect painted_below(worker, 0).sorted() == paints_below(0)[1..]
+
+    painted_so_far = lines_of(worker.stdout(), "paint 0 ").size
+    hold(worker, "right", 3500ms)
+    expect lines_of(worker.stdout(), "paint 0 ").size > painted_so_far
+  })
+}
+
+// The first screen's 18 tiles are always late. At 200 ms, it takes all four downloads to keep up
+// with the presses. At 300 ms they can't, and the limit is what was measured with all four at work.
+test "once the screen is filled, the rows that stand still cost a flight nothing" with scenarios {
+  (delay_ms, most_late) = each((200, 18), (300, 49))
+  with_tool(() => {
+    Peers.delay_ms = delay_ms
+    worker = start_command(arguments(""))
+    worker.type_text(ten_rows())
+    wait(5s)
+    hold(worker, "right", 5s)
+    worker.close_input()
+    expect worker.wait_for_exit(5s) == 0
+
+    (_, some(counts)) = worker.stdout().cut_text("report shown=118 late=") else panic("no report")
+    late = counts.cut(' ').0.to_int() else panic("a count is a number")
+    expect late <= most_late
+  })
+}
+
+test "README.md's flight has only the first screen's tiles late" with scenarios {
+  with_tool(() => {
+    worker = start_command(arguments(""))
+    for row in 0..5 {
+      titles = List.filled_by(400, column => "title-{row * 100 + column}")
+      worker.type_text("row {row} {titles.join(" ")}\n")
+    }
+
+    wait(1s)
+    hold(worker, "right", 15s)
+    worker.close_input()
+    expect worker.wait_for_exit(5s) == 0
+    expect worker.stdout().contains("report shown=318 late=18 ")
   })
 }
 
