@@ -55,6 +55,14 @@ pub fn Forecast.moving_until(self, now: MonotonicTime) -> MonotonicTime? {
   if now < rest { rest } else { none }
 }
 
+// Whether `left` or `right` is held.
+pub fn Forecast.is_flying_along_row(self, now: MonotonicTime) -> Bool {
+  last = @last else return false
+  last.direction is some(:left | :right)
+    and last.repeat is not none
+    and @moving_until(now) is not none
+}
+
 // Returns the titles that are visible or soon may be, each once, the most urgent first.
 pub fn Forecast.titles(self, page: Layout, now: MonotonicTime) -> List<Text> {
   var titles = Set<Text>()

@@ -19,6 +19,10 @@ const work_bytes = lanes * max_file + 2 * 16
 data Row { titles: List<Text>, column: Int }
 type Fetch = running | canceled | waiting_for_helper | with_helper
 
+// `columns` is how far the focus went along its row, or 0 if it changed rows.
+data Move { columns: Int, at: Duration }
+data Failure { at: Duration, delay: Duration }
+
 type Television {
   worker: Worker,
   budget: Int,
@@ -29,6 +33,8 @@ type Television {
   loaded: Set<Picture> = Set(),
   painted: Map<Tile, Picture> = Map(),
   fetches: Map<Picture, Fetch> = Map(),
+  moves: List<Move> = [],
+  failures: Map<Picture, Failure> = Map(),
   blank_time: Duration = 0ms,
 }
 
@@ -67,7 +73,10 @@ fn Television.distance(self, title: Str) -> Int {
 
 fn within(position: Int, count: Int) -> Int { max(min(position, count - 1), 0) }
 
+fn Television.focus(self) -> Tile { tile(@row, @rows.get(@row)?.column else 0) }
+
 fn Television.apply(edit self, change: Change) {
+  from = @focus()
   match change {
     :set_row(index, titles) => {
       if index == @rows.size { @rows.push(Row { titles: [], column: 0 }) }
@@ -89,6 +98,14 @@ fn Television.apply(edit self, change: Change) {
   }
 
   @worker.change(change, at(@now))
+
+  to = @focus()
+  if change is :set_row(_, _) | :remove_row(_) {
+    @failures.retain((picture, _) => @rows.any(row => row.titles.has(picture.title)))
+  } else if to != from {
+    columns_moved = if to.row == from.row { to.column - from.column } else { 0 }
+    @moves.push(Move { columns: columns_moved, at: @now })
+  }
 
   // A television blanks these tiles by itself, without waiting to be told.
   visible = @visible()
@@ -122,6 +139,39 @@ fn Television.draw(edit self, drawing: Drawing) {
   expect bytes + work_bytes <= @budget and bytes == @worker.report(at(@now)).picture_bytes
 }
 
+fn Television.is_flying_along_row(self) -> Bool {
+  [previous, last] = @moves.last_items(2) else return false
+  last.columns.abs() == 1
+    and last.columns == previous.columns
+    and last.at - previous.at < 300ms
+    and @now - last.at < 300ms
+}
+
+fn Television.needs_download(self, picture: Picture) -> Bool {
+  if @failures.get(picture) is some(failure) and @now < failure.at + failure.delay { return false }
+
+  not @loaded.has(picture) and not @fetches.has(picture)
+}
+
+// The free lanes and the helper go first to the other rows' visible tiles, in reading order.
+fn Television.check_standing_rows(self, step: Step) {
+  var standing = List<Picture>()
+  for place, title in @visible() {
+    if place.row != @row { standing.push_unique(small(title)) }
+  }
+
+  needed = standing.filter(picture => @needs_download(picture))
+  first = needed.first_items(lanes - @fetches.size)
+  expect step.download.first_items(first.size) == first
+  expect not step.cancel.any(picture => standing.has(picture))
+
+  if step.decode is some(encoded)
+      and standing.first_where(picture => @fetches.get(picture) == :waiting_for_helper)
+        is some(next) {
+    expect encoded.picture == next
+  }
+}
+
 fn Television.start_work(edit self, step: Step) {
   for picture in step.cancel { expect @fetches.put(picture, :canceled) == :running }
   for picture in step.download {
@@ -140,6 +190,7 @@ fn Television.start_work(edit self, step: Step) {
 fn Television.step(edit self) {
   step = @worker.step(at(@now))
   @draw(step.drawing)
+  if @is_flying_along_row() { @check_standing_rows(step) }
   @start_work(step)
   @wake = step.wake
   if @wake is some(time) { expect time > at(@now) or step.drawing.load is not none }
@@ -167,10 +218,16 @@ fn Television.finish(edit self, picture: Picture, works: Bool) {
     }
     :with_helper if works => {
       @fetches.swap_remove(picture)
+      @failures.swap_remove(picture)
       @worker.note(picture, :decoded(Frozen.of(copy "pixels of file {picture}".bytes)), at(@now))
     }
     else => {
       was_canceled = @fetches.swap_remove(picture) == :canceled
+      if not was_canceled {
+        delay = @failures.get(picture).map(last => min(last.delay * 2, 1m)) else 1s
+        @failures[picture] = Failure { at: @now, delay }
+      }
+
       @worker.note(picture, if was_canceled { :canceled } else { :failed }, at(@now))
     }
   }

@@ -151,6 +151,16 @@ pub fn Worker.step(edit self, now: MonotonicTime) -> Step {
     if picture.quality is :sharp { @held.best.has(picture.title) }
   }
 
+  // While left or right is held, nothing out of view is downloaded if a visible tile of another row
+  // is left waiting for a lane.
+  claim if @forecast.is_flying_along_row(now) and not @has_input_ended {
+    every picture in result.download, (tile, title) in @page.view() {
+      if @page.distance(picture.title) > 0 and tile.row != @page.focus().row {
+        not @is_waiting_for_lane(Picture { title, quality: :small }, now)
+      }
+    }
+  }
+
   drawing = @draw(now)
   wanted = @wanted(now)
   Step {
@@ -160,6 +170,14 @@ pub fn Worker.step(edit self, now: MonotonicTime) -> Step {
     wake: if drawing.load is none { @next_wake(wanted, now) } else { now },
     drawing,
   }
+}
+
+// Whether this is a small picture that lacks nothing but a lane for its download to start.
+spec fn Worker.is_waiting_for_lane(self, picture: Picture, now: MonotonicTime) -> Bool {
+  picture.quality is :small
+    and @held.can_take(picture, @page)
+    and not @transfers.active.has(picture)
+    and not (@retries.due(picture) is some(due) and (now < due or @has_input_ended))
 }
 
 // A new picture isn't painted until the next step. Its pixels can take a while to send, and a paint

@@ -112,6 +112,19 @@ test "a held button moves the downloads ahead of the view" {
   expect worker.step(at(100ms)).download == [small("k"), small("l"), small("m"), small("n")]
 }
 
+test "a row that stands still gets the helper and the next free lane, and cancels nothing" {
+  var worker = worker_of(2, 2, "abcdefghijklmnop", lanes: 2)
+  for time in [0ms, 100ms] { worker.change(:press(:right), at(time)) }
+  expect worker.step(at(100ms)).download == [small("f"), small("g")]
+
+  worker.change(:set_row(1, titles("12")), at(110ms))
+  expect worker.step(at(110ms)).cancel == []
+  expect worker.deliver(small("f"), 200ms).download == [small("1")]
+
+  worker.note(small("g"), :downloaded(empty()), at(300ms))
+  expect worker.deliver(small("1"), 300ms).download == [small("2")]
+}
+
 test "sharp pictures wait until the viewer is at rest, and go on while they're in view" {
   var worker = worker_of(2, 1, "ab")
   _ = worker.step(at(0ms))
