@@ -1,5 +1,11 @@
 # Notes
 
+## Open questions
+- **Does the focused row ever count as standing still?** When `left` is held from a row's last title,
+  the focus crosses the screen before the row scrolls. Here only the other rows count, since rules 8
+  and 9 would clash otherwise: with one download, fetching those tiles first left one more tile late
+  in a flight to the row's end and back.
+
 ## Rules that must always hold
 1. A picture is never painted on a tile that now shows another title.
 2. A title that appears in two rows is downloaded once, and both tiles get the picture.
@@ -9,6 +15,9 @@
 6. Once I stop pressing, every tile that I can see gets its picture, if the server has it.
 7. Downloads for titles that I've flown past don't hold up the ones that I'm looking at for more
    than a fifth of a second.
+8. While I hold left or right, no download starts for a title that I can't see if one could start for
+   a blank tile that's standing still on my screen.
+9. Once the first screen is filled, rule 8 makes no more tiles late in a flight along a row.
 
 ## Other rules
 - The worker downloads for itself, and the progress comes from its own HTTP calls.
@@ -24,6 +33,9 @@
   counts as a press, and a press against the end of a row doesn't.
 - While a button is held, the worker fetches a second's worth of titles, beginning with the first
   that could be ready in time. At rest it fetches one step each way, and a screenful onward.
+- While `left` or `right` is held, the small pictures for the other rows' visible tiles come first, in
+  reading order, both for a free download and for the helper. No download is canceled to make way for
+  them, and one that has failed holds nothing up while it waits for its next try.
 - Sharp pictures are only started for visible tiles, after 300 ms without a move. They take at most
   half of the downloads, or the only one.
 - A title whose small picture can't be had stays blank. Its sharp one isn't tried.

@@ -68,6 +68,10 @@ These hold of them for every input:
 - A picture is only painted on a tile that has its title in the worker's layout.
 - No picture is downloaded while it's loaded or already being downloaded, however many rows have its
   title. A sharp picture is only downloaded once the small one is loaded.
+- While `left` or `right` is held, no download starts for a title that's out of view if one could
+  start for the small picture of a visible tile in another row. That takes room for the picture, and
+  no wait after a failure. Telling when a button is held, and that there's always room for a visible
+  tile's small picture, are only tested.
 - The loaded pictures, a largest file for each download and two pictures in passing add up to no
   more than the budget. The pictures that are counted are exactly those loaded and not freed.
 - A title that's in view never loses its last picture.
@@ -81,7 +85,8 @@ only tested.
 ## What's only tested
 - That the layout and the view follow the lines that were read, that every visible tile does get its
   picture, the order of the commands, the prediction, the retries and the counts.
-  src/television.tests plays random viewers against a plain model of a television.
+  So is the rest of the rule for rows that stand still: their reading order, and their turn with the
+  helper. src/television.tests plays random viewers against a plain model of a television.
 - Everything around the decisions: reading and writing lines, the downloads, their cancellation, the
   helper, and so that a picture's pixels are its own title's. src/main.tests runs the whole command on
   a simulated machine, and test/flight.py runs it with the demo's server and helper.

@@ -65,14 +65,40 @@ pub fn Forecast.is_flying_along_row(self, now: MonotonicTime) -> Bool {
 
 // Returns the titles that are visible or soon may be, each once, the most urgent first.
 pub fn Forecast.titles(self, page: Layout, now: MonotonicTime) -> List<Text> {
-  var titles = Set<Text>()
+  claim if @is_flying_along_row(now) { puts_standing_first(result, page) }
+
+  // Each press brings a new title to aim at. So if those that stand still came any later than
+  // first, they could wait for as long as the button is held.
+  var titles = if @is_flying_along_row(now) { Set.of(standing_titles(page)) } else { Set<Text>() }
   for (direction, presses) in @likely_views(page, now) {
+    invariant if @is_flying_along_row(now) { puts_standing_first(titles.keys(), page) }
+
     for (_, title) in take page.view_from(page.focus_after(direction, presses)) {
+      invariant if @is_flying_along_row(now) { puts_standing_first(titles.keys(), page) }
+
       titles.add(title)
     }
   }
 
   titles.keys()
+}
+
+// Returns the visible titles of the rows that don't have the focus, in reading order.
+fn standing_titles(page: Layout) -> List<Text> {
+  claim every title in result { page.distance(title) == 0 }
+  claim every (tile, title) in page.view() {
+    if tile.row != page.focus().row { result.has(title) }
+  }
+
+  page.view().filter(((tile, _)) => tile.row != page.focus().row).map(((_, title)) => title)
+}
+
+// Each title that stands still is listed, with nothing before it that's out of view.
+spec fn puts_standing_first(titles: [Text], page: Layout) -> Bool {
+  every title in standing_titles(page) {
+    titles.find(title) is some(place)
+      and every index in 0..place { page.distance(titles[index]) == 0 }
+  }
 }
 
 // Each view is given as a number of presses from here. Until the viewer is at rest, none of them is

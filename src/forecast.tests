@@ -28,7 +28,19 @@ test "a held button looks a second ahead, and not behind" {
 }
 
 test "the rows that stay on screen aren't put off while one row flies by" {
-  expect holding(:right, 200ms).letters(layout_of(2, 2, "{alphabet} 12"), 1s) == "cd12efghiba"
+  expect holding(:right, 200ms).letters(layout_of(2, 2, "{alphabet} 12"), 1s) == "12cdefghiba"
+
+  // At the end of the page, there are rows above the focus too.
+  var page = layout_of(2, 3, "789 123 {alphabet} 456")
+  page.set_focus(tile(2, 10))
+  expect holding(:left, 200ms).letters(page, 1s) == "1245ijhgfedkl"
+}
+
+test "no row stands still while up or down is held" {
+  var page = layout_of(1, 2, "a b c d e f g h i j")
+  page.set_focus(tile(4, 0))
+  expect holding(:down, 250ms).letters(page, 1s) == "ghijfe"
+  expect holding(:up, 250ms).letters(page, 1s) == "cdbaef"
 }
 
 test "holding down looks at each row where it was left" {

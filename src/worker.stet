@@ -217,6 +217,14 @@ fn Worker.take_decoded(edit self, now: MonotonicTime) -> Loaded? {
 // Returns the pictures that are worth starting, the most urgent first. Sharp ones are only for
 // tiles that the viewer has stopped to look at.
 fn Worker.wanted(self, now: MonotonicTime) -> List<Picture> {
+  claim if @forecast.is_flying_along_row(now) and not @has_input_ended {
+    every (tile, title) in @page.view() {
+      if tile.row != @page.focus().row {
+        is_before_all_unseen(Picture { title, quality: :small }, result, @page)
+      }
+    }
+  }
+
   visible = @page.view().map(((_, title)) => title)
   if @has_input_ended { return pictures(visible, :small) + pictures(visible, :sharp) }
 
@@ -224,7 +232,17 @@ fn Worker.wanted(self, now: MonotonicTime) -> List<Picture> {
   if @forecast.moving_until(now) is none { small + pictures(visible, :sharp) } else { small }
 }
 
+// Whether the picture is wanted, and more urgently than any that's out of view.
+spec fn is_before_all_unseen(picture: Picture, wanted: [Picture], page: Layout) -> Bool {
+  wanted.find(picture) is some(place)
+    and every index in 0..place { page.distance(wanted[index].title) == 0 }
+}
+
 fn pictures(titles: [Text], quality: Quality) -> List<Picture> {
+  claim every title: Text {
+    result.find(Picture { title, quality }) == titles.find(title)
+  }
+
   titles.map(title => Picture { title, quality })
 }
 
@@ -269,8 +287,22 @@ fn Worker.start_downloads(edit self, wanted: [Picture], now: MonotonicTime) -> L
       and result.count(other => other == picture) == 1
   }
 
+  claim every picture: Picture {
+    if is_before_all_unseen(picture, wanted, @page) and @is_waiting_for_lane(picture, now) {
+      every other in result { @page.distance(other.title) == 0 }
+    }
+  }
+
   var started = List<Picture>()
-  for picture in wanted {
+  for done, picture in wanted {
+    invariant every other in started { wanted[..done].has(other) }
+    invariant every index in 0..done {
+      if @is_waiting_for_lane(wanted[index], now) {
+        @transfers.active.size >= @transfers.lanes
+          and every other in started { wanted[..index].has(other) }
+      }
+    }
+
     invariant every other: Picture {
       @transfers.active.has(other) == ((old @transfers).active.has(other) or started.has(other))
     }
