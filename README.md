@@ -68,10 +68,10 @@ These hold of them for every input:
 - A picture is only painted on a tile that has its title in the worker's layout.
 - No picture is downloaded while it's loaded or already being downloaded, however many rows have its
   title. A sharp picture is only downloaded once the small one is loaded.
-- While `left` or `right` is held, no download starts for a title that's out of view if one could
-  start for the small picture of a visible tile in another row. That takes room for the picture, and
-  no wait after a failure. Telling when a button is held, and that there's always room for a visible
-  tile's small picture, are only tested.
+- While `left` or `right` is held and the input is open, no download starts for a title that's out of
+  view if one could start for the small picture of a visible tile in another row. One can't start
+  while it waits for its next try, or without room for its picture. That a visible tile always has
+  that room, and telling when a button is held, are only tested.
 - The loaded pictures, a largest file for each download and two pictures in passing add up to no
   more than the budget. The pictures that are counted are exactly those loaded and not freed.
 - A title that's in view never loses its last picture.
