@@ -48,7 +48,8 @@
 - A budget that can't hold the work in progress and a screenful of small pictures is refused.
 - A picture that fails is logged, and tried again after 1 s, and then twice as long each time, up to
   a minute. That stops once the input has ended, and doesn't change the exit code.
-- After a signal, the worker waits up to 7 s for a screen that isn't reading its output.
+- After a signal, the worker waits up to 7 s for a screen that isn't reading its output. If it gives
+  up, its last line may be cut short. If nobody reads its log either, the signal ends it after 8 s.
 - Redirects aren't followed.
 - A helper that quits, is late or answers nonsense is replaced, and the picture that it had fails.
 - A line that's refused is logged and changes nothing. A blank line is skipped.
