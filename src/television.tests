@@ -12,6 +12,7 @@ const columns = 3
 const rows = 2
 const lanes = 3
 const max_file = 10
+const longest_row = 13
 
 // That's all of the budget that isn't for the screen's pictures.
 const work_bytes = lanes * max_file + 2 * 16
@@ -19,8 +20,8 @@ const work_bytes = lanes * max_file + 2 * 16
 data Row { titles: List<Text>, column: Int }
 type Fetch = running | canceled | waiting_for_helper | with_helper
 
-// `columns` is how far the focus went along its row, or 0 if it changed rows.
-data Move { columns: Int, at: Duration }
+// A jump has no direction.
+data Move { direction: Direction?, at: Duration }
 data Failure { at: Duration, delay: Duration }
 
 type Television {
@@ -33,6 +34,7 @@ type Television {
   loaded: Set<Picture> = Set(),
   painted: Map<Tile, Picture> = Map(),
   fetches: Map<Picture, Fetch> = Map(),
+  left_behind: Map<Picture, Duration> = Map(),  // since when, for those that are being fetched
   moves: List<Move> = [],
   failures: Map<Picture, Failure> = Map(),
   blank_time: Duration = 0ms,
@@ -75,8 +77,16 @@ fn within(position: Int, count: Int) -> Int { max(min(position, count - 1), 0) }
 
 fn Television.focus(self) -> Tile { tile(@row, @rows.get(@row)?.column else 0) }
 
+// Where some presses would put the focus.
+fn Television.after(self, direction: Direction, presses: Int) -> Tile {
+  index = within(@row + direction.rows * presses, @rows.size)
+  row = @rows.get(index) else return tile(0, 0)
+  tile(index, within(row.column + direction.columns * presses, row.titles.size))
+}
+
 fn Television.apply(edit self, change: Change) {
   from = @focus()
+  neighbors = Map.of(Direction.all, way => (@after(way, 1), way))
   match change {
     :set_row(index, titles) => {
       if index == @rows.size { @rows.push(Row { titles: [], column: 0 }) }
@@ -103,8 +113,7 @@ fn Television.apply(edit self, change: Change) {
   if change is :set_row(_, _) | :remove_row(_) {
     @failures.retain((picture, _) => @rows.any(row => row.titles.has(picture.title)))
   } else if to != from {
-    columns_moved = if to.row == from.row { to.column - from.column } else { 0 }
-    @moves.push(Move { columns: columns_moved, at: @now })
+    @moves.push(Move { direction: neighbors.get(to), at: @now })
   }
 
   // A television blanks these tiles by itself, without waiting to be told.
@@ -141,8 +150,8 @@ fn Television.draw(edit self, drawing: Drawing) {
 
 fn Television.is_flying_along_row(self) -> Bool {
   [previous, last] = @moves.last_items(2) else return false
-  last.columns.abs() == 1
-    and last.columns == previous.columns
+  last.direction is some(:left | :right)
+    and last.direction == previous.direction
     and last.at - previous.at < 300ms
     and @now - last.at < 300ms
 }
@@ -172,6 +181,51 @@ fn Television.check_standing_rows(self, step: Step) {
   }
 }
 
+fn Television.would_show(self, title: Str, focus: Tile) -> Bool {
+  for index, row in @rows {
+    if scroll_to(index, focus.row, @rows.size, rows) > 0 { continue }
+
+    focused = if index == focus.row { focus.column } else { row.column }
+    for column, other in row.titles {
+      if other == title and scroll_to(column, focused, row.titles.size, columns) == 0 {
+        return true
+      }
+    }
+  }
+
+  false
+}
+
+// Whether the title is out of view, isn't where the viewer is heading, and isn't one step aside.
+// Until the viewer is at rest, a step back doesn't count, and after a jump no step does.
+fn Television.has_flown_past(self, title: Str) -> Bool {
+  if @would_show(title, @focus()) { return false }
+
+  is_moving = @moves.last() is some(last) and @now - last.at < 300ms
+  if is_moving and @moves.last()?.direction is none { return true }
+
+  heading = @moves.last()?.direction else :right
+  for presses in 1..longest_row {
+    if @would_show(title, @after(heading, presses)) { return false }
+  }
+
+  Direction.all.all(way => {
+    (is_moving and way.is_opposite(heading)) or not @would_show(title, @after(way, 1))
+  })
+}
+
+fn Television.note_left_behind(edit self) {
+  pictures = @fetches.keys().filter(picture => @has_flown_past(picture.title))
+  @left_behind = Map.of(pictures, picture => (picture, @left_behind.get(picture) else @now))
+}
+
+// The worker does nothing more until `time`, so what it has left running is in the way until then.
+fn Television.check_left_behind(self, time: Duration) {
+  for picture, since in @left_behind {
+    if time - since > 200ms { expect @fetches[picture] is not :running }
+  }
+}
+
 fn Television.start_work(edit self, step: Step) {
   for picture in step.cancel { expect @fetches.put(picture, :canceled) == :running }
   for picture in step.download {
@@ -192,6 +246,7 @@ fn Television.step(edit self) {
   @draw(step.drawing)
   if @is_flying_along_row() { @check_standing_rows(step) }
   @start_work(step)
+  @note_left_behind()
   @wake = step.wake
   if @wake is some(time) { expect time > at(@now) or step.drawing.load is not none }
 }
@@ -202,6 +257,7 @@ fn Television.wait(edit self, time: Duration) {
   @step()
   while @now < end {
     next = min(@wake.map(wake => wake - at(0ms)) else end, end)
+    @check_left_behind(next)
     @blank_time += (next - @now) * (@visible().size - @painted.size)
     @now = next
     @step()
@@ -238,7 +294,7 @@ fn Television.random_change(self, edit rng: random.Rng, held: Direction) -> Chan
   match rng.below(12) {
     0 if index < @rows.size => :remove_row(index)
     1 if index < @rows.size => :focus(tile(index, rng.below(max(@rows[index].titles.size, 1))))
-    0..=3 => :set_row(index, List.filled_by(rng.below(14), _ => "t{rng.below(20)}"))
+    0..=3 => :set_row(index, List.filled_by(rng.below(longest_row + 1), _ => "t{rng.below(20)}"))
     else => :press(held)
   }
 }
