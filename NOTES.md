@@ -41,6 +41,8 @@
 - A title whose small picture can't be had stays blank. Its sharp one isn't tried.
 - An abandoned download is finished if its speed so far would end it within 200 ms. It's canceled if
   the server gave no size, its title is in no row, or there would be no room for its picture.
+- An abandoned file waits up to 200 ms for the helper. It's dropped sooner if the helper is busy and a
+  visible title needs a download or the helper. It then counts as canceled, even if it was spared.
 - A title's distance from view is the rows plus the columns that would have to scroll to show its
   nearest tile. A picture never pushes out a nearer one.
 - When nothing out of view is left to free, a visible tile goes back to its small picture so that a

@@ -25,7 +25,7 @@ ArtServer is Peers {
 with Peers = ArtServer {}
 
 // Fills the pixels with the file's first byte.
-fn fake_helper() {
+fn fake_helper(time_per_picture: Duration) {
   var input = io.stdin()
   while input.read_line() is some(header) {
     [width, height, size] = header.words().filter_map(word => word.to_int()) else {
@@ -38,13 +38,15 @@ fn fake_helper() {
       _ = input.fill(size)
       first = input.buffered()[0]
       _ = input.skip(size)
+      if time_per_picture > 0ms { _ = tasks.sleep(time_per_picture) }
       io.write_stdout(concat(["ok\n", List.filled(width * height * 4, first)]))
     }
   }
 }
 
-fn other_program(_name: Str) -> u8 {
-  fake_helper() catch _ { return 1 }
+// "helper" takes no time, and "helper-300" takes 300 ms for each picture.
+fn other_program(name: Str) -> u8 {
+  fake_helper(1ms * (name.trim_prefix("helper-").to_int() else 0)) catch _ { return 1 }
   0
 }
 
@@ -52,8 +54,8 @@ fn with_tool(scene: fn()) {
   scenarios.run(main, autostart: false, other_programs: other_program, scene)
 }
 
-fn arguments(more: Str) -> Text {
-  "--server {peer_address("art")} --decoder helper --small 1x1 --sharp 2x1 {more}"
+fn arguments(more: Str, helper: Str = "helper") -> Text {
+  "--server {peer_address("art")} --decoder {helper} --small 1x1 --sharp 2x1 {more}"
 }
 
 fn lines_of(output: Str, word: Str) -> List<Text> {
@@ -138,6 +140,36 @@ test "slow downloads give up their lanes when the viewer leaves" with scenarios 
     expect worker.wait_for_exit(1s) == 0
     expect worker.stdout().contains(" canceled=2 spared=0 failed=0 ") and worker.stderr() == ""
     expect not worker.stdout().contains("slow")
+  })
+}
+
+// Lays out one row, and jumps to its title 200 after a pause. Returns how long it then takes until
+// a visible tile is painted.
+fn time_to_paint_after_jump(command: Str, pause: Duration) -> Duration {
+  worker = start_command(command)
+  worker.type_text("row 0 {List.filled_by(300, index => "t{index}").join(" ")}\n")
+  if pause > 0ms { wait(pause) }
+
+  worker.type_text("focus 0 200\n")
+  jumped = Clock.monotonic()
+  while not worker.stdout().contains("paint 0 20") and Clock.monotonic() - jumped < 20s {
+    wait(5ms)
+  }
+
+  time = Clock.monotonic() - jumped
+
+  worker.close_input()
+  expect worker.wait_for_exit(1m) == 0 and worker.stderr() == ""
+  expect lines_of(worker.stdout(), "paint 0 20").size == 12
+  time
+}
+
+test "files that were left waiting for a slow helper don't hold up the view" with scenarios {
+  with_tool(() => {
+    command = arguments("", "helper-300")
+    fresh = time_to_paint_after_jump(command, 0ms)
+    expect 400ms <= fresh <= 420ms
+    expect time_to_paint_after_jump(command, 115ms) - fresh <= 200ms
   })
 }
 

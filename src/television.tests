@@ -222,12 +222,22 @@ fn Television.note_left_behind(edit self) {
 // The worker does nothing more until `time`, so what it has left running is in the way until then.
 fn Television.check_left_behind(self, time: Duration) {
   for picture, since in @left_behind {
-    if time - since > 200ms { expect @fetches[picture] is not :running }
+    if time - since > 200ms {
+      expect @fetches[picture] is not :running | :waiting_for_helper
+    }
+  }
+}
+
+fn Television.cancel(edit self, picture: Picture) {
+  expect not @would_show(picture.title, @focus())
+  match @fetches[picture] {
+    :running => @fetches[picture] = :canceled
+    :waiting_for_helper => @fetches.swap_remove(picture)
+    :canceled | :with_helper => panic("there's nothing to cancel")
   }
 }
 
 fn Television.start_work(edit self, step: Step) {
-  for picture in step.cancel { expect @fetches.put(picture, :canceled) == :running }
   for picture in step.download {
     expect not @loaded.has(picture) and @fetches.put(picture, :running) is none
     expect picture.quality is :small or @loaded.has(small(picture.title))
@@ -244,6 +254,7 @@ fn Television.start_work(edit self, step: Step) {
 fn Television.step(edit self) {
   step = @worker.step(at(@now))
   @draw(step.drawing)
+  for picture in step.cancel { @cancel(picture) }
   if @is_flying_along_row() { @check_standing_rows(step) }
   @start_work(step)
   @note_left_behind()

@@ -14,7 +14,7 @@ pub data Transfer {
   started: MonotonicTime,
   stage: Stage,
   progress: Progress = Progress {},
-  // When it stopped mattering, if it's being allowed to finish anyway.
+  // When it stopped mattering, if it has.
   abandoned: MonotonicTime? = none,
 }
 
@@ -55,9 +55,13 @@ pub fn Transfers.set_abandoned(edit self, picture: Picture, since: MonotonicTime
   transfer.abandoned = since
 }
 
+// No task has a file that's waiting for the helper, so its lane is free at once.
 pub fn Transfers.cancel(edit self, picture: Picture) {
-  edit transfer = @active[picture]
-  if transfer.stage is :downloading { transfer.stage = :canceling }
+  match @active[picture].stage {
+    :downloading => @active[picture].stage = :canceling
+    :downloaded(_) => @active.swap_remove(picture)
+    :canceling | :decoding | :decoded(_) => {}
+  }
 }
 
 // A file that arrives just as it's canceled has been paid for, so it's kept.
@@ -66,9 +70,13 @@ pub fn Transfers.note_downloaded(edit self, picture: Picture, take file: Buffer)
   transfer.stage = :downloaded(file)
 }
 
+pub fn Transfers.is_helper_busy(self) -> Bool {
+  @active.values().count(transfer => transfer.is_with_helper()) > 0
+}
+
 // If the helper is free, returns the waiting file that comes first in `wanted`, or else any.
 pub fn Transfers.start_decoding(edit self, wanted: [Picture]) -> Encoded? {
-  if @active.values().count(transfer => transfer.is_with_helper()) > 0 { return none }
+  if @is_helper_busy() { return none }
 
   waiting = @active.filter_map((picture, transfer) => {
     if transfer.stage is :downloaded(file) { Encoded { picture, file } } else { none }

@@ -21,6 +21,7 @@ pub data Drawing { clear: List<Tile>, paint: List<Paint>, free: List<Picture>, l
 
 pub data Step {
   drawing: Drawing,
+  // A file that was waiting for the helper is gone already, so no news of it is expected.
   cancel: List<Picture>,
   download: List<Picture>,
   decode: Encoded?,
@@ -163,8 +164,9 @@ pub fn Worker.step(edit self, now: MonotonicTime) -> Step {
 
   drawing = @draw(now)
   wanted = @wanted(now)
+  @mark_abandoned(wanted, now)
   Step {
-    cancel: @review_downloads(wanted, now),
+    cancel: @cancel_abandoned(wanted, now),
     download: @start_downloads(wanted, now),
     decode: @transfers.start_decoding(wanted),
     wake: if drawing.load is none { @next_wake(wanted, now) } else { now },
@@ -251,29 +253,56 @@ fn Worker.matters(self, picture: Picture, wanted: [Picture]) -> Bool {
   wanted.has(picture) or @page.distance(picture.title) == 0
 }
 
-// Returns the downloads to cancel.
-fn Worker.review_downloads(edit self, wanted: [Picture], now: MonotonicTime) -> List<Picture> {
-  claim every picture: Picture {
-    @transfers.active.has(picture) == (old @transfers).active.has(picture)
+fn Worker.mark_abandoned(edit self, wanted: [Picture], now: MonotonicTime) {
+  for picture, transfer in copy @transfers.active {
+    since = if @matters(picture, wanted) { none } else { transfer.abandoned else now }
+    @transfers.set_abandoned(picture, since)
+  }
+}
+
+// Cancels the abandoned transfers that can't be spared, and returns them.
+fn Worker.cancel_abandoned(edit self, wanted: [Picture], now: MonotonicTime) -> List<Picture> {
+  claim every picture, transfer in (old @transfers).active {
+    if transfer.stage is :downloading { @transfers.active.has(picture) }
   }
 
-  var canceled = List<Picture>()
-  for picture, transfer in copy @transfers.active {
-    if transfer.stage is not :downloading { continue }
-
-    since = transfer.abandoned else now
-    if @matters(picture, wanted) {
-      @transfers.set_abandoned(picture, none)
-    } else if abandon.is_worth_finishing(transfer.progress, now - transfer.started, now - since)
-        and @could_be_shown(picture) {
-      @transfers.set_abandoned(picture, since)
-    } else {
-      @transfers.cancel(picture)
-      canceled.push(picture)
-    }
+  canceled = @transfers.active.keys().filter(picture => @must_cancel(picture, wanted, now))
+  for picture in canceled {
+    @transfers.cancel(picture)
+    if not @transfers.active.has(picture) { @counts.canceled += 1 }
   }
 
   canceled
+}
+
+fn Worker.must_cancel(self, picture: Picture, wanted: [Picture], now: MonotonicTime) -> Bool {
+  transfer = @transfers.active[picture]
+  since = transfer.abandoned else return false
+  match transfer.stage {
+    :downloading => {
+      not abandon.is_worth_finishing(transfer.progress, now - transfer.started, now - since)
+        or not @could_be_shown(picture)
+    }
+    :downloaded(_) => {
+      now - since >= abandon.grace
+        or (@transfers.is_helper_busy() and @is_view_waiting(wanted, now))
+    }
+    :canceling | :decoding | :decoded(_) => false
+  }
+}
+
+// Whether a visible title needs a lane, or has a file that needs the helper.
+fn Worker.is_view_waiting(self, wanted: [Picture], now: MonotonicTime) -> Bool {
+  wanted.any(picture => @page.distance(picture.title) == 0 and @needs_lane(picture, now))
+    or @transfers.active.any((picture, transfer) => {
+      transfer.stage is :downloaded(_) and @page.distance(picture.title) == 0
+    })
+}
+
+fn Worker.needs_lane(self, picture: Picture, now: MonotonicTime) -> Bool {
+  if @retries.due(picture) is some(due) and (now < due or @has_input_ended) { return false }
+
+  not @transfers.active.has(picture) and @held.can_take(picture, @page)
 }
 
 fn Worker.could_be_shown(self, picture: Picture) -> Bool {
@@ -307,8 +336,7 @@ fn Worker.start_downloads(edit self, wanted: [Picture], now: MonotonicTime) -> L
       @transfers.active.has(other) == ((old @transfers).active.has(other) or started.has(other))
     }
 
-    if @retries.due(picture) is some(due) and (now < due or @has_input_ended) { continue }
-    if not @transfers.can_start(picture) or not @held.can_take(picture, @page) { continue }
+    if not @transfers.can_start(picture) or not @needs_lane(picture, now) { continue }
 
     @transfers.start(picture, now)
     @counts.started += 1
@@ -319,16 +347,15 @@ fn Worker.start_downloads(edit self, wanted: [Picture], now: MonotonicTime) -> L
 }
 
 fn Worker.next_wake(self, wanted: [Picture], now: MonotonicTime) -> MonotonicTime? {
-  var times = @transfers.active.filter_map((_, transfer) => {
-    if transfer.stage is :downloading { (try transfer.abandoned) + abandon.grace } else { none }
-  })
+  var times =
+    @transfers.active.filter_map((_, transfer) => { (try transfer.abandoned) + abandon.grace })
 
   if not @has_input_ended {
-    times.append(wanted.filter_map(picture => @retries.due(picture)).filter(time => time > now))
+    times.append(wanted.filter_map(picture => @retries.due(picture)))
     if @forecast.moving_until(now) is some(rest) { times.push(rest) }
   }
 
-  times.min()
+  times.filter(time => time > now).min()
 }
 
 pub fn Worker.report(self, now: MonotonicTime) -> Report {

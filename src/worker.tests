@@ -200,3 +200,35 @@ test "nor does a title that a short jump has just left" {
   worker.change(:focus(tile(0, 2)), at(10ms))
   expect worker.step(at(10ms)).cancel == [small("a"), small("b")]
 }
+
+// At 100 ms the helper takes "a", and the file of "b" has to wait.
+fn decoding_a() -> Worker {
+  var worker = worker_of(1, 1, "abcdefgh", lanes: 2)
+  for picture in worker.step(at(0ms)).download {
+    worker.note(picture, :downloaded(empty()), at(100ms))
+  }
+
+  expect worker.step(at(100ms)).decode?.picture == small("a")
+  worker
+}
+
+test "an abandoned file that's waiting for the helper gives its lane to a visible title" {
+  var worker = decoding_a()
+  worker.change(:focus(tile(0, 6)), at(110ms))
+  step = worker.step(at(110ms))
+  expect step.cancel == [small("b")] and step.download == [small("g")]
+  expect worker.report(at(110ms)).downloads == Counts { started: 3, canceled: 1 }
+}
+
+test "an abandoned file that's in nobody's way waits 200 ms for the helper" {
+  var worker = decoding_a()
+  worker.change(:set_row(1, []), at(110ms))
+  worker.change(:press(:down), at(110ms))
+  step = worker.step(at(110ms))
+  expect step.cancel == [] and step.wake == at(310ms)
+
+  var in_time = copy worker
+  in_time.note(small("a"), :decoded(empty()), at(309ms))
+  expect in_time.step(at(309ms)).decode?.picture == small("b")
+  expect worker.step(at(310ms)).cancel == [small("b")]
+}
