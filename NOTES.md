@@ -1,6 +1,9 @@
 # Notes
 
 ## Open questions
+- **May the helper be restarted to keep rule 7?** Its protocol can't take a file back, so nothing else
+  keeps that rule when a picture takes over 200 ms to decode. Here it's restarted. Its start-up time
+  comes on top of the 200 ms, so one that's slower to start than to decode would be better left alone.
 - **Does the focused row ever count as standing still?** When `left` is held from a row's last title,
   the focus crosses the screen before the row scrolls. Here only the other rows count, since rules 8
   and 9 would clash otherwise: with one download, fetching those tiles first left one more tile late
@@ -43,6 +46,8 @@
   the server gave no size, its title is in no row, or there would be no room for its picture.
 - An abandoned file waits up to 200 ms for the helper. It's dropped sooner if the helper is busy and a
   visible title needs a download or the helper. It then counts as canceled, even if it was spared.
+- If the helper still has a file 200 ms after it was abandoned, it's killed and started again as soon
+  as a visible title needs a download or the helper. That picture counts as canceled, not as failed.
 - A title's distance from view is the rows plus the columns that would have to scroll to show its
   nearest tile. A picture never pushes out a nearer one.
 - When nothing out of view is left to free, a visible tile goes back to its small picture so that a

@@ -36,6 +36,13 @@ fn launch(program: cli.Setting) -> Running {
   Running { _child: child, input, output }
 }
 
+// Replaces a helper that was killed. If that fails, `decode` tries again and says why.
+pub fn Decoder.warm_up(edit self) {
+  if @running is none {
+    @running = launch(@program) catch _ { return }
+  }
+}
+
 pub fn Decoder.decode(edit self, file: [u8], size: Dimensions) -> List<u8> {
   claim if succeeds { result.size == size.bytes() }
 

@@ -44,3 +44,16 @@ test "a helper that's late, quits or talks nonsense is replaced" {
   expect helper.decode("second", dot) == "BBBB".bytes
   expect Exec.calls.size == 2
 }
+
+test "a helper that's canceled is replaced before the next file comes" {
+  var helper = scripted([:read_until("first"), :sleep(500ms), :stdout("ok\nAAAA"), :read_to_end])
+  expect tasks.cancel_when(
+    () => helper.decode("first", dot),
+    () => { _ = tasks.sleep(100ms) },
+  ) fails
+
+  Exec.register("helper", Script { steps: [:read_until("second"), :stdout("ok\nBBBB")] })
+  helper.warm_up()
+  expect Exec.calls.size == 2
+  expect helper.decode("second", dot) == "BBBB".bytes and Exec.calls.size == 2
+}

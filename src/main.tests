@@ -173,6 +173,37 @@ test "files that were left waiting for a slow helper don't hold up the view" wit
   })
 }
 
+// The jump comes while the first title is downloading, or at some point in its decoding. With one
+// download, the wait is the whole 200 ms, and the paint is only looked for every 5 ms.
+test "nor does the file that the helper has, however slow that is" with scenarios {
+  (more, helper) = (each("", "--downloads 1"), each("helper-150", "helper-300", "helper-2000"))
+  pause = each(50ms, 115ms, 390ms, 450ms)
+  with_tool(() => {
+    command = arguments(more, helper)
+    fresh = time_to_paint_after_jump(command, 0ms)
+    expect time_to_paint_after_jump(command, pause) - fresh <= 200ms + 5ms
+  })
+}
+
+// The helper would answer for "a" at about 400 ms, and is stopped 200 ms after the jump.
+test "a helper that's stopped just as it answers gives no title another's pixels" with scenarios {
+  pause = 1ms * each(100, 195, 199, 200, 201, 202, 205, 210)
+  with_tool(() => simulate(only: [], () => {
+    worker = start_command(arguments("--columns 1", "helper-300"))
+    worker.type_text("row 0 a b c d e f\n")
+    wait(pause)
+    worker.type_text("focus 0 5\n")
+    worker.close_input()
+    expect worker.wait_for_exit(1m) == 0 and worker.stderr() == ""
+
+    loads = lines_of(worker.stdout(), "load").filter(line => {
+      line != "load a small 1 1 YWFhYQ==" and line != "load b small 1 1 YmJiYg=="
+    })
+
+    expect loads == ["load f small 1 1 ZmZmZg==", "load f sharp 2 1 ZmZmZmZmZmY="]
+  }))
+}
+
 test "a tile gets its picture once the server is back" with scenarios {
   with_tool(() => {
     worker = start_command(arguments(""))

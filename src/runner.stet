@@ -38,7 +38,7 @@ fn downloads(take call: queue.Request<Picture>) -> queue.Response<Picture> {
 
 fn files(take call: queue.Request<Encoded>) -> queue.Response<Encoded> { Files.handle(call) }
 
-// A download runs for as long as it has a permit.
+// A download or a decoding runs for as long as it has a permit.
 shared port Permits = PermitSet { grant, revoke, has }
 
 const revoked = tasks.Notify.new()
@@ -91,15 +91,18 @@ fn read_input() {
   send(:input_ended)
 }
 
+fn while_permitted(picture: Picture, work: fn() -> News) -> News {
+  news = tasks.cancel_when(work, () => {
+    _ = revoked.wait_until(forever, () => not Permits.has(picture))
+  })
+
+  Permits.revoke(picture)
+  news
+}
+
 fn run_lane(server: Server) {
   while queue.pop(downloads) is :ok(picture) {
-    news = tasks.cancel_when(
-      () => download(server, picture),
-      () => {
-        _ = revoked.wait_until(forever, () => not Permits.has(picture))
-      },
-    )
-    Permits.revoke(picture)
+    news = while_permitted(picture, () => download(server, picture))
     send(:news(picture, news))
   }
 }
@@ -126,11 +129,17 @@ fn run_decoder(setup: Setup) {
 
 // This takes the file, so that it's gone before its lane is used again.
 fn decode(edit helper: Decoder, take encoded: Encoded, sizes: Sizes) -> News {
-  pixels = helper.decode(encoded.file.value, sizes.of(encoded.picture.quality)) catch e {
-    return failure(encoded.picture, "{e}")
-  }
+  news = while_permitted(encoded.picture, () => {
+    pixels = helper.decode(encoded.file.value, sizes.of(encoded.picture.quality)) catch e {
+      return failure(encoded.picture, "{e}")
+    }
 
-  :decoded(Frozen.of(pixels))
+    :decoded(Frozen.of(pixels))
+  })
+
+  // The next helper can start up while the visible title's file is still on its way.
+  if news is :canceled and not tasks.is_canceled() { helper.warm_up() }
+  news
 }
 
 fn failure(picture: Picture, reason: LogLine) -> News {
@@ -171,8 +180,9 @@ fn Session.carry_out(self, take step: Step) -> MonotonicTime? {
     if not queue.try_put(downloads, picture) { panic("a download only starts in a free lane") }
   }
 
-  if step.decode.take() is some(encoded) and not queue.try_put(files, encoded) {
-    panic("the helper gets one file at a time")
+  if step.decode.take() is some(encoded) {
+    Permits.grant(encoded.picture)
+    if not queue.try_put(files, encoded) { panic("the helper gets one file at a time") }
   }
 
   // A signal mustn't cut a line in two.

@@ -18,7 +18,7 @@ const longest_row = 13
 const work_bytes = lanes * max_file + 2 * 16
 
 data Row { titles: List<Text>, column: Int }
-type Fetch = running | canceled | waiting_for_helper | with_helper
+type Fetch = running | canceled | waiting_for_helper | with_helper | stopping_helper
 
 // A jump has no direction.
 data Move { direction: Direction?, at: Duration }
@@ -222,10 +222,18 @@ fn Television.note_left_behind(edit self) {
 // The worker does nothing more until `time`, so what it has left running is in the way until then.
 fn Television.check_left_behind(self, time: Duration) {
   for picture, since in @left_behind {
-    if time - since > 200ms {
-      expect @fetches[picture] is not :running | :waiting_for_helper
+    if time - since <= 200ms { continue }
+
+    expect @fetches[picture] is not :running | :waiting_for_helper
+    if @fetches[picture] is :with_helper {
+      expect not @visible().any((_, title) => @is_held_up(title))
     }
   }
+}
+
+fn Television.is_held_up(self, title: Str) -> Bool {
+  @needs_download(small(title))
+    or @fetches.any((picture, fetch) => picture.title == title and fetch is :waiting_for_helper)
 }
 
 fn Television.cancel(edit self, picture: Picture) {
@@ -233,7 +241,8 @@ fn Television.cancel(edit self, picture: Picture) {
   match @fetches[picture] {
     :running => @fetches[picture] = :canceled
     :waiting_for_helper => @fetches.swap_remove(picture)
-    :canceled | :with_helper => panic("there's nothing to cancel")
+    :with_helper => @fetches[picture] = :stopping_helper
+    :canceled | :stopping_helper => panic("nothing is canceled twice")
   }
 }
 
@@ -245,7 +254,7 @@ fn Television.start_work(edit self, step: Step) {
 
   expect @fetches.size <= lanes
   if step.decode is some(encoded) {
-    expect not @fetches.values().has(:with_helper)
+    expect not @fetches.any((_, fetch) => fetch is :with_helper | :stopping_helper)
     expect encoded.file.value == "file {encoded.picture}".bytes
     expect @fetches.put(encoded.picture, :with_helper) == :waiting_for_helper
   }
@@ -283,13 +292,13 @@ fn Television.finish(edit self, picture: Picture, works: Bool) {
       @fetches[picture] = :waiting_for_helper
       @worker.note(picture, :downloaded(Frozen.of(copy "file {picture}".bytes)), at(@now))
     }
-    :with_helper if works => {
+    :with_helper | :stopping_helper if works => {
       @fetches.swap_remove(picture)
       @failures.swap_remove(picture)
       @worker.note(picture, :decoded(Frozen.of(copy "pixels of file {picture}".bytes)), at(@now))
     }
     else => {
-      was_canceled = @fetches.swap_remove(picture) == :canceled
+      was_canceled = @fetches.swap_remove(picture) is some(:canceled | :stopping_helper)
       if not was_canceled {
         delay = @failures.get(picture).map(last => min(last.delay * 2, 1m)) else 1s
         @failures[picture] = Failure { at: @now, delay }

@@ -8,7 +8,13 @@ pub type Buffer = Frozen<List<u8>>
 pub data Loaded { picture: Picture, pixels: Buffer }
 pub data Encoded { picture: Picture, file: Buffer }
 
-pub type Stage = downloading | canceling | downloaded(Buffer) | decoding | decoded(Buffer)
+pub type Stage =
+  | downloading
+  | canceling
+  | downloaded(Buffer)
+  | decoding
+  | stopping_helper
+  | decoded(Buffer)
 
 pub data Transfer {
   started: MonotonicTime,
@@ -24,7 +30,7 @@ pub type Transfers { pub readonly lanes: Size, pub readonly active: Map<Picture,
   claim @active.size <= @lanes
   claim @active.values().count(transfer => transfer.is_with_helper()) <= 1
 
-fn Transfer.is_with_helper(self) -> Bool { @stage is :decoding | :decoded(_) }
+fn Transfer.is_with_helper(self) -> Bool { @stage is :decoding | :stopping_helper | :decoded(_) }
 
 pub fn Transfers.new(lanes: Size) -> Transfers { Transfers { lanes } }
 
@@ -60,7 +66,8 @@ pub fn Transfers.cancel(edit self, picture: Picture) {
   match @active[picture].stage {
     :downloading => @active[picture].stage = :canceling
     :downloaded(_) => @active.swap_remove(picture)
-    :canceling | :decoding | :decoded(_) => {}
+    :decoding => @active[picture].stage = :stopping_helper
+    :canceling | :stopping_helper | :decoded(_) => {}
   }
 }
 
@@ -90,7 +97,9 @@ pub fn Transfers.start_decoding(edit self, wanted: [Picture]) -> Encoded? {
 
 pub fn Transfers.note_decoded(edit self, picture: Picture, take pixels: Buffer) {
   edit transfer = @active[picture]
-  if transfer.stage is not :decoding { panic("the helper only decodes what it's given") }
+  if transfer.stage is not :decoding | :stopping_helper {
+    panic("the helper only decodes what it's given")
+  }
 
   transfer.stage = :decoded(pixels)
 }

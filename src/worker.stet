@@ -287,7 +287,9 @@ fn Worker.must_cancel(self, picture: Picture, wanted: [Picture], now: MonotonicT
       now - since >= abandon.grace
         or (@transfers.is_helper_busy() and @is_view_waiting(wanted, now))
     }
-    :canceling | :decoding | :decoded(_) => false
+    // Stopping the helper costs a restart, so that's only done for a title that's in view.
+    :decoding => now - since >= abandon.grace and @is_view_waiting(wanted, now)
+    :canceling | :stopping_helper | :decoded(_) => false
   }
 }
 

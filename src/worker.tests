@@ -232,3 +232,27 @@ test "an abandoned file that's in nobody's way waits 200 ms for the helper" {
   expect in_time.step(at(309ms)).decode?.picture == small("b")
   expect worker.step(at(310ms)).cancel == [small("b")]
 }
+
+test "the helper is stopped after 200 ms, if a visible title's file is waiting for it" {
+  var worker = decoding_a()
+  worker.change(:focus(tile(0, 6)), at(110ms))
+  _ = worker.step(at(110ms))
+  worker.note(small("g"), :downloaded(empty()), at(210ms))
+  waiting = worker.step(at(309ms))
+  expect waiting.cancel == [] and waiting.wake == at(310ms)
+
+  // The next file has to wait until the helper has stopped, or has answered after all.
+  stopping = worker.step(at(310ms))
+  expect stopping.cancel == [small("a")] and stopping.decode is none
+  worker.note(small("a"), each(News.canceled, :decoded(empty())), at(311ms))
+  expect worker.step(at(311ms)).decode?.picture == small("g")
+}
+
+test "the helper isn't stopped until a visible title needs it" {
+  var worker = decoding_a()
+  worker.change(:focus(tile(0, 6)), at(110ms))
+  _ = worker.step(at(110ms))
+  expect worker.step(at(5s)).cancel == []
+  worker.note(small("g"), :downloaded(empty()), at(5s))
+  expect worker.step(at(5s)).cancel == [small("a")]
+}
