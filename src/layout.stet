@@ -40,7 +40,8 @@ pub type Layout {
   focused_row: Size = 0,
   places: Places = Map(),
 }
-  claim lists_every_tile(@places, @rows)
+  claim lists_every_tile(@places, @rows) and lists_only_tiles(@places, @rows)
+  claim has_no_empty_list(@places)
   claim @focused_row < max(@rows.size, 1)
   claim every row in @rows { row.focused_column < max(row.titles.size, 1) }
 
@@ -48,6 +49,18 @@ spec fn lists_every_tile(places: Places, rows: [Row]) -> Bool {
   every index, row in rows {
     every column, title in row.titles { is_listed(places, title, Tile { row: index, column }) }
   }
+}
+
+spec fn lists_only_tiles(places: Places, rows: [Row]) -> Bool {
+  every title: Text, tile: Tile {
+    if is_listed(places, title, tile) {
+      rows.get(tile.row) is some(row) and row.titles.get(tile.column) == title
+    }
+  }
+}
+
+spec fn has_no_empty_list(places: Places) -> Bool {
+  every _, tiles in places { not tiles.is_empty() }
 }
 
 pub fn Layout.new(grid: Grid) -> Layout { Layout { grid } }
@@ -94,8 +107,12 @@ spec fn is_listed(places: Places, title: Text, tile: Tile) -> Bool {
 fn add_places(edit places: Places, row: Size, titles: [Text]) {
   claim every column, title in titles { is_listed(places, title, Tile { row, column }) }
   claim every title: Text, tile: Tile {
-    if is_listed(old places, title, tile) { is_listed(places, title, tile) }
+    is_listed(places, title, tile)
+      == (is_listed(old places, title, tile)
+        or (tile.row == row and titles.get(tile.column) == title))
   }
+
+  claim if has_no_empty_list(old places) { has_no_empty_list(places) }
 
   for column, title in titles {
     invariant every done in 0..column {
@@ -103,8 +120,12 @@ fn add_places(edit places: Places, row: Size, titles: [Text]) {
     }
 
     invariant every other: Text, tile: Tile {
-      if is_listed(old places, other, tile) { is_listed(places, other, tile) }
+      is_listed(places, other, tile)
+        == (is_listed(old places, other, tile)
+          or (tile.row == row and tile.column < column and titles[tile.column] == other))
     }
+
+    invariant if has_no_empty_list(old places) { has_no_empty_list(places) }
 
     places.get_or_insert(title, []).push(Tile { row, column })
   }
@@ -112,10 +133,20 @@ fn add_places(edit places: Places, row: Size, titles: [Text]) {
 
 fn remove_places(edit places: Places, row: Size, titles: [Text]) {
   claim every title: Text, tile: Tile {
-    if tile.row != row and is_listed(old places, title, tile) { is_listed(places, title, tile) }
+    is_listed(places, title, tile)
+      == (is_listed(old places, title, tile) and not (tile.row == row and titles.has(title)))
   }
 
-  for title in Set.of(titles) {
+  claim if has_no_empty_list(old places) { has_no_empty_list(places) }
+
+  distinct = Set.of(titles)
+  for title in distinct {
+    invariant every other: Text, tile: Tile {
+      is_listed(places, other, tile)
+        == (is_listed(old places, other, tile)
+          and not (tile.row == row and distinct.has(other) and not _rest.has(other)))
+    }
+
     edit tiles = places[title]
     tiles.retain(tile => tile.row != row)
     if tiles.is_empty() { places.swap_remove(title) }
@@ -179,6 +210,7 @@ pub fn Layout.has(self, title: Str) -> Bool { @places.has(title) }
 
 // Returns how many rows and columns have to scroll before the title's nearest tile is in view.
 pub fn Layout.distance(self, title: Str) -> Int {
+  claim never panics
   claim result >= 0
   claim every (_, visible) in @view() {
     if visible == title { result == 0 }
