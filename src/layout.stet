@@ -178,27 +178,68 @@ pub fn Layout.title_at(self, tile: Tile) -> Str? {
   title[..]
 }
 
+// How many rows and columns have to scroll before a tile is in view. This says it from README.md,
+// apart from `window` and `gap`, so that a slip in those can't change both.
+pub spec fn Layout.scroll_to(self, tile: Tile) -> Int {
+  row = @rows.get(tile.row) else return nowhere
+  steps_to(tile.row, @focused_row, @rows.size, @grid.rows)
+    + steps_to(tile.column, row.focused_column, row.titles.size, @grid.columns)
+}
+
+spec fn steps_to(position: Int, focus: Int, count: Int, shown: Int) -> Int {
+  first = max(min(focus, count - shown), 0)
+  last = first + shown - 1
+  max(first - position, 0) + max(position - last, 0)
+}
+
+// Whether the tile is in view, and has this title.
+pub spec fn Layout.shows(self, tile: Tile, title: Text) -> Bool {
+  @title_at(tile) == title and @scroll_to(tile) == 0
+}
+
 // Returns the tiles that are in view, each with its title, in reading order.
 pub fn Layout.view(self) -> List<(Tile, Text)> {
-  claim every (tile, title) in result { @title_at(tile) == title and @distance_to(tile) == 0 }
+  claim never panics
+  claim result.size <= @grid.rows * @grid.columns
+  claim every (tile, title) in result { @shows(tile, title) }
+  claim every tile: Tile, title: Text {
+    if @shows(tile, title) { result.has((tile, title)) }
+  }
 
   @view_from(@focus())
 }
 
 // Returns what would be in view if the focus were on this tile.
 pub fn Layout.view_from(self, focus: Tile) -> List<(Tile, Text)> {
-  claim every (tile, title) in result { @title_at(tile) == title }
+  claim result.size <= @grid.rows * @grid.columns
   claim if focus == @focus() {
-    every (tile, _) in result { @distance_to(tile) == 0 }
+    every (tile, title) in result { @shows(tile, title) }
+  }
+
+  claim if focus == @focus() {
+    every tile: Tile, title: Text {
+      if @shows(tile, title) { result.has((tile, title)) }
+    }
   }
 
   var tiles = List<(Tile, Text)>()
   (top, bottom) = window(focus.row, @rows.size, @grid.rows)
   for index in top..bottom {
+    invariant tiles.size <= (index - top) * @grid.columns
+    invariant every tile: Tile, title: Text {
+      if focus == @focus() and @shows(tile, title) and tile.row < index { tiles.has((tile, title)) }
+    }
+
     row = @rows[index]
     focused_column = if index == focus.row { focus.column } else { row.focused_column }
     (first, end) = window(focused_column, row.titles.size, @grid.columns)
     for column in first..end {
+      invariant tiles.size <= (index - top) * @grid.columns + column - first
+      invariant every tile: Tile, title: Text {
+        is_done = tile.row < index or (tile.row == index and tile.column < column)
+        if focus == @focus() and @shows(tile, title) and is_done { tiles.has((tile, title)) }
+      }
+
       tiles.push((Tile { row: index, column }, row.titles[column]))
     }
   }
@@ -206,14 +247,36 @@ pub fn Layout.view_from(self, focus: Tile) -> List<(Tile, Text)> {
   tiles
 }
 
-pub fn Layout.has(self, title: Str) -> Bool { @places.has(title) }
+pub fn Layout.has(self, title: Str) -> Bool {
+  claim result == any tile: Tile { @title_at(tile) == title }
+
+  prove if @places.get(title) is some(tiles) {
+    is_listed(@places, title, tiles[0]) and @title_at(tiles[0]) == title
+  }
+
+  @places.has(title)
+}
 
 // Returns how many rows and columns have to scroll before the title's nearest tile is in view.
 pub fn Layout.distance(self, title: Str) -> Int {
   claim never panics
   claim result >= 0
+
+  // It's the distance of one of the title's tiles, and no other is nearer.
+  claim every tile: Tile {
+    if @title_at(tile) == title { result <= @scroll_to(tile) }
+  }
+
+  claim result == nowhere
+    or any tile: Tile { @title_at(tile) == title and result == @scroll_to(tile) }
+
+  // It's 0 for the titles that are in view, and for no others.
   claim every (_, visible) in @view() {
     if visible == title { result == 0 }
+  }
+
+  claim if result == 0 {
+    any (_, visible) in @view() { visible == title }
   }
 
   tiles = @places.get(title) else return nowhere
@@ -221,6 +284,10 @@ pub fn Layout.distance(self, title: Str) -> Int {
 }
 
 fn Layout.distance_to(self, tile: Tile) -> Int {
+  require tile.row < @rows.size
+
+  claim if @title_at(tile) is not none { result == @scroll_to(tile) }
+
   row = @rows[tile.row]
   gap(tile.row, window(@focused_row, @rows.size, @grid.rows))
     + gap(tile.column, window(row.focused_column, row.titles.size, @grid.columns))
