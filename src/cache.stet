@@ -56,6 +56,7 @@ spec fn spare_total(
 
 // Whether the picture is needed, and would fit once those that matter less were freed.
 pub fn Cache.can_take(self, picture: Picture, page: Layout) -> Bool {
+  claim never panics
   spec needed = @used + @cost(picture.quality) - @capacity
   spec spare = spare_total(
     @sizes,

@@ -20,6 +20,8 @@ type Press { direction: Direction?, at: MonotonicTime, repeat: Duration? }
 
 // `latency` is how long a small picture takes, from the start of its download to its pixels.
 pub type Forecast { last: Press? = none, latency: Duration = 100ms }
+  claim @latency >= 0ms
+  claim if @last?.repeat is some(repeat) { repeat >= fastest_repeat }
 
 pub fn Forecast.new() -> Forecast { Forecast {} }
 
@@ -40,7 +42,7 @@ pub fn Forecast.note_move(edit self, direction: Direction?, now: MonotonicTime) 
 }
 
 pub fn Forecast.note_latency(edit self, sample: Duration) {
-  @latency = smoothed(@latency, min(sample, longest_lead))
+  @latency = smoothed(@latency, sample.clamp(0ms, longest_lead))
 }
 
 // A download that was canceled only shows that it would have taken longer. Without these, a network
@@ -66,13 +68,20 @@ pub fn Forecast.is_flying_along_row(self, now: MonotonicTime) -> Bool {
 // Returns the titles that are visible or soon may be, each once, the most urgent first.
 pub fn Forecast.titles(self, page: Layout, now: MonotonicTime) -> List<Text> {
   claim if @is_flying_along_row(now) { puts_standing_first(result, page) }
+  claim every (_, title) in page.view() { result.has(title) }
 
   // Each press brings a new title to aim at. So if those that stand still came any later than
   // first, they could wait for as long as the button is held.
   var titles = if @is_flying_along_row(now) { Set.of(standing_titles(page)) } else { Set<Text>() }
-  for (direction, presses) in @likely_views(page, now) {
+  views = @likely_views(page, now)
+  for done, (direction, presses) in views {
+    invariant if views[..done].any(view => view.1 == 0) {
+      every (_, title) in page.view() { titles.has(title) }
+    }
+
     invariant if @is_flying_along_row(now) { puts_standing_first(titles.keys(), page) }
 
+    prove if presses == 0 { page.focus_after(direction, presses) == page.focus() }
     for (_, title) in take page.view_from(page.focus_after(direction, presses)) {
       invariant if @is_flying_along_row(now) { puts_standing_first(titles.keys(), page) }
 
@@ -104,6 +113,8 @@ spec fn puts_standing_first(titles: [Text], page: Layout) -> Bool {
 // Each view is given as a number of presses from here. Until the viewer is at rest, none of them is
 // behind, so that the downloads for what was just left are abandoned. After a jump, any way may be.
 fn Forecast.likely_views(self, page: Layout, now: MonotonicTime) -> List<(Direction, Size)> {
+  claim any (_, presses) in result { presses == 0 }
+
   direction = @last?.direction else :right
   screenful = Int(if direction is :left | :right { page.grid.columns } else { page.grid.rows })
   is_moving = @moving_until(now) is not none
@@ -115,6 +126,7 @@ fn Forecast.likely_views(self, page: Layout, now: MonotonicTime) -> List<(Direct
     aim = @latency / repeat + screenful
     ahead = List.filled_by(horizon / repeat + 1, index => aim + index)
     before = List.filled_by(aim, index => aim - 1 - index)
+    prove (ahead + before)[ahead.size + aim - 1] == 0
     return (ahead + before).map(presses => (direction, presses))
   }
 

@@ -56,18 +56,53 @@ pub fn Transfers.note_progress(edit self, picture: Picture, progress: Progress) 
   transfer.progress = progress
 }
 
-pub fn Transfers.set_abandoned(edit self, picture: Picture, since: MonotonicTime?) {
-  edit transfer = @active[picture]
-  transfer.abandoned = since
+// These are the ones that no longer matter. One that was abandoned already keeps its time.
+pub fn Transfers.set_abandoned(edit self, pictures: [Picture], now: MonotonicTime) {
+  claim every picture: Picture {
+    @active.get(picture) == marked((old @active).get(picture), pictures.has(picture), now)
+  }
+
+  for index in 0..@active.size {
+    is_abandoned = pictures.has(@active.key_at(index))
+    edit transfer = @active.value_at(index)
+    transfer.abandoned = if is_abandoned { transfer.abandoned else now } else { none }
+  }
+}
+
+spec fn marked(before: Transfer?, is_abandoned: Bool, now: MonotonicTime) -> Transfer? {
+  transfer = try before
+  Transfer { ..transfer, abandoned: if is_abandoned { transfer.abandoned else now } else { none } }
 }
 
 // No task has a file that's waiting for the helper, so its lane is free at once.
-pub fn Transfers.cancel(edit self, picture: Picture) {
-  match @active[picture].stage {
-    :downloading => @active[picture].stage = :canceling
-    :downloaded(_) => @active.swap_remove(picture)
-    :decoding => @active[picture].stage = :stopping_helper
-    :canceling | :stopping_helper | :decoded(_) => {}
+pub fn Transfers.cancel(edit self, pictures: [Picture]) {
+  claim every picture: Picture {
+    before = (old @active).get(picture)
+    @active.get(picture) == if pictures.has(picture) { canceled(before) } else { before }
+  }
+
+  for done, picture in pictures {
+    invariant every other: Picture {
+      before = (old @active).get(other)
+      @active.get(other) == if pictures[..done].has(other) { canceled(before) } else { before }
+    }
+
+    match @active[picture].stage {
+      :downloading => @active[picture].stage = :canceling
+      :downloaded(_) => @active.swap_remove(picture)
+      :decoding => @active[picture].stage = :stopping_helper
+      :canceling | :stopping_helper | :decoded(_) => {}
+    }
+  }
+}
+
+spec fn canceled(before: Transfer?) -> Transfer? {
+  transfer = try before
+  match transfer.stage {
+    :downloading => Transfer { ..transfer, stage: :canceling }
+    :downloaded(_) => none
+    :decoding => Transfer { ..transfer, stage: :stopping_helper }
+    else => transfer
   }
 }
 
@@ -83,6 +118,17 @@ pub fn Transfers.is_helper_busy(self) -> Bool {
 
 // If the helper is free, returns the waiting file that comes first in `wanted`, or else any.
 pub fn Transfers.start_decoding(edit self, wanted: [Picture]) -> Encoded? {
+  claim every picture: Picture {
+    before = (old @active).get(picture)
+    if result?.picture == picture {
+      before is some(transfer)
+        and transfer.stage is :downloaded(_)
+        and @active.get(picture) == Transfer { ..transfer, stage: :decoding }
+    } else {
+      @active.get(picture) == before
+    }
+  }
+
   if @is_helper_busy() { return none }
 
   waiting = @active.filter_map((picture, transfer) => {

@@ -19,7 +19,7 @@ test "a picture gets one lane, and sharp pictures get half of them" {
 
 test "a canceled download keeps its lane until it has ended" {
   var transfers = started(1, [small("a")])
-  transfers.cancel(small("a"))
+  transfers.cancel([small("a")])
   expect not transfers.can_start(small("a")) and not transfers.can_start(small("b"))
   expect transfers.end(small("a"), at(30ms)) == 30ms
   expect transfers.can_start(small("a"))

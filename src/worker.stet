@@ -8,7 +8,7 @@ import ./forecast { Forecast }
 import ./layout { Direction, Layout, Tile }
 import ./retries { Retries }
 import ./screen { Blanks, Paint, Screen }
-import ./transfers { Buffer, Encoded, Loaded, Transfers }
+import ./transfers { Buffer, Encoded, Loaded, Transfer, Transfers }
 
 pub type Change = set_row(Size, List<Text>) | remove_row(Size) | press(Direction) | focus(Tile)
 
@@ -162,11 +162,36 @@ pub fn Worker.step(edit self, now: MonotonicTime) -> Step {
     }
   }
 
+  // A transfer is abandoned from the first step at which it's neither in view nor wanted.
+  claim every picture, transfer in @transfers.active {
+    if @page.distance(picture.title) == 0 or @wanted(now).has(picture) {
+      transfer.abandoned is none
+    } else {
+      transfer.abandoned == ((old @transfers).active.get(picture)?.abandoned else now)
+    }
+  }
+
+  // There's a step 200 ms later, and from then on it's in no visible title's way.
+  claim every _, transfer in @transfers.active { not @is_overstaying(transfer, now) }
+  claim every _, transfer in @transfers.active {
+    if transfer.abandoned is some(since) and now - since < 200ms {
+      result.wake is some(wake) and wake <= since + 200ms
+    }
+  }
+
+  // The runner is told of each one that's canceled, and none of them is in view.
+  claim every picture, transfer in @transfers.active {
+    if transfer.stage is :canceling | :stopping_helper {
+      result.cancel.has(picture) or (old @transfers).active.get(picture)?.stage == transfer.stage
+    }
+  }
+
+  claim every picture in result.cancel { @page.distance(picture.title) > 0 }
+
   drawing = @draw(now)
   wanted = @wanted(now)
-  @mark_abandoned(wanted, now)
   Step {
-    cancel: @cancel_abandoned(wanted, now),
+    cancel: @review_transfers(wanted, now),
     download: @start_downloads(wanted, now),
     decode: @transfers.start_decoding(wanted),
     wake: if drawing.load is none { @next_wake(wanted, now) } else { now },
@@ -182,9 +207,29 @@ spec fn Worker.is_waiting_for_lane(self, picture: Picture, now: MonotonicTime) -
     and not (@retries.due(picture) is some(due) and (now < due or @has_input_ended))
 }
 
+// Whether it was abandoned 200 ms ago and hasn't been canceled. Only the helper may go on after
+// that, and only while no visible title is held up.
+spec fn Worker.is_overstaying(self, transfer: Transfer, now: MonotonicTime) -> Bool {
+  transfer.abandoned is some(since)
+    and now - since >= 200ms
+    and transfer.stage is not :canceling | :stopping_helper
+    and (transfer.stage is not :decoding or @is_view_held_up(now))
+}
+
+// Whether a blank tile needs a lane, or a visible title's file needs the helper.
+spec fn Worker.is_view_held_up(self, now: MonotonicTime) -> Bool {
+  any (_, title) in @page.view() {
+    @is_waiting_for_lane(Picture { title, quality: :small }, now)
+      or any picture, transfer in @transfers.active {
+        picture.title == title and transfer.stage is :downloaded(_)
+      }
+  }
+}
+
 // A new picture isn't painted until the next step. Its pixels can take a while to send, and a paint
 // that waited behind them could miss a change to the layout.
 fn Worker.draw(edit self, now: MonotonicTime) -> Drawing {
+  claim identical(@page, old @page) and @has_input_ended == old @has_input_ended
   claim every paint in result.paint { @page.title_at(paint.tile) == paint.picture.title }
   claim every title: Text {
     if @page.distance(title) == 0 and (old @held).best.has(title) { @held.best.has(title) }
@@ -200,6 +245,10 @@ fn Worker.draw(edit self, now: MonotonicTime) -> Drawing {
     if transfer.stage is :downloading { @transfers.active.has(picture) }
   }
 
+  claim every picture, transfer in @transfers.active {
+    transfer.stage is not :decoded(_) and (old @transfers).active.get(picture) == transfer
+  }
+
   load = @take_decoded(now)
   free = if load is some(loaded) { @held.make_room(loaded.picture, @page) } else { [] }
   paint = @screen.repaint(@page, @held, now)
@@ -209,6 +258,8 @@ fn Worker.draw(edit self, now: MonotonicTime) -> Drawing {
 
 // The viewer may have moved since the download began, so the picture may no longer have a place.
 fn Worker.take_decoded(edit self, now: MonotonicTime) -> Loaded? {
+  claim every _, transfer in @transfers.active { transfer.stage is not :decoded(_) }
+
   loaded = try @transfers.decoded()
   time_spent = @transfers.end(loaded.picture, now)
   if loaded.picture.quality is :small { @forecast.note_latency(time_spent) }
@@ -216,22 +267,37 @@ fn Worker.take_decoded(edit self, now: MonotonicTime) -> Loaded? {
   if @held.can_take(loaded.picture, @page) { loaded } else { none }
 }
 
+fn Worker.wanted(self, now: MonotonicTime) -> List<Picture> {
+  wanted_pictures(@page, @forecast, @has_input_ended, now)
+}
+
 // Returns the pictures that are worth starting, the most urgent first. Sharp ones are only for
 // tiles that the viewer has stopped to look at.
-fn Worker.wanted(self, now: MonotonicTime) -> List<Picture> {
-  claim if @forecast.is_flying_along_row(now) and not @has_input_ended {
-    every (tile, title) in @page.view() {
-      if tile.row != @page.focus().row {
-        is_before_all_unseen(Picture { title, quality: :small }, result, @page)
+fn wanted_pictures(
+  page: Layout,
+  forecast: Forecast,
+  has_input_ended: Bool,
+  now: MonotonicTime,
+) -> List<Picture> {
+  claim if forecast.is_flying_along_row(now) and not has_input_ended {
+    every (tile, title) in page.view() {
+      if tile.row != page.focus().row {
+        is_before_all_unseen(Picture { title, quality: :small }, result, page)
       }
     }
   }
 
-  visible = @page.view().map(((_, title)) => title)
-  if @has_input_ended { return pictures(visible, :small) + pictures(visible, :sharp) }
+  claim has_view(result, page)
 
-  small = pictures(@forecast.titles(@page, now), :small)
-  if @forecast.moving_until(now) is none { small + pictures(visible, :sharp) } else { small }
+  visible = page.view().map(((_, title)) => title)
+  if has_input_ended { return pictures(visible, :small) + pictures(visible, :sharp) }
+
+  small = pictures(forecast.titles(page, now), :small)
+  if forecast.moving_until(now) is none { small + pictures(visible, :sharp) } else { small }
+}
+
+spec fn has_view(wanted: [Picture], page: Layout) -> Bool {
+  every (_, title) in page.view() { wanted.has(Picture { title, quality: :small }) }
 }
 
 // Whether the picture is wanted, and more urgently than any that's out of view.
@@ -253,29 +319,50 @@ fn Worker.matters(self, picture: Picture, wanted: [Picture]) -> Bool {
   wanted.has(picture) or @page.distance(picture.title) == 0
 }
 
-fn Worker.mark_abandoned(edit self, wanted: [Picture], now: MonotonicTime) {
-  for picture, transfer in copy @transfers.active {
-    since = if @matters(picture, wanted) { none } else { transfer.abandoned else now }
-    @transfers.set_abandoned(picture, since)
-  }
-}
+// Cancels the transfers that no longer matter and can't be spared, and returns them.
+fn Worker.review_transfers(edit self, wanted: [Picture], now: MonotonicTime) -> List<Picture> {
+  proved require has_view(wanted, @page)
 
-// Cancels the abandoned transfers that can't be spared, and returns them.
-fn Worker.cancel_abandoned(edit self, wanted: [Picture], now: MonotonicTime) -> List<Picture> {
+  claim identical(self, Worker { ..old self, transfers: @transfers, counts: @counts })
+  claim every picture in result { @page.distance(picture.title) > 0 }
   claim every picture, transfer in (old @transfers).active {
     if transfer.stage is :downloading { @transfers.active.has(picture) }
   }
 
-  canceled = @transfers.active.keys().filter(picture => @must_cancel(picture, wanted, now))
-  for picture in canceled {
-    @transfers.cancel(picture)
-    if not @transfers.active.has(picture) { @counts.canceled += 1 }
+  claim every picture, transfer in @transfers.active {
+    (old @transfers).active.get(picture) is some(before)
+      and transfer.abandoned
+        == (if @matters(picture, wanted) { none } else { before.abandoned else now })
+      and (transfer.stage == before.stage or result.has(picture))
+      and (before.stage is :decoded(_) or not @is_overstaying(transfer, now))
   }
 
+  unwanted = @transfers.active.keys().filter(picture => not @matters(picture, wanted))
+  @transfers.set_abandoned(unwanted, now)
+  spec marked = self
+  prove every picture, transfer in @transfers.active {
+    (old @transfers).active.get(picture) is some(before)
+      and transfer.stage == before.stage
+      and transfer.abandoned
+        == (if @matters(picture, wanted) { none } else { before.abandoned else now })
+  }
+
+  canceled = @transfers.active.keys().filter(picture => @must_cancel(picture, wanted, now))
+  @transfers.cancel(canceled)
+  prove every picture in canceled { @page.distance(picture.title) > 0 }
+  prove if @is_view_held_up(now) { marked.is_view_held_up(now) }
+  @counts.canceled += canceled.count(picture => not @transfers.active.has(picture))
   canceled
 }
 
 fn Worker.must_cancel(self, picture: Picture, wanted: [Picture], now: MonotonicTime) -> Bool {
+  require @transfers.active.has(picture)
+
+  claim if result { @transfers.active[picture].abandoned is not none }
+  claim if has_view(wanted, @page) and @is_overstaying(@transfers.active[picture], now) {
+    result or @transfers.active[picture].stage is :decoded(_)
+  }
+
   transfer = @transfers.active[picture]
   since = transfer.abandoned else return false
   match transfer.stage {
@@ -295,6 +382,8 @@ fn Worker.must_cancel(self, picture: Picture, wanted: [Picture], now: MonotonicT
 
 // Whether a visible title needs a lane, or has a file that needs the helper.
 fn Worker.is_view_waiting(self, wanted: [Picture], now: MonotonicTime) -> Bool {
+  claim if has_view(wanted, @page) and @is_view_held_up(now) { result }
+
   wanted.any(picture => @page.distance(picture.title) == 0 and @needs_lane(picture, now))
     or @transfers.active.any((picture, transfer) => {
       transfer.stage is :downloaded(_) and @page.distance(picture.title) == 0
@@ -324,8 +413,22 @@ fn Worker.start_downloads(edit self, wanted: [Picture], now: MonotonicTime) -> L
     }
   }
 
+  claim every picture, transfer in @transfers.active {
+    (old @transfers).active.get(picture) == transfer
+      or (wanted.has(picture) and transfer.stage is :downloading and transfer.abandoned is none)
+  }
+
+  claim every picture: Picture {
+    @transfers.active.has(picture) == ((old @transfers).active.has(picture) or result.has(picture))
+  }
+
   var started = List<Picture>()
   for done, picture in wanted {
+    invariant every other, transfer in @transfers.active {
+      (old @transfers).active.get(other) == transfer
+        or (wanted.has(other) and transfer.stage is :downloading and transfer.abandoned is none)
+    }
+
     invariant every other in started { wanted[..done].has(other) }
     invariant every index in 0..done {
       if @is_waiting_for_lane(wanted[index], now) {
@@ -349,15 +452,23 @@ fn Worker.start_downloads(edit self, wanted: [Picture], now: MonotonicTime) -> L
 }
 
 fn Worker.next_wake(self, wanted: [Picture], now: MonotonicTime) -> MonotonicTime? {
-  var times =
-    @transfers.active.filter_map((_, transfer) => { (try transfer.abandoned) + abandon.grace })
+  claim every _, transfer in @transfers.active {
+    if transfer.abandoned is some(since) and now - since < 200ms {
+      result is some(wake) and wake <= since + 200ms
+    }
+  }
+
+  var times = @transfers.active.filter_map((_, transfer) => {
+    since = try transfer.abandoned
+    if now - since < abandon.grace { since + abandon.grace } else { none }
+  })
 
   if not @has_input_ended {
-    times.append(wanted.filter_map(picture => @retries.due(picture)))
+    times.append(wanted.filter_map(picture => @retries.due(picture)).filter(time => time > now))
     if @forecast.moving_until(now) is some(rest) { times.push(rest) }
   }
 
-  times.filter(time => time > now).min()
+  times.min()
 }
 
 pub fn Worker.report(self, now: MonotonicTime) -> Report {
