@@ -81,6 +81,31 @@ pub fn Cache.can_take(self, picture: Picture, page: Layout) -> Bool {
   lacking <= 0
 }
 
+// A blank tile always has room for its small picture, since all that can't be freed for it are the
+// small pictures of the other titles in view.
+pub proof fn blank_tile_has_room(held: Cache, picture: Picture, page: Layout) {
+  require held.capacity >= page.grid.columns * page.grid.rows * held.sizes.small.bytes()
+  require picture.quality is :small, page.distance(picture.title) == 0, not held.has(picture)
+
+  claim held.can_take(picture, page)
+
+  entries = held.best.entry_list()
+  kept = entries.filter(entry => page.distance(entry.key) == 0)
+  in_view = kept.map(entry => entry.key) + [picture.title]
+  pigeonhole(in_view, title => title, page.view().map(((_, title)) => title))
+  prove kept.size + 1 <= page.grid.columns * page.grid.rows
+  all_else_is_spare(held.sizes, entries, page)
+  prove (kept.size + 1) * held.sizes.small.bytes() <= held.capacity
+}
+
+proof fn all_else_is_spare(sizes: Sizes, titles: [MapEntry<Text, Quality>], page: Layout) {
+  claim titles.sum(title => title_bytes(sizes, title.value))
+    == spare_total(sizes, titles, page, rank(0, :small))
+      + titles.count(title => page.distance(title.key) == 0) * sizes.small.bytes()
+
+  if not titles.is_empty() { all_else_is_spare(sizes, titles[..titles.size - 1], page) }
+}
+
 // Frees pictures until this one fits, and returns them.
 pub fn Cache.make_room(edit self, picture: Picture, page: Layout) -> List<Picture> {
   require @can_take(picture, page)

@@ -51,6 +51,7 @@ pub type Worker {
   has_input_ended: Bool = false,
 }
   claim @held.sizes == @limits.sizes and @transfers.lanes == @limits.lanes
+  claim @page.grid == @limits.grid
   claim @limits.for_pictures() == @held.capacity
 
   // The screen's pictures, a file for each transfer and two pictures in passing fit in the budget.
@@ -199,10 +200,11 @@ pub fn Worker.step(edit self, now: MonotonicTime) -> Step {
   }
 }
 
-// Whether this is a small picture that lacks nothing but a lane for its download to start.
+// Whether this is a blank tile's small picture, which isn't on its way or waiting for its next try.
 spec fn Worker.is_waiting_for_lane(self, picture: Picture, now: MonotonicTime) -> Bool {
   picture.quality is :small
-    and @held.can_take(picture, @page)
+    and @page.distance(picture.title) == 0
+    and not @held.has(picture)
     and not @transfers.active.has(picture)
     and not (@retries.due(picture) is some(due) and (now < due or @has_input_ended))
 }
@@ -391,6 +393,11 @@ fn Worker.is_view_waiting(self, wanted: [Picture], now: MonotonicTime) -> Bool {
 }
 
 fn Worker.needs_lane(self, picture: Picture, now: MonotonicTime) -> Bool {
+  claim if result { @held.is_next(picture) }
+  claim if @is_waiting_for_lane(picture, now) { result } by {
+    cache.blank_tile_has_room(@held, picture, @page)
+  }
+
   if @retries.due(picture) is some(due) and (now < due or @has_input_ended) { return false }
 
   not @transfers.active.has(picture) and @held.can_take(picture, @page)
