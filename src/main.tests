@@ -128,6 +128,26 @@ fn wait_for_line(worker: HostProcess, line: Str) {
   expect becomes_true(1s, () => worker.stdout().lines().has(line))
 }
 
+// The budget only has room for one small picture.
+test "a tile that gets another title is cleared before its picture is freed" with scenarios {
+  with_tool(() => {
+    worker =
+      start_command(arguments("--columns 1 --rows 1 --downloads 1 --max-file 10 --budget 30"))
+    worker.type_text("row 0 a\n")
+    wait_for_line(worker, "paint 0 0 a small")
+    worker.type_text("row 0 b\n")
+    wait_for_line(worker, "paint 0 0 b small")
+    expect worker.stdout().lines() == [
+      "load a small 1 1 YWFhYQ==",
+      "paint 0 0 a small",
+      "clear 0 0",
+      "free a small",
+      "load b small 1 1 YmJiYg==",
+      "paint 0 0 b small",
+    ]
+  })
+}
+
 test "slow downloads give up their lanes when the viewer leaves" with scenarios {
   with_tool(() => {
     worker = start_command(arguments("--columns 2 --rows 1 --downloads 2"))

@@ -22,6 +22,18 @@ pub type Screen { slots: Map<Tile, Slot> = Map(), ended: Blanks = Blanks {} }
 
 pub fn Screen.new() -> Screen { Screen {} }
 
+// Whether it has exactly the tiles that are in view, each with its title.
+pub spec fn Screen.follows(self, page: Layout) -> Bool {
+  every tile: Tile, title: Text {
+    (@slots.get(tile)?.title == title) == page.shows(tile, title)
+  }
+}
+
+pub spec fn Screen.picture_on(self, tile: Tile) -> Picture? {
+  slot = try @slots.get(tile)
+  if slot.look is :painted(quality) { Picture { title: slot.title, quality } } else { none }
+}
+
 fn Blanks.add(edit self, look: Look, now: MonotonicTime) {
   :blank(since) = look else return
   time = now - since
@@ -33,9 +45,26 @@ fn Blanks.add(edit self, look: Look, now: MonotonicTime) {
 // Catches up with a change to the layout or the focus. Returns the painted tiles that have left the
 // view or have another title now, which have to be cleared.
 pub fn Screen.follow(edit self, page: Layout, now: MonotonicTime) -> List<Tile> {
+  claim @follows(page)
+
+  // Exactly those tiles are cleared, and every other keeps its picture.
+  claim every tile: Tile {
+    before = (old self).picture_on(tile)
+    is_stale = before is some(picture) and not page.shows(tile, picture.title)
+    result.has(tile) == is_stale and @picture_on(tile) == if is_stale { none } else { before }
+  }
+
   view = Map.of_pairs(page.view())
+  prove every tile: Tile, title: Text { (view.get(tile) == title) == page.shows(tile, title) }
   var cleared = List<Tile>(), slots = Map<Tile, Slot>()
   for tile, slot in @slots {
+    invariant every other: Tile {
+      cleared.has(other)
+        == (not _rest.has(other)
+          and @picture_on(other) is some(picture)
+          and view.get(other) != picture.title)
+    }
+
     if view.get(tile) != slot.title {
       @ended.add(slot.look, now)
       if slot.look is :painted(_) { cleared.push(tile) }
@@ -43,6 +72,19 @@ pub fn Screen.follow(edit self, page: Layout, now: MonotonicTime) -> List<Tile> 
   }
 
   for tile, title in view {
+    invariant every other: Tile {
+      slots.has(other) == (view.has(other) and not _rest.has(other))
+    }
+
+    invariant every other, slot in slots {
+      view.get(other) == slot.title
+        and if @slots.get(other)?.title == slot.title {
+          @slots.get(other) == slot
+        } else {
+          slot.look is :blank(_)
+        }
+    }
+
     if @slots.get(tile) is some(slot) and slot.title == title {
       slots[tile] = slot
     } else {
@@ -57,13 +99,37 @@ pub fn Screen.follow(edit self, page: Layout, now: MonotonicTime) -> List<Tile> 
 
 // Gives each visible tile the best picture that its title has, and returns those that changed.
 pub fn Screen.repaint(edit self, page: Layout, held: Cache, now: MonotonicTime) -> List<Paint> {
+  proved require @follows(page)
+
+  claim @follows(page)
+
   // A tile only gets a picture of the title that it shows now, and only one that's held.
   claim every paint in result {
     page.title_at(paint.tile) == paint.picture.title and held.has(paint.picture)
   }
 
+  // No visible tile is left without its title's best picture.
+  claim every (tile, title) in page.view() {
+    if held.best.get(title) is some(quality) { @picture_on(tile) == Picture { title, quality } }
+  }
+
+  claim @differs_by(result, old self)
+
   var paints = List<Paint>()
-  for (tile, title) in page.view() {
+  view = page.view()
+  for done, (tile, title) in view {
+    invariant @follows(page) and @differs_by(paints, old self)
+    invariant every paint in paints {
+      page.shows(paint.tile, paint.picture.title)
+        and held.best.get(paint.picture.title) == paint.picture.quality
+    }
+
+    invariant every (other, its_title) in view[..done] {
+      if held.best.get(its_title) is some(best) {
+        @picture_on(other) == Picture { title: its_title, quality: best }
+      }
+    }
+
     quality = held.best.get(title) else continue
     edit slot = @slots.get(tile) else panic("the screen follows every change to the layout")
     if slot.look == :painted(quality) { continue }
@@ -74,6 +140,13 @@ pub fn Screen.repaint(edit self, page: Layout, held: Cache, now: MonotonicTime) 
   }
 
   paints
+}
+
+// Whether these paints are all that has changed.
+pub spec fn Screen.differs_by(self, paints: [Paint], before: Screen) -> Bool {
+  (every paint in paints { @picture_on(paint.tile) == paint.picture }) and every tile: Tile {
+    @picture_on(tile) == before.picture_on(tile) or any paint in paints { paint.tile == tile }
+  }
 }
 
 // This counts the tiles that are still blank too.

@@ -49,9 +49,11 @@ pub type Worker {
   to_clear: List<Tile> = [],
   counts: Counts = Counts {},
   has_input_ended: Bool = false,
+  sent: ProofOnly<List<Drawing>> = proof_only([]),  // every step's drawing so far
 }
   claim @held.sizes == @limits.sizes and @transfers.lanes == @limits.lanes
   claim @page.grid == @limits.grid
+  claim @screen.follows(@page)
   claim @limits.for_pictures() == @held.capacity
 
   // The screen's pictures, a file for each transfer and two pictures in passing fit in the budget.
@@ -59,6 +61,22 @@ pub type Worker {
       + @transfers.active.size * @limits.max_file
       + 2 * max(@limits.sizes.small.bytes(), @limits.sizes.sharp.bytes())
     <= @limits.total
+
+  // `screen` is what a television would show after those drawings, and the clears that are owed.
+  claim every tile: Tile {
+    @screen.picture_on(tile) == if @to_clear.has(tile) { none } else { picture_after(@sent, tile) }
+  }
+
+  claim every tile: Tile {
+    if @screen.picture_on(tile) is some(picture) { @held.has(picture) }
+  }
+
+// What's on a tile of a television that starts blank, and obeys these drawings.
+spec fn picture_after(drawings: [Drawing], tile: Tile) -> Picture? {
+  latest = try drawings.last()
+  if latest.paint.last_where(paint => paint.tile == tile) is some(paint) { return paint.picture }
+  if latest.clear.has(tile) { none } else { picture_after(drawings[..drawings.size - 1], tile) }
+}
 
 // Returns none if the budget is below its minimum.
 pub fn Worker.new(limits: Budget) -> Worker? {
@@ -71,6 +89,12 @@ pub fn Worker.new(limits: Budget) -> Worker? {
 }
 
 pub fn Worker.change(edit self, take change: Change, now: MonotonicTime) {
+  // A tile is only cleared if it has left the view, or has another title.
+  claim every tile in @to_clear {
+    (old @to_clear).has(tile)
+      or (picture_after(@sent, tile) is some(picture) and not @page.shows(tile, picture.title))
+  }
+
   match take change {
     :set_row(index, titles) => {
       @page.set_row(index, titles)
@@ -80,8 +104,9 @@ pub fn Worker.change(edit self, take change: Change, now: MonotonicTime) {
       @page.remove_row(index)
       @retries.forget_removed(@page)
     }
-    :press(direction) => @move_focus(@page.focus_after(direction, 1), now)
-    :focus(tile) => @move_focus(tile, now)
+    :press(direction) =>
+      move_focus(edit @page, edit @forecast, @page.focus_after(direction, 1), now)
+    :focus(tile) => move_focus(edit @page, edit @forecast, tile, now)
   }
 
   // This can't wait for the step. A tile that changes and changes back has lost its picture.
@@ -90,12 +115,12 @@ pub fn Worker.change(edit self, take change: Change, now: MonotonicTime) {
 
 // A move to the next tile counts as a press, however it was sent. A press against the end of a row
 // moves nothing, so the viewer comes to rest there.
-fn Worker.move_focus(edit self, tile: Tile, now: MonotonicTime) {
-  if tile == @page.focus() { return }
+fn move_focus(edit page: Layout, edit forecast: Forecast, tile: Tile, now: MonotonicTime) {
+  if tile == page.focus() { return }
 
-  direction = Direction.all.first_where(way => @page.focus_after(way, 1) == tile)
-  @page.set_focus(tile)
-  @forecast.note_move(direction, now)
+  direction = Direction.all.first_where(way => page.focus_after(way, 1) == tile)
+  page.set_focus(tile)
+  forecast.note_move(direction, now)
 }
 
 // From now on the worker only finishes the visible tiles, and doesn't try a failed picture again.
@@ -128,6 +153,19 @@ pub fn Worker.note(edit self, picture: Picture, take news: News, now: MonotonicT
 pub fn Worker.step(edit self, now: MonotonicTime) -> Step {
   // A picture is only painted on a tile that has its title now.
   claim every paint in result.drawing.paint { @page.title_at(paint.tile) == paint.picture.title }
+
+  // Once the television has obeyed this step, its tiles are right.
+  claim @sent == old @sent + [result.drawing] and @are_tiles_right(result.drawing)
+
+  // A tile only goes blank if a change had it cleared.
+  claim every tile: Tile {
+    if picture_after(old @sent, tile) is not none and not (old @to_clear).has(tile) {
+      picture_after(@sent, tile) is not none
+    }
+  }
+
+  // A new picture is painted by the next step, which is due at once.
+  claim if result.drawing.load is not none { result.wake == now }
 
   // A title that's in view never loses its last picture.
   claim every (_, title) in @page.view() {
@@ -200,6 +238,28 @@ pub fn Worker.step(edit self, now: MonotonicTime) -> Step {
   }
 }
 
+// Only a tile that's in view has a picture, which is its own title's and hasn't been freed. And
+// each tile in view has its title's best picture, unless that's only being loaded now.
+spec fn Worker.are_tiles_right(self, latest: Drawing) -> Bool {
+  has_nothing_wrong = every tile: Tile {
+    if picture_after(@sent, tile) is some(picture) {
+      @page.shows(tile, picture.title)
+        and @held.has(picture)
+        and not latest.free.has(picture)
+        and latest.load?.picture != picture
+    }
+  }
+
+  has_nothing_missing = every (tile, title) in @page.view() {
+    if @held.best.get(title) is some(quality) {
+      best = Picture { title, quality }
+      picture_after(@sent, tile) == best or latest.load?.picture == best
+    }
+  }
+
+  has_nothing_wrong and has_nothing_missing
+}
+
 // Whether this is a blank tile's small picture, which isn't on its way or waiting for its next try.
 spec fn Worker.is_waiting_for_lane(self, picture: Picture, now: MonotonicTime) -> Bool {
   picture.quality is :small
@@ -232,6 +292,11 @@ spec fn Worker.is_view_held_up(self, now: MonotonicTime) -> Bool {
 // that waited behind them could miss a change to the layout.
 fn Worker.draw(edit self, now: MonotonicTime) -> Drawing {
   claim identical(@page, old @page) and @has_input_ended == old @has_input_ended
+  claim @sent == old @sent + [result] and @are_tiles_right(result)
+  claim every tile: Tile {
+    if (old @screen).picture_on(tile) is not none { picture_after(@sent, tile) is not none }
+  }
+
   claim every paint in result.paint { @page.title_at(paint.tile) == paint.picture.title }
   claim every title: Text {
     if @page.distance(title) == 0 and (old @held).best.has(title) { @held.best.has(title) }
@@ -254,8 +319,19 @@ fn Worker.draw(edit self, now: MonotonicTime) -> Drawing {
   load = @take_decoded(now)
   free = if load is some(loaded) { @held.make_room(loaded.picture, @page) } else { [] }
   paint = @screen.repaint(@page, @held, now)
+  prove every tile: Tile {
+    if @screen.picture_on(tile) is some(picture) {
+      @page.shows(tile, picture.title)
+        and @page.distance(picture.title) == 0
+        and @held.best.get(picture.title) == picture.quality
+    }
+  }
+
   if load is some(loaded) { @held.add(loaded.picture) }
-  Drawing { clear: replace(edit @to_clear, []), paint, free, load }
+  drawing = Drawing { clear: replace(edit @to_clear, []), paint, free, load }
+  @sent = proof_only(@sent + [drawing])
+  prove every tile: Tile { picture_after(@sent, tile) == @screen.picture_on(tile) }
+  drawing
 }
 
 // The viewer may have moved since the download began, so the picture may no longer have a place.
