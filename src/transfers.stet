@@ -129,6 +129,10 @@ pub fn Transfers.start_decoding(edit self, wanted: [Picture]) -> Encoded? {
     }
   }
 
+  claim every _, transfer in @active {
+    if transfer.stage is :downloaded(_) { @is_helper_busy() }
+  }
+
   if @is_helper_busy() { return none }
 
   waiting = @active.filter_map((picture, transfer) => {

@@ -201,9 +201,50 @@ pub fn Worker.step(edit self, now: MonotonicTime) -> Step {
     }
   }
 
+  // A blank tile only waits for a lane if all are in use, and a file for the helper if that's busy.
+  claim every (_, title) in @page.view() {
+    if @is_waiting_for_lane(Picture { title, quality: :small }, now) {
+      @transfers.active.size == @limits.lanes
+    }
+  }
+
+  claim every _, transfer in @transfers.active {
+    if transfer.stage is :downloaded(_) { @transfers.is_helper_busy() }
+  }
+
+  // The runner is told of each download or decoding that starts or is canceled.
+  claim every picture, transfer in @transfers.active {
+    if (old @transfers).active.get(picture)?.stage != transfer.stage {
+      match transfer.stage {
+        :downloading => result.download.has(picture)
+        :decoding => result.decode?.picture == picture
+        else => result.cancel.has(picture)
+      }
+    }
+  }
+
+  // A visible title's small picture is never thrown away once it's decoded.
+  claim every picture, transfer in (old @transfers).active {
+    if transfer.stage is :decoded(_)
+        and picture.quality is :small
+        and @page.distance(picture.title) == 0 {
+      @held.has(picture)
+    }
+  }
+
+  // If it has failed, there's a step when its next try is due.
+  claim every (_, title) in @page.view() {
+    if @retries.due(Picture { title, quality: :small }) is some(due)
+        and now < due
+        and not @has_input_ended {
+      result.wake is some(wake) and wake <= due
+    }
+  }
+
   // A transfer is abandoned from the first step at which it's neither in view nor wanted.
   claim every picture, transfer in @transfers.active {
-    if @page.distance(picture.title) == 0 or @wanted(now).has(picture) {
+    if @page.distance(picture.title) == 0
+        or wanted_pictures(@page, @forecast, @has_input_ended, now).has(picture) {
       transfer.abandoned is none
     } else {
       transfer.abandoned == ((old @transfers).active.get(picture)?.abandoned else now)
@@ -218,24 +259,49 @@ pub fn Worker.step(edit self, now: MonotonicTime) -> Step {
     }
   }
 
-  // The runner is told of each one that's canceled, and none of them is in view.
-  claim every picture, transfer in @transfers.active {
-    if transfer.stage is :canceling | :stopping_helper {
-      result.cancel.has(picture) or (old @transfers).active.get(picture)?.stage == transfer.stage
-    }
-  }
-
+  // Nothing is canceled for a title that's in view.
   claim every picture in result.cancel { @page.distance(picture.title) > 0 }
 
   drawing = @draw(now)
-  wanted = @wanted(now)
-  Step {
-    cancel: @review_transfers(wanted, now),
-    download: @start_downloads(wanted, now),
-    decode: @transfers.start_decoding(wanted),
-    wake: if drawing.load is none { @next_wake(wanted, now) } else { now },
-    drawing,
+  wanted = wanted_pictures(@page, @forecast, @has_input_ended, now)
+  cancel = @review_transfers(wanted, now)
+  spec reviewed = self
+  prove every _, transfer in @transfers.active { not @is_overstaying(transfer, now) }
+  prove every picture, transfer in @transfers.active {
+    (old @transfers).active.get(picture) is some(before)
+      and transfer.abandoned
+        == (if @matters(picture, wanted) { none } else { before.abandoned else now })
+      and (transfer.stage == before.stage
+        or (transfer.stage is :canceling | :stopping_helper and cancel.has(picture)))
   }
+
+  download = @start_downloads(wanted, now)
+  spec started = self
+  decode = @transfers.start_decoding(wanted)
+  prove if @is_view_held_up(now) { started.is_view_held_up(now) }
+  prove if @is_view_held_up(now) { reviewed.is_view_held_up(now) }
+  prove every picture, transfer in @transfers.active {
+    if reviewed.transfers.active.get(picture) is some(before) {
+      transfer.abandoned == before.abandoned
+        and (transfer.stage == before.stage
+          or (transfer.stage is :decoding and decode?.picture == picture))
+    } else {
+      download.has(picture)
+        and wanted.has(picture)
+        and transfer.stage is :downloading
+        and transfer.abandoned is none
+    }
+  }
+
+  prove every picture, transfer in @transfers.active {
+    if @is_overstaying(transfer, now) {
+      reviewed.transfers.active.get(picture) is some(before)
+        and reviewed.is_overstaying(before, now)
+    }
+  }
+
+  wake = if drawing.load is none { @next_wake(wanted, now) } else { now }
+  Step { drawing, cancel, download, decode, wake }
 }
 
 // Only a tile that's in view has a picture, which is its own title's and hasn't been freed. And
@@ -260,11 +326,13 @@ spec fn Worker.are_tiles_right(self, latest: Drawing) -> Bool {
   has_nothing_wrong and has_nothing_missing
 }
 
+spec fn Worker.is_for_blank_tile(self, picture: Picture) -> Bool {
+  picture.quality is :small and @page.distance(picture.title) == 0 and not @held.has(picture)
+}
+
 // Whether this is a blank tile's small picture, which isn't on its way or waiting for its next try.
 spec fn Worker.is_waiting_for_lane(self, picture: Picture, now: MonotonicTime) -> Bool {
-  picture.quality is :small
-    and @page.distance(picture.title) == 0
-    and not @held.has(picture)
+  @is_for_blank_tile(picture)
     and not @transfers.active.has(picture)
     and not (@retries.due(picture) is some(due) and (now < due or @has_input_ended))
 }
@@ -316,6 +384,14 @@ fn Worker.draw(edit self, now: MonotonicTime) -> Drawing {
     transfer.stage is not :decoded(_) and (old @transfers).active.get(picture) == transfer
   }
 
+  claim every picture, transfer in (old @transfers).active {
+    if transfer.stage is :decoded(_)
+        and picture.quality is :small
+        and @page.distance(picture.title) == 0 {
+      @held.has(picture)
+    }
+  }
+
   load = @take_decoded(now)
   free = if load is some(loaded) { @held.make_room(loaded.picture, @page) } else { [] }
   paint = @screen.repaint(@page, @held, now)
@@ -337,16 +413,19 @@ fn Worker.draw(edit self, now: MonotonicTime) -> Drawing {
 // The viewer may have moved since the download began, so the picture may no longer have a place.
 fn Worker.take_decoded(edit self, now: MonotonicTime) -> Loaded? {
   claim every _, transfer in @transfers.active { transfer.stage is not :decoded(_) }
+  claim every picture, transfer in (old @transfers).active {
+    if transfer.stage is :decoded(_) and @is_for_blank_tile(picture) { result?.picture == picture }
+  }
 
   loaded = try @transfers.decoded()
   time_spent = @transfers.end(loaded.picture, now)
   if loaded.picture.quality is :small { @forecast.note_latency(time_spent) }
   @retries.note_success(loaded.picture)
-  if @held.can_take(loaded.picture, @page) { loaded } else { none }
-}
+  prove if @is_for_blank_tile(loaded.picture) { @held.can_take(loaded.picture, @page) } by {
+    cache.blank_tile_has_room(@held, loaded.picture, @page)
+  }
 
-fn Worker.wanted(self, now: MonotonicTime) -> List<Picture> {
-  wanted_pictures(@page, @forecast, @has_input_ended, now)
+  if @held.can_take(loaded.picture, @page) { loaded } else { none }
 }
 
 // Returns the pictures that are worth starting, the most urgent first. Sharp ones are only for
@@ -411,7 +490,8 @@ fn Worker.review_transfers(edit self, wanted: [Picture], now: MonotonicTime) -> 
     (old @transfers).active.get(picture) is some(before)
       and transfer.abandoned
         == (if @matters(picture, wanted) { none } else { before.abandoned else now })
-      and (transfer.stage == before.stage or result.has(picture))
+      and (transfer.stage == before.stage
+        or (transfer.stage is :canceling | :stopping_helper and result.has(picture)))
       and (before.stage is :decoded(_) or not @is_overstaying(transfer, now))
   }
 
@@ -427,6 +507,10 @@ fn Worker.review_transfers(edit self, wanted: [Picture], now: MonotonicTime) -> 
 
   canceled = @transfers.active.keys().filter(picture => @must_cancel(picture, wanted, now))
   @transfers.cancel(canceled)
+  prove every picture, transfer in @transfers.active {
+    marked.transfers.active.get(picture) is some(before) and transfer.abandoned == before.abandoned
+  }
+
   prove every picture in canceled { @page.distance(picture.title) > 0 }
   prove if @is_view_held_up(now) { marked.is_view_held_up(now) }
   @counts.canceled += canceled.count(picture => not @transfers.active.has(picture))
@@ -505,6 +589,13 @@ fn Worker.start_downloads(edit self, wanted: [Picture], now: MonotonicTime) -> L
     @transfers.active.has(picture) == ((old @transfers).active.has(picture) or result.has(picture))
   }
 
+  claim every picture in wanted {
+    if @is_waiting_for_lane(picture, now) { @transfers.active.size == @limits.lanes }
+  }
+
+  claim if @is_view_held_up(now) { (old self).is_view_held_up(now) }
+  claim identical(self, Worker { ..old self, transfers: @transfers, counts: @counts })
+
   var started = List<Picture>()
   for done, picture in wanted {
     invariant every other, transfer in @transfers.active {
@@ -538,6 +629,12 @@ fn Worker.next_wake(self, wanted: [Picture], now: MonotonicTime) -> MonotonicTim
   claim every _, transfer in @transfers.active {
     if transfer.abandoned is some(since) and now - since < 200ms {
       result is some(wake) and wake <= since + 200ms
+    }
+  }
+
+  claim every picture in wanted {
+    if @retries.due(picture) is some(due) and now < due and not @has_input_ended {
+      result is some(wake) and wake <= due
     }
   }
 
