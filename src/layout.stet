@@ -82,6 +82,19 @@ fn window(focus: Size, count: Size, window_size: Count) -> (Size, Size) {
 
 // Replaces a row's titles, or adds a row at the bottom.
 pub fn Layout.set_row(edit self, index: Size, take titles: List<Text>) {
+  claim fails == (index > old @rows.size)
+  claim if fails { identical(self, old self) }
+  claim if succeeds {
+    every tile: Tile, title: Text {
+      (@title_at(tile) == title)
+        == if tile.row == index {
+          (old titles).get(tile.column) == title
+        } else {
+          (old self).title_at(tile) == title
+        }
+    }
+  }
+
   if index > @rows.size { fail Refusal.skipped_row }
   if index == @rows.size { @rows.push(Row { titles: [] }) }
 
@@ -92,6 +105,9 @@ pub fn Layout.set_row(edit self, index: Size, take titles: List<Text>) {
 
 // Removes a row, so that those below it move up. The focus stays on its row if that's still there.
 pub fn Layout.remove_row(edit self, index: Size) {
+  claim fails == (index >= old @rows.size)
+  claim if fails { identical(self, old self) } else { @rows == (old @rows).without(index) }
+
   if index >= @rows.size { fail Refusal.no_such_row }
 
   @rows.remove(index)
@@ -165,6 +181,10 @@ pub fn Layout.focus_after(self, direction: Direction, presses: Size) -> Tile {
 
 // An empty row can have the focus too, at column 0.
 pub fn Layout.set_focus(edit self, tile: Tile) {
+  claim if fails { identical(self, old self) } else { @focus() == tile }
+  claim if (old self).title_at(tile) is not none { succeeds }
+  claim every other: Tile { @title_at(other) == (old self).title_at(other) }
+
   edit row = @rows.get(tile.row) else fail Refusal.no_such_row
   if tile.column >= max(row.titles.size, 1) { fail Refusal.no_such_tile }
 
