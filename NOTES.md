@@ -4,6 +4,9 @@
 - **May the helper be restarted to keep rule 7?** Its protocol can't take a file back, so nothing else
   keeps that rule when a picture takes over 200 ms to decode. Here it's restarted. Its start-up time
   comes on top of the 200 ms, so one that's slower to start than to decode would be better left alone.
+- **Does rule 7 cover a title that one press would bring back?** After `down` and then `right`, the
+  row that was left is one step aside, so it's fetched again, and on a slow server its downloads can
+  hold up a visible tile. Here a title has only been flown past if it's neither in view nor predicted.
 - **Does the focused row ever count as standing still?** When `left` is held from a row's last title,
   the focus crosses the screen before the row scrolls. Here only the other rows count, since rules 8
   and 9 would clash otherwise: with one download, fetching those tiles first left one more tile late

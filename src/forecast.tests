@@ -73,3 +73,13 @@ test "letting go, turning or jumping ends the flight" {
 test "presses with no time between them look only so far" {
   expect holding(:right, 0ms).likely_views(layout_of(2, 1, alphabet), at(1s)).size == 47
 }
+
+test "a row flies by after two presses along it that are less than 300 ms apart" {
+  (first, second, gap) = (each(Direction.all), each(Direction.all), each(0ms, 299ms, 300ms))
+  var forecast = Forecast.new()
+  forecast.note_move(first, at(0ms))
+  forecast.note_move(second, at(gap))
+  expect forecast.is_flying_along_row(at(gap + 299ms))
+    == (first == second and first is :left | :right and gap < 300ms)
+  expect not forecast.is_flying_along_row(at(gap + 300ms))
+}

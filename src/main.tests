@@ -44,8 +44,9 @@ fn fake_helper(time_per_picture: Duration) {
   }
 }
 
-// "helper" takes no time, and "helper-300" takes 300 ms for each picture.
+// "helper" takes no time, and "helper-300" takes 80 ms to start and 300 ms for each picture.
 fn other_program(name: Str) -> u8 {
+  if name != "helper" { _ = tasks.sleep(80ms) }
   fake_helper(1ms * (name.trim_prefix("helper-").to_int() else 0)) catch _ { return 1 }
   0
 }
@@ -244,6 +245,22 @@ test "a download that takes too long fails" with scenarios {
     expect result.exit_code == 0
       and result.stdout.contains(" downloads=1 canceled=0 spared=0 failed=1 ")
     expect result.stderr.lines().size == 1
+  })
+}
+
+test "a file that's over its share of the budget fails" with scenarios {
+  with_tool(() => {
+    result = run_command(arguments("--max-file 5"), input: "row 0 alien brazil\n")
+    expect lines_of(result.stdout, "paint") == ["paint 0 0 alien small", "paint 0 0 alien sharp"]
+    expect result.exit_code == 0 and result.stderr.contains("no small picture for brazil")
+  })
+}
+
+test "a decoding that takes too long fails, and isn't taken for a cancel" with scenarios {
+  with_tool(() => {
+    result = run_command(arguments("--timeout 1s", "helper-2000"), input: "row 0 alien\n")
+    expect result.stdout.contains(" downloads=1 canceled=0 spared=0 failed=1 ")
+    expect result.exit_code == 0 and result.stderr.contains("the decoder didn't answer in time")
   })
 }
 

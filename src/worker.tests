@@ -2,8 +2,14 @@ import ./helpers { at, sharp, small, tile, tiny, titles }
 import ./layout { Count, Grid }
 
 // Makes a worker with a word for each row, and a letter for each title.
-fn worker_of(columns: Count, rows: Count, words: Str, lanes: Count = 4) -> Worker {
-  limits = Budget { total: 10_000, grid: Grid { columns, rows }, sizes: tiny, lanes, max_file: 100 }
+fn worker_of(
+  columns: Count,
+  rows: Count,
+  words: Str,
+  lanes: Count = 4,
+  total: Size = 10_000,
+) -> Worker {
+  limits = Budget { total, grid: Grid { columns, rows }, sizes: tiny, lanes, max_file: 100 }
   var worker = Worker.new(limits) else panic("the budget is large enough")
   for index, word in words.words().list() { worker.change(:set_row(index, titles(word)), at(0ms)) }
   worker
@@ -112,6 +118,15 @@ test "a held button moves the downloads ahead of the view" {
   expect worker.step(at(100ms)).download == [small("k"), small("l"), small("m"), small("n")]
 }
 
+test "a download that was left behind after a long wait moves the aim further ahead" {
+  var worker = worker_of(1, 1, "abcdefghijklmnop", lanes: 1)
+  _ = worker.step(at(0ms))
+  for time in [1600ms, 1700ms] { worker.change(:press(:right), at(time)) }
+  expect worker.step(at(1700ms)).cancel == [small("a")]
+  worker.note(small("a"), :canceled, at(1700ms))
+  expect worker.step(at(1700ms)).download == [small("i")]
+}
+
 test "a row that stands still gets the helper and the next free lane, and cancels nothing" {
   var worker = worker_of(2, 2, "abcdefghijklmnop", lanes: 2)
   for time in [0ms, 100ms] { worker.change(:press(:right), at(time)) }
@@ -187,6 +202,19 @@ test "a download for a title that's in no row isn't finished, however close it i
   expect worker.step(at(90ms)).cancel == [small("a")]
 }
 
+// The budget has room for one small picture, which is the visible title's.
+test "nor is one whose picture would have no room" {
+  var worker = worker_of(1, 1, "abcdefgh", lanes: 1, total: 136)
+  _ = worker.step(at(0ms))
+  _ = worker.deliver(small("a"), 10ms)
+  worker.change(:focus(tile(0, 6)), at(10ms))
+  expect worker.step(at(10ms)).download == [small("g")]
+
+  worker.note(small("g"), :progress(Progress { received: 99, size: 100 }), at(20ms))
+  worker.change(:focus(tile(0, 0)), at(20ms))
+  expect worker.step(at(20ms)).cancel == [small("g")]
+}
+
 test "the row that was just left doesn't keep its lanes from the row that's now in view" {
   var worker = worker_of(2, 1, "ab cd ef", lanes: 2)
   expect worker.step(at(0ms)).download == [small("a"), small("b")]
@@ -255,4 +283,27 @@ test "the helper isn't stopped until a visible title needs it" {
   expect worker.step(at(5s)).cancel == []
   worker.note(small("g"), :downloaded(empty()), at(5s))
   expect worker.step(at(5s)).cancel == [small("a")]
+}
+
+test "the helper is stopped for a sharp picture that needs its lane too" {
+  var worker = worker_of(1, 1, "a", lanes: 1)
+  _ = worker.step(at(0ms))
+  worker.note(small("a"), :downloaded(empty()), at(10ms))
+  worker.change(:set_row(0, titles("b")), at(10ms))
+  _ = worker.step(at(10ms))
+  worker.note(small("a"), :decoded(empty()), at(10ms))
+  expect worker.step(at(10ms)).download == [small("b")]
+  worker.note(small("b"), :downloaded(empty()), at(20ms))
+  expect worker.step(at(20ms)).decode?.picture == small("b")
+
+  worker.change(:set_row(0, titles("a")), at(30ms))
+  expect worker.step(at(30ms)).cancel == [] and worker.step(at(230ms)).cancel == [small("b")]
+}
+
+// This is an open question in NOTES.md.
+test "after a turn, the row that was left is one step aside, and keeps its lanes" {
+  var worker = worker_of(2, 1, "ab cde", lanes: 2)
+  _ = worker.step(at(0ms))
+  for way in [Direction.down, :right] { worker.change(:press(way), at(10ms)) }
+  expect worker.step(at(10ms)).cancel == [] and worker.step(at(1s)).cancel == []
 }
