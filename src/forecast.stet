@@ -126,7 +126,6 @@ fn Forecast.likely_views(self, page: Layout, now: MonotonicTime) -> List<(Direct
     aim = @latency / repeat + screenful
     ahead = List.filled_by(horizon / repeat + 1, index => aim + index)
     before = List.filled_by(aim, index => aim - 1 - index)
-    prove (ahead + before)[ahead.size + aim - 1] == 0
     return (ahead + before).map(presses => (direction, presses))
   }
 

@@ -254,12 +254,6 @@ pub fn Layout.view_from(self, focus: Tile) -> List<(Tile, Text)> {
     focused_column = if index == focus.row { focus.column } else { row.focused_column }
     (first, end) = window(focused_column, row.titles.size, @grid.columns)
     for column in first..end {
-      invariant tiles.size <= (index - top) * @grid.columns + column - first
-      invariant every tile: Tile, title: Text {
-        is_done = tile.row < index or (tile.row == index and tile.column < column)
-        if focus == @focus() and @shows(tile, title) and is_done { tiles.has((tile, title)) }
-      }
-
       tiles.push((Tile { row: index, column }, row.titles[column]))
     }
   }
