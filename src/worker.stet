@@ -62,13 +62,29 @@ pub type Worker {
       + 2 * max(@limits.sizes.small.bytes(), @limits.sizes.sharp.bytes())
     <= @limits.total
 
-  // `screen` is what a television would show after those drawings, and the clears that are owed.
+  // `screen` is what a television would show after the drawings so far, and the clears that are
+  // owed.
   claim every tile: Tile {
     @screen.picture_on(tile) == if @to_clear.has(tile) { none } else { picture_after(@sent, tile) }
   }
 
   claim every tile: Tile {
     if @screen.picture_on(tile) is some(picture) { @held.has(picture) }
+  }
+
+  // Only a step draws, frees a picture or changes when a transfer was abandoned.
+  claim every pub method except [step] {
+    @sent == old @sent
+      and identical(@held, old @held)
+      and every picture, transfer in @transfers.active {
+        (old @transfers).active.get(picture) is some(before)
+          and transfer.abandoned == before.abandoned
+      }
+  }
+
+  // Only a change moves the view or has a tile cleared.
+  claim every pub method except [change] {
+    identical(@page, old @page) and every tile in @to_clear { (old @to_clear).has(tile) }
   }
 
 // What's on a tile of a television that starts blank, and obeys these drawings.
@@ -259,7 +275,11 @@ pub fn Worker.step(edit self, now: MonotonicTime) -> Step {
     }
   }
 
-  // Nothing is canceled for a title that's in view.
+  // A transfer only ends here if it's decoded or canceled, and none is canceled while it's in view.
+  claim every picture, transfer in (old @transfers).active {
+    @transfers.active.has(picture) or transfer.stage is :decoded(_) or result.cancel.has(picture)
+  }
+
   claim every picture in result.cancel { @page.distance(picture.title) > 0 }
 
   drawing = @draw(now)
@@ -278,6 +298,8 @@ pub fn Worker.step(edit self, now: MonotonicTime) -> Step {
   download = @start_downloads(wanted, now)
   spec started = self
   decode = @transfers.start_decoding(wanted)
+
+  // Starting work holds up no visible title and abandons nothing, so the review still stands.
   prove if @is_view_held_up(now) { started.is_view_held_up(now) }
   prove if @is_view_held_up(now) { reviewed.is_view_held_up(now) }
   prove every picture, transfer in @transfers.active {
@@ -360,7 +382,7 @@ spec fn Worker.is_view_held_up(self, now: MonotonicTime) -> Bool {
 // that waited behind them could miss a change to the layout.
 fn Worker.draw(edit self, now: MonotonicTime) -> Drawing {
   claim identical(@page, old @page) and @has_input_ended == old @has_input_ended
-  claim @sent == old @sent + [result] and @are_tiles_right(result)
+  claim @sent == old @sent + [result] and @are_tiles_right(result) and @to_clear.is_empty()
   claim every tile: Tile {
     if (old @screen).picture_on(tile) is not none { picture_after(@sent, tile) is not none }
   }
@@ -377,7 +399,7 @@ fn Worker.draw(edit self, now: MonotonicTime) -> Drawing {
   }
 
   claim every picture, transfer in (old @transfers).active {
-    if transfer.stage is :downloading { @transfers.active.has(picture) }
+    if transfer.stage is not :decoded(_) { @transfers.active.has(picture) }
   }
 
   claim every picture, transfer in @transfers.active {
@@ -483,7 +505,7 @@ fn Worker.review_transfers(edit self, wanted: [Picture], now: MonotonicTime) -> 
   claim identical(self, Worker { ..old self, transfers: @transfers, counts: @counts })
   claim every picture in result { @page.distance(picture.title) > 0 }
   claim every picture, transfer in (old @transfers).active {
-    if transfer.stage is :downloading { @transfers.active.has(picture) }
+    if transfer.stage is :downloading or not result.has(picture) { @transfers.active.has(picture) }
   }
 
   claim every picture, transfer in @transfers.active {
@@ -492,7 +514,10 @@ fn Worker.review_transfers(edit self, wanted: [Picture], now: MonotonicTime) -> 
         == (if @matters(picture, wanted) { none } else { before.abandoned else now })
       and (transfer.stage == before.stage
         or (transfer.stage is :canceling | :stopping_helper and result.has(picture)))
-      and (before.stage is :decoded(_) or not @is_overstaying(transfer, now))
+  }
+
+  claim every _, transfer in @transfers.active {
+    transfer.stage is :decoded(_) or not @is_overstaying(transfer, now)
   }
 
   unwanted = @transfers.active.keys().filter(picture => not @matters(picture, wanted))
@@ -512,8 +537,8 @@ fn Worker.review_transfers(edit self, wanted: [Picture], now: MonotonicTime) -> 
   }
 
   prove every picture in canceled { @page.distance(picture.title) > 0 }
-  prove if @is_view_held_up(now) { marked.is_view_held_up(now) }
   @counts.canceled += canceled.count(picture => not @transfers.active.has(picture))
+  prove if @is_view_held_up(now) { marked.is_view_held_up(now) }
   canceled
 }
 
