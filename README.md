@@ -65,32 +65,48 @@ a title that the viewer left 200 ms ago keeps it from one that's in view.
 
 ## What's proved
 The decisions are made in src/worker.stet and the modules under it, which do no input or output.
-These hold of them for every input:
-- A picture is only painted on a tile that has its title in the worker's layout.
-- No picture is downloaded while it's loaded or already being downloaded, however many rows have its
-  title. A sharp picture is only downloaded once the small one is loaded.
-- While `left` or `right` is held and the input is open, no download starts for a title that's out of
-  view if one could start for the small picture of a visible tile in another row. One can't start
-  while it waits for its next try, or without room for its picture. That a visible tile always has
-  that room, and telling when a button is held, are only tested.
-- The loaded pictures, a largest file for each download and two pictures in passing add up to no
-  more than the budget. The pictures that are counted are exactly those loaded and not freed.
-- A title that's in view never loses its last picture.
-- When room is made, nothing stays loaded that's farther from view than a picture that's freed. How
-  the distance of a title that's out of view is measured is only tested.
-- At most one picture is counted as being with the helper.
+These hold of them for every input. The numbers are those of the rules in NOTES.md.
+- **The view.** The tiles in view are exactly those that the focus puts there. A title's distance is
+  the rows plus the columns that would have to scroll to show its nearest tile. Neither can panic.
+- **Paints (1, 2).** Take a screen that obeys the worker's drawings. After each step, a tile only has
+  a picture if it's in view, and that's one of its own title's that's loaded and not freed. So a tile
+  that gets another title is cleared. Every visible tile has its title's best loaded picture, except
+  that a new one is painted by the next step, which is due at once.
+- **Downloads (2, 5).** No picture is downloaded while it's loaded or already being downloaded, however
+  many rows have its title. A sharp picture is only downloaded once the small one is loaded. At most
+  one picture is counted as being with the helper.
+- **Memory (3).** The loaded pictures, a largest file for each download and two pictures in passing add
+  up to no more than the budget. The pictures that are counted are exactly those loaded and not freed.
+- **Making room (4).** Nothing stays loaded that's farther from view than a picture that's freed. A
+  title in view never loses its last picture, and a tile only goes blank if it has left the view or
+  been given another title. A blank tile always has room for its small picture.
+- **Blank tiles (6).** After each step, a blank tile's small picture is on its way, unless every
+  download is in use or it has failed. If it has failed and the input is open, a step is due for its
+  next try. Nothing is canceled for a title in view, no file waits while the helper is free, and a
+  visible title's small picture is loaded once it's decoded.
+- **Titles left behind (7).** A picture is abandoned at the first step where it's neither in view nor
+  predicted. If that lasts, a step is due 200 ms later, by which its download is canceled or its
+  waiting file is dropped. If the helper has it, that's told to stop at the first step from then on
+  where a blank tile needs a download, or a visible title's file needs the helper.
+- **Rows that stand still (8).** While `left` or `right` is held and the input is open, no download
+  starts for a title that's out of view unless each blank tile of the other rows has its small picture
+  on its way, or is waiting for its next try.
 
-The rule for an abandoned download is proved never to spare one after 200 ms. Applying it on time is
-only tested.
+The proofs stop at what a step returns. They don't say that it's carried out, or that a step is taken
+when it's due. They're about calls that return: that no step panics is only tested.
 
 ## What's only tested
-- That the layout and the view follow the lines that were read, that every visible tile does get its
-  picture, the order of the commands, the prediction, the retries and the counts.
-  So is the rest of the rule for rows that stand still: their reading order, and their turn with the
-  helper. src/television.tests plays random viewers against a plain model of a television.
-- Everything around the decisions: reading and writing lines, the downloads, their cancellation, the
-  helper, and so that a picture's pixels are its own title's. src/main.tests runs the whole command on
-  a simulated machine, and test/flight.py runs it with the demo's server and helper.
+- Which titles are predicted, telling when a button is held, that each line makes the right change to
+  the layout or the focus, the delays before retries, and the counts. So are the standing rows' reading
+  order and their turn with the helper, that sharp pictures are fetched, and that every visible tile
+  does get its picture in the end. src/television.tests plays random viewers against a plain model of
+  a television, which checks rules 1 to 8 and works out for itself which titles were flown past.
+- Everything around the decisions: reading lines, writing the commands in order, waking on time, the
+  downloads, canceling them, running and stopping the helper, and so that a picture's pixels are its
+  own title's. src/main.tests runs the whole command on a simulated machine, where it also times rule 7
+  with slow helpers, and counts rule 9's late tiles. test/flight.py runs it with the demo's server and
+  helper.
+- Signals. test/stalled_screen.py sends them while the screen isn't reading a real pipe.
 
 A file's size is checked on every download, and the number of pixels on every decoding. That the
 process's buffers keep to what's counted for them isn't proved. Measured by hand, it takes 3 MB when
