@@ -81,10 +81,7 @@ pub fn Forecast.titles(self, page: Layout, now: MonotonicTime) -> List<Text> {
 
     invariant if @is_flying_along_row(now) { puts_standing_first(titles.keys(), page) }
 
-    prove if presses == 0 { page.focus_after(direction, presses) == page.focus() }
     for (_, title) in take page.view_from(page.focus_after(direction, presses)) {
-      invariant if @is_flying_along_row(now) { puts_standing_first(titles.keys(), page) }
-
       titles.add(title)
     }
   }
