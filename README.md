@@ -81,9 +81,9 @@ These hold of them for every input. The numbers are those of the rules in NOTES.
   title in view never loses its last picture, and a tile only goes blank if it has left the view or
   been given another title. A blank tile always has room for its small picture.
 - **Blank tiles (6).** After each step, a blank tile's small picture is on its way, unless every
-  download is in use or it has failed. If it has failed and the input is open, a step is due for its
-  next try. Nothing is canceled for a title in view, no file waits while the helper is free, and a
-  visible title's small picture is loaded once it's decoded.
+  download is in use, an earlier one for it is still being canceled, or it has failed. If it has failed
+  and the input is open, a step is due for its next try. Nothing is canceled for a title in view, no
+  file waits while the helper is free, and a visible title's small picture is loaded once it's decoded.
 - **Titles left behind (7).** A picture is abandoned at the first step where it's neither in view nor
   predicted. If that lasts, a step is due 200 ms later, by which its download is canceled or its
   waiting file is dropped. If the helper has it, that's told to stop at the first step from then on
