@@ -8,7 +8,7 @@ import server/scenarios {
 }
 
 // A picture's file is its title, or nothing if the title is "broken". Titles that start with "slow"
-// take 5 s, and others `delay_ms`.
+// take 5 s, those with "hung" an hour, and others `delay_ms`.
 shared type ArtServer { asked: List<Text> = [], delay_ms: Int = 100 }
 
 ArtServer is Peers {
@@ -16,6 +16,7 @@ ArtServer is Peers {
     ["GET", quality, title] = request.route else panic("the worker only gets pictures")
     @asked.push("{title} {quality}")
     if title == "missing" { return FakeResponse { status: 404 } }
+    if title.starts_with("hung") { return FakeResponse { delay_ms: 3_600_000 } }
 
     delay_ms = if title.starts_with("slow") { 5000 } else { @delay_ms }
     FakeResponse { body: if title == "broken" { "" } else { title }, delay_ms }
@@ -236,6 +237,16 @@ test "a tile gets its picture once the server is back" with scenarios {
     wait_for_line(worker, "paint 0 0 alien sharp")
     expect worker.stdout().starts_with("report shown=1 late=1 blank_ms=2")
     expect worker.stdout().contains(" downloads=2 canceled=0 spared=0 failed=2 ")
+  })
+}
+
+// Each of the eight is due again, even after the longest delay, before the others have timed out.
+test "pictures that keep timing out don't keep a later tile blank" with scenarios {
+  with_tool(() => {
+    worker = start_command(arguments("--columns 9 --downloads 1"))
+    worker.type_text("row 0 {List.filled_by(8, index => "hung{index}").join(" ")} alien\n")
+    wait(8 * 10s)
+    wait_for_line(worker, "paint 0 8 alien small")
   })
 }
 
