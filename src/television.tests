@@ -2,7 +2,7 @@
 // helper. The model is written from README.md, and checks the rules in NOTES.md at every command.
 import random
 import ./abandon { Progress }
-import ./artwork { Picture }
+import ./artwork { Picture, Quality }
 import ./budget { Budget }
 import ./helpers { at, small, tile, tiny }
 import ./layout { Direction, Grid, Tile }
@@ -368,4 +368,35 @@ test "every rule holds, whatever the viewer and the network do" (seed: u64, memo
   }
 
   expect television.worker.report(at(television.now)).blanks.total == television.blank_time
+}
+
+// The viewer lets go, and these pictures always time out, either in a download or with the helper.
+fn Television.outlast(edit self, edit rng: random.Rng, hangs: Map<Picture, Fetch>) {
+  time_limit = 1s * (10 + rng.below(80))
+  for _ in 0..100 {
+    @wait(time_limit)
+    busy = @fetches.keys().filter(picture => @fetches[picture] is not :waiting_for_helper)
+    picture = rng.choice(busy) else continue
+    @finish(picture, works: hangs.get(picture) != @fetches[picture])
+  }
+}
+
+test "no picture that hangs keeps another from its tile" (seed: u64, quality: Quality) {
+  var television = Television.new(Memory.ample.bytes), rng = random.new(seed)
+  television.play(seed)
+  for index in 0..max(television.rows.size, rows) {
+    television.apply(:set_row(index, List.filled_by(columns, column => "new{index}-{column}")))
+  }
+
+  var hangs = Map<Picture, Fetch>()
+  for _, title in television.visible() {
+    if rng.below(4) == 0 { continue }
+    hangs[Picture { title, quality }] = if rng.below(2) == 0 { :running } else { :with_helper }
+  }
+
+  television.outlast(edit rng, hangs)
+  for place, title in television.visible() {
+    picture = Picture { title, quality }
+    expect hangs.has(picture) or (television.loaded.has(picture) and television.painted.has(place))
+  }
 }
