@@ -58,6 +58,10 @@
 - A budget that can't hold the work in progress and a screenful of small pictures is refused.
 - A picture that fails is logged, and tried again after 1 s, and then twice as long each time, up to
   a minute. That stops once the input has ended, and doesn't change the exit code.
+- At rest, the visible tiles take turns for the downloads and the helper: first those whose picture
+  hasn't failed, in reading order, and then the others in the order that their tries came due. Small
+  pictures still come before sharp ones, so enough small ones that hang can keep every tile from
+  getting sharp.
 - After a signal, the worker waits up to 7 s for a screen that isn't reading its output. If it gives
   up, its last line may be cut short. If nobody reads its log either, the signal ends it after 8 s.
 - Redirects aren't followed.

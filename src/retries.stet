@@ -21,6 +21,12 @@ pub fn Retries.note_success(edit self, picture: Picture) { @failed.swap_remove(p
 // Returns none unless the picture's last try failed.
 pub fn Retries.due(self, picture: Picture) -> MonotonicTime? { @failed.get(picture)?.due }
 
+// Puts those that haven't failed first, and the rest in the order that they're due. In any fixed
+// order, a few that kept timing out could have the lanes or the helper for good.
+pub fn Retries.in_turn(self, pictures: [Picture]) -> List<Picture> {
+  pictures.sorted_by(picture => @due(picture) else MonotonicTime.distant_past())
+}
+
 pub fn Retries.forget_removed(edit self, page: Layout) {
   @failed.retain((picture, _) => page.has(picture.title))
 }

@@ -260,7 +260,7 @@ pub fn Worker.step(edit self, now: MonotonicTime) -> Step {
   // A transfer is abandoned from the first step at which it's neither in view nor wanted.
   claim every picture, transfer in @transfers.active {
     if @page.distance(picture.title) == 0
-        or wanted_pictures(@page, @forecast, @has_input_ended, now).has(picture) {
+        or wanted_pictures(@page, @forecast, @retries, @has_input_ended, now).has(picture) {
       transfer.abandoned is none
     } else {
       transfer.abandoned == ((old @transfers).active.get(picture)?.abandoned else now)
@@ -283,7 +283,7 @@ pub fn Worker.step(edit self, now: MonotonicTime) -> Step {
   claim every picture in result.cancel { @page.distance(picture.title) > 0 }
 
   drawing = @draw(now)
-  wanted = wanted_pictures(@page, @forecast, @has_input_ended, now)
+  wanted = wanted_pictures(@page, @forecast, @retries, @has_input_ended, now)
   cancel = @review_transfers(wanted, now)
   spec reviewed = self
   prove every _, transfer in @transfers.active { not @is_overstaying(transfer, now) }
@@ -455,6 +455,7 @@ fn Worker.take_decoded(edit self, now: MonotonicTime) -> Loaded? {
 fn wanted_pictures(
   page: Layout,
   forecast: Forecast,
+  retries: Retries,
   has_input_ended: Bool,
   now: MonotonicTime,
 ) -> List<Picture> {
@@ -472,7 +473,9 @@ fn wanted_pictures(
   if has_input_ended { return pictures(visible, :small) + pictures(visible, :sharp) }
 
   small = pictures(forecast.titles(page, now), :small)
-  if forecast.moving_until(now) is none { small + pictures(visible, :sharp) } else { small }
+  if forecast.moving_until(now) is not none { return small }
+
+  retries.in_turn(pictures(visible, :small)) + small + retries.in_turn(pictures(visible, :sharp))
 }
 
 spec fn has_view(wanted: [Picture], page: Layout) -> Bool {
