@@ -165,6 +165,26 @@ test "slow downloads give up their lanes when the viewer leaves" with scenarios 
   })
 }
 
+// After a pause the row that was left is fetched again, and `f` is fetched before it.
+test "a slow row that was left doesn't hold up the view after a turn" with scenarios {
+  (has_pauses, paint) = each((false, "paint 1 2 f small"), (true, "paint 1 3 g small"))
+  with_tool(() => {
+    worker = start_command(arguments("--columns 2 --rows 1 --downloads 2"))
+    worker.type_text("row 0 slow1 slow2\nrow 1 d e f g h\n")
+    wait(200ms)
+    worker.type_text("down\n")
+    if has_pauses {
+      wait(700ms)
+      worker.type_text("right\n")
+      wait(700ms)
+    }
+
+    worker.type_text("right\n")
+    wait(100ms + 200ms)
+    expect worker.stdout().lines().has(paint)
+  })
+}
+
 // Lays out one row, and jumps to its title 200 after a pause. Returns how long it then takes until
 // a visible tile is painted.
 fn time_to_paint_after_jump(command: Str, pause: Duration) -> Duration {
