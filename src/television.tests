@@ -196,26 +196,48 @@ fn Television.would_show(self, title: Str, focus: Tile) -> Bool {
   false
 }
 
-// Whether the title is out of view, isn't where the viewer is heading, and isn't one step aside.
-// Until the viewer is at rest, a step back doesn't count, and after a jump no step does.
-fn Television.has_flown_past(self, title: Str) -> Bool {
-  if @would_show(title, @focus()) { return false }
+// Whether the title is in view, or where the viewer is heading. After a jump, that's nowhere.
+fn Television.is_here_or_ahead(self, title: Str) -> Bool {
+  heading = if @moves.last() is some(last) { last.direction } else { some(Direction.right) }
+  way = heading else return @would_show(title, @focus())
+  for presses in 0..longest_row {
+    if @would_show(title, @after(way, presses)) { return true }
+  }
 
+  false
+}
+
+// Whether the title is one step aside, or to the right of where a jump has ended. Until the viewer
+// is at rest, a step back doesn't count, and after a jump nothing does.
+fn Television.is_aside(self, title: Str) -> Bool {
   is_moving = @moves.last() is some(last) and @now - last.at < 300ms
-  if is_moving and @moves.last()?.direction is none { return true }
+  if is_moving and @moves.last()?.direction is none { return false }
 
   heading = @moves.last()?.direction else :right
   for presses in 1..longest_row {
-    if @would_show(title, @after(heading, presses)) { return false }
+    if @would_show(title, @after(heading, presses)) { return true }
   }
 
-  Direction.all.all(way => {
-    (is_moving and way.is_opposite(heading)) or not @would_show(title, @after(way, 1))
+  Direction.all.any(way => {
+    not (is_moving and way.is_opposite(heading)) and @would_show(title, @after(way, 1))
   })
 }
 
+fn Television.keeps_a_tile_blank(self, picture: Picture) -> Bool {
+  @visible().any((_, title) => {
+    @needs_download(small(title))
+      or (@fetches[picture] is :with_helper and @fetches.get(small(title)) == :waiting_for_helper)
+  })
+}
+
+// The viewer may have flown past any title that isn't here or ahead. One that's just aside may
+// still be fetched, but only while no blank tile is waiting for what it has.
 fn Television.note_left_behind(edit self) {
-  pictures = @fetches.keys().filter(picture => @has_flown_past(picture.title))
+  pictures = @fetches.keys().filter(picture => {
+    not @is_here_or_ahead(picture.title)
+      and (not @is_aside(picture.title) or @keeps_a_tile_blank(picture))
+  })
+
   @left_behind = Map.of(pictures, picture => (picture, @left_behind.get(picture) else @now))
 }
 
