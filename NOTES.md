@@ -4,9 +4,6 @@
 - **May the helper be restarted to keep rule 7?** Its protocol can't take a file back, so nothing else
   keeps that rule when a picture takes over 200 ms to decode. Here it's restarted. Its start-up time
   comes on top of the 200 ms, so one that's slower to start than to decode would be better left alone.
-- **Does rule 7 cover a title that one press would bring back?** After `down` and then `right`, the
-  row that was left is one step aside, so it's fetched again, and on a slow server its downloads can
-  hold up a visible tile. Here a title has only been flown past if it's neither in view nor predicted.
 - **Does the focused row ever count as standing still?** When `left` is held from a row's last title,
   the focus crosses the screen before the row scrolls. Here only the other rows count, since rules 8
   and 9 would clash otherwise: with one download, fetching those tiles first left one more tile late
@@ -45,6 +42,9 @@
 - Sharp pictures are only started for visible tiles, after 300 ms without a move. They take at most
   half of the downloads, or the only one.
 - A title whose small picture can't be had stays blank. Its sharp one isn't tried.
+- A predicted title that the viewer isn't heading for may be one that was flown past. So it's abandoned
+  while a blank tile can't get a download, or is waiting for the helper that has it, and each of those
+  waits can take 200 ms. It's fetched again afterward. After a jump, the viewer is heading nowhere.
 - An abandoned download is finished if its speed so far would end it within 200 ms. It's canceled if
   the server gave no size, its title is in no row, or there would be no room for its picture.
 - An abandoned file waits up to 200 ms for the helper. It's dropped sooner if the helper is busy and a

@@ -61,7 +61,7 @@ Pictures come from `URL/small/TITLE` and `URL/sharp/TITLE`, in any format that t
 The helper is one program that keeps running. For each picture it reads a line `WIDTH HEIGHT SIZE`
 and then a file of SIZE bytes. It writes the line `ok` and WIDTH × HEIGHT × 4 bytes of RGBA, or the
 line `no` if it can't read the file. demo/decoder.py is an example. It's killed and started again if
-a title that the viewer left 200 ms ago keeps it from one that's in view.
+a picture that was abandoned 200 ms ago keeps it from one that's in view.
 
 ## What's proved
 The decisions are made in src/worker.stet and the modules under it, which do no input or output.
@@ -87,7 +87,8 @@ These hold of them for every input. The numbers are those of the rules in NOTES.
 - **Titles left behind (7).** A picture is abandoned at the first step where it's neither in view nor
   predicted. If that lasts, a step is due 200 ms later, by which its download is canceled or its
   waiting file is dropped. If the helper has it, that's told to stop at the first step from then on
-  where a blank tile needs a download, or a visible title's file needs the helper.
+  where a blank tile needs a download, or a visible title's file needs the helper. That a title which
+  was flown past gives way even though it's predicted is only tested.
 - **Rows that stand still (8).** While `left` or `right` is held and the input is open, no download
   starts for a title that's out of view unless each blank tile of the other rows has its small picture
   on its way, or is waiting for its next try.

@@ -89,6 +89,15 @@ pub fn Forecast.titles(self, page: Layout, now: MonotonicTime) -> List<Text> {
   titles.keys()
 }
 
+// Whether the title is predicted for going on the same way. After a jump, no way is known.
+pub fn Forecast.is_heading_for(self, title: Str, page: Layout, now: MonotonicTime) -> Bool {
+  heading = if @last is some(last) { last.direction } else { some(Direction.right) }
+  @likely_views(page, now).any(((direction, presses)) => {
+    direction == heading
+      and page.view_from(page.focus_after(direction, presses)).any(((_, other)) => other == title)
+  })
+}
+
 // Returns the visible titles of the rows that don't have the focus, in reading order.
 fn standing_titles(page: Layout) -> List<Text> {
   claim every title in result { page.distance(title) == 0 }

@@ -165,7 +165,7 @@ test "slow downloads give up their lanes when the viewer leaves" with scenarios 
   })
 }
 
-// After a pause the row that was left is fetched again, and `f` is fetched before it.
+// With pauses, that row's downloads are canceled at first, and started again at rest.
 test "a slow row that was left doesn't hold up the view after a turn" with scenarios {
   (has_pauses, paint) = each((false, "paint 1 2 f small"), (true, "paint 1 3 g small"))
   with_tool(() => {

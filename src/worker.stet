@@ -257,13 +257,16 @@ pub fn Worker.step(edit self, now: MonotonicTime) -> Step {
     }
   }
 
-  // A transfer is abandoned from the first step at which it's neither in view nor wanted.
+  // A transfer is abandoned from the first step at which it's neither in view nor wanted. One
+  // that's wanted may be too, unless the viewer is heading for it.
   claim every picture, transfer in @transfers.active {
-    if @page.distance(picture.title) == 0
-        or wanted_pictures(@page, @forecast, @retries, @has_input_ended, now).has(picture) {
-      transfer.abandoned is none
+    is_wanted = wanted_pictures(@page, @forecast, @retries, @has_input_ended, now).has(picture)
+    if transfer.abandoned is some(since) {
+      @page.distance(picture.title) > 0
+        and not (is_wanted and @forecast.is_heading_for(picture.title, @page, now))
+        and since == ((old @transfers).active.get(picture)?.abandoned else now)
     } else {
-      transfer.abandoned == ((old @transfers).active.get(picture)?.abandoned else now)
+      @page.distance(picture.title) == 0 or is_wanted
     }
   }
 
@@ -284,15 +287,29 @@ pub fn Worker.step(edit self, now: MonotonicTime) -> Step {
 
   drawing = @draw(now)
   wanted = wanted_pictures(@page, @forecast, @retries, @has_input_ended, now)
-  cancel = @review_transfers(wanted, now)
+  kept = wanted.filter(picture => not @must_give_way(picture, now))
+  prove every picture in kept { wanted.has(picture) }
+  prove every picture in wanted {
+    if @forecast.is_heading_for(picture.title, @page, now) { kept.has(picture) }
+  }
+
+  cancel = @review_transfers(kept, now)
   spec reviewed = self
   prove every _, transfer in @transfers.active { not @is_overstaying(transfer, now) }
   prove every picture, transfer in @transfers.active {
     (old @transfers).active.get(picture) is some(before)
-      and transfer.abandoned
-        == (if @matters(picture, wanted) { none } else { before.abandoned else now })
+      and (transfer.abandoned is none or transfer.abandoned == (before.abandoned else now))
       and (transfer.stage == before.stage
         or (transfer.stage is :canceling | :stopping_helper and cancel.has(picture)))
+  }
+
+  prove every picture, transfer in @transfers.active {
+    if transfer.abandoned is none {
+      @matters(picture, wanted)
+    } else {
+      @page.distance(picture.title) > 0
+        and not (wanted.has(picture) and @forecast.is_heading_for(picture.title, @page, now))
+    }
   }
 
   download = @start_downloads(wanted, now)
@@ -322,6 +339,7 @@ pub fn Worker.step(edit self, now: MonotonicTime) -> Step {
     }
   }
 
+  prove wanted == wanted_pictures(@page, @forecast, @retries, @has_input_ended, now)
   wake = if drawing.load is none { @next_wake(wanted, now) } else { now }
   Step { drawing, cancel, download, decode, wake }
 }
@@ -496,6 +514,28 @@ fn pictures(titles: [Text], quality: Quality) -> List<Picture> {
   titles.map(title => Picture { title, quality })
 }
 
+// A title that's aside or behind may be one that was flown past. So though it's wanted, its
+// transfer is abandoned while a blank tile is waiting for what it has.
+fn Worker.must_give_way(self, picture: Picture, now: MonotonicTime) -> Bool {
+  claim if result {
+    @page.distance(picture.title) > 0 and not @forecast.is_heading_for(picture.title, @page, now)
+  }
+
+  transfer = @transfers.active.get(picture) else return false
+  @page.distance(picture.title) > 0
+    and @keeps_a_tile_blank(transfer, now)
+    and not @forecast.is_heading_for(picture.title, @page, now)
+}
+
+fn Worker.keeps_a_tile_blank(self, transfer: Transfer, now: MonotonicTime) -> Bool {
+  visible = Set.of(@page.view().map(((_, title)) => Picture { title, quality: :small }))
+  free_lanes = @transfers.lanes - @transfers.active.size
+  if visible.count(picture => @needs_lane(picture, now)) > free_lanes { return true }
+
+  transfer.stage is :decoding
+    and visible.any(picture => @transfers.active.get(picture)?.stage is some(:downloaded(_)))
+}
+
 // A sharp picture that has been started goes on through a press, if its title stays in view.
 fn Worker.matters(self, picture: Picture, wanted: [Picture]) -> Bool {
   wanted.has(picture) or @page.distance(picture.title) == 0
@@ -609,8 +649,11 @@ fn Worker.start_downloads(edit self, wanted: [Picture], now: MonotonicTime) -> L
   }
 
   claim every picture, transfer in @transfers.active {
-    (old @transfers).active.get(picture) == transfer
-      or (wanted.has(picture) and transfer.stage is :downloading and transfer.abandoned is none)
+    if result.has(picture) {
+      wanted.has(picture) and transfer.stage is :downloading and transfer.abandoned is none
+    } else {
+      (old @transfers).active.get(picture) == transfer
+    }
   }
 
   claim every picture: Picture {
@@ -627,8 +670,11 @@ fn Worker.start_downloads(edit self, wanted: [Picture], now: MonotonicTime) -> L
   var started = List<Picture>()
   for done, picture in wanted {
     invariant every other, transfer in @transfers.active {
-      (old @transfers).active.get(other) == transfer
-        or (wanted.has(other) and transfer.stage is :downloading and transfer.abandoned is none)
+      if started.has(other) {
+        transfer.stage is :downloading and transfer.abandoned is none
+      } else {
+        (old @transfers).active.get(other) == transfer
+      }
     }
 
     invariant every other in started { wanted[..done].has(other) }

@@ -300,10 +300,30 @@ test "the helper is stopped for a sharp picture that needs its lane too" {
   expect worker.step(at(30ms)).cancel == [] and worker.step(at(230ms)).cancel == [small("b")]
 }
 
-// This is an open question in NOTES.md.
-test "after a turn, the row that was left is one step aside, and keeps its lanes" {
+test "after a turn, the row that was left gives its lanes to the blank tiles" {
   var worker = worker_of(2, 1, "ab cde", lanes: 2)
   _ = worker.step(at(0ms))
   for way in [Direction.down, :right] { worker.change(:press(way), at(10ms)) }
-  expect worker.step(at(10ms)).cancel == [] and worker.step(at(1s)).cancel == []
+  expect worker.step(at(10ms)).cancel == [small("a"), small("b")]
+}
+
+test "a title that's aside only gives way if no lane is free, and one that's ahead never does" {
+  lanes: Count = each(3, 4)
+  var worker = worker_of(1, 1, "ab c", lanes: lanes)
+  expect worker.step(at(0ms)).download == [small("a"), small("b"), small("c")]
+  worker.change(:set_row(0, titles("xb")), at(10ms))
+  expect worker.step(at(10ms)).cancel.map(picture => picture.title)
+    == titles(if lanes == 3 { "ac" } else { "a" })
+}
+
+test "a title that's aside keeps a blank tile's file from the helper for only 200 ms" {
+  var worker = worker_of(1, 1, "a b")
+  _ = worker.step(at(0ms))
+  worker.note(small("b"), :downloaded(empty()), at(10ms))
+  expect worker.step(at(10ms)).decode?.picture == small("b") and worker.step(at(1s)).cancel == []
+
+  worker.note(small("a"), :downloaded(empty()), at(1s))
+  waiting = worker.step(at(1s))
+  expect waiting.cancel == [] and waiting.wake == at(1200ms)
+  expect worker.step(at(1200ms)).cancel == [small("b")]
 }
