@@ -57,3 +57,20 @@ test "a helper that's canceled is replaced before the next file comes" {
   expect Exec.calls.size == 2
   expect helper.decode("second", dot) == "BBBB".bytes and Exec.calls.size == 2
 }
+
+test "a helper that has quit between two files doesn't fail the second" {
+  var helper = scripted([:read_until("first"), :stdout("ok\nAAAA")])
+  expect helper.decode("first", dot) == "AAAA".bytes
+  _ = tasks.sleep(1m)
+
+  Exec.register("helper", Script { steps: [:read_until("second"), :stdout("ok\nBBBB")] })
+  expect helper.decode("second", dot) == "BBBB".bytes
+}
+
+test "a helper's second answer for one file isn't taken for the next file's" {
+  var helper = scripted([:read_until("first"), :stdout("ok\nAAAAok\naaaa"), :read_to_end])
+  expect helper.decode("first", dot) == "AAAA".bytes
+
+  Exec.register("helper", Script { steps: [:read_until("second"), :stdout("ok\nBBBB")] })
+  expect helper.decode("second", dot) == "BBBB".bytes
+}
