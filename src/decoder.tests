@@ -74,3 +74,26 @@ test "a helper's second answer for one file isn't taken for the next file's" {
   Exec.register("helper", Script { steps: [:read_until("second"), :stdout("ok\nBBBB")] })
   expect helper.decode("second", dot) == "BBBB".bytes
 }
+
+// A helper answers for some files, and then either writes more than it should or quits.
+data Life { files: FileCount, surplus: Surplus? }
+type FileCount = Int where 1 <= it <= 3
+type Surplus = Text where not it.is_empty()
+
+test "each file gets its own pixels, whatever a helper does after an answer" (lives: List<Life>) {
+  var helper = scripted([]), first = 0
+  for life in lives {
+    files = List.filled_by(life.files, index => (first + index).zero_pad(4))
+    first += life.files
+
+    var steps = List<ScriptStep>()
+    for file in files { steps.append([:read_until(file), :stdout("ok\n{file}")]) }
+    if life.surplus is some(surplus) { steps.append([:stdout(surplus), :read_to_end]) }
+
+    _ = tasks.sleep(1s)
+    Exec.register("helper", Script { steps })
+    for file in files { expect helper.decode(file, dot) == file.bytes }
+  }
+
+  expect Exec.calls.size == 1 + lives.size
+}
