@@ -65,7 +65,8 @@
 - After a signal, the worker waits up to 7 s for a screen that isn't reading its output. If it gives
   up, its last line may be cut short. If nobody reads its log either, the signal ends it after 8 s.
 - Redirects aren't followed.
-- A helper that quits, is late or answers nonsense is replaced, and the picture that it had fails.
+- A helper that quits, is late or answers nonsense is replaced, and the picture that it had fails. One
+  that has quit or written anything since its last answer is logged and replaced before the next file.
 - A line that's refused is logged and changes nothing. A blank line is skipped.
 - When a row gets shorter, its focus moves back to its last title. When the focused row is removed,
   the focus goes to the row that takes its place, or else the last one.

@@ -59,9 +59,9 @@ exits with 1 if it refused a line, 2 if it couldn't start or read its input, and
 Pictures come from `URL/small/TITLE` and `URL/sharp/TITLE`, in any format that the helper reads.
 
 The helper is one program that keeps running. For each picture it reads a line `WIDTH HEIGHT SIZE`
-and then a file of SIZE bytes. It writes the line `ok` and WIDTH × HEIGHT × 4 bytes of RGBA, or the
-line `no` if it can't read the file. demo/decoder.py is an example. It's killed and started again if
-a picture that was abandoned 200 ms ago keeps it from one that's in view.
+and then all of a file of SIZE bytes. Then it answers once: with the line `ok` and WIDTH × HEIGHT × 4
+bytes of RGBA, or the line `no` if it can't read the file. demo/decoder.py is an example. It's killed
+and started again if a picture that was abandoned 200 ms ago keeps it from one that's in view.
 
 ## What's proved
 The decisions are made in src/worker.stet and the modules under it, which do no input or output.

@@ -46,6 +46,11 @@ pub fn Decoder.warm_up(edit self) {
 pub fn Decoder.decode(edit self, file: [u8], size: Dimensions) -> List<u8> {
   claim if succeeds { result.size == size.bytes() }
 
+  if @running is some(idle) and Net.peek(idle.output) is not :quiet {
+    Log.line("artwork: the decoder quit or wrote without being asked, so it's started again")
+    @running = none
+  }
+
   // A helper is only put back after a whole answer. Otherwise it's killed, and the next file gets a
   // new one, since a late answer would be taken for another title's picture.
   running = @running.take() else launch(@program)
