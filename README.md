@@ -77,9 +77,10 @@ These hold of them for every input. The numbers are those of the rules in NOTES.
   one picture is counted as being with the helper.
 - **Memory (3).** The loaded pictures, a largest file for each download and two pictures in passing add
   up to no more than the budget. The pictures that are counted are exactly those loaded and not freed.
-- **Making room (4).** Nothing stays loaded that's farther from view than a picture that's freed. A
-  title in view never loses its last picture, and a tile only goes blank if it has left the view or
-  been given another title. A blank tile always has room for its small picture.
+- **Making room (4).** Nothing stays loaded that's farther from view than a picture that's freed, and
+  the last one that a step frees wouldn't have fit. A title in view never loses its last picture, and a
+  tile only goes blank if it has left the view or been given another title. A blank tile always has
+  room for its small picture.
 - **Blank tiles (6).** After each step, a blank tile's small picture is on its way, unless every
   download is in use, an earlier one for it is still being canceled, or it has failed. If it has failed
   and the input is open, a step is due for its next try. Nothing is canceled for a title in view, no

@@ -112,6 +112,11 @@ pub fn Cache.make_room(edit self, picture: Picture, page: Layout) -> List<Pictur
 
   claim @used + @cost(picture.quality) <= @capacity
 
+  // It stops as soon as the picture fits.
+  claim if result.last() is some(last) {
+    @used + @cost(last.quality) + @cost(picture.quality) > @capacity
+  }
+
   // A title that's in view never loses its last picture.
   claim every title: Text {
     if page.distance(title) == 0 and (old @best).has(title) { @best.has(title) }

@@ -188,6 +188,8 @@ pub fn Worker.step(edit self, now: MonotonicTime) -> Step {
     if (old @held).best.has(title) { @held.best.has(title) }
   }
 
+  claim @is_freeing_right(result.drawing.free)
+
   // The pictures that are counted are exactly those that the screen was told to load and not free.
   claim every picture: Picture {
     @held.has(picture)
@@ -366,6 +368,14 @@ spec fn Worker.are_tiles_right(self, latest: Drawing) -> Bool {
   has_nothing_wrong and has_nothing_missing
 }
 
+// Nothing stays that's farther from view than what was freed, and the last to go wouldn't have fit.
+spec fn Worker.is_freeing_right(self, freed: [Picture]) -> Bool {
+  last = freed.last() else return true
+  @held.used + @held.sizes.of(last.quality).bytes() > @held.capacity and every gone in freed {
+    every title, _ in @held.best { @page.distance(title) <= @page.distance(gone.title) }
+  }
+}
+
 spec fn Worker.is_for_blank_tile(self, picture: Picture) -> Bool {
   picture.quality is :small and @page.distance(picture.title) == 0 and not @held.has(picture)
 }
@@ -405,6 +415,7 @@ fn Worker.draw(edit self, now: MonotonicTime) -> Drawing {
     if (old @screen).picture_on(tile) is not none { picture_after(@sent, tile) is not none }
   }
 
+  claim @is_freeing_right(result.free)
   claim every paint in result.paint { @page.title_at(paint.tile) == paint.picture.title }
   claim every title: Text {
     if @page.distance(title) == 0 and (old @held).best.has(title) { @held.best.has(title) }
