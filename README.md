@@ -73,8 +73,8 @@ These hold of them for every input. The numbers are those of the rules in NOTES.
   that gets another title is cleared. Every visible tile has its title's best loaded picture, except
   that a new one is painted by the next step, which is due at once.
 - **Downloads (2, 5).** No picture is downloaded while it's loaded or already being downloaded, however
-  many rows have its title. A sharp picture is only downloaded once the small one is loaded. At most
-  one picture is counted as being with the helper.
+  many rows have its title. A sharp picture is only downloaded once the small one is loaded. Every
+  download or decoding that a step starts is counted, and at most one is counted as with the helper.
 - **Memory (3).** The loaded pictures, a largest file for each download and two pictures in passing add
   up to no more than the budget. The pictures that are counted are exactly those loaded and not freed.
 - **Making room (4).** Nothing stays loaded that's farther from view than a picture that's freed, and

@@ -146,6 +146,13 @@ pub fn Worker.end_input(edit self) { @has_input_ended = true }
 pub fn Worker.is_done(self) -> Bool { @has_input_ended and @transfers.active.is_empty() }
 
 pub fn Worker.note(edit self, picture: Picture, take news: News, now: MonotonicTime) {
+  // A transfer keeps its lane, and its share of the budget, unless this is the news of its end.
+  claim every other: Picture {
+    @transfers.active.has(other)
+      == ((old @transfers).active.has(other)
+        and not (other == picture and (old news) is :canceled | :failed))
+  }
+
   match take news {
     :progress(progress) => @transfers.note_progress(picture, progress)
     :downloaded(file) => {
@@ -239,6 +246,13 @@ pub fn Worker.step(edit self, now: MonotonicTime) -> Step {
         else => result.cancel.has(picture)
       }
     }
+  }
+
+  // And it's told to start no others, so each one is counted against the lanes and the helper.
+  claim every picture in result.download { @transfers.active.get(picture)?.stage == :downloading }
+  claim if result.decode is some(encoded) {
+    (old @transfers).active.get(encoded.picture)?.stage is some(:downloaded(_))
+      and @transfers.active.get(encoded.picture)?.stage == :decoding
   }
 
   // A visible title's small picture is never thrown away once it's decoded.
