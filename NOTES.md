@@ -2,12 +2,18 @@
 
 ## Open questions
 - **May the helper be restarted to keep rule 7?** Its protocol can't take a file back, so nothing else
-  keeps that rule when a picture takes over 200 ms to decode. Here it's restarted. Its start-up time
-  comes on top of the 200 ms, so one that's slower to start than to decode would be better left alone.
+  keeps that rule when a picture takes over 200 ms to decode. Here it's restarted. But a helper that's
+  still starting looks just like one that's decoding, so a flight can kill it again and again. With
+  `right` held from the start, one that takes 1.5 s to start paints nothing for 16 s, and one that takes
+  3 s paints nothing in 25 s. The alternatives are for a helper to say when it's ready, which changes
+  its protocol, or for rule 7 to let off a helper that hasn't answered yet.
 - **Does the focused row ever count as standing still?** When `left` is held from a row's last title,
   the focus crosses the screen before the row scrolls. Here only the other rows count, since rules 8
   and 9 would clash otherwise: with one download, fetching those tiles first left one more tile late
   in a flight to the row's end and back.
+- **Should a `report` leave out the lines after it?** Here it gives the counts when it's written, which
+  include any later lines that were read along with it. That suits a live screen, but a file of
+  requests can get the same counts for several reports. It could be answered before the next line.
 
 ## Rules that must always hold
 1. A picture is never painted on a tile that now shows another title.
@@ -39,8 +45,8 @@
 - While `left` or `right` is held, the small pictures for the other rows' visible tiles come first, in
   reading order, both for a free download and for the helper. No download is canceled to make way for
   them, and one that has failed holds nothing up while it waits for its next try.
-- Sharp pictures are only started for visible tiles, after 300 ms without a move. They take at most
-  half of the downloads, or the only one.
+- Sharp pictures are only started for visible tiles, after 300 ms without a move or once the input has
+  ended. They take at most half of the downloads, or the only one.
 - A title whose small picture can't be had stays blank. Its sharp one isn't tried.
 - A predicted title that the viewer isn't heading for may be one that was flown past. So it's abandoned
   while a blank tile can't get a download, or is waiting for the helper that has it, and each of those
@@ -64,9 +70,11 @@
   getting sharp.
 - After a signal, the worker waits up to 7 s for a screen that isn't reading its output. If it gives
   up, its last line may be cut short. If nobody reads its log either, the signal ends it after 8 s.
-- Redirects aren't followed.
+- Redirects aren't followed. A title that a server could take for another path, such as `..` or
+  `a/../b`, is never asked for, and its picture fails.
 - A helper that quits, is late or answers nonsense is replaced, and the picture that it had fails. One
   that has quit or written anything since its last answer is logged and replaced before the next file.
-- A line that's refused is logged and changes nothing. A blank line is skipped.
+- A line that's refused is logged and changes nothing. A blank line is skipped, and so is `focus 0 0`
+  when there are no rows.
 - When a row gets shorter, its focus moves back to its last title. When the focused row is removed,
   the focus goes to the row that takes its place, or else the last one.

@@ -101,8 +101,9 @@ when it's due. They're about calls that return: that no step panics is only test
 - Which titles are predicted, telling when a button is held, that each line makes the right change to
   the layout or the focus, the delays before retries, and the counts. So are the standing rows' reading
   order and their turn with the helper, that sharp pictures are fetched, and that every visible tile
-  does get its picture in the end. src/television.tests plays random viewers against a plain model of
-  a television, which checks rules 1 to 8 and works out for itself which titles were flown past.
+  does get its picture in the end, even while others hang. src/television.tests plays random viewers
+  against a plain model of a television, which checks rules 1 to 8 and works out for itself which
+  titles were flown past.
 - Everything around the decisions: reading lines, writing the commands in order, waking on time, the
   downloads, canceling them, running and stopping the helper, and so that a picture's pixels are its
   own title's. src/main.tests runs the whole command on a simulated machine, where it also times rule 7
