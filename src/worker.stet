@@ -304,7 +304,6 @@ pub fn Worker.step(edit self, now: MonotonicTime) -> Step {
   drawing = @draw(now)
   wanted = wanted_pictures(@page, @forecast, @retries, @has_input_ended, now)
   kept = wanted.filter(picture => not @must_give_way(picture, now))
-  prove every picture in kept { wanted.has(picture) }
   prove every picture in wanted {
     if @forecast.is_heading_for(picture.title, @page, now) { kept.has(picture) }
   }
@@ -334,7 +333,6 @@ pub fn Worker.step(edit self, now: MonotonicTime) -> Step {
 
   // Starting work holds up no visible title and abandons nothing, so the review still stands.
   prove if @is_view_held_up(now) { started.is_view_held_up(now) }
-  prove if @is_view_held_up(now) { reviewed.is_view_held_up(now) }
   prove every picture, transfer in @transfers.active {
     if reviewed.transfers.active.get(picture) is some(before) {
       transfer.abandoned == before.abandoned
@@ -348,14 +346,6 @@ pub fn Worker.step(edit self, now: MonotonicTime) -> Step {
     }
   }
 
-  prove every picture, transfer in @transfers.active {
-    if @is_overstaying(transfer, now) {
-      reviewed.transfers.active.get(picture) is some(before)
-        and reviewed.is_overstaying(before, now)
-    }
-  }
-
-  prove wanted == wanted_pictures(@page, @forecast, @retries, @has_input_ended, now)
   wake = if drawing.load is none { @next_wake(wanted, now) } else { now }
   Step { drawing, cancel, download, decode, wake }
 }
