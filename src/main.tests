@@ -230,20 +230,25 @@ test "nor does the file that the helper has, however slow that is" with scenario
 // The helper would answer for "a" at about 400 ms, and is stopped 200 ms after the jump.
 test "a helper that's stopped just as it answers gives no title another's pixels" with scenarios {
   pause = 1ms * each(100, 195, 199, 200, 201, 202, 205, 210)
-  with_tool(() => simulate(only: [], () => {
-    worker = start_command(arguments("--columns 1", "helper-300"))
-    worker.type_text("row 0 a b c d e f\n")
-    wait(pause)
-    worker.type_text("focus 0 5\n")
-    worker.close_input()
-    expect worker.wait_for_exit(1m) == 0 and worker.stderr() == ""
+  with_tool(() => {
+    // This makes the fake server, which has to be listening before tasks are reordered.
+    command = arguments("--columns 1", "helper-300")
+    wait(1ms)
+    simulate(only: [], () => {
+      worker = start_command(command)
+      worker.type_text("row 0 a b c d e f\n")
+      wait(pause)
+      worker.type_text("focus 0 5\n")
+      worker.close_input()
+      expect worker.wait_for_exit(1m) == 0 and worker.stderr() == ""
 
-    loads = lines_of(worker.stdout(), "load").filter(line => {
-      line != "load a small 1 1 YWFhYQ==" and line != "load b small 1 1 YmJiYg=="
+      loads = lines_of(worker.stdout(), "load").filter(line => {
+        line != "load a small 1 1 YWFhYQ==" and line != "load b small 1 1 YmJiYg=="
+      })
+
+      expect loads == ["load f small 1 1 ZmZmZg==", "load f sharp 2 1 ZmZmZmZmZmY="]
     })
-
-    expect loads == ["load f small 1 1 ZmZmZg==", "load f sharp 2 1 ZmZmZmZmZmY="]
-  }))
+  })
 }
 
 test "a tile gets its picture once the server is back" with scenarios {
