@@ -48,9 +48,10 @@
 - Sharp pictures are only started for visible tiles, after 300 ms without a move or once the input has
   ended. They take at most half of the downloads, or the only one.
 - A title whose small picture can't be had stays blank. Its sharp one isn't tried.
-- A predicted title that the viewer isn't heading for may be one that was flown past. So it's abandoned
-  while a blank tile can't get a download, or is waiting for the helper that has it, and each of those
-  waits can take 200 ms. It's fetched again afterward. After a jump, the viewer is heading nowhere.
+- A title that has left the view counts as flown past unless the viewer is heading for it, even if
+  it's predicted because one press would bring it back. Such a one is abandoned while a blank tile
+  can't get a download, or is waiting for the helper that has it, and is fetched again afterward. Each
+  of those two waits can take 200 ms.
 - An abandoned download is finished if its speed so far would end it within 200 ms. It's canceled if
   the server gave no size, its title is in no row, or there would be no room for its picture.
 - An abandoned file waits up to 200 ms for the helper. It's dropped sooner if the helper is busy and a

@@ -35,6 +35,7 @@ type Television {
   painted: Map<Tile, Picture> = Map(),
   fetches: Map<Picture, Fetch> = Map(),
   left_behind: Map<Picture, Duration> = Map(),  // since when, for those that are being fetched
+  seen: Set<Text> = Set(),
   moves: List<Move> = [],
   failures: Map<Picture, Failure> = Map(),
   blank_time: Duration = 0ms,
@@ -112,6 +113,7 @@ fn Television.apply(edit self, change: Change) {
   to = @focus()
   if change is :set_row(_, _) | :remove_row(_) {
     @failures.retain((picture, _) => @rows.any(row => row.titles.has(picture.title)))
+    @seen.retain(title => @rows.any(row => row.titles.has(title)))
   } else if to != from {
     @moves.push(Move { direction: neighbors.get(to), at: @now })
   }
@@ -119,6 +121,7 @@ fn Television.apply(edit self, change: Change) {
   // A television blanks these tiles by itself, without waiting to be told.
   visible = @visible()
   @painted.retain((place, picture) => visible.get(place) == picture.title)
+  @seen.extend(visible.values())
 }
 
 fn Television.draw(edit self, drawing: Drawing) {
@@ -230,12 +233,12 @@ fn Television.keeps_a_tile_blank(self, picture: Picture) -> Bool {
   })
 }
 
-// The viewer may have flown past any title that isn't here or ahead. One that's just aside may
-// still be fetched, but only while no blank tile is waiting for what it has.
+// A title that's just aside may be fetched. But if it's been in view, it was flown past, and no
+// blank tile may be kept waiting for it.
 fn Television.note_left_behind(edit self) {
   pictures = @fetches.keys().filter(picture => {
-    not @is_here_or_ahead(picture.title)
-      and (not @is_aside(picture.title) or @keeps_a_tile_blank(picture))
+    is_in_the_way = @seen.has(picture.title) and @keeps_a_tile_blank(picture)
+    not @is_here_or_ahead(picture.title) and (is_in_the_way or not @is_aside(picture.title))
   })
 
   @left_behind = Map.of(pictures, picture => (picture, @left_behind.get(picture) else @now))

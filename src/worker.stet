@@ -47,6 +47,7 @@ pub type Worker {
   forecast: Forecast = Forecast.new(),
   retries: Retries = Retries.new(),
   to_clear: List<Tile> = [],
+  seen: Set<Text> = Set(),  // the layout's titles that have been in view
   counts: Counts = Counts {},
   has_input_ended: Bool = false,
   sent: ProofOnly<List<Drawing>> = proof_only([]),  // every step's drawing so far
@@ -114,11 +115,11 @@ pub fn Worker.change(edit self, take change: Change, now: MonotonicTime) {
   match take change {
     :set_row(index, titles) => {
       @page.set_row(index, titles)
-      @retries.forget_removed(@page)
+      forget_removed(@page, edit @retries, edit @seen)
     }
     :remove_row(index) => {
       @page.remove_row(index)
-      @retries.forget_removed(@page)
+      forget_removed(@page, edit @retries, edit @seen)
     }
     :press(direction) =>
       move_focus(edit @page, edit @forecast, @page.focus_after(direction, 1), now)
@@ -127,6 +128,12 @@ pub fn Worker.change(edit self, take change: Change, now: MonotonicTime) {
 
   // This can't wait for the step. A tile that changes and changes back has lost its picture.
   @to_clear.append(@screen.follow(@page, now))
+  @seen.extend(@page.view().map(((_, title)) => title))
+}
+
+fn forget_removed(page: Layout, edit retries: Retries, edit seen: Set<Text>) {
+  retries.forget_removed(page)
+  seen.retain(title => page.has(title))
 }
 
 // A move to the next tile counts as a press, however it was sent. A press against the end of a row
@@ -529,8 +536,8 @@ fn pictures(titles: [Text], quality: Quality) -> List<Picture> {
   titles.map(title => Picture { title, quality })
 }
 
-// A title that's aside or behind may be one that was flown past. So though it's wanted, its
-// transfer is abandoned while a blank tile is waiting for what it has.
+// A title that was flown past is still wanted if one press would bring it back. But its transfer is
+// abandoned while a blank tile is waiting for what it has.
 fn Worker.must_give_way(self, picture: Picture, now: MonotonicTime) -> Bool {
   claim if result {
     @page.distance(picture.title) > 0 and not @forecast.is_heading_for(picture.title, @page, now)
@@ -538,6 +545,7 @@ fn Worker.must_give_way(self, picture: Picture, now: MonotonicTime) -> Bool {
 
   transfer = @transfers.active.get(picture) else return false
   @page.distance(picture.title) > 0
+    and @seen.has(picture.title)
     and @keeps_a_tile_blank(transfer, now)
     and not @forecast.is_heading_for(picture.title, @page, now)
 }

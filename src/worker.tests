@@ -307,23 +307,29 @@ test "after a turn, the row that was left gives its lanes to the blank tiles" {
   expect worker.step(at(10ms)).cancel == [small("a"), small("b")]
 }
 
-test "a title that's aside only gives way if no lane is free, and one that's ahead never does" {
-  lanes: Count = each(3, 4)
-  var worker = worker_of(1, 1, "ab c", lanes: lanes)
-  expect worker.step(at(0ms)).download == [small("a"), small("b"), small("c")]
-  worker.change(:set_row(0, titles("xb")), at(10ms))
-  expect worker.step(at(10ms)).cancel.map(picture => picture.title)
-    == titles(if lanes == 3 { "ac" } else { "a" })
+// The viewer has gone down from "a" to "b", and is at rest by 1 s.
+fn resting_below_a(lanes: Count) -> Worker {
+  var worker = worker_of(1, 1, "a bc d", lanes: lanes)
+  worker.change(:press(:down), at(0ms))
+  expect worker.step(at(1s)).download == [small("b"), small("d"), small("c"), small("a")]
+  worker
 }
 
-test "a title that's aside keeps a blank tile's file from the helper for only 200 ms" {
-  var worker = worker_of(1, 1, "a b")
-  _ = worker.step(at(0ms))
-  worker.note(small("b"), :downloaded(empty()), at(10ms))
-  expect worker.step(at(10ms)).decode?.picture == small("b") and worker.step(at(1s)).cancel == []
+test "a predicted title only gives way if it has been in view, and no lane is free" {
+  lanes: Count = each(4, 5)
+  var worker = resting_below_a(lanes)
+  worker.change(:set_row(1, titles("xc")), at(1s))
+  expect worker.step(at(1s)).cancel.map(picture => picture.title)
+    == titles(if lanes == 4 { "ba" } else { "b" })
+}
 
+test "a title that was flown past keeps a blank tile's file from the helper for only 200 ms" {
+  var worker = resting_below_a(4)
   worker.note(small("a"), :downloaded(empty()), at(1s))
-  waiting = worker.step(at(1s))
-  expect waiting.cancel == [] and waiting.wake == at(1200ms)
-  expect worker.step(at(1200ms)).cancel == [small("b")]
+  expect worker.step(at(1s)).decode?.picture == small("a") and worker.step(at(2s)).cancel == []
+
+  worker.note(small("b"), :downloaded(empty()), at(2s))
+  waiting = worker.step(at(2s))
+  expect waiting.cancel == [] and waiting.wake == at(2200ms)
+  expect worker.step(at(2200ms)).cancel == [small("a")]
 }
