@@ -25,8 +25,23 @@ ArtServer is Peers {
 
 with Peers = ArtServer {}
 
-// Fills the pixels with the file's first byte.
-fn fake_helper(time_per_picture: Duration) {
+// Every helper that has been started, in order.
+shared port Helpers = HelperLog { start, lives }
+
+type HelperLog { all: List<Life> = [] }
+data Life { started: MonotonicTime }
+
+fn HelperLog.start(edit self, now: MonotonicTime) { @all.push(Life { started: now }) }
+fn HelperLog.lives(self) -> List<Life> { @all }
+
+with Helpers = HelperLog {}
+
+// Fills the pixels with the file's first byte. Titles that start with "heavy" take 5 s, and it
+// hangs on those with "stuck".
+fn fake_helper(start_up: Duration, time_per_picture: Duration) {
+  Helpers.start(Clock.monotonic())
+  if start_up > 0ms { _ = tasks.sleep(start_up) }
+
   var input = io.stdin()
   while input.read_line() is some(header) {
     [width, height, size] = header.words().filter_map(word => word.to_int()) else {
@@ -37,18 +52,27 @@ fn fake_helper(time_per_picture: Duration) {
       io.write_stdout("no\n")
     } else {
       _ = input.fill(size)
-      first = input.buffered()[0]
+      file = copy input.buffered()[..size]
       _ = input.skip(size)
-      if time_per_picture > 0ms { _ = tasks.sleep(time_per_picture) }
-      io.write_stdout(concat(["ok\n", List.filled(width * height * 4, first)]))
+      if file.starts_with("stuck") { _ = tasks.sleep(forever) }
+
+      time = if file.starts_with("heavy") { 5s } else { time_per_picture }
+      if time > 0ms { _ = tasks.sleep(time) }
+      io.write_stdout(concat(["ok\n", List.filled(width * height * 4, file[0])]))
     }
   }
 }
 
-// "helper" takes no time, and "helper-300" takes 80 ms to start and 300 ms for each picture.
+// "helper" takes no time. "helper-300" takes 300 ms for each picture and 80 ms to start, and
+// "helper-300-1000" takes 1,000 ms to start.
 fn other_program(name: Str) -> u8 {
-  if name != "helper" { _ = tasks.sleep(80ms) }
-  fake_helper(1ms * (name.trim_prefix("helper-").to_int() else 0)) catch _ { return 1 }
+  (picture_ms, start_up_ms) = match name.split('-').filter_map(word => word.to_int()) {
+    [picture, start_up] => (picture, start_up)
+    [picture] => (picture, 80)
+    else => (0, 0)
+  }
+
+  fake_helper(1ms * start_up_ms, 1ms * picture_ms) catch _ { return 1 }
   0
 }
 
@@ -368,11 +392,11 @@ fn ten_rows() -> Text {
   lines
 }
 
-// Presses a button every 50 ms, beginning now.
-fn hold(worker: HostProcess, button: Str, time: Duration) {
-  for _ in 0..time / 50ms {
+// Presses a button again and again, beginning now.
+fn hold(worker: HostProcess, button: Str, time: Duration, repeat: Duration = 50ms) {
+  for _ in 0..time / repeat {
     worker.type_text("{button}\n")
-    wait(50ms)
+    wait(repeat)
   }
 }
 
@@ -469,6 +493,62 @@ test "README.md's flight has only the first screen's tiles late" with scenarios 
     worker.close_input()
     expect worker.wait_for_exit(5s) == 0
     expect worker.stdout().contains("report shown=318 late=18 ")
+  })
+}
+
+// Has the default sizes, a server that answers in 60 ms, and a helper that takes 10 ms a picture.
+fn start_with_helper(start_up: Duration, more: Str = "") -> HostProcess {
+  Peers.delay_ms = 60
+  start_command("--server {peer_address("art")} --decoder helper-10-{start_up.ms()} {more}")
+}
+
+fn long_row() -> Text {
+  "row 0 {List.filled_by(300, index => "t{index}").join(" ")}\n"
+}
+
+test "a helper that's slow to start comes up while a button is held" with scenarios {
+  (start_up, time, fewest_paints) = each((1s, 5s, 50), (3s, 10s, 80))
+  with_tool(() => {
+    worker = start_with_helper(start_up)
+    worker.type_text(long_row())
+    hold(worker, "right", time)
+    expect Helpers.lives().size == 1
+    expect lines_of(worker.stdout(), "paint").size >= fewest_paints
+  })
+}
+
+test "so does the one that replaces it after a slow picture" with scenarios {
+  with_tool(() => {
+    worker = start_with_helper(1s)
+    for row in 0..100 {
+      titles = List.filled_by(20, column => "t{row}-{column}").join(" ")
+      worker.type_text("row {row} {titles.replace("t10-0", "heavy")}\n")
+    }
+
+    wait(2500ms)
+    painted_before = lines_of(worker.stdout(), "paint").size
+    hold(worker, "down", 5s, repeat: 100ms)
+    expect Helpers.lives().size == 2
+    expect lines_of(worker.stdout(), "paint").size - painted_before >= 140
+  })
+}
+
+test "a helper that hangs only makes way if it has answered before" with scenarios {
+  (stuck, more, earliest, latest, failed) =
+    each((" t1 ", "", 0ms, 800ms, 0), (" t0 ", "--timeout 2s", 1200ms, 2300ms, 1))
+  with_tool(() => {
+    worker = start_with_helper(0ms, "--columns 1 --rows 1 --downloads 1 {more}")
+    worker.type_text(long_row().replace(stuck, " stuck "))
+    wait(700ms)
+    worker.type_text("focus 0 200\n")
+    wait(earliest)
+    expect not worker.stdout().contains("paint 0 200")
+    wait(latest - earliest)
+    expect worker.stdout().contains("paint 0 200 t200 small")
+
+    worker.close_input()
+    expect worker.wait_for_exit(1s) == 0 and worker.stdout().contains(" failed={failed} ")
+    expect Helpers.lives().size == 2
   })
 }
 
