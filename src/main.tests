@@ -1,6 +1,7 @@
 // These tests run the real main on a simulated machine, with a fake server and a fake helper.
 import io
 import net
+import random
 import tasks
 import server/scenarios {
   CommandResult, FakeResponse, HostProcess, PeerRequest, Peers, becomes_true, peer_address,
@@ -26,39 +27,64 @@ ArtServer is Peers {
 with Peers = ArtServer {}
 
 // Every helper that has been started, in order.
-shared port Helpers = HelperLog { start, lives }
+shared port Helpers = HelperLog { start, note_file, note_answer, lives }
 
 type HelperLog { all: List<Life> = [] }
-data Life { started: MonotonicTime }
+data Life { started: MonotonicTime, first_file: SentFile? = none, has_answered: Bool = false }
+data SentFile { title: Text, at: MonotonicTime }
 
-fn HelperLog.start(edit self, now: MonotonicTime) { @all.push(Life { started: now }) }
+// Returns the helper's number.
+fn HelperLog.start(edit self, now: MonotonicTime) -> Int {
+  @all.push(Life { started: now })
+  @all.size - 1
+}
+
+fn HelperLog.note_file(edit self, number: Int, take file: SentFile) {
+  if @all[number].first_file is none { @all[number].first_file = file }
+}
+
+fn HelperLog.note_answer(edit self, number: Int) { @all[number].has_answered = true }
 fn HelperLog.lives(self) -> List<Life> { @all }
 
 with Helpers = HelperLog {}
 
-// Fills the pixels with the file's first byte. Titles that start with "heavy" take 5 s, and it
-// hangs on those with "stuck".
+// Fills the pixels with the file's first byte. A title's first word can make it do otherwise:
+// - "heavy" takes 5 s.
+// - "stuck" hangs, and "partial" does so after the `ok`.
+// - "quit" ends it, and "babble" gets nonsense.
+// - "final" is answered before it ends, and "twice" is answered twice.
 fn fake_helper(start_up: Duration, time_per_picture: Duration) {
-  Helpers.start(Clock.monotonic())
-  if start_up > 0ms { _ = tasks.sleep(start_up) }
-
+  number = Helpers.start(Clock.monotonic())
+  ready = Clock.monotonic() + start_up
   var input = io.stdin()
   while input.read_line() is some(header) {
     [width, height, size] = header.words().filter_map(word => word.to_int()) else {
       panic("the header is three numbers")
     }
 
-    if size == 0 {
-      io.write_stdout("no\n")
-    } else {
-      _ = input.fill(size)
-      file = copy input.buffered()[..size]
-      _ = input.skip(size)
-      if file.starts_with("stuck") { _ = tasks.sleep(forever) }
+    _ = input.fill(size)
+    title = input.buffered()[..size].utf8_lossy()
+    _ = input.skip(size)
 
-      time = if file.starts_with("heavy") { 5s } else { time_per_picture }
-      if time > 0ms { _ = tasks.sleep(time) }
-      io.write_stdout(concat(["ok\n", List.filled(width * height * 4, file[0])]))
+    // The worker can't tell that the start-up is only waited out here.
+    Helpers.note_file(number, SentFile { title, at: Clock.monotonic() })
+    if Clock.monotonic() < ready { _ = tasks.sleep(ready - Clock.monotonic()) }
+
+    kind = title.cut('-').0
+    time = if kind == "heavy" { 5s } else { time_per_picture }
+    if size > 0 and time > 0ms { _ = tasks.sleep(time) }
+
+    match kind {
+      "quit" => return
+      "babble" => io.write_stdout("eh?")
+      "partial" => io.write_stdout("ok\n")
+      "stuck" => {}
+      else => {
+        answer = if size == 0 { "no\n" } else { "ok\n" + title[..1].repeat(width * height * 4) }
+        Helpers.note_answer(number)
+        io.write_stdout(answer.repeat(if kind == "twice" { 2 } else { 1 }))
+        if kind == "final" { return }
+      }
     }
   }
 }
@@ -549,6 +575,58 @@ test "a helper that hangs only makes way if it has answered before" with scenari
     worker.close_input()
     expect worker.wait_for_exit(1s) == 0 and worker.stdout().contains(" failed={failed} ")
     expect Helpers.lives().size == 2
+  })
+}
+
+// Most of these decode as usual, and the rest try each thing that the fake helper can do.
+fn random_row(edit rng: random.Rng, row: Int) -> Text {
+  kinds = ["heavy", "stuck", "partial", "quit", "babble", "final", "twice", "broken"]
+  titles = List.filled_by(30, column => {
+    kind = kinds.get(rng.below(3 * kinds.size)) else "plain"
+    if kind == "broken" { "broken" } else { "{kind}-{row}-{column}" }
+  })
+
+  "row {row} {titles.join(" ")}\n"
+}
+
+fn play_random_viewer(worker: HostProcess, edit rng: random.Rng) {
+  for row in 0..4 { worker.type_text(random_row(edit rng, row)) }
+  for _ in 0..8 {
+    row = rng.below(4)
+    match rng.below(6) {
+      0 => worker.type_text("focus {row} {rng.below(30)}\n")
+      1 => worker.type_text(random_row(edit rng, row))
+      else => hold(worker, ["right", "left", "down", "up"][row], 50ms * (1 + rng.below(15)))
+    }
+
+    wait(1ms * (1 + rng.below(700)))
+  }
+}
+
+test "each helper gives a first answer, unless it breaks or runs out of time" (seed: u64)
+    with scenarios {
+  var rng = random.new(seed)
+  with_tool(() => {
+    options = "--timeout 2s --columns 2 --rows 2 --downloads {1 + rng.below(4)}"
+    worker = start_command(arguments(options, "helper-{rng.below(300)}-{rng.below(2200)}"))
+    play_random_viewer(worker, edit rng)
+    worker.close_input()
+    expect worker.wait_for_exit(1m) == 0
+
+    lives = Helpers.lives()
+    for index, life in lives {
+      if life.has_answered { continue }
+
+      // Only the last can have had no file.
+      expect life.first_file is not none or index == lives.size - 1
+      file = life.first_file else continue
+      replaced = lives.get(index + 1)?.started else Clock.monotonic()
+      expect file.title.cut('-').0 is "quit" | "babble" or replaced - file.at >= 2s
+
+      // Its picture has failed, even if it was abandoned.
+      title = if file.title.is_empty() { "broken" } else { file.title }
+      expect worker.stderr().contains(" picture for {title}: ")
+    }
   })
 }
 
