@@ -1,12 +1,6 @@
 # Notes
 
 ## Open questions
-- **May the helper be restarted to keep rule 7?** Its protocol can't take a file back, so nothing else
-  keeps that rule when a picture takes over 200 ms to decode. Here it's restarted. But a helper that's
-  still starting looks just like one that's decoding, so a flight can kill it again and again. With
-  `right` held from the start, one that takes 1.5 s to start paints nothing for 16 s, and one that takes
-  3 s paints nothing in 25 s. The alternatives are for a helper to say when it's ready, which changes
-  its protocol, or for rule 7 to let off a helper that hasn't answered yet.
 - **Does the focused row ever count as standing still?** When `left` is held from a row's last title,
   the focus crosses the screen before the row scrolls. Here only the other rows count, since rules 8
   and 9 would clash otherwise: with one download, fetching those tiles first left one more tile late
@@ -23,10 +17,12 @@
 5. A title's small picture comes before its sharp one, and the helper has one picture at a time.
 6. Once I stop pressing, every tile that I can see gets its picture, if the server has it.
 7. Downloads for titles that I've flown past don't hold up the ones that I'm looking at for more
-   than a fifth of a second.
+   than a fifth of a second. The one exception is the file that a helper has under rule 10.
 8. While I hold left or right, no download starts for a title that I can't see if one could start for
    a blank tile that's standing still on my screen.
 9. Once the first screen is filled, rule 8 makes no more tiles late in a flight along a row.
+10. However I press the buttons, a helper gets to give its first answer, unless it breaks or runs out
+    of time.
 
 ## Other rules
 - The worker downloads for itself, and the progress comes from its own HTTP calls.
@@ -56,8 +52,11 @@
   the server gave no size, its title is in no row, or there would be no room for its picture.
 - An abandoned file waits up to 200 ms for the helper. It's dropped sooner if the helper is busy and a
   visible title needs a download or the helper. It then counts as canceled, even if it was spared.
-- If the helper still has a file 200 ms after it was abandoned, it's killed and started again as soon
-  as a visible title needs a download or the helper. That picture counts as canceled, not as failed.
+- If a helper that has answered before still has a file 200 ms after it was abandoned, it's killed and
+  started again as soon as a visible title needs a download or the helper. That picture counts as
+  canceled, not as failed.
+- A helper's first file keeps its download's place until it's answered or fails. So with one download,
+  nothing else is fetched in that time.
 - A title's distance from view is the rows plus the columns that would have to scroll to show its
   nearest tile. A picture never pushes out a nearer one.
 - When nothing out of view is left to free, a visible tile goes back to its small picture so that a
@@ -73,8 +72,9 @@
   up, its last line may be cut short. If nobody reads its log either, the signal ends it after 8 s.
 - Redirects aren't followed. A title that a server could take for another path, such as `..` or
   `a/../b`, is never asked for, and its picture fails.
-- A helper that quits, is late or answers nonsense is replaced, and the picture that it had fails. One
-  that has quit or written anything since its last answer is logged and replaced before the next file.
+- A helper that quits, is late or answers nonsense is replaced, and the picture that it had fails, even
+  if it was abandoned. One that has quit or written anything since its last answer is logged and
+  replaced before the next file.
 - A line that's refused is logged and changes nothing. A blank line is skipped, and so is `focus 0 0`
   when there are no rows.
 - When a row gets shorter, its focus moves back to its last title. When the focused row is removed,

@@ -63,6 +63,12 @@ and then all of a file of SIZE bytes. Then it answers once: with the line `ok` a
 bytes of RGBA, or the line `no` if it can't read the file. demo/decoder.py is an example. It's killed
 and started again if a picture that was abandoned 200 ms ago keeps it from one that's in view.
 
+Nothing tells when a helper is ready, so one that hasn't yet given an answer, `ok` or `no`, is never
+killed to make way. That goes for each replacement too. It has these limits:
+- A helper's first file can hold up the view until `--timeout`.
+- The start-up has to fit within that time, along with decoding that file.
+- Each restart costs one start-up.
+
 ## What's proved
 The decisions are made in src/worker.stet and the modules under it, which do no input or output.
 These hold of them for every input. The numbers are those of the rules in NOTES.md.
@@ -88,8 +94,9 @@ These hold of them for every input. The numbers are those of the rules in NOTES.
 - **Titles left behind (7).** A picture is abandoned at the first step where it's neither in view nor
   predicted. If that lasts, a step is due 200 ms later, by which its download is canceled or its
   waiting file is dropped. If the helper has it, that's told to stop at the first step from then on
-  where a blank tile needs a download, or a visible title's file needs the helper. That a title which
-  was flown past gives way even though it's predicted is only tested.
+  where a blank tile needs a download, or a visible title's file needs the helper. That a helper then
+  stops only if it has answered before is only tested. So is that a title which was flown past gives
+  way even though it's predicted.
 - **Rows that stand still (8).** While `left` or `right` is held and the input is open, no download
   starts for a title that's out of view unless each blank tile of the other rows has its small picture
   on its way, or is waiting for its next try.
@@ -107,8 +114,8 @@ when it's due. They're about calls that return: that no step panics is only test
 - Everything around the decisions: reading lines, writing the commands in order, waking on time, the
   downloads, canceling them, running and stopping the helper, and so that a picture's pixels are its
   own title's. src/main.tests runs the whole command on a simulated machine, where it also times rule 7
-  with slow helpers, and counts rule 9's late tiles. test/flight.py runs it with the demo's server and
-  helper.
+  with slow helpers, counts rule 9's late tiles, and checks rule 10 on random viewers and helpers.
+  test/flight.py runs it with the demo's server and helper.
 - Signals. test/stalled_screen.py sends them while the screen isn't reading a real pipe.
 
 A file's size is checked on every download, and the number of pixels on every decoding. That the

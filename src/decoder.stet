@@ -7,7 +7,15 @@ import net
 import tasks
 import ./artwork { Dimensions }
 
-type Running { _child: exec.Child, input: net.ConnId, output: net.ConnId }
+type Running {
+  _child: exec.Child,
+  input: net.ConnId,
+  output: net.ConnId,
+  has_answered: Bool = false,
+}
+
+// The helper was killed to make way for another file, or because the task was canceled.
+pub type Stopped {}
 
 // Dropping this kills the helper.
 pub type Decoder { program: cli.Setting, time_limit: Duration, running: Running? }
@@ -43,7 +51,13 @@ pub fn Decoder.warm_up(edit self) {
   }
 }
 
-pub fn Decoder.decode(edit self, file: [u8], size: Dimensions) -> List<u8> {
+// Fails with Stopped once `wait_for_stop` returns, unless this is the helper's first file.
+pub fn Decoder.decode(
+  edit self,
+  file: [u8],
+  size: Dimensions,
+  wait_for_stop: concurrent fn(),
+) -> List<u8> {
   claim if succeeds { result.size == size.bytes() }
 
   if @running is some(idle) and Net.peek(idle.output) is not :quiet {
@@ -53,8 +67,19 @@ pub fn Decoder.decode(edit self, file: [u8], size: Dimensions) -> List<u8> {
 
   // A helper is only put back after a whole answer. Otherwise it's killed, and the next file gets a
   // new one, since a late answer would be taken for another title's picture.
-  running = @running.take() else launch(@program)
-  pixels = tasks.limit_waits(@time_limit, () => running.exchange(file, size))
+  var running = @running.take() else launch(@program)
+  pixels = tasks.cancel_when(
+    () => {
+      tasks.limit_waits(@time_limit, () => running.exchange(file, size)) catch e {
+        if tasks.is_canceled() { fail Stopped {} }
+        fail e
+      }
+    },
+    // One that hasn't answered may still be starting, and its replacement would be no quicker.
+    () => if running.has_answered { wait_for_stop() } else { _ = tasks.sleep(forever) },
+  )
+
+  running.has_answered = true
   @running = running
   pixels else fail error.other("the decoder can't read it")
 }

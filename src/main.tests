@@ -235,11 +235,22 @@ test "a slow row that was left doesn't hold up the view after a turn" with scena
   })
 }
 
+fn long_row() -> Text {
+  "row 0 {List.filled_by(300, index => "t{index}").join(" ")}\n"
+}
+
+// Rule 7 only applies to a helper that has answered.
+fn get_first_answer(worker: HostProcess) {
+  worker.type_text("row 0 first\n")
+  expect becomes_true(5s, () => worker.stdout().contains("paint 0 0 first sharp"))
+}
+
 // Lays out one row, and jumps to its title 200 after a pause. Returns how long it then takes until
 // a visible tile is painted.
 fn time_to_paint_after_jump(command: Str, pause: Duration) -> Duration {
   worker = start_command(command)
-  worker.type_text("row 0 {List.filled_by(300, index => "t{index}").join(" ")}\n")
+  get_first_answer(worker)
+  worker.type_text(long_row())
   if pause > 0ms { wait(pause) }
 
   worker.type_text("focus 0 200\n")
@@ -286,13 +297,14 @@ test "a helper that's stopped just as it answers gives no title another's pixels
     wait(1ms)
     simulate(only: [], () => {
       worker = start_command(command)
+      get_first_answer(worker)
       worker.type_text("row 0 a b c d e f\n")
       wait(pause)
       worker.type_text("focus 0 5\n")
       worker.close_input()
       expect worker.wait_for_exit(1m) == 0 and worker.stderr() == ""
 
-      loads = lines_of(worker.stdout(), "load").filter(line => {
+      loads = lines_of(worker.stdout(), "load")[2..].filter(line => {
         line != "load a small 1 1 YWFhYQ==" and line != "load b small 1 1 YmJiYg=="
       })
 
@@ -528,10 +540,6 @@ fn start_with_helper(start_up: Duration, more: Str = "") -> HostProcess {
   start_command("--server {peer_address("art")} --decoder helper-10-{start_up.ms()} {more}")
 }
 
-fn long_row() -> Text {
-  "row 0 {List.filled_by(300, index => "t{index}").join(" ")}\n"
-}
-
 test "a helper that's slow to start comes up while a button is held" with scenarios {
   (start_up, time, fewest_paints) = each((1s, 5s, 50), (3s, 10s, 80))
   with_tool(() => {
@@ -575,6 +583,25 @@ test "a helper that hangs only makes way if it has answered before" with scenari
     worker.close_input()
     expect worker.wait_for_exit(1s) == 0 and worker.stdout().contains(" failed={failed} ")
     expect Helpers.lives().size == 2
+  })
+}
+
+test "a helper's first file is all that holds up the view, and a signal still stops it"
+    with scenarios {
+  with_tool(() => {
+    worker = start_with_helper(0ms, "--columns 3 --rows 1")
+    worker.type_text("row 0 stuck\n")
+    wait(100ms)
+    worker.type_text("row 0 a slow1 slow2\n")
+    wait(100ms)
+    worker.type_text("row 0 x y z\n")
+    wait(300ms)
+    expect Peers.asked.last_items(3).sorted() == ["x small", "y small", "z small"]
+
+    worker.signal(:term)
+    expect worker.wait_for_exit(10ms) == 143 and worker.stderr() == ""
+    expect worker.stdout().contains(" downloads=7 canceled=3 spared=0 failed=0 ")
+    expect Helpers.lives().size == 1
   })
 }
 

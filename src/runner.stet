@@ -1,13 +1,14 @@
 // Runs the tasks around the worker. One reads the input, one for each lane downloads, and one talks
 // to the helper. They all report to one loop, which owns the worker and writes the output.
 import cli
+import error
 import io
 import queue
 import system
 import tasks
 import ./artwork { Picture, Sizes }
 import ./budget { Budget }
-import ./decoder { Decoder }
+import ./decoder { Decoder, Stopped }
 import ./protocol
 import ./server { Server }
 import ./transfers { Encoded }
@@ -38,7 +39,8 @@ fn downloads(take call: queue.Request<Picture>) -> queue.Response<Picture> {
 
 fn files(take call: queue.Request<Encoded>) -> queue.Response<Encoded> { Files.handle(call) }
 
-// A download or a decoding runs for as long as it has a permit.
+// A download or a decoding runs for as long as it has a permit, but a helper's first file goes on
+// without one.
 shared port Permits = PermitSet { grant, revoke, has }
 
 const revoked = tasks.Notify.new()
@@ -91,20 +93,20 @@ fn read_input() {
   send(:input_ended)
 }
 
-fn while_permitted(picture: Picture, work: fn() -> News) -> News {
-  news = tasks.cancel_when(work, () => {
-    _ = revoked.wait_until(forever, () => not Permits.has(picture))
-  })
-
-  Permits.revoke(picture)
-  news
+fn wait_until_revoked(picture: Picture) {
+  _ = revoked.wait_until(forever, () => not Permits.has(picture))
 }
 
 fn run_lane(server: Server) {
   while queue.pop(downloads) is :ok(picture) {
-    news = while_permitted(picture, () => download(server, picture))
-    send(:news(picture, news))
+    news = tasks.cancel_when(() => download(server, picture), () => wait_until_revoked(picture))
+    finish(picture, news)
   }
+}
+
+fn finish(picture: Picture, take news: News) {
+  Permits.revoke(picture)
+  send(:news(picture, news))
 }
 
 fn download(server: Server, picture: Picture) -> News {
@@ -123,23 +125,26 @@ fn run_decoder(setup: Setup) {
   while queue.pop(files) is :ok(encoded) {
     picture = copy encoded.picture
     news = decode(edit helper, encoded, setup.limits.sizes)
-    send(:news(picture, news))
+    finish(picture, news)
   }
 }
 
 // This takes the file, so that it's gone before its lane is used again.
 fn decode(edit helper: Decoder, take encoded: Encoded, sizes: Sizes) -> News {
-  news = while_permitted(encoded.picture, () => {
-    pixels = helper.decode(encoded.file.value, sizes.of(encoded.picture.quality)) catch e {
-      return failure(encoded.picture, "{e}")
+  Encoded { picture, file } = encoded
+  size = sizes.of(picture.quality)
+  pixels = helper.decode(file.value, size, () => wait_until_revoked(picture)) catch e {
+    match e {
+      error.Error(reason) => return failure(picture, "{reason}")
+      Stopped(_) => {
+        // The next helper can start up while the visible title's file is still on its way.
+        if not tasks.is_canceled() { helper.warm_up() }
+        return :canceled
+      }
     }
+  }
 
-    :decoded(Frozen.of(pixels))
-  })
-
-  // The next helper can start up while the visible title's file is still on its way.
-  if news is :canceled and not tasks.is_canceled() { helper.warm_up() }
-  news
+  :decoded(Frozen.of(pixels))
 }
 
 fn failure(picture: Picture, reason: LogLine) -> News {

@@ -34,6 +34,7 @@ type Television {
   loaded: Set<Picture> = Set(),
   painted: Map<Tile, Picture> = Map(),
   fetches: Map<Picture, Fetch> = Map(),
+  has_helper_answered: Bool = false,
   left_behind: Map<Picture, Duration> = Map(),  // since when, for those that are being fetched
   seen: Set<Text> = Set(),
   moves: List<Move> = [],
@@ -320,10 +321,14 @@ fn Television.finish(edit self, picture: Picture, works: Bool) {
     :with_helper | :stopping_helper if works => {
       @fetches.swap_remove(picture)
       @failures.swap_remove(picture)
+      @has_helper_answered = true
       @worker.note(picture, :decoded(Frozen.of(copy "pixels of file {picture}".bytes)), at(@now))
     }
     else => {
-      was_canceled = @fetches.swap_remove(picture) is some(:canceled | :stopping_helper)
+      // A helper isn't stopped before its first answer, so it has broken or run out of time.
+      fetch = @fetches.swap_remove(picture)
+      was_canceled = fetch == :canceled or (fetch == :stopping_helper and @has_helper_answered)
+      if fetch is some(:with_helper | :stopping_helper) { @has_helper_answered = false }
       if not was_canceled {
         delay = @failures.get(picture).map(last => min(last.delay * 2, 1m)) else 1s
         @failures[picture] = Failure { at: @now, delay }

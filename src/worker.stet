@@ -627,7 +627,8 @@ fn Worker.must_cancel(self, picture: Picture, wanted: [Picture], now: MonotonicT
       now - since >= abandon.grace
         or (@transfers.is_helper_busy() and @is_view_waiting(wanted, now))
     }
-    // Stopping the helper costs a restart, so that's only done for a title that's in view.
+    // Stopping the helper costs a restart, so that's only done for a title that's in view. The
+    // decoder knows whether it's the helper's first file, and then lets it go on.
     :decoding => now - since >= abandon.grace and @is_view_waiting(wanted, now)
     :canceling | :stopping_helper | :decoded(_) => false
   }
