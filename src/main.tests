@@ -161,18 +161,51 @@ test "the least budget follows the options" with scenarios {
   })
 }
 
+const empty_report = "report shown=0 late=0 blank_ms=0 longest_blank_ms=0 "
+  + "downloads=0 canceled=0 spared=0 failed=0 picture_bytes=0\n"
+
 test "a button that's held over no titles fetches nothing" with scenarios {
   with_tool(() => {
-    report = "report shown=0 late=0 blank_ms=0 longest_blank_ms=0 "
-      + "downloads=0 canceled=0 spared=0 failed=0 picture_bytes=0\n"
     expect run_command(arguments(""), input: "right\nright\nright\n")
-      == CommandResult { stdout: report }
+      == CommandResult { stdout: empty_report }
 
     input = "row 0\nrow 1\nrow 2\nright\nright\ndown\nleft\nleft\nreport\n"
-    expect run_command(arguments(""), input: input) == CommandResult { stdout: report.repeat(2) }
+    expect run_command(arguments(""), input: input)
+      == CommandResult { stdout: empty_report.repeat(2) }
 
     refused = run_command(arguments(""), input: "row 0\nrow 1\nright\nfocus 1 1\nright\n")
-    expect refused.exit_code == 1 and refused.stdout == report and refused.stderr.contains("tile")
+    expect refused.exit_code == 1
+      and refused.stdout == empty_report
+      and refused.stderr.contains("tile")
+  })
+}
+
+test "each report is written, beside lines that show nothing or are refused" with scenarios {
+  (input, reports, exit_code, error) = each(
+    ("report\nrow 0\nreport\nreport\nremove 0\nreport\n", 5, 0, ""),
+    ("report\nreport now\nreport", 3, 1, "expected"),
+    ("report\nrow 1 alien\nreport\n", 3, 1, "row"),
+    ("row 0\nrow 1\ndown\nright\nright\n", 1, 0, ""),
+  )
+  with_tool(() => {
+    result = run_command(arguments("--timeout 1h"), input: input)
+    expect result.stdout == empty_report.repeat(reports)
+    expect result.exit_code == exit_code and result.stderr.contains(error)
+  })
+}
+
+fn count_in(report: Str, name: Str) -> Int {
+  (_, some(rest)) = report.cut_text(" {name}=") else panic("a report has every count")
+  rest.cut(' ').0.to_int() else panic("a count is a number")
+}
+
+test "a report leaves out the later lines of the same write" with scenarios {
+  with_tool(() => {
+    input = "report\nrow 0 a b c d e f g h\nreport\nright\nright\nreport\n"
+    result = run_command(arguments(""), input: input)
+    reports = lines_of(result.stdout, "report")
+    expect reports.map(report => count_in(report, "shown")) == [0, 6, 8, 8]
+    expect result.stdout.starts_with(empty_report) and count_in(reports[1], "downloads") == 4
   })
 }
 
