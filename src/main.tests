@@ -209,6 +209,69 @@ test "a report leaves out the later lines of the same write" with scenarios {
   })
 }
 
+// A line that has no pause after it is in the same write as the next.
+data TimedLine { text: Text, pause: Duration }
+
+fn random_line(edit rng: random.Rng) -> TimedLine {
+  text = match rng.below(8) {
+    0..=1 => "report"
+    2..=3 => "row {rng.below(2)} {List.filled_by(rng.below(8), _ => "t{rng.below(12)}").join(" ")}"
+    4 => ["remove 0", "focus 0 4"][rng.below(2)]
+    else => ["right", "left", "down", "up"][rng.below(4)]
+  }
+
+  TimedLine { text, pause: if rng.below(4) == 0 { 1ms * rng.below(400) } else { 0ms } }
+}
+
+// The budget only has room for a few pictures, so that some are freed.
+fn output_for(lines: [TimedLine]) -> Text {
+  worker = start_command(arguments("--columns 2 --rows 1 --max-file 10 --budget 80 --timeout 1s"))
+  var write = ""
+  for line in lines {
+    write.add("{line.text}\n")
+    if line.pause == 0ms { continue }
+
+    worker.type_text(replace(edit write, ""))
+    wait(line.pause)
+  }
+
+  worker.type_text(write)
+  worker.close_input()
+  expect worker.wait_for_exit(5s) is some(0 | 1)
+  worker.stdout()
+}
+
+fn check_picture_bytes(output: Str) {
+  var bytes = 0
+  for line in output.lines() {
+    match line.words().list() {
+      ["load", _, quality, ..] => bytes += if quality == "small" { 4 } else { 8 }
+      ["free", _, quality] => bytes -= if quality == "small" { 4 } else { 8 }
+      ["report", ..] => expect count_in(line, "picture_bytes") == bytes
+      else => {}
+    }
+  }
+}
+
+test "a report is what it would be if no line came after it" (seed: u64) with scenarios {
+  var rng = random.new(seed)
+  before = List.filled_by(rng.below(30), _ => random_line(edit rng))
+  after = List.filled_by(rng.below(30), _ => random_line(edit rng))
+  asked = before + [TimedLine { text: "report", pause: 0ms }]
+  with_tool(() => {
+    index = before.count(line => line.text == "report")
+    at_end = lines_of(output_for(before), "report")[index]
+    output = output_for(asked + after)
+    expect count_in(lines_of(output, "report")[index], "shown") == count_in(at_end, "shown")
+    check_picture_bytes(output)
+
+    // An answer takes a few ms more or less in each run. Without any, two runs count the same.
+    Peers.delay_ms = 3_600_000
+    alone = lines_of(output_for(asked), "report")[index]
+    expect lines_of(output_for(asked + after), "report")[index] == alone
+  })
+}
+
 fn wait_for_line(worker: HostProcess, line: Str) {
   expect becomes_true(1s, () => worker.stdout().lines().has(line))
 }

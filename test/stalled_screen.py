@@ -1,5 +1,5 @@
 #!/usr/bin/env python3
-"""Signals the built program while its screen isn't reading, which takes a real pipe that fills."""
+"""Tries the built program while its screen isn't reading, which takes a real pipe that fills."""
 import base64
 import os
 import subprocess
@@ -73,6 +73,17 @@ def a_log_that_has_stalled_too_is_given_up_after_8_seconds():
         assert worker.wait(10) == -SIGTERM
 
 
+def a_report_that_had_to_wait_leaves_out_the_time_after_it():
+    with stalled_worker() as worker:
+        worker.stdin.write(b"row 0 brazil\nreport\nrow 0\nreport\n")
+        time.sleep(2)
+        lines = worker.communicate(timeout=30)[0].decode().splitlines()
+        reports = [line.split()[1:] for line in lines if line.startswith("report ")]
+        first, second, _ = [dict(count.split("=") for count in report) for report in reports]
+        assert first["shown"] == "2" and first["downloads"] == "3"
+        assert int(first["blank_ms"]) <= int(second["blank_ms"])
+
+
 artwork = ThreadingHTTPServer(("127.0.0.1", 0), server.Handler)
 threading.Thread(target=artwork.serve_forever, daemon=True).start()
 
@@ -81,8 +92,11 @@ for kind in SIGNALS:
     signal(kind, SIG_DFL)
 
 # The cases mostly wait, so they run side by side.
-with ThreadPoolExecutor(max_workers=7) as pool:
-    runs = [pool.submit(a_log_that_has_stalled_too_is_given_up_after_8_seconds)]
+with ThreadPoolExecutor(max_workers=8) as pool:
+    runs = [
+        pool.submit(a_log_that_has_stalled_too_is_given_up_after_8_seconds),
+        pool.submit(a_report_that_had_to_wait_leaves_out_the_time_after_it),
+    ]
     for kind in SIGNALS:
         runs.append(pool.submit(a_screen_that_reads_again_gets_whole_lines_and_the_report, kind))
         runs.append(pool.submit(a_screen_that_never_reads_again_is_given_up, kind))
