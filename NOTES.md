@@ -5,9 +5,6 @@
   the focus crosses the screen before the row scrolls. Here only the other rows count, since rules 8
   and 9 would clash otherwise: with one download, fetching those tiles first left one more tile late
   in a flight to the row's end and back.
-- **Should a `report` leave out the lines after it?** Here it gives the counts when it's written, which
-  include any later lines that were read along with it. That suits a live screen, but a file of
-  requests can get the same counts for several reports. It could be answered before the next line.
 
 ## Rules that must always hold
 1. A picture is never painted on a tile that now shows another title.
@@ -23,6 +20,7 @@
 9. Once the first screen is filled, rule 8 makes no more tiles late in a flight along a row.
 10. However I press the buttons, a helper gets to give its first answer, unless it breaks or runs out
     of time.
+11. A report tells me about the lines before it, and nothing about those after it.
 
 ## Other rules
 - The worker downloads for itself, and the progress comes from its own HTTP calls.
@@ -33,7 +31,10 @@
   downloaded, and the pixels on their way from the helper to the screen. It leaves out the row
   layouts, the program's fixed overhead and the helper's own memory.
 - A paint and a new layout can cross in the pipes. So each paint names its title, and the screen skips
-  one that's out of date.
+  one that's out of date. The paints that come before a report are for the lines before it, even if a
+  later line was in the same write.
+- A report counts a tile that's still blank up to when the `report` line was read, however long the
+  screen then takes to read the output. A download that's being canceled is counted once it has ended.
 - Presses in one direction less than 300 ms apart count as a held button. A `focus` on the next tile
   counts as a press, and a press against the end of a row doesn't.
 - While a button is held, the worker fetches a second's worth of titles, beginning with the first

@@ -52,6 +52,9 @@ the page. Each row remembers its own column.
 | `downloads`, `canceled`, `spared`, `failed` | Downloads that were started, canceled, abandoned but finished, and that failed or couldn't be decoded. |
 | `picture_bytes` | What the loaded pictures take now. |
 
+A report takes in every line before it and none after it, however they were split into writes. It
+doesn't wait for downloads. Its `picture_bytes` agrees with the `load` and `free` lines before it.
+
 When the input ends, the worker finishes the visible tiles and exits. A signal stops it at once. It
 exits with 1 if it refused a line, 2 if it couldn't start or read its input, and 3 if output was lost.
 
@@ -114,9 +117,10 @@ when it's due. They're about calls that return: that no step panics is only test
 - Everything around the decisions: reading lines, writing the commands in order, waking on time, the
   downloads, canceling them, running and stopping the helper, and so that a picture's pixels are its
   own title's. src/main.tests runs the whole command on a simulated machine, where it also times rule 7
-  with slow helpers, counts rule 9's late tiles, and checks rule 10 on random viewers and helpers.
-  test/flight.py runs it with the demo's server and helper.
-- Signals. test/stalled_screen.py sends them while the screen isn't reading a real pipe.
+  with slow helpers, counts rule 9's late tiles, and checks rules 10 and 11 on random viewers, helpers
+  and writes. test/flight.py runs it with the demo's server and helper.
+- Signals. test/stalled_screen.py sends them, and asks for reports, while the screen isn't reading a
+  real pipe.
 
 A file's size is checked on every download, and the number of pixels on every decoding. That the
 process's buffers keep to what's counted for them isn't proved. Measured by hand, it takes 3 MB when

@@ -77,7 +77,7 @@ pub fn run(take worker: Worker, setup: Setup) -> Bool {
   }
 
   // A signal ends the loop above, and the report is still wanted then.
-  as_cleanup(() => session.print_report())
+  session.print_report(Clock.monotonic())
   not session.has_refused
 }
 
@@ -154,25 +154,18 @@ fn failure(picture: Picture, reason: LogLine) -> News {
   :failed
 }
 
-type Session {
-  worker: Worker,
-  sizes: Sizes,
-  line_number: Size = 0,
-  reports_owed: Size = 0,
-  has_refused: Bool = false,
-}
+type Session { worker: Worker, sizes: Sizes, line_number: Size = 0, has_refused: Bool = false }
 
 fn Session.coordinate(edit self) {
   while not tasks.is_canceled() {
     wake = @carry_out(@worker.step(Clock.monotonic()))
-    for _ in 0..replace(edit @reports_owed, 0) { as_cleanup(() => @print_report()) }
     if @worker.is_done() and wake is none { return }
 
     time_left = wake.map(time => time - Clock.monotonic()) else forever
     _ = tasks.limit_waits(time_left, () => queue.wait_for_item(inbox))
 
     // Everything that has come is handled before the next step, so that it paints the newest
-    // layout.
+    // layout. Only a report has a step taken sooner.
     for message in take queue.drain(inbox) { @handle(message) }
   }
 }
@@ -209,7 +202,7 @@ fn Session.handle_line(edit self, text: [u8], read_at: MonotonicTime) {
   request = protocol.parse(text) catch e { return @refuse(e.message) }
   match take request {
     some(:change(change)) => @worker.change(change, read_at) catch e { @refuse(e.message) }
-    some(:report) => @reports_owed += 1
+    some(:report) => @answer_report(read_at)
     none => {}
   }
 }
@@ -219,8 +212,17 @@ fn Session.refuse(edit self, reason: LogLine) {
   @has_refused = true
 }
 
-fn Session.print_report(self) {
-  print(protocol.report_line(@worker.report(Clock.monotonic())))
+// The step starts the downloads that the earlier lines call for. Blank time is only counted until
+// the report was read, since the later lines take effect from when they were.
+fn Session.answer_report(edit self, read_at: MonotonicTime) {
+  if tasks.is_canceled() { return }
+
+  _ = @carry_out(@worker.step(Clock.monotonic()))
+  @print_report(read_at)
+}
+
+fn Session.print_report(self, time: MonotonicTime) {
+  as_cleanup(() => print(protocol.report_line(@worker.report(time))))
 }
 
 fn print(bytes: [u8]) {
