@@ -1,11 +1,5 @@
 # Notes
 
-## Open questions
-- **Does the focused row ever count as standing still?** When `left` is held from a row's last title,
-  the focus crosses the screen before the row scrolls. Here only the other rows count, since rules 8
-  and 9 would clash otherwise: with one download, fetching those tiles first left one more tile late
-  in a flight to the row's end and back.
-
 ## Rules that must always hold
 1. A picture is never painted on a tile that now shows another title.
 2. A title that appears in two rows is downloaded once, and both tiles get the picture.
@@ -14,9 +8,10 @@
 5. A title's small picture comes before its sharp one, and the helper has one picture at a time.
 6. Once I stop pressing, every tile that I can see gets its picture, if the server has it.
 7. Downloads for titles that I've flown past don't hold up the ones that I'm looking at for more
-   than a fifth of a second. The one exception is the file that a helper has under rule 10.
+   than a fifth of a second for a download, and another fifth for the helper. The one exception is
+   the file of a helper that hasn't yet given its first answer (rule 10).
 8. While I hold left or right, no download starts for a title that I can't see if one could start for
-   a blank tile that's standing still on my screen.
+   a blank tile that's standing still on my screen, in another row.
 9. Once the first screen is filled, rule 8 makes no more tiles late in a flight along a row.
 10. However I press the buttons, a helper gets to give its first answer, unless it breaks or runs out
     of time.
@@ -47,8 +42,7 @@
 - A title whose small picture can't be had stays blank. Its sharp one isn't tried.
 - A title that has left the view counts as flown past unless the viewer is heading for it, even if
   it's predicted because one press would bring it back. Such a one is abandoned while a blank tile
-  can't get a download, or is waiting for the helper that has it, and is fetched again afterward. Each
-  of those two waits can take 200 ms.
+  can't get a download, or is waiting for the helper that has it, and is fetched again afterward.
 - An abandoned download is finished if its speed so far would end it within 200 ms. It's canceled if
   the server gave no size, its title is in no row, or there would be no room for its picture.
 - An abandoned file waits up to 200 ms for the helper. It's dropped sooner if the helper is busy and a

@@ -72,6 +72,9 @@ killed to make way. That goes for each replacement too. It has these limits:
 - The start-up has to fit within that time, along with decoding that file.
 - Each restart costs one start-up.
 
+A helper has to answer each file just once. An extra answer can't be detected once the next file has
+been sent, and tiles can then get another title's pixels.
+
 ## What's proved
 The decisions are made in src/worker.stet and the modules under it, which do no input or output.
 These hold of them for every input. The numbers are those of the rules in NOTES.md.
