@@ -1,9 +1,12 @@
 # Notes
 
 ## Rules that must always hold
-1. A picture is never painted on a tile that now shows another title.
-2. A title that appears in two rows is downloaded once, and both tiles get the picture.
-3. Artwork never takes more memory than its budget.
+1. A picture is never painted on a tile that now shows another title, or in a row of another shape
+   than the one it was made for.
+2. Tiles that are waiting for the same file share one download, whatever their shapes. A title that
+   appears in two rows of one shape is downloaded once, and both tiles get the picture.
+3. However I mix the shapes, artwork never takes more memory than its budget, and every visible tile
+   has room for its small picture.
 4. Space is freed from the tiles farthest from view, and freeing it never blanks a visible tile.
 5. A title's small picture comes before its sharp one, and the helper has one picture at a time.
 6. Once I stop pressing, every tile that I can see gets its picture, if the server has it.
@@ -18,6 +21,8 @@
 11. A report tells me about the lines before it, and nothing about those after it.
 
 ## Other rules
+- Wherever a rule says that a title is in view, predicted, flown past, far away or in no row, or that
+  its small picture comes first, that goes for each of its shapes apart.
 - The worker downloads for itself, and the progress comes from its own HTTP calls.
 - The helper is one long-running program that the operator names. The worker knows no picture format.
 - The focused tile stays at the top left, except near the end of a row or of the page, and each row
@@ -33,7 +38,8 @@
 - Presses in one direction less than 300 ms apart count as a held button. A `focus` on the next tile
   counts as a press, and a press against the end of a row doesn't.
 - While a button is held, the worker fetches a second's worth of titles, beginning with the first
-  that could be ready in time. At rest it fetches one step each way, and a screenful onward.
+  that could be ready in time. At rest it fetches one step each way, and a screenful onward. That's the
+  focused row's COLUMNS, or as many presses of `up` or `down` as scroll the page by the screen's height.
 - While `left` or `right` is held, the small pictures for the other rows' visible tiles come first, in
   reading order, both for a free download and for the helper. No download is canceled to make way for
   them, and one that has failed holds nothing up while it waits for its next try.
@@ -44,19 +50,24 @@
   it's predicted because one press would bring it back. Such a one is abandoned while a blank tile
   can't get a download, or is waiting for the helper that has it, and is fetched again afterward.
 - An abandoned download is finished if its speed so far would end it within 200 ms. It's canceled if
-  the server gave no size, its title is in no row, or there would be no room for its picture.
+  the server gave no size, its title is in no row, or there would be no room for its picture. Those go
+  by the shape that was next in turn for it, which is the only one that it's then decoded for.
 - An abandoned file waits up to 200 ms for the helper. It's dropped sooner if the helper is busy and a
   visible title needs a download or the helper. It then counts as canceled, even if it was spared.
 - If a helper that has answered before still has a file 200 ms after it was abandoned, it's killed and
-  started again as soon as a visible title needs a download or the helper. That picture counts as
-  canceled, not as failed.
+  started again as soon as a visible title needs a download or the helper. That picture hasn't failed, and
+  its file counts as canceled unless another shape wants it.
+- A shape wants a file that's on its way if its tile is in view or predicted, it needs that picture
+  next, the picture would fit, and it isn't waiting to try again after a failed decoding.
+- A shape whose decoding has failed gets a new download for its next try, once the old file is gone.
+- No room is set aside for a picture that's on its way. One that no longer fits when it's decoded is
+  dropped.
 - A helper's first file keeps its download's place until it's answered or fails. So with one download,
   nothing else is fetched in that time.
 - A title's distance from view is the rows plus the columns that would have to scroll to show its
   nearest tile. A picture never pushes out a nearer one.
 - When nothing out of view is left to free, a visible tile goes back to its small picture so that a
   blank one can be painted.
-- A budget that can't hold the work in progress and a screenful of small pictures is refused.
 - A picture that fails is logged, and tried again after 1 s, and then twice as long each time, up to
   a minute. That stops once the input has ended, and doesn't change the exit code.
 - At rest, the visible tiles take turns for the downloads and the helper: first those whose picture
