@@ -1,11 +1,14 @@
-import ./artwork { Dimensions, Picture, Sizes }
-import ./layout { Count, Grid, Layout, Tile }
+import ./artwork { Count, Dimensions, Picture, Shape, Sizes }
+import ./layout { Grid, Layout, Tile }
 
 // A small picture takes 4 bytes, and a sharp one 16.
 pub const tiny = Sizes {
   small: Dimensions { width: 1, height: 1 },
   sharp: Dimensions { width: 2, height: 2 },
 }
+
+pub fn plain(columns: Count) -> Shape { Shape { name: none, columns, height: 1, sizes: tiny } }
+pub fn shape_of(text: Str) -> Shape { Shape.read(text) else panic("it's written as for --shape") }
 
 pub fn at(time: Duration) -> MonotonicTime { MonotonicTime.distant_past() + time }
 pub fn small(title: Str) -> Picture { Picture { title, quality: :small } }

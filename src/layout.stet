@@ -2,12 +2,12 @@
 //
 // The focused tile stays at the top left of the screen while the rows scroll under it, except that
 // the view never scrolls past the end of a row or of the page. Each row remembers its own column.
+import ./artwork { Count }
 
 pub data Tile { row: Size, column: Size }
 
 // How many tiles fit on the screen.
 pub data Grid { columns: Count, rows: Count }
-pub type Count = u16 where it >= 1
 
 pub table Direction | rows: Int | columns: Int {
   right             | 0         | 1

@@ -7,9 +7,8 @@ import io
 import settings
 import sockets
 import web
-import ./artwork { Dimensions, Sizes }
+import ./artwork { Count, Dimensions, Shape, Sizes }
 import ./budget { Budget }
-import ./layout { Count, Grid }
 import ./runner { Fatal, Setup }
 import ./server { Server }
 import ./worker { Worker }
@@ -18,10 +17,11 @@ import ./worker { Worker }
 data Options {
   server: cli.Setting,  // has each title's pictures, at URL/small/TITLE and URL/sharp/TITLE
   decoder: cli.Setting,  // the helper that turns files into pixels
-  columns: Count = 6,  // how many tiles fit across the screen
-  rows: Count = 3,  // how many rows fit on the screen
-  small: Dimensions = Dimensions { width: 80, height: 45 },  // a small picture's pixels
-  sharp: Dimensions = Dimensions { width: 320, height: 180 },  // a sharp picture's pixels
+  columns: Count = 6,  // how many plain tiles fit across the screen
+  rows: Count = 3,  // how many plain rows fit on the screen
+  small: Dimensions = Dimensions { width: 80, height: 45 },  // a plain small picture's pixels
+  sharp: Dimensions = Dimensions { width: 320, height: 180 },  // a plain sharp picture's pixels
+  shapes: List<Shape>,  // another shape for rows, as NAME:COLUMNS:HEIGHT:SMALL:SHARP
   budget: Size = 16 << 20,  // the most memory that artwork may take
   max_file: u32 = 512 << 10,  // the largest file to download
   downloads: Count = 4,  // how many downloads may run at once
@@ -33,6 +33,7 @@ Options is cli.Cli {
   decoder as "--decoder PROGRAM"
   small as "--small WxH"
   sharp as "--sharp WxH"
+  shapes as "--shape SHAPE"
   budget as "--budget BYTES"
   max_file as "--max-file BYTES"
   timeout as "--timeout DURATION"
@@ -45,13 +46,28 @@ const grace = 8s
 
 fn bad_option(message: LogLine) -> Fatal { Fatal { exit_code: 2, message } }
 
+fn all_shapes(options: Options) -> List<Shape> {
+  sizes = Sizes { small: options.small, sharp: options.sharp }
+  var shapes: List<Shape> = [Shape { name: none, columns: options.columns, height: 1, sizes }]
+  for shape in options.shapes {
+    if shape.height > options.rows { fail bad_option("--shape {shape} is taller than --rows") }
+    if shapes.any(other => other.name == shape.name) {
+      fail bad_option("--shape {shape} repeats a name")
+    }
+
+    shapes.push(shape)
+  }
+
+  shapes
+}
+
 fn run(options: Options) -> u8 {
   url = settings.parse_url(options.server.setting()) else fail bad_option("--server isn't a URL")
   site = web.site(url) catch e { fail bad_option("--server: {e}") }
   limits = Budget {
     total: options.budget,
-    grid: Grid { columns: options.columns, rows: options.rows },
-    sizes: Sizes { small: options.small, sharp: options.sharp },
+    rows: options.rows,
+    shapes: all_shapes(options),
     lanes: options.downloads,
     max_file: options.max_file,
   }

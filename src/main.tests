@@ -161,6 +161,40 @@ test "the least budget follows the options" with scenarios {
   })
 }
 
+const mixed =
+  "--columns 4 --rows 5 --shape banner:1:2:160x45:1280x360 " + "--shape poster:8:2:40x60:160x240"
+
+fn run_with(options: Str, input: Str = "") -> CommandResult {
+  run_command("--server {peer_address("art")} --decoder helper {options}", input: input)
+}
+
+test "the least budget takes in every shape, and the plain one" with scenarios {
+  (options, least) = each((mixed, 6167552), ("--shape icon:12:3:8x8:16x16 --downloads 1", 1244288))
+  with_tool(() => {
+    stderr = "artwork: with these options, --budget has to be at least {least}\n"
+    expect run_with("{options} --budget {least - 1}") == CommandResult { exit_code: 2, stderr }
+    expect run_with("{options} --budget {least}") == CommandResult { stdout: empty_report }
+  })
+}
+
+test "a bad shape or a repeated name is refused" with scenarios {
+  options = each(
+    "--shape banner:1:4:160x45:1280x360",
+    "{mixed} --shape poster:6:1:40x60:160x240",
+    "--shape poster:0:2:40x60:160x240",
+    "--shape poster:8:0:40x60:160x240",
+    "--shape Poster:8:2:40x60:160x240",
+    "--shape :8:2:40x60:160x240",
+    "--shape poster:8:2:40x0:160x240",
+    "--shape poster:8:2:40x60",
+    "--shape poster:8:2:40x60:160x240:",
+  )
+  with_tool(() => {
+    result = run_with(options)
+    expect result.exit_code == 2 and result.stdout == "" and result.stderr.contains("--shape")
+  })
+}
+
 const empty_report = "report shown=0 late=0 blank_ms=0 longest_blank_ms=0 "
   + "downloads=0 canceled=0 spared=0 failed=0 picture_bytes=0\n"
 

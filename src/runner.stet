@@ -59,7 +59,7 @@ fn PermitSet.revoke(edit self, picture: Picture) {
 // false if a line of input was refused.
 pub fn run(take worker: Worker, setup: Setup) -> Bool {
   lanes = Int(setup.limits.lanes)
-  var session = Session { worker, sizes: setup.limits.sizes }
+  var session = Session { worker, sizes: setup.limits.shapes[0].sizes }
   with Inbox = queue.Queue<Message>.new(inbox_size),
       Downloads = queue.Queue<Picture>.new(lanes),
       Files = queue.Queue<Encoded>.new(1),
@@ -124,7 +124,7 @@ fn run_decoder(setup: Setup) {
 
   while queue.pop(files) is :ok(encoded) {
     picture = copy encoded.picture
-    news = decode(edit helper, encoded, setup.limits.sizes)
+    news = decode(edit helper, encoded, setup.limits.shapes[0].sizes)
     finish(picture, news)
   }
 }

@@ -4,8 +4,8 @@ import random
 import ./abandon { Progress }
 import ./artwork { Picture, Quality }
 import ./budget { Budget }
-import ./helpers { at, small, tile, tiny }
-import ./layout { Direction, Grid, Tile }
+import ./helpers { at, plain, small, tile }
+import ./layout { Direction, Tile }
 import ./worker { Change, Drawing, Step, Worker }
 
 const columns = 3
@@ -44,7 +44,7 @@ type Television {
 
 fn Television.new(picture_bytes: Size) -> Television {
   total = work_bytes + picture_bytes
-  limits = Budget { total, grid: Grid { columns, rows }, sizes: tiny, lanes, max_file }
+  limits = Budget { total, rows, shapes: [plain(columns)], lanes, max_file }
   Television { worker: Worker.new(limits) else panic("it holds a screenful"), budget: total }
 }
 

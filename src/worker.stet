@@ -52,15 +52,13 @@ pub type Worker {
   has_input_ended: Bool = false,
   sent: ProofOnly<List<Drawing>> = proof_only([]),  // every step's drawing so far
 }
-  claim @held.sizes == @limits.sizes and @transfers.lanes == @limits.lanes
-  claim @page.grid == @limits.grid
+  claim @transfers.lanes == @limits.lanes
+  claim @page.grid.rows == @limits.rows
   claim @screen.follows(@page)
   claim @limits.for_pictures() == @held.capacity
 
   // The screen's pictures, a file for each transfer and two pictures in passing fit in the budget.
-  claim @held.used
-      + @transfers.active.size * @limits.max_file
-      + 2 * max(@limits.sizes.small.bytes(), @limits.sizes.sharp.bytes())
+  claim @held.used + @transfers.active.size * @limits.max_file + 2 * @limits.largest_picture()
     <= @limits.total
 
   // `screen` is what a television would show after the drawings so far, and the clears that are
@@ -97,10 +95,11 @@ spec fn picture_after(drawings: [Drawing], tile: Tile) -> Picture? {
 
 // Returns none if the budget is below its minimum.
 pub fn Worker.new(limits: Budget) -> Worker? {
+  plain = limits.shapes[0]
   Worker {
     limits,
-    page: Layout.new(limits.grid),
-    held: Cache.new(try limits.for_pictures(), limits.sizes),
+    page: Layout.new(layout.Grid { columns: plain.columns, rows: limits.rows }),
+    held: Cache.new(try limits.for_pictures(), plain.sizes),
     transfers: Transfers.new(limits.lanes),
   }
 }

@@ -1,5 +1,5 @@
-import ./helpers { at, sharp, small, tile, tiny, titles }
-import ./layout { Count, Grid }
+import ./artwork { Count }
+import ./helpers { at, plain, sharp, small, tile, titles }
 
 // Makes a worker with a word for each row, and a letter for each title.
 fn worker_of(
@@ -9,7 +9,7 @@ fn worker_of(
   lanes: Count = 4,
   total: Size = 10_000,
 ) -> Worker {
-  limits = Budget { total, grid: Grid { columns, rows }, sizes: tiny, lanes, max_file: 100 }
+  limits = Budget { total, rows, shapes: [plain(columns)], lanes, max_file: 100 }
   var worker = Worker.new(limits) else panic("the budget is large enough")
   for index, word in words.words().list() { worker.change(:set_row(index, titles(word)), at(0ms)) }
   worker
