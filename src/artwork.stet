@@ -1,24 +1,31 @@
 // The pictures that a title has, and how much memory each takes.
 
 pub type Quality = small | sharp
-pub data Picture { title: Text, quality: Quality }
+pub data Picture { card: Card, quality: Quality }
 
-// What a row's tiles are like. `height` is in plain rows, and the plain shape has no name.
-pub data Shape { name: Text?, columns: Count, height: Count, sizes: Sizes }
+// A title in one shape. It's predicted, painted and freed apart from the title's other shapes.
+pub data Card { title: Text, format: Format }
+
+// What a row's tiles are like. `height` is in plain rows.
+pub data Shape { columns: Count, height: Count, format: Format }
 pub type Count = u16 where it >= 1
 
 pub data Dimensions { width: Side, height: Side }
 pub type Side = u16 where it >= 1
 
-// The helper scales each picture to its quality's dimensions, so its cost is known beforehand.
-pub data Sizes { small: Dimensions, sharp: Dimensions }
+// What a shape's pictures are called, which is nothing for the plain one. The helper scales each
+// picture to its quality's dimensions, so its cost is known beforehand.
+pub data Format { name: Text?, small: Dimensions, sharp: Dimensions }
 
-pub fn Sizes.of(self, quality: Quality) -> Dimensions {
+pub fn Format.of(self, quality: Quality) -> Dimensions {
   match quality {
     :small => @small
     :sharp => @sharp
   }
 }
+
+pub fn Picture.dimensions(self) -> Dimensions { @card.format.of(@quality) }
+pub fn Picture.bytes(self) -> Size { @dimensions().bytes() }
 
 // A pixel has a byte each for red, green, blue and alpha.
 pub fn Dimensions.bytes(self) -> Size { Int(@width) * Int(@height) * 4 }
@@ -40,7 +47,7 @@ fn side(digits: Str) -> Side? { Side.of(try digits.parse_digits(10)) }
 
 pub Shape is Shown {
   fn text(self) -> Text {
-    "{@name else ""}:{@columns}:{@height}:{@sizes.small}:{@sizes.sharp}"
+    "{@format.name else ""}:{@columns}:{@height}:{@format.small}:{@format.sharp}"
   }
 }
 
@@ -52,10 +59,9 @@ pub Shape is FromText {
     if name.is_empty() or not name.bytes.all(letter => letter is 'a'..='z') { return none }
 
     Shape {
-      name,
       columns: try count(columns),
       height: try count(height),
-      sizes: Sizes { small: try Dimensions.read(small), sharp: try Dimensions.read(sharp) },
+      format: Format { name, small: try Dimensions.read(small), sharp: try Dimensions.read(sharp) },
     }
   }
 }

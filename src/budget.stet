@@ -11,17 +11,17 @@ pub data Budget {
 
 pub fn Budget.largest_picture(self) -> Size {
   claim every shape in @shapes {
-    shape.sizes.small.bytes() <= result and shape.sizes.sharp.bytes() <= result
+    shape.format.small.bytes() <= result and shape.format.sharp.bytes() <= result
   }
 
-  @shapes.map(shape => max(shape.sizes.small.bytes(), shape.sizes.sharp.bytes())).max() else 0
+  @shapes.map(shape => max(shape.format.small.bytes(), shape.format.sharp.bytes())).max() else 0
 }
 
 // The most that the small pictures of one row's visible tiles can take.
 pub fn Budget.largest_row(self) -> Size {
-  claim every shape in @shapes { shape.columns * shape.sizes.small.bytes() <= result }
+  claim every shape in @shapes { shape.columns * shape.format.small.bytes() <= result }
 
-  @shapes.map(shape => Int(shape.columns) * shape.sizes.small.bytes()).max() else 0
+  @shapes.map(shape => Int(shape.columns) * shape.format.small.bytes()).max() else 0
 }
 
 // Each lane may hold a whole file. The helper may be filling one picture's pixels while the

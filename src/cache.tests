@@ -1,4 +1,4 @@
-import ./helpers { layout_of, sharp, small, tile, tiny, titles }
+import ./helpers { layout_of, sharp, small, tile, titles }
 
 // Returns what was freed for the picture, or none if it was turned away.
 fn Cache.offer(edit self, picture: Picture, page: Layout) -> List<Picture>? {
@@ -10,7 +10,7 @@ fn Cache.offer(edit self, picture: Picture, page: Layout) -> List<Picture>? {
 }
 
 fn filled(capacity: Size, pictures: [Picture]) -> Cache {
-  var cache = Cache.new(capacity, tiny)
+  var cache = Cache.new(capacity)
   for picture in pictures { cache.add(picture) }
   cache
 }

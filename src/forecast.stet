@@ -1,4 +1,5 @@
-// Follows the presses, and predicts which titles will be visible next.
+// Follows the presses, and predicts which cards will be visible next.
+import ./artwork { Card }
 import ./layout { Direction, Layout }
 
 // The viewer is at rest after this long without a press. Presses in one direction that come
@@ -65,54 +66,51 @@ pub fn Forecast.is_flying_along_row(self, now: MonotonicTime) -> Bool {
     and @moving_until(now) is not none
 }
 
-// Returns the titles that are visible or soon may be, each once, the most urgent first.
-pub fn Forecast.titles(self, page: Layout, now: MonotonicTime) -> List<Text> {
+// Returns the cards that are visible or soon may be, each once, the most urgent first.
+pub fn Forecast.cards(self, page: Layout, now: MonotonicTime) -> List<Card> {
   claim if @is_flying_along_row(now) { puts_standing_first(result, page) }
-  claim every (_, title) in page.view() { result.has(title) }
+  claim every (_, card) in page.view() { result.has(card) }
 
-  // Each press brings a new title to aim at. So if those that stand still came any later than
+  // Each press brings a new card to aim at. So if those that stand still came any later than
   // first, they could wait for as long as the button is held.
-  var titles = if @is_flying_along_row(now) { Set.of(standing_titles(page)) } else { Set<Text>() }
+  var cards = if @is_flying_along_row(now) { Set.of(standing_cards(page)) } else { Set<Card>() }
   views = @likely_views(page, now)
   for done, (direction, presses) in views {
     invariant if views[..done].any(view => view.1 == 0) {
-      every (_, title) in page.view() { titles.has(title) }
+      every (_, card) in page.view() { cards.has(card) }
     }
 
-    invariant if @is_flying_along_row(now) { puts_standing_first(titles.keys(), page) }
+    invariant if @is_flying_along_row(now) { puts_standing_first(cards.keys(), page) }
 
-    for (_, title) in take page.view_from(page.focus_after(direction, presses)) {
-      titles.add(title)
-    }
+    for (_, card) in take page.view_from(page.focus_after(direction, presses)) { cards.add(card) }
   }
 
-  titles.keys()
+  cards.keys()
 }
 
-// Whether the title is predicted for going on the same way. After a jump, no way is known.
-pub fn Forecast.is_heading_for(self, title: Str, page: Layout, now: MonotonicTime) -> Bool {
+// Whether the card is predicted for going on the same way. After a jump, no way is known.
+pub fn Forecast.is_heading_for(self, card: Card, page: Layout, now: MonotonicTime) -> Bool {
   heading = if @last is some(last) { last.direction } else { some(Direction.right) }
   @likely_views(page, now).any(((direction, presses)) => {
     direction == heading
-      and page.view_from(page.focus_after(direction, presses)).any(((_, other)) => other == title)
+      and page.view_from(page.focus_after(direction, presses)).any(((_, other)) => other == card)
   })
 }
 
-// Returns the visible titles of the rows that don't have the focus, in reading order.
-fn standing_titles(page: Layout) -> List<Text> {
-  claim every title in result { page.distance(title) == 0 }
-  claim every (tile, title) in page.view() {
-    if tile.row != page.focus().row { result.has(title) }
+// Returns the visible cards of the rows that don't have the focus, in reading order.
+fn standing_cards(page: Layout) -> List<Card> {
+  claim every card in result { page.distance(card) == 0 }
+  claim every (tile, card) in page.view() {
+    if tile.row != page.focus().row { result.has(card) }
   }
 
-  page.view().filter(((tile, _)) => tile.row != page.focus().row).map(((_, title)) => title)
+  page.view().filter(((tile, _)) => tile.row != page.focus().row).map(((_, card)) => card)
 }
 
-// Each title that stands still is listed, with nothing before it that's out of view.
-spec fn puts_standing_first(titles: [Text], page: Layout) -> Bool {
-  every title in standing_titles(page) {
-    titles.find(title) is some(place)
-      and every index in 0..place { page.distance(titles[index]) == 0 }
+// Each card that stands still is listed, with nothing before it that's out of view.
+spec fn puts_standing_first(cards: [Card], page: Layout) -> Bool {
+  every card in standing_cards(page) {
+    cards.find(card) is some(place) and every index in 0..place { page.distance(cards[index]) == 0 }
   }
 }
 
@@ -122,11 +120,11 @@ fn Forecast.likely_views(self, page: Layout, now: MonotonicTime) -> List<(Direct
   claim any (_, presses) in result { presses == 0 }
 
   direction = @last?.direction else :right
-  screenful = Int(if direction is :left | :right { page.grid.columns } else { page.grid.rows })
+  screenful = page.screenful(direction)
   is_moving = @moving_until(now) is not none
   if is_moving and @last?.direction is none { return [(direction, 0)] }
   if is_moving and @last?.repeat is some(repeat) {
-    // The titles that are visible now may be gone before their pictures could arrive. So begin with
+    // The cards that are visible now may be gone before their pictures could arrive. So begin with
     // the first ones that can be ready as they come into view, and leave those before them until
     // there's a lane to spare.
     aim = @latency / repeat + screenful

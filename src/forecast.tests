@@ -2,7 +2,9 @@ import ./helpers { at, layout_of, tile }
 
 const alphabet = "abcdefghijklmnopqrstuvwxyz"
 
-fn Forecast.letters(self, page: Layout, time: Duration) -> Text { @titles(page, at(time)).join("") }
+fn Forecast.letters(self, page: Layout, time: Duration) -> Text {
+  @cards(page, at(time)).map(card => card.title).join("")
+}
 
 // The last press is at 1 s.
 fn holding(direction: Direction, repeat: Duration) -> Forecast {

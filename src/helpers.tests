@@ -1,18 +1,20 @@
-import ./artwork { Count, Dimensions, Picture, Shape, Sizes }
-import ./layout { Grid, Layout, Tile }
+import ./artwork { Card, Count, Dimensions, Format, Picture, Shape }
+import ./layout { Layout, Tile }
 
 // A small picture takes 4 bytes, and a sharp one 16.
-pub const tiny = Sizes {
+pub const tiny = Format {
+  name: none,
   small: Dimensions { width: 1, height: 1 },
   sharp: Dimensions { width: 2, height: 2 },
 }
 
-pub fn plain(columns: Count) -> Shape { Shape { name: none, columns, height: 1, sizes: tiny } }
+pub fn plain(columns: Count) -> Shape { Shape { columns, height: 1, format: tiny } }
 pub fn shape_of(text: Str) -> Shape { Shape.read(text) else panic("it's written as for --shape") }
 
 pub fn at(time: Duration) -> MonotonicTime { MonotonicTime.distant_past() + time }
-pub fn small(title: Str) -> Picture { Picture { title, quality: :small } }
-pub fn sharp(title: Str) -> Picture { Picture { title, quality: :sharp } }
+pub fn card_of(title: Str) -> Card { Card { title, format: tiny } }
+pub fn small(title: Str) -> Picture { Picture { card: card_of(title), quality: :small } }
+pub fn sharp(title: Str) -> Picture { Picture { card: card_of(title), quality: :sharp } }
 pub fn tile(row: Size, column: Size) -> Tile { Tile { row, column } }
 
 // Makes a title of each letter.
@@ -20,9 +22,11 @@ pub fn titles(letters: Str) -> List<Text> { letters.char_list().map(letter => "{
 
 // Makes a layout with a word for each row, and a letter for each title.
 pub fn layout_of(columns: Count, rows: Count, words: Str) -> Layout {
-  var page = Layout.new(Grid { columns, rows })
+  var page = Layout.new(rows)
   for index, word in words.words().list() {
-    page.set_row(index, titles(word)) catch _ { panic("the rows are added in order") }
+    page.set_row(index, plain(columns), titles(word)) catch _ {
+      panic("the rows are added in order")
+    }
   }
 
   page

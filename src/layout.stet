@@ -2,12 +2,9 @@
 //
 // The focused tile stays at the top left of the screen while the rows scroll under it, except that
 // the view never scrolls past the end of a row or of the page. Each row remembers its own column.
-import ./artwork { Count }
+import ./artwork { Card, Count, Shape }
 
 pub data Tile { row: Size, column: Size }
-
-// How many tiles fit on the screen.
-pub data Grid { columns: Count, rows: Count }
 
 pub table Direction | rows: Int | columns: Int {
   right             | 0         | 1
@@ -26,16 +23,16 @@ pub table Refusal | message: LogLine {
   skipped_row     | "a new row has to come right after the last one"
 }
 
-// The distance of a title that's in no row.
+// The distance of a card that's in no row.
 pub const nowhere = Int.max_value()
 
-type Row { titles: List<Text>, focused_column: Size = 0 }
+type Row { shape: Shape, titles: List<Text>, focused_column: Size = 0 }
 
 // Each title's tiles, so that its distance can be found without searching the rows.
 type Places = Map<Text, List<Tile>>
 
 pub type Layout {
-  pub readonly grid: Grid,
+  pub readonly screen_height: Count,
   rows: List<Row> = [],
   focused_row: Size = 0,
   places: Places = Map(),
@@ -63,7 +60,7 @@ spec fn has_no_empty_list(places: Places) -> Bool {
   every _, tiles in places { not tiles.is_empty() }
 }
 
-pub fn Layout.new(grid: Grid) -> Layout { Layout { grid } }
+pub fn Layout.new(screen_height: Count) -> Layout { Layout { screen_height } }
 
 // Moves a position by some steps, and stops at either end of `count` items.
 fn moved(position: Size, steps: Int, count: Size) -> Size {
@@ -80,26 +77,27 @@ fn window(focus: Size, count: Size, window_size: Count) -> (Size, Size) {
   (max(end - Int(window_size), 0), end)
 }
 
-// Replaces a row's titles, or adds a row at the bottom.
-pub fn Layout.set_row(edit self, index: Size, take titles: List<Text>) {
+// Replaces a row's shape and titles, or adds a row at the bottom.
+pub fn Layout.set_row(edit self, index: Size, shape: Shape, take titles: List<Text>) {
   claim fails == (index > old @rows.size)
   claim if fails { identical(self, old self) }
   claim if succeeds {
-    every tile: Tile, title: Text {
-      (@title_at(tile) == title)
+    every tile: Tile, card: Card {
+      (@card_at(tile) == card)
         == if tile.row == index {
-          (old titles).get(tile.column) == title
+          (old titles).get(tile.column) == card.title and card.format == shape.format
         } else {
-          (old self).title_at(tile) == title
+          (old self).card_at(tile) == card
         }
     }
   }
 
   if index > @rows.size { fail Refusal.skipped_row }
-  if index == @rows.size { @rows.push(Row { titles: [] }) }
+  if index == @rows.size { @rows.push(Row { shape, titles: [] }) }
 
   remove_places(edit @places, index, @rows[index].titles)
-  @rows[index] = Row { focused_column: moved(@rows[index].focused_column, 0, titles.size), titles }
+  focused_column = moved(@rows[index].focused_column, 0, titles.size)
+  @rows[index] = Row { shape, titles, focused_column }
   add_places(edit @places, index, @rows[index].titles)
 }
 
@@ -179,11 +177,19 @@ pub fn Layout.focus_after(self, direction: Direction, presses: Size) -> Tile {
   Tile { row: index, column }
 }
 
+// Returns how many presses in one direction make a screenful.
+pub fn Layout.screenful(self, direction: Direction) -> Size {
+  claim result >= 1
+
+  row = @rows.get(@focused_row) else return 1
+  if direction is :left | :right { row.shape.columns } else { @screen_height }
+}
+
 // An empty row can have the focus too, at column 0.
 pub fn Layout.set_focus(edit self, tile: Tile) {
   claim if fails { identical(self, old self) } else { @focus() == tile }
-  claim if (old self).title_at(tile) is not none { succeeds }
-  claim every other: Tile { @title_at(other) == (old self).title_at(other) }
+  claim if (old self).card_at(tile) is not none { succeeds }
+  claim every other: Tile { @card_at(other) == (old self).card_at(other) }
 
   edit row = @rows.get(tile.row) else fail Refusal.no_such_row
   if tile.column >= max(row.titles.size, 1) { fail Refusal.no_such_tile }
@@ -192,18 +198,17 @@ pub fn Layout.set_focus(edit self, tile: Tile) {
   @focused_row = tile.row
 }
 
-pub fn Layout.title_at(self, tile: Tile) -> Str? {
+pub fn Layout.card_at(self, tile: Tile) -> Card? {
   row = try @rows.get(tile.row)
-  title = try row.titles.get(tile.column)
-  title[..]
+  Card { title: try row.titles.get(tile.column), format: row.shape.format }
 }
 
 // How many rows and columns have to scroll before a tile is in view. This says it from README.md,
 // apart from `window` and `gap`, so that a slip in those can't change both.
 pub spec fn Layout.scroll_to(self, tile: Tile) -> Int {
   row = @rows.get(tile.row) else return nowhere
-  steps_to(tile.row, @focused_row, @rows.size, @grid.rows)
-    + steps_to(tile.column, row.focused_column, row.titles.size, @grid.columns)
+  steps_to(tile.row, @focused_row, @rows.size, @screen_height)
+    + steps_to(tile.column, row.focused_column, row.titles.size, row.shape.columns)
 }
 
 spec fn steps_to(position: Int, focus: Int, count: Int, shown: Int) -> Int {
@@ -212,99 +217,110 @@ spec fn steps_to(position: Int, focus: Int, count: Int, shown: Int) -> Int {
   max(first - position, 0) + max(position - last, 0)
 }
 
-// Whether the tile is in view, and has this title.
-pub spec fn Layout.shows(self, tile: Tile, title: Text) -> Bool {
-  @title_at(tile) == title and @scroll_to(tile) == 0
+// Whether the tile is in view, and has this title and shape.
+pub spec fn Layout.shows(self, tile: Tile, card: Card) -> Bool {
+  @card_at(tile) == card and @scroll_to(tile) == 0
 }
 
-// Returns the tiles that are in view, each with its title, in reading order.
-pub fn Layout.view(self) -> List<(Tile, Text)> {
+// Returns the tiles that are in view, each with its card, in reading order.
+pub fn Layout.view(self) -> List<(Tile, Card)> {
   claim never panics
-  claim result.size <= @grid.rows * @grid.columns
-  claim every (tile, title) in result { @shows(tile, title) }
-  claim every tile: Tile, title: Text {
-    if @shows(tile, title) { result.has((tile, title)) }
+  claim every (tile, card) in result { @shows(tile, card) }
+  claim every tile: Tile, card: Card {
+    if @shows(tile, card) { result.has((tile, card)) }
   }
 
   @view_from(@focus())
 }
 
 // Returns what would be in view if the focus were on this tile.
-pub fn Layout.view_from(self, focus: Tile) -> List<(Tile, Text)> {
-  claim result.size <= @grid.rows * @grid.columns
+pub fn Layout.view_from(self, focus: Tile) -> List<(Tile, Card)> {
   claim if focus == @focus() {
-    every (tile, title) in result { @shows(tile, title) }
+    every (tile, card) in result { @shows(tile, card) }
   }
 
   claim if focus == @focus() {
-    every tile: Tile, title: Text {
-      if @shows(tile, title) { result.has((tile, title)) }
+    every tile: Tile, card: Card {
+      if @shows(tile, card) { result.has((tile, card)) }
     }
   }
 
-  var tiles = List<(Tile, Text)>()
-  (top, bottom) = window(focus.row, @rows.size, @grid.rows)
+  var tiles = List<(Tile, Card)>()
+  (top, bottom) = window(focus.row, @rows.size, @screen_height)
   for index in top..bottom {
-    invariant tiles.size <= (index - top) * @grid.columns
-    invariant every tile: Tile, title: Text {
-      if focus == @focus() and @shows(tile, title) and tile.row < index { tiles.has((tile, title)) }
+    invariant every tile: Tile, card: Card {
+      if focus == @focus() and @shows(tile, card) and tile.row < index { tiles.has((tile, card)) }
     }
 
     row = @rows[index]
     focused_column = if index == focus.row { focus.column } else { row.focused_column }
-    (first, end) = window(focused_column, row.titles.size, @grid.columns)
+    (first, end) = window(focused_column, row.titles.size, row.shape.columns)
     for column in first..end {
-      tiles.push((Tile { row: index, column }, row.titles[column]))
+      tiles.push(
+        (Tile { row: index, column }, Card { title: row.titles[column], format: row.shape.format })
+      )
     }
   }
 
   tiles
 }
 
-pub fn Layout.has(self, title: Str) -> Bool {
-  claim result == any tile: Tile { @title_at(tile) == title }
+pub fn Layout.has_title(self, title: Str) -> Bool {
+  claim result == any tile: Tile { @card_at(tile)?.title == title }
 
   prove if @places.get(title) is some(tiles) {
-    is_listed(@places, title, tiles[0]) and @title_at(tiles[0]) == title
+    is_listed(@places, title, tiles[0]) and @card_at(tiles[0])?.title == title
   }
 
   @places.has(title)
 }
 
-// Returns how many rows and columns have to scroll before the title's nearest tile is in view.
-pub fn Layout.distance(self, title: Str) -> Int {
+pub fn Layout.has(self, card: Card) -> Bool {
+  claim result == any tile: Tile { @card_at(tile) == card }
+
+  tiles = @places.get(card.title) else return false
+  tiles.any(tile => @rows[tile.row].shape.format == card.format)
+}
+
+// Returns how many rows and columns have to scroll before the card's nearest tile is in view.
+pub fn Layout.distance(self, card: Card) -> Int {
   claim never panics
   claim result >= 0
 
-  // It's the distance of one of the title's tiles, and no other is nearer.
+  // It's the distance of one of the card's tiles, and no other is nearer.
   claim every tile: Tile {
-    if @title_at(tile) == title { result <= @scroll_to(tile) }
+    if @card_at(tile) == card { result <= @scroll_to(tile) }
   }
 
   claim result == nowhere
-    or any tile: Tile { @title_at(tile) == title and result == @scroll_to(tile) }
+    or any tile: Tile { @card_at(tile) == card and result == @scroll_to(tile) }
 
-  // It's 0 for the titles that are in view, and for no others.
+  // It's 0 for the cards that are in view, and for no others.
   claim every (_, visible) in @view() {
-    if visible == title { result == 0 }
+    if visible == card { result == 0 }
   }
 
   claim if result == 0 {
-    any (_, visible) in @view() { visible == title }
+    any (_, visible) in @view() { visible == card }
   }
 
-  tiles = @places.get(title) else return nowhere
-  tiles.map(tile => @distance_to(tile)).min() else panic("a title with no tiles isn't listed")
+  tiles = @places.get(card.title) else return nowhere
+  var nearest = nowhere
+  for tile in tiles {
+    if @rows[tile.row].shape.format == card.format { nearest = min(nearest, @distance_to(tile)) }
+  }
+
+  nearest
 }
 
 fn Layout.distance_to(self, tile: Tile) -> Int {
   require tile.row < @rows.size
 
-  claim if @title_at(tile) is not none { result == @scroll_to(tile) }
+  claim if @card_at(tile) is not none { result == @scroll_to(tile) }
 
   row = @rows[tile.row]
-  gap(tile.row, window(@focused_row, @rows.size, @grid.rows))
-    + gap(tile.column, window(row.focused_column, row.titles.size, @grid.columns))
+  gap(tile.row, window(@focused_row, @rows.size, @screen_height))
+    + gap(tile.column, window(row.focused_column, row.titles.size, row.shape.columns))
 }
 
 fn gap(position: Size, range: (Size, Size)) -> Int {

@@ -1,6 +1,6 @@
-import ./helpers { layout_of, tile, titles }
+import ./helpers { card_of, layout_of, plain, tile, titles }
 
-fn Layout.letters(self) -> Text { @view().map(((_, title)) => title).join("") }
+fn Layout.letters(self) -> Text { @view().map(((_, card)) => card.title).join("") }
 
 fn Layout.press(edit self, direction: Direction, presses: Size = 1) {
   @set_focus(@focus_after(direction, presses))
@@ -31,9 +31,9 @@ test "each row remembers its column" {
 test "a row that gets shorter pulls the focus back" {
   var page = layout_of(3, 1, "abcdef")
   page.set_focus(tile(0, 5))
-  page.set_row(0, titles("xy"))
+  page.set_row(0, plain(3), titles("xy"))
   expect page.letters() == "xy" and page.focus() == tile(0, 1)
-  page.set_row(0, [])
+  page.set_row(0, plain(3), [])
   expect page.letters() == "" and page.focus() == tile(0, 0)
 }
 
@@ -52,7 +52,7 @@ test "the focus stays on its row when another is removed" {
 
 test "a row or a tile that isn't there is refused" {
   var page = layout_of(3, 1, "ab")
-  expect page.set_row(2, titles("x")) fails :skipped_row
+  expect page.set_row(2, plain(3), titles("x")) fails :skipped_row
   expect page.remove_row(1) fails :no_such_row
   expect page.set_focus(tile(1, 0)) fails :no_such_row
   expect page.set_focus(tile(0, 2)) fails :no_such_tile
@@ -61,18 +61,19 @@ test "a row or a tile that isn't there is refused" {
 
 test "a title's distance is that of its nearest tile" {
   var page = layout_of(2, 1, "abcdef ghif jkl")
-  expect ["a", "b", "c", "f", "g", "l"].map(title => page.distance(title)) == [0, 0, 1, 3, 1, 3]
+  expect ["a", "b", "c", "f", "g", "l"].map(title => page.distance(card_of(title)))
+    == [0, 0, 1, 3, 1, 3]
   page.set_focus(tile(0, 4))
-  expect ["a", "d", "f", "i"].map(title => page.distance(title)) == [4, 1, 0, 2]
-  expect page.distance("z") == nowhere
+  expect ["a", "d", "f", "i"].map(title => page.distance(card_of(title))) == [4, 1, 0, 2]
+  expect page.distance(card_of("z")) == nowhere
 }
 
 test "distances follow the rows as they change" {
   var page = layout_of(2, 1, "aba cd ea")
-  page.set_row(0, titles("xb"))
-  expect page.distance("a") == 2 and page.distance("x") == 0
+  page.set_row(0, plain(2), titles("xb"))
+  expect page.distance(card_of("a")) == 2 and page.distance(card_of("x")) == 0
   page.remove_row(1)
-  expect page.distance("a") == 1 and not page.has("c")
-  page.set_row(1, [])
-  expect not page.has("a") and page.has("b")
+  expect page.distance(card_of("a")) == 1 and not page.has(card_of("c"))
+  page.set_row(1, plain(2), [])
+  expect not page.has(card_of("a")) and page.has(card_of("b"))
 }

@@ -7,7 +7,7 @@ import io
 import settings
 import sockets
 import web
-import ./artwork { Count, Dimensions, Shape, Sizes }
+import ./artwork { Count, Dimensions, Format, Shape }
 import ./budget { Budget }
 import ./runner { Fatal, Setup }
 import ./server { Server }
@@ -47,11 +47,11 @@ const grace = 8s
 fn bad_option(message: LogLine) -> Fatal { Fatal { exit_code: 2, message } }
 
 fn all_shapes(options: Options) -> List<Shape> {
-  sizes = Sizes { small: options.small, sharp: options.sharp }
-  var shapes: List<Shape> = [Shape { name: none, columns: options.columns, height: 1, sizes }]
+  format = Format { name: none, small: options.small, sharp: options.sharp }
+  var shapes: List<Shape> = [Shape { columns: options.columns, height: 1, format }]
   for shape in options.shapes {
     if shape.height > options.rows { fail bad_option("--shape {shape} is taller than --rows") }
-    if shapes.any(other => other.name == shape.name) {
+    if shapes.any(other => other.format.name == shape.format.name) {
       fail bad_option("--shape {shape} repeats a name")
     }
 

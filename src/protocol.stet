@@ -1,6 +1,6 @@
 // The lines that the television sends, and those that it gets back. README.md describes them.
 import codec
-import ./artwork { Picture, Sizes }
+import ./artwork { Picture, Shape }
 import ./layout { Direction, Tile }
 import ./transfers { Loaded }
 import ./worker { Change, Drawing, Report }
@@ -18,12 +18,13 @@ pub table Malformed | message: LogLine {
 }
 
 // Returns none for a blank line.
-pub fn parse(line: [u8]) -> Request? {
+pub fn parse(line: [u8], shapes: [Shape]) -> Request? {
   text = line.utf8() else fail Malformed.not_utf8
   words = text.words().list()
   match words {
     [] => none
-    ["row", index, ..] => :change(:set_row(number(index), words[2..].map(title => copy title)))
+    ["row", index, ..] =>
+      :change(:set_row(number(index), shapes[0], words[2..].map(title => copy title)))
     ["remove", index] => :change(:remove_row(number(index)))
     ["focus", row, column] => :change(:focus(Tile { row: number(row), column: number(column) }))
     ["report"] => :report
@@ -37,9 +38,9 @@ fn number(word: Str) -> Size {
   Size.of(digits) else fail Malformed.bad_number
 }
 
-fn picture_words(picture: Picture) -> Text { "{picture.title} {picture.quality.name}" }
+fn picture_words(picture: Picture) -> Text { "{picture.card.title} {picture.quality.name}" }
 
-pub fn write_drawing<E>(drawing: Drawing, sizes: Sizes, write: fn([u8]) fails E) {
+pub fn write_drawing<E>(drawing: Drawing, write: fn([u8]) fails E) {
   var lines = ""
   for tile in drawing.clear { lines.add("clear {tile.row} {tile.column}\n") }
   for paint in drawing.paint {
@@ -48,11 +49,11 @@ pub fn write_drawing<E>(drawing: Drawing, sizes: Sizes, write: fn([u8]) fails E)
 
   for picture in drawing.free { lines.add("free {picture_words(picture)}\n") }
   if not lines.is_empty() { write(lines) }
-  if drawing.load is some(loaded) { write_load(loaded, sizes, write) }
+  if drawing.load is some(loaded) { write_load(loaded, write) }
 }
 
-fn write_load<E>(loaded: Loaded, sizes: Sizes, write: fn([u8]) fails E) {
-  size = sizes.of(loaded.picture.quality)
+fn write_load<E>(loaded: Loaded, write: fn([u8]) fails E) {
+  size = loaded.picture.dimensions()
   write("load {picture_words(loaded.picture)} {size.width} {size.height} ")
   for piece in loaded.pixels.value.chunks(pixel_bytes_per_write) { write(codec.base64(piece)) }
   write("\n")

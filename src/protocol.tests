@@ -1,26 +1,28 @@
-import ./helpers { sharp, small, tile, tiny }
+import ./helpers { plain, sharp, small, tile }
 import ./screen { Paint }
+
+fn parsed(line: [u8]) -> Request? { parse(line, [plain(6)]) }
 
 fn written(drawing: Drawing) -> Text {
   var output = List<u8>()
-  write_drawing(drawing, tiny, bytes => output.extend(bytes))
+  write_drawing(drawing, bytes => output.extend(bytes))
   output.into_text() else panic("the output is UTF-8")
 }
 
 test "each kind of line is read" {
-  expect parse("row 2  alien amélie") == :change(:set_row(2, ["alien", "amélie"]))
-  expect parse("row 0") == :change(:set_row(0, []))
-  expect parse("remove 1") == :change(:remove_row(1))
-  expect parse("focus 1 20") == :change(:focus(tile(1, 20)))
-  expect parse("left") == :change(:press(:left))
-  expect parse("report") == :report
-  expect parse(" ") is none
+  expect parsed("row 2  alien amélie") == :change(:set_row(2, plain(6), ["alien", "amélie"]))
+  expect parsed("row 0") == :change(:set_row(0, plain(6), []))
+  expect parsed("remove 1") == :change(:remove_row(1))
+  expect parsed("focus 1 20") == :change(:focus(tile(1, 20)))
+  expect parsed("left") == :change(:press(:left))
+  expect parsed("report") == :report
+  expect parsed(" ") is none
 }
 
 test "a malformed line is refused" {
-  expect parse(each("row", "sideways", "left 2", "focus 1", "report now")) fails :unknown
-  expect parse(each("row x a", "remove -1", "focus 0 99999999999999999999")) fails :bad_number
-  expect parse([0xff]) fails :not_utf8
+  expect parsed(each("row", "sideways", "left 2", "focus 1", "report now")) fails :unknown
+  expect parsed(each("row x a", "remove -1", "focus 0 99999999999999999999")) fails :bad_number
+  expect parsed([0xff]) fails :not_utf8
 }
 
 test "a drawing is written in the order that keeps the screen safe" {

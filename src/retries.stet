@@ -28,5 +28,5 @@ pub fn Retries.in_turn(self, pictures: [Picture]) -> List<Picture> {
 }
 
 pub fn Retries.forget_removed(edit self, page: Layout) {
-  @failed.retain((picture, _) => page.has(picture.title))
+  @failed.retain((picture, _) => page.has(picture.card))
 }

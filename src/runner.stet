@@ -6,7 +6,7 @@ import io
 import queue
 import system
 import tasks
-import ./artwork { Picture, Sizes }
+import ./artwork { Picture, Shape }
 import ./budget { Budget }
 import ./decoder { Decoder, Stopped }
 import ./protocol
@@ -59,7 +59,7 @@ fn PermitSet.revoke(edit self, picture: Picture) {
 // false if a line of input was refused.
 pub fn run(take worker: Worker, setup: Setup) -> Bool {
   lanes = Int(setup.limits.lanes)
-  var session = Session { worker, sizes: setup.limits.shapes[0].sizes }
+  var session = Session { worker, shapes: setup.limits.shapes }
   with Inbox = queue.Queue<Message>.new(inbox_size),
       Downloads = queue.Queue<Picture>.new(lanes),
       Files = queue.Queue<Encoded>.new(1),
@@ -124,15 +124,15 @@ fn run_decoder(setup: Setup) {
 
   while queue.pop(files) is :ok(encoded) {
     picture = copy encoded.picture
-    news = decode(edit helper, encoded, setup.limits.shapes[0].sizes)
+    news = decode(edit helper, encoded)
     finish(picture, news)
   }
 }
 
 // This takes the file, so that it's gone before its lane is used again.
-fn decode(edit helper: Decoder, take encoded: Encoded, sizes: Sizes) -> News {
+fn decode(edit helper: Decoder, take encoded: Encoded) -> News {
   Encoded { picture, file } = encoded
-  size = sizes.of(picture.quality)
+  size = picture.dimensions()
   pixels = helper.decode(file.value, size, () => wait_until_revoked(picture)) catch e {
     match e {
       error.Error(reason) => return failure(picture, "{reason}")
@@ -150,11 +150,16 @@ fn decode(edit helper: Decoder, take encoded: Encoded, sizes: Sizes) -> News {
 fn failure(picture: Picture, reason: LogLine) -> News {
   if tasks.is_canceled() { return :canceled }
 
-  Log.line("artwork: no {picture.quality} picture for {picture.title}: {reason}")
+  Log.line("artwork: no {picture.quality} picture for {picture.card.title}: {reason}")
   :failed
 }
 
-type Session { worker: Worker, sizes: Sizes, line_number: Size = 0, has_refused: Bool = false }
+type Session {
+  worker: Worker,
+  shapes: List<Shape>,
+  line_number: Size = 0,
+  has_refused: Bool = false,
+}
 
 fn Session.coordinate(edit self) {
   while not tasks.is_canceled() {
@@ -184,7 +189,7 @@ fn Session.carry_out(self, take step: Step) -> MonotonicTime? {
   }
 
   // A signal mustn't cut a line in two.
-  as_cleanup(() => protocol.write_drawing(step.drawing, @sizes, print))
+  as_cleanup(() => protocol.write_drawing(step.drawing, print))
   step.wake
 }
 
@@ -199,7 +204,7 @@ fn Session.handle(edit self, take message: Message) {
 
 fn Session.handle_line(edit self, text: [u8], read_at: MonotonicTime) {
   @line_number += 1
-  request = protocol.parse(text) catch e { return @refuse(e.message) }
+  request = protocol.parse(text, @shapes) catch e { return @refuse(e.message) }
   match take request {
     some(:change(change)) => @worker.change(change, read_at) catch e { @refuse(e.message) }
     some(:report) => @answer_report(read_at)

@@ -1,5 +1,5 @@
 // What each visible tile has been painted with, and how long tiles have stayed blank.
-import ./artwork { Picture, Quality }
+import ./artwork { Card, Picture, Quality }
 import ./cache { Cache }
 import ./layout { Layout, Tile }
 
@@ -9,29 +9,27 @@ const frame = 16ms
 pub data Paint { tile: Tile, picture: Picture }
 
 pub data Blanks {
-  shown: Size = 0,        // how often a title appeared on a visible tile
+  shown: Size = 0,        // how often a card appeared on a visible tile
   late: Size = 0,         // how often it was then blank for longer than a frame
   total: Duration = 0ms,  // summed over the tiles
   longest: Duration = 0ms,
 }
 
 type Look = blank(since: MonotonicTime) | painted(Quality)
-type Slot { title: Text, look: Look }
+type Slot { card: Card, look: Look }
 
 pub type Screen { slots: Map<Tile, Slot> = Map(), ended: Blanks = Blanks {} }
 
 pub fn Screen.new() -> Screen { Screen {} }
 
-// Whether it has exactly the tiles that are in view, each with its title.
+// Whether it has exactly the tiles that are in view, each with its card.
 pub spec fn Screen.follows(self, page: Layout) -> Bool {
-  every tile: Tile, title: Text {
-    (@slots.get(tile)?.title == title) == page.shows(tile, title)
-  }
+  every tile: Tile, card: Card { (@slots.get(tile)?.card == card) == page.shows(tile, card) }
 }
 
 pub spec fn Screen.picture_on(self, tile: Tile) -> Picture? {
   slot = try @slots.get(tile)
-  if slot.look is :painted(quality) { Picture { title: slot.title, quality } } else { none }
+  if slot.look is :painted(quality) { Picture { card: slot.card, quality } } else { none }
 }
 
 fn Blanks.add(edit self, look: Look, now: MonotonicTime) {
@@ -43,52 +41,52 @@ fn Blanks.add(edit self, look: Look, now: MonotonicTime) {
 }
 
 // Catches up with a change to the layout or the focus. Returns the painted tiles that have left the
-// view or have another title now, which have to be cleared.
+// view or have another title or shape now, which have to be cleared.
 pub fn Screen.follow(edit self, page: Layout, now: MonotonicTime) -> List<Tile> {
   claim @follows(page)
 
   // Exactly those tiles are cleared, and every other keeps its picture.
   claim every tile: Tile {
     before = (old self).picture_on(tile)
-    is_stale = before is some(picture) and not page.shows(tile, picture.title)
+    is_stale = before is some(picture) and not page.shows(tile, picture.card)
     result.has(tile) == is_stale and @picture_on(tile) == if is_stale { none } else { before }
   }
 
   view = Map.of_pairs(page.view())
-  prove every tile: Tile, title: Text { (view.get(tile) == title) == page.shows(tile, title) }
+  prove every tile: Tile, card: Card { (view.get(tile) == card) == page.shows(tile, card) }
   var cleared = List<Tile>(), slots = Map<Tile, Slot>()
   for tile, slot in @slots {
     invariant every other: Tile {
       cleared.has(other)
         == (not _rest.has(other)
           and @picture_on(other) is some(picture)
-          and view.get(other) != picture.title)
+          and view.get(other) != picture.card)
     }
 
-    if view.get(tile) != slot.title {
+    if view.get(tile) != slot.card {
       @ended.add(slot.look, now)
       if slot.look is :painted(_) { cleared.push(tile) }
     }
   }
 
-  for tile, title in view {
+  for tile, card in view {
     invariant every other: Tile {
       slots.has(other) == (view.has(other) and not _rest.has(other))
     }
 
     invariant every other, slot in slots {
-      view.get(other) == slot.title
-        and if @slots.get(other)?.title == slot.title {
+      view.get(other) == slot.card
+        and if @slots.get(other)?.card == slot.card {
           @slots.get(other) == slot
         } else {
           slot.look is :blank(_)
         }
     }
 
-    if @slots.get(tile) is some(slot) and slot.title == title {
+    if @slots.get(tile) is some(slot) and slot.card == card {
       slots[tile] = slot
     } else {
-      slots[tile] = Slot { title, look: :blank(now) }
+      slots[tile] = Slot { card, look: :blank(now) }
       @ended.shown += 1
     }
   }
@@ -97,46 +95,47 @@ pub fn Screen.follow(edit self, page: Layout, now: MonotonicTime) -> List<Tile> 
   cleared
 }
 
-// Gives each visible tile the best picture that its title has, and returns those that changed.
+// Gives each visible tile the best picture that its card has, and returns those that changed.
 pub fn Screen.repaint(edit self, page: Layout, held: Cache, now: MonotonicTime) -> List<Paint> {
   proved require @follows(page)
 
   claim @follows(page)
 
-  // A tile only gets a picture of the title that it shows now, and only one that's held.
+  // A tile only gets a picture of the title and the shape that it shows now, and only one that's
+  // held.
   claim every paint in result {
-    page.title_at(paint.tile) == paint.picture.title and held.has(paint.picture)
+    page.card_at(paint.tile) == paint.picture.card and held.has(paint.picture)
   }
 
-  // No visible tile is left without its title's best picture.
-  claim every (tile, title) in page.view() {
-    if held.best.get(title) is some(quality) { @picture_on(tile) == Picture { title, quality } }
+  // No visible tile is left without its card's best picture.
+  claim every (tile, card) in page.view() {
+    if held.best.get(card) is some(quality) { @picture_on(tile) == Picture { card, quality } }
   }
 
   claim @differs_by(result, old self)
 
   var paints = List<Paint>()
   view = page.view()
-  for done, (tile, title) in view {
+  for done, (tile, card) in view {
     invariant @follows(page) and @differs_by(paints, old self)
     invariant every paint in paints {
-      page.shows(paint.tile, paint.picture.title)
-        and held.best.get(paint.picture.title) == paint.picture.quality
+      page.shows(paint.tile, paint.picture.card)
+        and held.best.get(paint.picture.card) == paint.picture.quality
     }
 
-    invariant every (other, its_title) in view[..done] {
-      if held.best.get(its_title) is some(best) {
-        @picture_on(other) == Picture { title: its_title, quality: best }
+    invariant every (other, its_card) in view[..done] {
+      if held.best.get(its_card) is some(best) {
+        @picture_on(other) == Picture { card: its_card, quality: best }
       }
     }
 
-    quality = held.best.get(title) else continue
+    quality = held.best.get(card) else continue
     edit slot = @slots.get(tile) else panic("the screen follows every change to the layout")
     if slot.look == :painted(quality) { continue }
 
     @ended.add(slot.look, now)
     slot.look = :painted(quality)
-    paints.push(Paint { tile, picture: Picture { title, quality } })
+    paints.push(Paint { tile, picture: Picture { card, quality } })
   }
 
   paints

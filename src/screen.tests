@@ -1,7 +1,7 @@
-import ./helpers { at, layout_of, sharp, small, tile, tiny, titles }
+import ./helpers { at, layout_of, plain, sharp, small, tile, titles }
 
 fn holding(pictures: [Picture]) -> Cache {
-  var held = Cache.new(1000, tiny)
+  var held = Cache.new(1000)
   for picture in pictures { held.add(picture) }
   held
 }
@@ -27,7 +27,7 @@ test "a painted tile is cleared when it gets another title, or leaves the view" 
   _ = screen.follow(page, at(0ms))
   _ = screen.repaint(page, held, at(0ms))
 
-  page.set_row(0, titles("axb"))
+  page.set_row(0, plain(2), titles("axb"))
   expect screen.follow(page, at(1ms)) == [tile(0, 1)]
   expect screen.repaint(page, held, at(1ms)) == []
 

@@ -18,7 +18,7 @@ fn Server.read_file(self, picture: Picture, on_progress: fn(Progress)) -> List<u
   claim if succeeds { result.size <= @max_file }
 
   request = web.Request { max_body: @max_file, timeout: @time_limit }
-  var call = @client.open("/{picture.quality.name}/{picture.title}", request, @time_limit)
+  var call = @client.open("/{picture.quality.name}/{picture.card.title}", request, @time_limit)
   size = call.response.content_length().map(length => @checked_size(length))
 
   // A list that grew by doubling could take more than the lane's share of the budget.

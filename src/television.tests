@@ -2,9 +2,9 @@
 // helper. The model is written from README.md, and checks the rules in NOTES.md at every command.
 import random
 import ./abandon { Progress }
-import ./artwork { Picture, Quality }
+import ./artwork { Card, Picture, Quality }
 import ./budget { Budget }
-import ./helpers { at, plain, small, tile }
+import ./helpers { at, plain, tile }
 import ./layout { Direction, Tile }
 import ./worker { Change, Drawing, Step, Worker }
 
@@ -17,7 +17,7 @@ const longest_row = 13
 // That's all of the budget that isn't for the screen's pictures.
 const work_bytes = lanes * max_file + 2 * 16
 
-data Row { titles: List<Text>, column: Int }
+data Row { cards: List<Card>, column: Int }
 type Fetch = running | canceled | waiting_for_helper | with_helper | stopping_helper
 
 // A jump has no direction.
@@ -36,7 +36,7 @@ type Television {
   fetches: Map<Picture, Fetch> = Map(),
   has_helper_answered: Bool = false,
   left_behind: Map<Picture, Duration> = Map(),  // since when, for those that are being fetched
-  seen: Set<Text> = Set(),
+  seen: Set<Card> = Set(),
   moves: List<Move> = [],
   failures: Map<Picture, Failure> = Map(),
   blank_time: Duration = 0ms,
@@ -48,31 +48,34 @@ fn Television.new(picture_bytes: Size) -> Television {
   Television { worker: Worker.new(limits) else panic("it holds a screenful"), budget: total }
 }
 
+fn small(card: Card) -> Picture { Picture { card, quality: :small } }
+fn file_for(picture: Picture) -> Text { "{picture.quality}/{picture.card.title}" }
+
 // How many places a window has to scroll to show a position.
 fn scroll_to(position: Int, focus: Int, count: Int, window: Int) -> Int {
   first = max(min(focus, count - window), 0)
   max(max(first - position, position - (first + window - 1)), 0)
 }
 
-fn Television.tiles(self) -> List<(Tile, Text, Int)> {
-  var tiles = List<(Tile, Text, Int)>()
+fn Television.tiles(self) -> List<(Tile, Card, Int)> {
+  var tiles = List<(Tile, Card, Int)>()
   for index, row in @rows {
-    for column, title in row.titles {
+    for column, card in row.cards {
       distance = scroll_to(index, @row, @rows.size, rows)
-        + scroll_to(column, row.column, row.titles.size, columns)
-      tiles.push((tile(index, column), title, distance))
+        + scroll_to(column, row.column, row.cards.size, columns)
+      tiles.push((tile(index, column), card, distance))
     }
   }
 
   tiles
 }
 
-fn Television.visible(self) -> Map<Tile, Text> {
+fn Television.visible(self) -> Map<Tile, Card> {
   Map.of(@tiles().filter(entry => entry.2 == 0), entry => (entry.0, entry.1))
 }
 
-fn Television.distance(self, title: Str) -> Int {
-  @tiles().filter(entry => entry.1 == title).map(entry => entry.2).min() else 1000
+fn Television.distance(self, card: Card) -> Int {
+  @tiles().filter(entry => entry.1 == card).map(entry => entry.2).min() else 1000
 }
 
 fn within(position: Int, count: Int) -> Int { max(min(position, count - 1), 0) }
@@ -83,16 +86,17 @@ fn Television.focus(self) -> Tile { tile(@row, @rows.get(@row)?.column else 0) }
 fn Television.after(self, direction: Direction, presses: Int) -> Tile {
   index = within(@row + direction.rows * presses, @rows.size)
   row = @rows.get(index) else return tile(0, 0)
-  tile(index, within(row.column + direction.columns * presses, row.titles.size))
+  tile(index, within(row.column + direction.columns * presses, row.cards.size))
 }
 
 fn Television.apply(edit self, change: Change) {
   from = @focus()
   neighbors = Map.of(Direction.all, way => (@after(way, 1), way))
   match change {
-    :set_row(index, titles) => {
-      if index == @rows.size { @rows.push(Row { titles: [], column: 0 }) }
-      @rows[index] = Row { titles, column: within(@rows[index].column, titles.size) }
+    :set_row(index, shape, titles) => {
+      cards = titles.map(title => Card { title, format: shape.format })
+      if index == @rows.size { @rows.push(Row { cards: [], column: 0 }) }
+      @rows[index] = Row { cards, column: within(@rows[index].column, cards.size) }
     }
     :remove_row(index) => {
       @rows.remove(index)
@@ -101,7 +105,7 @@ fn Television.apply(edit self, change: Change) {
     :press(:up) => @row = within(@row - 1, @rows.size)
     :press(:down) => @row = within(@row + 1, @rows.size)
     :press(way) => if edit @rows.get(@row) is some(row) {
-      row.column = within(row.column + if way is :left { -1 } else { 1 }, row.titles.size)
+      row.column = within(row.column + if way is :left { -1 } else { 1 }, row.cards.size)
     }
     :focus(target) => {
       @row = target.row
@@ -112,16 +116,16 @@ fn Television.apply(edit self, change: Change) {
   @worker.change(change, at(@now))
 
   to = @focus()
-  if change is :set_row(_, _) | :remove_row(_) {
-    @failures.retain((picture, _) => @rows.any(row => row.titles.has(picture.title)))
-    @seen.retain(title => @rows.any(row => row.titles.has(title)))
+  if change is :set_row(_, _, _) | :remove_row(_) {
+    @failures.retain((picture, _) => @rows.any(row => row.cards.has(picture.card)))
+    @seen.retain(card => @rows.any(row => row.cards.has(card)))
   } else if to != from {
     @moves.push(Move { direction: neighbors.get(to), at: @now })
   }
 
   // A television blanks these tiles by itself, without waiting to be told.
   visible = @visible()
-  @painted.retain((place, picture) => visible.get(place) == picture.title)
+  @painted.retain((place, picture) => visible.get(place) == picture.card)
   @seen.extend(visible.values())
 }
 
@@ -130,18 +134,18 @@ fn Television.draw(edit self, drawing: Drawing) {
   was_painted = @painted.keys()
   for place in drawing.clear { @painted.swap_remove(place) }
   for paint in drawing.paint {
-    expect visible.get(paint.tile) == paint.picture.title and @loaded.has(paint.picture)
+    expect visible.get(paint.tile) == paint.picture.card and @loaded.has(paint.picture)
     @painted[paint.tile] = paint.picture
   }
 
   for picture in drawing.free {
-    expect @loaded.all(other => @distance(other.title) <= @distance(picture.title))
+    expect @loaded.all(other => @distance(other.card) <= @distance(picture.card))
     expect @loaded.swap_remove(picture) and not @painted.values().has(picture)
   }
 
   // No visible tile went blank, and none is blank while its title has a picture.
   expect was_painted.all(place => @painted.has(place))
-  expect visible.all((place, title) => @painted.has(place) or not @loaded.has(small(title)))
+  expect visible.all((place, card) => @painted.has(place) or not @loaded.has(small(card)))
 
   if drawing.load is some(load) {
     expect load.pixels.value == "pixels of file {load.picture}".bytes
@@ -169,8 +173,8 @@ fn Television.needs_download(self, picture: Picture) -> Bool {
 // The free lanes and the helper go first to the other rows' visible tiles, in reading order.
 fn Television.check_standing_rows(self, step: Step) {
   var standing = List<Picture>()
-  for place, title in @visible() {
-    if place.row != @row { standing.push_unique(small(title)) }
+  for place, card in @visible() {
+    if place.row != @row { standing.push_unique(small(card)) }
   }
 
   needed = standing.filter(picture => @needs_download(picture))
@@ -185,15 +189,13 @@ fn Television.check_standing_rows(self, step: Step) {
   }
 }
 
-fn Television.would_show(self, title: Str, focus: Tile) -> Bool {
+fn Television.would_show(self, card: Card, focus: Tile) -> Bool {
   for index, row in @rows {
     if scroll_to(index, focus.row, @rows.size, rows) > 0 { continue }
 
     focused = if index == focus.row { focus.column } else { row.column }
-    for column, other in row.titles {
-      if other == title and scroll_to(column, focused, row.titles.size, columns) == 0 {
-        return true
-      }
+    for column, other in row.cards {
+      if other == card and scroll_to(column, focused, row.cards.size, columns) == 0 { return true }
     }
   }
 
@@ -201,11 +203,11 @@ fn Television.would_show(self, title: Str, focus: Tile) -> Bool {
 }
 
 // Whether the title is in view, or where the viewer is heading. After a jump, that's nowhere.
-fn Television.is_here_or_ahead(self, title: Str) -> Bool {
+fn Television.is_here_or_ahead(self, card: Card) -> Bool {
   heading = if @moves.last() is some(last) { last.direction } else { some(Direction.right) }
-  way = heading else return @would_show(title, @focus())
+  way = heading else return @would_show(card, @focus())
   for presses in 0..longest_row {
-    if @would_show(title, @after(way, presses)) { return true }
+    if @would_show(card, @after(way, presses)) { return true }
   }
 
   false
@@ -213,24 +215,24 @@ fn Television.is_here_or_ahead(self, title: Str) -> Bool {
 
 // Whether the title is one step aside, or to the right of where a jump has ended. Until the viewer
 // is at rest, a step back doesn't count, and after a jump nothing does.
-fn Television.is_aside(self, title: Str) -> Bool {
+fn Television.is_aside(self, card: Card) -> Bool {
   is_moving = @moves.last() is some(last) and @now - last.at < 300ms
   if is_moving and @moves.last()?.direction is none { return false }
 
   heading = @moves.last()?.direction else :right
   for presses in 1..longest_row {
-    if @would_show(title, @after(heading, presses)) { return true }
+    if @would_show(card, @after(heading, presses)) { return true }
   }
 
   Direction.all.any(way => {
-    not (is_moving and way.is_opposite(heading)) and @would_show(title, @after(way, 1))
+    not (is_moving and way.is_opposite(heading)) and @would_show(card, @after(way, 1))
   })
 }
 
 fn Television.keeps_a_tile_blank(self, picture: Picture) -> Bool {
-  @visible().any((_, title) => {
-    @needs_download(small(title))
-      or (@fetches[picture] is :with_helper and @fetches.get(small(title)) == :waiting_for_helper)
+  @visible().any((_, card) => {
+    @needs_download(small(card))
+      or (@fetches[picture] is :with_helper and @fetches.get(small(card)) == :waiting_for_helper)
   })
 }
 
@@ -238,8 +240,8 @@ fn Television.keeps_a_tile_blank(self, picture: Picture) -> Bool {
 // blank tile may be kept waiting for it.
 fn Television.note_left_behind(edit self) {
   pictures = @fetches.keys().filter(picture => {
-    is_in_the_way = @seen.has(picture.title) and @keeps_a_tile_blank(picture)
-    not @is_here_or_ahead(picture.title) and (is_in_the_way or not @is_aside(picture.title))
+    is_in_the_way = @seen.has(picture.card) and @keeps_a_tile_blank(picture)
+    not @is_here_or_ahead(picture.card) and (is_in_the_way or not @is_aside(picture.card))
   })
 
   @left_behind = Map.of(pictures, picture => (picture, @left_behind.get(picture) else @now))
@@ -252,18 +254,18 @@ fn Television.check_left_behind(self, time: Duration) {
 
     expect @fetches[picture] is not :running | :waiting_for_helper
     if @fetches[picture] is :with_helper {
-      expect not @visible().any((_, title) => @is_held_up(title))
+      expect not @visible().any((_, card) => @is_held_up(card))
     }
   }
 }
 
-fn Television.is_held_up(self, title: Str) -> Bool {
-  @needs_download(small(title))
-    or @fetches.any((picture, fetch) => picture.title == title and fetch is :waiting_for_helper)
+fn Television.is_held_up(self, card: Card) -> Bool {
+  @needs_download(small(card))
+    or @fetches.any((picture, fetch) => picture.card == card and fetch is :waiting_for_helper)
 }
 
 fn Television.cancel(edit self, picture: Picture) {
-  expect not @would_show(picture.title, @focus())
+  expect not @would_show(picture.card, @focus())
   match @fetches[picture] {
     :running => @fetches[picture] = :canceled
     :waiting_for_helper => @fetches.swap_remove(picture)
@@ -275,13 +277,13 @@ fn Television.cancel(edit self, picture: Picture) {
 fn Television.start_work(edit self, step: Step) {
   for picture in step.download {
     expect not @loaded.has(picture) and @fetches.put(picture, :running) is none
-    expect picture.quality is :small or @loaded.has(small(picture.title))
+    expect picture.quality is :small or @loaded.has(small(picture.card))
   }
 
   expect @fetches.size <= lanes
   if step.decode is some(encoded) {
     expect not @fetches.any((_, fetch) => fetch is :with_helper | :stopping_helper)
-    expect encoded.file.value == "file {encoded.picture}".bytes
+    expect encoded.file.value == file_for(encoded.picture).bytes
     expect @fetches.put(encoded.picture, :with_helper) == :waiting_for_helper
   }
 }
@@ -316,7 +318,7 @@ fn Television.finish(edit self, picture: Picture, works: Bool) {
     :waiting_for_helper => {}
     :running | :canceled if works => {
       @fetches[picture] = :waiting_for_helper
-      @worker.note(picture, :downloaded(Frozen.of(copy "file {picture}".bytes)), at(@now))
+      @worker.note(picture, :downloaded(Frozen.of(copy file_for(picture).bytes)), at(@now))
     }
     :with_helper | :stopping_helper if works => {
       @fetches.swap_remove(picture)
@@ -343,8 +345,12 @@ fn Television.random_change(self, edit rng: random.Rng, held: Direction) -> Chan
   index = rng.below(min(@rows.size + 1, 5))
   match rng.below(12) {
     0 if index < @rows.size => :remove_row(index)
-    1 if index < @rows.size => :focus(tile(index, rng.below(max(@rows[index].titles.size, 1))))
-    0..=3 => :set_row(index, List.filled_by(rng.below(longest_row + 1), _ => "t{rng.below(20)}"))
+    1 if index < @rows.size => :focus(tile(index, rng.below(max(@rows[index].cards.size, 1))))
+    0..=3 => :set_row(
+      index,
+      plain(columns),
+      List.filled_by(rng.below(longest_row + 1), _ => "t{rng.below(20)}"),
+    )
     else => :press(held)
   }
 }
@@ -415,18 +421,20 @@ test "no picture that hangs keeps another from its tile" (seed: u64, quality: Qu
   var television = Television.new(Memory.ample.bytes), rng = random.new(seed)
   television.play(seed)
   for index in 0..max(television.rows.size, rows) {
-    television.apply(:set_row(index, List.filled_by(columns, column => "new{index}-{column}")))
+    television.apply(
+      :set_row(index, plain(columns), List.filled_by(columns, column => "new{index}-{column}"))
+    )
   }
 
   var hangs = Map<Picture, Fetch>()
-  for _, title in television.visible() {
+  for _, card in television.visible() {
     if rng.below(4) == 0 { continue }
-    hangs[Picture { title, quality }] = if rng.below(2) == 0 { :running } else { :with_helper }
+    hangs[Picture { card, quality }] = if rng.below(2) == 0 { :running } else { :with_helper }
   }
 
   television.outlast(edit rng, hangs)
-  for place, title in television.visible() {
-    picture = Picture { title, quality }
+  for place, card in television.visible() {
+    picture = Picture { card, quality }
     expect hangs.has(picture) or (television.loaded.has(picture) and television.painted.has(place))
   }
 }

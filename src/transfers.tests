@@ -30,11 +30,11 @@ test "the helper gets one file at a time, and the most wanted first" {
   wanted = [small("b"), sharp("a")]
   expect transfers.start_decoding(wanted) is none
   for picture in transfers.active.keys() {
-    transfers.note_downloaded(picture, bytes(picture.title))
+    transfers.note_downloaded(picture, bytes(picture.card.title))
   }
 
   for picture in [small("b"), sharp("a"), small("gone")] {
-    expect transfers.start_decoding(wanted) == Encoded { picture, file: bytes(picture.title) }
+    expect transfers.start_decoding(wanted) == Encoded { picture, file: bytes(picture.card.title) }
     expect transfers.start_decoding(wanted) is none and transfers.decoded() is none
     transfers.note_decoded(picture, bytes("pixels"))
     expect transfers.start_decoding(wanted) is none

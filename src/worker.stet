@@ -1,7 +1,7 @@
 // Makes every decision, and does no input or output. Tell it what has happened with `change` and
 // `note`, and then ask it what to do with `step`.
 import ./abandon { Progress }
-import ./artwork { Picture, Quality }
+import ./artwork { Card, Picture, Quality, Shape }
 import ./budget { Budget }
 import ./cache { Cache }
 import ./forecast { Forecast }
@@ -10,7 +10,11 @@ import ./retries { Retries }
 import ./screen { Blanks, Paint, Screen }
 import ./transfers { Buffer, Encoded, Loaded, Transfer, Transfers }
 
-pub type Change = set_row(Size, List<Text>) | remove_row(Size) | press(Direction) | focus(Tile)
+pub type Change =
+  | set_row(Size, Shape, List<Text>)
+  | remove_row(Size)
+  | press(Direction)
+  | focus(Tile)
 
 // What has become of a picture that's on its way.
 pub type News = progress(Progress) | downloaded(Buffer) | decoded(Buffer) | canceled | failed
@@ -47,13 +51,13 @@ pub type Worker {
   forecast: Forecast = Forecast.new(),
   retries: Retries = Retries.new(),
   to_clear: List<Tile> = [],
-  seen: Set<Text> = Set(),  // the layout's titles that have been in view
+  seen: Set<Card> = Set(),  // the layout's cards that have been in view
   counts: Counts = Counts {},
   has_input_ended: Bool = false,
   sent: ProofOnly<List<Drawing>> = proof_only([]),  // every step's drawing so far
 }
   claim @transfers.lanes == @limits.lanes
-  claim @page.grid.rows == @limits.rows
+  claim @page.screen_height == @limits.rows
   claim @screen.follows(@page)
   claim @limits.for_pictures() == @held.capacity
 
@@ -95,25 +99,24 @@ spec fn picture_after(drawings: [Drawing], tile: Tile) -> Picture? {
 
 // Returns none if the budget is below its minimum.
 pub fn Worker.new(limits: Budget) -> Worker? {
-  plain = limits.shapes[0]
   Worker {
     limits,
-    page: Layout.new(layout.Grid { columns: plain.columns, rows: limits.rows }),
-    held: Cache.new(try limits.for_pictures(), plain.sizes),
+    page: Layout.new(limits.rows),
+    held: Cache.new(try limits.for_pictures()),
     transfers: Transfers.new(limits.lanes),
   }
 }
 
 pub fn Worker.change(edit self, take change: Change, now: MonotonicTime) {
-  // A tile is only cleared if it has left the view, or has another title.
+  // A tile is only cleared if it has left the view, or has another card.
   claim every tile in @to_clear {
     (old @to_clear).has(tile)
-      or (picture_after(@sent, tile) is some(picture) and not @page.shows(tile, picture.title))
+      or (picture_after(@sent, tile) is some(picture) and not @page.shows(tile, picture.card))
   }
 
   match take change {
-    :set_row(index, titles) => {
-      @page.set_row(index, titles)
+    :set_row(index, shape, titles) => {
+      @page.set_row(index, shape, titles)
       forget_removed(@page, edit @retries, edit @seen)
     }
     :remove_row(index) => {
@@ -127,12 +130,12 @@ pub fn Worker.change(edit self, take change: Change, now: MonotonicTime) {
 
   // This can't wait for the step. A tile that changes and changes back has lost its picture.
   @to_clear.append(@screen.follow(@page, now))
-  @seen.extend(@page.view().map(((_, title)) => title))
+  @seen.extend(@page.view().map(((_, card)) => card))
 }
 
-fn forget_removed(page: Layout, edit retries: Retries, edit seen: Set<Text>) {
+fn forget_removed(page: Layout, edit retries: Retries, edit seen: Set<Card>) {
   retries.forget_removed(page)
-  seen.retain(title => page.has(title))
+  seen.retain(card => page.has(card))
 }
 
 // A move to the next tile counts as a press, however it was sent. A press against the end of a row
@@ -180,8 +183,8 @@ pub fn Worker.note(edit self, picture: Picture, take news: News, now: MonotonicT
 }
 
 pub fn Worker.step(edit self, now: MonotonicTime) -> Step {
-  // A picture is only painted on a tile that has its title now.
-  claim every paint in result.drawing.paint { @page.title_at(paint.tile) == paint.picture.title }
+  // A picture is only painted on a tile that has its card now.
+  claim every paint in result.drawing.paint { @page.card_at(paint.tile) == paint.picture.card }
 
   // Once the television has obeyed this step, its tiles are right.
   claim @sent == old @sent + [result.drawing] and @are_tiles_right(result.drawing)
@@ -196,9 +199,9 @@ pub fn Worker.step(edit self, now: MonotonicTime) -> Step {
   // A new picture is painted by the next step, which is due at once.
   claim if result.drawing.load is not none { result.wake == now }
 
-  // A title that's in view never loses its last picture.
-  claim every (_, title) in @page.view() {
-    if (old @held).best.has(title) { @held.best.has(title) }
+  // A card that's in view never loses its last picture.
+  claim every (_, card) in @page.view() {
+    if (old @held).best.has(card) { @held.best.has(card) }
   }
 
   claim @is_freeing_right(result.drawing.free)
@@ -217,24 +220,24 @@ pub fn Worker.step(edit self, now: MonotonicTime) -> Step {
       and result.download.count(other => other == picture) == 1
   }
 
-  // A sharp picture is only downloaded once its title has a small one.
+  // A sharp picture is only downloaded once its card has a small one.
   claim every picture in result.download {
-    if picture.quality is :sharp { @held.best.has(picture.title) }
+    if picture.quality is :sharp { @held.best.has(picture.card) }
   }
 
   // While left or right is held, nothing out of view is downloaded if a visible tile of another row
   // is left waiting for a lane.
   claim if @forecast.is_flying_along_row(now) and not @has_input_ended {
-    every picture in result.download, (tile, title) in @page.view() {
-      if @page.distance(picture.title) > 0 and tile.row != @page.focus().row {
-        not @is_waiting_for_lane(Picture { title, quality: :small }, now)
+    every picture in result.download, (tile, card) in @page.view() {
+      if @page.distance(picture.card) > 0 and tile.row != @page.focus().row {
+        not @is_waiting_for_lane(Picture { card, quality: :small }, now)
       }
     }
   }
 
   // A blank tile only waits for a lane if all are in use, and a file for the helper if that's busy.
-  claim every (_, title) in @page.view() {
-    if @is_waiting_for_lane(Picture { title, quality: :small }, now) {
+  claim every (_, card) in @page.view() {
+    if @is_waiting_for_lane(Picture { card, quality: :small }, now) {
       @transfers.active.size == @limits.lanes
     }
   }
@@ -261,18 +264,18 @@ pub fn Worker.step(edit self, now: MonotonicTime) -> Step {
       and @transfers.active.get(encoded.picture)?.stage == :decoding
   }
 
-  // A visible title's small picture is never thrown away once it's decoded.
+  // A visible card's small picture is never thrown away once it's decoded.
   claim every picture, transfer in (old @transfers).active {
     if transfer.stage is :decoded(_)
         and picture.quality is :small
-        and @page.distance(picture.title) == 0 {
+        and @page.distance(picture.card) == 0 {
       @held.has(picture)
     }
   }
 
   // If it has failed, there's a step when its next try is due.
-  claim every (_, title) in @page.view() {
-    if @retries.due(Picture { title, quality: :small }) is some(due)
+  claim every (_, card) in @page.view() {
+    if @retries.due(Picture { card, quality: :small }) is some(due)
         and now < due
         and not @has_input_ended {
       result.wake is some(wake) and wake <= due
@@ -284,15 +287,15 @@ pub fn Worker.step(edit self, now: MonotonicTime) -> Step {
   claim every picture, transfer in @transfers.active {
     is_wanted = wanted_pictures(@page, @forecast, @retries, @has_input_ended, now).has(picture)
     if transfer.abandoned is some(since) {
-      @page.distance(picture.title) > 0
-        and not (is_wanted and @forecast.is_heading_for(picture.title, @page, now))
+      @page.distance(picture.card) > 0
+        and not (is_wanted and @forecast.is_heading_for(picture.card, @page, now))
         and since == ((old @transfers).active.get(picture)?.abandoned else now)
     } else {
-      @page.distance(picture.title) == 0 or is_wanted
+      @page.distance(picture.card) == 0 or is_wanted
     }
   }
 
-  // There's a step 200 ms later, and from then on it's in no visible title's way.
+  // There's a step 200 ms later, and from then on it's in no visible card's way.
   claim every _, transfer in @transfers.active { not @is_overstaying(transfer, now) }
   claim every _, transfer in @transfers.active {
     if transfer.abandoned is some(since) and now - since < 200ms {
@@ -305,13 +308,13 @@ pub fn Worker.step(edit self, now: MonotonicTime) -> Step {
     @transfers.active.has(picture) or transfer.stage is :decoded(_) or result.cancel.has(picture)
   }
 
-  claim every picture in result.cancel { @page.distance(picture.title) > 0 }
+  claim every picture in result.cancel { @page.distance(picture.card) > 0 }
 
   drawing = @draw(now)
   wanted = wanted_pictures(@page, @forecast, @retries, @has_input_ended, now)
   kept = wanted.filter(picture => not @must_give_way(picture, now))
   prove every picture in wanted {
-    if @forecast.is_heading_for(picture.title, @page, now) { kept.has(picture) }
+    if @forecast.is_heading_for(picture.card, @page, now) { kept.has(picture) }
   }
 
   cancel = @review_transfers(kept, now)
@@ -328,8 +331,8 @@ pub fn Worker.step(edit self, now: MonotonicTime) -> Step {
     if transfer.abandoned is none {
       @matters(picture, wanted)
     } else {
-      @page.distance(picture.title) > 0
-        and not (wanted.has(picture) and @forecast.is_heading_for(picture.title, @page, now))
+      @page.distance(picture.card) > 0
+        and not (wanted.has(picture) and @forecast.is_heading_for(picture.card, @page, now))
     }
   }
 
@@ -337,7 +340,7 @@ pub fn Worker.step(edit self, now: MonotonicTime) -> Step {
   spec started = self
   decode = @transfers.start_decoding(wanted)
 
-  // Starting work holds up no visible title and abandons nothing, so the review still stands.
+  // Starting work holds up no visible card and abandons nothing, so the review still stands.
   prove if @is_view_held_up(now) { started.is_view_held_up(now) }
   prove every picture, transfer in @transfers.active {
     if reviewed.transfers.active.get(picture) is some(before) {
@@ -356,21 +359,21 @@ pub fn Worker.step(edit self, now: MonotonicTime) -> Step {
   Step { drawing, cancel, download, decode, wake }
 }
 
-// Only a tile that's in view has a picture, which is its own title's and hasn't been freed. And
-// each tile in view has its title's best picture, unless that's only being loaded now.
+// Only a tile that's in view has a picture, which is its own card's and hasn't been freed. And
+// each tile in view has its card's best picture, unless that's only being loaded now.
 spec fn Worker.are_tiles_right(self, latest: Drawing) -> Bool {
   has_nothing_wrong = every tile: Tile {
     if picture_after(@sent, tile) is some(picture) {
-      @page.shows(tile, picture.title)
+      @page.shows(tile, picture.card)
         and @held.has(picture)
         and not latest.free.has(picture)
         and latest.load?.picture != picture
     }
   }
 
-  has_nothing_missing = every (tile, title) in @page.view() {
-    if @held.best.get(title) is some(quality) {
-      best = Picture { title, quality }
+  has_nothing_missing = every (tile, card) in @page.view() {
+    if @held.best.get(card) is some(quality) {
+      best = Picture { card, quality }
       picture_after(@sent, tile) == best or latest.load?.picture == best
     }
   }
@@ -381,13 +384,13 @@ spec fn Worker.are_tiles_right(self, latest: Drawing) -> Bool {
 // Nothing stays that's farther from view than what was freed, and the last to go wouldn't have fit.
 spec fn Worker.is_freeing_right(self, freed: [Picture]) -> Bool {
   last = freed.last() else return true
-  @held.used + @held.sizes.of(last.quality).bytes() > @held.capacity and every gone in freed {
-    every title, _ in @held.best { @page.distance(title) <= @page.distance(gone.title) }
+  @held.used + last.bytes() > @held.capacity and every gone in freed {
+    every card, _ in @held.best { @page.distance(card) <= @page.distance(gone.card) }
   }
 }
 
 spec fn Worker.is_for_blank_tile(self, picture: Picture) -> Bool {
-  picture.quality is :small and @page.distance(picture.title) == 0 and not @held.has(picture)
+  picture.quality is :small and @page.distance(picture.card) == 0 and not @held.has(picture)
 }
 
 // Whether this is a blank tile's small picture, which isn't on its way or waiting for its next try.
@@ -398,7 +401,7 @@ spec fn Worker.is_waiting_for_lane(self, picture: Picture, now: MonotonicTime) -
 }
 
 // Whether it was abandoned 200 ms ago and hasn't been canceled. Only the helper may go on after
-// that, and only while no visible title is held up.
+// that, and only while no visible card is held up.
 spec fn Worker.is_overstaying(self, transfer: Transfer, now: MonotonicTime) -> Bool {
   transfer.abandoned is some(since)
     and now - since >= 200ms
@@ -406,12 +409,12 @@ spec fn Worker.is_overstaying(self, transfer: Transfer, now: MonotonicTime) -> B
     and (transfer.stage is not :decoding or @is_view_held_up(now))
 }
 
-// Whether a blank tile needs a lane, or a visible title's file needs the helper.
+// Whether a blank tile needs a lane, or a visible card's file needs the helper.
 spec fn Worker.is_view_held_up(self, now: MonotonicTime) -> Bool {
-  any (_, title) in @page.view() {
-    @is_waiting_for_lane(Picture { title, quality: :small }, now)
+  any (_, card) in @page.view() {
+    @is_waiting_for_lane(Picture { card, quality: :small }, now)
       or any picture, transfer in @transfers.active {
-        picture.title == title and transfer.stage is :downloaded(_)
+        picture.card == card and transfer.stage is :downloaded(_)
       }
   }
 }
@@ -426,9 +429,9 @@ fn Worker.draw(edit self, now: MonotonicTime) -> Drawing {
   }
 
   claim @is_freeing_right(result.free)
-  claim every paint in result.paint { @page.title_at(paint.tile) == paint.picture.title }
-  claim every title: Text {
-    if @page.distance(title) == 0 and (old @held).best.has(title) { @held.best.has(title) }
+  claim every paint in result.paint { @page.card_at(paint.tile) == paint.picture.card }
+  claim every card: Card {
+    if @page.distance(card) == 0 and (old @held).best.has(card) { @held.best.has(card) }
   }
 
   claim every picture: Picture {
@@ -448,7 +451,7 @@ fn Worker.draw(edit self, now: MonotonicTime) -> Drawing {
   claim every picture, transfer in (old @transfers).active {
     if transfer.stage is :decoded(_)
         and picture.quality is :small
-        and @page.distance(picture.title) == 0 {
+        and @page.distance(picture.card) == 0 {
       @held.has(picture)
     }
   }
@@ -458,9 +461,9 @@ fn Worker.draw(edit self, now: MonotonicTime) -> Drawing {
   paint = @screen.repaint(@page, @held, now)
   prove every tile: Tile {
     if @screen.picture_on(tile) is some(picture) {
-      @page.shows(tile, picture.title)
-        and @page.distance(picture.title) == 0
-        and @held.best.get(picture.title) == picture.quality
+      @page.shows(tile, picture.card)
+        and @page.distance(picture.card) == 0
+        and @held.best.get(picture.card) == picture.quality
     }
   }
 
@@ -499,58 +502,56 @@ fn wanted_pictures(
   now: MonotonicTime,
 ) -> List<Picture> {
   claim if forecast.is_flying_along_row(now) and not has_input_ended {
-    every (tile, title) in page.view() {
+    every (tile, card) in page.view() {
       if tile.row != page.focus().row {
-        is_before_all_unseen(Picture { title, quality: :small }, result, page)
+        is_before_all_unseen(Picture { card, quality: :small }, result, page)
       }
     }
   }
 
   claim has_view(result, page)
 
-  visible = page.view().map(((_, title)) => title)
+  visible = page.view().map(((_, card)) => card)
   if has_input_ended { return pictures(visible, :small) + pictures(visible, :sharp) }
 
-  small = pictures(forecast.titles(page, now), :small)
+  small = pictures(forecast.cards(page, now), :small)
   if forecast.moving_until(now) is not none { return small }
 
   retries.in_turn(pictures(visible, :small)) + small + retries.in_turn(pictures(visible, :sharp))
 }
 
 spec fn has_view(wanted: [Picture], page: Layout) -> Bool {
-  every (_, title) in page.view() { wanted.has(Picture { title, quality: :small }) }
+  every (_, card) in page.view() { wanted.has(Picture { card, quality: :small }) }
 }
 
 // Whether the picture is wanted, and more urgently than any that's out of view.
 spec fn is_before_all_unseen(picture: Picture, wanted: [Picture], page: Layout) -> Bool {
   wanted.find(picture) is some(place)
-    and every index in 0..place { page.distance(wanted[index].title) == 0 }
+    and every index in 0..place { page.distance(wanted[index].card) == 0 }
 }
 
-fn pictures(titles: [Text], quality: Quality) -> List<Picture> {
-  claim every title: Text {
-    result.find(Picture { title, quality }) == titles.find(title)
-  }
+fn pictures(cards: [Card], quality: Quality) -> List<Picture> {
+  claim every card: Card { result.find(Picture { card, quality }) == cards.find(card) }
 
-  titles.map(title => Picture { title, quality })
+  cards.map(card => Picture { card, quality })
 }
 
-// A title that was flown past is still wanted if one press would bring it back. But its transfer is
+// A card that was flown past is still wanted if one press would bring it back. But its transfer is
 // abandoned while a blank tile is waiting for what it has.
 fn Worker.must_give_way(self, picture: Picture, now: MonotonicTime) -> Bool {
   claim if result {
-    @page.distance(picture.title) > 0 and not @forecast.is_heading_for(picture.title, @page, now)
+    @page.distance(picture.card) > 0 and not @forecast.is_heading_for(picture.card, @page, now)
   }
 
   transfer = @transfers.active.get(picture) else return false
-  @page.distance(picture.title) > 0
-    and @seen.has(picture.title)
+  @page.distance(picture.card) > 0
+    and @seen.has(picture.card)
     and @keeps_a_tile_blank(transfer, now)
-    and not @forecast.is_heading_for(picture.title, @page, now)
+    and not @forecast.is_heading_for(picture.card, @page, now)
 }
 
 fn Worker.keeps_a_tile_blank(self, transfer: Transfer, now: MonotonicTime) -> Bool {
-  visible = Set.of(@page.view().map(((_, title)) => Picture { title, quality: :small }))
+  visible = Set.of(@page.view().map(((_, card)) => Picture { card, quality: :small }))
   free_lanes = @transfers.lanes - @transfers.active.size
   if visible.count(picture => @needs_lane(picture, now)) > free_lanes { return true }
 
@@ -558,9 +559,9 @@ fn Worker.keeps_a_tile_blank(self, transfer: Transfer, now: MonotonicTime) -> Bo
     and visible.any(picture => @transfers.active.get(picture)?.stage is some(:downloaded(_)))
 }
 
-// A sharp picture that has been started goes on through a press, if its title stays in view.
+// A sharp picture that has been started goes on through a press, if its card stays in view.
 fn Worker.matters(self, picture: Picture, wanted: [Picture]) -> Bool {
-  wanted.has(picture) or @page.distance(picture.title) == 0
+  wanted.has(picture) or @page.distance(picture.card) == 0
 }
 
 // Cancels the transfers that no longer matter and can't be spared, and returns them.
@@ -568,7 +569,7 @@ fn Worker.review_transfers(edit self, wanted: [Picture], now: MonotonicTime) -> 
   proved require has_view(wanted, @page)
 
   claim identical(self, Worker { ..old self, transfers: @transfers, counts: @counts })
-  claim every picture in result { @page.distance(picture.title) > 0 }
+  claim every picture in result { @page.distance(picture.card) > 0 }
   claim every picture, transfer in (old @transfers).active {
     if transfer.stage is :downloading or not result.has(picture) { @transfers.active.has(picture) }
   }
@@ -601,7 +602,7 @@ fn Worker.review_transfers(edit self, wanted: [Picture], now: MonotonicTime) -> 
     marked.transfers.active.get(picture) is some(before) and transfer.abandoned == before.abandoned
   }
 
-  prove every picture in canceled { @page.distance(picture.title) > 0 }
+  prove every picture in canceled { @page.distance(picture.card) > 0 }
   @counts.canceled += canceled.count(picture => not @transfers.active.has(picture))
   prove if @is_view_held_up(now) { marked.is_view_held_up(now) }
   canceled
@@ -626,20 +627,20 @@ fn Worker.must_cancel(self, picture: Picture, wanted: [Picture], now: MonotonicT
       now - since >= abandon.grace
         or (@transfers.is_helper_busy() and @is_view_waiting(wanted, now))
     }
-    // Stopping the helper costs a restart, so that's only done for a title that's in view. The
+    // Stopping the helper costs a restart, so that's only done for a card that's in view. The
     // decoder knows whether it's the helper's first file, and then lets it go on.
     :decoding => now - since >= abandon.grace and @is_view_waiting(wanted, now)
     :canceling | :stopping_helper | :decoded(_) => false
   }
 }
 
-// Whether a visible title needs a lane, or has a file that needs the helper.
+// Whether a visible card needs a lane, or has a file that needs the helper.
 fn Worker.is_view_waiting(self, wanted: [Picture], now: MonotonicTime) -> Bool {
   claim if has_view(wanted, @page) and @is_view_held_up(now) { result }
 
-  wanted.any(picture => @page.distance(picture.title) == 0 and @needs_lane(picture, now))
+  wanted.any(picture => @page.distance(picture.card) == 0 and @needs_lane(picture, now))
     or @transfers.active.any((picture, transfer) => {
-      transfer.stage is :downloaded(_) and @page.distance(picture.title) == 0
+      transfer.stage is :downloaded(_) and @page.distance(picture.card) == 0
     })
 }
 
@@ -655,7 +656,7 @@ fn Worker.needs_lane(self, picture: Picture, now: MonotonicTime) -> Bool {
 }
 
 fn Worker.could_be_shown(self, picture: Picture) -> Bool {
-  @page.has(picture.title) and @held.can_take(picture, @page)
+  @page.has(picture.card) and @held.can_take(picture, @page)
 }
 
 fn Worker.start_downloads(edit self, wanted: [Picture], now: MonotonicTime) -> List<Picture> {
@@ -667,7 +668,7 @@ fn Worker.start_downloads(edit self, wanted: [Picture], now: MonotonicTime) -> L
 
   claim every picture: Picture {
     if is_before_all_unseen(picture, wanted, @page) and @is_waiting_for_lane(picture, now) {
-      every other in result { @page.distance(other.title) == 0 }
+      every other in result { @page.distance(other.card) == 0 }
     }
   }
 

@@ -11,7 +11,10 @@ fn worker_of(
 ) -> Worker {
   limits = Budget { total, rows, shapes: [plain(columns)], lanes, max_file: 100 }
   var worker = Worker.new(limits) else panic("the budget is large enough")
-  for index, word in words.words().list() { worker.change(:set_row(index, titles(word)), at(0ms)) }
+  for index, word in words.words().list() {
+    worker.change(:set_row(index, plain(columns), titles(word)), at(0ms))
+  }
+
   worker
 }
 
@@ -50,7 +53,7 @@ test "a picture follows its title, if the row changes just as it's loaded" {
   var worker = worker_of(2, 1, "ab")
   _ = worker.step(at(0ms))
   _ = worker.deliver(small("a"), 50ms)
-  worker.change(:set_row(0, titles("ba")), at(51ms))
+  worker.change(:set_row(0, plain(2), titles("ba")), at(51ms))
   expect worker.painted_tiles(51ms) == [tile(0, 1)]
 }
 
@@ -59,7 +62,7 @@ test "a tile that changes and changes back is painted again" {
   _ = worker.step(at(0ms))
   _ = worker.deliver(small("a"), 50ms)
   expect worker.painted_tiles(50ms) == [tile(0, 0)]
-  for word in ["b", "a"] { worker.change(:set_row(0, titles(word)), at(60ms)) }
+  for word in ["b", "a"] { worker.change(:set_row(0, plain(1), titles(word)), at(60ms)) }
   drawing = worker.step(at(60ms)).drawing
   expect drawing.clear == [tile(0, 0)] and drawing.paint.size == 1
 }
@@ -67,7 +70,7 @@ test "a tile that changes and changes back is painted again" {
 test "a download that no longer matters is canceled, and its lane is used again" {
   var worker = worker_of(1, 1, "a", lanes: 1)
   _ = worker.step(at(0ms))
-  worker.change(:set_row(0, titles("b")), at(10ms))
+  worker.change(:set_row(0, plain(1), titles("b")), at(10ms))
   step = worker.step(at(10ms))
   expect step.cancel == [small("a")] and step.download == []
   worker.note(small("a"), :canceled, at(11ms))
@@ -132,7 +135,7 @@ test "a row that stands still gets the helper and the next free lane, and cancel
   for time in [0ms, 100ms] { worker.change(:press(:right), at(time)) }
   expect worker.step(at(100ms)).download == [small("f"), small("g")]
 
-  worker.change(:set_row(1, titles("12")), at(110ms))
+  worker.change(:set_row(1, plain(2), titles("12")), at(110ms))
   expect worker.step(at(110ms)).cancel == []
   expect worker.deliver(small("f"), 200ms).download == [small("1")]
 
@@ -198,7 +201,7 @@ test "an abandoned download goes on if the viewer comes back" {
 
 test "a download for a title that's in no row isn't finished, however close it is" {
   var worker = leaving_a(99)
-  worker.change(:set_row(0, titles("xyz")), at(90ms))
+  worker.change(:set_row(0, plain(1), titles("xyz")), at(90ms))
   expect worker.step(at(90ms)).cancel == [small("a")]
 }
 
@@ -250,7 +253,7 @@ test "an abandoned file that's waiting for the helper gives its lane to a visibl
 
 test "an abandoned file that's in nobody's way waits 200 ms for the helper" {
   var worker = decoding_a()
-  worker.change(:set_row(1, []), at(110ms))
+  worker.change(:set_row(1, plain(1), []), at(110ms))
   worker.change(:press(:down), at(110ms))
   step = worker.step(at(110ms))
   expect step.cancel == [] and step.wake == at(310ms)
@@ -289,14 +292,14 @@ test "the helper is stopped for a sharp picture that needs its lane too" {
   var worker = worker_of(1, 1, "a", lanes: 1)
   _ = worker.step(at(0ms))
   worker.note(small("a"), :downloaded(empty()), at(10ms))
-  worker.change(:set_row(0, titles("b")), at(10ms))
+  worker.change(:set_row(0, plain(1), titles("b")), at(10ms))
   _ = worker.step(at(10ms))
   worker.note(small("a"), :decoded(empty()), at(10ms))
   expect worker.step(at(10ms)).download == [small("b")]
   worker.note(small("b"), :downloaded(empty()), at(20ms))
   expect worker.step(at(20ms)).decode?.picture == small("b")
 
-  worker.change(:set_row(0, titles("a")), at(30ms))
+  worker.change(:set_row(0, plain(1), titles("a")), at(30ms))
   expect worker.step(at(30ms)).cancel == [] and worker.step(at(230ms)).cancel == [small("b")]
 }
 
@@ -318,8 +321,8 @@ fn resting_below_a(lanes: Count) -> Worker {
 test "a predicted title only gives way if it has been in view, and no lane is free" {
   lanes: Count = each(4, 5)
   var worker = resting_below_a(lanes)
-  worker.change(:set_row(1, titles("xc")), at(1s))
-  expect worker.step(at(1s)).cancel.map(picture => picture.title)
+  worker.change(:set_row(1, plain(1), titles("xc")), at(1s))
+  expect worker.step(at(1s)).cancel.map(picture => picture.card.title)
     == titles(if lanes == 4 { "ba" } else { "b" })
 }
 
