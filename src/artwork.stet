@@ -27,6 +27,12 @@ pub fn Format.of(self, quality: Quality) -> Dimensions {
 pub fn Picture.dimensions(self) -> Dimensions { @card.format.of(@quality) }
 pub fn Picture.bytes(self) -> Size { @dimensions().bytes() }
 
+// This is `small` or `sharp`, with `:NAME` after it unless the shape is plain.
+pub fn Picture.label(self) -> Text {
+  name = @card.format.name else return @quality.name
+  "{@quality.name}:{name}"
+}
+
 // A pixel has a byte each for red, green, blue and alpha.
 pub fn Dimensions.bytes(self) -> Size { Int(@width) * Int(@height) * 4 }
 

@@ -1,4 +1,4 @@
-import ./helpers { layout_of, sharp, small, tile, titles }
+import ./helpers { banner, in_shape, layout_of, mixed_layout, poster, sharp, small, tile, titles }
 
 // Returns what was freed for the picture, or none if it was turned away.
 fn Cache.offer(edit self, picture: Picture, page: Layout) -> List<Picture>? {
@@ -54,4 +54,17 @@ test "a sharp picture is only taken after the small one, and neither is taken tw
   expect cache.offer(sharp("a"), page) is none
   expect cache.offer(small("a"), page) == [] and cache.offer(small("a"), page) is none
   expect cache.offer(sharp("a"), page) == [] and cache.offer(sharp("a"), page) is none
+}
+
+test "a banner that's scrolled away is freed while its title stays in view as a poster" {
+  page = mixed_layout(4, [banner, poster], "ba a")
+  var cache = filled(12, [in_shape(small("a"), banner), in_shape(small("a"), poster)])
+  expect cache.offer(in_shape(small("b"), banner), page) == [in_shape(small("a"), banner)]
+}
+
+test "a picture that can't fit frees nothing, and a smaller one is still taken" {
+  page = mixed_layout(4, [banner, poster], "a a")
+  var cache = filled(43, [in_shape(small("a"), banner), in_shape(small("a"), poster), small("z")])
+  expect cache.offer(in_shape(sharp("a"), banner), page) is none and cache.used == 16
+  expect cache.offer(in_shape(sharp("a"), poster), page) == []
 }

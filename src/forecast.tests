@@ -1,4 +1,4 @@
-import ./helpers { at, layout_of, tile }
+import ./helpers { at, banner, layout_of, mixed_layout, plain, poster, tile }
 
 const alphabet = "abcdefghijklmnopqrstuvwxyz"
 
@@ -84,4 +84,14 @@ test "a row flies by after two presses along it that are less than 300 ms apart"
   expect forecast.is_flying_along_row(at(gap + 299ms))
     == (first == second and first is :left | :right and gap < 300ms)
   expect not forecast.is_flying_along_row(at(gap + 300ms))
+}
+
+test "a screenful goes by the focused row's columns, or by the rows' heights" {
+  expect Forecast.new().letters(mixed_layout(2, [poster], alphabet), 0s) == "abcdefgh"
+
+  low = plain(1)
+  var page = mixed_layout(2, [low, low, low, banner, banner, banner], "a b c d e f")
+  page.set_focus(tile(3, 0))
+  expect holding(:down, 100ms).letters(page, 2s) == "dec"
+  expect holding(:up, 100ms).letters(page, 2s) == "dceb"
 }

@@ -11,6 +11,14 @@ pub const tiny = Format {
 pub fn plain(columns: Count) -> Shape { Shape { columns, height: 1, format: tiny } }
 pub fn shape_of(text: Str) -> Shape { Shape.read(text) else panic("it's written as for --shape") }
 
+// A banner's pictures take 8 and 32 bytes, and a poster's 4 and 8.
+pub const banner = shape_of("banner:1:2:2x1:4x2")
+pub const poster = shape_of("poster:4:2:1x1:1x2")
+
+pub fn in_shape(picture: Picture, shape: Shape) -> Picture {
+  Picture { ..picture, card: Card { title: picture.card.title, format: shape.format } }
+}
+
 pub fn at(time: Duration) -> MonotonicTime { MonotonicTime.distant_past() + time }
 pub fn card_of(title: Str) -> Card { Card { title, format: tiny } }
 pub fn small(title: Str) -> Picture { Picture { card: card_of(title), quality: :small } }
@@ -22,9 +30,14 @@ pub fn titles(letters: Str) -> List<Text> { letters.char_list().map(letter => "{
 
 // Makes a layout with a word for each row, and a letter for each title.
 pub fn layout_of(columns: Count, rows: Count, words: Str) -> Layout {
+  mixed_layout(rows, words.words().map(_ => plain(columns)), words)
+}
+
+// The same, with a shape for each row.
+pub fn mixed_layout(rows: Count, shapes: [Shape], words: Str) -> Layout {
   var page = Layout.new(rows)
   for index, word in words.words().list() {
-    page.set_row(index, plain(columns), titles(word)) catch _ {
+    page.set_row(index, shapes[index], titles(word)) catch _ {
       panic("the rows are added in order")
     }
   }

@@ -2,6 +2,7 @@
 //
 // The focused tile stays at the top left of the screen while the rows scroll under it, except that
 // the view never scrolls past the end of a row or of the page. Each row remembers its own column.
+// Rows are stacked by their heights, and one that's partly on the screen is in view.
 import ./artwork { Card, Count, Shape }
 
 pub data Tile { row: Size, column: Size }
@@ -35,6 +36,7 @@ pub type Layout {
   pub readonly screen_height: Count,
   rows: List<Row> = [],
   focused_row: Size = 0,
+  rows_in_view: (Size, Size) = (0, 0),  // kept, since every distance needs them
   places: Places = Map(),
 }
   claim lists_every_tile(@places, @rows) and lists_only_tiles(@places, @rows)
@@ -77,6 +79,24 @@ fn window(focus: Size, count: Size, window_size: Count) -> (Size, Size) {
   (max(end - Int(window_size), 0), end)
 }
 
+// Returns the range of the rows that are on the screen, when the focus is on one of them.
+fn row_window(rows: [Row], focus: Size, screen_height: Count) -> (Size, Size) {
+  require focus <= rows.size
+
+  var first = focus, end = focus, height = 0
+  while height < screen_height and end < rows.size {
+    height += rows[end].shape.height
+    end += 1
+  }
+
+  while height < screen_height and first > 0 {
+    first -= 1
+    height += rows[first].shape.height
+  }
+
+  (first, end)
+}
+
 // Replaces a row's shape and titles, or adds a row at the bottom.
 pub fn Layout.set_row(edit self, index: Size, shape: Shape, take titles: List<Text>) {
   claim fails == (index > old @rows.size)
@@ -99,6 +119,7 @@ pub fn Layout.set_row(edit self, index: Size, shape: Shape, take titles: List<Te
   focused_column = moved(@rows[index].focused_column, 0, titles.size)
   @rows[index] = Row { shape, titles, focused_column }
   add_places(edit @places, index, @rows[index].titles)
+  @rows_in_view = row_window(@rows, @focused_row, @screen_height)
 }
 
 // Removes a row, so that those below it move up. The focus stays on its row if that's still there.
@@ -112,6 +133,7 @@ pub fn Layout.remove_row(edit self, index: Size) {
   @focused_row = moved(@focused_row, if index < @focused_row { -1 } else { 0 }, @rows.size)
   @places.clear()
   for row in 0..@rows.size { add_places(edit @places, row, @rows[row].titles) }
+  @rows_in_view = row_window(@rows, @focused_row, @screen_height)
 }
 
 spec fn is_listed(places: Places, title: Text, tile: Tile) -> Bool {
@@ -177,12 +199,22 @@ pub fn Layout.focus_after(self, direction: Direction, presses: Size) -> Tile {
   Tile { row: index, column }
 }
 
-// Returns how many presses in one direction make a screenful.
+// Returns how many presses in one direction would scroll by a screenful.
 pub fn Layout.screenful(self, direction: Direction) -> Size {
   claim result >= 1
 
   row = @rows.get(@focused_row) else return 1
-  if direction is :left | :right { row.shape.columns } else { @screen_height }
+  if direction is :left | :right { return row.shape.columns }
+
+  // A press scrolls by the height of the upper of the two rows that it moves between.
+  var presses: Size = 0, height = 0
+  while height < @screen_height {
+    upper = @focus_after(direction, if direction is :up { presses + 1 } else { presses }).row
+    height += @rows[upper].shape.height
+    presses += 1
+  }
+
+  presses
 }
 
 // An empty row can have the focus too, at column 0.
@@ -196,6 +228,7 @@ pub fn Layout.set_focus(edit self, tile: Tile) {
 
   row.focused_column = tile.column
   @focused_row = tile.row
+  @rows_in_view = row_window(@rows, @focused_row, @screen_height)
 }
 
 pub fn Layout.card_at(self, tile: Tile) -> Card? {
@@ -246,7 +279,7 @@ pub fn Layout.view_from(self, focus: Tile) -> List<(Tile, Card)> {
   }
 
   var tiles = List<(Tile, Card)>()
-  (top, bottom) = window(focus.row, @rows.size, @screen_height)
+  (top, bottom) = row_window(@rows, focus.row, @screen_height)
   for index in top..bottom {
     invariant every tile: Tile, card: Card {
       if focus == @focus() and @shows(tile, card) and tile.row < index { tiles.has((tile, card)) }
@@ -319,7 +352,7 @@ fn Layout.distance_to(self, tile: Tile) -> Int {
   claim if @card_at(tile) is not none { result == @scroll_to(tile) }
 
   row = @rows[tile.row]
-  gap(tile.row, window(@focused_row, @rows.size, @screen_height))
+  gap(tile.row, @rows_in_view)
     + gap(tile.column, window(row.focused_column, row.titles.size, row.shape.columns))
 }
 

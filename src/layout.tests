@@ -1,4 +1,4 @@
-import ./helpers { card_of, layout_of, plain, tile, titles }
+import ./helpers { banner, card_of, layout_of, mixed_layout, plain, poster, tile, titles }
 
 fn Layout.letters(self) -> Text { @view().map(((_, card)) => card.title).join("") }
 
@@ -76,4 +76,33 @@ test "distances follow the rows as they change" {
   expect page.distance(card_of("a")) == 1 and not page.has(card_of("c"))
   page.set_row(1, plain(2), [])
   expect not page.has(card_of("a")) and page.has(card_of("b"))
+}
+
+test "rows are stacked by their heights, and one that's partly on the screen is in view" {
+  var page = mixed_layout(3, [banner, poster, plain(2), poster, banner], "ab cdefg hij k lm")
+  for letters in ["acdef", "cdefhi", "hik", "kl", "kl"] {
+    expect page.letters() == letters
+    page.press(:down)
+  }
+}
+
+test "each row scrolls by its own columns, and keeps its shape when it moves up" {
+  var page = mixed_layout(3, [banner, poster], "abc defghi")
+  page.press(:right)
+  page.set_focus(tile(1, 5))
+  expect page.letters() == "bfghi"
+  page.remove_row(0)
+  expect page.letters() == "fghi"
+  page.set_row(0, plain(2), titles("defghi"))
+  expect page.letters() == "hi"
+}
+
+test "a distance counts every row as one, and only the tiles of its own shape" {
+  page = mixed_layout(2, [poster, banner, banner, plain(2)], "a b ca a")
+  expect [poster, banner, plain(2)].map(shape => page.distance(Card {
+    title: "a",
+    format: shape.format,
+  })) == [0, 3, 3]
+
+  expect page.distance(card_of("b")) == nowhere and not page.has(card_of("b"))
 }

@@ -198,6 +198,20 @@ test "a bad shape or a repeated name is refused" with scenarios {
 const empty_report = "report shown=0 late=0 blank_ms=0 longest_blank_ms=0 "
   + "downloads=0 canceled=0 spared=0 failed=0 picture_bytes=0\n"
 
+test "a row can have a declared shape, and a line with any other is refused" with scenarios {
+  with_tool(() => {
+    input = "row 0:banner\nrow 1:poster\nrow 2\nrow 0:poster\nrow 1\ndown\nremove 0\nreport\n"
+    expect run_with("{mixed} --budget 6167552", input)
+      == CommandResult { stdout: empty_report.repeat(2) }
+    expect run_with("--shape banner:1:4:160x45:1280x360 --rows 4", "row 0:banner\n")
+      == CommandResult { stdout: empty_report }
+
+    refused = run_with(mixed, "row 0:square alien\nrow 0: alien\nreport\n")
+    expect refused.exit_code == 1 and refused.stdout == empty_report.repeat(2)
+    expect refused.stderr.count("shape") == 2
+  })
+}
+
 test "a button that's held over no titles fetches nothing" with scenarios {
   with_tool(() => {
     expect run_command(arguments(""), input: "right\nright\nright\n")
@@ -816,4 +830,73 @@ test "a download that's nearly done is finished after the viewer has left" with 
       expect becomes_true(1s, () => worker.stdout().contains(" canceled=0 spared=1 "))
     },
   )
+}
+
+// Returns the lines without the loads' pixels, which can take megabytes.
+fn commands(worker: HostProcess) -> List<Text> {
+  worker.stdout().lines().map(line => {
+    if line.starts_with("load ") { copy line.cut_last(' ').0 } else { copy line }
+  })
+}
+
+// Sends the last lines, and returns the final report.
+fn finish_with(worker: HostProcess, input: Str) -> Text {
+  worker.type_text(input)
+  worker.close_input()
+  expect worker.wait_for_exit(5s) == 0
+  lines_of(worker.stdout(), "report").last() else panic("there's a report at the end")
+}
+
+test "a mixed page gets sharp, and scrolls by its rows' heights" with scenarios {
+  with_tool(() => {
+    worker = start_with_helper(0ms, mixed)
+    var page = ""
+    for row, shape in [":banner", ":poster", "", ":poster", ""] {
+      page.add("row {row}{shape} {List.filled_by(40, column => "t{row}-{column}").join(" ")}\n")
+    }
+
+    worker.type_text(page)
+    wait(3s)
+    sharp = lines_of(worker.stdout(), "paint").filter(line => line.contains(" sharp"))
+    expect List.filled_by(5, row => sharp.count(line => line.starts_with("paint {row} ")))
+      == [1, 8, 4, 0, 0]
+
+    _ = finish_with(worker, "report\n" + "down\nreport\n".repeat(3))
+    expect lines_of(worker.stdout(), "report").map(report => count_in(report, "shown"))
+      == [13, 21, 25, 25, 25]
+    expect lines_of(worker.stdout(), "clear") == ["clear 0 0"]
+  })
+}
+
+test "a tile that changes shape is cleared, and its files are downloaded again" with scenarios {
+  with_tool(() => {
+    worker = start_with_helper(0ms, mixed)
+    worker.type_text("row 0 alien\n")
+    wait_for_line(worker, "paint 0 0 alien sharp")
+    report = finish_with(worker, "row 0:poster alien\n")
+    expect commands(worker)[4..] == [
+      "clear 0 0",
+      "load alien small:poster 40 60",
+      "paint 0 0 alien small:poster",
+      "load alien sharp:poster 160 240",
+      "paint 0 0 alien sharp:poster",
+      report,
+    ]
+    expect ["shown", "downloads", "picture_bytes"].map(name => count_in(report, name))
+      == [2, 4, 408000]
+  })
+}
+
+test "a sharp banner that can't fit isn't fetched, and doesn't hold up a poster" with scenarios {
+  with_tool(() => {
+    worker = start_with_helper(0ms, "{mixed} --budget 6167552")
+    report = finish_with(worker, "row 0:banner alien\nrow 1:poster brazil\n")
+    expect lines_of(worker.stdout(), "paint").sorted() == [
+      "paint 0 0 alien small:banner",
+      "paint 1 0 brazil sharp:poster",
+      "paint 1 0 brazil small:poster",
+    ]
+    expect lines_of(worker.stdout(), "free") == []
+    expect count_in(report, "downloads") == 3 and count_in(report, "picture_bytes") == 192000
+  })
 }

@@ -15,6 +15,7 @@ pub table Malformed | message: LogLine {
   not_utf8          | "the line isn't UTF-8"
   unknown           | "expected row, remove, focus, left, right, up, down or report, and its values"
   bad_number        | "a row or a column has to be a number, counting from 0"
+  no_such_shape     | "no --shape has that name"
 }
 
 // Returns none for a blank line.
@@ -23,8 +24,7 @@ pub fn parse(line: [u8], shapes: [Shape]) -> Request? {
   words = text.words().list()
   match words {
     [] => none
-    ["row", index, ..] =>
-      :change(:set_row(number(index), shapes[0], words[2..].map(title => copy title)))
+    ["row", row, ..] => :change(set_row(row, words[2..], shapes))
     ["remove", index] => :change(:remove_row(number(index)))
     ["focus", row, column] => :change(:focus(Tile { row: number(row), column: number(column) }))
     ["report"] => :report
@@ -33,12 +33,20 @@ pub fn parse(line: [u8], shapes: [Shape]) -> Request? {
   }
 }
 
+// `row` is ROW or ROW:NAME.
+fn set_row(row: Str, titles: [Str], shapes: [Shape]) -> Change {
+  (digits, name) = row.cut(':')
+  index = number(digits)
+  shape = shapes.first_where(shape => shape.format.name == name) else fail Malformed.no_such_shape
+  :set_row(index, shape, titles.map(title => copy title))
+}
+
 fn number(word: Str) -> Size {
   digits = word.parse_digits(10) else fail Malformed.bad_number
   Size.of(digits) else fail Malformed.bad_number
 }
 
-fn picture_words(picture: Picture) -> Text { "{picture.card.title} {picture.quality.name}" }
+fn picture_words(picture: Picture) -> Text { "{picture.card.title} {picture.label()}" }
 
 pub fn write_drawing<E>(drawing: Drawing, write: fn([u8]) fails E) {
   var lines = ""

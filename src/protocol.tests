@@ -1,7 +1,7 @@
-import ./helpers { plain, sharp, small, tile }
+import ./helpers { banner, in_shape, plain, sharp, small, tile }
 import ./screen { Paint }
 
-fn parsed(line: [u8]) -> Request? { parse(line, [plain(6)]) }
+fn parsed(line: [u8]) -> Request? { parse(line, [plain(6), banner]) }
 
 fn written(drawing: Drawing) -> Text {
   var output = List<u8>()
@@ -17,6 +17,14 @@ test "each kind of line is read" {
   expect parsed("left") == :change(:press(:left))
   expect parsed("report") == :report
   expect parsed(" ") is none
+}
+
+test "a row can have a declared shape, and no other" {
+  expect parsed("row 2:banner a:b") == :change(:set_row(2, banner, ["a:b"]))
+  expect parsed(
+    each("row 0:square a", "row 0: a", "row 0:plain", "row 0:banner:")
+  ) fails :no_such_shape
+  expect parsed(each("row :banner", "remove 0:banner")) fails :bad_number
 }
 
 test "a malformed line is refused" {
@@ -35,6 +43,21 @@ test "a drawing is written in the order that keeps the screen safe" {
 
   expect written(drawing)
     == "clear 0 1\npaint 2 3 a small\nfree a sharp\nload b small 1 1 UkdCQQ==\n"
+}
+
+test "a shape's pictures are written with its name and its sizes" {
+  drawing = Drawing {
+    clear: [],
+    paint: [Paint { tile: tile(2, 3), picture: in_shape(small("a"), banner) }],
+    free: [in_shape(sharp("a"), banner)],
+    load: Loaded {
+      picture: in_shape(small("b"), banner),
+      pixels: Frozen.of(copy "RGBARGBA".bytes),
+    },
+  }
+
+  expect written(drawing)
+    == "paint 2 3 a small:banner\nfree a sharp:banner\nload b small:banner 2 1 UkdCQVJHQkE=\n"
 }
 
 test "pixels that take several writes are still one piece of base64" {

@@ -1,4 +1,4 @@
-import ./helpers { at, layout_of, plain, sharp, small, tile, titles }
+import ./helpers { at, banner, layout_of, plain, sharp, small, tile, titles }
 
 fn holding(pictures: [Picture]) -> Cache {
   var held = Cache.new(1000)
@@ -46,4 +46,15 @@ test "a tile is blank until it's painted, it leaves the view or the count is rea
 
   // That's 100 ms for a, 10 for b, 300 for c, and 900 so far for d.
   expect screen.blanks(at(1s)) == Blanks { shown: 4, late: 3, total: 1310ms, longest: 900ms }
+}
+
+test "a tile that changes shape is cleared and counted, and doesn't get the old shape's picture" {
+  var page = layout_of(1, 2, "a"), screen = Screen.new()
+  held = holding([small("a")])
+  _ = screen.follow(page, at(0ms))
+  _ = screen.repaint(page, held, at(0ms))
+
+  page.set_row(0, banner, titles("a"))
+  expect screen.follow(page, at(1s)) == [tile(0, 0)] and screen.repaint(page, held, at(1s)) == []
+  expect screen.blanks(at(3s)) == Blanks { shown: 2, late: 1, total: 2s, longest: 2s }
 }
