@@ -6,6 +6,9 @@ pub data Picture { card: Card, quality: Quality }
 // A title in one shape. It's predicted, painted and freed apart from the title's other shapes.
 pub data Card { title: Text, format: Format }
 
+// What the server has. One file serves all of a title's shapes.
+pub data File { title: Text, quality: Quality }
+
 // What a row's tiles are like. `height` is in plain rows.
 pub data Shape { columns: Count, height: Count, format: Format }
 pub type Count = u16 where it >= 1
@@ -22,6 +25,12 @@ pub fn Format.of(self, quality: Quality) -> Dimensions {
     :small => @small
     :sharp => @sharp
   }
+}
+
+pub fn Picture.file(self) -> File { File { title: @card.title, quality: @quality } }
+
+pub fn File.picture(self, format: Format) -> Picture {
+  Picture { card: Card { title: @title, format }, quality: @quality }
 }
 
 pub fn Picture.dimensions(self) -> Dimensions { @card.format.of(@quality) }

@@ -1,4 +1,4 @@
-import ./artwork { Card, Count, Dimensions, Format, Picture, Shape }
+import ./artwork { Card, Count, Dimensions, File, Format, Picture, Shape }
 import ./layout { Layout, Tile }
 
 // A small picture takes 4 bytes, and a sharp one 16.
@@ -23,6 +23,8 @@ pub fn at(time: Duration) -> MonotonicTime { MonotonicTime.distant_past() + time
 pub fn card_of(title: Str) -> Card { Card { title, format: tiny } }
 pub fn small(title: Str) -> Picture { Picture { card: card_of(title), quality: :small } }
 pub fn sharp(title: Str) -> Picture { Picture { card: card_of(title), quality: :sharp } }
+pub fn small_file(title: Str) -> File { File { title, quality: :small } }
+pub fn sharp_file(title: Str) -> File { File { title, quality: :sharp } }
 pub fn tile(row: Size, column: Size) -> Tile { Tile { row, column } }
 
 // Makes a title of each letter.

@@ -53,7 +53,9 @@ with Helpers = HelperLog {}
 // - "stuck" hangs, and "partial" does so after the `ok`.
 // - "quit" ends it, and "babble" gets nonsense.
 // - "final" is answered before it ends, and "twice" is answered twice.
-fn fake_helper(start_up: Duration, time_per_picture: Duration) {
+// - "refused" gets `no`.
+// With `at_160x45`, it takes every picture of that size to have that word.
+fn fake_helper(start_up: Duration, time_per_picture: Duration, at_160x45: Str?) {
   number = Helpers.start(Clock.monotonic())
   ready = Clock.monotonic() + start_up
   var input = io.stdin()
@@ -70,7 +72,12 @@ fn fake_helper(start_up: Duration, time_per_picture: Duration) {
     Helpers.note_file(number, SentFile { title, at: Clock.monotonic() })
     if Clock.monotonic() < ready { _ = tasks.sleep(ready - Clock.monotonic()) }
 
-    kind = title.cut('-').0
+    kind = if (width, height) == (160, 45) and at_160x45 is some(word) {
+      word
+    } else {
+      title.cut('-').0
+    }
+
     time = if kind == "heavy" { 5s } else { time_per_picture }
     if size > 0 and time > 0ms { _ = tasks.sleep(time) }
 
@@ -80,7 +87,12 @@ fn fake_helper(start_up: Duration, time_per_picture: Duration) {
       "partial" => io.write_stdout("ok\n")
       "stuck" => {}
       else => {
-        answer = if size == 0 { "no\n" } else { "ok\n" + title[..1].repeat(width * height * 4) }
+        answer = if size == 0 or kind == "refused" {
+          "no\n"
+        } else {
+          "ok\n" + title[..1].repeat(width * height * 4)
+        }
+
         Helpers.note_answer(number)
         io.write_stdout(answer.repeat(if kind == "twice" { 2 } else { 1 }))
         if kind == "final" { return }
@@ -90,15 +102,16 @@ fn fake_helper(start_up: Duration, time_per_picture: Duration) {
 }
 
 // "helper" takes no time. "helper-300" takes 300 ms for each picture and 80 ms to start, and
-// "helper-300-1000" takes 1,000 ms to start.
-fn other_program(name: Str) -> u8 {
+// "helper-300-1000" takes 1,000 ms to start. "helper-300.stuck" hangs on a picture of 160x45.
+fn other_program(program: Str) -> u8 {
+  (name, at_160x45) = program.cut('.')
   (picture_ms, start_up_ms) = match name.split('-').filter_map(word => word.to_int()) {
     [picture, start_up] => (picture, start_up)
     [picture] => (picture, 80)
     else => (0, 0)
   }
 
-  fake_helper(1ms * start_up_ms, 1ms * picture_ms) catch _ { return 1 }
+  fake_helper(1ms * start_up_ms, 1ms * picture_ms, at_160x45) catch _ { return 1 }
   0
 }
 
@@ -898,5 +911,46 @@ test "a sharp banner that can't fit isn't fetched, and doesn't hold up a poster"
     ]
     expect lines_of(worker.stdout(), "free") == []
     expect count_in(report, "downloads") == 3 and count_in(report, "picture_bytes") == 192000
+  })
+}
+
+const alien_in_three_shapes = "row 0:banner alien\nrow 1:poster alien\nrow 2 alien\n"
+
+test "one download serves all of a title's shapes" with scenarios {
+  more = each("", "--downloads 1")
+  with_tool(() => {
+    worker = start_with_helper(0ms, "{mixed} {more}")
+    report = finish_with(worker, alien_in_three_shapes)
+    expect Peers.asked == ["alien small", "alien sharp"]
+    expect commands(worker).filter(line => line.starts_with("load")) == [
+      "load alien small:banner 160 45",
+      "load alien small:poster 40 60",
+      "load alien small 80 45",
+      "load alien sharp:banner 1280 360",
+      "load alien sharp:poster 160 240",
+      "load alien sharp 320 180",
+    ]
+    expect ["shown", "downloads", "picture_bytes"].map(name => count_in(report, name))
+      == [3, 2, 2280000]
+  })
+}
+
+fn start_with_odd_banners(kind: Str) -> HostProcess {
+  Peers.delay_ms = 60
+  start_command("--server {peer_address("art")} --decoder helper-10-0.{kind} {mixed}")
+}
+
+test "a banner that hangs makes way for its title's other shape, which keeps the file"
+    with scenarios {
+  with_tool(() => {
+    worker = start_with_odd_banners("stuck")
+    get_first_answer(worker)
+    worker.type_text("row 0:banner alien\nrow 1 alien\n")
+    wait(500ms)
+    worker.type_text("remove 0\n")
+    wait(800ms)
+    expect commands(worker).has("paint 0 0 alien small")
+    expect finish_with(worker, "").contains(" canceled=0 spared=0 failed=0 ")
+    expect Peers.asked.count(file => file == "alien small") == 1
   })
 }

@@ -6,7 +6,7 @@ import io
 import queue
 import system
 import tasks
-import ./artwork { Picture, Shape }
+import ./artwork { File, Shape }
 import ./budget { Budget }
 import ./decoder { Decoder, Stopped }
 import ./protocol
@@ -23,19 +23,17 @@ pub data Fatal { exit_code: u8, message: LogLine }
 
 type Message =
   | line(text: List<u8>, read_at: MonotonicTime)
-  | news(Picture, News)
+  | news(File, News)
   | input_ended
   | fatal(Fatal)
 
 shared port Inbox = queue.Queue<Message> { handle }
-shared port Downloads = queue.Queue<Picture> { handle }
+shared port Downloads = queue.Queue<File> { handle }
 shared port Files = queue.Queue<Encoded> { handle }
 
 fn inbox(take call: queue.Request<Message>) -> queue.Response<Message> { Inbox.handle(call) }
 
-fn downloads(take call: queue.Request<Picture>) -> queue.Response<Picture> {
-  Downloads.handle(call)
-}
+fn downloads(take call: queue.Request<File>) -> queue.Response<File> { Downloads.handle(call) }
 
 fn files(take call: queue.Request<Encoded>) -> queue.Response<Encoded> { Files.handle(call) }
 
@@ -45,13 +43,13 @@ shared port Permits = PermitSet { grant, revoke, has }
 
 const revoked = tasks.Notify.new()
 
-type PermitSet { pictures: Set<Picture> = Set() }
+type PermitSet { files: Set<File> = Set() }
 
-fn PermitSet.grant(edit self, picture: Picture) { @pictures.add(picture) }
-fn PermitSet.has(self, picture: Picture) -> Bool { @pictures.has(picture) }
+fn PermitSet.grant(edit self, file: File) { @files.add(file) }
+fn PermitSet.has(self, file: File) -> Bool { @files.has(file) }
 
-fn PermitSet.revoke(edit self, picture: Picture) {
-  @pictures.swap_remove(picture)
+fn PermitSet.revoke(edit self, file: File) {
+  @files.swap_remove(file)
   revoked.wake_all()
 }
 
@@ -61,7 +59,7 @@ pub fn run(take worker: Worker, setup: Setup) -> Bool {
   lanes = Int(setup.limits.lanes)
   var session = Session { worker, shapes: setup.limits.shapes }
   with Inbox = queue.Queue<Message>.new(inbox_size),
-      Downloads = queue.Queue<Picture>.new(lanes),
+      Downloads = queue.Queue<File>.new(lanes),
       Files = queue.Queue<Encoded>.new(1),
       Permits = PermitSet {} {
     tasks.cancel_when(
@@ -93,28 +91,26 @@ fn read_input() {
   send(:input_ended)
 }
 
-fn wait_until_revoked(picture: Picture) {
-  _ = revoked.wait_until(forever, () => not Permits.has(picture))
-}
+fn wait_until_revoked(file: File) { _ = revoked.wait_until(forever, () => not Permits.has(file)) }
 
 fn run_lane(server: Server) {
-  while queue.pop(downloads) is :ok(picture) {
-    news = tasks.cancel_when(() => download(server, picture), () => wait_until_revoked(picture))
-    finish(picture, news)
+  while queue.pop(downloads) is :ok(file) {
+    news = tasks.cancel_when(() => download(server, file), () => wait_until_revoked(file))
+    finish(file, news)
   }
 }
 
-fn finish(picture: Picture, take news: News) {
-  Permits.revoke(picture)
-  send(:news(picture, news))
+fn finish(file: File, take news: News) {
+  Permits.revoke(file)
+  send(:news(file, news))
 }
 
-fn download(server: Server, picture: Picture) -> News {
-  file = server.download(picture, progress => send(:news(picture, :progress(progress)))) catch e {
-    return failure(picture, "{e}")
+fn download(server: Server, file: File) -> News {
+  contents = server.download(file, progress => send(:news(file, :progress(progress)))) catch e {
+    return failure(file.title, file.quality.name, "{e}")
   }
 
-  :downloaded(Frozen.of(file))
+  :downloaded(Frozen.of(contents))
 }
 
 fn run_decoder(setup: Setup) {
@@ -123,9 +119,9 @@ fn run_decoder(setup: Setup) {
   }
 
   while queue.pop(files) is :ok(encoded) {
-    picture = copy encoded.picture
+    file = encoded.picture.file()
     news = decode(edit helper, encoded)
-    finish(picture, news)
+    finish(file, news)
   }
 }
 
@@ -133,9 +129,9 @@ fn run_decoder(setup: Setup) {
 fn decode(edit helper: Decoder, take encoded: Encoded) -> News {
   Encoded { picture, file } = encoded
   size = picture.dimensions()
-  pixels = helper.decode(file.value, size, () => wait_until_revoked(picture)) catch e {
+  pixels = helper.decode(file.value, size, () => wait_until_revoked(picture.file())) catch e {
     match e {
-      error.Error(reason) => return failure(picture, "{reason}")
+      error.Error(reason) => return failure(picture.card.title, picture.label(), "{reason}")
       Stopped(_) => {
         // The next helper can start up while the visible title's file is still on its way.
         if not tasks.is_canceled() { helper.warm_up() }
@@ -147,10 +143,10 @@ fn decode(edit helper: Decoder, take encoded: Encoded) -> News {
   :decoded(Frozen.of(pixels))
 }
 
-fn failure(picture: Picture, reason: LogLine) -> News {
+fn failure(title: Str, quality: Str, reason: LogLine) -> News {
   if tasks.is_canceled() { return :canceled }
 
-  Log.line("artwork: no {picture.quality} picture for {picture.card.title}: {reason}")
+  Log.line("artwork: no {system.unquoted_line(quality)} picture for {title}: {reason}")
   :failed
 }
 
@@ -177,14 +173,14 @@ fn Session.coordinate(edit self) {
 
 // Returns when the next step is due.
 fn Session.carry_out(self, take step: Step) -> MonotonicTime? {
-  for picture in step.cancel { Permits.revoke(picture) }
-  for picture in step.download {
-    Permits.grant(picture)
-    if not queue.try_put(downloads, picture) { panic("a download only starts in a free lane") }
+  for file in step.cancel { Permits.revoke(file) }
+  for file in step.download {
+    Permits.grant(file)
+    if not queue.try_put(downloads, file) { panic("a download only starts in a free lane") }
   }
 
   if step.decode.take() is some(encoded) {
-    Permits.grant(encoded.picture)
+    Permits.grant(encoded.picture.file())
     if not queue.try_put(files, encoded) { panic("the helper gets one file at a time") }
   }
 
@@ -196,7 +192,7 @@ fn Session.carry_out(self, take step: Step) -> MonotonicTime? {
 fn Session.handle(edit self, take message: Message) {
   match take message {
     :line(text, read_at) => @handle_line(text, read_at)
-    :news(picture, news) => @worker.note(picture, news, Clock.monotonic())
+    :news(file, news) => @worker.note(file, news, Clock.monotonic())
     :input_ended => @worker.end_input()
     :fatal(fatal) => fail fatal
   }

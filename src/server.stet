@@ -2,35 +2,35 @@
 import error
 import web
 import ./abandon { Progress }
-import ./artwork { Picture }
+import ./artwork { File }
 
 pub data Server { client: web.Client, max_file: u32, time_limit: Duration }
 
-pub fn Server.download(self, picture: Picture, on_progress: fn(Progress)) -> List<u8> {
+pub fn Server.download(self, file: File, on_progress: fn(Progress)) -> List<u8> {
   claim if succeeds { result.size <= @max_file }
 
-  @read_file(picture, on_progress) catch web.SendResult(result) {
+  @read_file(file, on_progress) catch web.SendResult(result) {
     fail error.other("{result.describe()}")
   }
 }
 
-fn Server.read_file(self, picture: Picture, on_progress: fn(Progress)) -> List<u8> {
+fn Server.read_file(self, file: File, on_progress: fn(Progress)) -> List<u8> {
   claim if succeeds { result.size <= @max_file }
 
   request = web.Request { max_body: @max_file, timeout: @time_limit }
-  var call = @client.open("/{picture.quality.name}/{picture.card.title}", request, @time_limit)
+  var call = @client.open("/{file.quality.name}/{file.title}", request, @time_limit)
   size = call.response.content_length().map(length => @checked_size(length))
 
   // A list that grew by doubling could take more than the lane's share of the budget.
-  var file = List<u8>(), piece = List<u8>()
-  file.reserve(size else @max_file)
+  var contents = List<u8>(), piece = List<u8>()
+  contents.reserve(size else @max_file)
   while call.next(edit piece) {
-    received = @checked_size(file.size + piece.size)
-    file.extend(piece)
+    received = @checked_size(contents.size + piece.size)
+    contents.extend(piece)
     on_progress(Progress { received, size })
   }
 
-  file
+  contents
 }
 
 fn Server.checked_size(self, bytes: Int) -> u32 {

@@ -1,4 +1,4 @@
-import ./helpers { sharp, small }
+import ./helpers { sharp_file, small_file }
 
 fn art() -> Server {
   client = web.Client { site: web.site("https://art.example/v1") }
@@ -8,7 +8,7 @@ fn art() -> Server {
 test "a picture is downloaded from its own address, with its progress" {
   var http = web.FakeHttp { replies: [web.reply(200, "12345678")] }, received = u32(0)
   with Http = edit http {
-    file = art().download(sharp("ac/dc?"), progress => { received = progress.received })
+    file = art().download(sharp_file("ac/dc?"), progress => { received = progress.received })
     expect file == "12345678".bytes and received == 8
   }
 
@@ -18,6 +18,6 @@ test "a picture is downloaded from its own address, with its progress" {
 test "a file that's missing or too large is a failure" {
   var http = web.FakeHttp { replies: [each(web.reply(404), web.reply(200, "123456789"))] }
   with Http = edit http {
-    expect art().download(small("a"), _ => {}) fails
+    expect art().download(small_file("a"), _ => {}) fails
   }
 }

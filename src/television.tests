@@ -4,7 +4,7 @@ import random
 import ./abandon { Progress }
 import ./artwork { Card, Picture, Quality }
 import ./budget { Budget }
-import ./helpers { at, plain, tile }
+import ./helpers { at, plain, tile, tiny }
 import ./layout { Direction, Tile }
 import ./worker { Change, Drawing, Step, Worker }
 
@@ -179,8 +179,8 @@ fn Television.check_standing_rows(self, step: Step) {
 
   needed = standing.filter(picture => @needs_download(picture))
   first = needed.first_items(lanes - @fetches.size)
-  expect step.download.first_items(first.size) == first
-  expect not step.cancel.any(picture => standing.has(picture))
+  expect step.download.first_items(first.size) == first.map(picture => picture.file())
+  expect not standing.any(picture => step.cancel.has(picture.file()))
 
   if step.decode is some(encoded)
       and standing.first_where(picture => @fetches.get(picture) == :waiting_for_helper)
@@ -275,7 +275,8 @@ fn Television.cancel(edit self, picture: Picture) {
 }
 
 fn Television.start_work(edit self, step: Step) {
-  for picture in step.download {
+  for file in step.download {
+    picture = file.picture(tiny)
     expect not @loaded.has(picture) and @fetches.put(picture, :running) is none
     expect picture.quality is :small or @loaded.has(small(picture.card))
   }
@@ -291,7 +292,7 @@ fn Television.start_work(edit self, step: Step) {
 fn Television.step(edit self) {
   step = @worker.step(at(@now))
   @draw(step.drawing)
-  for picture in step.cancel { @cancel(picture) }
+  for file in step.cancel { @cancel(file.picture(tiny)) }
   if @is_flying_along_row() { @check_standing_rows(step) }
   @start_work(step)
   @note_left_behind()
@@ -318,13 +319,17 @@ fn Television.finish(edit self, picture: Picture, works: Bool) {
     :waiting_for_helper => {}
     :running | :canceled if works => {
       @fetches[picture] = :waiting_for_helper
-      @worker.note(picture, :downloaded(Frozen.of(copy file_for(picture).bytes)), at(@now))
+      @worker.note(picture.file(), :downloaded(Frozen.of(copy file_for(picture).bytes)), at(@now))
     }
     :with_helper | :stopping_helper if works => {
       @fetches.swap_remove(picture)
       @failures.swap_remove(picture)
       @has_helper_answered = true
-      @worker.note(picture, :decoded(Frozen.of(copy "pixels of file {picture}".bytes)), at(@now))
+      @worker.note(
+        picture.file(),
+        :decoded(Frozen.of(copy "pixels of file {picture}".bytes)),
+        at(@now),
+      )
     }
     else => {
       // A helper isn't stopped before its first answer, so it has broken or run out of time.
@@ -336,7 +341,7 @@ fn Television.finish(edit self, picture: Picture, works: Bool) {
         @failures[picture] = Failure { at: @now, delay }
       }
 
-      @worker.note(picture, if was_canceled { :canceled } else { :failed }, at(@now))
+      @worker.note(picture.file(), if was_canceled { :canceled } else { :failed }, at(@now))
     }
   }
 }
@@ -366,7 +371,7 @@ fn Television.play(edit self, seed: u64) {
       5..=6 => @wait(1ms * rng.below(30))
       7 => if busy is some(picture) and @fetches[picture] is :running | :canceled {
         progress = Progress { received: u32(rng.below(max_file + 1)), size: max_file }
-        @worker.note(picture, :progress(progress), at(@now))
+        @worker.note(picture.file(), :progress(progress), at(@now))
       }
       else => if busy is some(picture) { @finish(picture, works: rng.below(8) > 0) }
     }

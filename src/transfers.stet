@@ -1,6 +1,6 @@
-// The pictures that are on their way, from the start of a download to the end of its decoding.
+// The files that are on their way, from the start of a download to the end of its last decoding.
 import ./abandon { Progress }
-import ./artwork { Picture }
+import ./artwork { File, Picture }
 
 // A file or its pixels. These are passed between tasks, and never copied.
 pub type Buffer = Frozen<List<u8>>
@@ -8,15 +8,20 @@ pub type Buffer = Frozen<List<u8>>
 pub data Loaded { picture: Picture, pixels: Buffer }
 pub data Encoded { picture: Picture, file: Buffer }
 
+// Each Buffer is the file.
 pub type Stage =
   | downloading
   | canceling
   | downloaded(Buffer)
-  | decoding
-  | stopping_helper
-  | decoded(Buffer)
+  | decoding(Buffer)
+  | stopping_helper(Buffer)
+  | returned(Buffer, Outcome)  // until the next step passes it to another shape, or ends it
+
+pub type Outcome = decoded(pixels: Buffer) | stopped | failed
 
 pub data Transfer {
+  // The one that the helper has, or else that of the shape which is next in turn.
+  picture: Picture,
   started: MonotonicTime,
   stage: Stage,
   progress: Progress = Progress {},
@@ -26,20 +31,23 @@ pub data Transfer {
 
 // A transfer keeps its lane until its file is gone, even while it's being canceled. So the lanes
 // limit the memory for files, and a slow helper holds back the downloads.
-pub type Transfers { pub readonly lanes: Size, pub readonly active: Map<Picture, Transfer> = Map() }
+pub type Transfers { pub readonly lanes: Size, pub readonly active: Map<File, Transfer> = Map() }
   claim @active.size <= @lanes
   claim @active.values().count(transfer => transfer.is_with_helper()) <= 1
+  claim every file, transfer in @active { transfer.picture.file() == file }
 
-fn Transfer.is_with_helper(self) -> Bool { @stage is :decoding | :stopping_helper | :decoded(_) }
+pub fn Transfer.is_with_helper(self) -> Bool {
+  @stage is :decoding(_) | :stopping_helper(_) | :returned(_, _)
+}
 
 pub fn Transfers.new(lanes: Size) -> Transfers { Transfers { lanes } }
 
 // Sharp pictures are slow to come, so they leave half of the lanes for small ones.
 pub fn Transfers.can_start(self, picture: Picture) -> Bool {
-  // A picture that's on its way isn't downloaded again.
-  claim if result { not @active.has(picture) }
+  // A file that's on its way isn't downloaded again, for any shape.
+  claim if result { not @active.has(picture.file()) }
 
-  if @active.size >= @lanes or @active.has(picture) { return false }
+  if @active.size >= @lanes or @active.has(picture.file()) { return false }
 
   picture.quality is :small
     or @active.count((other, _) => other.quality is :sharp) < max(@lanes / 2, 1)
@@ -48,22 +56,31 @@ pub fn Transfers.can_start(self, picture: Picture) -> Bool {
 pub fn Transfers.start(edit self, picture: Picture, now: MonotonicTime) {
   proved require @can_start(picture)
 
-  @active[picture] = Transfer { started: now, stage: :downloading }
+  @active[picture.file()] = Transfer { picture, started: now, stage: :downloading }
 }
 
-pub fn Transfers.note_progress(edit self, picture: Picture, progress: Progress) {
-  edit transfer = @active[picture]
+pub fn Transfers.note_progress(edit self, file: File, progress: Progress) {
+  edit transfer = @active[file]
   transfer.progress = progress
 }
 
+// Makes each of these the next picture to be made from its file.
+pub fn Transfers.pass_to(edit self, pictures: [Picture]) {
+  for picture in pictures {
+    edit transfer = @active[picture.file()]
+    transfer.picture = picture
+    if transfer.stage is :returned(file, _) { transfer.stage = :downloaded(file) }
+  }
+}
+
 // These are the ones that no longer matter. One that was abandoned already keeps its time.
-pub fn Transfers.set_abandoned(edit self, pictures: [Picture], now: MonotonicTime) {
-  claim every picture: Picture {
-    @active.get(picture) == marked((old @active).get(picture), pictures.has(picture), now)
+pub fn Transfers.set_abandoned(edit self, files: [File], now: MonotonicTime) {
+  claim every file: File {
+    @active.get(file) == marked((old @active).get(file), files.has(file), now)
   }
 
   for index in 0..@active.size {
-    is_abandoned = pictures.has(@active.key_at(index))
+    is_abandoned = files.has(@active.key_at(index))
     edit transfer = @active.value_at(index)
     transfer.abandoned = if is_abandoned { transfer.abandoned else now } else { none }
   }
@@ -75,23 +92,23 @@ spec fn marked(before: Transfer?, is_abandoned: Bool, now: MonotonicTime) -> Tra
 }
 
 // No task has a file that's waiting for the helper, so its lane is free at once.
-pub fn Transfers.cancel(edit self, pictures: [Picture]) {
-  claim every picture: Picture {
-    before = (old @active).get(picture)
-    @active.get(picture) == if pictures.has(picture) { canceled(before) } else { before }
+pub fn Transfers.cancel(edit self, files: [File]) {
+  claim every file: File {
+    before = (old @active).get(file)
+    @active.get(file) == if files.has(file) { canceled(before) } else { before }
   }
 
-  for done, picture in pictures {
-    invariant every other: Picture {
+  for done, file in files {
+    invariant every other: File {
       before = (old @active).get(other)
-      @active.get(other) == if pictures[..done].has(other) { canceled(before) } else { before }
+      @active.get(other) == if files[..done].has(other) { canceled(before) } else { before }
     }
 
-    match @active[picture].stage {
-      :downloading => @active[picture].stage = :canceling
-      :downloaded(_) => @active.swap_remove(picture)
-      :decoding => @active[picture].stage = :stopping_helper
-      :canceling | :stopping_helper | :decoded(_) => {}
+    match @active[file].stage {
+      :downloading => @active[file].stage = :canceling
+      :downloaded(_) => @active.swap_remove(file)
+      :decoding(contents) => @active[file].stage = :stopping_helper(contents)
+      :canceling | :stopping_helper(_) | :returned(_, _) => {}
     }
   }
 }
@@ -101,15 +118,15 @@ spec fn canceled(before: Transfer?) -> Transfer? {
   match transfer.stage {
     :downloading => Transfer { ..transfer, stage: :canceling }
     :downloaded(_) => none
-    :decoding => Transfer { ..transfer, stage: :stopping_helper }
+    :decoding(file) => Transfer { ..transfer, stage: :stopping_helper(file) }
     else => transfer
   }
 }
 
 // A file that arrives just as it's canceled has been paid for, so it's kept.
-pub fn Transfers.note_downloaded(edit self, picture: Picture, take file: Buffer) {
-  edit transfer = @active[picture]
-  transfer.stage = :downloaded(file)
+pub fn Transfers.note_downloaded(edit self, file: File, take contents: Buffer) {
+  edit transfer = @active[file]
+  transfer.stage = :downloaded(contents)
 }
 
 pub fn Transfers.is_helper_busy(self) -> Bool {
@@ -118,14 +135,15 @@ pub fn Transfers.is_helper_busy(self) -> Bool {
 
 // If the helper is free, returns the waiting file that comes first in `wanted`, or else any.
 pub fn Transfers.start_decoding(edit self, wanted: [Picture]) -> Encoded? {
-  claim every picture: Picture {
-    before = (old @active).get(picture)
-    if result?.picture == picture {
+  claim every file: File {
+    before = (old @active).get(file)
+    if result is some(next) and next.picture.file() == file {
       before is some(transfer)
-        and transfer.stage is :downloaded(_)
-        and @active.get(picture) == Transfer { ..transfer, stage: :decoding }
+        and transfer.picture == next.picture
+        and transfer.stage == :downloaded(next.file)
+        and @active.get(file) == Transfer { ..transfer, stage: :decoding(next.file) }
     } else {
-      @active.get(picture) == before
+      @active.get(file) == before
     }
   }
 
@@ -135,39 +153,43 @@ pub fn Transfers.start_decoding(edit self, wanted: [Picture]) -> Encoded? {
 
   if @is_helper_busy() { return none }
 
-  waiting = @active.filter_map((picture, transfer) => {
-    if transfer.stage is :downloaded(file) { Encoded { picture, file } } else { none }
+  waiting = @active.filter_map((_, transfer) => {
+    :downloaded(file) = transfer.stage else return none
+    Encoded { picture: transfer.picture, file }
   })
 
   next = try waiting.min_by(encoded => wanted.find(encoded.picture) else wanted.size)
-  edit transfer = @active[next.picture]
-  transfer.stage = :decoding
+  edit transfer = @active[next.picture.file()]
+  transfer.stage = :decoding(next.file)
   next
 }
 
-pub fn Transfers.note_decoded(edit self, picture: Picture, take pixels: Buffer) {
-  edit transfer = @active[picture]
-  if transfer.stage is not :decoding | :stopping_helper {
-    panic("the helper only decodes what it's given")
+pub fn Transfers.note_returned(edit self, file: File, take outcome: Outcome) {
+  edit transfer = @active[file]
+  transfer.stage = match transfer.stage {
+    :decoding(contents) | :stopping_helper(contents) => :returned(contents, outcome)
+    else => panic("the helper only decodes what it's given")
   }
-
-  transfer.stage = :decoded(pixels)
 }
 
-pub fn Transfers.decoded(self) -> Loaded? {
-  claim if result is some(loaded) {
-    @active.get(loaded.picture)?.stage == :decoded(loaded.pixels)
+// Returns the transfer that the helper has just finished with.
+pub fn Transfers.returned(self) -> Transfer? {
+  claim if result is some(transfer) {
+    transfer.stage is :returned(_, _) and @active.get(transfer.picture.file()) == transfer
   }
 
-  for picture, transfer in @active {
-    if transfer.stage is :decoded(pixels) { return Loaded { picture, pixels } }
+  claim every _, transfer in @active {
+    if transfer.stage is :returned(_, _) { result == transfer }
+  }
+
+  for _, transfer in @active {
+    if transfer.stage is :returned(_, _) { return transfer }
   }
 
   none
 }
 
-// Frees the picture's lane, and returns how long it had it.
-pub fn Transfers.end(edit self, picture: Picture, now: MonotonicTime) -> Duration {
-  transfer = @active.swap_remove(picture) else panic("a transfer ends once")
-  now - transfer.started
+// Frees the file's lane.
+pub fn Transfers.end(edit self, file: File) {
+  if @active.swap_remove(file) is none { panic("a transfer ends once") }
 }

@@ -1,4 +1,4 @@
-import ./helpers { at, sharp, small }
+import ./helpers { at, sharp, sharp_file, small, small_file }
 
 fn bytes(text: Str) -> Buffer { Frozen.of(copy text.bytes) }
 
@@ -13,15 +13,16 @@ fn started(lanes: Size, pictures: [Picture]) -> Transfers {
 
 test "a picture gets one lane, and sharp pictures get half of them" {
   asked = [sharp("a"), sharp("a"), sharp("b"), sharp("c"), small("d"), small("e"), small("f")]
-  expect started(4, asked).active.keys() == [sharp("a"), sharp("b"), small("d"), small("e")]
-  expect started(1, asked).active.keys() == [sharp("a")]
+  expect started(4, asked).active.keys()
+    == [sharp_file("a"), sharp_file("b"), small_file("d"), small_file("e")]
+  expect started(1, asked).active.keys() == [sharp_file("a")]
 }
 
 test "a canceled download keeps its lane until it has ended" {
   var transfers = started(1, [small("a")])
-  transfers.cancel([small("a")])
+  transfers.cancel([small_file("a")])
   expect not transfers.can_start(small("a")) and not transfers.can_start(small("b"))
-  expect transfers.end(small("a"), at(30ms)) == 30ms
+  transfers.end(small_file("a"))
   expect transfers.can_start(small("a"))
 }
 
@@ -29,16 +30,16 @@ test "the helper gets one file at a time, and the most wanted first" {
   var transfers = started(4, [small("gone"), sharp("a"), small("b")])
   wanted = [small("b"), sharp("a")]
   expect transfers.start_decoding(wanted) is none
-  for picture in transfers.active.keys() {
-    transfers.note_downloaded(picture, bytes(picture.card.title))
-  }
+  for file in transfers.active.keys() { transfers.note_downloaded(file, bytes(file.title)) }
 
   for picture in [small("b"), sharp("a"), small("gone")] {
     expect transfers.start_decoding(wanted) == Encoded { picture, file: bytes(picture.card.title) }
-    expect transfers.start_decoding(wanted) is none and transfers.decoded() is none
-    transfers.note_decoded(picture, bytes("pixels"))
+    expect transfers.start_decoding(wanted) is none and transfers.returned() is none
+    transfers.note_returned(picture.file(), :decoded(bytes("pixels")))
     expect transfers.start_decoding(wanted) is none
-    expect transfers.decoded() == Loaded { picture, pixels: bytes("pixels") }
-    _ = transfers.end(picture, at(1ms))
+    expect transfers.returned()?.picture == picture
+    expect transfers.returned()?.stage
+      == :returned(bytes(picture.card.title), :decoded(bytes("pixels")))
+    transfers.end(picture.file())
   }
 }

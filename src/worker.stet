@@ -1,7 +1,7 @@
 // Makes every decision, and does no input or output. Tell it what has happened with `change` and
 // `note`, and then ask it what to do with `step`.
 import ./abandon { Progress }
-import ./artwork { Card, Picture, Quality, Shape }
+import ./artwork { Card, File, Picture, Quality, Shape }
 import ./budget { Budget }
 import ./cache { Cache }
 import ./forecast { Forecast }
@@ -16,7 +16,7 @@ pub type Change =
   | press(Direction)
   | focus(Tile)
 
-// What has become of a picture that's on its way.
+// What has become of a download or a decoding.
 pub type News = progress(Progress) | downloaded(Buffer) | decoded(Buffer) | canceled | failed
 
 // The screen has to get these in the order of the fields. Then no tile is left with a picture
@@ -26,8 +26,8 @@ pub data Drawing { clear: List<Tile>, paint: List<Paint>, free: List<Picture>, l
 pub data Step {
   drawing: Drawing,
   // A file that was waiting for the helper is gone already, so no news of it is expected.
-  cancel: List<Picture>,
-  download: List<Picture>,
+  cancel: List<File>,
+  download: List<File>,
   decode: Encoded?,
   // When to take the next step, if nothing happens before then.
   wake: MonotonicTime?,
@@ -79,9 +79,8 @@ pub type Worker {
   claim every pub method except [step] {
     @sent == old @sent
       and identical(@held, old @held)
-      and every picture, transfer in @transfers.active {
-        (old @transfers).active.get(picture) is some(before)
-          and transfer.abandoned == before.abandoned
+      and every file, transfer in @transfers.active {
+        (old @transfers).active.get(file) is some(before) and transfer.abandoned == before.abandoned
       }
   }
 
@@ -154,30 +153,37 @@ pub fn Worker.end_input(edit self) { @has_input_ended = true }
 // Ask this after a step that has no `wake`.
 pub fn Worker.is_done(self) -> Bool { @has_input_ended and @transfers.active.is_empty() }
 
-pub fn Worker.note(edit self, picture: Picture, take news: News, now: MonotonicTime) {
-  // A transfer keeps its lane, and its share of the budget, unless this is the news of its end.
-  claim every other: Picture {
+pub fn Worker.note(edit self, file: File, take news: News, now: MonotonicTime) {
+  // A file keeps its lane, and its share of the budget, unless its download has come to nothing.
+  claim every other: File {
     @transfers.active.has(other)
-      == ((old @transfers).active.has(other)
-        and not (other == picture and (old news) is :canceled | :failed))
+      == ((old @transfers).active.get(other) is some(before)
+        and not (other == file
+          and (old news) is :canceled | :failed
+          and not before.is_with_helper()))
   }
 
+  transfer = @transfers.active[file]
   match take news {
-    :progress(progress) => @transfers.note_progress(picture, progress)
-    :downloaded(file) => {
-      if @transfers.active[picture].abandoned is not none { @counts.spared += 1 }
-      @transfers.note_downloaded(picture, file)
+    :progress(progress) => @transfers.note_progress(file, progress)
+    :downloaded(contents) => {
+      if transfer.abandoned is not none { @counts.spared += 1 }
+      @transfers.note_downloaded(file, contents)
     }
-    :decoded(pixels) => @transfers.note_decoded(picture, pixels)
+    :decoded(pixels) => @transfers.note_returned(file, :decoded(pixels))
     :canceled => {
-      time_spent = @transfers.end(picture, now)
-      if picture.quality is :small { @forecast.note_unfinished(time_spent) }
+      if file.quality is :small { @forecast.note_unfinished(now - transfer.started) }
+      if transfer.is_with_helper() { return @transfers.note_returned(file, :stopped) }
+
+      @transfers.end(file)
       @counts.canceled += 1
     }
     :failed => {
-      _ = @transfers.end(picture, now)
-      @retries.note_failure(picture, now)
+      @retries.note_failure(transfer.picture, now)
       @counts.failed += 1
+      if transfer.is_with_helper() { return @transfers.note_returned(file, :failed) }
+
+      @transfers.end(file)
     }
   }
 }
@@ -213,23 +219,26 @@ pub fn Worker.step(edit self, now: MonotonicTime) -> Step {
         or ((old @held).has(picture) and not result.drawing.free.has(picture)))
   }
 
-  // No picture is downloaded while it's held or already being downloaded, or twice in one step.
-  claim every picture in result.download {
-    not @held.has(picture)
-      and (old @transfers).active.get(picture)?.stage != :downloading
-      and result.download.count(other => other == picture) == 1
+  // No file is downloaded while it's already being downloaded, for any shape, or twice in one step.
+  claim every file in result.download {
+    (old @transfers).active.get(file)?.stage != :downloading
+      and result.download.count(other => other == file) == 1
   }
 
-  // A sharp picture is only downloaded once its card has a small one.
-  claim every picture in result.download {
-    if picture.quality is :sharp { @held.best.has(picture.card) }
+  // Nor is one for a picture that's held, or for a sharp one whose card has no small one.
+  claim every file in result.download {
+    @transfers.active.get(file)?.picture is some(picture)
+      and not @held.has(picture)
+      and (picture.quality is :small or @held.best.has(picture.card))
   }
 
   // While left or right is held, nothing out of view is downloaded if a visible tile of another row
   // is left waiting for a lane.
   claim if @forecast.is_flying_along_row(now) and not @has_input_ended {
-    every picture in result.download, (tile, card) in @page.view() {
-      if @page.distance(picture.card) > 0 and tile.row != @page.focus().row {
+    every file in result.download, (tile, card) in @page.view() {
+      if @transfers.active.get(file)?.picture is some(picture)
+          and @page.distance(picture.card) > 0
+          and tile.row != @page.focus().row {
         not @is_waiting_for_lane(Picture { card, quality: :small }, now)
       }
     }
@@ -247,29 +256,32 @@ pub fn Worker.step(edit self, now: MonotonicTime) -> Step {
   }
 
   // The runner is told of each download or decoding that starts or is canceled.
-  claim every picture, transfer in @transfers.active {
-    if (old @transfers).active.get(picture)?.stage != transfer.stage {
+  claim every file, transfer in @transfers.active {
+    before = (old @transfers).active.get(file)
+    if before?.stage != transfer.stage {
       match transfer.stage {
-        :downloading => result.download.has(picture)
-        :decoding => result.decode?.picture == picture
-        else => result.cancel.has(picture)
+        :downloading => result.download.has(file)
+        :downloaded(_) => before?.stage is some(:returned(_, _))
+        :decoding(_) => result.decode?.picture == transfer.picture
+        else => result.cancel.has(file)
       }
     }
   }
 
   // And it's told to start no others, so each one is counted against the lanes and the helper.
-  claim every picture in result.download { @transfers.active.get(picture)?.stage == :downloading }
+  claim every file in result.download { @transfers.active.get(file)?.stage == :downloading }
   claim if result.decode is some(encoded) {
-    (old @transfers).active.get(encoded.picture)?.stage is some(:downloaded(_))
-      and @transfers.active.get(encoded.picture)?.stage == :decoding
+    file = encoded.picture.file()
+    (old @transfers).active.get(file)?.stage is some(:downloaded(_) | :returned(_, _))
+      and @transfers.active.get(file)?.stage is some(:decoding(_))
   }
 
   // A visible card's small picture is never thrown away once it's decoded.
-  claim every picture, transfer in (old @transfers).active {
-    if transfer.stage is :decoded(_)
-        and picture.quality is :small
-        and @page.distance(picture.card) == 0 {
-      @held.has(picture)
+  claim every file, transfer in (old @transfers).active {
+    if transfer.stage is :returned(_, :decoded(_))
+        and file.quality is :small
+        and @page.distance(transfer.picture.card) == 0 {
+      @held.has(transfer.picture)
     }
   }
 
@@ -284,12 +296,13 @@ pub fn Worker.step(edit self, now: MonotonicTime) -> Step {
 
   // A transfer is abandoned from the first step at which it's neither in view nor wanted. One
   // that's wanted may be too, unless the viewer is heading for it.
-  claim every picture, transfer in @transfers.active {
+  claim every file, transfer in @transfers.active {
+    picture = transfer.picture
     is_wanted = wanted_pictures(@page, @forecast, @retries, @has_input_ended, now).has(picture)
     if transfer.abandoned is some(since) {
       @page.distance(picture.card) > 0
         and not (is_wanted and @forecast.is_heading_for(picture.card, @page, now))
-        and since == ((old @transfers).active.get(picture)?.abandoned else now)
+        and since == ((old @transfers).active.get(file)?.abandoned else now)
     } else {
       @page.distance(picture.card) == 0 or is_wanted
     }
@@ -303,58 +316,23 @@ pub fn Worker.step(edit self, now: MonotonicTime) -> Step {
     }
   }
 
-  // A transfer only ends here if it's decoded or canceled, and none is canceled while it's in view.
-  claim every picture, transfer in (old @transfers).active {
-    @transfers.active.has(picture) or transfer.stage is :decoded(_) or result.cancel.has(picture)
+  // A transfer only ends here if the helper is done with it or it's canceled, and none is canceled
+  // while it's in view.
+  claim every file, transfer in (old @transfers).active {
+    @transfers.active.has(file) or transfer.stage is :returned(_, _) or result.cancel.has(file)
   }
 
-  claim every picture in result.cancel { @page.distance(picture.card) > 0 }
+  claim every file in result.cancel {
+    (old @transfers).active.get(file) is some(before) and @page.distance(before.picture.card) > 0
+  }
 
   drawing = @draw(now)
   wanted = wanted_pictures(@page, @forecast, @retries, @has_input_ended, now)
+  @share_files(wanted, now)
   kept = wanted.filter(picture => not @must_give_way(picture, now))
-  prove every picture in wanted {
-    if @forecast.is_heading_for(picture.card, @page, now) { kept.has(picture) }
-  }
-
   cancel = @review_transfers(kept, now)
-  spec reviewed = self
-  prove every _, transfer in @transfers.active { not @is_overstaying(transfer, now) }
-  prove every picture, transfer in @transfers.active {
-    (old @transfers).active.get(picture) is some(before)
-      and (transfer.abandoned is none or transfer.abandoned == (before.abandoned else now))
-      and (transfer.stage == before.stage
-        or (transfer.stage is :canceling | :stopping_helper and cancel.has(picture)))
-  }
-
-  prove every picture, transfer in @transfers.active {
-    if transfer.abandoned is none {
-      @matters(picture, wanted)
-    } else {
-      @page.distance(picture.card) > 0
-        and not (wanted.has(picture) and @forecast.is_heading_for(picture.card, @page, now))
-    }
-  }
-
   download = @start_downloads(wanted, now)
-  spec started = self
   decode = @transfers.start_decoding(wanted)
-
-  // Starting work holds up no visible card and abandons nothing, so the review still stands.
-  prove if @is_view_held_up(now) { started.is_view_held_up(now) }
-  prove every picture, transfer in @transfers.active {
-    if reviewed.transfers.active.get(picture) is some(before) {
-      transfer.abandoned == before.abandoned
-        and (transfer.stage == before.stage
-          or (transfer.stage is :decoding and decode?.picture == picture))
-    } else {
-      download.has(picture)
-        and wanted.has(picture)
-        and transfer.stage is :downloading
-        and transfer.abandoned is none
-    }
-  }
-
   wake = if drawing.load is none { @next_wake(wanted, now) } else { now }
   Step { drawing, cancel, download, decode, wake }
 }
@@ -396,7 +374,7 @@ spec fn Worker.is_for_blank_tile(self, picture: Picture) -> Bool {
 // Whether this is a blank tile's small picture, which isn't on its way or waiting for its next try.
 spec fn Worker.is_waiting_for_lane(self, picture: Picture, now: MonotonicTime) -> Bool {
   @is_for_blank_tile(picture)
-    and not @transfers.active.has(picture)
+    and not @transfers.active.has(picture.file())
     and not (@retries.due(picture) is some(due) and (now < due or @has_input_ended))
 }
 
@@ -405,16 +383,16 @@ spec fn Worker.is_waiting_for_lane(self, picture: Picture, now: MonotonicTime) -
 spec fn Worker.is_overstaying(self, transfer: Transfer, now: MonotonicTime) -> Bool {
   transfer.abandoned is some(since)
     and now - since >= 200ms
-    and transfer.stage is not :canceling | :stopping_helper
-    and (transfer.stage is not :decoding or @is_view_held_up(now))
+    and transfer.stage is not :canceling | :stopping_helper(_)
+    and (transfer.stage is not :decoding(_) or @is_view_held_up(now))
 }
 
 // Whether a blank tile needs a lane, or a visible card's file needs the helper.
 spec fn Worker.is_view_held_up(self, now: MonotonicTime) -> Bool {
   any (_, card) in @page.view() {
     @is_waiting_for_lane(Picture { card, quality: :small }, now)
-      or any picture, transfer in @transfers.active {
-        picture.card == card and transfer.stage is :downloaded(_)
+      or any _, transfer in @transfers.active {
+        transfer.picture.card == card and transfer.stage is :downloaded(_)
       }
   }
 }
@@ -440,19 +418,12 @@ fn Worker.draw(edit self, now: MonotonicTime) -> Drawing {
         or ((old @held).has(picture) and not result.free.has(picture)))
   }
 
-  claim every picture, transfer in (old @transfers).active {
-    if transfer.stage is not :decoded(_) { @transfers.active.has(picture) }
-  }
-
-  claim every picture, transfer in @transfers.active {
-    transfer.stage is not :decoded(_) and (old @transfers).active.get(picture) == transfer
-  }
-
-  claim every picture, transfer in (old @transfers).active {
-    if transfer.stage is :decoded(_)
-        and picture.quality is :small
-        and @page.distance(picture.card) == 0 {
-      @held.has(picture)
+  claim identical(@transfers, old @transfers)
+  claim every file, transfer in @transfers.active {
+    if transfer.stage is :returned(_, :decoded(_))
+        and file.quality is :small
+        and @page.distance(transfer.picture.card) == 0 {
+      @held.has(transfer.picture)
     }
   }
 
@@ -476,14 +447,16 @@ fn Worker.draw(edit self, now: MonotonicTime) -> Drawing {
 
 // The viewer may have moved since the download began, so the picture may no longer have a place.
 fn Worker.take_decoded(edit self, now: MonotonicTime) -> Loaded? {
-  claim every _, transfer in @transfers.active { transfer.stage is not :decoded(_) }
-  claim every picture, transfer in (old @transfers).active {
-    if transfer.stage is :decoded(_) and @is_for_blank_tile(picture) { result?.picture == picture }
+  claim every _, transfer in @transfers.active {
+    if transfer.stage is :returned(_, :decoded(_)) and @is_for_blank_tile(transfer.picture) {
+      result?.picture == transfer.picture
+    }
   }
 
-  loaded = try @transfers.decoded()
-  time_spent = @transfers.end(loaded.picture, now)
-  if loaded.picture.quality is :small { @forecast.note_latency(time_spent) }
+  transfer = try @transfers.returned()
+  :returned(_, :decoded(pixels)) = transfer.stage else return none
+  loaded = Loaded { picture: transfer.picture, pixels }
+  if loaded.picture.quality is :small { @forecast.note_latency(now - transfer.started) }
   @retries.note_success(loaded.picture)
   prove if @is_for_blank_tile(loaded.picture) { @held.can_take(loaded.picture, @page) } by {
     cache.blank_tile_has_room(@held, loaded.picture, @page)
@@ -536,6 +509,54 @@ fn pictures(cards: [Card], quality: Quality) -> List<Picture> {
   cards.map(card => Picture { card, quality })
 }
 
+// Points each file at the shape that's next in turn for it. So a transfer's picture only stops
+// mattering if no shape wants the file, or while the helper has it.
+fn Worker.share_files(edit self, wanted: [Picture], now: MonotonicTime) {
+  // This comes first, since no card has to give way if a lane is free.
+  if @transfers.returned() is some(done) and @next_in_turn(done, wanted, now) is none {
+    @transfers.end(done.picture.file())
+    if done.stage is :returned(_, :stopped) { @counts.canceled += 1 }
+  }
+
+  @transfers.pass_to(
+    @transfers.active.filter_map((_, transfer) => @next_in_turn(transfer, wanted, now))
+  )
+}
+
+// Returns the most urgent picture that wants the file, or none if no other shape's does.
+fn Worker.next_in_turn(
+  self,
+  transfer: Transfer,
+  wanted: [Picture],
+  now: MonotonicTime,
+) -> Picture? {
+  if transfer.stage is :decoding(_) | :stopping_helper(_) { return none }
+
+  all = @pictures_from(transfer.picture.file())
+  if not all.any(picture => picture != transfer.picture and @wants_file(picture, wanted, now)) {
+    return none
+  }
+
+  waiting = all.filter(picture => @wants_file(picture, wanted, now))
+  waiting.min_by(picture => wanted.find(picture) else wanted.size)
+}
+
+fn Worker.pictures_from(self, file: File) -> List<Picture> {
+  @limits.shapes.map(shape => file.picture(shape.format))
+}
+
+fn Worker.wants_file(self, picture: Picture, wanted: [Picture], now: MonotonicTime) -> Bool {
+  @matters(picture, wanted) and @could_decode(picture, now) and not @must_give_way(picture, now)
+}
+
+fn Worker.could_decode(self, picture: Picture, now: MonotonicTime) -> Bool {
+  not @must_wait(@retries.due(picture), now) and @held.can_take(picture, @page)
+}
+
+fn Worker.must_wait(self, next_try: MonotonicTime?, now: MonotonicTime) -> Bool {
+  next_try is some(due) and (now < due or @has_input_ended)
+}
+
 // A card that was flown past is still wanted if one press would bring it back. But its transfer is
 // abandoned while a blank tile is waiting for what it has.
 fn Worker.must_give_way(self, picture: Picture, now: MonotonicTime) -> Bool {
@@ -543,7 +564,7 @@ fn Worker.must_give_way(self, picture: Picture, now: MonotonicTime) -> Bool {
     @page.distance(picture.card) > 0 and not @forecast.is_heading_for(picture.card, @page, now)
   }
 
-  transfer = @transfers.active.get(picture) else return false
+  transfer = @transfers.active.get(picture.file()) else return false
   @page.distance(picture.card) > 0
     and @seen.has(picture.card)
     and @keeps_a_tile_blank(transfer, now)
@@ -555,8 +576,7 @@ fn Worker.keeps_a_tile_blank(self, transfer: Transfer, now: MonotonicTime) -> Bo
   free_lanes = @transfers.lanes - @transfers.active.size
   if visible.count(picture => @needs_lane(picture, now)) > free_lanes { return true }
 
-  transfer.stage is :decoding
-    and visible.any(picture => @transfers.active.get(picture)?.stage is some(:downloaded(_)))
+  transfer.stage is :decoding(_) and visible.any(picture => @needs_helper(picture, now))
 }
 
 // A sharp picture that has been started goes on through a press, if its card stays in view.
@@ -565,63 +585,51 @@ fn Worker.matters(self, picture: Picture, wanted: [Picture]) -> Bool {
 }
 
 // Cancels the transfers that no longer matter and can't be spared, and returns them.
-fn Worker.review_transfers(edit self, wanted: [Picture], now: MonotonicTime) -> List<Picture> {
+fn Worker.review_transfers(edit self, wanted: [Picture], now: MonotonicTime) -> List<File> {
   proved require has_view(wanted, @page)
 
   claim identical(self, Worker { ..old self, transfers: @transfers, counts: @counts })
-  claim every picture in result { @page.distance(picture.card) > 0 }
-  claim every picture, transfer in (old @transfers).active {
-    if transfer.stage is :downloading or not result.has(picture) { @transfers.active.has(picture) }
+  claim every file in result {
+    (old @transfers).active.get(file) is some(before) and not @matters(before.picture, wanted)
   }
 
-  claim every picture, transfer in @transfers.active {
-    (old @transfers).active.get(picture) is some(before)
+  claim every file, transfer in (old @transfers).active {
+    if transfer.stage is not :downloaded(_) or not result.has(file) { @transfers.active.has(file) }
+  }
+
+  claim every file, transfer in @transfers.active {
+    (old @transfers).active.get(file) is some(before)
+      and transfer.picture == before.picture
       and transfer.abandoned
-        == (if @matters(picture, wanted) { none } else { before.abandoned else now })
+        == (if @matters(transfer.picture, wanted) { none } else { before.abandoned else now })
       and (transfer.stage == before.stage
-        or (transfer.stage is :canceling | :stopping_helper and result.has(picture)))
+        or (transfer.stage is :canceling | :stopping_helper(_) and result.has(file)))
   }
 
   claim every _, transfer in @transfers.active {
-    transfer.stage is :decoded(_) or not @is_overstaying(transfer, now)
+    transfer.stage is :returned(_, _) or not @is_overstaying(transfer, now)
   }
 
-  unwanted = @transfers.active.keys().filter(picture => not @matters(picture, wanted))
+  files = @transfers.active.keys()
+  unwanted = files.filter(file => not @matters(@transfers.active[file].picture, wanted))
   @transfers.set_abandoned(unwanted, now)
-  spec marked = self
-  prove every picture, transfer in @transfers.active {
-    (old @transfers).active.get(picture) is some(before)
-      and transfer.stage == before.stage
-      and transfer.abandoned
-        == (if @matters(picture, wanted) { none } else { before.abandoned else now })
-  }
-
-  canceled = @transfers.active.keys().filter(picture => @must_cancel(picture, wanted, now))
+  canceled = files.filter(file => @must_cancel(@transfers.active[file], wanted, now))
   @transfers.cancel(canceled)
-  prove every picture, transfer in @transfers.active {
-    marked.transfers.active.get(picture) is some(before) and transfer.abandoned == before.abandoned
-  }
-
-  prove every picture in canceled { @page.distance(picture.card) > 0 }
-  @counts.canceled += canceled.count(picture => not @transfers.active.has(picture))
-  prove if @is_view_held_up(now) { marked.is_view_held_up(now) }
+  @counts.canceled += canceled.count(file => not @transfers.active.has(file))
   canceled
 }
 
-fn Worker.must_cancel(self, picture: Picture, wanted: [Picture], now: MonotonicTime) -> Bool {
-  require @transfers.active.has(picture)
-
-  claim if result { @transfers.active[picture].abandoned is not none }
-  claim if has_view(wanted, @page) and @is_overstaying(@transfers.active[picture], now) {
-    result or @transfers.active[picture].stage is :decoded(_)
+fn Worker.must_cancel(self, transfer: Transfer, wanted: [Picture], now: MonotonicTime) -> Bool {
+  claim if result { transfer.abandoned is not none }
+  claim if has_view(wanted, @page) and @is_overstaying(transfer, now) {
+    result or transfer.stage is :returned(_, _)
   }
 
-  transfer = @transfers.active[picture]
   since = transfer.abandoned else return false
   match transfer.stage {
     :downloading => {
       not abandon.is_worth_finishing(transfer.progress, now - transfer.started, now - since)
-        or not @could_be_shown(picture)
+        or not @could_be_shown(transfer.picture)
     }
     :downloaded(_) => {
       now - since >= abandon.grace
@@ -629,8 +637,8 @@ fn Worker.must_cancel(self, picture: Picture, wanted: [Picture], now: MonotonicT
     }
     // Stopping the helper costs a restart, so that's only done for a card that's in view. The
     // decoder knows whether it's the helper's first file, and then lets it go on.
-    :decoding => now - since >= abandon.grace and @is_view_waiting(wanted, now)
-    :canceling | :stopping_helper | :decoded(_) => false
+    :decoding(_) => now - since >= abandon.grace and @is_view_waiting(wanted, now)
+    :canceling | :stopping_helper(_) | :returned(_, _) => false
   }
 }
 
@@ -639,9 +647,18 @@ fn Worker.is_view_waiting(self, wanted: [Picture], now: MonotonicTime) -> Bool {
   claim if has_view(wanted, @page) and @is_view_held_up(now) { result }
 
   wanted.any(picture => @page.distance(picture.card) == 0 and @needs_lane(picture, now))
-    or @transfers.active.any((picture, transfer) => {
-      transfer.stage is :downloaded(_) and @page.distance(picture.card) == 0
+    or @transfers.active.any((file, _) => {
+      @pictures_from(file)
+        .any(picture => @page.distance(picture.card) == 0 and @needs_helper(picture, now))
     })
+}
+
+// The helper may have the picture's file already, for another shape.
+fn Worker.needs_helper(self, picture: Picture, now: MonotonicTime) -> Bool {
+  transfer = @transfers.active.get(picture.file()) else return false
+  if transfer.picture == picture { return transfer.stage is :downloaded(_) }
+
+  transfer.stage is not :downloading | :canceling and @could_decode(picture, now)
 }
 
 fn Worker.needs_lane(self, picture: Picture, now: MonotonicTime) -> Bool {
@@ -650,38 +667,41 @@ fn Worker.needs_lane(self, picture: Picture, now: MonotonicTime) -> Bool {
     cache.blank_tile_has_room(@held, picture, @page)
   }
 
-  if @retries.due(picture) is some(due) and (now < due or @has_input_ended) { return false }
+  if @must_wait(@retries.due(picture), now) { return false }
 
-  not @transfers.active.has(picture) and @held.can_take(picture, @page)
+  not @transfers.active.has(picture.file()) and @held.can_take(picture, @page)
 }
 
 fn Worker.could_be_shown(self, picture: Picture) -> Bool {
   @page.has(picture.card) and @held.can_take(picture, @page)
 }
 
-fn Worker.start_downloads(edit self, wanted: [Picture], now: MonotonicTime) -> List<Picture> {
-  claim every picture in result {
-    @held.is_next(picture)
-      and not (old @transfers).active.has(picture)
-      and result.count(other => other == picture) == 1
+fn Worker.start_downloads(edit self, wanted: [Picture], now: MonotonicTime) -> List<File> {
+  claim every file in result {
+    not (old @transfers).active.has(file) and result.count(other => other == file) == 1
   }
 
   claim every picture: Picture {
     if is_before_all_unseen(picture, wanted, @page) and @is_waiting_for_lane(picture, now) {
-      every other in result { @page.distance(other.card) == 0 }
+      every file, transfer in @transfers.active {
+        if result.has(file) { @page.distance(transfer.picture.card) == 0 }
+      }
     }
   }
 
-  claim every picture, transfer in @transfers.active {
-    if result.has(picture) {
-      wanted.has(picture) and transfer.stage is :downloading and transfer.abandoned is none
+  claim every file, transfer in @transfers.active {
+    if result.has(file) {
+      wanted.has(transfer.picture)
+        and @held.is_next(transfer.picture)
+        and transfer.stage is :downloading
+        and transfer.abandoned is none
     } else {
-      (old @transfers).active.get(picture) == transfer
+      (old @transfers).active.get(file) == transfer
     }
   }
 
-  claim every picture: Picture {
-    @transfers.active.has(picture) == ((old @transfers).active.has(picture) or result.has(picture))
+  claim every file: File {
+    @transfers.active.has(file) == ((old @transfers).active.has(file) or result.has(file))
   }
 
   claim every picture in wanted {
@@ -691,33 +711,36 @@ fn Worker.start_downloads(edit self, wanted: [Picture], now: MonotonicTime) -> L
   claim if @is_view_held_up(now) { (old self).is_view_held_up(now) }
   claim identical(self, Worker { ..old self, transfers: @transfers, counts: @counts })
 
-  var started = List<Picture>()
+  var started = List<File>()
   for done, picture in wanted {
-    invariant every other, transfer in @transfers.active {
-      if started.has(other) {
-        transfer.stage is :downloading and transfer.abandoned is none
+    invariant every file, transfer in @transfers.active {
+      if started.has(file) {
+        wanted[..done].has(transfer.picture)
+          and @held.is_next(transfer.picture)
+          and transfer.stage is :downloading
+          and transfer.abandoned is none
       } else {
-        (old @transfers).active.get(other) == transfer
+        (old @transfers).active.get(file) == transfer
       }
     }
 
-    invariant every other in started { wanted[..done].has(other) }
     invariant every index in 0..done {
       if @is_waiting_for_lane(wanted[index], now) {
-        @transfers.active.size >= @transfers.lanes
-          and every other in started { wanted[..index].has(other) }
+        @transfers.active.size >= @transfers.lanes and every file, transfer in @transfers.active {
+          if started.has(file) { wanted[..index].has(transfer.picture) }
+        }
       }
     }
 
-    invariant every other: Picture {
-      @transfers.active.has(other) == ((old @transfers).active.has(other) or started.has(other))
+    invariant every file: File {
+      @transfers.active.has(file) == ((old @transfers).active.has(file) or started.has(file))
     }
 
     if not @transfers.can_start(picture) or not @needs_lane(picture, now) { continue }
 
     @transfers.start(picture, now)
     @counts.started += 1
-    started.push(picture)
+    started.push(picture.file())
   }
 
   started

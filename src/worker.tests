@@ -1,5 +1,7 @@
 import ./artwork { Count }
-import ./helpers { at, plain, sharp, small, tile, titles }
+import ./helpers {
+  at, banner, in_shape, plain, poster, sharp, sharp_file, small, small_file, tile, titles,
+}
 
 // Makes a worker with a word for each row, and a letter for each title.
 fn worker_of(
@@ -22,9 +24,9 @@ fn empty() -> Buffer { Frozen.of(List<u8>()) }
 
 // Takes a download through the helper, and returns the step that loads it.
 fn Worker.deliver(edit self, picture: Picture, time: Duration) -> Step {
-  @note(picture, :downloaded(empty()), at(time))
+  @note(picture.file(), :downloaded(empty()), at(time))
   expect @step(at(time)).decode?.picture == picture
-  @note(picture, :decoded(empty()), at(time))
+  @note(picture.file(), :decoded(empty()), at(time))
   @step(at(time))
 }
 
@@ -34,19 +36,19 @@ fn Worker.painted_tiles(edit self, time: Duration) -> List<Tile> {
 
 test "a title in two rows is downloaded once, and painted on both tiles" {
   var worker = worker_of(2, 2, "ab ca")
-  expect worker.step(at(0ms)).download == [small("a"), small("b"), small("c")]
+  expect worker.step(at(0ms)).download == [small_file("a"), small_file("b"), small_file("c")]
 
   loading = worker.deliver(small("a"), 50ms)
   expect loading.drawing.load?.picture == small("a") and loading.wake == at(50ms)
-  expect loading.download == [sharp("a")]
+  expect loading.download == [sharp_file("a")]
   expect worker.painted_tiles(50ms) == [tile(0, 0), tile(1, 1)]
 }
 
 test "no sharp picture takes a lane that a small one is waiting for" {
   var worker = worker_of(2, 1, "ab", lanes: 1)
-  expect worker.step(at(0ms)).download == [small("a")]
-  expect worker.deliver(small("a"), 50ms).download == [small("b")]
-  expect worker.deliver(small("b"), 100ms).download == [sharp("a")]
+  expect worker.step(at(0ms)).download == [small_file("a")]
+  expect worker.deliver(small("a"), 50ms).download == [small_file("b")]
+  expect worker.deliver(small("b"), 100ms).download == [sharp_file("a")]
 }
 
 test "a picture follows its title, if the row changes just as it's loaded" {
@@ -72,9 +74,9 @@ test "a download that no longer matters is canceled, and its lane is used again"
   _ = worker.step(at(0ms))
   worker.change(:set_row(0, plain(1), titles("b")), at(10ms))
   step = worker.step(at(10ms))
-  expect step.cancel == [small("a")] and step.download == []
-  worker.note(small("a"), :canceled, at(11ms))
-  expect worker.step(at(11ms)).download == [small("b")]
+  expect step.cancel == [small_file("a")] and step.download == []
+  worker.note(small_file("a"), :canceled, at(11ms))
+  expect worker.step(at(11ms)).download == [small_file("b")]
   expect worker.report(at(11ms)).downloads == Counts { started: 2, canceled: 1 }
 }
 
@@ -88,10 +90,10 @@ test "a download stays while its title is visible in another row" {
 test "a failed picture is tried again later" {
   var worker = worker_of(1, 1, "a")
   _ = worker.step(at(0s))
-  worker.note(small("a"), :failed, at(2s))
+  worker.note(small_file("a"), :failed, at(2s))
   waiting = worker.step(at(2s))
   expect waiting.download == [] and waiting.wake == at(3s)
-  expect worker.step(at(3s)).download == [small("a")]
+  expect worker.step(at(3s)).download == [small_file("a")]
 }
 
 test "a press does nothing before there are any rows" {
@@ -102,10 +104,10 @@ test "a press does nothing before there are any rows" {
 
 test "the titles beside the view are fetched before any sharp picture" {
   var worker = worker_of(1, 1, "abc d", lanes: 1)
-  expect worker.step(at(0ms)).download == [small("a")]
-  expect worker.deliver(small("a"), 50ms).download == [small("b")]
-  expect worker.deliver(small("b"), 100ms).download == [small("d")]
-  expect worker.deliver(small("d"), 150ms).download == [sharp("a")]
+  expect worker.step(at(0ms)).download == [small_file("a")]
+  expect worker.deliver(small("a"), 50ms).download == [small_file("b")]
+  expect worker.deliver(small("b"), 100ms).download == [small_file("d")]
+  expect worker.deliver(small("d"), 150ms).download == [sharp_file("a")]
 }
 
 test "a held button moves the downloads ahead of the view" {
@@ -116,52 +118,53 @@ test "a held button moves the downloads ahead of the view" {
   }
 
   left_behind = worker.step(at(100ms)).cancel
-  expect left_behind == [small("a"), small("b"), small("c"), small("d")]
-  for picture in left_behind { worker.note(picture, :canceled, at(100ms)) }
-  expect worker.step(at(100ms)).download == [small("k"), small("l"), small("m"), small("n")]
+  expect left_behind == [small_file("a"), small_file("b"), small_file("c"), small_file("d")]
+  for file in left_behind { worker.note(file, :canceled, at(100ms)) }
+  expect worker.step(at(100ms)).download
+    == [small_file("k"), small_file("l"), small_file("m"), small_file("n")]
 }
 
 test "a download that was left behind after a long wait moves the aim further ahead" {
   var worker = worker_of(1, 1, "abcdefghijklmnop", lanes: 1)
   _ = worker.step(at(0ms))
   for time in [1600ms, 1700ms] { worker.change(:press(:right), at(time)) }
-  expect worker.step(at(1700ms)).cancel == [small("a")]
-  worker.note(small("a"), :canceled, at(1700ms))
-  expect worker.step(at(1700ms)).download == [small("i")]
+  expect worker.step(at(1700ms)).cancel == [small_file("a")]
+  worker.note(small_file("a"), :canceled, at(1700ms))
+  expect worker.step(at(1700ms)).download == [small_file("i")]
 }
 
 test "a row that stands still gets the helper and the next free lane, and cancels nothing" {
   var worker = worker_of(2, 2, "abcdefghijklmnop", lanes: 2)
   for time in [0ms, 100ms] { worker.change(:press(:right), at(time)) }
-  expect worker.step(at(100ms)).download == [small("f"), small("g")]
+  expect worker.step(at(100ms)).download == [small_file("f"), small_file("g")]
 
   worker.change(:set_row(1, plain(2), titles("12")), at(110ms))
   expect worker.step(at(110ms)).cancel == []
-  expect worker.deliver(small("f"), 200ms).download == [small("1")]
+  expect worker.deliver(small("f"), 200ms).download == [small_file("1")]
 
-  worker.note(small("g"), :downloaded(empty()), at(300ms))
-  expect worker.deliver(small("1"), 300ms).download == [small("2")]
+  worker.note(small_file("g"), :downloaded(empty()), at(300ms))
+  expect worker.deliver(small("1"), 300ms).download == [small_file("2")]
 }
 
 test "sharp pictures wait until the viewer is at rest, and go on while they're in view" {
   var worker = worker_of(2, 1, "ab")
   _ = worker.step(at(0ms))
-  expect worker.deliver(small("a"), 50ms).download == [sharp("a")]
+  expect worker.deliver(small("a"), 50ms).download == [sharp_file("a")]
   worker.change(:press(:right), at(60ms))
   expect worker.deliver(small("b"), 70ms).download == []
 
   moving = worker.step(at(70ms))
   expect moving.cancel == [] and moving.wake == at(360ms)
-  expect worker.step(at(360ms)).download == [sharp("b")]
+  expect worker.step(at(360ms)).download == [sharp_file("b")]
 }
 
 test "once the input has ended, only the visible tiles are finished" {
   var worker = worker_of(1, 1, "abc")
-  expect worker.step(at(0ms)).download == [small("a"), small("b")]
+  expect worker.step(at(0ms)).download == [small_file("a"), small_file("b")]
   worker.end_input()
-  expect worker.step(at(0ms)).cancel == [small("b")] and not worker.is_done()
-  worker.note(small("b"), :canceled, at(0ms))
-  worker.note(small("a"), :failed, at(0ms))
+  expect worker.step(at(0ms)).cancel == [small_file("b")] and not worker.is_done()
+  worker.note(small_file("b"), :canceled, at(0ms))
+  worker.note(small_file("a"), :failed, at(0ms))
   expect worker.step(at(1h)).wake is none and worker.is_done()
 }
 
@@ -169,14 +172,14 @@ test "once the input has ended, only the visible tiles are finished" {
 fn leaving_a(received: u32) -> Worker {
   var worker = worker_of(1, 1, "abcdefgh", lanes: 1)
   _ = worker.step(at(0ms))
-  worker.note(small("a"), :progress(Progress { received, size: 100 }), at(90ms))
+  worker.note(small_file("a"), :progress(Progress { received, size: 100 }), at(90ms))
   worker.change(:focus(tile(0, 6)), at(90ms))
   worker
 }
 
 test "an abandoned download is finished if it's close, and kept for later" {
   var far = leaving_a(10), close = leaving_a(90)
-  expect far.step(at(90ms)).cancel == [small("a")]
+  expect far.step(at(90ms)).cancel == [small_file("a")]
   expect close.step(at(90ms)).cancel == []
   expect close.deliver(small("a"), 100ms).drawing.load?.picture == small("a")
   expect close.painted_tiles(100ms) == []
@@ -189,7 +192,7 @@ test "an abandoned download is finished if it's close, and kept for later" {
 test "an abandoned download that stalls is canceled after all" {
   var worker = leaving_a(99)
   expect worker.step(at(90ms)).wake == at(290ms)
-  expect worker.step(at(290ms)).cancel == [small("a")]
+  expect worker.step(at(290ms)).cancel == [small_file("a")]
 }
 
 test "an abandoned download goes on if the viewer comes back" {
@@ -202,7 +205,7 @@ test "an abandoned download goes on if the viewer comes back" {
 test "a download for a title that's in no row isn't finished, however close it is" {
   var worker = leaving_a(99)
   worker.change(:set_row(0, plain(1), titles("xyz")), at(90ms))
-  expect worker.step(at(90ms)).cancel == [small("a")]
+  expect worker.step(at(90ms)).cancel == [small_file("a")]
 }
 
 // The budget has room for one small picture, which is the visible title's.
@@ -211,33 +214,31 @@ test "nor is one whose picture would have no room" {
   _ = worker.step(at(0ms))
   _ = worker.deliver(small("a"), 10ms)
   worker.change(:focus(tile(0, 6)), at(10ms))
-  expect worker.step(at(10ms)).download == [small("g")]
+  expect worker.step(at(10ms)).download == [small_file("g")]
 
-  worker.note(small("g"), :progress(Progress { received: 99, size: 100 }), at(20ms))
+  worker.note(small_file("g"), :progress(Progress { received: 99, size: 100 }), at(20ms))
   worker.change(:focus(tile(0, 0)), at(20ms))
-  expect worker.step(at(20ms)).cancel == [small("g")]
+  expect worker.step(at(20ms)).cancel == [small_file("g")]
 }
 
 test "the row that was just left doesn't keep its lanes from the row that's now in view" {
   var worker = worker_of(2, 1, "ab cd ef", lanes: 2)
-  expect worker.step(at(0ms)).download == [small("a"), small("b")]
+  expect worker.step(at(0ms)).download == [small_file("a"), small_file("b")]
   worker.change(:press(:down), at(10ms))
-  expect worker.step(at(10ms)).cancel == [small("a"), small("b")]
+  expect worker.step(at(10ms)).cancel == [small_file("a"), small_file("b")]
 }
 
 test "nor does a title that a short jump has just left" {
   var worker = worker_of(2, 1, "abcdef", lanes: 2)
   _ = worker.step(at(0ms))
   worker.change(:focus(tile(0, 2)), at(10ms))
-  expect worker.step(at(10ms)).cancel == [small("a"), small("b")]
+  expect worker.step(at(10ms)).cancel == [small_file("a"), small_file("b")]
 }
 
 // At 100 ms the helper takes "a", and the file of "b" has to wait.
 fn decoding_a() -> Worker {
   var worker = worker_of(1, 1, "abcdefgh", lanes: 2)
-  for picture in worker.step(at(0ms)).download {
-    worker.note(picture, :downloaded(empty()), at(100ms))
-  }
+  for file in worker.step(at(0ms)).download { worker.note(file, :downloaded(empty()), at(100ms)) }
 
   expect worker.step(at(100ms)).decode?.picture == small("a")
   worker
@@ -247,7 +248,7 @@ test "an abandoned file that's waiting for the helper gives its lane to a visibl
   var worker = decoding_a()
   worker.change(:focus(tile(0, 6)), at(110ms))
   step = worker.step(at(110ms))
-  expect step.cancel == [small("b")] and step.download == [small("g")]
+  expect step.cancel == [small_file("b")] and step.download == [small_file("g")]
   expect worker.report(at(110ms)).downloads == Counts { started: 3, canceled: 1 }
 }
 
@@ -259,23 +260,23 @@ test "an abandoned file that's in nobody's way waits 200 ms for the helper" {
   expect step.cancel == [] and step.wake == at(310ms)
 
   var in_time = copy worker
-  in_time.note(small("a"), :decoded(empty()), at(309ms))
+  in_time.note(small_file("a"), :decoded(empty()), at(309ms))
   expect in_time.step(at(309ms)).decode?.picture == small("b")
-  expect worker.step(at(310ms)).cancel == [small("b")]
+  expect worker.step(at(310ms)).cancel == [small_file("b")]
 }
 
 test "the helper is stopped after 200 ms, if a visible title's file is waiting for it" {
   var worker = decoding_a()
   worker.change(:focus(tile(0, 6)), at(110ms))
   _ = worker.step(at(110ms))
-  worker.note(small("g"), :downloaded(empty()), at(210ms))
+  worker.note(small_file("g"), :downloaded(empty()), at(210ms))
   waiting = worker.step(at(309ms))
   expect waiting.cancel == [] and waiting.wake == at(310ms)
 
   // The next file has to wait until the helper has stopped, or has answered after all.
   stopping = worker.step(at(310ms))
-  expect stopping.cancel == [small("a")] and stopping.decode is none
-  worker.note(small("a"), each(News.canceled, :decoded(empty())), at(311ms))
+  expect stopping.cancel == [small_file("a")] and stopping.decode is none
+  worker.note(small_file("a"), each(News.canceled, :decoded(empty())), at(311ms))
   expect worker.step(at(311ms)).decode?.picture == small("g")
 }
 
@@ -284,37 +285,38 @@ test "the helper isn't stopped until a visible title needs it" {
   worker.change(:focus(tile(0, 6)), at(110ms))
   _ = worker.step(at(110ms))
   expect worker.step(at(5s)).cancel == []
-  worker.note(small("g"), :downloaded(empty()), at(5s))
-  expect worker.step(at(5s)).cancel == [small("a")]
+  worker.note(small_file("g"), :downloaded(empty()), at(5s))
+  expect worker.step(at(5s)).cancel == [small_file("a")]
 }
 
 test "the helper is stopped for a sharp picture that needs its lane too" {
   var worker = worker_of(1, 1, "a", lanes: 1)
   _ = worker.step(at(0ms))
-  worker.note(small("a"), :downloaded(empty()), at(10ms))
+  worker.note(small_file("a"), :downloaded(empty()), at(10ms))
   worker.change(:set_row(0, plain(1), titles("b")), at(10ms))
   _ = worker.step(at(10ms))
-  worker.note(small("a"), :decoded(empty()), at(10ms))
-  expect worker.step(at(10ms)).download == [small("b")]
-  worker.note(small("b"), :downloaded(empty()), at(20ms))
+  worker.note(small_file("a"), :decoded(empty()), at(10ms))
+  expect worker.step(at(10ms)).download == [small_file("b")]
+  worker.note(small_file("b"), :downloaded(empty()), at(20ms))
   expect worker.step(at(20ms)).decode?.picture == small("b")
 
   worker.change(:set_row(0, plain(1), titles("a")), at(30ms))
-  expect worker.step(at(30ms)).cancel == [] and worker.step(at(230ms)).cancel == [small("b")]
+  expect worker.step(at(30ms)).cancel == [] and worker.step(at(230ms)).cancel == [small_file("b")]
 }
 
 test "after a turn, the row that was left gives its lanes to the blank tiles" {
   var worker = worker_of(2, 1, "ab cde", lanes: 2)
   _ = worker.step(at(0ms))
   for way in [Direction.down, :right] { worker.change(:press(way), at(10ms)) }
-  expect worker.step(at(10ms)).cancel == [small("a"), small("b")]
+  expect worker.step(at(10ms)).cancel == [small_file("a"), small_file("b")]
 }
 
 // The viewer has gone down from "a" to "b", and is at rest by 1 s.
 fn resting_below_a(lanes: Count) -> Worker {
   var worker = worker_of(1, 1, "a bc d", lanes: lanes)
   worker.change(:press(:down), at(0ms))
-  expect worker.step(at(1s)).download == [small("b"), small("d"), small("c"), small("a")]
+  expect worker.step(at(1s)).download
+    == [small_file("b"), small_file("d"), small_file("c"), small_file("a")]
   worker
 }
 
@@ -322,17 +324,107 @@ test "a predicted title only gives way if it has been in view, and no lane is fr
   lanes: Count = each(4, 5)
   var worker = resting_below_a(lanes)
   worker.change(:set_row(1, plain(1), titles("xc")), at(1s))
-  expect worker.step(at(1s)).cancel.map(picture => picture.card.title)
+  expect worker.step(at(1s)).cancel.map(file => file.title)
     == titles(if lanes == 4 { "ba" } else { "b" })
 }
 
 test "a title that was flown past keeps a blank tile's file from the helper for only 200 ms" {
   var worker = resting_below_a(4)
-  worker.note(small("a"), :downloaded(empty()), at(1s))
+  worker.note(small_file("a"), :downloaded(empty()), at(1s))
   expect worker.step(at(1s)).decode?.picture == small("a") and worker.step(at(2s)).cancel == []
 
-  worker.note(small("b"), :downloaded(empty()), at(2s))
+  worker.note(small_file("b"), :downloaded(empty()), at(2s))
   waiting = worker.step(at(2s))
   expect waiting.cancel == [] and waiting.wake == at(2200ms)
-  expect worker.step(at(2200ms)).cancel == [small("a")]
+  expect worker.step(at(2200ms)).cancel == [small_file("a")]
+}
+
+const banner_a = in_shape(small("a"), banner)
+const poster_a = in_shape(small("a"), poster)
+
+// The words are for a banner, a poster and a plain row, which all fit on the screen.
+fn mixed_worker(words: Str, lanes: Count = 4, total: Size = 10_000) -> Worker {
+  shapes: List<Shape> = [banner, poster, plain(1)]
+  var worker = Worker.new(Budget { total, rows: 5, shapes, lanes, max_file: 100 })
+    else panic("the budget is large enough")
+  for index, word in words.words().list() {
+    worker.change(:set_row(index, shapes[index], titles(word)), at(0ms))
+  }
+
+  worker
+}
+
+fn Worker.after(edit self, file: File, news: News, time: Duration) -> Step {
+  @note(file, news, at(time))
+  @step(at(time))
+}
+
+test "a file keeps its lane until it's decoded for every shape, however late one came" {
+  var worker = mixed_worker("a", lanes: 1)
+  expect worker.step(at(0ms)).download == [small_file("a")]
+  worker.change(:set_row(1, poster, titles("a")), at(10ms))
+  expect worker.after(small_file("a"), :downloaded(empty()), 20ms).decode?.picture == banner_a
+  worker.change(:set_row(2, plain(1), titles("a")), at(30ms))
+  for picture in [poster_a, small("a")] {
+    step = worker.after(small_file("a"), :decoded(empty()), 40ms)
+    expect step.decode?.picture == picture and step.download == []
+  }
+
+  expect worker.after(small_file("a"), :decoded(empty()), 50ms).download == [sharp_file("a")]
+}
+
+test "each shape takes its own turn with the helper" {
+  var worker = mixed_worker("a ba")
+  for file in worker.step(at(0ms)).download { worker.note(file, :downloaded(empty()), at(10ms)) }
+  for picture in [banner_a, in_shape(small("b"), poster), poster_a] {
+    expect worker.step(at(10ms)).decode?.picture == picture
+    worker.note(picture.file(), :decoded(empty()), at(10ms))
+  }
+}
+
+test "a download is only abandoned when no shape wants it" {
+  var worker = mixed_worker("a a")
+  _ = worker.step(at(0ms))
+  worker.change(:remove_row(0), at(10ms))
+  expect worker.step(at(10ms)).cancel == [] and worker.step(at(1s)).cancel == []
+
+  var kept = copy worker
+  expect kept.after(small_file("a"), :downloaded(empty()), 1s).decode?.picture == poster_a
+  expect kept.report(at(1s)).downloads == Counts { started: 1 }
+
+  worker.change(:remove_row(0), at(1s))
+  expect worker.step(at(1s)).cancel == [small_file("a")]
+}
+
+test "a decoding makes way for another shape's, and its file is only canceled if none wants it" {
+  var worker = mixed_worker("a a")
+  _ = worker.step(at(0ms))
+  _ = worker.after(small_file("a"), :downloaded(empty()), 10ms)
+  worker.change(:remove_row(0), at(100ms))
+  expect worker.step(at(100ms)).wake == at(300ms)
+  expect worker.step(at(300ms)).cancel == [small_file("a")]
+
+  var kept = copy worker
+  expect kept.after(small_file("a"), :canceled, 301ms).decode?.picture == poster_a
+  expect kept.report(at(301ms)).downloads == Counts { started: 1 }
+
+  worker.change(:remove_row(0), at(301ms))
+  expect worker.after(small_file("a"), :canceled, 301ms).decode is none
+  expect worker.report(at(301ms)).downloads == Counts { started: 1, canceled: 1 }
+}
+
+// That leaves 80 bytes for pictures, and the small ones take 28.
+test "a shared file isn't decoded for a picture that can't fit" {
+  var worker = mixed_worker("z bcde a", lanes: 1, total: 244)
+  worker.change(:set_row(0, banner, []), at(0ms))
+  _ = worker.step(at(0ms))
+  for title in titles("bcde") { _ = worker.deliver(in_shape(small(title), poster), 0ms) }
+  _ = worker.deliver(small("a"), 0ms)
+  for title in titles("bcd") { _ = worker.deliver(in_shape(sharp(title), poster), 0ms) }
+
+  worker.change(:set_row(0, banner, titles("a")), at(0ms))
+  _ = worker.deliver(in_shape(sharp("e"), poster), 0ms)
+  _ = worker.deliver(banner_a, 0ms)
+  last = worker.deliver(sharp("a"), 0ms)
+  expect last.drawing.load?.picture == sharp("a") and last.decode is none and last.download == []
 }
