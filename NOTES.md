@@ -60,6 +60,7 @@
 - A shape wants a file that's on its way if its tile is in view or predicted, it needs that picture
   next, the picture would fit, and it isn't waiting to try again after a failed decoding.
 - A shape whose decoding has failed gets a new download for its next try, once the old file is gone.
+  From when that try is due, the old file has its turn with the helper, so that it goes sooner.
 - No room is set aside for a picture that's on its way. One that no longer fits when it's decoded is
   dropped.
 - A helper's first file keeps its download's place until it's answered or fails. So with one download,

@@ -935,9 +935,32 @@ test "one download serves all of a title's shapes" with scenarios {
   })
 }
 
+test "a file that's missing fails once for all of its shapes" with scenarios {
+  with_tool(() => {
+    worker = start_with_helper(0ms, mixed)
+    report = finish_with(worker, alien_in_three_shapes.replace("alien", "missing"))
+    expect report.contains(" downloads=1 canceled=0 spared=0 failed=1 ")
+  })
+}
+
 fn start_with_odd_banners(kind: Str) -> HostProcess {
   Peers.delay_ms = 60
   start_command("--server {peer_address("art")} --decoder helper-10-0.{kind} {mixed}")
+}
+
+test "a failed decoding only fails its own shape's picture" with scenarios {
+  with_tool(() => {
+    worker = start_with_odd_banners("refused")
+    report = finish_with(worker, alien_in_three_shapes)
+    expect lines_of(worker.stdout(), "paint") == [
+      "paint 1 0 alien small:poster",
+      "paint 2 0 alien small",
+      "paint 1 0 alien sharp:poster",
+      "paint 2 0 alien sharp",
+    ]
+    expect report.ends_with(" downloads=2 canceled=0 spared=0 failed=1 picture_bytes=408000")
+    expect worker.stderr().contains("no small:banner picture for alien: ")
+  })
 }
 
 test "a banner that hangs makes way for its title's other shape, which keeps the file"

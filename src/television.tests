@@ -2,23 +2,31 @@
 // helper. The model is written from README.md, and checks the rules in NOTES.md at every command.
 import random
 import ./abandon { Progress }
-import ./artwork { Card, Picture, Quality }
+import ./artwork { Card, Count, File, Picture, Quality, Shape }
 import ./budget { Budget }
-import ./helpers { at, plain, tile, tiny }
-import ./layout { Direction, Tile }
-import ./worker { Change, Drawing, Step, Worker }
+import ./helpers { at, banner, plain, poster, tile }
+import ./layout { Direction, Tile, nowhere }
+import ./worker { Change, Drawing, News, Step, Worker }
 
-const columns = 3
-const rows = 2
 const lanes = 3
 const max_file = 10
 const longest_row = 13
 
-// That's all of the budget that isn't for the screen's pictures.
-const work_bytes = lanes * max_file + 2 * 16
+// The work is all of the budget that isn't for the screen's pictures.
+table Page | height: Count | work_bytes: Size          | screenful_bytes: Size | title_count: Size {
+  plain    | 2             | lanes * max_file + 2 * 16 | 2 * 12                | 20
+  mixed    | 4             | lanes * max_file + 2 * 32 | 4 * 16                | 10
+}
 
-data Row { cards: List<Card>, column: Int }
-type Fetch = running | canceled | waiting_for_helper | with_helper | stopping_helper
+fn Page.shapes(self) -> List<Shape> {
+  match self {
+    :plain => [plain(3)]
+    :mixed => [plain(4), banner, Shape { ..poster, columns: 2, height: 3 }]
+  }
+}
+
+data Row { shape: Shape, cards: List<Card>, column: Int }
+type Fetch = running | canceled | waiting_for_helper | with_helper | stopping_helper | returned
 
 // A jump has no direction.
 data Move { direction: Direction?, at: Duration }
@@ -26,6 +34,7 @@ data Failure { at: Duration, delay: Duration }
 
 type Television {
   worker: Worker,
+  page: Page,
   budget: Int,
   now: Duration = 0ms,
   wake: MonotonicTime? = none,
@@ -33,23 +42,29 @@ type Television {
   row: Int = 0,
   loaded: Set<Picture> = Set(),
   painted: Map<Tile, Picture> = Map(),
-  fetches: Map<Picture, Fetch> = Map(),
+  fetches: Map<File, Fetch> = Map(),
+  decoding: Picture? = none,      // the last that the helper was given
+  spoiled: Set<Picture> = Set(),  // these have failed with a file that's still there
   has_helper_answered: Bool = false,
-  left_behind: Map<Picture, Duration> = Map(),  // since when, for those that are being fetched
+  left_behind: Map<File, Duration> = Map(),  // since when, for those that are being fetched
   seen: Set<Card> = Set(),
   moves: List<Move> = [],
+  failed_files: Map<File, Failure> = Map(),
   failures: Map<Picture, Failure> = Map(),
   blank_time: Duration = 0ms,
 }
 
-fn Television.new(picture_bytes: Size) -> Television {
-  total = work_bytes + picture_bytes
-  limits = Budget { total, rows, shapes: [plain(columns)], lanes, max_file }
-  Television { worker: Worker.new(limits) else panic("it holds a screenful"), budget: total }
+fn Television.new(page: Page, memory: Memory) -> Television {
+  total = page.work_bytes + page.screenful_bytes + memory.spare_bytes
+  limits = Budget { total, rows: page.height, shapes: page.shapes(), lanes, max_file }
+  Television { worker: Worker.new(limits) else panic("it holds a screenful"), page, budget: total }
 }
 
 fn small(card: Card) -> Picture { Picture { card, quality: :small } }
-fn file_for(picture: Picture) -> Text { "{picture.quality}/{picture.card.title}" }
+
+fn Television.pictures_from(self, file: File) -> List<Picture> {
+  @page.shapes().map(shape => file.picture(shape.format))
+}
 
 // How many places a window has to scroll to show a position.
 fn scroll_to(position: Int, focus: Int, count: Int, window: Int) -> Int {
@@ -57,12 +72,21 @@ fn scroll_to(position: Int, focus: Int, count: Int, window: Int) -> Int {
   max(max(first - position, position - (first + window - 1)), 0)
 }
 
+// How many rows have to scroll to show one. The page is laid out as a list of its plain heights.
+fn Television.rows_to(self, index: Int, focus: Int) -> Int {
+  var bands = List<Int>()
+  for number, row in @rows { bands.grow_by(row.shape.height, number) }
+  top = bands.find(focus) else panic("the focus is on a row")
+  on_screen = bands.first_items(top + @page.height).last_items(@page.height)
+  on_screen.map(number => (number - index).abs()).min() else panic("that row is on the screen")
+}
+
 fn Television.tiles(self) -> List<(Tile, Card, Int)> {
   var tiles = List<(Tile, Card, Int)>()
   for index, row in @rows {
+    rows_away = @rows_to(index, @row)
     for column, card in row.cards {
-      distance = scroll_to(index, @row, @rows.size, rows)
-        + scroll_to(column, row.column, row.cards.size, columns)
+      distance = rows_away + scroll_to(column, row.column, row.cards.size, row.shape.columns)
       tiles.push((tile(index, column), card, distance))
     }
   }
@@ -75,7 +99,7 @@ fn Television.visible(self) -> Map<Tile, Card> {
 }
 
 fn Television.distance(self, card: Card) -> Int {
-  @tiles().filter(entry => entry.1 == card).map(entry => entry.2).min() else 1000
+  @tiles().filter(entry => entry.1 == card).map(entry => entry.2).min() else nowhere
 }
 
 fn within(position: Int, count: Int) -> Int { max(min(position, count - 1), 0) }
@@ -95,8 +119,8 @@ fn Television.apply(edit self, change: Change) {
   match change {
     :set_row(index, shape, titles) => {
       cards = titles.map(title => Card { title, format: shape.format })
-      if index == @rows.size { @rows.push(Row { cards: [], column: 0 }) }
-      @rows[index] = Row { cards, column: within(@rows[index].column, cards.size) }
+      if index == @rows.size { @rows.push(Row { shape, cards: [], column: 0 }) }
+      @rows[index] = Row { shape, cards, column: within(@rows[index].column, cards.size) }
     }
     :remove_row(index) => {
       @rows.remove(index)
@@ -118,6 +142,9 @@ fn Television.apply(edit self, change: Change) {
   to = @focus()
   if change is :set_row(_, _, _) | :remove_row(_) {
     @failures.retain((picture, _) => @rows.any(row => row.cards.has(picture.card)))
+    @failed_files.retain(
+      (file, _) => @rows.any(row => row.cards.any(card => card.title == file.title))
+    )
     @seen.retain(card => @rows.any(row => row.cards.has(card)))
   } else if to != from {
     @moves.push(Move { direction: neighbors.get(to), at: @now })
@@ -128,6 +155,8 @@ fn Television.apply(edit self, change: Change) {
   @painted.retain((place, picture) => visible.get(place) == picture.card)
   @seen.extend(visible.values())
 }
+
+fn Television.picture_bytes(self) -> Int { @loaded.keys().sum(picture => picture.bytes()) }
 
 fn Television.draw(edit self, drawing: Drawing) {
   visible = @visible()
@@ -152,8 +181,8 @@ fn Television.draw(edit self, drawing: Drawing) {
     expect @loaded.add(load.picture)
   }
 
-  bytes = @loaded.keys().sum(picture => if picture.quality is :small { 4 } else { 16 })
-  expect bytes + work_bytes <= @budget and bytes == @worker.report(at(@now)).picture_bytes
+  bytes = @picture_bytes()
+  expect bytes + @page.work_bytes <= @budget and bytes == @worker.report(at(@now)).picture_bytes
 }
 
 fn Television.is_flying_along_row(self) -> Bool {
@@ -164,38 +193,63 @@ fn Television.is_flying_along_row(self) -> Bool {
     and @now - last.at < 300ms
 }
 
-fn Television.needs_download(self, picture: Picture) -> Bool {
-  if @failures.get(picture) is some(failure) and @now < failure.at + failure.delay { return false }
+fn Television.is_due(self, failure: Failure?) -> Bool {
+  last = failure else return true
+  @now >= last.at + last.delay
+}
 
-  not @loaded.has(picture) and not @fetches.has(picture)
+fn Television.lacks(self, picture: Picture) -> Bool {
+  not @loaded.has(picture)
+    and @is_due(@failures.get(picture))
+    and @is_due(@failed_files.get(picture.file()))
+}
+
+fn Television.needs_download(self, picture: Picture) -> Bool {
+  @lacks(picture) and not @fetches.has(picture.file())
+}
+
+fn Television.needs_helper(self, picture: Picture) -> Bool {
+  fetch = @fetches.get(picture.file())
+  @lacks(picture)
+    and (fetch == :waiting_for_helper or (fetch == :with_helper and @decoding != picture))
+}
+
+// The pictures that blank tiles are waiting to have made from this file.
+fn Television.waiting_for(self, file: File) -> List<Picture> {
+  @visible().map((_, card) => small(card)).filter(picture => {
+    picture.file() == file and @lacks(picture) and not @spoiled.has(picture)
+  })
 }
 
 // The free lanes and the helper go first to the other rows' visible tiles, in reading order.
 fn Television.check_standing_rows(self, step: Step) {
-  var standing = List<Picture>()
+  var standing = List<Picture>(), needed = List<File>()
   for place, card in @visible() {
-    if place.row != @row { standing.push_unique(small(card)) }
+    if place.row == @row { continue }
+
+    standing.push(small(card))
+    if @needs_download(small(card)) { needed.push_unique(small(card).file()) }
   }
 
-  needed = standing.filter(picture => @needs_download(picture))
   first = needed.first_items(lanes - @fetches.size)
-  expect step.download.first_items(first.size) == first.map(picture => picture.file())
-  expect not standing.any(picture => step.cancel.has(picture.file()))
+  expect step.download.first_items(first.size) == first
 
   if step.decode is some(encoded)
-      and standing.first_where(picture => @fetches.get(picture) == :waiting_for_helper)
-        is some(next) {
-    expect encoded.picture == next
+      and standing.first_where(picture => @needs_helper(picture)) is some(next) {
+    expect encoded.picture.file() == next.file()
+    expect encoded.picture == next or @spoiled.has(next)
   }
 }
 
 fn Television.would_show(self, card: Card, focus: Tile) -> Bool {
   for index, row in @rows {
-    if scroll_to(index, focus.row, @rows.size, rows) > 0 { continue }
+    if @rows_to(index, focus.row) > 0 { continue }
 
     focused = if index == focus.row { focus.column } else { row.column }
     for column, other in row.cards {
-      if other == card and scroll_to(column, focused, row.cards.size, columns) == 0 { return true }
+      if other == card and scroll_to(column, focused, row.cards.size, row.shape.columns) == 0 {
+        return true
+      }
     }
   }
 
@@ -229,70 +283,112 @@ fn Television.is_aside(self, card: Card) -> Bool {
   })
 }
 
-fn Television.keeps_a_tile_blank(self, picture: Picture) -> Bool {
+fn Television.keeps_a_tile_blank(self, file: File) -> Bool {
   @visible().any((_, card) => {
-    @needs_download(small(card))
-      or (@fetches[picture] is :with_helper and @fetches.get(small(card)) == :waiting_for_helper)
+    @needs_download(small(card)) or (@fetches[file] is :with_helper and @needs_helper(small(card)))
   })
 }
 
 // A title that's just aside may be fetched. But if it's been in view, it was flown past, and no
 // blank tile may be kept waiting for it.
+fn Television.is_left_behind(self, picture: Picture) -> Bool {
+  is_in_the_way = @seen.has(picture.card) and @keeps_a_tile_blank(picture.file())
+  not @is_here_or_ahead(picture.card) and (is_in_the_way or not @is_aside(picture.card))
+}
+
+// A decoding is for one shape. Otherwise a file is for all those that don't have their picture.
 fn Television.note_left_behind(edit self) {
-  pictures = @fetches.keys().filter(picture => {
-    is_in_the_way = @seen.has(picture.card) and @keeps_a_tile_blank(picture)
-    not @is_here_or_ahead(picture.card) and (is_in_the_way or not @is_aside(picture.card))
+  files = @fetches.keys().filter(file => {
+    if @fetches[file] is :with_helper and @decoding is some(picture) {
+      return @is_left_behind(picture)
+    }
+
+    @pictures_from(file).all(picture => @loaded.has(picture) or @is_left_behind(picture))
   })
 
-  @left_behind = Map.of(pictures, picture => (picture, @left_behind.get(picture) else @now))
+  @left_behind = Map.of(files, file => (file, @left_behind.get(file) else @now))
 }
 
 // The worker does nothing more until `time`, so what it has left running is in the way until then.
 fn Television.check_left_behind(self, time: Duration) {
-  for picture, since in @left_behind {
+  for file, since in @left_behind {
     if time - since <= 200ms { continue }
 
-    expect @fetches[picture] is not :running | :waiting_for_helper
-    if @fetches[picture] is :with_helper {
-      expect not @visible().any((_, card) => @is_held_up(card))
-    }
+    expect @fetches[file] is not :running | :waiting_for_helper
+    if @fetches[file] is :with_helper { expect not @visible().any((_, card) => @is_held_up(card)) }
   }
 }
 
+// On a mixed page, a sharp file may be another shape's alone, unless this one is ready for it.
 fn Television.is_held_up(self, card: Card) -> Bool {
+  sharp = Picture { card, quality: :sharp }
+  is_ready = @is_next(sharp) and @picture_bytes() + sharp.bytes() + @page.work_bytes <= @budget
   @needs_download(small(card))
-    or @fetches.any((picture, fetch) => picture.card == card and fetch is :waiting_for_helper)
+    or @needs_helper(small(card))
+    or (@needs_helper(sharp) and (@page is :plain or is_ready))
 }
 
-fn Television.cancel(edit self, picture: Picture) {
-  expect not @would_show(picture.card, @focus())
-  match @fetches[picture] {
-    :running => @fetches[picture] = :canceled
-    :waiting_for_helper => @fetches.swap_remove(picture)
-    :with_helper => @fetches[picture] = :stopping_helper
-    :canceled | :stopping_helper => panic("nothing is canceled twice")
+fn Television.cancel(edit self, file: File) {
+  if @fetches[file] is :with_helper {
+    expect @decoding is some(picture) and not @would_show(picture.card, @focus())
+  } else {
+    expect @waiting_for(file).is_empty()
+    expect @pictures_from(file).any(picture => not @would_show(picture.card, @focus()))
   }
+
+  match @fetches[file] {
+    :running => @fetches[file] = :canceled
+    :waiting_for_helper => @drop(file)
+    :with_helper => @fetches[file] = :stopping_helper
+    :canceled | :stopping_helper | :returned => panic("nothing is canceled twice")
+  }
+}
+
+fn Television.drop(edit self, file: File) {
+  @fetches.swap_remove(file)
+  @spoiled.retain(picture => picture.file() != file)
+}
+
+// No command says whether a file was kept for another shape, so this has to look.
+fn Television.keep_or_drop(edit self, file: File, step: Step) {
+  if step.cancel.has(file) or (@worker.transfers.active.has(file) and not step.download.has(file)) {
+    expect @tiles().any(entry => entry.1.title == file.title and @decoding?.card != entry.1)
+    @fetches[file] = :waiting_for_helper
+  } else {
+    expect @waiting_for(file).all(picture => @decoding == picture)
+    @drop(file)
+  }
+}
+
+fn Television.is_next(self, picture: Picture) -> Bool {
+  @lacks(picture) and (picture.quality is :small or @loaded.has(small(picture.card)))
 }
 
 fn Television.start_work(edit self, step: Step) {
   for file in step.download {
-    picture = file.picture(tiny)
-    expect not @loaded.has(picture) and @fetches.put(picture, :running) is none
-    expect picture.quality is :small or @loaded.has(small(picture.card))
+    expect @pictures_from(file)
+      .any(picture => @distance(picture.card) < nowhere and @is_next(picture))
+    expect @fetches.put(file, :running) is none
   }
 
   expect @fetches.size <= lanes
   if step.decode is some(encoded) {
     expect not @fetches.any((_, fetch) => fetch is :with_helper | :stopping_helper)
-    expect encoded.file.value == file_for(encoded.picture).bytes
-    expect @fetches.put(encoded.picture, :with_helper) == :waiting_for_helper
+    expect @lacks(encoded.picture) and not @spoiled.has(encoded.picture)
+    expect encoded.file.value == "{encoded.picture.file()}".bytes
+    expect @fetches.put(encoded.picture.file(), :with_helper) == :waiting_for_helper
+    @decoding = encoded.picture
   }
 }
 
 fn Television.step(edit self) {
   step = @worker.step(at(@now))
   @draw(step.drawing)
-  for file in step.cancel { @cancel(file.picture(tiny)) }
+  if @decoding is some(picture) and @fetches.get(picture.file()) == :returned {
+    @keep_or_drop(picture.file(), step)
+  }
+
+  for file in step.cancel { @cancel(file) }
   if @is_flying_along_row() { @check_standing_rows(step) }
   @start_work(step)
   @note_left_behind()
@@ -313,37 +409,61 @@ fn Television.wait(edit self, time: Duration) {
   }
 }
 
-// Has a download or the helper finish what it's doing.
-fn Television.finish(edit self, picture: Picture, works: Bool) {
-  match @fetches[picture] {
-    :waiting_for_helper => {}
-    :running | :canceled if works => {
-      @fetches[picture] = :waiting_for_helper
-      @worker.note(picture.file(), :downloaded(Frozen.of(copy file_for(picture).bytes)), at(@now))
-    }
-    :with_helper | :stopping_helper if works => {
-      @fetches.swap_remove(picture)
-      @failures.swap_remove(picture)
-      @has_helper_answered = true
-      @worker.note(
-        picture.file(),
-        :decoded(Frozen.of(copy "pixels of file {picture}".bytes)),
-        at(@now),
-      )
-    }
-    else => {
-      // A helper isn't stopped before its first answer, so it has broken or run out of time.
-      fetch = @fetches.swap_remove(picture)
-      was_canceled = fetch == :canceled or (fetch == :stopping_helper and @has_helper_answered)
-      if fetch is some(:with_helper | :stopping_helper) { @has_helper_answered = false }
-      if not was_canceled {
-        delay = @failures.get(picture).map(last => min(last.delay * 2, 1m)) else 1s
-        @failures[picture] = Failure { at: @now, delay }
-      }
+fn Television.failure_after(self, last: Failure?) -> Failure {
+  Failure { at: @now, delay: last.map(failure => min(failure.delay * 2, 1m)) else 1s }
+}
 
-      @worker.note(picture.file(), if was_canceled { :canceled } else { :failed }, at(@now))
+// Has a download or the helper finish what it's doing.
+fn Television.finish(edit self, file: File, works: Bool) {
+  news = match @fetches[file] {
+    :waiting_for_helper | :returned => return
+    :running | :canceled => @finish_download(file, works)
+    :with_helper | :stopping_helper => @finish_decoding(file, works)
+  }
+
+  @worker.note(file, news, at(@now))
+}
+
+fn Television.finish_download(edit self, file: File, works: Bool) -> News {
+  if works {
+    @fetches[file] = :waiting_for_helper
+    return :downloaded(Frozen.of(copy "{file}".bytes))
+  }
+
+  if @fetches.swap_remove(file) == :canceled { return :canceled }
+
+  @failed_files[file] = @failure_after(@failed_files.get(file))
+  for picture in @pictures_from(file) {
+    if @failures.get(picture) is some(last) and @is_due(last) {
+      @failures[picture] = @failure_after(last)
     }
   }
+
+  :failed
+}
+
+fn Television.finish_decoding(edit self, file: File, works: Bool) -> News {
+  picture = @decoding else panic("the helper was given a picture")
+  was_stopped = @fetches.put(file, :returned) == :stopping_helper
+
+  // A helper isn't stopped before its first answer, so it has broken or run out of time.
+  had_answered = replace(edit @has_helper_answered, works)
+  if was_stopped and had_answered and not works { return :canceled }
+
+  of_file = @failed_files.swap_remove(file)
+  last = @failures.swap_remove(picture) else of_file
+  if works {
+    return :decoded(Frozen.of(copy "pixels of file {picture}".bytes))
+  }
+
+  @failures[picture] = @failure_after(last)
+  @spoiled.add(picture)
+  :failed
+}
+
+fn Television.random_shape(self, edit rng: random.Rng) -> Shape {
+  shapes = @page.shapes()
+  shapes[rng.below(shapes.size)]
 }
 
 fn Television.random_change(self, edit rng: random.Rng, held: Direction) -> Change {
@@ -351,11 +471,10 @@ fn Television.random_change(self, edit rng: random.Rng, held: Direction) -> Chan
   match rng.below(12) {
     0 if index < @rows.size => :remove_row(index)
     1 if index < @rows.size => :focus(tile(index, rng.below(max(@rows[index].cards.size, 1))))
-    0..=3 => :set_row(
-      index,
-      plain(columns),
-      List.filled_by(rng.below(longest_row + 1), _ => "t{rng.below(20)}"),
-    )
+    0..=3 => {
+      titles = List.filled_by(rng.below(longest_row + 1), _ => "t{rng.below(@page.title_count)}")
+      :set_row(index, @random_shape(edit rng), titles)
+    }
     else => :press(held)
   }
 }
@@ -369,11 +488,11 @@ fn Television.play(edit self, seed: u64) {
       1..=3 => @apply(@random_change(edit rng, held))
       4 => @wait(1ms * rng.below(400))
       5..=6 => @wait(1ms * rng.below(30))
-      7 => if busy is some(picture) and @fetches[picture] is :running | :canceled {
+      7 => if busy is some(file) and @fetches[file] is :running | :canceled {
         progress = Progress { received: u32(rng.below(max_file + 1)), size: max_file }
-        @worker.note(picture.file(), :progress(progress), at(@now))
+        @worker.note(file, :progress(progress), at(@now))
       }
-      else => if busy is some(picture) { @finish(picture, works: rng.below(8) > 0) }
+      else => if busy is some(file) { @finish(file, works: rng.below(8) > 0) }
     }
   }
 }
@@ -383,23 +502,24 @@ fn Television.settle(edit self) {
   @wait(2m)
   for _ in 0..200 {
     if @fetches.is_empty() and @wake is none { return }
-    for picture in @fetches.keys() { @finish(picture, works: true) }
+    for file in @fetches.keys() { @finish(file, works: true) }
     @wait(10ms)
   }
 
   panic("the worker never stops fetching")
 }
 
-// The first only holds a screenful of small pictures, and the last holds every picture.
-table Memory | bytes: Size {
-  least      | 24
-  tight      | 44
-  modest     | 100
-  ample      | 400
+// The first only holds a screenful of small pictures, and the last holds it sharp with room to
+// spare.
+table Memory | spare_bytes: Size {
+  least      | 0
+  tight      | 20
+  modest     | 76
+  ample      | 376
 }
 
-test "every rule holds, whatever the viewer and the network do" (seed: u64, memory: Memory) {
-  var television = Television.new(memory.bytes)
+fn check_every_rule(page: Page, seed: u64, memory: Memory) {
+  var television = Television.new(page, memory)
   television.play(seed)
   television.settle()
 
@@ -411,35 +531,72 @@ test "every rule holds, whatever the viewer and the network do" (seed: u64, memo
   expect television.worker.report(at(television.now)).blanks.total == television.blank_time
 }
 
-// The viewer lets go, and these pictures always time out, either in a download or with the helper.
-fn Television.outlast(edit self, edit rng: random.Rng, hangs: Map<Picture, Fetch>) {
+test "every rule holds, whatever the viewer and the network do" (seed: u64, memory: Memory) {
+  check_every_rule(:plain, seed, memory)
+}
+
+test "and however the shapes are mixed" (seed: u64, memory: Memory) {
+  check_every_rule(:mixed, seed, memory)
+}
+
+// These always time out.
+data Hangs { downloads: Set<File> = Set(), decodings: Set<Picture> = Set() }
+
+// The viewer lets go, and only those fail.
+fn Television.outlast(edit self, edit rng: random.Rng, hangs: Hangs) {
   time_limit = 1s * (10 + rng.below(80))
   for _ in 0..100 {
     @wait(time_limit)
-    busy = @fetches.keys().filter(picture => @fetches[picture] is not :waiting_for_helper)
-    picture = rng.choice(busy) else continue
-    @finish(picture, works: hangs.get(picture) != @fetches[picture])
+    busy = @fetches.keys().filter(file => @fetches[file] is not :waiting_for_helper)
+    file = rng.choice(busy) else continue
+    times_out = match @fetches[file] {
+      :running => hangs.downloads.has(file)
+      :with_helper => @decoding is some(picture) and hangs.decodings.has(picture)
+      else => false
+    }
+
+    @finish(file, works: not times_out)
   }
 }
 
-test "no picture that hangs keeps another from its tile" (seed: u64, quality: Quality) {
-  var television = Television.new(Memory.ample.bytes), rng = random.new(seed)
+// On a mixed page, every row has the same titles, so that the shapes share their files.
+fn check_hanging(page: Page, seed: u64, quality: Quality) {
+  var television = Television.new(page, :ample), rng = random.new(seed)
   television.play(seed)
-  for index in 0..max(television.rows.size, rows) {
-    television.apply(
-      :set_row(index, plain(columns), List.filled_by(columns, column => "new{index}-{column}"))
+  for index in 0..max(television.rows.size, page.height) {
+    shape = television.random_shape(edit rng)
+    titles = List.filled_by(
+      shape.columns,
+      column => "new{if page is :plain { index } else { 0 }}-{column}",
     )
+    television.apply(:set_row(index, shape, titles))
   }
 
-  var hangs = Map<Picture, Fetch>()
-  for _, card in television.visible() {
+  var hangs = Hangs {}
+  for card in Set.of(television.visible().values()) {
     if rng.below(4) == 0 { continue }
-    hangs[Picture { card, quality }] = if rng.below(2) == 0 { :running } else { :with_helper }
+
+    picture = Picture { card, quality }
+    if rng.below(2) == 0 {
+      hangs.downloads.add(picture.file())
+    } else {
+      hangs.decodings.add(picture)
+    }
   }
 
   television.outlast(edit rng, hangs)
   for place, card in television.visible() {
     picture = Picture { card, quality }
-    expect hangs.has(picture) or (television.loaded.has(picture) and television.painted.has(place))
+    if hangs.downloads.has(picture.file()) or hangs.decodings.has(picture) { continue }
+
+    expect television.loaded.has(picture) and television.painted.has(place)
   }
+}
+
+test "no picture that hangs keeps another from its tile" (seed: u64, quality: Quality) {
+  check_hanging(:plain, seed, quality)
+}
+
+test "even if they're two shapes of one title" (seed: u64, quality: Quality) {
+  check_hanging(:mixed, seed, quality)
 }

@@ -1,6 +1,7 @@
 // The files that are on their way, from the start of a download to the end of its last decoding.
 import ./abandon { Progress }
 import ./artwork { File, Picture }
+import ./retries { Retries }
 
 // A file or its pixels. These are passed between tasks, and never copied.
 pub type Buffer = Frozen<List<u8>>
@@ -27,6 +28,8 @@ pub data Transfer {
   progress: Progress = Progress {},
   // When it stopped mattering, if it has.
   abandoned: MonotonicTime? = none,
+  // These wait for a new download. Otherwise two shapes that kept timing out could keep the lane.
+  failed: List<Picture> = [],
 }
 
 // A transfer keeps its lane until its file is gone, even while it's being canceled. So the lanes
@@ -134,7 +137,12 @@ pub fn Transfers.is_helper_busy(self) -> Bool {
 }
 
 // If the helper is free, returns the waiting file that comes first in `wanted`, or else any.
-pub fn Transfers.start_decoding(edit self, wanted: [Picture]) -> Encoded? {
+pub fn Transfers.start_decoding(
+  edit self,
+  wanted: [Picture],
+  retries: Retries,
+  now: MonotonicTime,
+) -> Encoded? {
   claim every file: File {
     before = (old @active).get(file)
     if result is some(next) and next.picture.file() == file {
@@ -155,17 +163,26 @@ pub fn Transfers.start_decoding(edit self, wanted: [Picture]) -> Encoded? {
 
   waiting = @active.filter_map((_, transfer) => {
     :downloaded(file) = transfer.stage else return none
-    Encoded { picture: transfer.picture, file }
+    (transfer.turn(wanted, retries, now), Encoded { picture: transfer.picture, file })
   })
 
-  next = try waiting.min_by(encoded => wanted.find(encoded.picture) else wanted.size)
+  (_, next) = try waiting.min_by(((turn, _)) => turn)
   edit transfer = @active[next.picture.file()]
   transfer.stage = :decoding(next.file)
   next
 }
 
+// A picture that has failed can't be tried again until this file is gone. So once its try is due,
+// it lends the file its turn.
+fn Transfer.turn(self, wanted: [Picture], retries: Retries, now: MonotonicTime) -> Int {
+  wanted.find_where(picture => {
+    picture == @picture or (@failed.has(picture) and (retries.due(picture) else now) <= now)
+  }) else wanted.size
+}
+
 pub fn Transfers.note_returned(edit self, file: File, take outcome: Outcome) {
   edit transfer = @active[file]
+  if outcome is :failed { transfer.failed.push(transfer.picture) }
   transfer.stage = match transfer.stage {
     :decoding(contents) | :stopping_helper(contents) => :returned(contents, outcome)
     else => panic("the helper only decodes what it's given")

@@ -29,14 +29,16 @@ test "a canceled download keeps its lane until it has ended" {
 test "the helper gets one file at a time, and the most wanted first" {
   var transfers = started(4, [small("gone"), sharp("a"), small("b")])
   wanted = [small("b"), sharp("a")]
-  expect transfers.start_decoding(wanted) is none
+  expect transfers.start_decoding(wanted, Retries.new(), at(0ms)) is none
   for file in transfers.active.keys() { transfers.note_downloaded(file, bytes(file.title)) }
 
   for picture in [small("b"), sharp("a"), small("gone")] {
-    expect transfers.start_decoding(wanted) == Encoded { picture, file: bytes(picture.card.title) }
-    expect transfers.start_decoding(wanted) is none and transfers.returned() is none
+    expect transfers.start_decoding(wanted, Retries.new(), at(0ms))
+      == Encoded { picture, file: bytes(picture.card.title) }
+    expect transfers.start_decoding(wanted, Retries.new(), at(0ms)) is none
+      and transfers.returned() is none
     transfers.note_returned(picture.file(), :decoded(bytes("pixels")))
-    expect transfers.start_decoding(wanted) is none
+    expect transfers.start_decoding(wanted, Retries.new(), at(0ms)) is none
     expect transfers.returned()?.picture == picture
     expect transfers.returned()?.stage
       == :returned(bytes(picture.card.title), :decoded(bytes("pixels")))

@@ -46,7 +46,7 @@ pub type Worker {
   limits: Budget,
   page: Layout,
   held: Cache,
-  transfers: Transfers,
+  pub readonly transfers: Transfers,
   screen: Screen = Screen.new(),
   forecast: Forecast = Forecast.new(),
   retries: Retries = Retries.new(),
@@ -179,11 +179,14 @@ pub fn Worker.note(edit self, file: File, take news: News, now: MonotonicTime) {
       @counts.canceled += 1
     }
     :failed => {
-      @retries.note_failure(transfer.picture, now)
       @counts.failed += 1
-      if transfer.is_with_helper() { return @transfers.note_returned(file, :failed) }
-
-      @transfers.end(file)
+      if transfer.is_with_helper() {
+        @retries.note_failed_decoding(transfer.picture, now)
+        @transfers.note_returned(file, :failed)
+      } else {
+        @retries.note_failed_download(file, @limits.shapes, now)
+        @transfers.end(file)
+      }
     }
   }
 }
@@ -332,7 +335,7 @@ pub fn Worker.step(edit self, now: MonotonicTime) -> Step {
   kept = wanted.filter(picture => not @must_give_way(picture, now))
   cancel = @review_transfers(kept, now)
   download = @start_downloads(wanted, now)
-  decode = @transfers.start_decoding(wanted)
+  decode = @transfers.start_decoding(wanted, @retries, now)
   wake = if drawing.load is none { @next_wake(wanted, now) } else { now }
   Step { drawing, cancel, download, decode, wake }
 }
@@ -532,7 +535,8 @@ fn Worker.next_in_turn(
 ) -> Picture? {
   if transfer.stage is :decoding(_) | :stopping_helper(_) { return none }
 
-  all = @pictures_from(transfer.picture.file())
+  var all = @pictures_from(transfer.picture.file())
+  all.retain(picture => not transfer.failed.has(picture))
   if not all.any(picture => picture != transfer.picture and @wants_file(picture, wanted, now)) {
     return none
   }
@@ -550,7 +554,7 @@ fn Worker.wants_file(self, picture: Picture, wanted: [Picture], now: MonotonicTi
 }
 
 fn Worker.could_decode(self, picture: Picture, now: MonotonicTime) -> Bool {
-  not @must_wait(@retries.due(picture), now) and @held.can_take(picture, @page)
+  not @must_wait(@retries.decoding_due(picture), now) and @held.can_take(picture, @page)
 }
 
 fn Worker.must_wait(self, next_try: MonotonicTime?, now: MonotonicTime) -> Bool {
@@ -576,7 +580,9 @@ fn Worker.keeps_a_tile_blank(self, transfer: Transfer, now: MonotonicTime) -> Bo
   free_lanes = @transfers.lanes - @transfers.active.size
   if visible.count(picture => @needs_lane(picture, now)) > free_lanes { return true }
 
-  transfer.stage is :decoding(_) and visible.any(picture => @needs_helper(picture, now))
+  visible.any(picture => {
+    (transfer.stage is :decoding(_) or transfer.failed.has(picture)) and @needs_helper(picture, now)
+  })
 }
 
 // A sharp picture that has been started goes on through a press, if its card stays in view.
@@ -653,7 +659,8 @@ fn Worker.is_view_waiting(self, wanted: [Picture], now: MonotonicTime) -> Bool {
     })
 }
 
-// The helper may have the picture's file already, for another shape.
+// The helper may have the picture's file already, for another shape. One that has failed with that
+// file needs the helper to be done with it, so that it can be downloaded again.
 fn Worker.needs_helper(self, picture: Picture, now: MonotonicTime) -> Bool {
   transfer = @transfers.active.get(picture.file()) else return false
   if transfer.picture == picture { return transfer.stage is :downloaded(_) }

@@ -428,3 +428,64 @@ test "a shared file isn't decoded for a picture that can't fit" {
   last = worker.deliver(sharp("a"), 0ms)
   expect last.drawing.load?.picture == sharp("a") and last.decode is none and last.download == []
 }
+
+test "a failed download counts once, and even a new shape waits for its next try" {
+  var worker = mixed_worker("a")
+  _ = worker.step(at(0s))
+  _ = worker.after(small_file("a"), :failed, 0s)
+  worker.change(:set_row(1, poster, titles("a")), at(999ms))
+  expect worker.step(at(999ms)).download == []
+  expect worker.step(at(1s)).download == [small_file("a")]
+  expect worker.report(at(1s)).downloads == Counts { started: 2, failed: 1 }
+
+  // That try is for both, even if there will be no other.
+  worker.end_input()
+  expect worker.after(small_file("a"), :downloaded(empty()), 1s).decode?.picture == banner_a
+  expect worker.after(small_file("a"), each(News.failed, :decoded(empty())), 1s).decode?.picture
+    == poster_a
+}
+
+test "a shape whose decoding has failed gets a new download, once the old file is gone" {
+  var worker = mixed_worker("a a")
+  _ = worker.step(at(0s))
+  _ = worker.after(small_file("a"), :downloaded(empty()), 0s)
+  expect worker.after(small_file("a"), :failed, 10s).decode?.picture == poster_a
+  expect worker.step(at(11s)).download == []
+  expect worker.after(small_file("a"), :failed, 20s).download == [small_file("a")]
+}
+
+test "an abandoned decoding doesn't hold up that download" {
+  var worker = mixed_worker("a a")
+  _ = worker.step(at(0s))
+  _ = worker.after(small_file("a"), :downloaded(empty()), 0s)
+  _ = worker.after(small_file("a"), :failed, 0s)
+  worker.change(:remove_row(1), at(0s))
+  expect worker.step(at(0s)).cancel == [] and worker.step(at(999ms)).cancel == []
+  expect worker.step(at(1s)).cancel == [small_file("a")]
+}
+
+test "nor does a shape that's only predicted, whose turn might never come" {
+  var worker = mixed_worker("a b c")
+  worker.change(:set_row(3, plain(1), titles("a")), at(0s))
+  for file in worker.step(at(0s)).download { worker.note(file, :downloaded(empty()), at(0s)) }
+  _ = worker.step(at(0s))
+  _ = worker.after(small_file("a"), :failed, 0ms)
+  expect worker.after(small_file("b"), :failed, 1ms).decode?.picture == small("c")
+
+  // The banner's try came due before that of "b".
+  expect worker.step(at(2s)).download == [small_file("b")]
+  worker.note(small_file("b"), :downloaded(empty()), at(2s))
+  expect worker.after(small_file("c"), :failed, 2s).decode?.picture == small("a")
+}
+
+test "nor one that was flown past, which isn't passed the file" {
+  var worker = mixed_worker("ab a a")
+  worker.change(:press(:right), at(0s))
+  _ = worker.step(at(1s))
+  expect worker.after(small_file("a"), :downloaded(empty()), 1s).decode?.picture == poster_a
+  _ = worker.after(small_file("a"), :failed, 1s)
+
+  var early = copy worker
+  expect early.after(small_file("a"), :failed, 1999ms).decode?.picture == banner_a
+  expect worker.after(small_file("a"), :failed, 2s).download == [small_file("a")]
+}
