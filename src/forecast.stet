@@ -1,6 +1,6 @@
 // Follows the presses, and predicts which cards will be visible next.
 import ./artwork { Card }
-import ./layout { Direction, Layout }
+import ./layout { Direction, Layout, Tile }
 
 // The viewer is at rest after this long without a press. Presses in one direction that come
 // sooner are taken as a held button.
@@ -75,6 +75,7 @@ pub fn Forecast.cards(self, page: Layout, now: MonotonicTime) -> List<Card> {
   // first, they could wait for as long as the button is held.
   var cards = if @is_flying_along_row(now) { Set.of(standing_cards(page)) } else { Set<Card>() }
   views = @likely_views(page, now)
+  var previous: Tile? = none
   for done, (direction, presses) in views {
     invariant if views[..done].any(view => view.1 == 0) {
       every (_, card) in page.view() { cards.has(card) }
@@ -82,7 +83,15 @@ pub fn Forecast.cards(self, page: Layout, now: MonotonicTime) -> List<Card> {
 
     invariant if @is_flying_along_row(now) { puts_standing_first(cards.keys(), page) }
 
-    for (_, card) in take page.view_from(page.focus_after(direction, presses)) { cards.add(card) }
+    // Each view is mostly the one before it, whose cards are listed already.
+    focus = page.focus_after(direction, presses)
+    if presses > 0 and previous is some(tile) {
+      for card in take page.coming_into_view(tile, focus) { cards.add(card) }
+    } else {
+      for (_, card) in take page.view_from(focus) { cards.add(card) }
+    }
+
+    previous = focus
   }
 
   cards.keys()

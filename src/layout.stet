@@ -236,6 +236,11 @@ pub fn Layout.card_at(self, tile: Tile) -> Card? {
   Card { title: try row.titles.get(tile.column), format: row.shape.format }
 }
 
+pub fn Layout.cards_in(self, index: Size) -> List<Card> {
+  row = @rows.get(index) else return []
+  row.titles.map(title => Card { title, format: row.shape.format })
+}
+
 // How many rows and columns have to scroll before a tile is in view. This says it from README.md,
 // apart from `window` and `gap`, so that a slip in those can't change both.
 pub spec fn Layout.scroll_to(self, tile: Tile) -> Int {
@@ -286,8 +291,8 @@ pub fn Layout.view_from(self, focus: Tile) -> List<(Tile, Card)> {
     }
 
     row = @rows[index]
-    focused_column = if index == focus.row { focus.column } else { row.focused_column }
-    (first, end) = window(focused_column, row.titles.size, row.shape.columns)
+    (first, end) = @column_window(index, focus)
+    tiles.reserve(end - first)
     for column in first..end {
       tiles.push(
         (Tile { row: index, column }, Card { title: row.titles[column], format: row.shape.format })
@@ -296,6 +301,34 @@ pub fn Layout.view_from(self, focus: Tile) -> List<(Tile, Card)> {
   }
 
   tiles
+}
+
+fn Layout.column_window(self, index: Size, focus: Tile) -> (Size, Size) {
+  require index < @rows.size
+
+  row = @rows[index]
+  focused_column = if index == focus.row { focus.column } else { row.focused_column }
+  window(focused_column, row.titles.size, row.shape.columns)
+}
+
+// Returns the cards of the tiles that are in the view from `to` and not from `from`, in reading
+// order.
+pub fn Layout.coming_into_view(self, from: Tile, to: Tile) -> List<Card> {
+  var cards = List<Card>()
+  rows_before = row_window(@rows, from.row, @screen_height)
+  (top, bottom) = row_window(@rows, to.row, @screen_height)
+  for index in top..bottom {
+    row = @rows[index]
+    columns_before = @column_window(index, from)
+    (first, end) = @column_window(index, to)
+    for column in first..end {
+      if gap(index, rows_before) + gap(column, columns_before) > 0 {
+        cards.push(Card { title: row.titles[column], format: row.shape.format })
+      }
+    }
+  }
+
+  cards
 }
 
 pub fn Layout.has_title(self, title: Str) -> Bool {

@@ -106,3 +106,10 @@ test "a distance counts every row as one, and only the tiles of its own shape" {
 
   expect page.distance(card_of("b")) == nowhere and not page.has(card_of("b"))
 }
+
+test "what comes into view is the difference between two views" {
+  page = mixed_layout(3, [banner, poster, plain(2), plain(2)], "abcde fghij klmno pqrst")
+  (from, to) = (tile(each(0..4), each(0..5)), tile(each(0..4), each(0..5)))
+  added = page.view_from(to).filter(entry => not page.view_from(from).has(entry))
+  expect page.coming_into_view(from, to) == added.map(((_, card)) => card)
+}

@@ -55,6 +55,7 @@ pub fn Screen.follow(edit self, page: Layout, now: MonotonicTime) -> List<Tile> 
   view = Map.of_pairs(page.view())
   prove every tile: Tile, card: Card { (view.get(tile) == card) == page.shows(tile, card) }
   var cleared = List<Tile>(), slots = Map<Tile, Slot>()
+  slots.reserve(view.size)
   for tile, slot in @slots {
     invariant every other: Tile {
       cleared.has(other)

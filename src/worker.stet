@@ -115,12 +115,14 @@ pub fn Worker.change(edit self, take change: Change, now: MonotonicTime) {
 
   match take change {
     :set_row(index, shape, titles) => {
+      removed = @page.cards_in(index)
       @page.set_row(index, shape, titles)
-      forget_removed(@page, edit @retries, edit @seen)
+      forget_removed(removed, @page, edit @retries, edit @seen)
     }
     :remove_row(index) => {
+      removed = @page.cards_in(index)
       @page.remove_row(index)
-      forget_removed(@page, edit @retries, edit @seen)
+      forget_removed(removed, @page, edit @retries, edit @seen)
     }
     :press(direction) =>
       move_focus(edit @page, edit @forecast, @page.focus_after(direction, 1), now)
@@ -129,12 +131,14 @@ pub fn Worker.change(edit self, take change: Change, now: MonotonicTime) {
 
   // This can't wait for the step. A tile that changes and changes back has lost its picture.
   @to_clear.append(@screen.follow(@page, now))
-  @seen.extend(@page.view().map(((_, card)) => card))
+  for (_, card) in take @page.view() { @seen.add(card) }
 }
 
-fn forget_removed(page: Layout, edit retries: Retries, edit seen: Set<Card>) {
+fn forget_removed(removed: [Card], page: Layout, edit retries: Retries, edit seen: Set<Card>) {
   retries.forget_removed(page)
-  seen.retain(card => page.has(card))
+  for card in removed {
+    if seen.has(card) and not page.has(card) { seen.swap_remove(card) }
+  }
 }
 
 // A move to the next tile counts as a press, however it was sent. A press against the end of a row
