@@ -1,6 +1,6 @@
 // Accounts for the pictures that the screen holds, and chooses which to free.
 import ./artwork { Card, Format, Picture, Quality }
-import ./layout { Layout }
+import ./layout { Layout, Tile }
 
 // `best` has each card's best picture. A card keeps its small picture beside its sharp one, so
 // that a visible tile can give up the sharp one without going blank.
@@ -72,11 +72,37 @@ pub fn Cache.can_take(self, picture: Picture, page: Layout) -> Bool {
 
 // A blank tile always has room for its small picture, since all that can't be freed for it are the
 // small pictures of the other cards in view.
-pub proof fn blank_tile_has_room(held: Cache, picture: Picture, page: Layout) {
-  require held.capacity >= page.view().sum(((_, card)) => card.format.small.bytes())
+pub proof fn blank_tile_has_room(held: Cache, picture: Picture, page: Layout, row_bytes: Int) {
+  require page.has_rows_within(row_bytes), held.capacity >= page.screen_height * row_bytes
   require picture.quality is :small, page.distance(picture.card) == 0, not held.has(picture)
 
   claim held.can_take(picture, page)
+
+  entries = held.best.entry_list()
+  kept = entries.filter(entry => page.distance(entry.key) == 0).map(entry => entry.key)
+  each_has_a_tile(kept + [picture.card], page.view())
+  all_else_is_spare(entries, page)
+}
+
+proof fn each_has_a_tile(cards: [Card], tiles: [(Tile, Card)]) {
+  require cards.all_distinct(card => card)
+  require every card in cards {
+    any (_, other) in tiles { other == card }
+  }
+
+  claim cards.sum(card => card.format.small.bytes()) <= layout.small_bytes(tiles)
+
+  if cards.last() is some(last) and tiles.find_where(((_, card)) => card == last) is some(at) {
+    each_has_a_tile(cards[..cards.size - 1], tiles.without(at))
+  }
+}
+
+proof fn all_else_is_spare(cards: [MapEntry<Card, Quality>], page: Layout) {
+  spec kept = cards.filter(entry => page.distance(entry.key) == 0).map(entry => entry.key)
+  claim cards.sum(card => card_bytes(card.key.format, card.value))
+    == spare_total(cards, page, rank(0, :small)) + kept.sum(card => card.format.small.bytes())
+
+  if not cards.is_empty() { all_else_is_spare(cards[..cards.size - 1], page) }
 }
 
 // Frees pictures until this one fits, and returns them.

@@ -85,12 +85,17 @@ pub fn Forecast.cards(self, page: Layout, now: MonotonicTime) -> List<Card> {
 
     // Each view is mostly the one before it, whose cards are listed already.
     focus = page.focus_after(direction, presses)
-    if presses > 0 and previous is some(tile) {
-      for card in take page.coming_into_view(tile, focus) { cards.add(card) }
+    added = if presses > 0 and previous is some(tile) {
+      page.coming_into_view(tile, focus)
     } else {
-      for (_, card) in take page.view_from(focus) { cards.add(card) }
+      page.view_from(focus).map(((_, card)) => card)
     }
 
+    prove if presses == 0 {
+      every (_, card) in page.view() { added.has(card) }
+    }
+
+    cards.extend(added)
     previous = focus
   }
 

@@ -43,6 +43,7 @@ pub type Layout {
   claim has_no_empty_list(@places)
   claim @focused_row < max(@rows.size, 1)
   claim every row in @rows { row.focused_column < max(row.titles.size, 1) }
+  claim @rows_in_view == row_window(@rows, @focused_row, @screen_height)
 
 spec fn lists_every_tile(places: Places, rows: [Row]) -> Bool {
   every index, row in rows {
@@ -79,17 +80,48 @@ fn window(focus: Size, count: Size, window_size: Count) -> (Size, Size) {
   (max(end - Int(window_size), 0), end)
 }
 
+// How far down the page a row begins.
+spec fn top_of(rows: [Row], index: Int) -> Int {
+  claim result >= 0
+  claim every above in 0..index {
+    if index <= rows.size { top_of(rows, above) < result }
+  }
+
+  row = rows.get(index - 1) else return 0
+  top_of(rows, index - 1) + row.shape.height
+}
+
+// The screen's top is the focused row's, except that it stops at the end of the page.
+spec fn is_on_screen(rows: [Row], index: Int, focus: Int, screen_height: Int) -> Bool {
+  top = max(min(top_of(rows, focus), top_of(rows, rows.size) - screen_height), 0)
+  top < top_of(rows, index + 1) and top_of(rows, index) < top + screen_height
+}
+
 // Returns the range of the rows that are on the screen, when the focus is on one of them.
 fn row_window(rows: [Row], focus: Size, screen_height: Count) -> (Size, Size) {
   require focus <= rows.size
 
+  claim result.0 <= result.1 <= rows.size and result.1 - result.0 <= screen_height
+  claim every index in 0..rows.size {
+    (result.0 <= index < result.1) == is_on_screen(rows, index, focus, screen_height)
+  }
+
   var first = focus, end = focus, height = 0
   while height < screen_height and end < rows.size {
+    invariant focus <= end <= rows.size and height == top_of(rows, end) - top_of(rows, focus)
+    invariant end - focus <= min(height, Int(screen_height))
+    invariant end == focus or top_of(rows, end - 1) - top_of(rows, focus) < screen_height
+
     height += rows[end].shape.height
     end += 1
   }
 
   while height < screen_height and first > 0 {
+    invariant 0 <= first <= focus and height == top_of(rows, end) - top_of(rows, first)
+    invariant end - first <= min(height, Int(screen_height))
+    invariant first == focus
+      or (end == rows.size and top_of(rows, end) - top_of(rows, first + 1) < screen_height)
+
     first -= 1
     height += rows[first].shape.height
   }
@@ -242,16 +274,16 @@ pub fn Layout.cards_in(self, index: Size) -> List<Card> {
 }
 
 // How many rows and columns have to scroll before a tile is in view. This says it from README.md,
-// apart from `window` and `gap`, so that a slip in those can't change both.
+// apart from `window` and `gap`, so that a slip in those can't change both. `row_window` has its
+// own claim that it finds the right rows.
 pub spec fn Layout.scroll_to(self, tile: Tile) -> Int {
   row = @rows.get(tile.row) else return nowhere
-  steps_to(tile.row, @focused_row, @rows.size, @screen_height)
-    + steps_to(tile.column, row.focused_column, row.titles.size, row.shape.columns)
+  left = max(min(row.focused_column, row.titles.size - row.shape.columns), 0)
+  steps_to(tile.row, @rows_in_view.0, @rows_in_view.1 - 1)
+    + steps_to(tile.column, left, left + row.shape.columns - 1)
 }
 
-spec fn steps_to(position: Int, focus: Int, count: Int, shown: Int) -> Int {
-  first = max(min(focus, count - shown), 0)
-  last = first + shown - 1
+spec fn steps_to(position: Int, first: Int, last: Int) -> Int {
   max(first - position, 0) + max(position - last, 0)
 }
 
@@ -260,9 +292,28 @@ pub spec fn Layout.shows(self, tile: Tile, card: Card) -> Bool {
   @card_at(tile) == card and @scroll_to(tile) == 0
 }
 
+pub spec fn Layout.has_only(self, shapes: [Shape]) -> Bool {
+  every row in @rows { shapes.has(row.shape) }
+}
+
+// Whether no row's visible tiles can take more than this for their small pictures.
+pub spec fn Layout.has_rows_within(self, bytes: Int) -> Bool {
+  bytes >= 0 and every row in @rows { row.shape.columns * row.shape.format.small.bytes() <= bytes }
+}
+
+pub spec fn small_bytes(tiles: [(Tile, Card)]) -> Int {
+  tiles.sum(((_, card)) => card.format.small.bytes())
+}
+
 // Returns the tiles that are in view, each with its card, in reading order.
 pub fn Layout.view(self) -> List<(Tile, Card)> {
   claim never panics
+  claim terminates
+  claim result.size <= @screen_height * u16.max_value()
+  claim every bytes: Int {
+    if @has_rows_within(bytes) { small_bytes(result) <= @screen_height * bytes }
+  }
+
   claim every (tile, card) in result { @shows(tile, card) }
   claim every tile: Tile, card: Card {
     if @shows(tile, card) { result.has((tile, card)) }
@@ -273,6 +324,11 @@ pub fn Layout.view(self) -> List<(Tile, Card)> {
 
 // Returns what would be in view if the focus were on this tile.
 pub fn Layout.view_from(self, focus: Tile) -> List<(Tile, Card)> {
+  claim result.size <= @screen_height * u16.max_value()
+  claim every bytes: Int {
+    if @has_rows_within(bytes) { small_bytes(result) <= @screen_height * bytes }
+  }
+
   claim if focus == @focus() {
     every (tile, card) in result { @shows(tile, card) }
   }
@@ -286,6 +342,11 @@ pub fn Layout.view_from(self, focus: Tile) -> List<(Tile, Card)> {
   var tiles = List<(Tile, Card)>()
   (top, bottom) = row_window(@rows, focus.row, @screen_height)
   for index in top..bottom {
+    invariant tiles.size <= (index - top) * u16.max_value()
+    invariant every bytes: Int {
+      if @has_rows_within(bytes) { small_bytes(tiles) <= (index - top) * bytes }
+    }
+
     invariant every tile: Tile, card: Card {
       if focus == @focus() and @shows(tile, card) and tile.row < index { tiles.has((tile, card)) }
     }
@@ -293,7 +354,11 @@ pub fn Layout.view_from(self, focus: Tile) -> List<(Tile, Card)> {
     row = @rows[index]
     (first, end) = @column_window(index, focus)
     tiles.reserve(end - first)
+    spec above = small_bytes(tiles)
     for column in first..end {
+      invariant tiles.size <= (index - top) * u16.max_value() + column - first
+      invariant small_bytes(tiles) == above + (column - first) * row.shape.format.small.bytes()
+
       tiles.push(
         (Tile { row: index, column }, Card { title: row.titles[column], format: row.shape.format })
       )
@@ -372,7 +437,14 @@ pub fn Layout.distance(self, card: Card) -> Int {
 
   tiles = @places.get(card.title) else return nowhere
   var nearest = nowhere
-  for tile in tiles {
+  for done, tile in tiles {
+    invariant every other in tiles[..done] {
+      if @card_at(other) == card { nearest <= @scroll_to(other) }
+    }
+
+    invariant nearest == nowhere
+      or any other in tiles { @card_at(other) == card and nearest == @scroll_to(other) }
+
     if @rows[tile.row].shape.format == card.format { nearest = min(nearest, @distance_to(tile)) }
   }
 

@@ -67,12 +67,32 @@ pub fn Transfers.note_progress(edit self, file: File, progress: Progress) {
   transfer.progress = progress
 }
 
-// Makes each of these the next picture to be made from its file.
-pub fn Transfers.pass_to(edit self, pictures: [Picture]) {
-  for picture in pictures {
-    edit transfer = @active[picture.file()]
+// Takes each transfer's next picture, in order, or none to leave it as it is.
+pub fn Transfers.pass_to(edit self, pictures: [Picture?]) {
+  require pictures.size == @active.size
+  proved require every index, next in pictures {
+    if next is some(picture) { picture.file() == @active.key_at(index) }
+  }
+
+  claim @active.keys() == (old @active).keys()
+  claim every index, next in pictures {
+    @active.value_at(index) == (old @active).value_at(index).passed_to(next)
+  }
+
+  for index, next in pictures {
+    picture = next else continue
+    edit transfer = @active.value_at(index)
     transfer.picture = picture
     if transfer.stage is :returned(file, _) { transfer.stage = :downloaded(file) }
+  }
+}
+
+pub spec fn Transfer.passed_to(self, next: Picture?) -> Transfer {
+  picture = next else return self
+  Transfer {
+    ..self,
+    picture,
+    stage: if @stage is :returned(file, _) { :downloaded(file) } else { @stage },
   }
 }
 

@@ -57,7 +57,8 @@ pub type Worker {
   sent: ProofOnly<List<Drawing>> = proof_only([]),  // every step's drawing so far
 }
   claim @transfers.lanes == @limits.lanes
-  claim @page.screen_height == @limits.rows
+  claim @page.screen_height == @limits.rows and @page.has_rows_within(@limits.largest_row())
+  claim @page.has_only(@limits.shapes)
   claim @screen.follows(@page)
   claim @limits.for_pictures() == @held.capacity
 
@@ -107,6 +108,8 @@ pub fn Worker.new(limits: Budget) -> Worker? {
 }
 
 pub fn Worker.change(edit self, take change: Change, now: MonotonicTime) {
+  require if change is :set_row(_, shape, _) { @limits.shapes.has(shape) }
+
   // A tile is only cleared if it has left the view, or has another card.
   claim every tile in @to_clear {
     (old @to_clear).has(tile)
@@ -333,13 +336,88 @@ pub fn Worker.step(edit self, now: MonotonicTime) -> Step {
     (old @transfers).active.get(file) is some(before) and @page.distance(before.picture.card) > 0
   }
 
+  // A file stays for a blank tile that's waiting for it, whatever becomes of its other shapes.
+  claim every picture: Picture {
+    file = picture.file()
+    if (old @transfers).active.get(file) is some(before) and @is_in_line(picture, before, now) {
+      @transfers.active.has(file)
+        and not result.download.has(file)
+        and (before.stage is :decoding(_) or not result.cancel.has(file))
+    }
+  }
+
   drawing = @draw(now)
   wanted = wanted_pictures(@page, @forecast, @retries, @has_input_ended, now)
-  @share_files(wanted, now)
-  kept = wanted.filter(picture => not @must_give_way(picture, now))
+  spec drawn = self
+  kept = @share_files(wanted, now)
   cancel = @review_transfers(kept, now)
+  spec reviewed = self
+  prove every _, transfer in @transfers.active { not @is_overstaying(transfer, now) }
+  prove every file, transfer in @transfers.active {
+    (old @transfers).active.get(file) is some(before)
+      and (transfer.abandoned is none or transfer.abandoned == (before.abandoned else now))
+      and (transfer.stage == before.stage
+        or (transfer.stage is :downloaded(_) and before.stage is :returned(_, _))
+        or (transfer.stage is :canceling | :stopping_helper(_) and cancel.has(file)))
+  }
+
+  prove every _, transfer in @transfers.active {
+    picture = transfer.picture
+    if transfer.abandoned is none {
+      @matters(picture, wanted)
+    } else {
+      @page.distance(picture.card) > 0
+        and not (wanted.has(picture) and @forecast.is_heading_for(picture.card, @page, now))
+    }
+  }
+
+  prove every file, before in (old @transfers).active {
+    @transfers.active.has(file)
+      or before.stage is :returned(_, _)
+      or (before.stage is :downloaded(_) and cancel.has(file))
+  }
+
+  prove every file in cancel {
+    (old @transfers).active.get(file) is some(before) and @page.distance(before.picture.card) > 0
+  }
+
+  prove every picture: Picture {
+    file = picture.file()
+    if (old @transfers).active.get(file) is some(before)
+        and drawn.is_in_line(picture, before, now) {
+      @transfers.active.has(file) and (before.stage is :decoding(_) or not cancel.has(file))
+    }
+  }
+
   download = @start_downloads(wanted, now)
+  spec started = self
   decode = @transfers.start_decoding(wanted, @retries, now)
+
+  // Starting work holds up no visible card and abandons nothing, so the review still stands.
+  prove every picture: Picture {
+    @is_waiting_for_lane(picture, now) == started.is_waiting_for_lane(picture, now)
+      and @is_behind_other_shape(picture, now) == started.is_behind_other_shape(picture, now)
+  }
+
+  prove every file, transfer in @transfers.active {
+    if transfer.stage is :downloaded(_) { started.transfers.active.get(file) == transfer }
+  }
+
+  prove if @is_view_held_up(now) { started.is_view_held_up(now) }
+  prove every file, transfer in @transfers.active {
+    if reviewed.transfers.active.get(file) is some(before) {
+      transfer.picture == before.picture
+        and transfer.abandoned == before.abandoned
+        and (transfer.stage == before.stage
+          or (transfer.stage is :decoding(_) and decode?.picture == transfer.picture))
+    } else {
+      download.has(file)
+        and wanted.has(transfer.picture)
+        and transfer.stage is :downloading
+        and transfer.abandoned is none
+    }
+  }
+
   wake = if drawing.load is none { @next_wake(wanted, now) } else { now }
   Step { drawing, cancel, download, decode, wake }
 }
@@ -385,6 +463,27 @@ spec fn Worker.is_waiting_for_lane(self, picture: Picture, now: MonotonicTime) -
     and not (@retries.due(picture) is some(due) and (now < due or @has_input_ended))
 }
 
+// Whether this is a blank tile's small picture, which isn't waiting after a failed decoding.
+spec fn Worker.is_ready_for_helper(self, picture: Picture, now: MonotonicTime) -> Bool {
+  @is_for_blank_tile(picture)
+    and not (@retries.decoding_due(picture) is some(due) and (now < due or @has_input_ended))
+}
+
+// Whether a blank tile's picture has yet to have its turn with this file.
+spec fn Worker.is_in_line(self, picture: Picture, transfer: Transfer, now: MonotonicTime) -> Bool {
+  picture.file() == transfer.picture.file()
+    and @is_ready_for_helper(picture, now)
+    and not transfer.failed.has(picture)
+    and not (transfer.is_with_helper() and picture == transfer.picture)
+}
+
+spec fn Worker.is_behind_other_shape(self, picture: Picture, now: MonotonicTime) -> Bool {
+  @is_ready_for_helper(picture, now)
+    and @transfers.active.get(picture.file()) is some(transfer)
+    and transfer.picture != picture
+    and transfer.stage is not :downloading | :canceling
+}
+
 // Whether it was abandoned 200 ms ago and hasn't been canceled. Only the helper may go on after
 // that, and only while no visible card is held up.
 spec fn Worker.is_overstaying(self, transfer: Transfer, now: MonotonicTime) -> Bool {
@@ -398,6 +497,7 @@ spec fn Worker.is_overstaying(self, transfer: Transfer, now: MonotonicTime) -> B
 spec fn Worker.is_view_held_up(self, now: MonotonicTime) -> Bool {
   any (_, card) in @page.view() {
     @is_waiting_for_lane(Picture { card, quality: :small }, now)
+      or @is_behind_other_shape(Picture { card, quality: :small }, now)
       or any _, transfer in @transfers.active {
         transfer.picture.card == card and transfer.stage is :downloaded(_)
       }
@@ -466,7 +566,7 @@ fn Worker.take_decoded(edit self, now: MonotonicTime) -> Loaded? {
   if loaded.picture.quality is :small { @forecast.note_latency(now - transfer.started) }
   @retries.note_success(loaded.picture)
   prove if @is_for_blank_tile(loaded.picture) { @held.can_take(loaded.picture, @page) } by {
-    cache.blank_tile_has_room(@held, loaded.picture, @page)
+    cache.blank_tile_has_room(@held, loaded.picture, @page, @limits.largest_row())
   }
 
   if @held.can_take(loaded.picture, @page) { loaded } else { none }
@@ -517,17 +617,59 @@ fn pictures(cards: [Card], quality: Quality) -> List<Picture> {
 }
 
 // Points each file at the shape that's next in turn for it. So a transfer's picture only stops
-// mattering if no shape wants the file, or while the helper has it.
-fn Worker.share_files(edit self, wanted: [Picture], now: MonotonicTime) {
-  // This comes first, since no card has to give way if a lane is free.
-  if @transfers.returned() is some(done) and @next_in_turn(done, wanted, now) is none {
-    @transfers.end(done.picture.file())
-    if done.stage is :returned(_, :stopped) { @counts.canceled += 1 }
+// mattering if no shape wants the file, or while the helper has it. Returns the wanted pictures
+// that don't have to give way.
+fn Worker.share_files(edit self, wanted: [Picture], now: MonotonicTime) -> List<Picture> {
+  claim identical(self, Worker { ..old self, transfers: @transfers, counts: @counts })
+  claim @keeps_enough(result, wanted, now)
+  claim every file, transfer in @transfers.active {
+    (old @transfers).active.get(file) is some(before)
+      and transfer.abandoned == before.abandoned
+      and (transfer.picture == before.picture or @matters(transfer.picture, result))
+      and if before.stage is :returned(_, _) {
+        transfer.stage is :downloaded(_)
+      } else {
+        transfer.stage == before.stage
+      }
   }
 
-  @transfers.pass_to(
-    @transfers.active.filter_map((_, transfer) => @next_in_turn(transfer, wanted, now))
-  )
+  claim every file, before in (old @transfers).active {
+    @transfers.active.has(file) or before.stage is :returned(_, _)
+  }
+
+  claim every picture: Picture {
+    file = picture.file()
+    if (old @transfers).active.get(file) is some(before)
+        and (old self).is_in_line(picture, before, now) {
+      @transfers.active.get(file) is some(transfer)
+        and (transfer.is_with_helper() or @matters(transfer.picture, result))
+    }
+  }
+
+  var kept = @kept_pictures(wanted, now)
+  if @transfers.returned() is some(done) and @next_in_turn(done, kept, now) is none {
+    @transfers.end(done.picture.file())
+    if done.stage is :returned(_, :stopped) { @counts.canceled += 1 }
+
+    // With its lane free, fewer may have to give way.
+    kept = @kept_pictures(wanted, now)
+  }
+
+  @pass_files(kept, now)
+  kept
+}
+
+fn Worker.pass_files(edit self, kept: [Picture], now: MonotonicTime) {
+  claim identical(self, Worker { ..old self, transfers: @transfers })
+  claim every file: File {
+    @transfers.active.has(file) == (old @transfers).active.has(file)
+  }
+
+  claim every file, before in (old @transfers).active {
+    @transfers.active.get(file) == before.passed_to((old self).next_in_turn(before, kept, now))
+  }
+
+  @transfers.pass_to(@transfers.active.map((_, transfer) => @next_in_turn(transfer, kept, now)))
 }
 
 // Returns the most urgent picture that wants the file, or none if no other shape's does.
@@ -537,32 +679,74 @@ fn Worker.next_in_turn(
   wanted: [Picture],
   now: MonotonicTime,
 ) -> Picture? {
+  claim if result is some(next) {
+    next.file() == transfer.picture.file() and @matters(next, wanted)
+  }
+
+  claim if transfer.stage is :decoding(_) | :stopping_helper(_) { result is none }
+  claim every picture: Picture {
+    if @is_in_line(picture, transfer, now)
+        and transfer.stage is not :decoding(_) | :stopping_helper(_) {
+      result is not none or picture == transfer.picture
+    }
+  }
+
   if transfer.stage is :decoding(_) | :stopping_helper(_) { return none }
 
-  var all = @pictures_from(transfer.picture.file())
-  all.retain(picture => not transfer.failed.has(picture))
-  if not all.any(picture => picture != transfer.picture and @wants_file(picture, wanted, now)) {
+  all = @pictures_from(transfer.picture.file())
+  if not all.any(
+    picture => picture != transfer.picture and @wants(picture, transfer, wanted, now)
+  ) {
     return none
   }
 
-  waiting = all.filter(picture => @wants_file(picture, wanted, now))
+  waiting = all.filter(picture => @wants(picture, transfer, wanted, now))
   waiting.min_by(picture => wanted.find(picture) else wanted.size)
 }
 
 fn Worker.pictures_from(self, file: File) -> List<Picture> {
+  claim every picture in result { picture.file() == file }
+  claim every picture: Picture {
+    if picture.file() == file and @page.distance(picture.card) == 0 { result.has(picture) }
+  }
+
   @limits.shapes.map(shape => file.picture(shape.format))
 }
 
-fn Worker.wants_file(self, picture: Picture, wanted: [Picture], now: MonotonicTime) -> Bool {
-  @matters(picture, wanted) and @could_decode(picture, now) and not @must_give_way(picture, now)
+fn Worker.wants(
+  self,
+  picture: Picture,
+  transfer: Transfer,
+  wanted: [Picture],
+  now: MonotonicTime,
+) -> Bool {
+  @matters(picture, wanted) and not transfer.failed.has(picture) and @could_decode(picture, now)
 }
 
 fn Worker.could_decode(self, picture: Picture, now: MonotonicTime) -> Bool {
+  claim if @is_ready_for_helper(picture, now) { result } by {
+    cache.blank_tile_has_room(@held, picture, @page, @limits.largest_row())
+  }
+
   not @must_wait(@retries.decoding_due(picture), now) and @held.can_take(picture, @page)
 }
 
 fn Worker.must_wait(self, next_try: MonotonicTime?, now: MonotonicTime) -> Bool {
   next_try is some(due) and (now < due or @has_input_ended)
+}
+
+fn Worker.kept_pictures(self, wanted: [Picture], now: MonotonicTime) -> List<Picture> {
+  claim @keeps_enough(result, wanted, now)
+
+  wanted.filter(picture => not @must_give_way(picture, now))
+}
+
+spec fn Worker.keeps_enough(self, kept: [Picture], wanted: [Picture], now: MonotonicTime) -> Bool {
+  (every picture in kept { wanted.has(picture) }) and every picture in wanted {
+    if @page.distance(picture.card) == 0 or @forecast.is_heading_for(picture.card, @page, now) {
+      kept.has(picture)
+    }
+  }
 }
 
 // A card that was flown past is still wanted if one press would bring it back. But its transfer is
@@ -600,7 +784,9 @@ fn Worker.review_transfers(edit self, wanted: [Picture], now: MonotonicTime) -> 
 
   claim identical(self, Worker { ..old self, transfers: @transfers, counts: @counts })
   claim every file in result {
-    (old @transfers).active.get(file) is some(before) and not @matters(before.picture, wanted)
+    (old @transfers).active.get(file) is some(before)
+      and not @matters(before.picture, wanted)
+      and before.stage is not :stopping_helper(_)
   }
 
   claim every file, transfer in (old @transfers).active {
@@ -620,17 +806,41 @@ fn Worker.review_transfers(edit self, wanted: [Picture], now: MonotonicTime) -> 
     transfer.stage is :returned(_, _) or not @is_overstaying(transfer, now)
   }
 
-  files = @transfers.active.keys()
-  unwanted = files.filter(file => not @matters(@transfers.active[file].picture, wanted))
+  unwanted =
+    @transfers.active.keys().filter(file => not @matters(@transfers.active[file].picture, wanted))
   @transfers.set_abandoned(unwanted, now)
-  canceled = files.filter(file => @must_cancel(@transfers.active[file], wanted, now))
+  spec marked = self
+  prove every file, transfer in @transfers.active {
+    (old @transfers).active.get(file) is some(before)
+      and transfer.picture == before.picture
+      and transfer.stage == before.stage
+      and transfer.abandoned
+        == (if @matters(transfer.picture, wanted) { none } else { before.abandoned else now })
+  }
+
+  canceled =
+    @transfers.active.keys().filter(file => @must_cancel(@transfers.active[file], wanted, now))
   @transfers.cancel(canceled)
+  prove every file, transfer in @transfers.active {
+    marked.transfers.active.get(file) is some(before)
+      and transfer.abandoned == before.abandoned
+      and transfer.picture == before.picture
+  }
+
+  prove every file in canceled {
+    marked.transfers.active.get(file) is some(before) and @page.distance(before.picture.card) > 0
+  }
+
   @counts.canceled += canceled.count(file => not @transfers.active.has(file))
+  prove if @is_view_held_up(now) { marked.is_view_held_up(now) }
   canceled
 }
 
 fn Worker.must_cancel(self, transfer: Transfer, wanted: [Picture], now: MonotonicTime) -> Bool {
-  claim if result { transfer.abandoned is not none }
+  claim if result {
+    transfer.abandoned is not none and transfer.stage is not :stopping_helper(_)
+  }
+
   claim if has_view(wanted, @page) and @is_overstaying(transfer, now) {
     result or transfer.stage is :returned(_, _)
   }
@@ -657,15 +867,30 @@ fn Worker.is_view_waiting(self, wanted: [Picture], now: MonotonicTime) -> Bool {
   claim if has_view(wanted, @page) and @is_view_held_up(now) { result }
 
   wanted.any(picture => @page.distance(picture.card) == 0 and @needs_lane(picture, now))
-    or @transfers.active.any((file, _) => {
-      @pictures_from(file)
-        .any(picture => @page.distance(picture.card) == 0 and @needs_helper(picture, now))
-    })
+    or @transfers.active.any((file, _) => @is_awaited(file, now))
+}
+
+fn Worker.is_awaited(self, file: File, now: MonotonicTime) -> Bool {
+  claim every picture: Picture {
+    if picture.file() == file and @is_behind_other_shape(picture, now) { result }
+  }
+
+  claim if @transfers.active.get(file) is some(transfer) and transfer.stage is :downloaded(_) {
+    result or @page.distance(transfer.picture.card) > 0
+  }
+
+  @pictures_from(file)
+    .any(picture => @page.distance(picture.card) == 0 and @needs_helper(picture, now))
 }
 
 // The helper may have the picture's file already, for another shape. One that has failed with that
 // file needs the helper to be done with it, so that it can be downloaded again.
 fn Worker.needs_helper(self, picture: Picture, now: MonotonicTime) -> Bool {
+  claim if @is_behind_other_shape(picture, now) { result }
+  claim if @transfers.active.get(picture.file()) is some(transfer) and transfer.picture == picture {
+    result == (transfer.stage is :downloaded(_))
+  }
+
   transfer = @transfers.active.get(picture.file()) else return false
   if transfer.picture == picture { return transfer.stage is :downloaded(_) }
 
@@ -675,7 +900,7 @@ fn Worker.needs_helper(self, picture: Picture, now: MonotonicTime) -> Bool {
 fn Worker.needs_lane(self, picture: Picture, now: MonotonicTime) -> Bool {
   claim if result { @held.is_next(picture) }
   claim if @is_waiting_for_lane(picture, now) { result } by {
-    cache.blank_tile_has_room(@held, picture, @page)
+    cache.blank_tile_has_room(@held, picture, @page, @limits.largest_row())
   }
 
   if @must_wait(@retries.due(picture), now) { return false }
