@@ -694,11 +694,8 @@ fn Worker.next_in_turn(
   if transfer.stage is :decoding(_) | :stopping_helper(_) { return none }
 
   all = @pictures_from(transfer.picture.file())
-  if not all.any(
-    picture => picture != transfer.picture and @wants(picture, transfer, wanted, now)
-  ) {
-    return none
-  }
+  is_shared = all.any(other => other != transfer.picture and @wants(other, transfer, wanted, now))
+  if not is_shared { return none }
 
   waiting = all.filter(picture => @wants(picture, transfer, wanted, now))
   waiting.min_by(picture => wanted.find(picture) else wanted.size)
@@ -870,6 +867,7 @@ fn Worker.is_view_waiting(self, wanted: [Picture], now: MonotonicTime) -> Bool {
     or @transfers.active.any((file, _) => @is_awaited(file, now))
 }
 
+// Whether a visible card needs the helper for this file.
 fn Worker.is_awaited(self, file: File, now: MonotonicTime) -> Bool {
   claim every picture: Picture {
     if picture.file() == file and @is_behind_other_shape(picture, now) { result }
