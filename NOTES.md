@@ -65,8 +65,8 @@
   dropped.
 - A helper's first file keeps its download's place until it's answered or fails. So with one download,
   nothing else is fetched in that time.
-- A title's distance from view is the rows plus the columns that would have to scroll to show its
-  nearest tile. A picture never pushes out a nearer one.
+- A title's distance from view is the rows plus the columns by which its nearest tile is out of
+  view. A picture never pushes out a nearer one.
 - When nothing out of view is left to free, a visible tile goes back to its small picture so that a
   blank one can be painted.
 - A picture that fails is logged, and tried again after 1 s, and then twice as long each time, up to

@@ -18,38 +18,64 @@ The demo needs Python 3.10 or later. Its server makes up a picture for any title
     # A viewer holds the right button past 300 titles. Only the first screen's 18 tiles are late.
     demo/viewer.sh | tmp/main --server http://127.0.0.1:8731 --decoder demo/decoder.py | tail -n 1
 
+    # A mixed page: a banner, eight posters and four wide tiles. All 13 get sharp in 4.2 MB, and
+    # alien's three shapes share its two downloads.
+    printf 'row 0:banner alien\nrow 1:poster alien b c d e f g h\nrow 2 alien i j k\n' |
+      tmp/main --server http://127.0.0.1:8731 --decoder demo/decoder.py --columns 4 --rows 5 \
+        --shape banner:1:2:160x45:1280x360 --shape poster:8:2:40x60:160x240 | cut -c 1-130
+
     kill $!
 
 `--help` lists the options, for the screen's grid, the pictures' sizes, the budget and the downloads.
+
+## Shapes
+`--shape NAME:COLUMNS:HEIGHT:SMALL:SHARP` declares a shape for rows, and may be repeated. NAME is
+letters from a to z, COLUMNS is how many tiles fit across, HEIGHT is how many plain rows tall it is, up
+to `--rows`, and the last two are its pictures' sizes. `--columns`, `--small` and `--sharp` describe
+the plain shape, whose height is 1.
+
+A title has its own pictures for each shape, which are predicted, painted and freed apart. But one file
+serves them all: it goes to the helper once for each shape that wants it, and keeps its download's
+place until the last is done. A shape that only wants it later downloads it again. A failed download
+holds back every shape until its next try, and a failed decoding only its own. A picture that can't fit
+isn't fetched.
+
+All shapes share one budget. The least allowed is the sum of these, over all shapes and the plain one:
+- `--downloads` × `--max-file`
+- twice the largest picture's bytes
+- `--rows` × the most that any one shape's COLUMNS small pictures take.
 
 ## Input
 Standard input has a request on each line. Rows and columns count from 0, and a title is one word.
 
 | Line | Meaning |
 |-|-|
-| `row ROW TITLE...` | Replaces a row's titles, or adds the next row. |
+| `row ROW TITLE...` | Replaces a row's titles, or adds the next row. The row is then plain. |
+| `row ROW:NAME TITLE...` | The same, and gives the row a declared shape. |
 | `remove ROW` | Removes a row. Those below it move up. |
 | `left`, `right`, `up`, `down` | A press, which moves the focus by one. Repeat it for a held button. |
 | `focus ROW COLUMN` | Moves the focus to any tile. |
 | `report` | Asks for the counts so far. |
 
 The focused tile is at the screen's top left, except that the view stops at the end of a row or of
-the page. Each row remembers its own column.
+the page. Each row remembers its own column, and scrolls by its own COLUMNS. Rows are stacked by their
+heights, and one that's partly on the screen is in view. For presses and distances, each counts as one.
 
 ## Output
 | Line | Meaning |
 |-|-|
-| `load TITLE QUALITY WIDTH HEIGHT PIXELS` | Keep this picture. QUALITY is `small` or `sharp`, and PIXELS is RGBA in base64. |
-| `paint ROW COLUMN TITLE QUALITY` | Show a loaded picture on a tile. Skip it if you've just given that tile another title. |
-| `clear ROW COLUMN` | The tile has left the view or has another title, so take its picture off. |
+| `load TITLE QUALITY WIDTH HEIGHT PIXELS` | Keep this picture. QUALITY is `small` or `sharp`, or for a declared shape `small:NAME` or `sharp:NAME`. PIXELS is RGBA in base64. |
+| `paint ROW COLUMN TITLE QUALITY` | Show a loaded picture on a tile. Skip it if you've just given that tile another title or shape. |
+| `clear ROW COLUMN` | The tile has left the view or has another title or shape, so take its picture off. |
 | `free TITLE QUALITY` | Drop a picture. No tile is using it. |
 | `report NAME=NUMBER...` | The counts, which are also written at the end. |
 
 | Count | Meaning |
 |-|-|
-| `shown`, `late` | How often a title appeared on a visible tile, and how often it was then blank for over 16 ms. |
+| `shown`, `late` | How often a title appeared on a visible tile or changed shape there, and how often it was then blank for over 16 ms. |
 | `blank_ms`, `longest_blank_ms` | The blank time of all visible tiles added up, and the longest for one. |
-| `downloads`, `canceled`, `spared`, `failed` | Downloads that were started, canceled, abandoned but finished, and that failed or couldn't be decoded. |
+| `downloads`, `canceled`, `spared` | Files whose downloads were started, canceled, and abandoned but finished. |
+| `failed` | Downloads that failed, and decodings that did. |
 | `picture_bytes` | What the loaded pictures take now. |
 
 A report takes in every line before it and none after it, however they were split into writes. It
@@ -77,34 +103,42 @@ been sent, and tiles can then get another title's pixels.
 
 ## What's proved
 The decisions are made in src/worker.stet and the modules under it, which do no input or output.
-These hold of them for every input. The numbers are those of the rules in NOTES.md.
-- **The view.** The tiles in view are exactly those that the focus puts there. A title's distance is
-  the rows plus the columns that would have to scroll to show its nearest tile. Neither can panic.
+These hold of them for every input. The numbers are those of the rules in NOTES.md. "A title" here
+means a title in one shape, which the code calls a card.
+- **The view.** The tiles in view are exactly those that the focus and the rows' shapes put there. A
+  title's distance is the rows plus the columns by which its nearest tile is out of view. Neither can
+  panic.
 - **Paints (1, 2).** Take a screen that obeys the worker's drawings. After each step, a tile only has
-  a picture if it's in view, and that's one of its own title's that's loaded and not freed. So a tile
-  that gets another title is cleared. Every visible tile has its title's best loaded picture, except
-  that a new one is painted by the next step, which is due at once.
-- **Downloads (2, 5).** No picture is downloaded while it's loaded or already being downloaded, however
-  many rows have its title. A sharp picture is only downloaded once the small one is loaded. Every
-  download or decoding that a step starts is counted, and at most one is counted as with the helper.
-- **Memory (3).** The loaded pictures, a largest file for each download and two pictures in passing add
-  up to no more than the budget. The pictures that are counted are exactly those loaded and not freed.
+  a picture if it's in view, and that's one of its own title's, for its row's shape, that's loaded and
+  not freed. So a tile that gets another title or shape is cleared. Every visible tile has its title's
+  best loaded picture, except that a new one is painted by the next step, which is due at once.
+- **Downloads (2, 5).** No file is downloaded while it's already being downloaded, however many rows
+  and shapes want it, or for a picture that's loaded. A sharp download only starts for a title whose
+  small picture is loaded. Whatever becomes of its other shapes, no step drops a file or cancels its
+  download while a blank tile has yet to have its turn with it, unless a failed decoding holds that
+  tile back. Every download or decoding that a step starts is counted, and at most one is counted as
+  with the helper.
+- **Memory (3).** The loaded pictures, a largest file for each download and two of the largest pictures
+  of any shape add up to no more than the budget. The pictures that are counted are exactly those
+  loaded and not freed.
 - **Making room (4).** Nothing stays loaded that's farther from view than a picture that's freed, and
   the last one that a step frees wouldn't have fit. A title in view never loses its last picture, and a
-  tile only goes blank if it has left the view or been given another title. A blank tile always has
-  room for its small picture.
-- **Blank tiles (6).** After each step, a blank tile's small picture is on its way, unless every
+  tile only goes blank if it has left the view or been given another title or shape. A blank tile
+  always has room for its small picture, however the shapes are mixed.
+- **Blank tiles (6).** After each step, a blank tile's small file is on its way, unless every
   download is in use, an earlier one for it is still being canceled, or it has failed. If it has failed
-  and the input is open, a step is due for its next try. Nothing is canceled for a title in view, no
-  file waits while the helper is free, and a visible title's small picture is loaded once it's decoded.
+  and the input is open, a step is due for its next try. Nothing that's being fetched or decoded for a
+  title in view is canceled, no file waits while the helper is free, and a visible title's small picture
+  is loaded once it's decoded.
 - **Titles left behind (7).** A picture is abandoned at the first step where it's neither in view nor
-  predicted. If that lasts, a step is due 200 ms later, by which its download is canceled or its
-  waiting file is dropped. If the helper has it, that's told to stop at the first step from then on
-  where a blank tile needs a download, or a visible title's file needs the helper. That a helper then
-  stops only if it has answered before is only tested. So is that a title which was flown past gives
-  way even though it's predicted.
+  predicted, unless its file passes to a shape that is. If that lasts, a step is due 200 ms later, by
+  which its download is canceled or its waiting file is dropped. If the helper has it, that's told to
+  stop at the first step from then on where a blank tile needs a download or the helper, even for the
+  same file, or a visible title is next in turn for a waiting file. That a helper then stops only if it
+  has answered before is only tested. So is that a title which was flown past gives way even though
+  it's predicted.
 - **Rows that stand still (8).** While `left` or `right` is held and the input is open, no download
-  starts for a title that's out of view unless each blank tile of the other rows has its small picture
+  starts for a title that's out of view unless each blank tile of the other rows has its small file
   on its way, or is waiting for its next try.
 
 The proofs stop at what a step returns. They don't say that it's carried out, or that a step is taken
@@ -116,10 +150,12 @@ when it's due. They're about calls that return: that no step panics is only test
   order and their turn with the helper, that sharp pictures are fetched, and that every visible tile
   does get its picture in the end, even while others hang. src/television.tests plays random viewers
   against a plain model of a television, which checks rules 1 to 8 and works out for itself which
-  titles were flown past.
+  titles were flown past. It does so on plain pages and on mixed ones.
+- The order of the shapes' turns with a file, that a file is also kept for a sharp or a predicted
+  picture, that it's decoded once for each, and which shapes a failure holds back.
 - Everything around the decisions: reading lines, writing the commands in order, waking on time, the
   downloads, canceling them, running and stopping the helper, and so that a picture's pixels are its
-  own title's. src/main.tests runs the whole command on a simulated machine, where it also times rule 7
+  own title's and shape's. src/main.tests runs the whole command on a simulated machine, where it also times rule 7
   with slow helpers, counts rule 9's late tiles, and checks rules 10 and 11 on random viewers, helpers
   and writes. test/flight.py runs it with the demo's server and helper.
 - Signals. test/stalled_screen.py sends them, and asks for reports, while the screen isn't reading a

@@ -265,6 +265,9 @@ pub fn Worker.step(edit self, now: MonotonicTime) -> Step {
     if transfer.stage is :downloaded(_) { @transfers.is_helper_busy() }
   }
 
+  // A file that the helper is done with has been passed on or ended.
+  claim every _, transfer in @transfers.active { transfer.stage is not :returned(_, _) }
+
   // The runner is told of each download or decoding that starts or is canceled.
   claim every file, transfer in @transfers.active {
     before = (old @transfers).active.get(file)
