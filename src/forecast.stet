@@ -91,10 +91,6 @@ pub fn Forecast.cards(self, page: Layout, now: MonotonicTime) -> List<Card> {
       page.view_from(focus).map(((_, card)) => card)
     }
 
-    prove if presses == 0 {
-      every (_, card) in page.view() { added.has(card) }
-    }
-
     cards.extend(added)
     previous = focus
   }

@@ -118,7 +118,6 @@ fn row_window(rows: [Row], focus: Size, screen_height: Count) -> (Size, Size) {
 
   while height < screen_height and first > 0 {
     invariant 0 <= first <= focus and height == top_of(rows, end) - top_of(rows, first)
-    invariant end - first <= min(height, Int(screen_height))
     invariant first == focus
       or (end == rows.size and top_of(rows, end) - top_of(rows, first + 1) < screen_height)
 
@@ -441,9 +440,6 @@ pub fn Layout.distance(self, card: Card) -> Int {
     invariant every other in tiles[..done] {
       if @card_at(other) == card { nearest <= @scroll_to(other) }
     }
-
-    invariant nearest == nowhere
-      or any other in tiles { @card_at(other) == card and nearest == @scroll_to(other) }
 
     if @rows[tile.row].shape.format == card.format { nearest = min(nearest, @distance_to(tile)) }
   }

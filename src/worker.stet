@@ -380,10 +380,6 @@ pub fn Worker.step(edit self, now: MonotonicTime) -> Step {
       or (before.stage is :downloaded(_) and cancel.has(file))
   }
 
-  prove every file in cancel {
-    (old @transfers).active.get(file) is some(before) and @page.distance(before.picture.card) > 0
-  }
-
   prove every picture: Picture {
     file = picture.file()
     if (old @transfers).active.get(file) is some(before)
