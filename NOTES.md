@@ -55,8 +55,8 @@
 - An abandoned file waits up to 200 ms for the helper. It's dropped sooner if the helper is busy and a
   visible title needs a download or the helper. It then counts as canceled, even if it was spared.
 - If a helper that has answered before still has a file 200 ms after it was abandoned, it's killed and
-  started again as soon as a visible title needs a download or the helper. That picture hasn't failed, and
-  its file counts as canceled unless another shape wants it.
+  started again as soon as a visible title needs a download or the helper. That picture hasn't failed,
+  and its file counts as canceled unless another shape wants it.
 - A shape wants a file that's on its way if its tile is in view or predicted, it needs that picture
   next, the picture would fit, and it isn't waiting to try again after a failed decoding.
 - A shape whose decoding has failed gets a new download for its next try, once the old file is gone.

@@ -155,9 +155,9 @@ when it's due. They're about calls that return: that no step panics is only test
   picture, that it's decoded once for each, and which shapes a failure holds back.
 - Everything around the decisions: reading lines, writing the commands in order, waking on time, the
   downloads, canceling them, running and stopping the helper, and so that a picture's pixels are its
-  own title's and shape's. src/main.tests runs the whole command on a simulated machine, where it also times rule 7
-  with slow helpers, counts rule 9's late tiles, and checks rules 10 and 11 on random viewers, helpers
-  and writes. test/flight.py runs it with the demo's server and helper.
+  own title's and shape's. src/main.tests runs the whole command on a simulated machine, where it also
+  times rule 7 with slow helpers, counts rule 9's late tiles, and checks rules 10 and 11 on random
+  viewers, helpers and writes. test/flight.py runs it with the demo's server and helper.
 - Signals. test/stalled_screen.py sends them, and asks for reports, while the screen isn't reading a
   real pipe.
 
