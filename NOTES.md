@@ -1,5 +1,11 @@
 # Notes
 
+## Open questions
+- What should a `budget` line below the least allowed do? Obeying it would break rules 3 and 4. For
+  now it's refused, as `--budget` would be, so it frees nothing. The log says what the least is.
+- Does rule 13 cover what's fetched after a raise? For now it doesn't. A picture that only now has
+  room pushes out farther ones as it's loaded, just as if `--budget` had given that budget.
+
 ## Rules that must always hold
 1. A picture is never painted on a tile that now shows another title, or in a row of another shape
    than the one it was made for.
@@ -19,6 +25,9 @@
 10. However I press the buttons, a helper gets to give its first answer, unless it breaks or runs out
     of time.
 11. A report tells me about the lines before it, and nothing about those after it.
+12. Once I've lowered the budget, the memory is back by the next report: its `free` lines come before
+    that report, even the one that follows a signal.
+13. Raising the budget, or sending the same one again, frees nothing.
 
 ## Other rules
 - Wherever a rule says that a title is in view, predicted, flown past, far away or in no row, or that
@@ -68,7 +77,10 @@
 - A title's distance from view is the rows plus the columns by which its nearest tile is out of
   view. A picture never pushes out a nearer one.
 - When nothing out of view is left to free, a visible tile goes back to its small picture so that a
-  blank one can be painted.
+  blank one can be painted, or to fit a lower budget.
+- Of the pictures at one distance, a lower budget frees sharp before small, and the largest first. If
+  the last to go leaves room for a predicted picture that went before it, that's fetched again.
+- A lower budget cancels nothing that's in view or predicted, since it may go up again in time.
 - A picture that fails is logged, and tried again after 1 s, and then twice as long each time, up to
   a minute. That stops once the input has ended, and doesn't change the exit code.
 - At rest, the visible tiles take turns for the downloads and the helper: first those whose picture
