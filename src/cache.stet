@@ -140,16 +140,45 @@ pub fn Cache.make_room(edit self, picture: Picture, page: Layout) -> List<Pictur
       else panic("can_take found enough to free")
     prove rank(page.distance(farthest.card), farthest.quality) > own_rank
 
-    @used -= farthest.bytes()
-    match farthest.quality {
-      :sharp => @best[farthest.card] = :small
-      :small => @best.swap_remove(farthest.card)
-    }
-
+    @remove(farthest)
     freed.push(farthest)
   }
 
   freed
+}
+
+// Frees pictures until the rest fit the new capacity, and returns them.
+pub fn Cache.resize(edit self, capacity: Size, page: Layout) -> List<Picture> {
+  var freed = List<Picture>()
+  if @used > capacity {
+    // Thousands may have to go, so they're sorted once, where make_room searches for each.
+    var kept = @pictures_by_rank(page)
+    while @used > capacity {
+      farthest = kept.pop() else panic("only pictures take room")
+      @remove(farthest)
+      freed.push(farthest)
+    }
+  }
+
+  @capacity = capacity
+  freed
+}
+
+// The largest of each rank come last, so that fewer have to be freed.
+fn Cache.pictures_by_rank(self, page: Layout) -> List<Picture> {
+  small = @best.map((card, _) => Picture { card, quality: :small })
+  sharp = @best.map((card, _) => Picture { card, quality: :sharp }).filter(held => @has(held))
+  (small + sharp).sorted_by(held => (rank(page.distance(held.card), held.quality), held.bytes()))
+}
+
+fn Cache.remove(edit self, picture: Picture) {
+  require @best.get(picture.card) == picture.quality
+
+  @used -= picture.bytes()
+  match picture.quality {
+    :sharp => @best[picture.card] = :small
+    :small => @best.swap_remove(picture.card)
+  }
 }
 
 pub fn Cache.add(edit self, picture: Picture) {

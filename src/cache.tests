@@ -68,3 +68,19 @@ test "a picture that can't fit frees nothing, and a smaller one is still taken" 
   expect cache.offer(in_shape(sharp("a"), banner), page) is none and cache.used == 16
   expect cache.offer(in_shape(sharp("a"), poster), page) == []
 }
+
+test "a smaller cache frees the farthest first, then visible sharp ones, and no more than it takes" {
+  order = [sharp("z"), small("z"), sharp("c"), small("c"), small("b"), sharp("a")]
+  (capacity, count) = each((1000, 0), (64, 0), (63, 1), (48, 1), (47, 2), (20, 5), (4, 6))
+  var cache = filled(100, [small("a")] + order.reversed())
+  expect cache.resize(capacity, layout_of(1, 1, "abc")) == order[..count]
+  expect cache.capacity == capacity
+  expect cache.used == 64 - order[..count].sum(picture => picture.bytes())
+}
+
+test "a poster stays sharp if its banner has to go anyway" {
+  shapes = each([banner, poster], [poster, banner])
+  pictures = shapes.flat_map(shape => [in_shape(small("a"), shape), in_shape(sharp("a"), shape)])
+  var cache = filled(52, pictures)
+  expect cache.resize(20, mixed_layout(4, shapes, "a a")) == [in_shape(sharp("a"), banner)]
+}
