@@ -25,6 +25,8 @@ fn Page.shapes(self) -> List<Shape> {
   }
 }
 
+fn Page.budget(self, spare_bytes: Size) -> Size { @work_bytes + @screenful_bytes + spare_bytes }
+
 data Row { shape: Shape, cards: List<Card>, column: Int }
 type Fetch = running | canceled | waiting_for_helper | with_helper | stopping_helper | returned
 
@@ -55,7 +57,7 @@ type Television {
 }
 
 fn Television.new(page: Page, memory: Memory) -> Television {
-  total = page.work_bytes + page.screenful_bytes + memory.spare_bytes
+  total = page.budget(memory.spare_bytes)
   limits = Budget { total, rows: page.height, shapes: page.shapes(), lanes, max_file }
   Television { worker: Worker.new(limits) else panic("it holds a screenful"), page, budget: total }
 }
@@ -183,6 +185,16 @@ fn Television.draw(edit self, drawing: Drawing) {
 
   bytes = @picture_bytes()
   expect bytes + @page.work_bytes <= @budget and bytes == @worker.report(at(@now)).picture_bytes
+}
+
+fn Television.set_budget(edit self, total: Size) {
+  is_lower = total < @budget
+  @budget = total
+  drawing = @worker.set_budget(total, at(@now))
+  @draw(drawing)
+  if drawing.free.last() is some(last) {
+    expect is_lower and @picture_bytes() + last.bytes() + @page.work_bytes > total
+  }
 }
 
 fn Television.is_flying_along_row(self) -> Bool {
@@ -479,9 +491,9 @@ fn Television.random_change(self, edit rng: random.Rng, held: Direction) -> Chan
   }
 }
 
-fn Television.play(edit self, seed: u64) {
+fn Television.play(edit self, seed: u64, turns: Size = 400) {
   var rng = random.new(seed), held = Direction.right
-  for _ in 0..400 {
+  for _ in 0..turns {
     busy = copy rng.choice(@fetches.keys())
     match rng.below(12) {
       0 => held = Direction.all[rng.below(4)]
@@ -518,17 +530,20 @@ table Memory | spare_bytes: Size {
   ample      | 376
 }
 
+fn Television.check_at_rest(edit self, memory: Memory) {
+  @settle()
+  expect @painted.size == @visible().size
+  if memory is :ample {
+    expect @painted.all((_, picture) => picture.quality is :sharp)
+  }
+
+  expect @worker.report(at(@now)).blanks.total == @blank_time
+}
+
 fn check_every_rule(page: Page, seed: u64, memory: Memory) {
   var television = Television.new(page, memory)
   television.play(seed)
-  television.settle()
-
-  expect television.painted.size == television.visible().size
-  if memory is :ample {
-    expect television.painted.all((_, picture) => picture.quality is :sharp)
-  }
-
-  expect television.worker.report(at(television.now)).blanks.total == television.blank_time
+  television.check_at_rest(memory)
 }
 
 test "every rule holds, whatever the viewer and the network do" (seed: u64, memory: Memory) {
@@ -537,6 +552,20 @@ test "every rule holds, whatever the viewer and the network do" (seed: u64, memo
 
 test "and however the shapes are mixed" (seed: u64, memory: Memory) {
   check_every_rule(:mixed, seed, memory)
+}
+
+test "and however the budget changes" (seed: u64, page: Page, first: Memory, last: Memory) {
+  var television = Television.new(page, first), rng = random.new(seed)
+  for _ in 0..12 {
+    // A viewer who has rested has sharp pictures to lose.
+    if rng.below(3) == 0 { television.settle() }
+    television.play(u64(rng.below(1 << 32)), turns: rng.below(60))
+    most = Memory.all[rng.below(Memory.all.size)].spare_bytes
+    television.set_budget(page.budget(rng.below(most + 1)))
+  }
+
+  television.set_budget(page.budget(last.spare_bytes))
+  television.check_at_rest(last)
 }
 
 // These always time out.

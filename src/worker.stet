@@ -54,7 +54,7 @@ pub type Worker {
   seen: Set<Card> = Set(),  // the layout's cards that have been in view
   counts: Counts = Counts {},
   has_input_ended: Bool = false,
-  sent: ProofOnly<List<Drawing>> = proof_only([]),  // every step's drawing so far
+  sent: ProofOnly<List<Drawing>> = proof_only([]),  // every drawing so far
 }
   claim @transfers.lanes == @limits.lanes
   claim @page.screen_height == @limits.rows and @page.has_rows_within(@limits.largest_row())
@@ -152,6 +152,19 @@ fn move_focus(edit page: Layout, edit forecast: Forecast, tile: Tile, now: Monot
   direction = Direction.all.first_where(way => page.focus_after(way, 1) == tile)
   page.set_focus(tile)
   forecast.note_move(direction, now)
+}
+
+// Returns the drawing that gives the memory back. It's the next step that uses any new room.
+pub fn Worker.set_budget(edit self, total: Size, now: MonotonicTime) -> Drawing {
+  require total >= @limits.minimum()
+
+  @limits.total = total
+  capacity = @limits.for_pictures() else panic("the budget is at least its minimum")
+  free = @held.resize(capacity, @page)
+  paint = @screen.repaint(@page, @held, now)
+  drawing = Drawing { clear: replace(edit @to_clear, []), paint, free, load: none }
+  @sent = proof_only(@sent + [drawing])
+  drawing
 }
 
 // From now on the worker only finishes the visible tiles, and doesn't try a failed picture again.

@@ -489,3 +489,51 @@ test "nor one that was flown past, which isn't passed the file" {
   expect early.after(small_file("a"), :failed, 1999ms).decode?.picture == banner_a
   expect worker.after(small_file("a"), :failed, 2s).download == [small_file("a")]
 }
+
+// With 136 bytes there's only room for the small picture, and the sharp one takes 16 more.
+fn fetching_sharp_a() -> Worker {
+  var worker = worker_of(1, 1, "a", lanes: 1)
+  _ = worker.step(at(0ms))
+  expect worker.deliver(small("a"), 0ms).download == [sharp_file("a")]
+  worker
+}
+
+test "a visible tile goes back to its small picture, and gets sharp again when there's room" {
+  var worker = fetching_sharp_a()
+  _ = worker.deliver(sharp("a"), 0ms)
+  _ = worker.step(at(0ms))
+  expect worker.set_budget(152, at(1s)) == Drawing { clear: [], paint: [], free: [], load: none }
+
+  drawing = worker.set_budget(151, at(1s))
+  expect drawing.paint == [Paint { tile: tile(0, 0), picture: small("a") }]
+  expect drawing.free == [sharp("a")] and worker.step(at(1s)).download == []
+
+  expect worker.set_budget(152, at(1s)).free == []
+  expect worker.step(at(1s)).download == [sharp_file("a")]
+}
+
+test "a picture that's freed just after it's loaded is never painted" {
+  var worker = fetching_sharp_a()
+  _ = worker.deliver(sharp("a"), 0ms)
+  drawing = worker.set_budget(136, at(0ms))
+  expect drawing.free == [sharp("a")] and drawing.paint == [] and worker.painted_tiles(0ms) == []
+}
+
+test "a picture on its way goes by the budget when it's decoded, and hasn't failed" {
+  (total, loaded) = each((151, none), (152, some(sharp("a"))))
+  var worker = fetching_sharp_a()
+  _ = worker.set_budget(136, at(1s))
+  expect worker.step(at(1s)).cancel == []
+  _ = worker.set_budget(total, at(2s))
+  expect worker.deliver(sharp("a"), 3s).drawing.load?.picture == loaded
+  expect worker.report(at(3s)).downloads == Counts { started: 2 }
+}
+
+test "a picture that a raise has let in pushes out a farther one only as it's loaded" {
+  var worker = worker_of(1, 1, "ab", lanes: 1, total: 140)
+  _ = worker.step(at(0ms))
+  _ = worker.deliver(small("a"), 0ms)
+  expect worker.deliver(small("b"), 0ms).download == []
+  expect worker.set_budget(152, at(1s)).free == [] and worker.step(at(1s)).drawing.free == []
+  expect worker.deliver(sharp("a"), 2s).drawing.free == [small("b")]
+}
