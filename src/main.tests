@@ -9,8 +9,8 @@ import server/scenarios {
 }
 
 // A picture's file is its title, or nothing if the title is "broken". Titles that start with "slow"
-// take 5 s, those with "hung" an hour, and others `delay_ms`.
-shared type ArtServer { asked: List<Text> = [], delay_ms: Int = 100 }
+// take 5 s, those with "hung" an hour, and others `delay_ms`, or `sharp_delay_ms` if that applies.
+shared type ArtServer { asked: List<Text> = [], delay_ms: Int = 100, sharp_delay_ms: Int? = none }
 
 ArtServer is Peers {
   fn respond(edit self, request: PeerRequest) -> FakeResponse {
@@ -19,7 +19,8 @@ ArtServer is Peers {
     if title == "missing" { return FakeResponse { status: 404 } }
     if title.starts_with("hung") { return FakeResponse { delay_ms: 3_600_000 } }
 
-    delay_ms = if title.starts_with("slow") { 5000 } else { @delay_ms }
+    usual_ms = if quality == "sharp" { @sharp_delay_ms else @delay_ms } else { @delay_ms }
+    delay_ms = if title.starts_with("slow") { 5000 } else { usual_ms }
     FakeResponse { body: if title == "broken" { "" } else { title }, delay_ms }
   }
 }
@@ -975,5 +976,152 @@ test "a banner that hangs makes way for its title's other shape, which keeps the
     expect commands(worker).has("paint 0 0 alien small")
     expect finish_with(worker, "").contains(" canceled=0 spared=0 failed=0 ")
     expect Peers.asked.count(file => file == "alien small") == 1
+  })
+}
+
+test "a budget line has no answer, and a bad one is refused" with scenarios {
+  mixed_input = "row 0:banner\nrow 1:poster\nbudget 7000000\ndown\nreport\n"
+    + "budget 16777216\nremove 0\nreport\n"
+  (options, input, reports, exit_code, error) = each(
+    ("", "budget 8000000\nreport\nbudget 8000000\nbudget 64000000", 2, 0, ""),
+    (mixed, mixed_input, 3, 0, ""),
+    ("", "budget 8000000\nbudget\nreport\n", 2, 1, "line 2"),
+    ("", "budget 8000000\nreport\nbudget 8MB\n", 2, 1, "line 3"),
+    ("", "budget 9000000\nbudget 8000000 now\n", 1, 1, "line 2"),
+    ("", "budget 9000000\nbudget 99999999999999999999\nreport\n", 2, 1, "line 2"),
+    (mixed, "budget 6167552\nbudget 72057594037927936\n", 1, 0, ""),
+    (mixed, "budget 6167551\nbudget 6167552\n", 1, 1, "line 1"),
+  )
+  with_tool(() => {
+    result = run_with(options, input)
+    expect result.stdout == empty_report.repeat(reports)
+    expect result.exit_code == exit_code and result.stderr.contains(error)
+  })
+}
+
+// Sends the input in one write, and returns the lines that come in that time. Of a report's counts,
+// only the last is kept.
+fn answer_to(worker: HostProcess, input: Str, time: Duration = 200ms) -> List<Text> {
+  earlier = commands(worker).size
+  worker.type_text(input)
+  wait(time)
+  commands(worker)[earlier..].map(line => {
+    if line.starts_with("report ") { "report {count_in(line, "picture_bytes")}" } else { line }
+  })
+}
+
+test "a higher budget fetches what had no room, without a press" with scenarios {
+  with_tool(() => {
+    worker = start_with_helper(0ms, "--budget 2820000")
+    _ = answer_to(worker, "row 0 a b c\n", 1s)
+    expect answer_to(worker, "report\n") == ["report 43200"]
+
+    lines = answer_to(worker, "budget 16777216\n", 1s)
+    expect lines.filter(line => not line.starts_with("load ")).sorted()
+      == ["paint 0 0 a sharp", "paint 0 1 b sharp", "paint 0 2 c sharp"]
+
+    report = finish_with(worker, "")
+    expect count_in(report, "shown") == 3 and count_in(report, "picture_bytes") == 734400
+  })
+}
+
+// Both are sharp, and together they need a budget of 3,047,552.
+fn showing_b_after_a() -> HostProcess {
+  worker = start_with_helper(0ms, "--columns 1 --rows 1")
+  for title in ["a", "b"] {
+    worker.type_text("row 0 {title}\n")
+    wait_for_line(worker, "paint 0 0 {title} sharp")
+  }
+
+  worker
+}
+
+test "a lower budget frees its pictures between the reports around it" with scenarios {
+  later = each("", "budget 16777216\n")
+  with_tool(() => {
+    expect answer_to(showing_b_after_a(), "report\nbudget 2802752\nreport\n{later}")
+      == ["report 489600", "free a sharp", "free a small", "report 244800"]
+  })
+}
+
+test "or before the last report, if the input ends" with scenarios {
+  with_tool(() => {
+    worker = showing_b_after_a()
+    report = finish_with(worker, "budget 2572352")
+    expect commands(worker).last_items(5)
+      == ["paint 0 0 b small", "free a sharp", "free a small", "free b sharp", report]
+    expect count_in(report, "picture_bytes") == 14400
+  })
+}
+
+test "a budget that just fits frees nothing, and a byte less frees one picture" with scenarios {
+  with_tool(() => {
+    worker = showing_b_after_a()
+    expect answer_to(worker, "budget 3047552\nreport\n") == ["report 489600"]
+    expect answer_to(worker, "budget 3047551\n") == ["free a sharp"]
+    expect answer_to(worker, "report\n") == ["report 259200"]
+  })
+}
+
+test "of the budgets in one write, only the last frees anything" with scenarios {
+  with_tool(() => {
+    expect answer_to(showing_b_after_a(), "budget 2572352\nbudget 3047551\n") == ["free a sharp"]
+  })
+}
+
+test "a budget that could leave a tile blank is refused, and changes nothing" with scenarios {
+  with_tool(() => {
+    worker = showing_b_after_a()
+    expect answer_to(worker, "budget 2572351\nreport\n") == ["report 489600"]
+    expect worker.stderr()
+      .contains("line 3: with these options, the budget has to be at least 2572352")
+    expect answer_to(worker, "budget 3047551\nbudget 0\n") == ["free a sharp"]
+    worker.close_input()
+    expect worker.wait_for_exit(1s) == 1
+  })
+}
+
+test "a lower budget frees a sharp banner, and stops there" with scenarios {
+  with_tool(() => {
+    worker = start_with_helper(0ms, mixed)
+    worker.type_text("row 0:banner alien\n")
+    wait_for_line(worker, "paint 0 0 alien sharp:banner")
+    worker.type_text("row 0:poster brazil\n")
+    wait_for_line(worker, "paint 0 0 brazil sharp:poster")
+    expect answer_to(worker, "budget 6200000\nreport\n")
+      == ["free alien sharp:banner", "report 192000"]
+  })
+}
+
+test "sharp pictures on their way that no longer fit aren't loaded" with scenarios {
+  with_tool(() => {
+    Peers.sharp_delay_ms = 1000
+    worker = start_with_helper(0ms)
+    _ = answer_to(worker, "row 0 a b c\n", 500ms)
+    expect answer_to(worker, "budget 2820000\n", 3s) == []
+    expect finish_with(worker, "")
+      .ends_with(" downloads=5 canceled=0 spared=0 failed=0 picture_bytes=43200")
+  })
+}
+
+// Holds `right` and lets go, with these lines after each press and while the viewer comes to rest.
+// Returns the files that were asked for by 320 ms after the last press.
+fn asked_in_flight(lines: Str) -> List<Text> {
+  Peers.asked = []
+  worker = start_command(arguments("--columns 2 --rows 2 --downloads 6"))
+  hung = List.filled_by(50, index => "hung{index}").join(" ")
+  _ = answer_to(worker, "row 0 {hung}\nrow 1 a\n", 50ms)
+  for _ in 0..10 { _ = answer_to(worker, "right\n{lines}", 50ms) }
+  wait(200ms)
+  _ = answer_to(worker, lines, 70ms)
+  asked = Peers.asked.sorted()
+  _ = finish_with(worker, "remove 0\n")
+  asked
+}
+
+test "a budget line neither ends a held button nor delays sharp pictures" with scenarios {
+  with_tool(() => {
+    usual = asked_in_flight("")
+    expect usual.has("a sharp") and asked_in_flight("budget 8000000\n") == usual
   })
 }

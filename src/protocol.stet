@@ -9,12 +9,15 @@ import ./worker { Change, Drawing, Report }
 // This is a multiple of 3, or base64 would pad each piece.
 const pixel_bytes_per_write = 3 * 8192
 
-pub type Request = change(Change) | report
+pub type Request = change(Change) | budget(Size) | report
+
+const first_words: LogLine = "row, remove, focus, left, right, up, down, budget or report"
 
 pub table Malformed | message: LogLine {
   not_utf8          | "the line isn't UTF-8"
-  unknown           | "expected row, remove, focus, left, right, up, down or report, and its values"
+  unknown           | "expected {first_words}, and its values"
   bad_number        | "a row or a column has to be a number, counting from 0"
+  bad_budget        | "a budget has to be a number of bytes, in digits, and not too large"
   no_such_shape     | "no --shape has that name"
 }
 
@@ -27,6 +30,7 @@ pub fn parse(line: [u8], shapes: [Shape]) -> Request? {
     ["row", row, ..] => :change(set_row(row, words[2..], shapes))
     ["remove", index] => :change(:remove_row(number(index)))
     ["focus", row, column] => :change(:focus(Tile { row: number(row), column: number(column) }))
+    ["budget", bytes] => :budget(parse_size(bytes) else fail Malformed.bad_budget)
     ["report"] => :report
     [key] => :change(:press(Direction.from_name(key) else fail Malformed.unknown))
     else => fail Malformed.unknown
@@ -41,10 +45,8 @@ fn set_row(row: Str, titles: [Str], shapes: [Shape]) -> Change {
   :set_row(index, shape, titles.map(title => copy title))
 }
 
-fn number(word: Str) -> Size {
-  digits = word.parse_digits(10) else fail Malformed.bad_number
-  Size.of(digits) else fail Malformed.bad_number
-}
+fn number(word: Str) -> Size { parse_size(word) else fail Malformed.bad_number }
+fn parse_size(word: Str) -> Size? { Size.of(try word.parse_digits(10)) }
 
 fn picture_words(picture: Picture) -> Text { "{picture.card.title} {picture.label()}" }
 

@@ -27,6 +27,15 @@ test "a row can have a declared shape, and no other" {
   expect parsed(each("row :banner", "remove 0:banner")) fails :bad_number
 }
 
+test "a budget is digits alone, up to the most that --budget takes" {
+  expect parsed("budget 08000000") == :budget(8_000_000)
+  expect parsed("budget 72057594037927936") == :budget(1 << 56)
+  expect parsed(each("budget", "budget 8000000 now")) fails :unknown
+
+  bytes = each("8MB", "+8", "-8", "8_000", "8e6", "0x80", "72057594037927937")
+  expect parsed("budget {bytes}") fails :bad_budget
+}
+
 test "a malformed line is refused" {
   expect parsed(each("row", "sideways", "left 2", "focus 1", "report now")) fails :unknown
   expect parsed(each("row x a", "remove -1", "focus 0 99999999999999999999")) fails :bad_number

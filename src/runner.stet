@@ -6,13 +6,13 @@ import io
 import queue
 import system
 import tasks
-import ./artwork { File, Shape }
+import ./artwork { File }
 import ./budget { Budget }
 import ./decoder { Decoder, Stopped }
 import ./protocol
 import ./server { Server }
 import ./transfers { Encoded }
-import ./worker { News, Step, Worker }
+import ./worker { Drawing, News, Step, Worker }
 
 // When the inbox is full, those who write to it wait.
 const inbox_size = 64
@@ -57,7 +57,7 @@ fn PermitSet.revoke(edit self, file: File) {
 // false if a line of input was refused.
 pub fn run(take worker: Worker, setup: Setup) -> Bool {
   lanes = Int(setup.limits.lanes)
-  var session = Session { worker, shapes: setup.limits.shapes }
+  var session = Session { worker, limits: setup.limits }
   with Inbox = queue.Queue<Message>.new(inbox_size),
       Downloads = queue.Queue<File>.new(lanes),
       Files = queue.Queue<Encoded>.new(1),
@@ -152,7 +152,8 @@ fn failure(title: Str, quality: Str, reason: LogLine) -> News {
 
 type Session {
   worker: Worker,
-  shapes: List<Shape>,
+  limits: Budget,             // as the options gave them
+  next_budget: Size? = none,  // the latest, if the worker hasn't been told of it yet
   line_number: Size = 0,
   has_refused: Bool = false,
 }
@@ -168,6 +169,7 @@ fn Session.coordinate(edit self) {
     // Everything that has come is handled before the next step, so that it paints the newest
     // layout. Only a report has a step taken sooner.
     for message in take queue.drain(inbox) { @handle(message) }
+    @apply_budget()
   }
 }
 
@@ -184,8 +186,7 @@ fn Session.carry_out(self, take step: Step) -> MonotonicTime? {
     if not queue.try_put(files, encoded) { panic("the helper gets one file at a time") }
   }
 
-  // A signal mustn't cut a line in two.
-  as_cleanup(() => protocol.write_drawing(step.drawing, print))
+  print_drawing(step.drawing)
   step.wake
 }
 
@@ -200,12 +201,29 @@ fn Session.handle(edit self, take message: Message) {
 
 fn Session.handle_line(edit self, text: [u8], read_at: MonotonicTime) {
   @line_number += 1
-  request = protocol.parse(text, @shapes) catch e { return @refuse(e.message) }
+  request = protocol.parse(text, @limits.shapes) catch e { return @refuse(e.message) }
   match take request {
     some(:change(change)) => @worker.change(change, read_at) catch e { @refuse(e.message) }
+    some(:budget(total)) => @note_budget(total)
     some(:report) => @answer_report(read_at)
     none => {}
   }
+}
+
+fn Session.note_budget(edit self, total: Size) {
+  least = @limits.minimum()
+  if total < least {
+    return @refuse("with these options, the budget has to be at least {least}")
+  }
+
+  @next_budget = total
+}
+
+// Of the budgets that came together, only the last frees anything. It does so even after a signal,
+// since a report follows that too.
+fn Session.apply_budget(edit self) {
+  total = @next_budget.take() else return
+  print_drawing(@worker.set_budget(total, Clock.monotonic()))
 }
 
 fn Session.refuse(edit self, reason: LogLine) {
@@ -218,6 +236,7 @@ fn Session.refuse(edit self, reason: LogLine) {
 fn Session.answer_report(edit self, read_at: MonotonicTime) {
   if tasks.is_canceled() { return }
 
+  @apply_budget()
   _ = @carry_out(@worker.step(Clock.monotonic()))
   @print_report(read_at)
 }
@@ -225,6 +244,9 @@ fn Session.answer_report(edit self, read_at: MonotonicTime) {
 fn Session.print_report(self, time: MonotonicTime) {
   as_cleanup(() => print(protocol.report_line(@worker.report(time))))
 }
+
+// A signal mustn't cut a line in two.
+fn print_drawing(drawing: Drawing) { as_cleanup(() => protocol.write_drawing(drawing, print)) }
 
 fn print(bytes: [u8]) {
   io.write_stdout(bytes) catch e { fail Fatal { exit_code: 3, message: "output was lost: {e}" } }

@@ -156,10 +156,8 @@ fn move_focus(edit page: Layout, edit forecast: Forecast, tile: Tile, now: Monot
 
 // Returns the drawing that gives the memory back. It's the next step that uses any new room.
 pub fn Worker.set_budget(edit self, total: Size, now: MonotonicTime) -> Drawing {
-  require total >= @limits.minimum()
-
   @limits.total = total
-  capacity = @limits.for_pictures() else panic("the budget is at least its minimum")
+  capacity = @limits.for_pictures() else panic("the runner refuses a budget below the minimum")
   free = @held.resize(capacity, @page)
   paint = @screen.repaint(@page, @held, now)
   drawing = Drawing { clear: replace(edit @to_clear, []), paint, free, load: none }
