@@ -84,6 +84,17 @@ def a_report_that_had_to_wait_leaves_out_the_time_after_it():
         assert int(first["blank_ms"]) <= int(second["blank_ms"])
 
 
+def a_lower_budget_is_obeyed_before_the_report_that_follows_a_signal():
+    with stalled_worker() as worker:
+        work_bytes = 4 * 524_288 + 2 * SHARP_BYTES
+        worker.stdin.write(b"budget %d\n" % (work_bytes + SHARP_BYTES))
+        time.sleep(1)
+        worker.send_signal(SIGTERM)
+        time.sleep(1)
+        _, *drawing, report = worker.stdout.read().splitlines()
+        assert drawing == [b"free alien sharp"] and report.endswith(b" picture_bytes=14400")
+
+
 artwork = ThreadingHTTPServer(("127.0.0.1", 0), server.Handler)
 threading.Thread(target=artwork.serve_forever, daemon=True).start()
 
@@ -92,10 +103,11 @@ for kind in SIGNALS:
     signal(kind, SIG_DFL)
 
 # The cases mostly wait, so they run side by side.
-with ThreadPoolExecutor(max_workers=8) as pool:
+with ThreadPoolExecutor(max_workers=9) as pool:
     runs = [
         pool.submit(a_log_that_has_stalled_too_is_given_up_after_8_seconds),
         pool.submit(a_report_that_had_to_wait_leaves_out_the_time_after_it),
+        pool.submit(a_lower_budget_is_obeyed_before_the_report_that_follows_a_signal),
     ]
     for kind in SIGNALS:
         runs.append(pool.submit(a_screen_that_reads_again_gets_whole_lines_and_the_report, kind))
