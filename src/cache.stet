@@ -84,6 +84,22 @@ pub proof fn blank_tile_has_room(held: Cache, picture: Picture, page: Layout, ro
   all_else_is_spare(entries, page)
 }
 
+// What's left once all but the visible cards' small pictures are freed.
+pub spec fn Cache.least_bytes(self, page: Layout) -> Int {
+  @used - spare_total(@best.entry_list(), page, rank(0, :small))
+}
+
+pub proof fn screenful_is_enough(held: Cache, page: Layout, row_bytes: Int) {
+  require page.has_rows_within(row_bytes), row_bytes >= 0
+
+  claim held.least_bytes(page) <= page.screen_height * row_bytes
+
+  entries = held.best.entry_list()
+  kept = entries.filter(entry => page.distance(entry.key) == 0).map(entry => entry.key)
+  each_has_a_tile(kept, page.view())
+  all_else_is_spare(entries, page)
+}
+
 proof fn each_has_a_tile(cards: [Card], tiles: [(Tile, Card)]) {
   require cards.all_distinct(card => card)
   require every card in cards {
@@ -149,12 +165,44 @@ pub fn Cache.make_room(edit self, picture: Picture, page: Layout) -> List<Pictur
 
 // Frees pictures until the rest fit the new capacity, and returns them.
 pub fn Cache.resize(edit self, capacity: Size, page: Layout) -> List<Picture> {
+  proved require @least_bytes(page) <= capacity
+
+  claim @capacity == capacity
+
+  // It frees nothing if they fit already, and stops as soon as they do.
+  claim if old @used <= capacity { result.is_empty() }
+  claim if result.last() is some(last) { @used + last.bytes() > capacity }
+
+  // A card that's in view never loses its last picture.
+  claim every card: Card {
+    if page.distance(card) == 0 and (old @best).has(card) { @best.has(card) }
+  }
+
+  // Nothing is kept that's farther from view than what was freed.
+  claim every gone in result {
+    every card, _ in @best { page.distance(card) <= page.distance(gone.card) }
+  }
+
+  // What's returned is exactly what was freed.
+  claim every picture: Picture {
+    @has(picture) == ((old self).has(picture) and not result.has(picture))
+  }
+
   var freed = List<Picture>()
   if @used > capacity {
     // Thousands may have to go, so they're sorted once, where make_room searches for each.
     var kept = @pictures_by_rank(page)
     while @used > capacity {
+      invariant @least_bytes(page) <= capacity and @is_listed_by_rank(kept, page)
+
       farthest = kept.pop() else panic("only pictures take room")
+      prove every card, quality in @best {
+        rank(page.distance(card), quality) <= rank(page.distance(farthest.card), farthest.quality)
+      } by {
+        prove @has(Picture { card, quality })
+      }
+
+      prove rank(page.distance(farthest.card), farthest.quality) > rank(0, :small)
       @remove(farthest)
       freed.push(farthest)
     }
@@ -164,8 +212,21 @@ pub fn Cache.resize(edit self, capacity: Size, page: Layout) -> List<Picture> {
   freed
 }
 
+spec fn Cache.is_listed_by_rank(self, pictures: [Picture], page: Layout) -> Bool {
+  has_all = every picture: Picture {
+    if @has(picture) { pictures.has(picture) }
+  }
+
+  has_all and every later in 0..pictures.size, earlier in 0..later {
+    rank(page.distance(pictures[earlier].card), pictures[earlier].quality)
+      <= rank(page.distance(pictures[later].card), pictures[later].quality)
+  }
+}
+
 // The largest of each rank come last, so that fewer have to be freed.
 fn Cache.pictures_by_rank(self, page: Layout) -> List<Picture> {
+  claim @is_listed_by_rank(result, page)
+
   small = @best.map((card, _) => Picture { card, quality: :small })
   sharp = @best.map((card, _) => Picture { card, quality: :sharp }).filter(held => @has(held))
   (small + sharp).sorted_by(held => (rank(page.distance(held.card), held.quality), held.bytes()))

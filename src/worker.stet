@@ -76,14 +76,20 @@ pub type Worker {
     if @screen.picture_on(tile) is some(picture) { @held.has(picture) }
   }
 
-  // Only a step draws, frees a picture or changes when a transfer was abandoned.
-  claim every pub method except [step] {
-    @sent == old @sent
-      and identical(@held, old @held)
-      and every file, transfer in @transfers.active {
-        (old @transfers).active.get(file) is some(before) and transfer.abandoned == before.abandoned
-      }
+  // Only a step or a new budget draws or frees a picture.
+  claim every pub method except [step, set_budget] {
+    @sent == old @sent and identical(@held, old @held)
   }
+
+  // Only a step changes when a transfer was abandoned.
+  claim every pub method except [step] {
+    every file, transfer in @transfers.active {
+      (old @transfers).active.get(file) is some(before) and transfer.abandoned == before.abandoned
+    }
+  }
+
+  // A budget lasts until the next.
+  claim every pub method except [set_budget] { @limits == old @limits }
 
   // Only a change moves the view or has a tile cleared.
   claim every pub method except [change] {
@@ -156,12 +162,50 @@ fn move_focus(edit page: Layout, edit forecast: Forecast, tile: Tile, now: Monot
 
 // Returns the drawing that gives the memory back. It's the next step that uses any new room.
 pub fn Worker.set_budget(edit self, total: Size, now: MonotonicTime) -> Drawing {
+  claim @limits == Budget { ..old @limits, total }
+
+  // It isn't a move, and it cancels and fails nothing.
+  claim identical(@forecast, old @forecast) and identical(@transfers, old @transfers)
+  claim identical(@retries, old @retries) and @counts == old @counts
+
+  // Raising the budget, or giving the same one again, frees nothing.
+  claim if total >= (old @limits).total { result.free.is_empty() }
+  claim @is_freeing_right(result.free)
+
+  // The pictures that are no longer counted are exactly those that the screen is told to free.
+  claim result.load is none and every picture: Picture {
+    @held.has(picture) == ((old @held).has(picture) and not result.free.has(picture))
+  }
+
+  // Once the television has obeyed, its tiles are right, and none has gone blank for it.
+  claim @sent == old @sent + [result] and @are_tiles_right(result)
+  claim every paint in result.paint { @page.card_at(paint.tile) == paint.picture.card }
+  claim every tile: Tile {
+    if picture_after(old @sent, tile) is not none and not (old @to_clear).has(tile) {
+      picture_after(@sent, tile) is not none
+    }
+  }
+
+  claim every (_, card) in @page.view() {
+    if (old @held).best.has(card) { @held.best.has(card) }
+  }
+
+  proof cache.screenful_is_enough(@held, @page, @limits.largest_row())
   @limits.total = total
   capacity = @limits.for_pictures() else panic("the runner refuses a budget below the minimum")
   free = @held.resize(capacity, @page)
   paint = @screen.repaint(@page, @held, now)
+  prove every tile: Tile {
+    if @screen.picture_on(tile) is some(picture) {
+      @page.shows(tile, picture.card)
+        and @page.distance(picture.card) == 0
+        and @held.best.get(picture.card) == picture.quality
+    }
+  }
+
   drawing = Drawing { clear: replace(edit @to_clear, []), paint, free, load: none }
   @sent = proof_only(@sent + [drawing])
+  prove every tile: Tile { picture_after(@sent, tile) == @screen.picture_on(tile) }
   drawing
 }
 
@@ -232,6 +276,7 @@ pub fn Worker.step(edit self, now: MonotonicTime) -> Step {
   }
 
   claim @is_freeing_right(result.drawing.free)
+  claim if result.drawing.load is none { result.drawing.free.is_empty() }
 
   // The pictures that are counted are exactly those that the screen was told to load and not free.
   claim every picture: Picture {
@@ -524,6 +569,7 @@ fn Worker.draw(edit self, now: MonotonicTime) -> Drawing {
   }
 
   claim @is_freeing_right(result.free)
+  claim if result.load is none { result.free.is_empty() }
   claim every paint in result.paint { @page.card_at(paint.tile) == paint.picture.card }
   claim every card: Card {
     if @page.distance(card) == 0 and (old @held).best.has(card) { @held.best.has(card) }
