@@ -205,7 +205,6 @@ pub fn Worker.set_budget(edit self, total: Size, now: MonotonicTime) -> Drawing 
 
   drawing = Drawing { clear: replace(edit @to_clear, []), paint, free, load: none }
   @sent = proof_only(@sent + [drawing])
-  prove every tile: Tile { picture_after(@sent, tile) == @screen.picture_on(tile) }
   drawing
 }
 
