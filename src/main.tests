@@ -334,6 +334,31 @@ test "a report is what it would be if no line came after it" (seed: u64) with sc
   })
 }
 
+test "each report is within the last budget before it" (seed: u64) with scenarios {
+  work_bytes = 4 * 10 + 2 * 8
+  var rng = random.new(seed), lines = List<TimedLine>(), budget = 80, budgets = List<Int>()
+  for _ in 0..60 {
+    line = random_line(edit rng)
+    lines.push(line)
+    if line.text == "report" { budgets.push(budget) }
+    if rng.below(5) == 0 {
+      budget = work_bytes + 8 + rng.below(30)
+      lines.push(TimedLine { ..random_line(edit rng), text: "budget {budget}" })
+    }
+  }
+
+  budgets.push(budget)
+  with_tool(() => {
+    output = output_for(lines)
+    check_picture_bytes(output)
+    reports = lines_of(output, "report")
+    expect reports.size == budgets.size
+    for index, report in reports {
+      expect count_in(report, "picture_bytes") + work_bytes <= budgets[index]
+    }
+  })
+}
+
 fn wait_for_line(worker: HostProcess, line: Str) {
   expect becomes_true(1s, () => worker.stdout().lines().has(line))
 }
