@@ -55,11 +55,25 @@ Standard input has a request on each line. Rows and columns count from 0, and a 
 | `remove ROW` | Removes a row. Those below it move up. |
 | `left`, `right`, `up`, `down` | A press, which moves the focus by one. Repeat it for a held button. |
 | `focus ROW COLUMN` | Moves the focus to any tile. |
+| `budget BYTES` | Sets the budget in place of `--budget`, until the next such line. |
 | `report` | Asks for the counts so far. |
 
 The focused tile is at the screen's top left, except that the view stops at the end of a row or of
 the page. Each row remembers its own column, and scrolls by its own COLUMNS. Rows are stacked by their
 heights, and one that's partly on the screen is in view. For presses and distances, each counts as one.
+
+## Changing the budget
+Send `budget 2820000` when a trailer needs the memory, and `budget 16777216` afterward. BYTES is digits
+alone. Whatever number `--budget` would refuse is refused here too, and changes nothing. That includes
+one below the least allowed (see Shapes), which is 2,817,152 with the default options.
+
+- A lower budget frees pictures at once, the farthest first, until the rest fit. Their `free` lines
+  come before the next report. If a visible tile's sharp picture has to go, the tile is first painted
+  with its small one. A picture on its way that no longer fits isn't loaded, and hasn't failed.
+- A higher budget frees nothing, and the worker fetches what it had no room for. As always, such a
+  picture may push out farther ones as it's loaded.
+- The line has no answer, and isn't a press or a move. Of several that are handled together, with no
+  report between them, only the last that's accepted frees anything.
 
 ## Output
 | Line | Meaning |
@@ -119,8 +133,8 @@ means a title in one shape, which the code calls a card.
   tile back. Every download or decoding that a step starts is counted, and at most one is counted as
   with the helper.
 - **Memory (3).** The loaded pictures, a largest file for each download and two of the largest pictures
-  of any shape add up to no more than the budget. The pictures that are counted are exactly those
-  loaded and not freed.
+  of any shape add up to no more than the budget that the worker was last given. The pictures that are
+  counted are exactly those loaded and not freed.
 - **Making room (4).** Nothing stays loaded that's farther from view than a picture that's freed, and
   the last one that a step frees wouldn't have fit. A title in view never loses its last picture, and a
   tile only goes blank if it has left the view or been given another title or shape. A blank tile
@@ -140,9 +154,12 @@ means a title in one shape, which the code calls a card.
 - **Rows that stand still (8).** While `left` or `right` is held and the input is open, no download
   starts for a title that's out of view unless each blank tile of the other rows has its small file
   on its way, or is waiting for its next try.
+- **A new budget (12, 13).** The artwork fits as soon as the worker is given it, and what's said above
+  of paints, memory and making room holds then too. One that's no lower frees nothing, and a step only
+  frees pictures when it loads one. A new budget cancels nothing, fails nothing and isn't a move.
 
-The proofs stop at what a step returns. They don't say that it's carried out, or that a step is taken
-when it's due. They're about calls that return: that no step panics is only tested.
+The proofs stop at what a step or a new budget returns. They don't say that it's carried out, or that a
+step is taken when it's due. They're about calls that return: that none panics is only tested.
 
 ## What's only tested
 - Which titles are predicted, telling when a button is held, that each line makes the right change to
@@ -150,7 +167,7 @@ when it's due. They're about calls that return: that no step panics is only test
   order and their turn with the helper, that sharp pictures are fetched, and that every visible tile
   does get its picture in the end, even while others hang. src/television.tests plays random viewers
   against a plain model of a television, which checks rules 1 to 8 and works out for itself which
-  titles were flown past. It does so on plain pages and on mixed ones.
+  titles were flown past. It does so on plain pages and on mixed ones, and while the budget changes.
 - The order of the shapes' turns with a file, that a file is also kept for a sharp or a predicted
   picture, that it's decoded once for each, and which shapes a failure holds back.
 - Everything around the decisions: reading lines, writing the commands in order, waking on time, the
@@ -158,8 +175,10 @@ when it's due. They're about calls that return: that no step panics is only test
   own title's and shape's. src/main.tests runs the whole command on a simulated machine, where it also
   times rule 7 with slow helpers, counts rule 9's late tiles, and checks rules 10 and 11 on random
   viewers, helpers and writes. test/flight.py runs it with the demo's server and helper.
-- Signals. test/stalled_screen.py sends them, and asks for reports, while the screen isn't reading a
-  real pipe.
+- Which `budget` lines are refused, that the worker gets the last one at once and before any report,
+  and that a raise has the missing pictures fetched. test/large_budget.py frees 20,000 in one go.
+- Signals. test/stalled_screen.py sends them, asks for reports and lowers the budget, while the screen
+  isn't reading a real pipe.
 
 A file's size is checked on every download, and the number of pixels on every decoding. That the
 process's buffers keep to what's counted for them isn't proved. Measured by hand, it takes 3 MB when
