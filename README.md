@@ -118,7 +118,8 @@ been sent, and tiles can then get another title's pixels.
 ## What's proved
 The decisions are made in src/worker.stet and the modules under it, which do no input or output.
 These hold of them for every input. The numbers are those of the rules in NOTES.md. "A title" here
-means a title in one shape, which the code calls a card.
+means a title in one shape, which the code calls a card. A "step" is one round of deciding what to
+fetch, cancel and draw.
 - **The view.** The tiles in view are exactly those that the focus and the rows' shapes put there. A
   title's distance is the rows plus the columns by which its nearest tile is out of view. Neither can
   panic.
@@ -128,10 +129,9 @@ means a title in one shape, which the code calls a card.
   best loaded picture, except that a new one is painted by the next step, which is due at once.
 - **Downloads (2, 5).** No file is downloaded while it's already being downloaded, however many rows
   and shapes want it, or for a picture that's loaded. A sharp download only starts for a title whose
-  small picture is loaded. Whatever becomes of its other shapes, no step drops a file or cancels its
-  download while a blank tile has yet to have its turn with it, unless a failed decoding holds that
-  tile back. Every download or decoding that a step starts is counted, and at most one is counted as
-  with the helper.
+  small picture is loaded. A file that a blank tile is waiting for is never dropped or canceled, unless
+  that tile's own decoding has failed. By the worker's records, at most `--downloads` files are on
+  their way, and the helper has one at a time.
 - **Memory (3).** The loaded pictures, a largest file for each download and two of the largest pictures
   of any shape add up to no more than the budget that the worker was last given. The pictures that are
   counted are exactly those loaded and not freed.
@@ -141,22 +141,24 @@ means a title in one shape, which the code calls a card.
   always has room for its small picture, however the shapes are mixed.
 - **Blank tiles (6).** After each step, a blank tile's small file is on its way, unless every
   download is in use, an earlier one for it is still being canceled, or it has failed. If it has failed
-  and the input is open, a step is due for its next try. Nothing that's being fetched or decoded for a
-  title in view is canceled, no file waits while the helper is free, and a visible title's small picture
-  is loaded once it's decoded.
-- **Titles left behind (7).** A picture is abandoned at the first step where it's neither in view nor
-  predicted, unless its file passes to a shape that is. If that lasts, a step is due 200 ms later, by
-  which its download is canceled or its waiting file is dropped. If the helper has it, that's told to
-  stop at the first step from then on where a blank tile needs a download or the helper, even for the
-  same file, or a visible title is next in turn for a waiting file. That a helper then stops only if it
-  has answered before is only tested. So is that a title which was flown past gives way even though
-  it's predicted.
+  and the input is open, a step is due for its next try. No file waits while the helper is free, and a
+  visible title's small picture is loaded once it's decoded. No download or decoding is canceled while
+  the shape whose turn it is has that title in view. This sets no limit on the wait: slow titles that
+  are only predicted can have every download, or the helper, until `--timeout`.
+- **Titles left behind (7).** A picture is abandoned as soon as it's neither in view nor predicted,
+  unless another shape wants its file. If that lasts for 200 ms, its download is canceled or its waiting
+  file is dropped. If the helper has it, the helper is from then on told to stop as soon as a blank tile
+  needs a download or the helper, or a visible title is next in turn for a waiting file. It's only
+  tested that a helper which hasn't yet answered goes on, and that a title which was flown past, but is
+  still predicted, gives way to a blank tile.
 - **Rows that stand still (8).** While `left` or `right` is held and the input is open, no download
   starts for a title that's out of view unless each blank tile of the other rows has its small file
   on its way, or is waiting for its next try.
-- **A new budget (12, 13).** The artwork fits as soon as the worker is given it, and what's said above
-  of paints, memory and making room holds then too. One that's no lower frees nothing, and a step only
-  frees pictures when it loads one. A new budget cancels nothing, fails nothing and isn't a move.
+- **A new budget (12, 13).** Once a budget is applied, the artwork fits it, and the rules above on
+  paints and making room still hold. Applying it isn't a move. Applying one that's no lower frees
+  nothing, but a picture that's then loaded may push out farther ones. Nothing is freed except to fit
+  a lower budget or to load a picture. That a `budget` line is applied before the next report is only
+  tested.
 
 The proofs stop at what a step or a new budget returns. They don't say that it's carried out, or that a
 step is taken when it's due. They're about calls that return: that none panics is only tested.
@@ -175,10 +177,11 @@ step is taken when it's due. They're about calls that return: that none panics i
   own title's and shape's. src/main.tests runs the whole command on a simulated machine, where it also
   times rule 7 with slow helpers, counts rule 9's late tiles, and checks rules 10 and 11 on random
   viewers, helpers and writes. test/flight.py runs it with the demo's server and helper.
-- Which `budget` lines are refused, that the worker gets the last one at once and before any report,
-  and that a raise has the missing pictures fetched. test/large_budget.py frees 20,000 in one go.
+- Which `budget` lines are refused, that the last one is applied at once, that a picture which no longer
+  fits doesn't count as failed, and that a raise has the missing pictures fetched. test/large_budget.py
+  frees 20,000 in one go.
 - Signals. test/stalled_screen.py sends them, asks for reports and lowers the budget, while the screen
-  isn't reading a real pipe.
+  isn't reading a real pipe. REVIEWS.md has two bugs with such a screen that these tests miss.
 
 A file's size is checked on every download, and the number of pixels on every decoding. That the
 process's buffers keep to what's counted for them isn't proved. Measured by hand, it takes 3 MB when
