@@ -62,3 +62,55 @@ README.md, NOTES.md or a claim allows each of these, but a user could be hurt by
 
 Two gaps that the owner has already accepted were seen as described. A helper that hangs on its first
 file kept the view blank for 9.6 s, and one that answers twice gave three tiles the wrong pixels.
+
+## 2027-01-08, a second review, at c6c91bb
+Two more minor bugs. The code is the same as in the review above, whose bugs and questions still
+stand, so the numbers go on from there. The options, the server and the helper are as they were there.
+
+### What was tried
+All of it was on the built program, in places where the first review didn't look.
+- 200 random viewers on mixed pages, with 1 to 8 downloads, while the server and the helper failed at
+  random, 2,793 times in all. No picture had the wrong pixels, `failed` agreed with the log, and every
+  visible tile got sharp once the failures stopped.
+- HTTPS, with an untrusted certificate and 2,400 cancels. HTTP/1.0, idle connections that are closed,
+  and a `--server` with a path or a query. Extreme options, CRLF, and control characters in titles.
+- Real memory, with files of 50 MB and pictures of 33 MB. It kept within the budget, plus 4 MB for the
+  program. Nothing leaked to speak of in 150 restarts of a helper that's run by a script.
+- Closed standard streams, a suspended worker, and a signal during a flood of input.
+- Holding `down`, slow networks, flights on a tight budget, and rows that are rewritten mid-download.
+- A grid of 40 by 25, and one placeholder title on 100,000 tiles. With `--small 16x9`, after 27,000
+  titles have filled the budget, the worker stalls for about 0.4 s as it loads each sharp picture.
+
+### Bugs
+**3. After a row is added at the top, the row that it pushed off the screen keeps it blank for 9 s.**
+- Input: lay out three rows A, B and C, of six titles each, and have the server hang for C's titles.
+  After 1 s, put a new row N at the top. No line inserts a row, so send `row 0` with N's titles,
+  `row 1` with A's, `row 2` with B's and `row 3` with C's, in that order and in one write.
+- Right: N is painted within about half a second, by rule 7. NOTES.md says that "a title that has left
+  the view counts as flown past unless the viewer is heading for it". C has left the view, and nothing
+  was ever pressed. N is painted within 0.2 s if the same lines come in reverse order, or 20 ms apart.
+- Seen: C keeps every download until `--timeout`. All six of N's tiles are blank for 9.3 s, and the
+  report has `canceled=0`. If C's files hang the helper instead, N is still blank after 10 s, against
+  0.3 s in reverse order. This isn't question 1, whose titles had never been in view.
+
+**4. Asking for a report while the screen isn't reading adds the whole pause to the blank time.**
+- Input: don't read the output. Send `row 0 a b c`, and 2 s later `row 1 b`, `report` and `remove 1` in
+  one write. Begin to read 5 s after that.
+- Right: `late=3`, and about `blank_ms=250 longest_blank_ms=93`. Row 1's tile was there for no time at
+  all, and NOTES.md says that a report counts a blank tile "up to when the `report` line was read,
+  however long the screen then takes to read the output". Those are the counts with `row 1 z`, whose
+  picture isn't loaded yet, and the final counts if the `report` line is left out.
+- Seen: `late=4 blank_ms=5247 longest_blank_ms=5000`, in that report and in the final one.
+
+### For the owner to decide
+6. **Should blank tiles be tried again as soon as the server is back?** Send `row 0 a b c`, and have the
+   server answer 503 for 33 s. The three tiles stay blank for another 30 s, as the doubling delay
+   allows, although a title that's added at 35 s is painted at once. A press doesn't hurry them.
+7. **Is a viewer who hasn't pressed anything heading right?** Lay out one row of six titles that hang,
+   and 1 s later send it again with six new titles in front. Those are blank for 9.1 s. If the answer
+   is no, this is another case of bug 3.
+8. **Should a log that nobody reads stop the artwork?** Leave standard error as an unread pipe, and hold
+   `right` over titles that get a 404. After about 1,100 failures the worker stands still, and doesn't
+   answer `report`. NOTES.md only mentions an unread log after a signal.
+9. **Should the exit wait for a title that's out of view?** With six sharp tiles, add a seventh title
+   whose file hangs the helper, and end the input 0.5 s later. The worker exits 9.6 s after that.
