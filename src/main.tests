@@ -9,7 +9,8 @@ import server/scenarios {
 }
 
 // A picture's file is its title, or nothing if the title is "broken". Titles that start with "slow"
-// take 5 s, those with "hung" an hour, and others `delay_ms`, or `sharp_delay_ms` if that applies.
+// take 5 s, those with "tardy" 3 s, those with "hung" an hour, and others `delay_ms`, or
+// `sharp_delay_ms` if that applies.
 shared type ArtServer { asked: List<Text> = [], delay_ms: Int = 100, sharp_delay_ms: Int? = none }
 
 ArtServer is Peers {
@@ -18,6 +19,7 @@ ArtServer is Peers {
     @asked.push("{title} {quality}")
     if title == "missing" { return FakeResponse { status: 404 } }
     if title.starts_with("hung") { return FakeResponse { delay_ms: 3_600_000 } }
+    if title.starts_with("tardy") { return FakeResponse { body: title, delay_ms: 3000 } }
 
     usual_ms = if quality == "sharp" { @sharp_delay_ms else @delay_ms } else { @delay_ms }
     delay_ms = if title.starts_with("slow") { 5000 } else { usual_ms }
@@ -1148,5 +1150,51 @@ test "a budget line neither ends a held button nor delays sharp pictures" with s
   with_tool(() => {
     usual = asked_in_flight("")
     expect usual.has("a sharp") and asked_in_flight("budget 8000000\n") == usual
+  })
+}
+
+// The titles are NAME-0, NAME-1 and so on.
+fn row_line(row: Int, name: Str, count: Size) -> Text {
+  "row {row} {List.filled_by(count, column => "{name}-{column}").join(" ")}\n"
+}
+
+// Row 3 is just below the screen. This returns as the second press brings a-7 into view.
+fn press_twice_above(row_3: Str) -> HostProcess {
+  worker = start_with_helper(0ms)
+  worker.type_text(row_line(0, "a", 20) + row_line(1, "b", 20) + row_line(2, "c", 20) + row_3)
+  wait(2s)
+  worker.type_text("right\n")
+  wait(500ms)
+  worker.type_text("right\n")
+  worker
+}
+
+test "a row that's only predicted gives its downloads to a blank tile" with scenarios {
+  with_tool(() => {
+    worker = press_twice_above(row_line(3, "hung", 20))
+    wait(500ms)
+    expect commands(worker).has("paint 0 7 a-7 small")
+  })
+}
+
+test "and the helper, if one of its pictures hangs that" with scenarios {
+  with_tool(() => {
+    worker = press_twice_above(row_line(3, "d", 20).replace("d-0", "stuck"))
+    wait(700ms)
+    expect commands(worker).has("paint 0 7 a-7 small")
+  })
+}
+
+test "a predicted title that gave way hasn't failed, and is fetched again" with scenarios {
+  with_tool(() => {
+    worker = press_twice_above(row_line(3, "tardy", 20))
+    wait(500ms)
+    expect commands(worker).has("paint 0 7 a-7 small")
+    wait(9500ms)
+    for column in 0..6 {
+      expect commands(worker).has("load tardy-{column} small 80 45")
+    }
+
+    expect count_in(finish_with(worker, ""), "failed") == 0
   })
 }
