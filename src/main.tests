@@ -1198,3 +1198,27 @@ test "a predicted title that gave way hasn't failed, and is fetched again" with 
     expect count_in(finish_with(worker, ""), "failed") == 0
   })
 }
+
+// Shows three rows, the last of which has titles of this kind. Returns the lines that would put a
+// new row above them, from the top down.
+fn show_three_rows(worker: HostProcess, kind: Str) -> List<Text> {
+  worker.type_text(row_line(0, "a", 6) + row_line(1, "b", 6) + row_line(2, kind, 6))
+  wait(1s)
+  [row_line(0, "new", 6), row_line(1, "a", 6), row_line(2, "b", 6), row_line(3, kind, 6)]
+}
+
+fn expect_new_row_painted(worker: HostProcess) {
+  lines = commands(worker)
+  for column in 0..6 { expect lines.has("paint 0 {column} new-{column} small") }
+}
+
+test "a row that was pushed off the screen doesn't hold up the one added at the top"
+    with scenarios {
+  (kind, limit) = each(("hung", 600ms), ("stuck", 800ms))
+  with_tool(() => {
+    worker = start_with_helper(0ms)
+    worker.type_text(show_three_rows(worker, kind).join(""))
+    wait(limit)
+    expect_new_row_painted(worker)
+  })
+}
