@@ -284,12 +284,14 @@ fn random_line(edit rng: random.Rng) -> TimedLine {
     else => ["right", "left", "down", "up"][rng.below(4)]
   }
 
-  TimedLine { text, pause: if rng.below(4) == 0 { 1ms * rng.below(400) } else { 0ms } }
+  TimedLine { text, pause: random_pause(edit rng) }
 }
 
-// The budget only has room for a few pictures, so that some are freed.
-fn output_for(lines: [TimedLine]) -> Text {
-  worker = start_command(arguments("--columns 2 --rows 1 --max-file 10 --budget 80 --timeout 1s"))
+fn random_pause(edit rng: random.Rng) -> Duration {
+  if rng.below(4) == 0 { 1ms * rng.below(400) } else { 0ms }
+}
+
+fn type_lines(worker: HostProcess, lines: [TimedLine]) {
   var write = ""
   for line in lines {
     write.add("{line.text}\n")
@@ -300,6 +302,12 @@ fn output_for(lines: [TimedLine]) -> Text {
   }
 
   worker.type_text(write)
+}
+
+// The budget only has room for a few pictures, so that some are freed.
+fn output_for(lines: [TimedLine]) -> Text {
+  worker = start_command(arguments("--columns 2 --rows 1 --max-file 10 --budget 80 --timeout 1s"))
+  type_lines(worker, lines)
   worker.close_input()
   expect worker.wait_for_exit(5s) is some(0 | 1)
   worker.stdout()
@@ -1218,6 +1226,24 @@ test "a row that was pushed off the screen doesn't hold up the one added at the 
   with_tool(() => {
     worker = start_with_helper(0ms)
     worker.type_text(show_three_rows(worker, kind).join(""))
+    wait(limit)
+    expect_new_row_painted(worker)
+  })
+}
+
+test "whatever the order of those lines, and however they're split into writes" (seed: u64)
+    with scenarios {
+  var rng = random.new(seed)
+  (kind, limit) = [("hung", 600ms), ("stuck", 800ms)][rng.below(2)]
+  with_tool(() => {
+    worker = start_with_helper(0ms, "--small 1x1 --sharp 2x1")
+    var lines = show_three_rows(worker, kind)
+    rng.shuffle(edit lines)
+    type_lines(worker, lines.map(line => TimedLine {
+      text: line.trim(),
+      pause: random_pause(edit rng),
+    }))
+
     wait(limit)
     expect_new_row_painted(worker)
   })

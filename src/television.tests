@@ -49,7 +49,6 @@ type Television {
   spoiled: Set<Picture> = Set(),  // these have failed with a file that's still there
   has_helper_answered: Bool = false,
   left_behind: Map<File, Duration> = Map(),  // since when, for those that are being fetched
-  seen: Set<Card> = Set(),
   moves: List<Move> = [],
   failed_files: Map<File, Failure> = Map(),
   failures: Map<Picture, Failure> = Map(),
@@ -147,7 +146,6 @@ fn Television.apply(edit self, change: Change) {
     @failed_files.retain(
       (file, _) => @rows.any(row => row.cards.any(card => card.title == file.title))
     )
-    @seen.retain(card => @rows.any(row => row.cards.has(card)))
   } else if to != from {
     @moves.push(Move { direction: neighbors.get(to), at: @now })
   }
@@ -155,7 +153,6 @@ fn Television.apply(edit self, change: Change) {
   // A television blanks these tiles by itself, without waiting to be told.
   visible = @visible()
   @painted.retain((place, picture) => visible.get(place) == picture.card)
-  @seen.extend(visible.values())
 }
 
 fn Television.picture_bytes(self) -> Int { @loaded.keys().sum(picture => picture.bytes()) }
@@ -197,12 +194,16 @@ fn Television.set_budget(edit self, total: Size) {
   }
 }
 
-fn Television.is_flying_along_row(self) -> Bool {
+fn Television.is_button_held(self) -> Bool {
   [previous, last] = @moves.last_items(2) else return false
-  last.direction is some(:left | :right)
+  last.direction is not none
     and last.direction == previous.direction
     and last.at - previous.at < 300ms
     and @now - last.at < 300ms
+}
+
+fn Television.is_flying_along_row(self) -> Bool {
+  @is_button_held() and @moves.last()?.direction is some(:left | :right)
 }
 
 fn Television.is_due(self, failure: Failure?) -> Bool {
@@ -301,10 +302,12 @@ fn Television.keeps_a_tile_blank(self, file: File) -> Bool {
   })
 }
 
-// A title that's just aside may be fetched. But if it's been in view, it was flown past, and no
-// blank tile may be kept waiting for it.
+// A title that's aside or ahead may be fetched. But no blank tile may be kept waiting for it,
+// unless it's ahead of a held button.
 fn Television.is_left_behind(self, picture: Picture) -> Bool {
-  is_in_the_way = @seen.has(picture.card) and @keeps_a_tile_blank(picture.file())
+  is_in_the_way = @keeps_a_tile_blank(picture.file())
+  if is_in_the_way and not @is_button_held() { return not @would_show(picture.card, @focus()) }
+
   not @is_here_or_ahead(picture.card) and (is_in_the_way or not @is_aside(picture.card))
 }
 
