@@ -16,9 +16,10 @@
 4. Space is freed from the tiles farthest from view, and freeing it never blanks a visible tile.
 5. A title's small picture comes before its sharp one, and the helper has one picture at a time.
 6. Once I stop pressing, every tile that I can see gets its picture, if the server has it.
-7. Downloads for titles that I've flown past don't hold up the ones that I'm looking at for more
-   than a fifth of a second for a download, and another fifth for the helper. The one exception is
-   the file of a helper that hasn't yet given its first answer (rule 10).
+7. Unless I'm holding a button, no title that I can't see holds up a blank tile for more than a
+   fifth of a second for a download, and another fifth for the helper. Titles that I've flown past
+   don't, even if I am. The one exception is the file of a helper that hasn't yet given its first
+   answer (rule 10).
 8. While I hold left or right, no download starts for a title that I can't see if one could start for
    a blank tile that's standing still on my screen, in another row.
 9. Once the first screen is filled, rule 8 makes no more tiles late in a flight along a row.
@@ -55,9 +56,9 @@
 - Sharp pictures are only started for visible tiles, after 300 ms without a move or once the input has
   ended. They take at most half of the downloads, or the only one.
 - A title whose small picture can't be had stays blank. Its sharp one isn't tried.
-- A title that has left the view counts as flown past unless the viewer is heading for it, even if
-  it's predicted because one press would bring it back. Such a one is abandoned while a blank tile
-  can't get a download, or is waiting for the helper that has it, and is fetched again afterward.
+- While no button is held, a predicted title is abandoned for as long as a blank tile can't get a
+  download, or is waiting for the helper that has it. It hasn't failed, and is fetched again afterward
+  if it's still predicted. It doesn't give way to a sharp picture.
 - An abandoned download is finished if its speed so far would end it within 200 ms. It's canceled if
   the server gave no size, its title is in no row, or there would be no room for its picture. Those go
   by the shape that was next in turn for it, which is the only one that it's then decoded for.

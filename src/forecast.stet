@@ -58,12 +58,13 @@ pub fn Forecast.moving_until(self, now: MonotonicTime) -> MonotonicTime? {
   if now < rest { rest } else { none }
 }
 
+pub fn Forecast.is_button_held(self, now: MonotonicTime) -> Bool {
+  @last?.repeat is not none and @moving_until(now) is not none
+}
+
 // Whether `left` or `right` is held.
 pub fn Forecast.is_flying_along_row(self, now: MonotonicTime) -> Bool {
-  last = @last else return false
-  last.direction is some(:left | :right)
-    and last.repeat is not none
-    and @moving_until(now) is not none
+  @is_button_held(now) and @last?.direction is some(:left | :right)
 }
 
 // Returns the cards that are visible or soon may be, each once, the most urgent first.
@@ -96,15 +97,6 @@ pub fn Forecast.cards(self, page: Layout, now: MonotonicTime) -> List<Card> {
   }
 
   cards.keys()
-}
-
-// Whether the card is predicted for going on the same way. After a jump, no way is known.
-pub fn Forecast.is_heading_for(self, card: Card, page: Layout, now: MonotonicTime) -> Bool {
-  heading = if @last is some(last) { last.direction } else { some(Direction.right) }
-  @likely_views(page, now).any(((direction, presses)) => {
-    direction == heading
-      and page.view_from(page.focus_after(direction, presses)).any(((_, other)) => other == card)
-  })
 }
 
 // Returns the visible cards of the rows that don't have the focus, in reading order.

@@ -267,11 +267,6 @@ pub fn Layout.card_at(self, tile: Tile) -> Card? {
   Card { title: try row.titles.get(tile.column), format: row.shape.format }
 }
 
-pub fn Layout.cards_in(self, index: Size) -> List<Card> {
-  row = @rows.get(index) else return []
-  row.titles.map(title => Card { title, format: row.shape.format })
-}
-
 // How many rows and columns have to scroll before a tile is in view. This says it from README.md,
 // apart from `window` and `gap`, so that a slip in those can't change both. `row_window` has its
 // own claim that it finds the right rows.

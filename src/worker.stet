@@ -51,7 +51,6 @@ pub type Worker {
   forecast: Forecast = Forecast.new(),
   retries: Retries = Retries.new(),
   to_clear: List<Tile> = [],
-  seen: Set<Card> = Set(),  // the layout's cards that have been in view
   counts: Counts = Counts {},
   has_input_ended: Bool = false,
   sent: ProofOnly<List<Drawing>> = proof_only([]),  // every drawing so far
@@ -124,14 +123,12 @@ pub fn Worker.change(edit self, take change: Change, now: MonotonicTime) {
 
   match take change {
     :set_row(index, shape, titles) => {
-      removed = @page.cards_in(index)
       @page.set_row(index, shape, titles)
-      forget_removed(removed, @page, edit @retries, edit @seen)
+      @retries.forget_removed(@page)
     }
     :remove_row(index) => {
-      removed = @page.cards_in(index)
       @page.remove_row(index)
-      forget_removed(removed, @page, edit @retries, edit @seen)
+      @retries.forget_removed(@page)
     }
     :press(direction) =>
       move_focus(edit @page, edit @forecast, @page.focus_after(direction, 1), now)
@@ -140,14 +137,6 @@ pub fn Worker.change(edit self, take change: Change, now: MonotonicTime) {
 
   // This can't wait for the step. A tile that changes and changes back has lost its picture.
   @to_clear.append(@screen.follow(@page, now))
-  for (_, card) in take @page.view() { @seen.add(card) }
-}
-
-fn forget_removed(removed: [Card], page: Layout, edit retries: Retries, edit seen: Set<Card>) {
-  retries.forget_removed(page)
-  for card in removed {
-    if seen.has(card) and not page.has(card) { seen.swap_remove(card) }
-  }
 }
 
 // A move to the next tile counts as a press, however it was sent. A press against the end of a row
@@ -363,13 +352,13 @@ pub fn Worker.step(edit self, now: MonotonicTime) -> Step {
   }
 
   // A transfer is abandoned from the first step at which it's neither in view nor wanted. One
-  // that's wanted may be too, unless the viewer is heading for it.
+  // that's wanted may be too, unless a button is held.
   claim every file, transfer in @transfers.active {
     picture = transfer.picture
     is_wanted = wanted_pictures(@page, @forecast, @retries, @has_input_ended, now).has(picture)
     if transfer.abandoned is some(since) {
       @page.distance(picture.card) > 0
-        and not (is_wanted and @forecast.is_heading_for(picture.card, @page, now))
+        and not (is_wanted and @forecast.is_button_held(now))
         and since == ((old @transfers).active.get(file)?.abandoned else now)
     } else {
       @page.distance(picture.card) == 0 or is_wanted
@@ -425,7 +414,7 @@ pub fn Worker.step(edit self, now: MonotonicTime) -> Step {
       @matters(picture, wanted)
     } else {
       @page.distance(picture.card) > 0
-        and not (wanted.has(picture) and @forecast.is_heading_for(picture.card, @page, now))
+        and not (wanted.has(picture) and @forecast.is_button_held(now))
     }
   }
 
@@ -795,24 +784,21 @@ fn Worker.kept_pictures(self, wanted: [Picture], now: MonotonicTime) -> List<Pic
 
 spec fn Worker.keeps_enough(self, kept: [Picture], wanted: [Picture], now: MonotonicTime) -> Bool {
   (every picture in kept { wanted.has(picture) }) and every picture in wanted {
-    if @page.distance(picture.card) == 0 or @forecast.is_heading_for(picture.card, @page, now) {
-      kept.has(picture)
-    }
+    if @page.distance(picture.card) == 0 or @forecast.is_button_held(now) { kept.has(picture) }
   }
 }
 
-// A card that was flown past is still wanted if one press would bring it back. But its transfer is
-// abandoned while a blank tile is waiting for what it has.
+// A card that's predicted has its transfer abandoned while a blank tile is waiting for what it has.
+// While a button is held, that tile may be gone before its picture could come.
 fn Worker.must_give_way(self, picture: Picture, now: MonotonicTime) -> Bool {
   claim if result {
-    @page.distance(picture.card) > 0 and not @forecast.is_heading_for(picture.card, @page, now)
+    @page.distance(picture.card) > 0 and not @forecast.is_button_held(now)
   }
 
   transfer = @transfers.active.get(picture.file()) else return false
   @page.distance(picture.card) > 0
-    and @seen.has(picture.card)
+    and not @forecast.is_button_held(now)
     and @keeps_a_tile_blank(transfer, now)
-    and not @forecast.is_heading_for(picture.card, @page, now)
 }
 
 fn Worker.keeps_a_tile_blank(self, transfer: Transfer, now: MonotonicTime) -> Bool {

@@ -320,12 +320,12 @@ fn resting_below_a(lanes: Count) -> Worker {
   worker
 }
 
-test "a predicted title only gives way if it has been in view, and no lane is free" {
+test "a predicted title only gives way if no lane is free" {
   lanes: Count = each(4, 5)
   var worker = resting_below_a(lanes)
   worker.change(:set_row(1, plain(1), titles("xc")), at(1s))
   expect worker.step(at(1s)).cancel.map(file => file.title)
-    == titles(if lanes == 4 { "ba" } else { "b" })
+    == titles(if lanes == 4 { "bdca" } else { "b" })
 }
 
 test "a title that was flown past keeps a blank tile's file from the helper for only 200 ms" {
@@ -464,15 +464,27 @@ test "an abandoned decoding doesn't hold up that download" {
   expect worker.step(at(1s)).cancel == [small_file("a")]
 }
 
-test "nor does a shape that's only predicted, whose turn might never come" {
+// The banner's decoding has failed, and its file is kept for a shape that's only predicted.
+fn keeping_a_for_row_3() -> Worker {
   var worker = mixed_worker("a b c")
   worker.change(:set_row(3, plain(1), titles("a")), at(0s))
   for file in worker.step(at(0s)).download { worker.note(file, :downloaded(empty()), at(0s)) }
   _ = worker.step(at(0s))
   _ = worker.after(small_file("a"), :failed, 0ms)
   expect worker.after(small_file("b"), :failed, 1ms).decode?.picture == small("c")
+  worker
+}
 
-  // The banner's try came due before that of "b".
+test "nor does a shape that's only predicted, whose turn might never come" {
+  var worker = keeping_a_for_row_3()
+  step = worker.step(at(2s))
+  expect step.cancel == [small_file("a")] and step.download == [small_file("a"), small_file("b")]
+}
+
+test "while a button is held, that shape is lent the banner's turn" {
+  var worker = keeping_a_for_row_3()
+  worker.change(:set_row(2, plain(1), titles("ccca")), at(2s))
+  for column in 0..3 { worker.change(:focus(tile(2, column)), at(2s)) }
   expect worker.step(at(2s)).download == [small_file("b")]
   worker.note(small_file("b"), :downloaded(empty()), at(2s))
   expect worker.after(small_file("c"), :failed, 2s).decode?.picture == small("a")
