@@ -59,6 +59,7 @@
 - While no button is held, a predicted title is abandoned for as long as a blank tile can't get a
   download, or is waiting for the helper that has it. It hasn't failed, and is fetched again afterward
   if it's still predicted. It doesn't give way to a sharp picture.
+- No more predicted downloads are canceled than the blank tiles need, and the least urgent go first.
 - An abandoned download is finished if its speed so far would end it within 200 ms. It's canceled if
   the server gave no size, its title is in no row, or there would be no room for its picture. Those go
   by the shape that was next in turn for it, which is the only one that it's then decoded for.

@@ -889,10 +889,10 @@ fn commands(worker: HostProcess) -> List<Text> {
 }
 
 // Sends the last lines, and returns the final report.
-fn finish_with(worker: HostProcess, input: Str) -> Text {
+fn finish_with(worker: HostProcess, input: Str, time_limit: Duration = 5s) -> Text {
   worker.type_text(input)
   worker.close_input()
-  expect worker.wait_for_exit(5s) == 0
+  expect worker.wait_for_exit(time_limit) == 0
   lines_of(worker.stdout(), "report").last() else panic("there's a report at the end")
 }
 
@@ -1246,5 +1246,28 @@ test "whatever the order of those lines, and however they're split into writes" 
 
     wait(limit)
     expect_new_row_painted(worker)
+  })
+}
+
+// Each count is what was measured with predicted titles that never give way.
+test "giving way costs a viewer who browses by single presses little blank time" with scenarios {
+  (buttons, gap, delay_ms, helper, measured_ms) = each(
+    ("right", 500ms, 60, "helper-10-50", 4_096),
+    ("down", 500ms, 300, "helper-10-50", 31_906),
+    ("right", 350ms, 800, "helper-10-50", 45_556),
+    ("right right right down", 400ms, 400, "helper-120-300", 42_358),
+  )
+  with_tool(() => {
+    Peers.delay_ms = delay_ms
+    worker = start_command(arguments("", helper))
+    for row in 0..35 { worker.type_text(row_line(row, "t{row}", 40)) }
+    wait(1ms * (5 * delay_ms + 100))
+    keys = buttons.words().list()
+    type_lines(worker, List.filled_by(30, press => TimedLine {
+      text: keys[press % keys.size],
+      pause: gap,
+    }))
+
+    expect count_in(finish_with(worker, "", time_limit: 1m), "blank_ms") <= measured_ms * 105 / 100
   })
 }

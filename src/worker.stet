@@ -397,7 +397,7 @@ pub fn Worker.step(edit self, now: MonotonicTime) -> Step {
   wanted = wanted_pictures(@page, @forecast, @retries, @has_input_ended, now)
   spec drawn = self
   kept = @share_files(wanted, now)
-  cancel = @review_transfers(kept, now)
+  cancel = @review_transfers(kept, wanted, now)
   spec reviewed = self
   prove every _, transfer in @transfers.active { not @is_overstaying(transfer, now) }
   prove every file, transfer in @transfers.active {
@@ -802,13 +802,19 @@ fn Worker.must_give_way(self, picture: Picture, now: MonotonicTime) -> Bool {
 }
 
 fn Worker.keeps_a_tile_blank(self, transfer: Transfer, now: MonotonicTime) -> Bool {
-  visible = Set.of(@page.view().map(((_, card)) => Picture { card, quality: :small }))
-  free_lanes = @transfers.lanes - @transfers.active.size
-  if visible.count(picture => @needs_lane(picture, now)) > free_lanes { return true }
-
-  visible.any(picture => {
+  @lanes_left_over(now) < 0 or @small_in_view().any(picture => {
     (transfer.stage is :decoding(_) or transfer.failed.has(picture)) and @needs_helper(picture, now)
   })
+}
+
+// Returns the free lanes less those that the blank tiles need, which may be below 0.
+fn Worker.lanes_left_over(self, now: MonotonicTime) -> Int {
+  waiting = @small_in_view().filter(picture => @needs_lane(picture, now))
+  @transfers.lanes - @transfers.active.size - Set.of(waiting.map(picture => picture.file())).size
+}
+
+fn Worker.small_in_view(self) -> List<Picture> {
+  @page.view().map(((_, card)) => Picture { card, quality: :small })
 }
 
 // A sharp picture that has been started goes on through a press, if its card stays in view.
@@ -817,13 +823,18 @@ fn Worker.matters(self, picture: Picture, wanted: [Picture]) -> Bool {
 }
 
 // Cancels the transfers that no longer matter and can't be spared, and returns them.
-fn Worker.review_transfers(edit self, wanted: [Picture], now: MonotonicTime) -> List<File> {
-  proved require has_view(wanted, @page)
+fn Worker.review_transfers(
+  edit self,
+  kept: [Picture],
+  wanted: [Picture],
+  now: MonotonicTime,
+) -> List<File> {
+  proved require has_view(kept, @page)
 
   claim identical(self, Worker { ..old self, transfers: @transfers, counts: @counts })
   claim every file in result {
     (old @transfers).active.get(file) is some(before)
-      and not @matters(before.picture, wanted)
+      and not @matters(before.picture, kept)
       and before.stage is not :stopping_helper(_)
   }
 
@@ -835,7 +846,7 @@ fn Worker.review_transfers(edit self, wanted: [Picture], now: MonotonicTime) -> 
     (old @transfers).active.get(file) is some(before)
       and transfer.picture == before.picture
       and transfer.abandoned
-        == (if @matters(transfer.picture, wanted) { none } else { before.abandoned else now })
+        == (if @matters(transfer.picture, kept) { none } else { before.abandoned else now })
       and (transfer.stage == before.stage
         or (transfer.stage is :canceling | :stopping_helper(_) and result.has(file)))
   }
@@ -845,7 +856,7 @@ fn Worker.review_transfers(edit self, wanted: [Picture], now: MonotonicTime) -> 
   }
 
   unwanted =
-    @transfers.active.keys().filter(file => not @matters(@transfers.active[file].picture, wanted))
+    @transfers.active.keys().filter(file => not @matters(@transfers.active[file].picture, kept))
   @transfers.set_abandoned(unwanted, now)
   spec marked = self
   prove every file, transfer in @transfers.active {
@@ -853,11 +864,12 @@ fn Worker.review_transfers(edit self, wanted: [Picture], now: MonotonicTime) -> 
       and transfer.picture == before.picture
       and transfer.stage == before.stage
       and transfer.abandoned
-        == (if @matters(transfer.picture, wanted) { none } else { before.abandoned else now })
+        == (if @matters(transfer.picture, kept) { none } else { before.abandoned else now })
   }
 
-  canceled =
-    @transfers.active.keys().filter(file => @must_cancel(@transfers.active[file], wanted, now))
+  doomed = @transfers.active.keys().filter(file => @must_cancel(@transfers.active[file], kept, now))
+  reprieved = @reprieved(doomed, wanted, now)
+  canceled = doomed.filter(file => not reprieved.has(file))
   @transfers.cancel(canceled)
   prove every file, transfer in @transfers.active {
     marked.transfers.active.get(file) is some(before)
@@ -898,6 +910,32 @@ fn Worker.must_cancel(self, transfer: Transfer, wanted: [Picture], now: Monotoni
     :decoding(_) => now - since >= abandon.grace and @is_view_waiting(wanted, now)
     :canceling | :stopping_helper(_) | :returned(_, _) => false
   }
+}
+
+// Returns the most urgent of the predicted files that were to give way, as many as the blank tiles
+// leave lanes for. If each press canceled them all, a slow server might never finish one.
+fn Worker.reprieved(self, doomed: [File], wanted: [Picture], now: MonotonicTime) -> List<File> {
+  claim every file in result {
+    @transfers.active.get(file)?.abandoned is some(since) and now - since < 200ms
+  }
+
+  if doomed.is_empty() { return [] }
+
+  predicted = wanted.filter(picture => {
+    @transfers.active.get(picture.file()) is some(transfer)
+      and transfer.picture == picture
+      and transfer.abandoned is some(since)
+      and now - since < abandon.grace
+      and doomed.has(picture.file())
+      and not @is_awaited(picture.file(), now)
+  })
+
+  // A helper's first file goes on after it's canceled, so the helper's lane isn't counted on.
+  ending = @transfers.active.count((file, transfer) => {
+    transfer.stage is :canceling or (doomed.has(file) and not transfer.is_with_helper())
+  })
+
+  predicted.first_items(max(ending + @lanes_left_over(now), 0)).map(picture => picture.file())
 }
 
 // Whether a visible card needs a lane, or has a file that needs the helper.

@@ -320,12 +320,19 @@ fn resting_below_a(lanes: Count) -> Worker {
   worker
 }
 
-test "a predicted title only gives way if no lane is free" {
-  lanes: Count = each(4, 5)
-  var worker = resting_below_a(lanes)
+test "predicted titles only give up the lanes that blank tiles need, the least urgent first" {
+  (lanes, row, canceled) = each((Count(4), "x", "e"), (Count(4), "xy", "de"), (Count(5), "x", ""))
+  var worker = worker_of(3, 2, "a a cde", lanes: lanes)
+  expect worker.step(at(0s)).download.map(file => file.title) == titles("acde")
+  worker.change(:set_row(1, plain(3), titles(row)), at(1s))
+  expect worker.step(at(1s)).cancel.map(file => file.title) == titles(canceled)
+  expect worker.step(at(1001ms)).cancel == []
+}
+
+test "and none, if a title that no longer matters is giving up its own" {
+  var worker = resting_below_a(each(4, 5))
   worker.change(:set_row(1, plain(1), titles("xc")), at(1s))
-  expect worker.step(at(1s)).cancel.map(file => file.title)
-    == titles(if lanes == 4 { "bdca" } else { "b" })
+  expect worker.step(at(1s)).cancel == [small_file("b")]
 }
 
 test "a title that was flown past keeps a blank tile's file from the helper for only 200 ms" {
