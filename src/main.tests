@@ -1271,3 +1271,96 @@ test "giving way costs a viewer who browses by single presses little blank time"
     expect count_in(finish_with(worker, "", time_limit: 1m), "blank_ms") <= measured_ms * 105 / 100
   })
 }
+
+// Whether the screen is reading the worker's output.
+shared port ScreenPause = Pause { set, is_on }
+
+const pause_changed = tasks.Notify.new()
+
+type Pause { is_paused: Bool = false }
+
+fn Pause.is_on(self) -> Bool { @is_paused }
+
+fn Pause.set(edit self, is_paused: Bool) {
+  @is_paused = is_paused
+  pause_changed.wake_all()
+}
+
+with ScreenPause = Pause {}
+
+// A pipe to the screen that's full for as long as the screen pauses.
+type ScreenPipe {}
+
+ScreenPipe is Stdout {
+  fn write(self, data: [u8]) { Stdout.write(data) }
+  fn flush(self) -> Stdout.flush { Stdout.flush() }
+
+  fn write_unbuffered(self, data: [u8], more_ms: Int) -> Stdout.write_unbuffered {
+    if not pause_changed.wait_until(forever, () => not ScreenPause.is_on()) { return :canceled }
+
+    Stdout.write_unbuffered(data, more_ms)
+  }
+}
+
+// Sends each file in pieces that are 5 ms apart: 2 for a small one, and 100 for a sharp one. It
+// waits 1.5 s before the small file of "z", and never answers for "hung".
+fn drip(conn: net.Conn) {
+  while conn.next() is some(request) {
+    path = request.words().get(1) else panic("a request has a path")
+    if path.ends_with("/hung") and tasks.sleep(forever) is not :woke { return }
+    if path == "/small/z".bytes { _ = tasks.sleep(1500ms) }
+
+    pieces = if path.starts_with("/small/") { 2 } else { 100 }
+    conn.add("HTTP/1.1 200 OK\r\ncontent-length: {pieces}\r\n\r\n")
+    for _ in 0..pieces {
+      _ = tasks.sleep(5ms)
+      conn.add("a")
+    }
+  }
+}
+
+fn serve_dripping() {
+  listener = net.listen("127.0.0.1", 7000) catch e { panic("the server broke: {e}") }
+  tasks.workers(() => listener.next_client(), conn => drip(conn) catch _ {})
+}
+
+fn with_pausing_screen(scene: fn(HostProcess)) {
+  scenarios.run(
+    () => with Stdout = ScreenPipe {} { main() },
+    autostart: false,
+    other_programs: other_program,
+    beside: serve_dripping,
+    () => scene(
+      start_command(
+        "--server http://127.0.0.1:7000 --decoder helper-10-0 --small 1x1 --sharp 2x1 --max-file 100"
+      )
+    ),
+  )
+}
+
+test "a download that comes in many pieces doesn't fail while the screen pauses" with scenarios {
+  with_pausing_screen(worker => {
+    worker.type_text("row 0 a b c\n")
+    worker.close_input()
+    wait_for_line(worker, "paint 0 0 a small")
+    ScreenPause.set(true)
+    wait(12s)
+    ScreenPause.set(false)
+    expect worker.wait_for_exit(5s) == 0 and worker.stderr() == ""
+    expect worker.stdout().ends_with(" downloads=6 canceled=0 spared=0 failed=0 picture_bytes=36\n")
+  })
+}
+
+test "nor does one behind many lines, unless it's really too late" with scenarios {
+  (title, counts) = each(("z", "failed=0 picture_bytes=24"), ("hung", "failed=1 picture_bytes=12"))
+  with_pausing_screen(worker => {
+    ScreenPause.set(true)
+    worker.type_text("row 0 a {title}\n")
+    wait(1s)
+    worker.type_text("left\n".repeat(70))
+    worker.close_input()
+    wait(11s)
+    ScreenPause.set(false)
+    expect worker.wait_for_exit(15s) == 0 and worker.stdout().ends_with(" {counts}\n")
+  })
+}
