@@ -1364,3 +1364,25 @@ test "nor does one behind many lines, unless it's really too late" with scenario
     expect worker.wait_for_exit(15s) == 0 and worker.stdout().ends_with(" {counts}\n")
   })
 }
+
+// The viewer goes on while the screen pauses, which is often for longer than --timeout.
+fn play_through_pauses(worker: HostProcess, edit rng: random.Rng) {
+  for _ in 0..3 {
+    type_lines(worker, List.filled_by(rng.below(10), _ => random_line(edit rng)))
+    ScreenPause.set(true)
+    type_lines(worker, List.filled_by(rng.below(100), _ => random_line(edit rng)))
+    wait(1s * (1 + rng.below(20)))
+    ScreenPause.set(false)
+  }
+}
+
+test "no picture fails for a pause, whenever it comes and however long it is" (seed: u64)
+    with scenarios {
+  var rng = random.new(seed)
+  with_pausing_screen(worker => {
+    play_through_pauses(worker, edit rng)
+    worker.close_input()
+    expect worker.wait_for_exit(10s) is some(0 | 1)
+    for report in lines_of(worker.stdout(), "report") { expect count_in(report, "failed") == 0 }
+  })
+}
