@@ -29,6 +29,7 @@
 12. Once I've lowered the budget, the memory is back by the next report: its `free` lines come before
     that report, even the one that follows a signal.
 13. Raising the budget, or sending the same one again, frees nothing.
+14. However long the screen pauses, no picture fails because of it.
 
 ## Other rules
 - Wherever a rule says that a title is in view, predicted, flown past, far away or in no row, or that

@@ -9,29 +9,18 @@ import tasks
 import ./artwork { File }
 import ./budget { Budget }
 import ./decoder { Decoder, Stopped }
+import ./inbox { Backlog, Inbox, Message, send }
 import ./protocol
 import ./server { Server }
 import ./transfers { Encoded }
 import ./worker { Drawing, News, Step, Worker }
 
-// When the inbox is full, those who write to it wait.
-const inbox_size = 64
-
 pub data Setup { limits: Budget, server: Server, decoder: cli.Setting, decode_limit: Duration }
 
 pub data Fatal { exit_code: u8, message: LogLine }
 
-type Message =
-  | line(text: List<u8>, read_at: MonotonicTime)
-  | news(File, News)
-  | input_ended
-  | fatal(Fatal)
-
-shared port Inbox = queue.Queue<Message> { handle }
 shared port Downloads = queue.Queue<File> { handle }
 shared port Files = queue.Queue<Encoded> { handle }
-
-fn inbox(take call: queue.Request<Message>) -> queue.Response<Message> { Inbox.handle(call) }
 
 fn downloads(take call: queue.Request<File>) -> queue.Response<File> { Downloads.handle(call) }
 
@@ -58,7 +47,7 @@ fn PermitSet.revoke(edit self, file: File) {
 pub fn run(take worker: Worker, setup: Setup) -> Bool {
   lanes = Int(setup.limits.lanes)
   var session = Session { worker, limits: setup.limits }
-  with Inbox = queue.Queue<Message>.new(inbox_size),
+  with Inbox = Backlog.new(),
       Downloads = queue.Queue<File>.new(lanes),
       Files = queue.Queue<Encoded>.new(1),
       Permits = PermitSet {} {
@@ -79,12 +68,11 @@ pub fn run(take worker: Worker, setup: Setup) -> Bool {
   not session.has_refused
 }
 
-// A message is only dropped if its task is canceled: when the program is stopping, or when it's the
-// progress of a download that has lost its permit.
-fn send(take message: Message) { _ = queue.put(inbox, message) }
-
 fn read_input() {
-  io.each_stdin_line(text => send(:line(text, Clock.monotonic()))) catch e {
+  io.each_stdin_line(text => {
+    send(:line(text, Clock.monotonic()))
+    inbox.wait_for_room()
+  }) catch e {
     return send(:fatal(Fatal { exit_code: 2, message: "can't read the input: {e}" }))
   }
 
@@ -163,12 +151,11 @@ fn Session.coordinate(edit self) {
     wake = @carry_out(@worker.step(Clock.monotonic()))
     if @worker.is_done() and wake is none { return }
 
-    time_left = wake.map(time => time - Clock.monotonic()) else forever
-    _ = tasks.limit_waits(time_left, () => queue.wait_for_item(inbox))
+    inbox.wait_for_message(wake.map(time => time - Clock.monotonic()) else forever)
 
     // Everything that has come is handled before the next step, so that it paints the newest
     // layout. Only a report has a step taken sooner.
-    for message in take queue.drain(inbox) { @handle(message) }
+    for message in take Inbox.take_all() { @handle(message) }
     @apply_budget()
   }
 }

@@ -6,7 +6,8 @@ import ./artwork { File }
 
 pub data Server { client: web.Client, max_file: u32, time_limit: Duration }
 
-pub fn Server.download(self, file: File, on_progress: fn(Progress)) -> List<u8> {
+// `on_progress` can't wait, since that would count against the server's time limit.
+pub fn Server.download(self, file: File, on_progress: nonblocking fn(Progress)) -> List<u8> {
   claim if succeeds { result.size <= @max_file }
 
   @read_file(file, on_progress) catch web.SendResult(result) {
@@ -14,7 +15,7 @@ pub fn Server.download(self, file: File, on_progress: fn(Progress)) -> List<u8> 
   }
 }
 
-fn Server.read_file(self, file: File, on_progress: fn(Progress)) -> List<u8> {
+fn Server.read_file(self, file: File, on_progress: nonblocking fn(Progress)) -> List<u8> {
   claim if succeeds { result.size <= @max_file }
 
   request = web.Request { max_body: @max_file, timeout: @time_limit }

@@ -1,0 +1,17 @@
+import ./helpers { at, small_file }
+
+fn progress_of(title: Str, received: u32) -> Message {
+  :news(small_file(title), :progress(Progress { received }))
+}
+
+test "only a download's latest progress is kept, and it comes before the download's end" {
+  line = Message.line([], at(0s))
+  end = Message.news(small_file("a"), :failed)
+  var backlog = Backlog.new()
+  for message in [progress_of("a", 1), line, progress_of("a", 2), end, progress_of("b", 1)] {
+    backlog.add(message)
+  }
+
+  expect backlog.take_all() == [progress_of("a", 2), progress_of("b", 1), line, end]
+  expect backlog.is_empty()
+}
