@@ -75,6 +75,20 @@ def nor_one_behind_many_lines():
         assert report.endswith(" failed=0 picture_bytes=489600")
 
 
+def a_budget_behind_presses_is_obeyed_at_a_signal(presses):
+    with unread_worker() as worker:
+        worker.stdin.write("row 0 a b c\n")
+        time.sleep(2)
+        worker.stdin.write("left\n" * presses + "budget 2820000\n")
+        time.sleep(1)
+        worker.terminate()
+        time.sleep(0.5)
+        *drawing, report = read_all(worker)
+        sharp = [line.split()[:2] for line in drawing if line.split()[2] == "sharp"]
+        assert sharp and all(["free", title] in sharp for _, title in sharp)
+        assert report.endswith(" picture_bytes=43200")
+
+
 ThreadingHTTPServer.request_queue_size = 64
 artwork = ThreadingHTTPServer(("127.0.0.1", 0), Dripping)
 threading.Thread(target=artwork.serve_forever, daemon=True).start()
@@ -82,5 +96,7 @@ threading.Thread(target=artwork.serve_forever, daemon=True).start()
 # The cases mostly wait, so they run side by side.
 with ThreadPoolExecutor(max_workers=3) as pool:
     runs = [pool.submit(a_pause_fails_no_download), pool.submit(nor_one_behind_many_lines)]
+    for presses in [0, 70, 10_000]:
+        runs.append(pool.submit(a_budget_behind_presses_is_obeyed_at_a_signal, presses))
     for run in runs:
         run.result()
