@@ -893,6 +893,10 @@ fn finish_with(worker: HostProcess, input: Str, time_limit: Duration = 5s) -> Te
   worker.type_text(input)
   worker.close_input()
   expect worker.wait_for_exit(time_limit) == 0
+  last_report(worker)
+}
+
+fn last_report(worker: HostProcess) -> Text {
   lines_of(worker.stdout(), "report").last() else panic("there's a report at the end")
 }
 
@@ -1384,5 +1388,31 @@ test "no picture fails for a pause, whenever it comes and however long it is" (s
     worker.close_input()
     expect worker.wait_for_exit(10s) is some(0 | 1)
     for report in lines_of(worker.stdout(), "report") { expect count_in(report, "failed") == 0 }
+  })
+}
+
+// The signal may find the worker waiting to write a step, a report or an earlier budget's frees.
+test "the report after a signal obeys the last budget, whatever was waiting" (seed: u64)
+    with scenarios {
+  work_bytes = 4 * 100 + 2 * 8
+  var rng = random.new(seed)
+  with_pausing_screen(worker => {
+    worker.type_text(row_line(0, "a", 6) + row_line(1, "b", 6))
+    wait(1ms * (1 + rng.below(4000)))
+    ScreenPause.set(true)
+    var budget = 0
+    for _ in 0..=rng.below(3) {
+      type_lines(worker, List.filled_by(rng.below(5), _ => random_line(edit rng)))
+      budget = work_bytes + 18 * 4 + rng.below(30)
+      worker.type_text("left\n".repeat([0, 70, 500][rng.below(3)]) + "budget {budget}\n")
+      wait(1s)
+    }
+
+    worker.signal(:term)
+    wait(500ms)
+    ScreenPause.set(false)
+    expect worker.wait_for_exit(10ms) == 143
+    check_picture_bytes(worker.stdout())
+    expect count_in(last_report(worker), "picture_bytes") + work_bytes <= budget
   })
 }
