@@ -27,7 +27,8 @@
     of time.
 11. A report tells me about the lines before it, and nothing about those after it.
 12. Once I've lowered the budget, the memory is back by the next report: its `free` lines come before
-    that report, even the one that follows a signal.
+    that report, even the one that follows a signal while the screen isn't reading. README.md says how
+    much input may be waiting in front of it.
 13. Raising the budget, or sending the same one again, frees nothing.
 14. However long the screen pauses, no picture fails because of it.
 

@@ -6,8 +6,10 @@ import ./artwork { File }
 import ./runner { Fatal }
 import ./worker { News }
 
-// No more input is read while this much is waiting.
-const max_lines = 64
+// No more input is read while this much is waiting. A line that hasn't been read is lost at a
+// signal, so there has to be room for a budget behind 10,000 presses.
+const max_lines = 20_000
+const max_bytes = 4 << 20
 
 pub type Message =
   | line(text: List<u8>, read_at: MonotonicTime)
@@ -24,15 +26,20 @@ pub type Backlog {
   progress: Map<File, Progress> = Map(),
   others: List<Message> = [],
   lines: Size = 0,
+  bytes: Size = 0,  // of those lines
 }
 
 pub fn Backlog.new() -> Backlog { Backlog {} }
 
 fn Backlog.is_empty(self) -> Bool { @progress.is_empty() and @others.is_empty() }
-fn Backlog.has_room_for_line(self) -> Bool { @lines < max_lines }
+fn Backlog.has_room_for_line(self) -> Bool { @lines < max_lines and @bytes < max_bytes }
 
 fn Backlog.add(edit self, take message: Message) {
-  if message is :line(_, _) { @lines += 1 }
+  if message is :line(text, _) {
+    @lines += 1
+    @bytes += text.size
+  }
+
   if message is :news(file, :progress(progress)) {
     @progress[file] = progress
   } else {

@@ -152,12 +152,18 @@ fn Session.coordinate(edit self) {
     if @worker.is_done() and wake is none { return }
 
     inbox.wait_for_message(wake.map(time => time - Clock.monotonic()) else forever)
-
-    // Everything that has come is handled before the next step, so that it paints the newest
-    // layout. Only a report has a step taken sooner.
-    for message in take Inbox.take_all() { @handle(message) }
-    @apply_budget()
+    @catch_up()
   }
+
+  // Lines may have come while the last write waited for the screen, and a report follows.
+  @catch_up()
+}
+
+// Everything that has come is handled before the next step, so that it paints the newest layout.
+// Only a report has a step taken sooner.
+fn Session.catch_up(edit self) {
+  for message in take Inbox.take_all() { @handle(message) }
+  @apply_budget()
 }
 
 // Returns when the next step is due.
