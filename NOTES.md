@@ -93,6 +93,9 @@
   getting sharp.
 - After a signal, the worker waits up to 7 s for a screen that isn't reading its output. If it gives
   up, its last line may be cut short. If nobody reads its log either, the signal ends it after 8 s.
+- After a signal, the presses and layout lines that were waiting get a quarter of a second. Any that are
+  left are skipped, and the last report only counts up to the first of those. A `budget` line is never
+  skipped, and a `report` line gets no answer of its own.
 - Redirects aren't followed. A title that a server could take for another path, such as `..` or
   `a/../b`, is never asked for, and its picture fails.
 - A helper that quits, is late or answers nonsense is replaced, and the picture that it had fails, even

@@ -13,7 +13,11 @@ import ./inbox { Backlog, Inbox, Message, send }
 import ./protocol
 import ./server { Server }
 import ./transfers { Encoded }
-import ./worker { Drawing, News, Step, Worker }
+import ./worker { Change, Drawing, News, Step, Worker }
+
+// After a signal, the changes that were waiting get this long. That's enough for all that can wait,
+// unless the grid or the page is huge.
+const time_for_last_changes = 250ms
 
 pub data Setup { limits: Budget, server: Server, decoder: cli.Setting, decode_limit: Duration }
 
@@ -63,8 +67,9 @@ pub fn run(take worker: Worker, setup: Setup) -> Bool {
     )
   }
 
-  // A signal ends the loop above, and the report is still wanted then.
-  session.print_report(Clock.monotonic())
+  // A signal ends the loop above, and the report is still wanted then. A change that was skipped
+  // may have taken a blank tile away.
+  session.print_report(session.first_skipped else Clock.monotonic())
   not session.has_refused
 }
 
@@ -144,6 +149,8 @@ type Session {
   next_budget: Size? = none,  // the latest, if the worker hasn't been told of it yet
   line_number: Size = 0,
   has_refused: Bool = false,
+  time_on_last_changes: Duration = 0ms,
+  first_skipped: MonotonicTime? = none,  // when the first change that got no time was read
 }
 
 fn Session.coordinate(edit self) {
@@ -196,11 +203,24 @@ fn Session.handle_line(edit self, text: [u8], read_at: MonotonicTime) {
   @line_number += 1
   request = protocol.parse(text, @limits.shapes) catch e { return @refuse(e.message) }
   match take request {
-    some(:change(change)) => @worker.change(change, read_at) catch e { @refuse(e.message) }
+    some(:change(change)) => @make_change(change, read_at)
     some(:budget(total)) => @note_budget(total)
     some(:report) => @answer_report(read_at)
     none => {}
   }
+}
+
+fn Session.make_change(edit self, take change: Change, read_at: MonotonicTime) {
+  if @time_on_last_changes >= time_for_last_changes {
+    @first_skipped = @first_skipped else read_at
+    return
+  }
+
+  started = Clock.monotonic()
+  @worker.change(change, read_at) catch e { @refuse(e.message) }
+
+  // A long backlog mustn't use up the downloads' time, or hide a signal.
+  if not tasks.yield_now() { @time_on_last_changes += Clock.monotonic() - started }
 }
 
 fn Session.note_budget(edit self, total: Size) {

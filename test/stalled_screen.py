@@ -59,7 +59,7 @@ def a_screen_that_reads_again_gets_whole_lines_and_the_report(kind):
 def a_screen_that_never_reads_again_is_given_up(kind):
     with stalled_worker() as worker:
         # These overfill the inbox, so the task that reads them is stuck too.
-        worker.stdin.write(b"right\n" * 200)
+        worker.stdin.write(b"right\n" * 21_000)
         worker.send_signal(kind)
         assert worker.wait(7) == -kind
 
@@ -95,6 +95,19 @@ def a_lower_budget_is_obeyed_before_the_report_that_follows_a_signal():
         assert drawing == [b"free alien sharp"] and report.endswith(b" picture_bytes=14400")
 
 
+def a_backlog_that_would_take_minutes_delays_neither_the_stop_nor_a_budget():
+    with stalled_worker() as worker:
+        titles = " ".join(f"t{column}" for column in range(400))
+        lines = [f"row {row} {titles}" for row in range(1, 500)]
+        lines += ["remove 499", "row 499"] * 9000
+        lines += [f"budget {4 * 524_288 + 3 * SHARP_BYTES}", ""]
+        worker.stdin.write("\n".join(lines).encode())
+        time.sleep(1)
+        worker.send_signal(SIGTERM)
+        *_, free, report = worker.communicate(timeout=3)[0].splitlines()
+        assert free == b"free alien sharp" and report.endswith(b" picture_bytes=14400")
+
+
 artwork = ThreadingHTTPServer(("127.0.0.1", 0), server.Handler)
 threading.Thread(target=artwork.serve_forever, daemon=True).start()
 
@@ -103,11 +116,12 @@ for kind in SIGNALS:
     signal(kind, SIG_DFL)
 
 # The cases mostly wait, so they run side by side.
-with ThreadPoolExecutor(max_workers=9) as pool:
+with ThreadPoolExecutor(max_workers=10) as pool:
     runs = [
         pool.submit(a_log_that_has_stalled_too_is_given_up_after_8_seconds),
         pool.submit(a_report_that_had_to_wait_leaves_out_the_time_after_it),
         pool.submit(a_lower_budget_is_obeyed_before_the_report_that_follows_a_signal),
+        pool.submit(a_backlog_that_would_take_minutes_delays_neither_the_stop_nor_a_budget),
     ]
     for kind in SIGNALS:
         runs.append(pool.submit(a_screen_that_reads_again_gets_whole_lines_and_the_report, kind))
