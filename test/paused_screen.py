@@ -89,6 +89,19 @@ def a_budget_behind_presses_is_obeyed_at_a_signal(presses):
         assert report.endswith(" picture_bytes=43200")
 
 
+def a_report_adds_no_blank_time_to_a_tile_that_came_and_went():
+    with unread_worker() as worker:
+        worker.stdin.write("row 0 a b c\n")
+        time.sleep(2)
+        worker.stdin.write("row 1 b\nreport\nremove 1\n")
+        time.sleep(5)
+        worker.stdin.close()
+        first, last = [line for line in read_all(worker) if line.startswith("report ")]
+        for report in first, last:
+            assert report.startswith("report shown=4 late=3 "), report
+            assert int(report.partition("longest_blank_ms=")[2].split()[0]) < 500, report
+
+
 ThreadingHTTPServer.request_queue_size = 64
 artwork = ThreadingHTTPServer(("127.0.0.1", 0), Dripping)
 threading.Thread(target=artwork.serve_forever, daemon=True).start()
@@ -98,5 +111,6 @@ with ThreadPoolExecutor(max_workers=3) as pool:
     runs = [pool.submit(a_pause_fails_no_download), pool.submit(nor_one_behind_many_lines)]
     for presses in [0, 70, 10_000]:
         runs.append(pool.submit(a_budget_behind_presses_is_obeyed_at_a_signal, presses))
+    runs.append(pool.submit(a_report_adds_no_blank_time_to_a_tile_that_came_and_went))
     for run in runs:
         run.result()
