@@ -2,6 +2,7 @@
 import io
 import net
 import random
+import sim
 import tasks
 import server/scenarios {
   CommandResult, FakeResponse, HostProcess, PeerRequest, Peers, becomes_true, peer_address,
@@ -1414,5 +1415,41 @@ test "the report after a signal obeys the last budget, whatever was waiting" (se
     expect worker.wait_for_exit(10ms) == 143
     check_picture_bytes(worker.stdout())
     expect count_in(last_report(worker), "picture_bytes") + work_bytes <= budget
+  })
+}
+
+// Row 1 only ever has a title whose picture is loaded, so it's blank for just as long as it's there
+// during the pause.
+test "blank time stops at the line that takes a tile away, or asks for the report" (
+  seed: u64,
+  is_signaled: Bool,
+) with scenarios {
+  var rng = random.new(seed), lines = List<TimedLine>(), is_there = false
+  var blank = 0ms, blank_at_reports = List<Duration>()
+  for _ in 0..rng.below(30) {
+    text = ["row 1 a", "row 1", "report"][rng.below(3)]
+    pause = random_pause(edit rng) * 10
+    lines.push(TimedLine { text, pause })
+    if text == "report" { blank_at_reports.push(blank) } else { is_there = text == "row 1 a" }
+    if is_there { blank += pause }
+  }
+
+  // After a signal, only the last report is written.
+  if is_signaled { blank_at_reports.clear() }
+  blank_at_reports.push(if is_there { blank + 5s } else { blank })
+  sim.set_max_delay(0ms)
+  with_pausing_screen(worker => {
+    _ = answer_to(worker, "row 0 a\n", 2s)
+    ScreenPause.set(true)
+    _ = answer_to(worker, "report\n")
+    type_lines(worker, lines)
+    wait(4s)
+    if is_signaled { worker.signal(:term) } else { worker.close_input() }
+    wait(1s)
+    ScreenPause.set(false)
+    expect worker.wait_for_exit(1s) == if is_signaled { 143 } else { 0 }
+
+    counted = lines_of(worker.stdout(), "report").map(report => count_in(report, "blank_ms"))
+    expect counted[1..].map(ms => 1ms * (ms - counted[0])) == blank_at_reports
   })
 }
