@@ -30,7 +30,8 @@
     that report, even the one that follows a signal while the screen isn't reading. README.md says how
     much input may be waiting in front of it.
 13. Raising the budget, or sending the same one again, frees nothing.
-14. However long the screen pauses, no picture fails because of it.
+14. However long the screen pauses, no picture fails because of it, and no tile is counted as blank
+    for longer than it was there.
 
 ## Other rules
 - Wherever a rule says that a title is in view, predicted, flown past, far away or in no row, or that
@@ -45,8 +46,9 @@
 - A paint and a new layout can cross in the pipes. So each paint names its title, and the screen skips
   one that's out of date. The paints that come before a report are for the lines before it, even if a
   later line was in the same write.
-- A report counts a tile that's still blank up to when the `report` line was read, however long the
-  screen then takes to read the output. A download that's being canceled is counted once it has ended.
+- A tile is there from when the line that shows it was read, until the one that takes it away was. A
+  report counts no blank time after its own line was read, however long the screen then takes to read
+  the output. A download that's being canceled is counted once it has ended.
 - Presses in one direction less than 300 ms apart count as a held button. A `focus` on the next tile
   counts as a press, and a press against the end of a row doesn't.
 - While a button is held, the worker fetches a second's worth of titles, beginning with the first

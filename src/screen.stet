@@ -15,9 +15,11 @@ pub data Blanks {
   longest: Duration = 0ms,
 }
 
-type Look = blank(since: MonotonicTime) | painted(Quality)
-type Slot { card: Card, look: Look }
+type Look = blank | painted(Quality, first_at: MonotonicTime)
+type Slot { card: Card, shown_at: MonotonicTime, look: Look = :blank }
 
+// A change or a report goes by when its line was read, which may be before a paint that has already
+// been made. So a tile's blank time is only added to `ended` once the tile is gone.
 pub type Screen { slots: Map<Tile, Slot> = Map(), ended: Blanks = Blanks {} }
 
 pub fn Screen.new() -> Screen { Screen {} }
@@ -29,12 +31,18 @@ pub spec fn Screen.follows(self, page: Layout) -> Bool {
 
 pub spec fn Screen.picture_on(self, tile: Tile) -> Picture? {
   slot = try @slots.get(tile)
-  if slot.look is :painted(quality) { Picture { card: slot.card, quality } } else { none }
+  if slot.look is :painted(quality, _) { Picture { card: slot.card, quality } } else { none }
 }
 
-fn Blanks.add(edit self, look: Look, now: MonotonicTime) {
-  :blank(since) = look else return
-  time = now - since
+// Returns when the tile stopped being blank, or `now` if it hadn't by then.
+fn Slot.blank_until(self, now: MonotonicTime) -> MonotonicTime {
+  claim result <= now
+
+  if @look is :painted(_, first_at) { min(first_at, now) } else { now }
+}
+
+fn Blanks.add(edit self, slot: Slot, now: MonotonicTime) {
+  time = slot.blank_until(now) - slot.shown_at
   @total += time
   @longest = max(@longest, time)
   if time > frame { @late += 1 }
@@ -65,8 +73,8 @@ pub fn Screen.follow(edit self, page: Layout, now: MonotonicTime) -> List<Tile> 
     }
 
     if view.get(tile) != slot.card {
-      @ended.add(slot.look, now)
-      if slot.look is :painted(_) { cleared.push(tile) }
+      @ended.add(slot, now)
+      if slot.look is :painted(_, _) { cleared.push(tile) }
     }
   }
 
@@ -80,14 +88,14 @@ pub fn Screen.follow(edit self, page: Layout, now: MonotonicTime) -> List<Tile> 
         and if @slots.get(other)?.card == slot.card {
           @slots.get(other) == slot
         } else {
-          slot.look is :blank(_)
+          slot.look is :blank
         }
     }
 
     if @slots.get(tile) is some(slot) and slot.card == card {
       slots[tile] = slot
     } else {
-      slots[tile] = Slot { card, look: :blank(now) }
+      slots[tile] = Slot { card, shown_at: now }
       @ended.shown += 1
     }
   }
@@ -132,10 +140,9 @@ pub fn Screen.repaint(edit self, page: Layout, held: Cache, now: MonotonicTime) 
 
     quality = held.best.get(card) else continue
     edit slot = @slots.get(tile) else panic("the screen follows every change to the layout")
-    if slot.look == :painted(quality) { continue }
+    if slot.look is :painted(current, _) and current == quality { continue }
 
-    @ended.add(slot.look, now)
-    slot.look = :painted(quality)
+    slot.look = :painted(quality, slot.blank_until(now))
     paints.push(Paint { tile, picture: Picture { card, quality } })
   }
 
@@ -152,6 +159,6 @@ pub spec fn Screen.differs_by(self, paints: [Paint], before: Screen) -> Bool {
 // This counts the tiles that are still blank too.
 pub fn Screen.blanks(self, now: MonotonicTime) -> Blanks {
   var blanks = @ended
-  for _, slot in @slots { blanks.add(slot.look, now) }
+  for _, slot in @slots { blanks.add(slot, now) }
   blanks
 }
