@@ -352,13 +352,13 @@ pub fn Worker.step(edit self, now: MonotonicTime) -> Step {
   }
 
   // A transfer is abandoned from the first step at which it's neither in view nor wanted. One
-  // that's wanted may be too, unless a button is held.
+  // that's wanted may be too, but only while a tile is blank and no button is held.
   claim every file, transfer in @transfers.active {
     picture = transfer.picture
     is_wanted = wanted_pictures(@page, @forecast, @retries, @has_input_ended, now).has(picture)
     if transfer.abandoned is some(since) {
       @page.distance(picture.card) > 0
-        and not (is_wanted and @forecast.is_button_held(now))
+        and (not is_wanted or @may_predicted_give_way(now))
         and since == ((old @transfers).active.get(file)?.abandoned else now)
     } else {
       @page.distance(picture.card) == 0 or is_wanted
@@ -413,8 +413,7 @@ pub fn Worker.step(edit self, now: MonotonicTime) -> Step {
     if transfer.abandoned is none {
       @matters(picture, wanted)
     } else {
-      @page.distance(picture.card) > 0
-        and not (wanted.has(picture) and @forecast.is_button_held(now))
+      @page.distance(picture.card) > 0 and (not wanted.has(picture) or @may_predicted_give_way(now))
     }
   }
 
@@ -525,6 +524,10 @@ spec fn Worker.is_behind_other_shape(self, picture: Picture, now: MonotonicTime)
     and @transfers.active.get(picture.file()) is some(transfer)
     and transfer.picture != picture
     and transfer.stage is not :downloading | :canceling
+}
+
+spec fn Worker.may_predicted_give_way(self, now: MonotonicTime) -> Bool {
+  not @forecast.is_button_held(now) and any (_, card) in @page.view() { not @held.best.has(card) }
 }
 
 // Whether it was abandoned 200 ms ago and hasn't been canceled. Only the helper may go on after
@@ -784,7 +787,7 @@ fn Worker.kept_pictures(self, wanted: [Picture], now: MonotonicTime) -> List<Pic
 
 spec fn Worker.keeps_enough(self, kept: [Picture], wanted: [Picture], now: MonotonicTime) -> Bool {
   (every picture in kept { wanted.has(picture) }) and every picture in wanted {
-    if @page.distance(picture.card) == 0 or @forecast.is_button_held(now) { kept.has(picture) }
+    if @page.distance(picture.card) == 0 or not @may_predicted_give_way(now) { kept.has(picture) }
   }
 }
 
@@ -792,7 +795,7 @@ spec fn Worker.keeps_enough(self, kept: [Picture], wanted: [Picture], now: Monot
 // While a button is held, that tile may be gone before its picture could come.
 fn Worker.must_give_way(self, picture: Picture, now: MonotonicTime) -> Bool {
   claim if result {
-    @page.distance(picture.card) > 0 and not @forecast.is_button_held(now)
+    @page.distance(picture.card) > 0 and @may_predicted_give_way(now)
   }
 
   transfer = @transfers.active.get(picture.file()) else return false
@@ -802,19 +805,20 @@ fn Worker.must_give_way(self, picture: Picture, now: MonotonicTime) -> Bool {
 }
 
 fn Worker.keeps_a_tile_blank(self, transfer: Transfer, now: MonotonicTime) -> Bool {
-  @lanes_left_over(now) < 0 or @small_in_view().any(picture => {
+  @lanes_left_over(now) < 0 or @missing_pictures().any(picture => {
     (transfer.stage is :decoding(_) or transfer.failed.has(picture)) and @needs_helper(picture, now)
   })
 }
 
 // Returns the free lanes less those that the blank tiles need, which may be below 0.
 fn Worker.lanes_left_over(self, now: MonotonicTime) -> Int {
-  waiting = @small_in_view().filter(picture => @needs_lane(picture, now))
+  waiting = @missing_pictures().filter(picture => @needs_lane(picture, now))
   @transfers.lanes - @transfers.active.size - Set.of(waiting.map(picture => picture.file())).size
 }
 
-fn Worker.small_in_view(self) -> List<Picture> {
-  @page.view().map(((_, card)) => Picture { card, quality: :small })
+// Returns the small pictures of the blank tiles.
+fn Worker.missing_pictures(self) -> List<Picture> {
+  pictures(@page.view().map(((_, card)) => card), :small).filter(picture => not @held.has(picture))
 }
 
 // A sharp picture that has been started goes on through a press, if its card stays in view.
