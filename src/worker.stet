@@ -779,35 +779,27 @@ fn Worker.must_wait(self, next_try: MonotonicTime?, now: MonotonicTime) -> Bool 
   next_try is some(due) and (now < due or @has_input_ended)
 }
 
+// A card that's predicted has its transfer abandoned while a blank tile is waiting for what it has.
+// But while a button is held, that tile may be gone before its picture could come.
 fn Worker.kept_pictures(self, wanted: [Picture], now: MonotonicTime) -> List<Picture> {
   claim @keeps_enough(result, wanted, now)
 
-  wanted.filter(picture => not @must_give_way(picture, now))
+  if @forecast.is_button_held(now) { return wanted }
+
+  lacks_lanes = @lanes_left_over(now) < 0
+  for_helper = @missing_pictures().filter(picture => @needs_helper(picture, now))
+  wanted.filter(picture => {
+    transfer = @transfers.active.get(picture.file()) else return true
+    is_in_the_way = lacks_lanes
+      or for_helper.any(waiting => transfer.stage is :decoding(_) or transfer.failed.has(waiting))
+    not is_in_the_way or @page.distance(picture.card) == 0
+  })
 }
 
 spec fn Worker.keeps_enough(self, kept: [Picture], wanted: [Picture], now: MonotonicTime) -> Bool {
   (every picture in kept { wanted.has(picture) }) and every picture in wanted {
     if @page.distance(picture.card) == 0 or not @may_predicted_give_way(now) { kept.has(picture) }
   }
-}
-
-// A card that's predicted has its transfer abandoned while a blank tile is waiting for what it has.
-// While a button is held, that tile may be gone before its picture could come.
-fn Worker.must_give_way(self, picture: Picture, now: MonotonicTime) -> Bool {
-  claim if result {
-    @page.distance(picture.card) > 0 and @may_predicted_give_way(now)
-  }
-
-  transfer = @transfers.active.get(picture.file()) else return false
-  @page.distance(picture.card) > 0
-    and not @forecast.is_button_held(now)
-    and @keeps_a_tile_blank(transfer, now)
-}
-
-fn Worker.keeps_a_tile_blank(self, transfer: Transfer, now: MonotonicTime) -> Bool {
-  @lanes_left_over(now) < 0 or @missing_pictures().any(picture => {
-    (transfer.stage is :decoding(_) or transfer.failed.has(picture)) and @needs_helper(picture, now)
-  })
 }
 
 // Returns the free lanes less those that the blank tiles need, which may be below 0.
