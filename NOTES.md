@@ -1,10 +1,13 @@
 # Notes
 
 ## Open questions
-- What should a `budget` line below the least allowed do? Obeying it would break rules 3 and 4. For
-  now it's refused, as `--budget` would be, so it frees nothing. The log says what the least is.
-- Does rule 13 cover what's fetched after a raise? For now it doesn't. A picture that only now has
-  room pushes out farther ones as it's loaded, just as if `--budget` had given that budget.
+- Should a predicted title give way even if the server or the helper can't keep up with single presses?
+  For now it does, as rule 7 says. The progress that's lost can then leave tiles blank for longer in
+  all: up to 27% longer in simulations where each answer takes 1 to 1.5 s, and 2% on average.
+- After a signal, which matters more: stopping promptly, or taking in every line that was waiting? For
+  now the presses and layout lines get a quarter of a second, which is enough unless the grid or the
+  page is huge. The rest are skipped, and the last report counts up to the first of those. A `budget`
+  line is never skipped.
 
 ## Rules that must always hold
 1. A picture is never painted on a tile that now shows another title, or in a row of another shape
@@ -16,10 +19,10 @@
 4. Space is freed from the tiles farthest from view, and freeing it never blanks a visible tile.
 5. A title's small picture comes before its sharp one, and the helper has one picture at a time.
 6. Once I stop pressing, every tile that I can see gets its picture, if the server has it.
-7. Unless I'm holding a button, no title that I can't see holds up a blank tile for more than a
-   fifth of a second for a download, and another fifth for the helper. Titles that I've flown past
-   don't, even if I am. The one exception is the file of a helper that hasn't yet given its first
-   answer (rule 10).
+7. Downloads for titles that I've flown past don't hold up the ones that I'm looking at for more
+   than a fifth of a second for a download, and another fifth for the helper. Unless I'm holding a
+   button, no title that I can't see holds up a blank tile for longer than that. The one exception is
+   the file of a helper that hasn't yet given its first answer (rule 10).
 8. While I hold left or right, no download starts for a title that I can't see if one could start for
    a blank tile that's standing still on my screen, in another row.
 9. Once the first screen is filled, rule 8 makes no more tiles late in a flight along a row.
@@ -29,7 +32,8 @@
 12. Once I've lowered the budget, the memory is back by the next report: its `free` lines come before
     that report, even the one that follows a signal while the screen isn't reading. README.md says how
     much input may be waiting in front of it.
-13. Raising the budget, or sending the same one again, frees nothing.
+13. Raising the budget, or sending the same one again, frees nothing. A picture that's then loaded
+    may push out farther ones.
 14. However long the screen pauses, no picture fails because of it, and no tile is counted as blank
     for longer than it was there.
 
@@ -42,7 +46,7 @@
   remembers its own column.
 - The budget covers artwork alone: the pictures that the screen holds, the files that are being
   downloaded, and the pixels on their way from the helper to the screen. It leaves out the row
-  layouts, the program's fixed overhead and the helper's own memory.
+  layouts, the input that's waiting, the program's fixed overhead and the helper's own memory.
 - A paint and a new layout can cross in the pipes. So each paint names its title, and the screen skips
   one that's out of date. The paints that come before a report are for the lines before it, even if a
   later line was in the same write.
@@ -62,7 +66,7 @@
 - A title whose small picture can't be had stays blank. Its sharp one isn't tried.
 - While no button is held, a predicted title is abandoned for as long as a blank tile can't get a
   download, or is waiting for the helper that has it. It hasn't failed, and is fetched again afterward
-  if it's still predicted. It doesn't give way to a sharp picture.
+  if it's still predicted.
 - No more predicted downloads are canceled than the blank tiles need, and the least urgent go first.
 - An abandoned download is finished if its speed so far would end it within 200 ms. It's canceled if
   the server gave no size, its title is in no row, or there would be no room for its picture. Those go
@@ -95,9 +99,7 @@
   getting sharp.
 - After a signal, the worker waits up to 7 s for a screen that isn't reading its output. If it gives
   up, its last line may be cut short. If nobody reads its log either, the signal ends it after 8 s.
-- After a signal, the presses and layout lines that were waiting get a quarter of a second. Any that are
-  left are skipped, and the last report only counts up to the first of those. A `budget` line is never
-  skipped, and a `report` line gets no answer of its own.
+- A `report` line that's still waiting at a signal gets no answer but the last report.
 - Redirects aren't followed. A title that a server could take for another path, such as `..` or
   `a/../b`, is never asked for, and its picture fails.
 - A helper that quits, is late or answers nonsense is replaced, and the picture that it had fails, even

@@ -115,6 +115,22 @@ killed to make way. That goes for each replacement too. It has these limits:
 A helper has to answer each file just once. An extra answer can't be detected once the next file has
 been sent, and tiles can then get another title's pixels.
 
+## Limits
+Unless a button is held, a title that's out of view gives way to a blank tile, within 200 ms for a
+download and another 200 ms for the helper. A screen that pauses makes no picture fail. But:
+- A predicted title doesn't give way to a sharp picture. So a row that hangs just off the screen can
+  keep the visible tiles from getting sharp until `--timeout`, or longer if it has many titles.
+- A visible tile's sharp download doesn't give way to a blank tile. With `--downloads 1`, that tile
+  waits for the whole file.
+- A picture that has failed waits out its delay, of up to a minute, even if the server is back. A press
+  doesn't hurry it.
+- If nobody reads the log, the worker stands still once that pipe is full, after about 1,100 failures.
+- When the input ends, the exit waits for the file that the helper has, even if it's out of view. That
+  can take until `--timeout`.
+- While the screen isn't reading, the worker reads ahead by up to 20,000 lines or 4 MiB. Later lines are
+  only read once the screen reads again, so blank time goes by that moment. A signal before then loses
+  them, even a `budget` line.
+
 ## What's proved
 The decisions are made in src/worker.stet and the modules under it, which do no input or output.
 These hold of them for every input. The numbers are those of the rules in NOTES.md. "A title" here
@@ -143,14 +159,14 @@ fetch, cancel and draw.
   download is in use, an earlier one for it is still being canceled, or it has failed. If it has failed
   and the input is open, a step is due for its next try. No file waits while the helper is free, and a
   visible title's small picture is loaded once it's decoded. No download or decoding is canceled while
-  the shape whose turn it is has that title in view. This sets no limit on the wait: slow titles that
-  are only predicted can have every download, or the helper, until `--timeout`.
+  the shape whose turn it is has that title in view. This sets no limit on the wait.
 - **Titles left behind (7).** A picture is abandoned as soon as it's neither in view nor predicted,
   unless another shape wants its file. If that lasts for 200 ms, its download is canceled or its waiting
   file is dropped. If the helper has it, the helper is from then on told to stop as soon as a blank tile
-  needs a download or the helper, or a visible title is next in turn for a waiting file. It's only
-  tested that a helper which hasn't yet answered goes on, and that a title which was flown past, but is
-  still predicted, gives way to a blank tile.
+  needs a download or the helper, or a visible title is next in turn for a waiting file. A predicted
+  title is only abandoned while a tile is blank and no button is held. It's only tested that it then
+  does give way, that no more are canceled than is needed, and that a helper which hasn't yet answered
+  goes on.
 - **Rows that stand still (8).** While `left` or `right` is held and the input is open, no download
   starts for a title that's out of view unless each blank tile of the other rows has its small file
   on its way, or is waiting for its next try.
@@ -169,7 +185,7 @@ step is taken when it's due. They're about calls that return: that none panics i
   order and their turn with the helper, that sharp pictures are fetched, and that every visible tile
   does get its picture in the end, even while others hang. src/television.tests plays random viewers
   against a plain model of a television, which checks rules 1 to 8 and works out for itself which
-  titles were flown past. It does so on plain pages and on mixed ones, and while the budget changes.
+  titles must give way. It does so on plain pages and on mixed ones, and while the budget changes.
 - The order of the shapes' turns with a file, that a file is also kept for a sharp or a predicted
   picture, that it's decoded once for each, and which shapes a failure holds back.
 - Everything around the decisions: reading lines, writing the commands in order, waking on time, the
@@ -181,8 +197,11 @@ step is taken when it's due. They're about calls that return: that none panics i
   fits doesn't count as failed, and that a raise has the missing pictures fetched. test/large_budget.py
   frees 20,000 in one go.
 - Signals. test/stalled_screen.py sends them, asks for reports and lowers the budget, while the screen
-  isn't reading a real pipe. REVIEWS.md has two bugs with such a screen that these tests miss.
+  isn't reading a real pipe.
+- A screen that pauses (12, 14). src/main.tests pauses a simulated one at random, and checks the failures,
+  each report's blank time and the budget after a signal. test/paused_screen.py does so with a real pipe.
 
 A file's size is checked on every download, and the number of pixels on every decoding. That the
 process's buffers keep to what's counted for them isn't proved. Measured by hand, it takes 3 MB when
-idle, and stays at 11 MB through a flight past 9,000 titles in a layout of 30,000.
+idle, and stays at 11 MB through a flight past 9,000 titles in a layout of 30,000. Input that's
+read ahead added 4 MB in a flood of presses, and 8 MB in one of long rows.

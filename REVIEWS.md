@@ -1,4 +1,6 @@
 # Reviews
+Bugs 1 to 4 are fixed, and the owner has answered questions 1 to 9. Rule 7 in NOTES.md now covers
+questions 1 and 7. The others stay as built, and README.md describes each.
 
 ## 2027-01-08, at eb7dab0
 Two minor bugs, both while the screen isn't reading its output. Unless a case says otherwise, the
