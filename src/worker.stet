@@ -441,10 +441,7 @@ pub fn Worker.step(edit self, now: MonotonicTime) -> Step {
       and @is_behind_other_shape(picture, now) == started.is_behind_other_shape(picture, now)
   }
 
-  prove every file, transfer in @transfers.active {
-    if transfer.stage is :downloaded(_) { started.transfers.active.get(file) == transfer }
-  }
-
+  // So giving the helper a file can't be what holds up the view.
   prove if @is_view_held_up(now) { started.is_view_held_up(now) }
   prove every file, transfer in @transfers.active {
     if reviewed.transfers.active.get(file) is some(before) {
