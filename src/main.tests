@@ -1395,6 +1395,7 @@ test "no picture fails for a pause, whenever it comes and however long it is" (s
 // The signal may find the worker waiting to write a step, a report or an earlier budget's frees.
 test "the report after a signal obeys the last budget, whatever was waiting" (seed: u64)
     with scenarios {
+  sim.set_max_delay(0ms)  // Otherwise each write takes a few ms.
   work_bytes = 4 * 100 + 2 * 8
   var rng = random.new(seed)
   with_pausing_screen(worker => {
@@ -1412,7 +1413,7 @@ test "the report after a signal obeys the last budget, whatever was waiting" (se
     worker.signal(:term)
     wait(500ms)
     ScreenPause.set(false)
-    expect worker.wait_for_exit(10ms) == 143
+    expect worker.wait_for_exit(1ms) == 143
     check_picture_bytes(worker.stdout())
     expect count_in(last_report(worker), "picture_bytes") + work_bytes <= budget
   })
