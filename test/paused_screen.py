@@ -21,11 +21,14 @@ class Dripping(BaseHTTPRequestHandler):
         size = 2800 if self.path.startswith("/small/") else 140_000
         body = b"P6" + b"1 1 255 rgb".rjust(size - 2)
         time.sleep(1.5 if self.path == "/small/z" else 0.06)
-        with suppress(ConnectionError):
-            self.wfile.write(b"HTTP/1.1 200 OK\r\nContent-Length: %d\r\n\r\n" % size)
-            for start in range(0, size, PIECE_BYTES):
-                time.sleep(0.005)
-                self.wfile.write(body[start:start + PIECE_BYTES])
+        self.wfile.write(b"HTTP/1.1 200 OK\r\nContent-Length: %d\r\n\r\n" % size)
+        for start in range(0, size, PIECE_BYTES):
+            time.sleep(0.005)
+            self.wfile.write(body[start:start + PIECE_BYTES])
+
+    def handle(self):
+        with suppress(ConnectionError):  # The worker has exited.
+            super().handle()
 
 
 @contextmanager
