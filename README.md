@@ -4,6 +4,13 @@ viewer is heading, small pictures before sharp ones, and abandons downloads that
 unless they're nearly done. It tells the screen what to paint, keeps artwork within a memory budget,
 and counts how long visible tiles stayed blank.
 
+A button is held when presses in one direction come less than 300 ms apart. Otherwise the worker fetches
+one step each way, and a screenful onward.
+
+The budget covers artwork alone: the pictures that the screen has loaded, the files that are being
+downloaded, and the pixels on their way from the helper to the screen. It leaves out the row layouts,
+the input that's waiting, the program's fixed overhead and the helper's own memory.
+
 ## Try it
 The demo needs Python 3.10 or later. Its server makes up a picture for any title.
 
@@ -118,6 +125,9 @@ been sent, and tiles can then get another title's pixels.
 ## Limits
 Unless a button is held, a title that's out of view gives way to a blank tile, within 200 ms for a
 download and another 200 ms for the helper. A screen that pauses makes no picture fail. But:
+- A predicted title gives way even when the server or the helper can't keep up with single presses.
+  The progress that's lost can then leave tiles blank for longer. In simulations where each answer took
+  1 to 1.5 s, that was 2% longer on average, and 27% at worst.
 - A predicted title doesn't give way to a sharp picture. So a row that hangs just off the screen can
   keep the visible tiles from getting sharp until `--timeout`, or longer if it has many titles.
 - A visible tile's sharp download doesn't give way to a blank tile. With `--downloads 1`, that tile
@@ -130,6 +140,9 @@ download and another 200 ms for the helper. A screen that pauses makes no pictur
 - While the screen isn't reading, the worker reads ahead by up to 20,000 lines or 4 MiB. Later lines are
   only read once the screen reads again, so blank time goes by that moment. A signal before then loses
   them, even a `budget` line.
+- After a signal, the presses and layout lines that were waiting get a quarter of a second, and the rest
+  are skipped. That's enough for all of them unless the grid or the page is huge. A `budget` line that
+  was waiting is never skipped.
 
 ## What's proved
 The decisions are made in src/worker.stet and the modules under it, which do no input or output.
@@ -170,7 +183,7 @@ fetch, cancel and draw.
 - **Rows that stand still (8).** While `left` or `right` is held and the input is open, no download
   starts for a title that's out of view unless each blank tile of the other rows has its small file
   on its way, or is waiting for its next try.
-- **A new budget (12, 13).** Once a budget is applied, the artwork fits it, and the rules above on
+- **A new budget (11).** Once a budget is applied, the artwork fits it, and the rules above on
   paints and making room still hold. Applying it isn't a move. Applying one that's no lower frees
   nothing, but a picture that's then loaded may push out farther ones. Nothing is freed except to fit
   a lower budget or to load a picture. That a `budget` line is applied before the next report is only
@@ -191,14 +204,14 @@ step is taken when it's due. They're about calls that return: that none panics i
 - Everything around the decisions: reading lines, writing the commands in order, waking on time, the
   downloads, canceling them, running and stopping the helper, and so that a picture's pixels are its
   own title's and shape's. src/main.tests runs the whole command on a simulated machine, where it also
-  times rule 7 with slow helpers, counts rule 9's late tiles, and checks rules 10 and 11 on random
+  times rule 7 with slow helpers, counts a flight's late tiles, and checks rules 9 and 10 on random
   viewers, helpers and writes. test/flight.py runs it with the demo's server and helper.
 - Which `budget` lines are refused, that the last one is applied at once, that a picture which no longer
   fits doesn't count as failed, and that a raise has the missing pictures fetched. test/large_budget.py
   frees 20,000 in one go.
 - Signals. test/stalled_screen.py sends them, asks for reports and lowers the budget, while the screen
   isn't reading a real pipe.
-- A screen that pauses (12, 14). src/main.tests pauses a simulated one at random, and checks the failures,
+- A screen that pauses (11, 12). src/main.tests pauses a simulated one at random, and checks the failures,
   each report's blank time and the budget after a signal. test/paused_screen.py does so with a real pipe.
 
 A file's size is checked on every download, and the number of pixels on every decoding. That the
