@@ -229,6 +229,45 @@ test "a row can have a declared shape, and a line with any other is refused" wit
   })
 }
 
+test "a shape can have up to 65,535 columns" with scenarios {
+  with_tool(() => {
+    stderr = "artwork: with these options, --budget has to be at least 3344372\n"
+    expect run_with("--shape wide:65535:1:1x1:1x1 --budget 3344371")
+      == CommandResult { exit_code: 2, stderr }
+
+    result = run_with("--shape wide:65536:1:1x1:1x1")
+    expect result.exit_code == 2 and result.stdout == "" and result.stderr.contains("--shape")
+  })
+}
+
+test "a timeout of 0, or a server that isn't a URL, is refused by its option's name"
+    with scenarios {
+  (options, name) =
+    each(("--server http://art --timeout 0s", "--timeout"), ("--server art", "--server"))
+  with_tool(() => {
+    result = run_command("{options} --decoder helper")
+    expect result.exit_code == 2 and result.stdout == "" and result.stderr.contains(name)
+  })
+}
+
+test "blank lines, spare spaces and CR LF are accepted" with scenarios {
+  with_tool(() => {
+    expect run_with("", "focus 0 0\r\n\r\n   \n  row   0 \r\nreport\r\n")
+      == CommandResult { stdout: empty_report.repeat(2) }
+  })
+}
+
+test "a refused line is logged with its reason, and a number that counts blank lines"
+    with scenarios {
+  (input, reports, error) =
+    each(("\n\nsideways\nreport\n", 2, "line 3"), ("row 0\nremove -1\nremove 0\n", 1, "number"))
+  with_tool(() => {
+    result = run_with("", input)
+    expect result.stdout == empty_report.repeat(reports)
+    expect result.exit_code == 1 and result.stderr.contains(error)
+  })
+}
+
 test "a button that's held over no titles fetches nothing" with scenarios {
   with_tool(() => {
     expect run_command(arguments(""), input: "right\nright\nright\n")
@@ -1022,6 +1061,7 @@ test "a banner that hangs makes way for its title's other shape, which keeps the
 test "a budget line has no answer, and a bad one is refused" with scenarios {
   mixed_input = "row 0:banner\nrow 1:poster\nbudget 7000000\ndown\nreport\n"
     + "budget 16777216\nremove 0\nreport\n"
+  larger_small = "--max-file 1000 --small 4x4 --sharp 2x2 --columns 2 --rows 1"
   (options, input, reports, exit_code, error) = each(
     ("", "budget 8000000\nreport\nbudget 8000000\nbudget 64000000", 2, 0, ""),
     (mixed, mixed_input, 3, 0, ""),
@@ -1031,6 +1071,7 @@ test "a budget line has no answer, and a bad one is refused" with scenarios {
     ("", "budget 9000000\nbudget 99999999999999999999\nreport\n", 2, 1, "line 2"),
     (mixed, "budget 6167552\nbudget 72057594037927936\n", 1, 0, ""),
     (mixed, "budget 6167551\nbudget 6167552\n", 1, 1, "line 1"),
+    (larger_small, "budget 04256\nreport\nbudget 4255\n", 2, 1, "4256"),
   )
   with_tool(() => {
     result = run_with(options, input)
