@@ -1,4 +1,4 @@
-// Accounts for the pictures that the screen holds, and chooses which to free.
+// Accounts for the pictures that the screen has loaded, and chooses which to free.
 import ./artwork { Card, Format, Picture, Quality }
 import ./layout { Layout, Tile }
 
@@ -72,13 +72,13 @@ pub fn Cache.can_take(self, picture: Picture, page: Layout) -> Bool {
 
 // A blank tile always has room for its small picture, since all that can't be freed for it are the
 // small pictures of the other cards in view.
-pub proof fn blank_tile_has_room(held: Cache, picture: Picture, page: Layout, row_bytes: Int) {
-  require page.has_rows_within(row_bytes), held.capacity >= page.screen_height * row_bytes
-  require picture.quality is :small, page.distance(picture.card) == 0, not held.has(picture)
+pub proof fn blank_tile_has_room(cache: Cache, picture: Picture, page: Layout, row_bytes: Int) {
+  require page.has_rows_within(row_bytes), cache.capacity >= page.screen_height * row_bytes
+  require picture.quality is :small, page.distance(picture.card) == 0, not cache.has(picture)
 
-  claim held.can_take(picture, page)
+  claim cache.can_take(picture, page)
 
-  entries = held.best.entry_list()
+  entries = cache.best.entry_list()
   kept = entries.filter(entry => page.distance(entry.key) == 0).map(entry => entry.key)
   each_has_a_tile(kept + [picture.card], page.view())
   all_else_is_spare(entries, page)
@@ -89,12 +89,12 @@ pub spec fn Cache.least_bytes(self, page: Layout) -> Int {
   @used - spare_total(@best.entry_list(), page, rank(0, :small))
 }
 
-pub proof fn screenful_is_enough(held: Cache, page: Layout, row_bytes: Int) {
+pub proof fn screenful_is_enough(cache: Cache, page: Layout, row_bytes: Int) {
   require page.has_rows_within(row_bytes), row_bytes >= 0
 
-  claim held.least_bytes(page) <= page.screen_height * row_bytes
+  claim cache.least_bytes(page) <= page.screen_height * row_bytes
 
-  entries = held.best.entry_list()
+  entries = cache.best.entry_list()
   kept = entries.filter(entry => page.distance(entry.key) == 0).map(entry => entry.key)
   each_has_a_tile(kept, page.view())
   all_else_is_spare(entries, page)
@@ -152,7 +152,7 @@ pub fn Cache.make_room(edit self, picture: Picture, page: Layout) -> List<Pictur
     invariant @used + picture.bytes() - spare_total(@best.entry_list(), page, own_rank) <= @capacity
 
     pictures = @best.map((card, quality) => Picture { card, quality })
-    farthest = pictures.max_by(held => rank(page.distance(held.card), held.quality))
+    farthest = pictures.max_by(other => rank(page.distance(other.card), other.quality))
       else panic("can_take found enough to free")
     prove rank(page.distance(farthest.card), farthest.quality) > own_rank
 
@@ -228,8 +228,10 @@ fn Cache.pictures_by_rank(self, page: Layout) -> List<Picture> {
   claim @is_listed_by_rank(result, page)
 
   small = @best.map((card, _) => Picture { card, quality: :small })
-  sharp = @best.map((card, _) => Picture { card, quality: :sharp }).filter(held => @has(held))
-  (small + sharp).sorted_by(held => (rank(page.distance(held.card), held.quality), held.bytes()))
+  sharp = @best.map((card, _) => Picture { card, quality: :sharp }).filter(picture => @has(picture))
+  (small + sharp).sorted_by(
+    picture => (rank(page.distance(picture.card), picture.quality), picture.bytes())
+  )
 }
 
 fn Cache.remove(edit self, picture: Picture) {

@@ -54,7 +54,7 @@ pub fn Decoder.warm_up(edit self) {
 // Fails with Stopped once `wait_for_stop` returns, unless this is the helper's first file.
 pub fn Decoder.decode(
   edit self,
-  file: [u8],
+  contents: [u8],
   size: Dimensions,
   wait_for_stop: concurrent fn(),
 ) -> List<u8> {
@@ -70,7 +70,7 @@ pub fn Decoder.decode(
   var running = @running.take() else launch(@program)
   pixels = tasks.cancel_when(
     () => {
-      tasks.limit_waits(@time_limit, () => running.exchange(file, size)) catch e {
+      tasks.limit_waits(@time_limit, () => running.exchange(contents, size)) catch e {
         if tasks.is_canceled() { fail Stopped {} }
         fail e
       }
@@ -84,11 +84,11 @@ pub fn Decoder.decode(
   pixels else fail error.other("the decoder can't read it")
 }
 
-fn Running.exchange(self, file: [u8], size: Dimensions) -> List<u8>? {
+fn Running.exchange(self, contents: [u8], size: Dimensions) -> List<u8>? {
   claim if succeeds and result is some(pixels) { pixels.size == size.bytes() }
 
-  @input.add("{size.width} {size.height} {file.size}\n")
-  @input.add(file)
+  @input.add("{size.width} {size.height} {contents.size}\n")
+  @input.add(contents)
   match @read_exactly(3).utf8() {
     "ok\n" => @read_exactly(size.bytes())
     "no\n" => none

@@ -42,7 +42,7 @@ Options is cli.Cli {
 type Timeout = Duration where it > 0s
 
 // After a signal, output that the screen isn't reading is given up within 7 s.
-const grace = 8s
+const time_to_exit = 8s
 
 fn bad_option(message: LogLine) -> Fatal { Fatal { exit_code: 2, message } }
 
@@ -91,7 +91,7 @@ fn run(options: Options) -> u8 {
 
 fn main() -> u8 {
   options = cli.read<Options>("artwork") catch e { return cli.report(e) }
-  (exit_code, received) = sockets.until_signal([:int, :term, :hup], grace, () => {
+  (exit_code, received) = sockets.until_signal([:int, :term, :hup], time_to_exit, () => {
     run(options) catch fatal { io.report(fatal.exit_code, "artwork: {fatal.message}") }
   })
 

@@ -70,9 +70,9 @@ fn write_load<E>(loaded: Loaded, write: fn([u8]) fails E) {
 }
 
 pub fn report_line(report: Report) -> Text {
-  Report { blanks, downloads, picture_bytes } = report
+  Report { blanks, transfers, picture_bytes } = report
   "report shown={blanks.shown} late={blanks.late} blank_ms={blanks.total.ms()}"
-    + " longest_blank_ms={blanks.longest.ms()} downloads={downloads.started}"
-    + " canceled={downloads.canceled} spared={downloads.spared} failed={downloads.failed}"
+    + " longest_blank_ms={blanks.longest.ms()} downloads={transfers.started}"
+    + " canceled={transfers.canceled} spared={transfers.spared} failed={transfers.failed}"
     + " picture_bytes={picture_bytes}\n"
 }

@@ -24,11 +24,13 @@ pub data Setup { limits: Budget, server: Server, decoder: cli.Setting, decode_li
 pub data Fatal { exit_code: u8, message: LogLine }
 
 shared port Downloads = queue.Queue<File> { handle }
-shared port Files = queue.Queue<Encoded> { handle }
+shared port Decodings = queue.Queue<Encoded> { handle }
 
 fn downloads(take call: queue.Request<File>) -> queue.Response<File> { Downloads.handle(call) }
 
-fn files(take call: queue.Request<Encoded>) -> queue.Response<Encoded> { Files.handle(call) }
+fn decodings(take call: queue.Request<Encoded>) -> queue.Response<Encoded> {
+  Decodings.handle(call)
+}
 
 // A download or a decoding runs for as long as it has a permit, but a helper's first file goes on
 // without one.
@@ -53,7 +55,7 @@ pub fn run(take worker: Worker, setup: Setup) -> Bool {
   var session = Session { worker, limits: setup.limits }
   with Inbox = Backlog.new(),
       Downloads = queue.Queue<File>.new(lanes),
-      Files = queue.Queue<Encoded>.new(1),
+      Decodings = queue.Queue<Encoded>.new(1),
       Permits = PermitSet {} {
     tasks.cancel_when(
       () => session.coordinate(),
@@ -111,7 +113,7 @@ fn run_decoder(setup: Setup) {
     return send(:fatal(Fatal { exit_code: 2, message: "{e}" }))
   }
 
-  while queue.pop(files) is :ok(encoded) {
+  while queue.pop(decodings) is :ok(encoded) {
     file = encoded.picture.file()
     news = decode(edit helper, encoded)
     finish(file, news)
@@ -120,9 +122,9 @@ fn run_decoder(setup: Setup) {
 
 // This takes the file, so that it's gone before its lane is used again.
 fn decode(edit helper: Decoder, take encoded: Encoded) -> News {
-  Encoded { picture, file } = encoded
+  Encoded { picture, contents } = encoded
   size = picture.dimensions()
-  pixels = helper.decode(file.value, size, () => wait_until_revoked(picture.file())) catch e {
+  pixels = helper.decode(contents.value, size, () => wait_until_revoked(picture.file())) catch e {
     match e {
       error.Error(reason) => return failure(picture.card.title, picture.label(), "{reason}")
       Stopped(_) => {
@@ -183,7 +185,7 @@ fn Session.carry_out(self, take step: Step) -> MonotonicTime? {
 
   if step.decode.take() is some(encoded) {
     Permits.grant(encoded.picture.file())
-    if not queue.try_put(files, encoded) { panic("the helper gets one file at a time") }
+    if not queue.try_put(decodings, encoded) { panic("the helper gets one file at a time") }
   }
 
   print_drawing(step.drawing)

@@ -19,7 +19,7 @@ type Look = blank | painted(Quality, first_at: MonotonicTime)
 type Slot { card: Card, shown_at: MonotonicTime, look: Look = :blank }
 
 // A change or a report goes by when its line was read, which may be before a paint that has already
-// been made. So a tile's blank time is only added to `ended` once the tile is gone.
+// been made. So a tile is only added to `ended` once it's gone.
 pub type Screen { slots: Map<Tile, Slot> = Map(), ended: Blanks = Blanks {} }
 
 pub fn Screen.new() -> Screen { Screen {} }
@@ -43,6 +43,7 @@ fn Slot.blank_until(self, now: MonotonicTime) -> MonotonicTime {
 
 fn Blanks.add(edit self, slot: Slot, now: MonotonicTime) {
   time = slot.blank_until(now) - slot.shown_at
+  @shown += 1
   @total += time
   @longest = max(@longest, time)
   if time > frame { @late += 1 }
@@ -96,7 +97,6 @@ pub fn Screen.follow(edit self, page: Layout, now: MonotonicTime) -> List<Tile> 
       slots[tile] = slot
     } else {
       slots[tile] = Slot { card, shown_at: now }
-      @ended.shown += 1
     }
   }
 
@@ -105,20 +105,20 @@ pub fn Screen.follow(edit self, page: Layout, now: MonotonicTime) -> List<Tile> 
 }
 
 // Gives each visible tile the best picture that its card has, and returns those that changed.
-pub fn Screen.repaint(edit self, page: Layout, held: Cache, now: MonotonicTime) -> List<Paint> {
+pub fn Screen.repaint(edit self, page: Layout, cache: Cache, now: MonotonicTime) -> List<Paint> {
   proved require @follows(page)
 
   claim @follows(page)
 
   // A tile only gets a picture of the title and the shape that it shows now, and only one that's
-  // held.
+  // loaded.
   claim every paint in result {
-    page.card_at(paint.tile) == paint.picture.card and held.has(paint.picture)
+    page.card_at(paint.tile) == paint.picture.card and cache.has(paint.picture)
   }
 
   // No visible tile is left without its card's best picture.
   claim every (tile, card) in page.view() {
-    if held.best.get(card) is some(quality) { @picture_on(tile) == Picture { card, quality } }
+    if cache.best.get(card) is some(quality) { @picture_on(tile) == Picture { card, quality } }
   }
 
   claim @differs_by(result, old self)
@@ -129,16 +129,16 @@ pub fn Screen.repaint(edit self, page: Layout, held: Cache, now: MonotonicTime) 
     invariant @follows(page) and @differs_by(paints, old self)
     invariant every paint in paints {
       page.shows(paint.tile, paint.picture.card)
-        and held.best.get(paint.picture.card) == paint.picture.quality
+        and cache.best.get(paint.picture.card) == paint.picture.quality
     }
 
     invariant every (other, its_card) in view[..done] {
-      if held.best.get(its_card) is some(best) {
+      if cache.best.get(its_card) is some(best) {
         @picture_on(other) == Picture { card: its_card, quality: best }
       }
     }
 
-    quality = held.best.get(card) else continue
+    quality = cache.best.get(card) else continue
     edit slot = @slots.get(tile) else panic("the screen follows every change to the layout")
     if slot.look is :painted(current, _) and current == quality { continue }
 
@@ -156,7 +156,7 @@ pub spec fn Screen.differs_by(self, paints: [Paint], before: Screen) -> Bool {
   }
 }
 
-// This counts the tiles that are still blank too.
+// This counts the tiles that are still in view too.
 pub fn Screen.blanks(self, now: MonotonicTime) -> Blanks {
   var blanks = @ended
   for _, slot in @slots { blanks.add(slot, now) }

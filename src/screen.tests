@@ -1,9 +1,9 @@
 import ./helpers { at, banner, layout_of, plain, sharp, small, tile, titles }
 
 fn holding(pictures: [Picture]) -> Cache {
-  var held = Cache.new(1000)
-  for picture in pictures { held.add(picture) }
-  held
+  var cache = Cache.new(1000)
+  for picture in pictures { cache.add(picture) }
+  cache
 }
 
 fn paint(row: Size, column: Size, picture: Picture) -> Paint {
@@ -23,17 +23,17 @@ test "each of a title's visible tiles is painted once with each quality" {
 
 test "a painted tile is cleared when it gets another title, or leaves the view" {
   var page = layout_of(2, 1, "abc"), screen = Screen.new()
-  held = holding([small("a"), small("b")])
+  cache = holding([small("a"), small("b")])
   _ = screen.follow(page, at(0ms))
-  _ = screen.repaint(page, held, at(0ms))
+  _ = screen.repaint(page, cache, at(0ms))
 
   page.set_row(0, plain(2), titles("axb"))
   expect screen.follow(page, at(1ms)) == [tile(0, 1)]
-  expect screen.repaint(page, held, at(1ms)) == []
+  expect screen.repaint(page, cache, at(1ms)) == []
 
   page.set_focus(tile(0, 1))
   expect screen.follow(page, at(2ms)) == [tile(0, 0)]
-  expect screen.repaint(page, held, at(2ms)) == [paint(0, 2, small("b"))]
+  expect screen.repaint(page, cache, at(2ms)) == [paint(0, 2, small("b"))]
 }
 
 test "a tile is blank until it's painted, it leaves the view or the count is read" {
@@ -50,11 +50,11 @@ test "a tile is blank until it's painted, it leaves the view or the count is rea
 
 test "a tile that changes shape is cleared and counted, and doesn't get the old shape's picture" {
   var page = layout_of(1, 2, "a"), screen = Screen.new()
-  held = holding([small("a")])
+  cache = holding([small("a")])
   _ = screen.follow(page, at(0ms))
-  _ = screen.repaint(page, held, at(0ms))
+  _ = screen.repaint(page, cache, at(0ms))
 
   page.set_row(0, banner, titles("a"))
-  expect screen.follow(page, at(1s)) == [tile(0, 0)] and screen.repaint(page, held, at(1s)) == []
+  expect screen.follow(page, at(1s)) == [tile(0, 0)] and screen.repaint(page, cache, at(1s)) == []
   expect screen.blanks(at(3s)) == Blanks { shown: 2, late: 1, total: 2s, longest: 2s }
 }

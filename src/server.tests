@@ -8,8 +8,8 @@ fn art() -> Server {
 test "a picture is downloaded from its own address, with its progress" {
   var http = web.FakeHttp { replies: [web.reply(200, "12345678")] }, received = u32(0)
   with Http = edit http {
-    file = art().download(sharp_file("ac/dc?"), progress => { received = progress.received })
-    expect file == "12345678".bytes and received == 8
+    contents = art().download(sharp_file("ac/dc?"), progress => { received = progress.received })
+    expect contents == "12345678".bytes and received == 8
   }
 
   expect http.sent[0].url == "https://art.example/v1/sharp/ac%2Fdc%3F"

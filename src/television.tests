@@ -390,7 +390,7 @@ fn Television.start_work(edit self, step: Step) {
   if step.decode is some(encoded) {
     expect not @fetches.any((_, fetch) => fetch is :with_helper | :stopping_helper)
     expect @lacks(encoded.picture) and not @spoiled.has(encoded.picture)
-    expect encoded.file.value == "{encoded.picture.file()}".bytes
+    expect encoded.contents.value == "{encoded.picture.file()}".bytes
     expect @fetches.put(encoded.picture.file(), :with_helper) == :waiting_for_helper
     @decoding = encoded.picture
   }
@@ -481,7 +481,7 @@ fn Television.random_shape(self, edit rng: random.Rng) -> Shape {
   shapes[rng.below(shapes.size)]
 }
 
-fn Television.random_change(self, edit rng: random.Rng, held: Direction) -> Change {
+fn Television.random_change(self, edit rng: random.Rng, button: Direction) -> Change {
   index = rng.below(min(@rows.size + 1, 5))
   match rng.below(12) {
     0 if index < @rows.size => :remove_row(index)
@@ -490,17 +490,17 @@ fn Television.random_change(self, edit rng: random.Rng, held: Direction) -> Chan
       titles = List.filled_by(rng.below(longest_row + 1), _ => "t{rng.below(@page.title_count)}")
       :set_row(index, @random_shape(edit rng), titles)
     }
-    else => :press(held)
+    else => :press(button)
   }
 }
 
 fn Television.play(edit self, seed: u64, turns: Size = 400) {
-  var rng = random.new(seed), held = Direction.right
+  var rng = random.new(seed), button = Direction.right
   for _ in 0..turns {
     busy = copy rng.choice(@fetches.keys())
     match rng.below(12) {
-      0 => held = Direction.all[rng.below(4)]
-      1..=3 => @apply(@random_change(edit rng, held))
+      0 => button = Direction.all[rng.below(4)]
+      1..=3 => @apply(@random_change(edit rng, button))
       4 => @wait(1ms * rng.below(400))
       5..=6 => @wait(1ms * rng.below(30))
       7 => if busy is some(file) and @fetches[file] is :running | :canceled {

@@ -3,20 +3,19 @@ import ./abandon { Progress }
 import ./artwork { File, Picture }
 import ./retries { Retries }
 
-// A file or its pixels. These are passed between tasks, and never copied.
+// A file's contents, or a picture's pixels. These are passed between tasks, and never copied.
 pub type Buffer = Frozen<List<u8>>
 
 pub data Loaded { picture: Picture, pixels: Buffer }
-pub data Encoded { picture: Picture, file: Buffer }
+pub data Encoded { picture: Picture, contents: Buffer }
 
-// Each Buffer is the file.
 pub type Stage =
   | downloading
   | canceling
-  | downloaded(Buffer)
-  | decoding(Buffer)
-  | stopping_helper(Buffer)
-  | returned(Buffer, Outcome)  // until the next step passes it to another shape, or ends it
+  | downloaded(contents: Buffer)
+  | decoding(contents: Buffer)
+  | stopping_helper(contents: Buffer)
+  | returned(contents: Buffer, Outcome)  // until the next step passes it on or ends it
 
 pub type Outcome = decoded(pixels: Buffer) | stopped | failed
 
@@ -83,7 +82,7 @@ pub fn Transfers.pass_to(edit self, pictures: [Picture?]) {
     picture = next else continue
     edit transfer = @active.value_at(index)
     transfer.picture = picture
-    if transfer.stage is :returned(file, _) { transfer.stage = :downloaded(file) }
+    if transfer.stage is :returned(contents, _) { transfer.stage = :downloaded(contents) }
   }
 }
 
@@ -92,7 +91,7 @@ pub spec fn Transfer.passed_to(self, next: Picture?) -> Transfer {
   Transfer {
     ..self,
     picture,
-    stage: if @stage is :returned(file, _) { :downloaded(file) } else { @stage },
+    stage: if @stage is :returned(contents, _) { :downloaded(contents) } else { @stage },
   }
 }
 
@@ -141,7 +140,7 @@ spec fn canceled(before: Transfer?) -> Transfer? {
   match transfer.stage {
     :downloading => Transfer { ..transfer, stage: :canceling }
     :downloaded(_) => none
-    :decoding(file) => Transfer { ..transfer, stage: :stopping_helper(file) }
+    :decoding(contents) => Transfer { ..transfer, stage: :stopping_helper(contents) }
     else => transfer
   }
 }
@@ -168,8 +167,8 @@ pub fn Transfers.start_decoding(
     if result is some(next) and next.picture.file() == file {
       before is some(transfer)
         and transfer.picture == next.picture
-        and transfer.stage == :downloaded(next.file)
-        and @active.get(file) == Transfer { ..transfer, stage: :decoding(next.file) }
+        and transfer.stage == :downloaded(next.contents)
+        and @active.get(file) == Transfer { ..transfer, stage: :decoding(next.contents) }
     } else {
       @active.get(file) == before
     }
@@ -182,13 +181,13 @@ pub fn Transfers.start_decoding(
   if @is_helper_busy() { return none }
 
   waiting = @active.filter_map((_, transfer) => {
-    :downloaded(file) = transfer.stage else return none
-    (transfer.turn(wanted, retries, now), Encoded { picture: transfer.picture, file })
+    :downloaded(contents) = transfer.stage else return none
+    (transfer.turn(wanted, retries, now), Encoded { picture: transfer.picture, contents })
   })
 
   (_, next) = try waiting.min_by(((turn, _)) => turn)
   edit transfer = @active[next.picture.file()]
-  transfer.stage = :decoding(next.file)
+  transfer.stage = :decoding(next.contents)
   next
 }
 

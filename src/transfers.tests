@@ -34,7 +34,7 @@ test "the helper gets one file at a time, and the most wanted first" {
 
   for picture in [small("b"), sharp("a"), small("gone")] {
     expect transfers.start_decoding(wanted, Retries.new(), at(0ms))
-      == Encoded { picture, file: bytes(picture.card.title) }
+      == Encoded { picture, contents: bytes(picture.card.title) }
     expect transfers.start_decoding(wanted, Retries.new(), at(0ms)) is none
       and transfers.returned() is none
     transfers.note_returned(picture.file(), :decoded(bytes("pixels")))

@@ -33,19 +33,20 @@ pub data Step {
   wake: MonotonicTime?,
 }
 
+// What has become of the transfers so far.
 pub data Counts {
   started: Size = 0,
   canceled: Size = 0,
   spared: Size = 0,  // abandoned, but close enough to finish
-  failed: Size = 0,
+  failed: Size = 0,  // downloads and decodings alike
 }
 
-pub data Report { blanks: Blanks, downloads: Counts, picture_bytes: Size }
+pub data Report { blanks: Blanks, transfers: Counts, picture_bytes: Size }
 
 pub type Worker {
   limits: Budget,
   page: Layout,
-  held: Cache,
+  cache: Cache,
   pub readonly transfers: Transfers,
   screen: Screen = Screen.new(),
   forecast: Forecast = Forecast.new(),
@@ -59,10 +60,10 @@ pub type Worker {
   claim @page.screen_height == @limits.rows and @page.has_rows_within(@limits.largest_row())
   claim @page.has_only(@limits.shapes)
   claim @screen.follows(@page)
-  claim @limits.for_pictures() == @held.capacity
+  claim @limits.for_pictures() == @cache.capacity
 
   // The screen's pictures, a file for each transfer and two pictures in passing fit in the budget.
-  claim @held.used + @transfers.active.size * @limits.max_file + 2 * @limits.largest_picture()
+  claim @cache.used + @transfers.active.size * @limits.max_file + 2 * @limits.largest_picture()
     <= @limits.total
 
   // `screen` is what a television would show after the drawings so far, and the clears that are
@@ -72,12 +73,12 @@ pub type Worker {
   }
 
   claim every tile: Tile {
-    if @screen.picture_on(tile) is some(picture) { @held.has(picture) }
+    if @screen.picture_on(tile) is some(picture) { @cache.has(picture) }
   }
 
   // Only a step or a new budget draws or frees a picture.
   claim every pub method except [step, set_budget] {
-    @sent == old @sent and identical(@held, old @held)
+    @sent == old @sent and identical(@cache, old @cache)
   }
 
   // Only a step changes when a transfer was abandoned.
@@ -107,7 +108,7 @@ pub fn Worker.new(limits: Budget) -> Worker? {
   Worker {
     limits,
     page: Layout.new(limits.rows),
-    held: Cache.new(try limits.for_pictures()),
+    cache: Cache.new(try limits.for_pictures()),
     transfers: Transfers.new(limits.lanes),
   }
 }
@@ -163,7 +164,7 @@ pub fn Worker.set_budget(edit self, total: Size, now: MonotonicTime) -> Drawing 
 
   // The pictures that are no longer counted are exactly those that the screen is told to free.
   claim result.load is none and every picture: Picture {
-    @held.has(picture) == ((old @held).has(picture) and not result.free.has(picture))
+    @cache.has(picture) == ((old @cache).has(picture) and not result.free.has(picture))
   }
 
   // Once the television has obeyed, its tiles are right, and none has gone blank for it.
@@ -176,19 +177,19 @@ pub fn Worker.set_budget(edit self, total: Size, now: MonotonicTime) -> Drawing 
   }
 
   claim every (_, card) in @page.view() {
-    if (old @held).best.has(card) { @held.best.has(card) }
+    if (old @cache).best.has(card) { @cache.best.has(card) }
   }
 
-  proof cache.screenful_is_enough(@held, @page, @limits.largest_row())
+  proof cache.screenful_is_enough(@cache, @page, @limits.largest_row())
   @limits.total = total
   capacity = @limits.for_pictures() else panic("the runner refuses a budget below the minimum")
-  free = @held.resize(capacity, @page)
-  paint = @screen.repaint(@page, @held, now)
+  free = @cache.resize(capacity, @page)
+  paint = @screen.repaint(@page, @cache, now)
   prove every tile: Tile {
     if @screen.picture_on(tile) is some(picture) {
       @page.shows(tile, picture.card)
         and @page.distance(picture.card) == 0
-        and @held.best.get(picture.card) == picture.quality
+        and @cache.best.get(picture.card) == picture.quality
     }
   }
 
@@ -260,7 +261,7 @@ pub fn Worker.step(edit self, now: MonotonicTime) -> Step {
 
   // A card that's in view never loses its last picture.
   claim every (_, card) in @page.view() {
-    if (old @held).best.has(card) { @held.best.has(card) }
+    if (old @cache).best.has(card) { @cache.best.has(card) }
   }
 
   claim @is_freeing_right(result.drawing.free)
@@ -268,9 +269,9 @@ pub fn Worker.step(edit self, now: MonotonicTime) -> Step {
 
   // The pictures that are counted are exactly those that the screen was told to load and not free.
   claim every picture: Picture {
-    @held.has(picture)
+    @cache.has(picture)
       == (result.drawing.load?.picture == picture
-        or ((old @held).has(picture) and not result.drawing.free.has(picture)))
+        or ((old @cache).has(picture) and not result.drawing.free.has(picture)))
   }
 
   // No file is downloaded while it's already being downloaded, for any shape, or twice in one step.
@@ -279,11 +280,11 @@ pub fn Worker.step(edit self, now: MonotonicTime) -> Step {
       and result.download.count(other => other == file) == 1
   }
 
-  // Nor is one for a picture that's held, or for a sharp one whose card has no small one.
+  // Nor is one for a picture that's loaded, or for a sharp one whose card has no small one.
   claim every file in result.download {
     @transfers.active.get(file)?.picture is some(picture)
-      and not @held.has(picture)
-      and (picture.quality is :small or @held.best.has(picture.card))
+      and not @cache.has(picture)
+      and (picture.quality is :small or @cache.best.has(picture.card))
   }
 
   // While left or right is held, nothing out of view is downloaded if a visible tile of another row
@@ -338,7 +339,7 @@ pub fn Worker.step(edit self, now: MonotonicTime) -> Step {
     if transfer.stage is :returned(_, :decoded(_))
         and file.quality is :small
         and @page.distance(transfer.picture.card) == 0 {
-      @held.has(transfer.picture)
+      @cache.has(transfer.picture)
     }
   }
 
@@ -467,14 +468,14 @@ spec fn Worker.are_tiles_right(self, latest: Drawing) -> Bool {
   has_nothing_wrong = every tile: Tile {
     if picture_after(@sent, tile) is some(picture) {
       @page.shows(tile, picture.card)
-        and @held.has(picture)
+        and @cache.has(picture)
         and not latest.free.has(picture)
         and latest.load?.picture != picture
     }
   }
 
   has_nothing_missing = every (tile, card) in @page.view() {
-    if @held.best.get(card) is some(quality) {
+    if @cache.best.get(card) is some(quality) {
       best = Picture { card, quality }
       picture_after(@sent, tile) == best or latest.load?.picture == best
     }
@@ -486,13 +487,13 @@ spec fn Worker.are_tiles_right(self, latest: Drawing) -> Bool {
 // Nothing stays that's farther from view than what was freed, and the last to go wouldn't have fit.
 spec fn Worker.is_freeing_right(self, freed: [Picture]) -> Bool {
   last = freed.last() else return true
-  @held.used + last.bytes() > @held.capacity and every gone in freed {
-    every card, _ in @held.best { @page.distance(card) <= @page.distance(gone.card) }
+  @cache.used + last.bytes() > @cache.capacity and every gone in freed {
+    every card, _ in @cache.best { @page.distance(card) <= @page.distance(gone.card) }
   }
 }
 
 spec fn Worker.is_for_blank_tile(self, picture: Picture) -> Bool {
-  picture.quality is :small and @page.distance(picture.card) == 0 and not @held.has(picture)
+  picture.quality is :small and @page.distance(picture.card) == 0 and not @cache.has(picture)
 }
 
 // Whether this is a blank tile's small picture, which isn't on its way or waiting for its next try.
@@ -524,7 +525,7 @@ spec fn Worker.is_behind_other_shape(self, picture: Picture, now: MonotonicTime)
 }
 
 spec fn Worker.may_predicted_give_way(self, now: MonotonicTime) -> Bool {
-  not @forecast.is_button_held(now) and any (_, card) in @page.view() { not @held.best.has(card) }
+  not @forecast.is_button_held(now) and any (_, card) in @page.view() { not @cache.best.has(card) }
 }
 
 // Whether it was abandoned 200 ms ago and hasn't been canceled. Only the helper may go on after
@@ -560,13 +561,13 @@ fn Worker.draw(edit self, now: MonotonicTime) -> Drawing {
   claim if result.load is none { result.free.is_empty() }
   claim every paint in result.paint { @page.card_at(paint.tile) == paint.picture.card }
   claim every card: Card {
-    if @page.distance(card) == 0 and (old @held).best.has(card) { @held.best.has(card) }
+    if @page.distance(card) == 0 and (old @cache).best.has(card) { @cache.best.has(card) }
   }
 
   claim every picture: Picture {
-    @held.has(picture)
+    @cache.has(picture)
       == (result.load?.picture == picture
-        or ((old @held).has(picture) and not result.free.has(picture)))
+        or ((old @cache).has(picture) and not result.free.has(picture)))
   }
 
   claim identical(@transfers, old @transfers)
@@ -574,22 +575,22 @@ fn Worker.draw(edit self, now: MonotonicTime) -> Drawing {
     if transfer.stage is :returned(_, :decoded(_))
         and file.quality is :small
         and @page.distance(transfer.picture.card) == 0 {
-      @held.has(transfer.picture)
+      @cache.has(transfer.picture)
     }
   }
 
   load = @take_decoded(now)
-  free = if load is some(loaded) { @held.make_room(loaded.picture, @page) } else { [] }
-  paint = @screen.repaint(@page, @held, now)
+  free = if load is some(loaded) { @cache.make_room(loaded.picture, @page) } else { [] }
+  paint = @screen.repaint(@page, @cache, now)
   prove every tile: Tile {
     if @screen.picture_on(tile) is some(picture) {
       @page.shows(tile, picture.card)
         and @page.distance(picture.card) == 0
-        and @held.best.get(picture.card) == picture.quality
+        and @cache.best.get(picture.card) == picture.quality
     }
   }
 
-  if load is some(loaded) { @held.add(loaded.picture) }
+  if load is some(loaded) { @cache.add(loaded.picture) }
   drawing = Drawing { clear: replace(edit @to_clear, []), paint, free, load }
   @sent = proof_only(@sent + [drawing])
   prove every tile: Tile { picture_after(@sent, tile) == @screen.picture_on(tile) }
@@ -609,11 +610,11 @@ fn Worker.take_decoded(edit self, now: MonotonicTime) -> Loaded? {
   loaded = Loaded { picture: transfer.picture, pixels }
   if loaded.picture.quality is :small { @forecast.note_latency(now - transfer.started) }
   @retries.note_success(loaded.picture)
-  prove if @is_for_blank_tile(loaded.picture) { @held.can_take(loaded.picture, @page) } by {
-    cache.blank_tile_has_room(@held, loaded.picture, @page, @limits.largest_row())
+  prove if @is_for_blank_tile(loaded.picture) { @cache.can_take(loaded.picture, @page) } by {
+    cache.blank_tile_has_room(@cache, loaded.picture, @page, @limits.largest_row())
   }
 
-  if @held.can_take(loaded.picture, @page) { loaded } else { none }
+  if @cache.can_take(loaded.picture, @page) { loaded } else { none }
 }
 
 // Returns the pictures that are worth starting, the most urgent first. Sharp ones are only for
@@ -766,10 +767,10 @@ fn Worker.wants(
 
 fn Worker.could_decode(self, picture: Picture, now: MonotonicTime) -> Bool {
   claim if @is_ready_for_helper(picture, now) { result } by {
-    cache.blank_tile_has_room(@held, picture, @page, @limits.largest_row())
+    cache.blank_tile_has_room(@cache, picture, @page, @limits.largest_row())
   }
 
-  not @must_wait(@retries.decoding_due(picture), now) and @held.can_take(picture, @page)
+  not @must_wait(@retries.decoding_due(picture), now) and @cache.can_take(picture, @page)
 }
 
 fn Worker.must_wait(self, next_try: MonotonicTime?, now: MonotonicTime) -> Bool {
@@ -807,7 +808,7 @@ fn Worker.lanes_left_over(self, now: MonotonicTime) -> Int {
 
 // Returns the small pictures of the blank tiles.
 fn Worker.missing_pictures(self) -> List<Picture> {
-  pictures(@page.view().map(((_, card)) => card), :small).filter(picture => not @held.has(picture))
+  pictures(@page.view().map(((_, card)) => card), :small).filter(picture => not @cache.has(picture))
 }
 
 // A sharp picture that has been started goes on through a press, if its card stays in view.
@@ -968,18 +969,18 @@ fn Worker.needs_helper(self, picture: Picture, now: MonotonicTime) -> Bool {
 }
 
 fn Worker.needs_lane(self, picture: Picture, now: MonotonicTime) -> Bool {
-  claim if result { @held.is_next(picture) }
+  claim if result { @cache.is_next(picture) }
   claim if @is_waiting_for_lane(picture, now) { result } by {
-    cache.blank_tile_has_room(@held, picture, @page, @limits.largest_row())
+    cache.blank_tile_has_room(@cache, picture, @page, @limits.largest_row())
   }
 
   if @must_wait(@retries.due(picture), now) { return false }
 
-  not @transfers.active.has(picture.file()) and @held.can_take(picture, @page)
+  not @transfers.active.has(picture.file()) and @cache.can_take(picture, @page)
 }
 
 fn Worker.could_be_shown(self, picture: Picture) -> Bool {
-  @page.has(picture.card) and @held.can_take(picture, @page)
+  @page.has(picture.card) and @cache.can_take(picture, @page)
 }
 
 fn Worker.start_downloads(edit self, wanted: [Picture], now: MonotonicTime) -> List<File> {
@@ -998,7 +999,7 @@ fn Worker.start_downloads(edit self, wanted: [Picture], now: MonotonicTime) -> L
   claim every file, transfer in @transfers.active {
     if result.has(file) {
       wanted.has(transfer.picture)
-        and @held.is_next(transfer.picture)
+        and @cache.is_next(transfer.picture)
         and transfer.stage is :downloading
         and transfer.abandoned is none
     } else {
@@ -1022,7 +1023,7 @@ fn Worker.start_downloads(edit self, wanted: [Picture], now: MonotonicTime) -> L
     invariant every file, transfer in @transfers.active {
       if started.has(file) {
         wanted[..done].has(transfer.picture)
-          and @held.is_next(transfer.picture)
+          and @cache.is_next(transfer.picture)
           and transfer.stage is :downloading
           and transfer.abandoned is none
       } else {
@@ -1079,5 +1080,5 @@ fn Worker.next_wake(self, wanted: [Picture], now: MonotonicTime) -> MonotonicTim
 }
 
 pub fn Worker.report(self, now: MonotonicTime) -> Report {
-  Report { blanks: @screen.blanks(now), downloads: @counts, picture_bytes: @held.used }
+  Report { blanks: @screen.blanks(now), transfers: @counts, picture_bytes: @cache.used }
 }

@@ -77,7 +77,7 @@ test "a download that no longer matters is canceled, and its lane is used again"
   expect step.cancel == [small_file("a")] and step.download == []
   worker.note(small_file("a"), :canceled, at(11ms))
   expect worker.step(at(11ms)).download == [small_file("b")]
-  expect worker.report(at(11ms)).downloads == Counts { started: 2, canceled: 1 }
+  expect worker.report(at(11ms)).transfers == Counts { started: 2, canceled: 1 }
 }
 
 test "a download stays while its title is visible in another row" {
@@ -183,7 +183,7 @@ test "an abandoned download is finished if it's close, and kept for later" {
   expect close.step(at(90ms)).cancel == []
   expect close.deliver(small("a"), 100ms).drawing.load?.picture == small("a")
   expect close.painted_tiles(100ms) == []
-  expect close.report(at(100ms)).downloads.spared == 1
+  expect close.report(at(100ms)).transfers.spared == 1
 
   close.change(:focus(tile(0, 0)), at(1s))
   expect close.painted_tiles(1s) == [tile(0, 0)]
@@ -249,7 +249,7 @@ test "an abandoned file that's waiting for the helper gives its lane to a visibl
   worker.change(:focus(tile(0, 6)), at(110ms))
   step = worker.step(at(110ms))
   expect step.cancel == [small_file("b")] and step.download == [small_file("g")]
-  expect worker.report(at(110ms)).downloads == Counts { started: 3, canceled: 1 }
+  expect worker.report(at(110ms)).transfers == Counts { started: 3, canceled: 1 }
 }
 
 test "an abandoned file that's in nobody's way waits 200 ms for the helper" {
@@ -397,7 +397,7 @@ test "a download is only abandoned when no shape wants it" {
 
   var kept = copy worker
   expect kept.after(small_file("a"), :downloaded(empty()), 1s).decode?.picture == poster_a
-  expect kept.report(at(1s)).downloads == Counts { started: 1 }
+  expect kept.report(at(1s)).transfers == Counts { started: 1 }
 
   worker.change(:remove_row(0), at(1s))
   expect worker.step(at(1s)).cancel == [small_file("a")]
@@ -413,11 +413,11 @@ test "a decoding makes way for another shape's, and its file is only canceled if
 
   var kept = copy worker
   expect kept.after(small_file("a"), :canceled, 301ms).decode?.picture == poster_a
-  expect kept.report(at(301ms)).downloads == Counts { started: 1 }
+  expect kept.report(at(301ms)).transfers == Counts { started: 1 }
 
   worker.change(:remove_row(0), at(301ms))
   expect worker.after(small_file("a"), :canceled, 301ms).decode is none
-  expect worker.report(at(301ms)).downloads == Counts { started: 1, canceled: 1 }
+  expect worker.report(at(301ms)).transfers == Counts { started: 1, canceled: 1 }
 }
 
 // That leaves 80 bytes for pictures, and the small ones take 28.
@@ -443,7 +443,7 @@ test "a failed download counts once, and even a new shape waits for its next try
   worker.change(:set_row(1, poster, titles("a")), at(999ms))
   expect worker.step(at(999ms)).download == []
   expect worker.step(at(1s)).download == [small_file("a")]
-  expect worker.report(at(1s)).downloads == Counts { started: 2, failed: 1 }
+  expect worker.report(at(1s)).transfers == Counts { started: 2, failed: 1 }
 
   // That try is for both, even if there will be no other.
   worker.end_input()
@@ -545,7 +545,7 @@ test "a picture on its way goes by the budget when it's decoded, and hasn't fail
   expect worker.step(at(1s)).cancel == []
   _ = worker.set_budget(total, at(2s))
   expect worker.deliver(sharp("a"), 3s).drawing.load?.picture == loaded
-  expect worker.report(at(3s)).downloads == Counts { started: 2 }
+  expect worker.report(at(3s)).transfers == Counts { started: 2 }
 }
 
 test "a picture that a raise has let in pushes out a farther one only as it's loaded" {
