@@ -3,7 +3,7 @@
 import tasks
 import ./abandon { Progress }
 import ./artwork { File }
-import ./runner { Fatal }
+import ./fatal { Fatal }
 import ./worker { News }
 
 // No more input is read while this much is waiting. A line that hasn't been read is lost at a

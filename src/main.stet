@@ -9,7 +9,8 @@ import sockets
 import web
 import ./artwork { Count, Dimensions, Format, Shape }
 import ./budget { Budget }
-import ./runner { Fatal, Setup }
+import ./fatal { Fatal }
+import ./runner { Setup }
 import ./server { Server }
 import ./worker { Worker }
 

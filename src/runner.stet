@@ -9,6 +9,7 @@ import tasks
 import ./artwork { File }
 import ./budget { Budget }
 import ./decoder { Decoder, Stopped }
+import ./fatal { Fatal }
 import ./inbox { Backlog, Inbox, Message, send }
 import ./protocol
 import ./server { Server }
@@ -20,8 +21,6 @@ import ./worker { Change, Drawing, News, Step, Worker }
 const time_for_last_changes = 250ms
 
 pub data Setup { limits: Budget, server: Server, decoder: cli.Setting, decode_limit: Duration }
-
-pub data Fatal { exit_code: u8, message: LogLine }
 
 shared port Downloads = queue.Queue<File> { handle }
 shared port Decodings = queue.Queue<Encoded> { handle }
