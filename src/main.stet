@@ -82,7 +82,7 @@ fn run(options: Options) -> u8 {
     time_limit: options.timeout,
   }
 
-  setup = Setup { limits, server, decoder: options.decoder, decode_limit: options.timeout }
+  setup = Setup { server, decoder: options.decoder, decode_limit: options.timeout }
 
   // The runner logs each failure with its title, so the client needn't.
   with Http = client.new_pool(quiet: true) {

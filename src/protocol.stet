@@ -23,6 +23,8 @@ pub table Malformed | message: LogLine {
 
 // Returns none for a blank line.
 pub fn parse(line: [u8], shapes: [Shape]) -> Request? {
+  claim if succeeds and result is some(:change(change)) { change.has_only(shapes) }
+
   text = line.utf8() else fail Malformed.not_utf8
   words = text.words().list()
   match words {

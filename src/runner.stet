@@ -7,7 +7,6 @@ import queue
 import system
 import tasks
 import ./artwork { File }
-import ./budget { Budget }
 import ./decoder { Decoder, Stopped }
 import ./fatal { Fatal }
 import ./inbox { Backlog, Inbox, Message, send }
@@ -20,7 +19,7 @@ import ./worker { Change, Drawing, News, Step, Worker }
 // unless the grid or the page is huge.
 const time_for_last_changes = 250ms
 
-pub data Setup { limits: Budget, server: Server, decoder: cli.Setting, decode_limit: Duration }
+pub data Setup { server: Server, decoder: cli.Setting, decode_limit: Duration }
 
 shared port Downloads = queue.Queue<File> { handle }
 shared port Decodings = queue.Queue<Encoded> { handle }
@@ -50,8 +49,8 @@ fn PermitSet.revoke(edit self, file: File) {
 // Works until the input has ended and the visible tiles are done, or the task is canceled. Returns
 // false if a line of input was refused.
 pub fn run(take worker: Worker, setup: Setup) -> Bool {
-  lanes = Int(setup.limits.lanes)
-  var session = Session { worker, limits: setup.limits }
+  lanes = Int(worker.limits.lanes)
+  var session = Session { worker }
   with Inbox = Backlog.new(),
       Downloads = queue.Queue<File>.new(lanes),
       Decodings = queue.Queue<Encoded>.new(1),
@@ -146,7 +145,6 @@ fn failure(title: Str, quality: Str, reason: LogLine) -> News {
 
 type Session {
   worker: Worker,
-  limits: Budget,             // as the options gave them
   next_budget: Size? = none,  // the latest, if the worker hasn't been told of it yet
   line_number: Size = 0,
   has_refused: Bool = false,
@@ -202,7 +200,7 @@ fn Session.handle(edit self, take message: Message) {
 
 fn Session.handle_line(edit self, text: [u8], read_at: MonotonicTime) {
   @line_number += 1
-  request = protocol.parse(text, @limits.shapes) catch e { return @refuse(e.message) }
+  request = protocol.parse(text, @worker.limits.shapes) catch e { return @refuse(e.message) }
   match take request {
     some(:change(change)) => @make_change(change, read_at)
     some(:budget(total)) => @note_budget(total)
@@ -212,6 +210,8 @@ fn Session.handle_line(edit self, text: [u8], read_at: MonotonicTime) {
 }
 
 fn Session.make_change(edit self, take change: Change, read_at: MonotonicTime) {
+  proved require change.has_only(@worker.limits.shapes)
+
   if @time_on_last_changes >= time_for_last_changes {
     @first_skipped = @first_skipped else read_at
     return
@@ -225,7 +225,7 @@ fn Session.make_change(edit self, take change: Change, read_at: MonotonicTime) {
 }
 
 fn Session.note_budget(edit self, total: Size) {
-  least = @limits.minimum()
+  least = @worker.limits.minimum()
   if total < least {
     return @refuse("with these options, the budget has to be at least {least}")
   }

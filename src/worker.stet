@@ -16,6 +16,10 @@ pub type Change =
   | press(Direction)
   | focus(Tile)
 
+pub spec fn Change.has_only(self, shapes: [Shape]) -> Bool {
+  if self is :set_row(_, shape, _) { shapes.has(shape) } else { true }
+}
+
 // What has become of a download or a decoding.
 pub type News = progress(Progress) | downloaded(Buffer) | decoded(Buffer) | canceled | failed
 
@@ -44,7 +48,7 @@ pub data Counts {
 pub data Report { blanks: Blanks, transfers: Counts, picture_bytes: Size }
 
 pub type Worker {
-  limits: Budget,
+  pub readonly limits: Budget,
   page: Layout,
   cache: Cache,
   pub readonly transfers: Transfers,
@@ -114,7 +118,7 @@ pub fn Worker.new(limits: Budget) -> Worker? {
 }
 
 pub fn Worker.change(edit self, take change: Change, now: MonotonicTime) {
-  require if change is :set_row(_, shape, _) { @limits.shapes.has(shape) }
+  proved require change.has_only(@limits.shapes)
 
   // A tile is only cleared if it has left the view, or has another card.
   claim every tile in @to_clear {
