@@ -5,13 +5,13 @@ import cli
 import client
 import io
 import settings
-import sockets
 import web
 import ./artwork { Count, Dimensions, Format, Shape }
 import ./budget { Budget }
 import ./fatal { Fatal }
 import ./runner { Setup }
 import ./server { Server }
+import ./shutdown
 import ./worker { Worker }
 
 // Fetches artwork where a television's viewer is heading.
@@ -41,9 +41,6 @@ Options is cli.Cli {
 }
 
 type Timeout = Duration where it > 0s
-
-// After a signal, output that the screen isn't reading is given up within 7 s.
-const time_to_exit = 8s
 
 fn bad_option(message: LogLine) -> Fatal { Fatal { exit_code: 2, message } }
 
@@ -92,10 +89,7 @@ fn run(options: Options) -> u8 {
 
 fn main() -> u8 {
   options = cli.read<Options>("artwork") catch e { return cli.report(e) }
-  (exit_code, received) = sockets.until_signal([:int, :term, :hup], time_to_exit, () => {
+  shutdown.until_signal(() => {
     run(options) catch fatal { io.report(fatal.exit_code, "artwork: {fatal.message}") }
   })
-
-  if received is some(signal) { Signals.exit_with_signal(signal) }
-  exit_code
 }

@@ -12,12 +12,9 @@ import ./fatal { Fatal }
 import ./inbox { Backlog, Inbox, Message, send }
 import ./protocol
 import ./server { Server }
+import ./shutdown { Shutdown, has_signal_come }
 import ./transfers { Encoded }
 import ./worker { Change, Drawing, News, Step, Worker }
-
-// After a signal, the changes that were waiting get this long. That's enough for all that can wait,
-// unless the grid or the page is huge.
-const time_for_last_changes = 250ms
 
 pub data Setup { server: Server, decoder: cli.Setting, decode_limit: Duration }
 
@@ -46,7 +43,7 @@ fn PermitSet.revoke(edit self, file: File) {
   revoked.wake_all()
 }
 
-// Works until the input has ended and the visible tiles are done, or the task is canceled. Returns
+// Works until the input has ended and the visible tiles are done, or a signal comes. Returns
 // false if a line of input was refused.
 pub fn run(take worker: Worker, setup: Setup) -> Bool {
   lanes = Int(worker.limits.lanes)
@@ -67,9 +64,7 @@ pub fn run(take worker: Worker, setup: Setup) -> Bool {
     )
   }
 
-  // A signal ends the loop above, and the report is still wanted then. A change that was skipped
-  // may have taken a blank tile away.
-  session.print_report(session.first_skipped else Clock.monotonic())
+  session.print_report(session.shutdown.last_report_time())
   not session.has_refused
 }
 
@@ -148,12 +143,11 @@ type Session {
   next_budget: Size? = none,  // the latest, if the worker hasn't been told of it yet
   line_number: Size = 0,
   has_refused: Bool = false,
-  time_on_last_changes: Duration = 0ms,
-  first_skipped: MonotonicTime? = none,  // when the first change that got no time was read
+  shutdown: Shutdown = Shutdown.new(),
 }
 
 fn Session.coordinate(edit self) {
-  while not tasks.is_canceled() {
+  while not has_signal_come() {
     wake = @carry_out(@worker.step(Clock.monotonic()))
     if @worker.is_done() and wake is none { return }
 
@@ -200,28 +194,26 @@ fn Session.handle(edit self, take message: Message) {
 
 fn Session.handle_line(edit self, text: [u8], read_at: MonotonicTime) {
   @line_number += 1
-  request = protocol.parse(text, @worker.limits.shapes) catch e { return @refuse(e.message) }
+  parsed = protocol.parse(text, @worker.limits.shapes) catch e { return @refuse(e.message) }
+  some(request) = take parsed else return
+  if not @shutdown.admit(request, read_at) { return }
+
   match take request {
-    some(:change(change)) => @make_change(change, read_at)
-    some(:budget(total)) => @note_budget(total)
-    some(:report) => @answer_report(read_at)
-    none => {}
+    :change(change) => @make_change(change, read_at)
+    :budget(total) => @note_budget(total)
+    :report => @answer_report(read_at)
   }
 }
 
 fn Session.make_change(edit self, take change: Change, read_at: MonotonicTime) {
   proved require change.has_only(@worker.limits.shapes)
 
-  if @time_on_last_changes >= time_for_last_changes {
-    @first_skipped = @first_skipped else read_at
-    return
-  }
-
   started = Clock.monotonic()
   @worker.change(change, read_at) catch e { @refuse(e.message) }
 
   // A long backlog mustn't use up the downloads' time, or hide a signal.
-  if not tasks.yield_now() { @time_on_last_changes += Clock.monotonic() - started }
+  _ = tasks.yield_now()
+  @shutdown.note_change(started)
 }
 
 fn Session.note_budget(edit self, total: Size) {
@@ -233,8 +225,7 @@ fn Session.note_budget(edit self, total: Size) {
   @next_budget = total
 }
 
-// Of the budgets that came together, only the last frees anything. It does so even after a signal,
-// since a report follows that too.
+// Of the budgets that came together, only the last frees anything.
 fn Session.apply_budget(edit self) {
   total = @next_budget.take() else return
   print_drawing(@worker.set_budget(total, Clock.monotonic()))
@@ -248,8 +239,6 @@ fn Session.refuse(edit self, reason: LogLine) {
 // The step starts the downloads that the earlier lines call for. Blank time is only counted until
 // the report was read, since the later lines take effect from when they were.
 fn Session.answer_report(edit self, read_at: MonotonicTime) {
-  if tasks.is_canceled() { return }
-
   @apply_budget()
   _ = @carry_out(@worker.step(Clock.monotonic()))
   @print_report(read_at)
