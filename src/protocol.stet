@@ -2,8 +2,9 @@
 import codec
 import ./artwork { Picture, Shape }
 import ./layout { Direction, Tile }
+import ./painter { Drawing }
 import ./transfers { Loaded }
-import ./worker { Change, Drawing, Report }
+import ./worker { Change, Report }
 
 // Pixels are encoded a piece at a time, so that there's never a second copy of a whole picture.
 // This is a multiple of 3, or base64 would pad each piece.

@@ -10,11 +10,12 @@ import ./artwork { File }
 import ./decoder { Decoder, Stopped }
 import ./fatal { Fatal }
 import ./inbox { Backlog, Inbox, Message, send }
+import ./painter { Drawing }
 import ./protocol
 import ./server { Server }
 import ./shutdown { Shutdown, has_signal_come }
 import ./transfers { Encoded }
-import ./worker { Change, Drawing, News, Step, Worker }
+import ./worker { Change, News, Step, Worker }
 
 pub data Setup { server: Server, decoder: cli.Setting, decode_limit: Duration }
 

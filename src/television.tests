@@ -6,7 +6,8 @@ import ./artwork { Card, Count, File, Picture, Quality, Shape }
 import ./budget { Budget }
 import ./helpers { at, banner, plain, poster, tile }
 import ./layout { Direction, Tile, nowhere }
-import ./worker { Change, Drawing, News, Step, Worker }
+import ./painter { Drawing }
+import ./worker { Change, News, Step, Worker }
 
 const lanes = 3
 const max_file = 10

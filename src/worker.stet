@@ -6,8 +6,9 @@ import ./budget { Budget }
 import ./cache { Cache }
 import ./forecast { Forecast }
 import ./layout { Direction, Layout, Tile }
+import ./painter { Drawing, Painter, picture_after }
 import ./retries { Retries }
-import ./screen { Blanks, Paint, Screen }
+import ./screen { Blanks }
 import ./transfers { Buffer, Encoded, Loaded, Transfer, Transfers }
 
 part worker/step, worker/drawing, worker/wanted, worker/sharing, worker/giving_way
@@ -25,10 +26,6 @@ pub spec fn Change.has_only(self, shapes: [Shape]) -> Bool {
 
 // What has become of a download or a decoding.
 pub type News = progress(Progress) | downloaded(Buffer) | decoded(Buffer) | canceled | failed
-
-// The screen has to get these in the order of the fields. Then no tile is left with a picture
-// that's been freed, and the room for a picture is free before it's loaded.
-pub data Drawing { clear: List<Tile>, paint: List<Paint>, free: List<Picture>, load: Loaded? }
 
 pub data Step {
   drawing: Drawing,
@@ -55,37 +52,29 @@ pub type Worker {
   page: Layout,
   cache: Cache,
   pub readonly transfers: Transfers,
-  screen: Screen = Screen.new(),
+  painter: Painter = Painter.new(),
   forecast: Forecast = Forecast.new(),
   retries: Retries = Retries.new(),
-  to_clear: List<Tile> = [],
   counts: Counts = Counts {},
   has_input_ended: Bool = false,
-  sent: ProofOnly<List<Drawing>> = proof_only([]),  // every drawing so far
 }
   claim @transfers.lanes == @limits.lanes
   claim @page.screen_height == @limits.rows and @page.has_rows_within(@limits.largest_row())
   claim @page.has_only(@limits.shapes)
-  claim @screen.follows(@page)
+  claim @painter.screen.follows(@page)
   claim @limits.for_pictures() == @cache.capacity
 
   // The screen's pictures, a file for each transfer and two pictures in passing fit in the budget.
   claim @cache.used + @transfers.active.size * @limits.max_file + 2 * @limits.largest_picture()
     <= @limits.total
 
-  // `screen` is what a television would show after the drawings so far, and the clears that are
-  // owed.
   claim every tile: Tile {
-    @screen.picture_on(tile) == if @to_clear.has(tile) { none } else { picture_after(@sent, tile) }
-  }
-
-  claim every tile: Tile {
-    if @screen.picture_on(tile) is some(picture) { @cache.has(picture) }
+    if @painter.screen.picture_on(tile) is some(picture) { @cache.has(picture) }
   }
 
   // Only a step or a new budget draws or frees a picture.
   claim every pub method except [step, set_budget] {
-    @sent == old @sent and identical(@cache, old @cache)
+    @painter.sent == old @painter.sent and identical(@cache, old @cache)
   }
 
   // Only a step changes when a transfer was abandoned.
@@ -100,7 +89,8 @@ pub type Worker {
 
   // Only a change moves the view or has a tile cleared.
   claim every pub method except [change] {
-    identical(@page, old @page) and every tile in @to_clear { (old @to_clear).has(tile) }
+    identical(@page, old @page)
+      and every tile in @painter.to_clear { (old @painter.to_clear).has(tile) }
   }
 
 // Returns none if the budget is below its minimum.
@@ -117,9 +107,10 @@ pub fn Worker.change(edit self, take change: Change, now: MonotonicTime) {
   proved require change.has_only(@limits.shapes)
 
   // A tile is only cleared if it has left the view, or has another card.
-  claim every tile in @to_clear {
-    (old @to_clear).has(tile)
-      or (picture_after(@sent, tile) is some(picture) and not @page.shows(tile, picture.card))
+  claim every tile in @painter.to_clear {
+    (old @painter.to_clear).has(tile)
+      or (picture_after(@painter.sent, tile) is some(picture)
+        and not @page.shows(tile, picture.card))
   }
 
   match take change {
@@ -137,7 +128,7 @@ pub fn Worker.change(edit self, take change: Change, now: MonotonicTime) {
   }
 
   // This can't wait for the step. A tile that changes and changes back has lost its picture.
-  @to_clear.append(@screen.follow(@page, now))
+  @painter.follow(@page, now)
 }
 
 // A move to the next tile counts as a press, however it was sent. A press against the end of a row
@@ -195,5 +186,5 @@ pub fn Worker.note(edit self, file: File, take news: News, now: MonotonicTime) {
 }
 
 pub fn Worker.report(self, now: MonotonicTime) -> Report {
-  Report { blanks: @screen.blanks(now), transfers: @counts, picture_bytes: @cache.used }
+  Report { blanks: @painter.screen.blanks(now), transfers: @counts, picture_bytes: @cache.used }
 }

@@ -2,6 +2,7 @@ import ./artwork { Count }
 import ./helpers {
   at, banner, in_shape, plain, poster, sharp, sharp_file, small, small_file, tile, titles,
 }
+import ./screen { Paint }
 
 // Makes a worker with a word for each row, and a letter for each title.
 fn worker_of(

@@ -5,9 +5,13 @@ part of worker
 // that waited behind them could miss a change to the layout.
 fn Worker.draw(edit self, now: MonotonicTime) -> Drawing {
   claim identical(@page, old @page) and @has_input_ended == old @has_input_ended
-  claim @sent == old @sent + [result] and @are_tiles_right(result) and @to_clear.is_empty()
+  claim @painter.sent == old @painter.sent + [result]
+    and @are_tiles_right(result)
+    and @painter.to_clear.is_empty()
   claim every tile: Tile {
-    if (old @screen).picture_on(tile) is not none { picture_after(@sent, tile) is not none }
+    if (old @painter.screen).picture_on(tile) is not none {
+      picture_after(@painter.sent, tile) is not none
+    }
   }
 
   claim @is_freeing_right(result.free)
@@ -34,19 +38,8 @@ fn Worker.draw(edit self, now: MonotonicTime) -> Drawing {
 
   load = @take_decoded(now)
   free = if load is some(loaded) { @cache.make_room(loaded.picture, @page) } else { [] }
-  paint = @screen.repaint(@page, @cache, now)
-  prove every tile: Tile {
-    if @screen.picture_on(tile) is some(picture) {
-      @page.shows(tile, picture.card)
-        and @page.distance(picture.card) == 0
-        and @cache.best.get(picture.card) == picture.quality
-    }
-  }
-
-  if load is some(loaded) { @cache.add(loaded.picture) }
-  drawing = Drawing { clear: replace(edit @to_clear, []), paint, free, load }
-  @sent = proof_only(@sent + [drawing])
-  prove every tile: Tile { picture_after(@sent, tile) == @screen.picture_on(tile) }
+  drawing = @painter.draw(@page, @cache, free, load, now)
+  if drawing.load is some(loaded) { @cache.add(loaded.picture) }
   drawing
 }
 
@@ -88,11 +81,12 @@ pub fn Worker.set_budget(edit self, total: Size, now: MonotonicTime) -> Drawing 
   }
 
   // Once the television has obeyed, its tiles are right, and none has gone blank for it.
-  claim @sent == old @sent + [result] and @are_tiles_right(result)
+  claim @painter.sent == old @painter.sent + [result] and @are_tiles_right(result)
   claim every paint in result.paint { @page.card_at(paint.tile) == paint.picture.card }
   claim every tile: Tile {
-    if picture_after(old @sent, tile) is not none and not (old @to_clear).has(tile) {
-      picture_after(@sent, tile) is not none
+    if picture_after(old @painter.sent, tile) is not none
+        and not (old @painter.to_clear).has(tile) {
+      picture_after(@painter.sent, tile) is not none
     }
   }
 
@@ -104,16 +98,5 @@ pub fn Worker.set_budget(edit self, total: Size, now: MonotonicTime) -> Drawing 
   @limits.total = total
   capacity = @limits.for_pictures() else panic("the runner refuses a budget below the minimum")
   free = @cache.resize(capacity, @page)
-  paint = @screen.repaint(@page, @cache, now)
-  prove every tile: Tile {
-    if @screen.picture_on(tile) is some(picture) {
-      @page.shows(tile, picture.card)
-        and @page.distance(picture.card) == 0
-        and @cache.best.get(picture.card) == picture.quality
-    }
-  }
-
-  drawing = Drawing { clear: replace(edit @to_clear, []), paint, free, load: none }
-  @sent = proof_only(@sent + [drawing])
-  drawing
+  @painter.draw(@page, @cache, free, none, now)
 }

@@ -2,18 +2,11 @@
 // that one slip can't change both.
 part of worker
 
-// What's on a tile of a television that starts blank, and obeys these drawings.
-spec fn picture_after(drawings: [Drawing], tile: Tile) -> Picture? {
-  latest = try drawings.last()
-  if latest.paint.last_where(paint => paint.tile == tile) is some(paint) { return paint.picture }
-  if latest.clear.has(tile) { none } else { picture_after(drawings[..drawings.size - 1], tile) }
-}
-
 // Only a tile that's in view has a picture, which is its own card's and hasn't been freed. And
 // each tile in view has its card's best picture, unless that's only being loaded now.
 spec fn Worker.are_tiles_right(self, latest: Drawing) -> Bool {
   has_nothing_wrong = every tile: Tile {
-    if picture_after(@sent, tile) is some(picture) {
+    if picture_after(@painter.sent, tile) is some(picture) {
       @page.shows(tile, picture.card)
         and @cache.has(picture)
         and not latest.free.has(picture)
@@ -24,7 +17,7 @@ spec fn Worker.are_tiles_right(self, latest: Drawing) -> Bool {
   has_nothing_missing = every (tile, card) in @page.view() {
     if @cache.best.get(card) is some(quality) {
       best = Picture { card, quality }
-      picture_after(@sent, tile) == best or latest.load?.picture == best
+      picture_after(@painter.sent, tile) == best or latest.load?.picture == best
     }
   }
 

@@ -6,12 +6,13 @@ pub fn Worker.step(edit self, now: MonotonicTime) -> Step {
   claim every paint in result.drawing.paint { @page.card_at(paint.tile) == paint.picture.card }
 
   // Once the television has obeyed this step, its tiles are right.
-  claim @sent == old @sent + [result.drawing] and @are_tiles_right(result.drawing)
+  claim @painter.sent == old @painter.sent + [result.drawing] and @are_tiles_right(result.drawing)
 
   // A tile only goes blank if a change had it cleared.
   claim every tile: Tile {
-    if picture_after(old @sent, tile) is not none and not (old @to_clear).has(tile) {
-      picture_after(@sent, tile) is not none
+    if picture_after(old @painter.sent, tile) is not none
+        and not (old @painter.to_clear).has(tile) {
+      picture_after(@painter.sent, tile) is not none
     }
   }
 
