@@ -1,21 +1,27 @@
 // Decides which transfers are abandoned, and which of those are canceled.
 part of worker
 
-// A card that's predicted has its transfer abandoned while a blank tile is waiting for what it has.
-// But while a button is held, that tile may be gone before its picture could come.
-fn Worker.kept_pictures(self, wanted: [Picture], now: MonotonicTime) -> List<Picture> {
-  claim @keeps_enough(result, wanted, now)
+// Returns the files whose lane, or whose turn with the helper, a blank tile is waiting for. While a
+// button is held there are none, since that tile may be gone before its picture could come.
+fn Worker.files_in_the_way(self, now: MonotonicTime) -> Set<File> {
+  claim every file: File {
+    if result.has(file) { @may_predicted_give_way(now) }
+  }
 
-  if @forecast.is_button_held(now) { return wanted }
+  if @forecast.is_button_held(now) { return Set() }
+  if @lanes_left_over(now) < 0 { return Set.of(@transfers.active.keys()) }
 
-  lacks_lanes = @lanes_left_over(now) < 0
   for_helper = @missing_pictures().filter(picture => @needs_helper(picture, now))
-  wanted.filter(picture => {
-    transfer = @transfers.active.get(picture.file()) else return true
-    is_in_the_way = lacks_lanes
-      or for_helper.any(waiting => transfer.stage is :decoding(_) or transfer.failed.has(waiting))
-    not is_in_the_way or @page.distance(picture.card) == 0
-  })
+  Set.of(@transfers.active.keys().filter(file => {
+    transfer = @transfers.active[file]
+    for_helper.any(waiting => transfer.stage is :decoding(_) or transfer.failed.has(waiting))
+  }))
+}
+
+// A transfer is abandoned for as long as its picture doesn't matter. One in view always does, so a
+// sharp picture that has been started goes on through a press.
+fn Worker.matters(self, picture: Picture, wanted: [Picture], in_the_way: Set<File>) -> Bool {
+  @page.distance(picture.card) == 0 or (wanted.has(picture) and not in_the_way.has(picture.file()))
 }
 
 // Returns the free lanes less those that the blank tiles need, which may be below 0.
@@ -32,16 +38,16 @@ fn Worker.missing_pictures(self) -> List<Picture> {
 // Cancels the transfers that no longer matter and can't be spared, and returns them.
 fn Worker.review_transfers(
   edit self,
-  kept: [Picture],
   wanted: [Picture],
+  in_the_way: Set<File>,
   now: MonotonicTime,
 ) -> List<File> {
-  proved require has_view(kept, @page)
+  proved require has_view(wanted, @page)
 
   claim identical(self, Worker { ..old self, transfers: @transfers, counts: @counts })
   claim every file in result {
     (old @transfers).active.get(file) is some(before)
-      and not @matters(before.picture, kept)
+      and not @matters(before.picture, wanted, in_the_way)
       and before.stage is not :stopping_helper(_)
   }
 
@@ -53,7 +59,11 @@ fn Worker.review_transfers(
     (old @transfers).active.get(file) is some(before)
       and transfer.picture == before.picture
       and transfer.abandoned
-        == (if @matters(transfer.picture, kept) { none } else { before.abandoned else now })
+        == (if @matters(transfer.picture, wanted, in_the_way) {
+          none
+        } else {
+          before.abandoned else now
+        })
       and (transfer.stage == before.stage
         or (transfer.stage is :canceling | :stopping_helper(_) and result.has(file)))
   }
@@ -62,8 +72,8 @@ fn Worker.review_transfers(
     transfer.stage is :returned(_, _) or not @is_overstaying(transfer, now)
   }
 
-  unwanted =
-    @transfers.active.keys().filter(file => not @matters(@transfers.active[file].picture, kept))
+  unwanted = @transfers.active.keys()
+    .filter(file => not @matters(@transfers.active[file].picture, wanted, in_the_way))
   @transfers.set_abandoned(unwanted, now)
   spec marked = self
   prove every file, transfer in @transfers.active {
@@ -71,10 +81,15 @@ fn Worker.review_transfers(
       and transfer.picture == before.picture
       and transfer.stage == before.stage
       and transfer.abandoned
-        == (if @matters(transfer.picture, kept) { none } else { before.abandoned else now })
+        == (if @matters(transfer.picture, wanted, in_the_way) {
+          none
+        } else {
+          before.abandoned else now
+        })
   }
 
-  doomed = @transfers.active.keys().filter(file => @must_cancel(@transfers.active[file], kept, now))
+  doomed =
+    @transfers.active.keys().filter(file => @must_cancel(@transfers.active[file], wanted, now))
   reprieved = @reprieved(doomed, wanted, now)
   canceled = doomed.filter(file => not reprieved.has(file))
   @transfers.cancel(canceled)

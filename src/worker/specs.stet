@@ -78,12 +78,6 @@ spec fn Worker.may_predicted_give_way(self, now: MonotonicTime) -> Bool {
   not @forecast.is_button_held(now) and any (_, card) in @page.view() { not @cache.best.has(card) }
 }
 
-spec fn Worker.keeps_enough(self, kept: [Picture], wanted: [Picture], now: MonotonicTime) -> Bool {
-  (every picture in kept { wanted.has(picture) }) and every picture in wanted {
-    if @page.distance(picture.card) == 0 or not @may_predicted_give_way(now) { kept.has(picture) }
-  }
-}
-
 // Whether it was abandoned 200 ms ago and hasn't been canceled. Only the helper may go on after
 // that, and only while no visible card is held up.
 spec fn Worker.is_overstaying(self, transfer: Transfer, now: MonotonicTime) -> Bool {

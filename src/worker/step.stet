@@ -157,8 +157,10 @@ pub fn Worker.step(edit self, now: MonotonicTime) -> Step {
   drawing = @draw(now)
   wanted = wanted_pictures(@page, @forecast, @retries, @has_input_ended, now)
   spec drawn = self
-  kept = @share_files(wanted, now)
-  cancel = @review_transfers(kept, wanted, now)
+  @end_finished_transfer(wanted, now)
+  in_the_way = @files_in_the_way(now)
+  @share_files(wanted, in_the_way, now)
+  cancel = @review_transfers(wanted, in_the_way, now)
   spec reviewed = self
   prove every _, transfer in @transfers.active { not @is_overstaying(transfer, now) }
   prove every file, transfer in @transfers.active {
@@ -172,7 +174,7 @@ pub fn Worker.step(edit self, now: MonotonicTime) -> Step {
   prove every _, transfer in @transfers.active {
     picture = transfer.picture
     if transfer.abandoned is none {
-      @matters(picture, wanted)
+      @page.distance(picture.card) == 0 or wanted.has(picture)
     } else {
       @page.distance(picture.card) > 0 and (not wanted.has(picture) or @may_predicted_give_way(now))
     }

@@ -35,11 +35,6 @@ fn pictures(cards: [Card], quality: Quality) -> List<Picture> {
   cards.map(card => Picture { card, quality })
 }
 
-// A sharp picture that has been started goes on through a press, if its card stays in view.
-fn Worker.matters(self, picture: Picture, wanted: [Picture]) -> Bool {
-  wanted.has(picture) or @page.distance(picture.card) == 0
-}
-
 fn Worker.pictures_from(self, file: File) -> List<Picture> {
   claim every picture in result { picture.file() == file }
   claim every picture: Picture {
