@@ -1,6 +1,11 @@
 // Decides which transfers are abandoned, and which of those are canceled.
 part of worker
 
+type Verdict =
+  | go_on
+  | cancel
+  | cancel_if_needed  // It's still predicted, so it only goes if a blank tile has no other lane.
+
 // Returns the files whose lane, or whose turn with the helper, a blank tile is waiting for. While a
 // button is held there are none, since that tile may be gone before its picture could come.
 fn Worker.files_in_the_way(self, now: MonotonicTime) -> Set<File> {
@@ -9,7 +14,7 @@ fn Worker.files_in_the_way(self, now: MonotonicTime) -> Set<File> {
   }
 
   if @forecast.is_button_held(now) { return Set() }
-  if @lanes_left_over(now) < 0 { return Set.of(@transfers.active.keys()) }
+  if @lanes_lacking(now) > 0 { return Set.of(@transfers.active.keys()) }
 
   for_helper = @missing_pictures().filter(picture => @needs_helper(picture, now))
   Set.of(@transfers.active.keys().filter(file => {
@@ -24,10 +29,10 @@ fn Worker.matters(self, picture: Picture, wanted: [Picture], in_the_way: Set<Fil
   @page.distance(picture.card) == 0 or (wanted.has(picture) and not in_the_way.has(picture.file()))
 }
 
-// Returns the free lanes less those that the blank tiles need, which may be below 0.
-fn Worker.lanes_left_over(self, now: MonotonicTime) -> Int {
+// Returns how many more lanes the blank tiles need than are free, which may be below 0.
+fn Worker.lanes_lacking(self, now: MonotonicTime) -> Int {
   waiting = @missing_pictures().filter(picture => @needs_lane(picture, now))
-  @transfers.lanes - @transfers.active.size - Set.of(waiting.map(picture => picture.file())).size
+  Set.of(waiting.map(picture => picture.file())).size - (@transfers.lanes - @transfers.active.size)
 }
 
 // Returns the small pictures of the blank tiles.
@@ -35,7 +40,7 @@ fn Worker.missing_pictures(self) -> List<Picture> {
   pictures(@page.view().map(((_, card)) => card), :small).filter(picture => not @cache.has(picture))
 }
 
-// Cancels the transfers that no longer matter and can't be spared, and returns them.
+// Abandons the transfers that no longer matter. Cancels those that can't go on, and returns them.
 fn Worker.review_transfers(
   edit self,
   wanted: [Picture],
@@ -72,9 +77,9 @@ fn Worker.review_transfers(
     transfer.stage is :returned(_, _) or not @is_overstaying(transfer, now)
   }
 
-  unwanted = @transfers.active.keys()
+  abandoned = @transfers.active.keys()
     .filter(file => not @matters(@transfers.active[file].picture, wanted, in_the_way))
-  @transfers.set_abandoned(unwanted, now)
+  @transfers.set_abandoned(abandoned, now)
   spec marked = self
   prove every file, transfer in @transfers.active {
     (old @transfers).active.get(file) is some(before)
@@ -88,10 +93,7 @@ fn Worker.review_transfers(
         })
   }
 
-  doomed =
-    @transfers.active.keys().filter(file => @must_cancel(@transfers.active[file], wanted, now))
-  reprieved = @reprieved(doomed, wanted, now)
-  canceled = doomed.filter(file => not reprieved.has(file))
+  canceled = @files_to_cancel(wanted, now)
   @transfers.cancel(canceled)
   prove every file, transfer in @transfers.active {
     marked.transfers.active.get(file) is some(before)
@@ -108,56 +110,76 @@ fn Worker.review_transfers(
   canceled
 }
 
-fn Worker.must_cancel(self, transfer: Transfer, wanted: [Picture], now: MonotonicTime) -> Bool {
-  claim if result {
+// Returns the files that have to go, and as many of the predicted ones as the blank tiles then
+// still need. If each press canceled all of those, a slow server might never finish one.
+fn Worker.files_to_cancel(self, wanted: [Picture], now: MonotonicTime) -> List<File> {
+  claim every file in result {
+    @transfers.active.get(file) is some(transfer)
+      and transfer.abandoned is not none
+      and transfer.stage is not :stopping_helper(_)
+  }
+
+  claim every file, transfer in @transfers.active {
+    if has_view(wanted, @page) and @is_overstaying(transfer, now) {
+      result.has(file) or transfer.stage is :returned(_, _)
+    }
+  }
+
+  var chosen = Set<File>(), optional = Set<Picture>()
+  for file, transfer in @transfers.active {
+    match @verdict(transfer, wanted, now) {
+      :go_on => {}
+      :cancel => chosen.add(file)
+      :cancel_if_needed => optional.add(transfer.picture)
+    }
+  }
+
+  if not optional.is_empty() {
+    needed = max(@lanes_lacking(now) - @lanes_coming_free(chosen), 0)
+    by_urgency = wanted.filter(picture => optional.has(picture))
+    for picture in by_urgency.last_items(needed) { chosen.add(picture.file()) }
+  }
+
+  @transfers.active.keys().filter(file => chosen.has(file))
+}
+
+fn Worker.verdict(self, transfer: Transfer, wanted: [Picture], now: MonotonicTime) -> Verdict {
+  claim if result is not :go_on {
     transfer.abandoned is not none and transfer.stage is not :stopping_helper(_)
   }
 
+  claim if result is :cancel_if_needed { transfer.abandoned is some(since) and now - since < 200ms }
   claim if has_view(wanted, @page) and @is_overstaying(transfer, now) {
-    result or transfer.stage is :returned(_, _)
+    result is :cancel or transfer.stage is :returned(_, _)
   }
 
-  since = transfer.abandoned else return false
-  match transfer.stage {
+  since = transfer.abandoned else return :go_on
+  has_time = now - since < abandon.grace
+  can_go_on = match transfer.stage {
     :downloading => {
-      not abandon.is_worth_finishing(transfer.progress, now - transfer.started, now - since)
-        or not @could_be_shown(transfer.picture)
+      abandon.is_worth_finishing(transfer.progress, now - transfer.started, now - since)
+        and @could_be_shown(transfer.picture)
     }
-    :downloaded(_) => {
-      now - since >= abandon.grace
-        or (@transfers.is_helper_busy() and @is_view_waiting(wanted, now))
-    }
+    :downloaded(_) =>
+      has_time and not (@transfers.is_helper_busy() and @is_view_waiting(wanted, now))
     // Stopping the helper costs a restart, so that's only done for a card that's in view. The
     // decoder knows whether it's the helper's first file, and then lets it go on.
-    :decoding(_) => now - since >= abandon.grace and @is_view_waiting(wanted, now)
-    :canceling | :stopping_helper(_) | :returned(_, _) => false
+    :decoding(_) => has_time or not @is_view_waiting(wanted, now)
+    :canceling | :stopping_helper(_) | :returned(_, _) => true
   }
+
+  if can_go_on { return :go_on }
+
+  picture = transfer.picture
+  may_stay = has_time and wanted.has(picture) and not @is_awaited(picture.file(), now)
+  if may_stay { :cancel_if_needed } else { :cancel }
 }
 
-// Returns the most urgent of the predicted files that were to give way, as many as the blank tiles
-// leave lanes for. If each press canceled them all, a slow server might never finish one.
-fn Worker.reprieved(self, doomed: [File], wanted: [Picture], now: MonotonicTime) -> List<File> {
-  claim every file in result {
-    @transfers.active.get(file)?.abandoned is some(since) and now - since < 200ms
-  }
-
-  if doomed.is_empty() { return [] }
-
-  predicted = wanted.filter(picture => {
-    @transfers.active.get(picture.file()) is some(transfer)
-      and transfer.picture == picture
-      and transfer.abandoned is some(since)
-      and now - since < abandon.grace
-      and doomed.has(picture.file())
-      and not @is_awaited(picture.file(), now)
+// A helper's first file goes on after it's canceled, so the helper's lane isn't counted on.
+fn Worker.lanes_coming_free(self, to_cancel: Set<File>) -> Size {
+  @transfers.active.count((file, transfer) => {
+    transfer.stage is :canceling or (to_cancel.has(file) and not transfer.is_with_helper())
   })
-
-  // A helper's first file goes on after it's canceled, so the helper's lane isn't counted on.
-  ending = @transfers.active.count((file, transfer) => {
-    transfer.stage is :canceling or (doomed.has(file) and not transfer.is_with_helper())
-  })
-
-  predicted.first_items(max(ending + @lanes_left_over(now), 0)).map(picture => picture.file())
 }
 
 fn Worker.could_be_shown(self, picture: Picture) -> Bool {
