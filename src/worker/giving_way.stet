@@ -113,11 +113,7 @@ fn Worker.review_transfers(
 // Returns the files that have to go, and as many of the predicted ones as the blank tiles then
 // still need. If each press canceled all of those, a slow server might never finish one.
 fn Worker.files_to_cancel(self, wanted: [Picture], now: MonotonicTime) -> List<File> {
-  claim every file in result {
-    @transfers.active.get(file) is some(transfer)
-      and transfer.abandoned is not none
-      and transfer.stage is not :stopping_helper(_)
-  }
+  claim every file in result { @may_be_canceled(file) }
 
   claim every file, transfer in @transfers.active {
     if has_view(wanted, @page) and @is_overstaying(transfer, now) {
@@ -127,6 +123,16 @@ fn Worker.files_to_cancel(self, wanted: [Picture], now: MonotonicTime) -> List<F
 
   var chosen = Set<File>(), optional = Set<Picture>()
   for file, transfer in @transfers.active {
+    invariant every other in chosen { @may_be_canceled(other) }
+
+    invariant every picture in optional { @may_be_canceled(picture.file()) }
+
+    invariant every other, judged in @transfers.active {
+      if not _rest.has(other) and has_view(wanted, @page) and @is_overstaying(judged, now) {
+        chosen.has(other) or judged.stage is :returned(_, _)
+      }
+    }
+
     match @verdict(transfer, wanted, now) {
       :go_on => {}
       :cancel => chosen.add(file)
@@ -137,7 +143,10 @@ fn Worker.files_to_cancel(self, wanted: [Picture], now: MonotonicTime) -> List<F
   if not optional.is_empty() {
     needed = max(@lanes_lacking(now) - @lanes_coming_free(chosen), 0)
     by_urgency = wanted.filter(picture => optional.has(picture))
-    for picture in by_urgency.last_items(needed) { chosen.add(picture.file()) }
+    least_urgent = by_urgency.last_items(needed).map(picture => picture.file())
+    prove every file in least_urgent { @may_be_canceled(file) }
+
+    chosen.extend(least_urgent)
   }
 
   @transfers.active.keys().filter(file => chosen.has(file))

@@ -78,6 +78,12 @@ spec fn Worker.may_predicted_give_way(self, now: MonotonicTime) -> Bool {
   not @forecast.is_button_held(now) and any (_, card) in @page.view() { not @cache.best.has(card) }
 }
 
+spec fn Worker.may_be_canceled(self, file: File) -> Bool {
+  @transfers.active.get(file) is some(transfer)
+    and transfer.abandoned is not none
+    and transfer.stage is not :stopping_helper(_)
+}
+
 // Whether it was abandoned 200 ms ago and hasn't been canceled. Only the helper may go on after
 // that, and only while no visible card is held up.
 spec fn Worker.is_overstaying(self, transfer: Transfer, now: MonotonicTime) -> Bool {

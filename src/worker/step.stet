@@ -158,6 +158,14 @@ pub fn Worker.step(edit self, now: MonotonicTime) -> Step {
   wanted = wanted_pictures(@page, @forecast, @retries, @has_input_ended, now)
   spec drawn = self
   @end_finished_transfer(wanted, now)
+  prove every picture: Picture {
+    file = picture.file()
+    if (old @transfers).active.get(file) is some(before)
+        and drawn.is_in_line(picture, before, now) {
+      @transfers.active.get(file) == before and @is_in_line(picture, before, now)
+    }
+  }
+
   in_the_way = @files_in_the_way(now)
   @share_files(wanted, in_the_way, now)
   cancel = @review_transfers(wanted, in_the_way, now)
