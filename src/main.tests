@@ -1,123 +1,17 @@
 // These tests run the real main on a simulated machine, with a fake server and a fake helper.
-import io
-import net
 import random
 import sim
-import tasks
 import server/scenarios {
   CommandResult, FakeResponse, HostProcess, PeerRequest, Peers, becomes_true, peer_address,
   run_command, set_peer, start_command, wait,
 }
-
-// A picture's file is its title, or nothing if the title is "broken". Titles that start with "slow"
-// take 5 s, those with "tardy" 3 s, those with "hung" an hour, and others `delay_ms`, or
-// `sharp_delay_ms` if that applies.
-shared type ArtServer { asked: List<Text> = [], delay_ms: Int = 100, sharp_delay_ms: Int? = none }
-
-ArtServer is Peers {
-  fn respond(edit self, request: PeerRequest) -> FakeResponse {
-    ["GET", quality, title] = request.route else panic("the worker only gets pictures")
-    @asked.push("{title} {quality}")
-    if title == "missing" { return FakeResponse { status: 404 } }
-    if title.starts_with("hung") { return FakeResponse { delay_ms: 3_600_000 } }
-    if title.starts_with("tardy") { return FakeResponse { body: title, delay_ms: 3000 } }
-
-    usual_ms = if quality == "sharp" { @sharp_delay_ms else @delay_ms } else { @delay_ms }
-    delay_ms = if title.starts_with("slow") { 5000 } else { usual_ms }
-    FakeResponse { body: if title == "broken" { "" } else { title }, delay_ms }
-  }
-}
+import ./harness/fake_helper { HelperLog, Helpers, other_program }
+import ./harness/fake_screen { Pause, ScreenPause, ScreenPipe }
+import ./harness/fake_servers { ArtServer, serve_dripping, serve_in_two_parts }
 
 with Peers = ArtServer {}
-
-// Every helper that has been started, in order.
-shared port Helpers = HelperLog { start, note_file, note_answer, lives }
-
-type HelperLog { all: List<Life> = [] }
-data Life { started: MonotonicTime, first_file: SentFile? = none, has_answered: Bool = false }
-data SentFile { title: Text, at: MonotonicTime }
-
-// Returns the helper's number.
-fn HelperLog.start(edit self, now: MonotonicTime) -> Int {
-  @all.push(Life { started: now })
-  @all.size - 1
-}
-
-fn HelperLog.note_file(edit self, number: Int, take file: SentFile) {
-  if @all[number].first_file is none { @all[number].first_file = file }
-}
-
-fn HelperLog.note_answer(edit self, number: Int) { @all[number].has_answered = true }
-fn HelperLog.lives(self) -> List<Life> { @all }
-
 with Helpers = HelperLog {}
-
-// Fills the pixels with the file's first byte. A title's first word can make it do otherwise:
-// - "heavy" takes 5 s.
-// - "stuck" hangs, and "partial" does so after the `ok`.
-// - "quit" ends it, and "babble" gets nonsense.
-// - "final" is answered before it ends, and "twice" is answered twice.
-// - "refused" gets `no`.
-// With `at_160x45`, it takes every picture of that size to have that word.
-fn fake_helper(start_up: Duration, time_per_picture: Duration, at_160x45: Str?) {
-  number = Helpers.start(Clock.monotonic())
-  ready = Clock.monotonic() + start_up
-  var input = io.stdin()
-  while input.read_line() is some(header) {
-    [width, height, size] = header.words().filter_map(word => word.to_int()) else {
-      panic("the header is three numbers")
-    }
-
-    _ = input.fill(size)
-    title = input.buffered()[..size].utf8_lossy()
-    _ = input.skip(size)
-
-    // The worker can't tell that the start-up is only waited out here.
-    Helpers.note_file(number, SentFile { title, at: Clock.monotonic() })
-    if Clock.monotonic() < ready { _ = tasks.sleep(ready - Clock.monotonic()) }
-
-    kind = if (width, height) == (160, 45) and at_160x45 is some(word) {
-      word
-    } else {
-      title.cut('-').0
-    }
-
-    time = if kind == "heavy" { 5s } else { time_per_picture }
-    if size > 0 and time > 0ms { _ = tasks.sleep(time) }
-
-    match kind {
-      "quit" => return
-      "babble" => io.write_stdout("eh?")
-      "partial" => io.write_stdout("ok\n")
-      "stuck" => {}
-      else => {
-        answer = if size == 0 or kind == "refused" {
-          "no\n"
-        } else {
-          "ok\n" + title[..1].repeat(width * height * 4)
-        }
-
-        Helpers.note_answer(number)
-        io.write_stdout(answer.repeat(if kind == "twice" { 2 } else { 1 }))
-        if kind == "final" { return }
-      }
-    }
-  }
-}
-
-// "helper" takes no time. "helper-300" takes 300 ms for each picture and 80 ms to start, and
-// "helper-300-1000" takes 1,000 ms to start. "helper-300.stuck" hangs on a picture of 160x45.
-fn other_program(program: Str) -> u8 {
-  (name, at_160x45) = program.cut('.')
-  (picture_ms, start_up_ms) = match name.split('-').filter_map(word => word.to_int()) {
-    [picture, start_up] => (picture, start_up)
-    [picture] => (picture, 80)
-    else => (0, 0)
-  }
-
-  fake_helper(1ms * start_up_ms, 1ms * picture_ms, at_160x45) catch _ { return 1 }
-  0
-}
+with ScreenPause = Pause {}
 
 fn with_tool(scene: fn()) {
   scenarios.run(main, autostart: false, other_programs: other_program, scene)
@@ -890,17 +784,6 @@ test "each helper gives a first answer, unless it breaks or runs out of time" (s
   })
 }
 
-// Sends the first 990 bytes of one 1,000-byte file at once, and the rest after half a second.
-fn serve_in_two_parts() {
-  listener = net.listen("127.0.0.1", 7000)
-  :ok(conn) = listener.next_client() else return
-  _ = conn.next()
-  conn.add("HTTP/1.1 200 OK\r\ncontent-length: 1000\r\n\r\n{"a".repeat(990)}")
-  _ = tasks.sleep(500ms)
-  conn.add("a".repeat(10))
-  _ = tasks.sleep(forever)
-}
-
 test "a download that's nearly done is finished after the viewer has left" with scenarios {
   scenarios.run(
     main,
@@ -1316,58 +1199,6 @@ test "giving way costs a viewer who browses by single presses little blank time"
 
     expect count_in(finish_with(worker, "", time_limit: 1m), "blank_ms") <= measured_ms * 105 / 100
   })
-}
-
-// Whether the screen is reading the worker's output.
-shared port ScreenPause = Pause { set, is_on }
-
-const pause_changed = tasks.Notify.new()
-
-type Pause { is_paused: Bool = false }
-
-fn Pause.is_on(self) -> Bool { @is_paused }
-
-fn Pause.set(edit self, is_paused: Bool) {
-  @is_paused = is_paused
-  pause_changed.wake_all()
-}
-
-with ScreenPause = Pause {}
-
-// A pipe to the screen that's full for as long as the screen pauses.
-type ScreenPipe {}
-
-ScreenPipe is Stdout {
-  fn write(self, data: [u8]) { Stdout.write(data) }
-  fn flush(self) -> Stdout.flush { Stdout.flush() }
-
-  fn write_unbuffered(self, data: [u8], more_ms: Int) -> Stdout.write_unbuffered {
-    if not pause_changed.wait_until(forever, () => not ScreenPause.is_on()) { return :canceled }
-
-    Stdout.write_unbuffered(data, more_ms)
-  }
-}
-
-// Sends each file in pieces that are 5 ms apart: 2 for a small one, and 100 for a sharp one. It
-// waits 1.5 s before the small file of "z", and never answers for "hung".
-fn drip(conn: net.Conn) {
-  while conn.next() is some(request) {
-    path = request.words().get(1) else panic("a request has a path")
-    if path.ends_with("/hung") and tasks.sleep(forever) is not :woke { return }
-    if path == "/small/z".bytes { _ = tasks.sleep(1500ms) }
-
-    pieces = if path.starts_with("/small/") { 2 } else { 100 }
-    conn.add("HTTP/1.1 200 OK\r\ncontent-length: {pieces}\r\n\r\n")
-    for _ in 0..pieces {
-      _ = tasks.sleep(5ms)
-      conn.add("a")
-    }
-  }
-}
-
-fn serve_dripping() {
-  listener = net.listen("127.0.0.1", 7000) catch e { panic("the server broke: {e}") }
-  tasks.workers(() => listener.next_client(), conn => drip(conn) catch _ {})
 }
 
 fn with_pausing_screen(scene: fn(HostProcess)) {
