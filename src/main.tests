@@ -2,23 +2,47 @@
 import random
 import sim
 import server/scenarios {
-  CommandResult, FakeResponse, HostProcess, PeerRequest, Peers, becomes_true, peer_address,
-  run_command, set_peer, start_command, wait,
+  CommandResult, HostProcess, Peers, becomes_true, peer_address, run_command, set_peer,
+  start_command, wait,
 }
-import ./harness/fake_helper { HelperLog, Helpers, other_program }
+import ./harness/fake_helper { Behavior, Helper, HelperLog, Helpers, helper_program }
 import ./harness/fake_screen { Pause, ScreenPause, ScreenPipe }
-import ./harness/fake_servers { ArtServer, serve_dripping, serve_in_two_parts }
+import ./harness/fake_servers { ArtServer, piecewise_url, serve_dripping, serve_in_two_parts }
 
 with Peers = ArtServer {}
 with Helpers = HelperLog {}
 with ScreenPause = Pause {}
 
 fn with_tool(scene: fn()) {
-  scenarios.run(main, autostart: false, other_programs: other_program, scene)
+  scenarios.run(main, autostart: false, other_programs: helper_program, scene)
 }
 
-fn arguments(more: Str, helper: Str = "helper") -> Text {
-  "--server {peer_address("art")} --decoder {helper} --small 1x1 --sharp 2x1 {more}"
+// With these, a small picture takes 4 bytes and a sharp one 8, so a `load` line is short.
+const tiny = "--small 1x1 --sharp 2x1"
+
+const typical_helper = Helper { per_picture: 10ms }
+
+fn slow_helper(per_picture: Duration) -> Helper { Helper { start_up: 80ms, per_picture } }
+
+// The server is ArtServer, unless another URL is given.
+fn command_line(options: Str, server: Str? = none) -> Text {
+  "--server {server else peer_address("art")} --decoder helper {options}"
+}
+
+fn run_worker(options: Str, input: Str = "", helper: Helper = Helper {}) -> CommandResult {
+  Helpers.set_up(helper)
+  run_command(command_line(options), input: input)
+}
+
+fn start_worker(options: Str, helper: Helper = Helper {}, server: Str? = none) -> HostProcess {
+  Helpers.set_up(helper)
+  start_command(command_line(options, server))
+}
+
+// The same, with a server that answers in 60 ms.
+fn start_typical(options: Str = "", helper: Helper = typical_helper) -> HostProcess {
+  Peers.delay_ms = 60
+  start_worker(options, helper)
 }
 
 fn lines_of(output: Str, word: Str) -> List<Text> {
@@ -27,7 +51,7 @@ fn lines_of(output: Str, word: Str) -> List<Text> {
 
 test "a title in two rows is fetched once, small and then sharp" with scenarios {
   with_tool(() => {
-    result = run_command(arguments(""), input: "row 0 alien\nrow 1 alien\n")
+    result = run_worker(tiny, "row 0 alien\nrow 1 alien\n")
     expect result.exit_code == 0 and result.stderr == ""
     expect result.stdout.starts_with("""
       load alien small 1 1 YWFhYQ==
@@ -44,7 +68,7 @@ test "a title in two rows is fetched once, small and then sharp" with scenarios 
 
 test "a refused line or a bad picture is reported, and the rest goes on" with scenarios {
   with_tool(() => {
-    result = run_command(arguments(""), input: "jump\nrow 5 x\nrow 0 missing broken alien\n")
+    result = run_worker(tiny, "jump\nrow 5 x\nrow 0 missing broken alien\n")
     expect result.exit_code == 1
     expect result.stderr.contains("line 1: expected row")
     expect result.stderr.contains("line 2: a new row has to come right after the last one")
@@ -58,7 +82,7 @@ test "a refused line or a bad picture is reported, and the rest goes on" with sc
 test "a bad option is refused" with scenarios {
   with_tool(() => {
     stderr = "artwork: with these options, --budget has to be at least 2097240\n"
-    expect run_command(arguments("--budget 2097239")) == CommandResult { exit_code: 2, stderr }
+    expect run_worker("{tiny} --budget 2097239") == CommandResult { exit_code: 2, stderr }
     expect run_command("--server art --decoder helper").exit_code == 2
     expect run_command("--server http://art --decoder helper --small 0x9").exit_code == 2
   })
@@ -75,16 +99,12 @@ test "the least budget follows the options" with scenarios {
 const mixed =
   "--columns 4 --rows 5 --shape banner:1:2:160x45:1280x360 " + "--shape poster:8:2:40x60:160x240"
 
-fn run_with(options: Str, input: Str = "") -> CommandResult {
-  run_command("--server {peer_address("art")} --decoder helper {options}", input: input)
-}
-
 test "the least budget takes in every shape, and the plain one" with scenarios {
   (options, least) = each((mixed, 6167552), ("--shape icon:12:3:8x8:16x16 --downloads 1", 1244288))
   with_tool(() => {
     stderr = "artwork: with these options, --budget has to be at least {least}\n"
-    expect run_with("{options} --budget {least - 1}") == CommandResult { exit_code: 2, stderr }
-    expect run_with("{options} --budget {least}") == CommandResult { stdout: empty_report }
+    expect run_worker("{options} --budget {least - 1}") == CommandResult { exit_code: 2, stderr }
+    expect run_worker("{options} --budget {least}") == CommandResult { stdout: empty_report }
   })
 }
 
@@ -101,7 +121,7 @@ test "a bad shape or a repeated name is refused" with scenarios {
     "--shape poster:8:2:40x60:160x240:",
   )
   with_tool(() => {
-    result = run_with(options)
+    result = run_worker(options)
     expect result.exit_code == 2 and result.stdout == "" and result.stderr.contains("--shape")
   })
 }
@@ -112,12 +132,12 @@ const empty_report = "report shown=0 late=0 blank_ms=0 longest_blank_ms=0 "
 test "a row can have a declared shape, and a line with any other is refused" with scenarios {
   with_tool(() => {
     input = "row 0:banner\nrow 1:poster\nrow 2\nrow 0:poster\nrow 1\ndown\nremove 0\nreport\n"
-    expect run_with("{mixed} --budget 6167552", input)
+    expect run_worker("{mixed} --budget 6167552", input)
       == CommandResult { stdout: empty_report.repeat(2) }
-    expect run_with("--shape banner:1:4:160x45:1280x360 --rows 4", "row 0:banner\n")
+    expect run_worker("--shape banner:1:4:160x45:1280x360 --rows 4", "row 0:banner\n")
       == CommandResult { stdout: empty_report }
 
-    refused = run_with(mixed, "row 0:square alien\nrow 0: alien\nreport\n")
+    refused = run_worker(mixed, "row 0:square alien\nrow 0: alien\nreport\n")
     expect refused.exit_code == 1 and refused.stdout == empty_report.repeat(2)
     expect refused.stderr.count("shape") == 2
   })
@@ -126,10 +146,10 @@ test "a row can have a declared shape, and a line with any other is refused" wit
 test "a shape can have up to 65,535 columns" with scenarios {
   with_tool(() => {
     stderr = "artwork: with these options, --budget has to be at least 3344372\n"
-    expect run_with("--shape wide:65535:1:1x1:1x1 --budget 3344371")
+    expect run_worker("--shape wide:65535:1:1x1:1x1 --budget 3344371")
       == CommandResult { exit_code: 2, stderr }
 
-    result = run_with("--shape wide:65536:1:1x1:1x1")
+    result = run_worker("--shape wide:65536:1:1x1:1x1")
     expect result.exit_code == 2 and result.stdout == "" and result.stderr.contains("--shape")
   })
 }
@@ -146,7 +166,7 @@ test "a timeout of 0, or a server that isn't a URL, is refused by its option's n
 
 test "blank lines, spare spaces and CR LF are accepted" with scenarios {
   with_tool(() => {
-    expect run_with("", "focus 0 0\r\n\r\n   \n  row   0 \r\nreport\r\n")
+    expect run_worker("", "focus 0 0\r\n\r\n   \n  row   0 \r\nreport\r\n")
       == CommandResult { stdout: empty_report.repeat(2) }
   })
 }
@@ -156,7 +176,7 @@ test "a refused line is logged with its reason, and a number that counts blank l
   (input, reports, error) =
     each(("\n\nsideways\nreport\n", 2, "line 3"), ("row 0\nremove -1\nremove 0\n", 1, "number"))
   with_tool(() => {
-    result = run_with("", input)
+    result = run_worker("", input)
     expect result.stdout == empty_report.repeat(reports)
     expect result.exit_code == 1 and result.stderr.contains(error)
   })
@@ -164,14 +184,12 @@ test "a refused line is logged with its reason, and a number that counts blank l
 
 test "a button that's held over no titles fetches nothing" with scenarios {
   with_tool(() => {
-    expect run_command(arguments(""), input: "right\nright\nright\n")
-      == CommandResult { stdout: empty_report }
+    expect run_worker(tiny, "right\nright\nright\n") == CommandResult { stdout: empty_report }
 
     input = "row 0\nrow 1\nrow 2\nright\nright\ndown\nleft\nleft\nreport\n"
-    expect run_command(arguments(""), input: input)
-      == CommandResult { stdout: empty_report.repeat(2) }
+    expect run_worker(tiny, input) == CommandResult { stdout: empty_report.repeat(2) }
 
-    refused = run_command(arguments(""), input: "row 0\nrow 1\nright\nfocus 1 1\nright\n")
+    refused = run_worker(tiny, "row 0\nrow 1\nright\nfocus 1 1\nright\n")
     expect refused.exit_code == 1
       and refused.stdout == empty_report
       and refused.stderr.contains("tile")
@@ -186,7 +204,7 @@ test "each report is written, beside lines that show nothing or are refused" wit
     ("row 0\nrow 1\ndown\nright\nright\n", 1, 0, ""),
   )
   with_tool(() => {
-    result = run_command(arguments("--timeout 1h"), input: input)
+    result = run_worker("{tiny} --timeout 1h", input)
     expect result.stdout == empty_report.repeat(reports)
     expect result.exit_code == exit_code and result.stderr.contains(error)
   })
@@ -200,7 +218,7 @@ fn count_in(report: Str, name: Str) -> Int {
 test "a report leaves out the later lines of the same write" with scenarios {
   with_tool(() => {
     input = "report\nrow 0 a b c d e f g h\nreport\nright\nright\nreport\n"
-    result = run_command(arguments(""), input: input)
+    result = run_worker(tiny, input)
     reports = lines_of(result.stdout, "report")
     expect reports.map(report => count_in(report, "shown")) == [0, 6, 8, 8]
     expect result.stdout.starts_with(empty_report) and count_in(reports[1], "downloads") == 4
@@ -240,7 +258,7 @@ fn type_lines(worker: HostProcess, lines: [TimedLine]) {
 
 // The budget only has room for a few pictures, so that some are freed.
 fn output_for(lines: [TimedLine]) -> Text {
-  worker = start_command(arguments("--columns 2 --rows 1 --max-file 10 --budget 80 --timeout 1s"))
+  worker = start_worker("{tiny} --columns 2 --rows 1 --max-file 10 --budget 80 --timeout 1s")
   type_lines(worker, lines)
   worker.close_input()
   expect worker.wait_for_exit(5s) is some(0 | 1)
@@ -310,8 +328,7 @@ fn wait_for_line(worker: HostProcess, line: Str) {
 // The budget only has room for one small picture.
 test "a tile that gets another title is cleared before its picture is freed" with scenarios {
   with_tool(() => {
-    worker =
-      start_command(arguments("--columns 1 --rows 1 --downloads 1 --max-file 10 --budget 30"))
+    worker = start_worker("{tiny} --columns 1 --rows 1 --downloads 1 --max-file 10 --budget 30")
     worker.type_text("row 0 a\n")
     wait_for_line(worker, "paint 0 0 a small")
     worker.type_text("row 0 b\n")
@@ -329,7 +346,7 @@ test "a tile that gets another title is cleared before its picture is freed" wit
 
 test "slow downloads give up their lanes when the viewer leaves" with scenarios {
   with_tool(() => {
-    worker = start_command(arguments("--columns 2 --rows 1 --downloads 2"))
+    worker = start_worker("{tiny} --columns 2 --rows 1 --downloads 2")
     worker.type_text("row 0 slow1 slow2 c d e f g h\n")
     wait(200ms)
     worker.type_text("focus 0 6\n")
@@ -346,7 +363,7 @@ test "slow downloads give up their lanes when the viewer leaves" with scenarios 
 test "a slow row that was left doesn't hold up the view after a turn" with scenarios {
   (has_pauses, paint) = each((false, "paint 1 2 f small"), (true, "paint 1 3 g small"))
   with_tool(() => {
-    worker = start_command(arguments("--columns 2 --rows 1 --downloads 2"))
+    worker = start_worker("{tiny} --columns 2 --rows 1 --downloads 2")
     worker.type_text("row 0 slow1 slow2\nrow 1 d e f g h\n")
     wait(200ms)
     worker.type_text("down\n")
@@ -374,8 +391,8 @@ fn get_first_answer(worker: HostProcess) {
 
 // Lays out one row, and jumps to its title 200 after a pause. Returns how long it then takes until
 // a visible tile is painted.
-fn time_to_paint_after_jump(command: Str, pause: Duration) -> Duration {
-  worker = start_command(command)
+fn time_to_paint_after_jump(options: Str, helper: Helper, pause: Duration) -> Duration {
+  worker = start_worker("{tiny} {options}", helper)
   get_first_answer(worker)
   worker.type_text(long_row())
   if pause > 0ms { wait(pause) }
@@ -396,22 +413,21 @@ fn time_to_paint_after_jump(command: Str, pause: Duration) -> Duration {
 
 test "files that were left waiting for a slow helper don't hold up the view" with scenarios {
   with_tool(() => {
-    command = arguments("", "helper-300")
-    fresh = time_to_paint_after_jump(command, 0ms)
+    helper = slow_helper(300ms)
+    fresh = time_to_paint_after_jump("", helper, 0ms)
     expect 400ms <= fresh <= 420ms
-    expect time_to_paint_after_jump(command, 115ms) - fresh <= 200ms
+    expect time_to_paint_after_jump("", helper, 115ms) - fresh <= 200ms
   })
 }
 
 // The jump comes while the first title is downloading, or at some point in its decoding. With one
 // download, the wait is the whole 200 ms, and the paint is only looked for every 5 ms.
 test "nor does the file that the helper has, however slow that is" with scenarios {
-  (more, helper) = (each("", "--downloads 1"), each("helper-150", "helper-300", "helper-2000"))
+  (options, helper) = (each("", "--downloads 1"), slow_helper(each(150ms, 300ms, 2s)))
   pause = each(50ms, 115ms, 390ms, 450ms)
   with_tool(() => {
-    command = arguments(more, helper)
-    fresh = time_to_paint_after_jump(command, 0ms)
-    expect time_to_paint_after_jump(command, pause) - fresh <= 200ms + 5ms
+    fresh = time_to_paint_after_jump(options, helper, 0ms)
+    expect time_to_paint_after_jump(options, helper, pause) - fresh <= 200ms + 5ms
   })
 }
 
@@ -420,10 +436,10 @@ test "a helper that's stopped just as it answers gives no title another's pixels
   pause = 1ms * each(100, 195, 199, 200, 201, 202, 205, 210)
   with_tool(() => {
     // This makes the fake server, which has to be listening before tasks are reordered.
-    command = arguments("--columns 1", "helper-300")
+    _ = peer_address("art")
     wait(1ms)
     simulate(only: [], () => {
-      worker = start_command(command)
+      worker = start_worker("{tiny} --columns 1", slow_helper(300ms))
       get_first_answer(worker)
       worker.type_text("row 0 a b c d e f\n")
       wait(pause)
@@ -442,7 +458,7 @@ test "a helper that's stopped just as it answers gives no title another's pixels
 
 test "a tile gets its picture once the server is back" with scenarios {
   with_tool(() => {
-    worker = start_command(arguments(""))
+    worker = start_worker(tiny)
     set_peer("art", :status(503))
     worker.type_text("row 0 alien\n")
     wait(2500ms)
@@ -457,7 +473,7 @@ test "a tile gets its picture once the server is back" with scenarios {
 // Each of the eight is due again, even after the longest delay, before the others have timed out.
 test "pictures that keep timing out don't keep a later tile blank" with scenarios {
   with_tool(() => {
-    worker = start_command(arguments("--columns 9 --downloads 1"))
+    worker = start_worker("{tiny} --columns 9 --downloads 1")
     worker.type_text("row 0 {List.filled_by(8, index => "hung{index}").join(" ")} alien\n")
     wait(8 * 10s)
     wait_for_line(worker, "paint 0 8 alien small")
@@ -466,7 +482,7 @@ test "pictures that keep timing out don't keep a later tile blank" with scenario
 
 test "a download that takes too long fails" with scenarios {
   with_tool(() => {
-    result = run_command(arguments("--timeout 1s"), input: "row 0 slow\n")
+    result = run_worker("{tiny} --timeout 1s", "row 0 slow\n")
     expect result.exit_code == 0
       and result.stdout.contains(" downloads=1 canceled=0 spared=0 failed=1 ")
     expect result.stderr.lines().size == 1
@@ -475,7 +491,7 @@ test "a download that takes too long fails" with scenarios {
 
 test "a file that's over its share of the budget fails" with scenarios {
   with_tool(() => {
-    result = run_command(arguments("--max-file 5"), input: "row 0 alien brazil\n")
+    result = run_worker("{tiny} --max-file 5", "row 0 alien brazil\n")
     expect lines_of(result.stdout, "paint") == ["paint 0 0 alien small", "paint 0 0 alien sharp"]
     expect result.exit_code == 0 and result.stderr.contains("no small picture for brazil")
   })
@@ -483,7 +499,7 @@ test "a file that's over its share of the budget fails" with scenarios {
 
 test "a decoding that takes too long fails, and isn't taken for a cancel" with scenarios {
   with_tool(() => {
-    result = run_command(arguments("--timeout 1s", "helper-2000"), input: "row 0 alien\n")
+    result = run_worker("{tiny} --timeout 1s", "row 0 alien\n", slow_helper(2s))
     expect result.stdout.contains(" downloads=1 canceled=0 spared=0 failed=1 ")
     expect result.exit_code == 0 and result.stderr.contains("the decoder didn't answer in time")
   })
@@ -491,7 +507,7 @@ test "a decoding that takes too long fails, and isn't taken for a cancel" with s
 
 test "a signal stops the downloads, and the report is still written" with scenarios {
   with_tool(() => {
-    worker = start_command(arguments(""))
+    worker = start_worker(tiny)
     worker.type_text("row 0 slow\n")
     wait(1s)
     worker.signal(:term)
@@ -502,7 +518,7 @@ test "a signal stops the downloads, and the report is still written" with scenar
 
 test "the worker stops if the screen goes away" with scenarios {
   with_tool(() => {
-    worker = start_command(arguments(""))
+    worker = start_worker(tiny)
     worker.close_output()
     worker.type_text("row 0 alien\n")
     expect worker.wait_for_exit(1s) == 3
@@ -511,10 +527,10 @@ test "the worker stops if the screen goes away" with scenarios {
 
 test "whatever the server does, a tile only gets its own title's pixels" with scenarios {
   with_tool(() => {
-    command = arguments("--columns 2")
+    _ = peer_address("art")  // This makes the fake server.
     set_peer("art", :flaky(30))
     input = "row 0 a b c\nrow 1 c a\nright\nrow 0 c b a\n"
-    result = simulate(only: [], () => run_command(command, input: input))
+    result = simulate(only: [], () => run_worker("{tiny} --columns 2", input))
     expect result.exit_code == 0
 
     loads = [
@@ -533,7 +549,7 @@ test "whatever the server does, a tile only gets its own title's pixels" with sc
 
 test "a viewer who flies past 300 titles sees no blank tile after the first screen" with scenarios {
   with_tool(() => {
-    worker = start_command(arguments("--rows 1"))
+    worker = start_worker("{tiny} --rows 1")
     worker.type_text("row 0 {List.filled_by(400, index => "t{index}").join(" ")}\n")
     wait(2s)
     for _ in 0..300 {
@@ -582,7 +598,7 @@ test "the rows that stand still are painted while the first one flies by" with s
   (delay_ms, limit) = each((300, 1500ms), (150, 900ms))
   with_tool(() => {
     Peers.delay_ms = delay_ms
-    worker = start_command(arguments(""))
+    worker = start_worker(tiny)
     worker.type_text(ten_rows())
     hold(worker, "right", limit)
     expect painted_below(worker, 0).sorted() == paints_below(0)
@@ -593,7 +609,7 @@ test "the rows that stand still are painted in a flight that follows a jump" wit
   (column, button) = each((0, "right"), (200, "left"))
   with_tool(() => {
     Peers.delay_ms = 200
-    worker = start_command(arguments(""))
+    worker = start_worker(tiny)
     worker.type_text(ten_rows())
     wait(5s)
     worker.type_text("focus 5 {column}\n")
@@ -605,7 +621,7 @@ test "the rows that stand still are painted in a flight that follows a jump" wit
 
 test "with one download, the rows that stand still are painted in reading order" with scenarios {
   with_tool(() => {
-    worker = start_command(arguments("--downloads 1"))
+    worker = start_worker("{tiny} --downloads 1")
     worker.type_text(ten_rows())
     hold(worker, "right", 1800ms)
     expect painted_below(worker, 0) == paints_below(0)
@@ -615,7 +631,7 @@ test "with one download, the rows that stand still are painted in reading order"
 test "a missing picture holds up neither the rows that stand still nor the flight" with scenarios {
   with_tool(() => {
     Peers.delay_ms = 300
-    worker = start_command(arguments(""))
+    worker = start_worker(tiny)
     worker.type_text(ten_rows().replace(" t1-0 ", " missing "))
     hold(worker, "right", 1500ms)
     expect painted_below(worker, 0).sorted() == paints_below(0)[1..]
@@ -632,7 +648,7 @@ test "once the screen is filled, the rows that stand still cost a flight nothing
   (delay_ms, most_late) = each((200, 18), (300, 49))
   with_tool(() => {
     Peers.delay_ms = delay_ms
-    worker = start_command(arguments(""))
+    worker = start_worker(tiny)
     worker.type_text(ten_rows())
     wait(5s)
     hold(worker, "right", 5s)
@@ -647,7 +663,7 @@ test "once the screen is filled, the rows that stand still cost a flight nothing
 
 test "README.md's flight has only the first screen's tiles late" with scenarios {
   with_tool(() => {
-    worker = start_command(arguments(""))
+    worker = start_worker(tiny)
     for row in 0..5 {
       titles = List.filled_by(400, column => "title-{row * 100 + column}")
       worker.type_text("row {row} {titles.join(" ")}\n")
@@ -661,16 +677,10 @@ test "README.md's flight has only the first screen's tiles late" with scenarios 
   })
 }
 
-// Has the default sizes, a server that answers in 60 ms, and a helper that takes 10 ms a picture.
-fn start_with_helper(start_up: Duration, more: Str = "") -> HostProcess {
-  Peers.delay_ms = 60
-  start_command("--server {peer_address("art")} --decoder helper-10-{start_up.ms()} {more}")
-}
-
 test "a helper that's slow to start comes up while a button is held" with scenarios {
   (start_up, time, fewest_paints) = each((1s, 5s, 50), (3s, 10s, 80))
   with_tool(() => {
-    worker = start_with_helper(start_up)
+    worker = start_typical(helper: Helper { ..typical_helper, start_up })
     worker.type_text(long_row())
     hold(worker, "right", time)
     expect Helpers.lives().size == 1
@@ -680,7 +690,7 @@ test "a helper that's slow to start comes up while a button is held" with scenar
 
 test "so does the one that replaces it after a slow picture" with scenarios {
   with_tool(() => {
-    worker = start_with_helper(1s)
+    worker = start_typical(helper: Helper { ..typical_helper, start_up: 1s })
     for row in 0..100 {
       titles = List.filled_by(20, column => "t{row}-{column}").join(" ")
       worker.type_text("row {row} {titles.replace("t10-0", "heavy")}\n")
@@ -698,7 +708,7 @@ test "a helper that hangs only makes way if it has answered before" with scenari
   (stuck, more, earliest, latest, failed) =
     each((" t1 ", "", 0ms, 800ms, 0), (" t0 ", "--timeout 2s", 1200ms, 2300ms, 1))
   with_tool(() => {
-    worker = start_with_helper(0ms, "--columns 1 --rows 1 --downloads 1 {more}")
+    worker = start_typical("--columns 1 --rows 1 --downloads 1 {more}")
     worker.type_text(long_row().replace(stuck, " stuck "))
     wait(700ms)
     worker.type_text("focus 0 200\n")
@@ -716,7 +726,7 @@ test "a helper that hangs only makes way if it has answered before" with scenari
 test "a helper's first file is all that holds up the view, and a signal still stops it"
     with scenarios {
   with_tool(() => {
-    worker = start_with_helper(0ms, "--columns 3 --rows 1")
+    worker = start_typical("--columns 3 --rows 1")
     worker.type_text("row 0 stuck\n")
     wait(100ms)
     worker.type_text("row 0 a slow1 slow2\n")
@@ -761,8 +771,9 @@ test "each helper gives a first answer, unless it breaks or runs out of time" (s
     with scenarios {
   var rng = random.new(seed)
   with_tool(() => {
-    options = "--timeout 2s --columns 2 --rows 2 --downloads {1 + rng.below(4)}"
-    worker = start_command(arguments(options, "helper-{rng.below(300)}-{rng.below(2200)}"))
+    options = "{tiny} --timeout 2s --columns 2 --rows 2 --downloads {1 + rng.below(4)}"
+    helper = Helper { per_picture: 1ms * rng.below(300), start_up: 1ms * rng.below(2200) }
+    worker = start_worker(options, helper)
     play_random_viewer(worker, edit rng)
     worker.close_input()
     expect worker.wait_for_exit(1m) == 0
@@ -788,12 +799,10 @@ test "a download that's nearly done is finished after the viewer has left" with 
   scenarios.run(
     main,
     autostart: false,
-    other_programs: other_program,
+    other_programs: helper_program,
     beside: () => serve_in_two_parts() catch e { panic("the server broke: {e}") },
     () => {
-      worker = start_command(
-        "--server http://127.0.0.1:7000 --decoder helper --small 1x1 --columns 1 --downloads 1"
-      )
+      worker = start_worker("--small 1x1 --columns 1 --downloads 1", server: piecewise_url)
       worker.type_text("row 0 a b c d e f\n")
       wait(450ms)
       worker.type_text("focus 0 5\n")
@@ -825,7 +834,7 @@ fn last_report(worker: HostProcess) -> Text {
 
 test "a mixed page gets sharp, and scrolls by its rows' heights" with scenarios {
   with_tool(() => {
-    worker = start_with_helper(0ms, mixed)
+    worker = start_typical(mixed)
     var page = ""
     for row, shape in [":banner", ":poster", "", ":poster", ""] {
       page.add("row {row}{shape} {List.filled_by(40, column => "t{row}-{column}").join(" ")}\n")
@@ -846,7 +855,7 @@ test "a mixed page gets sharp, and scrolls by its rows' heights" with scenarios 
 
 test "a tile that changes shape is cleared, and its files are downloaded again" with scenarios {
   with_tool(() => {
-    worker = start_with_helper(0ms, mixed)
+    worker = start_typical(mixed)
     worker.type_text("row 0 alien\n")
     wait_for_line(worker, "paint 0 0 alien sharp")
     report = finish_with(worker, "row 0:poster alien\n")
@@ -865,7 +874,7 @@ test "a tile that changes shape is cleared, and its files are downloaded again" 
 
 test "a sharp banner that can't fit isn't fetched, and doesn't hold up a poster" with scenarios {
   with_tool(() => {
-    worker = start_with_helper(0ms, "{mixed} --budget 6167552")
+    worker = start_typical("{mixed} --budget 6167552")
     report = finish_with(worker, "row 0:banner alien\nrow 1:poster brazil\n")
     expect lines_of(worker.stdout(), "paint").sorted() == [
       "paint 0 0 alien small:banner",
@@ -882,7 +891,7 @@ const alien_in_three_shapes = "row 0:banner alien\nrow 1:poster alien\nrow 2 ali
 test "one download serves all of a title's shapes" with scenarios {
   more = each("", "--downloads 1")
   with_tool(() => {
-    worker = start_with_helper(0ms, "{mixed} {more}")
+    worker = start_typical("{mixed} {more}")
     report = finish_with(worker, alien_in_three_shapes)
     expect Peers.asked == ["alien small", "alien sharp"]
     expect commands(worker).filter(line => line.starts_with("load")) == [
@@ -900,20 +909,21 @@ test "one download serves all of a title's shapes" with scenarios {
 
 test "a file that's missing fails once for all of its shapes" with scenarios {
   with_tool(() => {
-    worker = start_with_helper(0ms, mixed)
+    worker = start_typical(mixed)
     report = finish_with(worker, alien_in_three_shapes.replace("alien", "missing"))
     expect report.contains(" downloads=1 canceled=0 spared=0 failed=1 ")
   })
 }
 
-fn start_with_odd_banners(kind: Str) -> HostProcess {
-  Peers.delay_ms = 60
-  start_command("--server {peer_address("art")} --decoder helper-10-0.{kind} {mixed}")
+// A typical helper, which does this with every small banner.
+fn helper_for_banners(behavior: Behavior) -> Helper {
+  small_banner = Dimensions { width: 160, height: 45 }
+  Helper { ..typical_helper, by_size: Map.of_pairs([(small_banner, behavior)]) }
 }
 
 test "a failed decoding only fails its own shape's picture" with scenarios {
   with_tool(() => {
-    worker = start_with_odd_banners("refused")
+    worker = start_typical(mixed, helper_for_banners(:refused))
     report = finish_with(worker, alien_in_three_shapes)
     expect lines_of(worker.stdout(), "paint") == [
       "paint 1 0 alien small:poster",
@@ -929,7 +939,7 @@ test "a failed decoding only fails its own shape's picture" with scenarios {
 test "a banner that hangs makes way for its title's other shape, which keeps the file"
     with scenarios {
   with_tool(() => {
-    worker = start_with_odd_banners("stuck")
+    worker = start_typical(mixed, helper_for_banners(:stuck))
     get_first_answer(worker)
     worker.type_text("row 0:banner alien\nrow 1 alien\n")
     wait(500ms)
@@ -957,7 +967,7 @@ test "a budget line has no answer, and a bad one is refused" with scenarios {
     (larger_small, "budget 04256\nreport\nbudget 4255\n", 2, 1, "4256"),
   )
   with_tool(() => {
-    result = run_with(options, input)
+    result = run_worker(options, input)
     expect result.stdout == empty_report.repeat(reports)
     expect result.exit_code == exit_code and result.stderr.contains(error)
   })
@@ -976,7 +986,7 @@ fn answer_to(worker: HostProcess, input: Str, time: Duration = 200ms) -> List<Te
 
 test "a higher budget fetches what had no room, without a press" with scenarios {
   with_tool(() => {
-    worker = start_with_helper(0ms, "--budget 2820000")
+    worker = start_typical("--budget 2820000")
     _ = answer_to(worker, "row 0 a b c\n", 1s)
     expect answer_to(worker, "report\n") == ["report 43200"]
 
@@ -991,7 +1001,7 @@ test "a higher budget fetches what had no room, without a press" with scenarios 
 
 // Both are sharp, and together they need a budget of 3,047,552.
 fn showing_b_after_a() -> HostProcess {
-  worker = start_with_helper(0ms, "--columns 1 --rows 1")
+  worker = start_typical("--columns 1 --rows 1")
   for title in ["a", "b"] {
     worker.type_text("row 0 {title}\n")
     wait_for_line(worker, "paint 0 0 {title} sharp")
@@ -1047,7 +1057,7 @@ test "a budget that could leave a tile blank is refused, and changes nothing" wi
 
 test "a lower budget frees a sharp banner, and stops there" with scenarios {
   with_tool(() => {
-    worker = start_with_helper(0ms, mixed)
+    worker = start_typical(mixed)
     worker.type_text("row 0:banner alien\n")
     wait_for_line(worker, "paint 0 0 alien sharp:banner")
     worker.type_text("row 0:poster brazil\n")
@@ -1060,7 +1070,7 @@ test "a lower budget frees a sharp banner, and stops there" with scenarios {
 test "sharp pictures on their way that no longer fit aren't loaded" with scenarios {
   with_tool(() => {
     Peers.sharp_delay_ms = 1000
-    worker = start_with_helper(0ms)
+    worker = start_typical()
     _ = answer_to(worker, "row 0 a b c\n", 500ms)
     expect answer_to(worker, "budget 2820000\n", 3s) == []
     expect finish_with(worker, "")
@@ -1072,7 +1082,7 @@ test "sharp pictures on their way that no longer fit aren't loaded" with scenari
 // Returns the files that were asked for by 320 ms after the last press.
 fn asked_in_flight(lines: Str) -> List<Text> {
   Peers.asked = []
-  worker = start_command(arguments("--columns 2 --rows 2 --downloads 6"))
+  worker = start_worker("{tiny} --columns 2 --rows 2 --downloads 6")
   hung = List.filled_by(50, index => "hung{index}").join(" ")
   _ = answer_to(worker, "row 0 {hung}\nrow 1 a\n", 50ms)
   for _ in 0..10 { _ = answer_to(worker, "right\n{lines}", 50ms) }
@@ -1097,7 +1107,7 @@ fn row_line(row: Int, name: Str, count: Size) -> Text {
 
 // Row 3 is just below the screen. This returns as the second press brings a-7 into view.
 fn press_twice_above(row_3: Str) -> HostProcess {
-  worker = start_with_helper(0ms)
+  worker = start_typical()
   worker.type_text(row_line(0, "a", 20) + row_line(1, "b", 20) + row_line(2, "c", 20) + row_3)
   wait(2s)
   worker.type_text("right\n")
@@ -1153,7 +1163,7 @@ test "a row that was pushed off the screen doesn't hold up the one added at the 
     with scenarios {
   (kind, limit) = each(("hung", 600ms), ("stuck", 800ms))
   with_tool(() => {
-    worker = start_with_helper(0ms)
+    worker = start_typical()
     worker.type_text(show_three_rows(worker, kind).join(""))
     wait(limit)
     expect_new_row_painted(worker)
@@ -1165,7 +1175,7 @@ test "whatever the order of those lines, and however they're split into writes" 
   var rng = random.new(seed)
   (kind, limit) = [("hung", 600ms), ("stuck", 800ms)][rng.below(2)]
   with_tool(() => {
-    worker = start_with_helper(0ms, "--small 1x1 --sharp 2x1")
+    worker = start_typical(tiny)
     var lines = show_three_rows(worker, kind)
     rng.shuffle(edit lines)
     type_lines(worker, lines.map(line => TimedLine {
@@ -1180,15 +1190,17 @@ test "whatever the order of those lines, and however they're split into writes" 
 
 // Each count is what was measured with predicted titles that never give way.
 test "giving way costs a viewer who browses by single presses little blank time" with scenarios {
+  quick = Helper { start_up: 50ms, per_picture: 10ms }
+  slow = Helper { start_up: 300ms, per_picture: 120ms }
   (buttons, gap, delay_ms, helper, measured_ms) = each(
-    ("right", 500ms, 60, "helper-10-50", 4_096),
-    ("down", 500ms, 300, "helper-10-50", 31_906),
-    ("right", 350ms, 800, "helper-10-50", 45_556),
-    ("right right right down", 400ms, 400, "helper-120-300", 42_358),
+    ("right", 500ms, 60, quick, 4_096),
+    ("down", 500ms, 300, quick, 31_906),
+    ("right", 350ms, 800, quick, 45_556),
+    ("right right right down", 400ms, 400, slow, 42_358),
   )
   with_tool(() => {
     Peers.delay_ms = delay_ms
-    worker = start_command(arguments("", helper))
+    worker = start_worker(tiny, helper)
     for row in 0..35 { worker.type_text(row_line(row, "t{row}", 40)) }
     wait(1ms * (5 * delay_ms + 100))
     keys = buttons.words().list()
@@ -1205,13 +1217,9 @@ fn with_pausing_screen(scene: fn(HostProcess)) {
   scenarios.run(
     () => with Stdout = ScreenPipe {} { main() },
     autostart: false,
-    other_programs: other_program,
+    other_programs: helper_program,
     beside: serve_dripping,
-    () => scene(
-      start_command(
-        "--server http://127.0.0.1:7000 --decoder helper-10-0 --small 1x1 --sharp 2x1 --max-file 100"
-      )
-    ),
+    () => scene(start_worker("{tiny} --max-file 100", typical_helper, piecewise_url)),
   )
 }
 

@@ -26,9 +26,13 @@ pub ArtServer is Peers {
   }
 }
 
+// Where the servers that send in pieces listen.
+const piecewise_port = 7000
+pub const piecewise_url = "http://127.0.0.1:{piecewise_port}"
+
 // Sends the first 990 bytes of one 1,000-byte file at once, and the rest after half a second.
 pub fn serve_in_two_parts() {
-  listener = net.listen("127.0.0.1", 7000)
+  listener = net.listen("127.0.0.1", piecewise_port)
   :ok(conn) = listener.next_client() else return
   _ = conn.next()
   conn.add("HTTP/1.1 200 OK\r\ncontent-length: 1000\r\n\r\n{"a".repeat(990)}")
@@ -55,6 +59,6 @@ fn drip(conn: net.Conn) {
 }
 
 pub fn serve_dripping() {
-  listener = net.listen("127.0.0.1", 7000) catch e { panic("the server broke: {e}") }
+  listener = net.listen("127.0.0.1", piecewise_port) catch e { panic("the server broke: {e}") }
   tasks.workers(() => listener.next_client(), conn => drip(conn) catch _ {})
 }
