@@ -379,10 +379,6 @@ test "a slow row that was left doesn't hold up the view after a turn" with scena
   })
 }
 
-fn long_row() -> Text {
-  "row 0 {List.filled_by(300, index => "t{index}").join(" ")}\n"
-}
-
 // Rule 7 only applies to a helper that has answered.
 fn get_first_answer(worker: HostProcess) {
   worker.type_text("row 0 first\n")
@@ -394,7 +390,7 @@ fn get_first_answer(worker: HostProcess) {
 fn time_to_paint_after_jump(options: Str, helper: Helper, pause: Duration) -> Duration {
   worker = start_worker("{tiny} {options}", helper)
   get_first_answer(worker)
-  worker.type_text(long_row())
+  worker.type_text(numbered_row(0, "t", 300))
   if pause > 0ms { wait(pause) }
 
   worker.type_text("focus 0 200\n")
@@ -474,7 +470,7 @@ test "a tile gets its picture once the server is back" with scenarios {
 test "pictures that keep timing out don't keep a later tile blank" with scenarios {
   with_tool(() => {
     worker = start_worker("{tiny} --columns 9 --downloads 1")
-    worker.type_text("row 0 {List.filled_by(8, index => "hung{index}").join(" ")} alien\n")
+    worker.type_text(numbered_row(0, "hung", 9).replace("hung-8", "alien"))
     wait(8 * 10s)
     wait_for_line(worker, "paint 0 8 alien small")
   })
@@ -550,7 +546,7 @@ test "whatever the server does, a tile only gets its own title's pixels" with sc
 test "a viewer who flies past 300 titles sees no blank tile after the first screen" with scenarios {
   with_tool(() => {
     worker = start_worker("{tiny} --rows 1")
-    worker.type_text("row 0 {List.filled_by(400, index => "t{index}").join(" ")}\n")
+    worker.type_text(numbered_row(0, "t", 400))
     wait(2s)
     for _ in 0..300 {
       worker.type_text("right\n")
@@ -561,16 +557,6 @@ test "a viewer who flies past 300 titles sees no blank tile after the first scre
     expect worker.wait_for_exit(5s) == 0
     expect worker.stdout().contains("report shown=306 late=6 ")
   })
-}
-
-// Ten rows of 300 titles, each named after its tile.
-fn ten_rows() -> Text {
-  var lines = ""
-  for row in 0..10 {
-    lines.add("row {row} {List.filled_by(300, column => "t{row}-{column}").join(" ")}\n")
-  }
-
-  lines
 }
 
 // Presses a button again and again, beginning now.
@@ -599,7 +585,7 @@ test "the rows that stand still are painted while the first one flies by" with s
   with_tool(() => {
     Peers.delay_ms = delay_ms
     worker = start_worker(tiny)
-    worker.type_text(ten_rows())
+    worker.type_text(grid(10, 300).join(""))
     hold(worker, "right", limit)
     expect painted_below(worker, 0).sorted() == paints_below(0)
   })
@@ -610,7 +596,7 @@ test "the rows that stand still are painted in a flight that follows a jump" wit
   with_tool(() => {
     Peers.delay_ms = 200
     worker = start_worker(tiny)
-    worker.type_text(ten_rows())
+    worker.type_text(grid(10, 300).join(""))
     wait(5s)
     worker.type_text("focus 5 {column}\n")
     wait(50ms)
@@ -622,7 +608,7 @@ test "the rows that stand still are painted in a flight that follows a jump" wit
 test "with one download, the rows that stand still are painted in reading order" with scenarios {
   with_tool(() => {
     worker = start_worker("{tiny} --downloads 1")
-    worker.type_text(ten_rows())
+    worker.type_text(grid(10, 300).join(""))
     hold(worker, "right", 1800ms)
     expect painted_below(worker, 0) == paints_below(0)
   })
@@ -632,7 +618,7 @@ test "a missing picture holds up neither the rows that stand still nor the fligh
   with_tool(() => {
     Peers.delay_ms = 300
     worker = start_worker(tiny)
-    worker.type_text(ten_rows().replace(" t1-0 ", " missing "))
+    worker.type_text(grid(10, 300).join("").replace(" t1-0 ", " missing "))
     hold(worker, "right", 1500ms)
     expect painted_below(worker, 0).sorted() == paints_below(0)[1..]
 
@@ -649,7 +635,7 @@ test "once the screen is filled, the rows that stand still cost a flight nothing
   with_tool(() => {
     Peers.delay_ms = delay_ms
     worker = start_worker(tiny)
-    worker.type_text(ten_rows())
+    worker.type_text(grid(10, 300).join(""))
     wait(5s)
     hold(worker, "right", 5s)
     worker.close_input()
@@ -666,7 +652,7 @@ test "README.md's flight has only the first screen's tiles late" with scenarios 
     worker = start_worker(tiny)
     for row in 0..5 {
       titles = List.filled_by(400, column => "title-{row * 100 + column}")
-      worker.type_text("row {row} {titles.join(" ")}\n")
+      worker.type_text(row_line(row, titles))
     }
 
     wait(1s)
@@ -681,7 +667,7 @@ test "a helper that's slow to start comes up while a button is held" with scenar
   (start_up, time, fewest_paints) = each((1s, 5s, 50), (3s, 10s, 80))
   with_tool(() => {
     worker = start_typical(helper: Helper { ..typical_helper, start_up })
-    worker.type_text(long_row())
+    worker.type_text(numbered_row(0, "t", 300))
     hold(worker, "right", time)
     expect Helpers.lives().size == 1
     expect lines_of(worker.stdout(), "paint").size >= fewest_paints
@@ -691,11 +677,7 @@ test "a helper that's slow to start comes up while a button is held" with scenar
 test "so does the one that replaces it after a slow picture" with scenarios {
   with_tool(() => {
     worker = start_typical(helper: Helper { ..typical_helper, start_up: 1s })
-    for row in 0..100 {
-      titles = List.filled_by(20, column => "t{row}-{column}").join(" ")
-      worker.type_text("row {row} {titles.replace("t10-0", "heavy")}\n")
-    }
-
+    for line in grid(100, 20) { worker.type_text(line.replace("t10-0", "heavy")) }
     wait(2500ms)
     painted_before = lines_of(worker.stdout(), "paint").size
     hold(worker, "down", 5s, repeat: 100ms)
@@ -706,16 +688,16 @@ test "so does the one that replaces it after a slow picture" with scenarios {
 
 test "a helper that hangs only makes way if it has answered before" with scenarios {
   (stuck, more, earliest, latest, failed) =
-    each((" t1 ", "", 0ms, 800ms, 0), (" t0 ", "--timeout 2s", 1200ms, 2300ms, 1))
+    each((" t-1 ", "", 0ms, 800ms, 0), (" t-0 ", "--timeout 2s", 1200ms, 2300ms, 1))
   with_tool(() => {
     worker = start_typical("--columns 1 --rows 1 --downloads 1 {more}")
-    worker.type_text(long_row().replace(stuck, " stuck "))
+    worker.type_text(numbered_row(0, "t", 300).replace(stuck, " stuck "))
     wait(700ms)
     worker.type_text("focus 0 200\n")
     wait(earliest)
     expect not worker.stdout().contains("paint 0 200")
     wait(latest - earliest)
-    expect worker.stdout().contains("paint 0 200 t200 small")
+    expect worker.stdout().contains("paint 0 200 t-200 small")
 
     worker.close_input()
     expect worker.wait_for_exit(1s) == 0 and worker.stdout().contains(" failed={failed} ")
@@ -750,7 +732,7 @@ fn random_row(edit rng: random.Rng, row: Int) -> Text {
     if kind == "broken" { "broken" } else { "{kind}-{row}-{column}" }
   })
 
-  "row {row} {titles.join(" ")}\n"
+  row_line(row, titles)
 }
 
 fn play_random_viewer(worker: HostProcess, edit rng: random.Rng) {
@@ -836,8 +818,8 @@ test "a mixed page gets sharp, and scrolls by its rows' heights" with scenarios 
   with_tool(() => {
     worker = start_typical(mixed)
     var page = ""
-    for row, shape in [":banner", ":poster", "", ":poster", ""] {
-      page.add("row {row}{shape} {List.filled_by(40, column => "t{row}-{column}").join(" ")}\n")
+    for row, shape in ["banner", "poster", "", "poster", ""] {
+      page.add(numbered_row(row, "t{row}", 40, shape))
     }
 
     worker.type_text(page)
@@ -1083,8 +1065,7 @@ test "sharp pictures on their way that no longer fit aren't loaded" with scenari
 fn asked_in_flight(lines: Str) -> List<Text> {
   Peers.asked = []
   worker = start_worker("{tiny} --columns 2 --rows 2 --downloads 6")
-  hung = List.filled_by(50, index => "hung{index}").join(" ")
-  _ = answer_to(worker, "row 0 {hung}\nrow 1 a\n", 50ms)
+  _ = answer_to(worker, numbered_row(0, "hung", 50) + "row 1 a\n", 50ms)
   for _ in 0..10 { _ = answer_to(worker, "right\n{lines}", 50ms) }
   wait(200ms)
   _ = answer_to(worker, lines, 70ms)
@@ -1100,15 +1081,28 @@ test "a budget line neither ends a held button nor delays sharp pictures" with s
   })
 }
 
+// `shape` is a declared shape's name, or nothing for a plain row.
+fn row_line(row: Int, titles: [Text], shape: Str = "") -> Text {
+  suffix = if shape.is_empty() { "" } else { ":{shape}" }
+  "row {row}{suffix} {titles.join(" ")}\n"
+}
+
 // The titles are NAME-0, NAME-1 and so on.
-fn row_line(row: Int, name: Str, count: Size) -> Text {
-  "row {row} {List.filled_by(count, column => "{name}-{column}").join(" ")}\n"
+fn numbered_row(row: Int, name: Str, count: Size, shape: Str = "") -> Text {
+  row_line(row, List.filled_by(count, column => "{name}-{column}"), shape)
+}
+
+// Returns a line for each row. Each title is named after its tile, as tROW-COLUMN.
+fn grid(rows: Size, columns: Size) -> List<Text> {
+  List.filled_by(rows, row => numbered_row(row, "t{row}", columns))
 }
 
 // Row 3 is just below the screen. This returns as the second press brings a-7 into view.
 fn press_twice_above(row_3: Str) -> HostProcess {
   worker = start_typical()
-  worker.type_text(row_line(0, "a", 20) + row_line(1, "b", 20) + row_line(2, "c", 20) + row_3)
+  worker.type_text(
+    numbered_row(0, "a", 20) + numbered_row(1, "b", 20) + numbered_row(2, "c", 20) + row_3
+  )
   wait(2s)
   worker.type_text("right\n")
   wait(500ms)
@@ -1118,7 +1112,7 @@ fn press_twice_above(row_3: Str) -> HostProcess {
 
 test "a row that's only predicted gives its downloads to a blank tile" with scenarios {
   with_tool(() => {
-    worker = press_twice_above(row_line(3, "hung", 20))
+    worker = press_twice_above(numbered_row(3, "hung", 20))
     wait(500ms)
     expect commands(worker).has("paint 0 7 a-7 small")
   })
@@ -1126,7 +1120,7 @@ test "a row that's only predicted gives its downloads to a blank tile" with scen
 
 test "and the helper, if one of its pictures hangs that" with scenarios {
   with_tool(() => {
-    worker = press_twice_above(row_line(3, "d", 20).replace("d-0", "stuck"))
+    worker = press_twice_above(numbered_row(3, "d", 20).replace("d-0", "stuck"))
     wait(700ms)
     expect commands(worker).has("paint 0 7 a-7 small")
   })
@@ -1134,7 +1128,7 @@ test "and the helper, if one of its pictures hangs that" with scenarios {
 
 test "a predicted title that gave way hasn't failed, and is fetched again" with scenarios {
   with_tool(() => {
-    worker = press_twice_above(row_line(3, "tardy", 20))
+    worker = press_twice_above(numbered_row(3, "tardy", 20))
     wait(500ms)
     expect commands(worker).has("paint 0 7 a-7 small")
     wait(9500ms)
@@ -1149,9 +1143,14 @@ test "a predicted title that gave way hasn't failed, and is fetched again" with 
 // Shows three rows, the last of which has titles of this kind. Returns the lines that would put a
 // new row above them, from the top down.
 fn show_three_rows(worker: HostProcess, kind: Str) -> List<Text> {
-  worker.type_text(row_line(0, "a", 6) + row_line(1, "b", 6) + row_line(2, kind, 6))
+  worker.type_text(numbered_row(0, "a", 6) + numbered_row(1, "b", 6) + numbered_row(2, kind, 6))
   wait(1s)
-  [row_line(0, "new", 6), row_line(1, "a", 6), row_line(2, "b", 6), row_line(3, kind, 6)]
+  [
+    numbered_row(0, "new", 6),
+    numbered_row(1, "a", 6),
+    numbered_row(2, "b", 6),
+    numbered_row(3, kind, 6),
+  ]
 }
 
 fn expect_new_row_painted(worker: HostProcess) {
@@ -1201,7 +1200,7 @@ test "giving way costs a viewer who browses by single presses little blank time"
   with_tool(() => {
     Peers.delay_ms = delay_ms
     worker = start_worker(tiny, helper)
-    for row in 0..35 { worker.type_text(row_line(row, "t{row}", 40)) }
+    for line in grid(35, 40) { worker.type_text(line) }
     wait(1ms * (5 * delay_ms + 100))
     keys = buttons.words().list()
     type_lines(worker, List.filled_by(30, press => TimedLine {
@@ -1279,7 +1278,7 @@ test "the report after a signal obeys the last budget, whatever was waiting" (se
   work_bytes = 4 * 100 + 2 * 8
   var rng = random.new(seed)
   with_pausing_screen(worker => {
-    worker.type_text(row_line(0, "a", 6) + row_line(1, "b", 6))
+    worker.type_text(numbered_row(0, "a", 6) + numbered_row(1, "b", 6))
     wait(1ms * (1 + rng.below(4000)))
     ScreenPause.set(true)
     var budget = 0
