@@ -418,7 +418,7 @@ test "files that were left waiting for a slow helper don't hold up the view" wit
 
 // The jump comes while the first title is downloading, or at some point in its decoding. With one
 // download, the wait is the whole 200 ms, and the paint is only looked for every 5 ms.
-test "nor does the file that the helper has, however slow that is" with scenarios {
+test "an abandoned decoding doesn't hold up the view, however slow it is" with scenarios {
   (options, helper) = (each("", "--downloads 1"), slow_helper(each(150ms, 300ms, 2s)))
   pause = each(50ms, 115ms, 390ms, 450ms)
   with_tool(() => {
@@ -674,7 +674,7 @@ test "a helper that's slow to start comes up while a button is held" with scenar
   })
 }
 
-test "so does the one that replaces it after a slow picture" with scenarios {
+test "a replacement helper that's slow to start comes up while a button is held" with scenarios {
   with_tool(() => {
     worker = start_typical(helper: Helper { ..typical_helper, start_up: 1s })
     for line in grid(100, 20) { worker.type_text(line.replace("t10-0", "heavy")) }
@@ -1000,7 +1000,7 @@ test "a lower budget frees its pictures between the reports around it" with scen
   })
 }
 
-test "or before the last report, if the input ends" with scenarios {
+test "a lower budget at the end of the input frees before the last report" with scenarios {
   with_tool(() => {
     worker = showing_b_after_a()
     report = finish_with(worker, "budget 2572352")
@@ -1118,7 +1118,7 @@ test "a row that's only predicted gives its downloads to a blank tile" with scen
   })
 }
 
-test "and the helper, if one of its pictures hangs that" with scenarios {
+test "a predicted picture that hangs the helper gives way to a blank tile" with scenarios {
   with_tool(() => {
     worker = press_twice_above(numbered_row(3, "d", 20).replace("d-0", "stuck"))
     wait(700ms)
@@ -1169,8 +1169,9 @@ test "a row that was pushed off the screen doesn't hold up the one added at the 
   })
 }
 
-test "whatever the order of those lines, and however they're split into writes" (seed: u64)
-    with scenarios {
+test "a row added at the top is painted in time, however its lines are ordered and split" (
+  seed: u64,
+) with scenarios {
   var rng = random.new(seed)
   (kind, limit) = [("hung", 600ms), ("stuck", 800ms)][rng.below(2)]
   with_tool(() => {
@@ -1235,7 +1236,7 @@ test "a download that comes in many pieces doesn't fail while the screen pauses"
   })
 }
 
-test "nor does one behind many lines, unless it's really too late" with scenarios {
+test "a download behind many lines only fails in a pause if it's really too late" with scenarios {
   (title, counts) = each(("z", "failed=0 picture_bytes=24"), ("hung", "failed=1 picture_bytes=12"))
   with_pausing_screen(worker => {
     ScreenPause.set(true)

@@ -550,15 +550,23 @@ fn check_every_rule(page: Page, seed: u64, memory: Memory) {
   television.check_at_rest(memory)
 }
 
-test "every rule holds, whatever the viewer and the network do" (seed: u64, memory: Memory) {
+test "every rule holds on a plain page, whatever the viewer and the network do" (
+  seed: u64,
+  memory: Memory,
+) {
   check_every_rule(:plain, seed, memory)
 }
 
-test "and however the shapes are mixed" (seed: u64, memory: Memory) {
+test "every rule holds, however the shapes are mixed" (seed: u64, memory: Memory) {
   check_every_rule(:mixed, seed, memory)
 }
 
-test "and however the budget changes" (seed: u64, page: Page, first: Memory, last: Memory) {
+test "every rule holds, however the budget changes" (
+  seed: u64,
+  page: Page,
+  first: Memory,
+  last: Memory,
+) {
   var television = Television.new(page, first), rng = random.new(seed)
   for _ in 0..12 {
     // A viewer who has rested has sharp pictures to lose.
@@ -630,6 +638,9 @@ test "no picture that hangs keeps another from its tile" (seed: u64, quality: Qu
   check_hanging(:plain, seed, quality)
 }
 
-test "even if they're two shapes of one title" (seed: u64, quality: Quality) {
+test "no picture that hangs keeps another shape of its title from its tile" (
+  seed: u64,
+  quality: Quality,
+) {
   check_hanging(:mixed, seed, quality)
 }

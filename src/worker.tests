@@ -190,7 +190,7 @@ test "an abandoned download is finished if it's close, and kept for later" {
   expect close.painted_tiles(1s) == [tile(0, 0)]
 }
 
-test "an abandoned download that stalls is canceled after all" {
+test "an abandoned download that's nearly done is canceled if it stalls for 200 ms" {
   var worker = leaving_a(99)
   expect worker.step(at(90ms)).wake == at(290ms)
   expect worker.step(at(290ms)).cancel == [small_file("a")]
@@ -210,7 +210,7 @@ test "a download for a title that's in no row isn't finished, however close it i
 }
 
 // The budget has room for one small picture, which is the visible title's.
-test "nor is one whose picture would have no room" {
+test "an abandoned download isn't finished if its picture would have no room" {
   var worker = worker_of(1, 1, "abcdefgh", lanes: 1, total: 136)
   _ = worker.step(at(0ms))
   _ = worker.deliver(small("a"), 10ms)
@@ -229,7 +229,7 @@ test "the row that was just left doesn't keep its lanes from the row that's now 
   expect worker.step(at(10ms)).cancel == [small_file("a"), small_file("b")]
 }
 
-test "nor does a title that a short jump has just left" {
+test "the titles that a short jump has just left give up their lanes" {
   var worker = worker_of(2, 1, "abcdef", lanes: 2)
   _ = worker.step(at(0ms))
   worker.change(:focus(tile(0, 2)), at(10ms))
@@ -290,7 +290,7 @@ test "the helper isn't stopped until a visible title needs it" {
   expect worker.step(at(5s)).cancel == [small_file("a")]
 }
 
-test "the helper is stopped for a sharp picture that needs its lane too" {
+test "the helper is stopped for a visible title's sharp picture that needs its lane" {
   var worker = worker_of(1, 1, "a", lanes: 1)
   _ = worker.step(at(0ms))
   worker.note(small_file("a"), :downloaded(empty()), at(10ms))
@@ -330,7 +330,7 @@ test "predicted titles only give up the lanes that blank tiles need, the least u
   expect worker.step(at(1001ms)).cancel == []
 }
 
-test "and none, if a title that no longer matters is giving up its own" {
+test "no predicted title loses its lane if one that no longer matters is giving up its own" {
   var worker = resting_below_a(each(4, 5))
   worker.change(:set_row(1, plain(1), titles("xc")), at(1s))
   expect worker.step(at(1s)).cancel == [small_file("b")]
@@ -462,7 +462,7 @@ test "a shape whose decoding has failed gets a new download, once the old file i
   expect worker.after(small_file("a"), :failed, 20s).download == [small_file("a")]
 }
 
-test "an abandoned decoding doesn't hold up that download" {
+test "an abandoned decoding doesn't hold up the new download for a shape that has failed" {
   var worker = mixed_worker("a a")
   _ = worker.step(at(0s))
   _ = worker.after(small_file("a"), :downloaded(empty()), 0s)
@@ -483,13 +483,13 @@ fn keeping_a_for_row_3() -> Worker {
   worker
 }
 
-test "nor does a shape that's only predicted, whose turn might never come" {
+test "a shape that's only predicted doesn't hold up the new download for one that has failed" {
   var worker = keeping_a_for_row_3()
   step = worker.step(at(2s))
   expect step.cancel == [small_file("a")] and step.download == [small_file("a"), small_file("b")]
 }
 
-test "while a button is held, that shape is lent the banner's turn" {
+test "while a button is held, a failed shape lends its turn with the helper to a predicted one" {
   var worker = keeping_a_for_row_3()
   worker.change(:set_row(2, plain(1), titles("ccca")), at(2s))
   for column in 0..3 { worker.change(:focus(tile(2, column)), at(2s)) }
@@ -498,7 +498,7 @@ test "while a button is held, that shape is lent the banner's turn" {
   expect worker.after(small_file("c"), :failed, 2s).decode?.picture == small("a")
 }
 
-test "nor one that was flown past, which isn't passed the file" {
+test "a shape that was flown past isn't passed the file once a failed one's next try is due" {
   var worker = mixed_worker("ab a a")
   worker.change(:press(:right), at(0s))
   _ = worker.step(at(1s))
