@@ -8,21 +8,41 @@ import server/scenarios {
 import ./harness/fake_helper { Behavior, Helper, HelperLog, Helpers, helper_program }
 import ./harness/fake_screen { Pause, ScreenPause, ScreenPipe }
 import ./harness/fake_servers { ArtServer, piecewise_url, serve_dripping, serve_in_two_parts }
+import ./harness/output {
+  check_picture_bytes, commands, count_in, empty_report, last_report, lines_of, wait_for_line,
+}
+import ./harness/viewer {
+  TimedLine, answer_to, finish_with, get_first_answer, grid, hold, numbered_row, random_line,
+  random_pause, row_line, type_lines,
+}
 
 with Peers = ArtServer {}
 with Helpers = HelperLog {}
 with ScreenPause = Pause {}
 
-fn with_tool(scene: fn()) {
-  scenarios.run(main, autostart: false, other_programs: helper_program, scene)
-}
-
 // With these, a small picture takes 4 bytes and a sharp one 8, so a `load` line is short.
 const tiny = "--small 1x1 --sharp 2x1"
+
+const mixed =
+  "--columns 4 --rows 5 --shape banner:1:2:160x45:1280x360 " + "--shape poster:8:2:40x60:160x240"
 
 const typical_helper = Helper { per_picture: 10ms }
 
 fn slow_helper(per_picture: Duration) -> Helper { Helper { start_up: 80ms, per_picture } }
+
+fn with_tool(scene: fn()) {
+  scenarios.run(main, autostart: false, other_programs: helper_program, scene)
+}
+
+fn with_pausing_screen(scene: fn(HostProcess)) {
+  scenarios.run(
+    () => with Stdout = ScreenPipe {} { main() },
+    autostart: false,
+    other_programs: helper_program,
+    beside: serve_dripping,
+    () => scene(start_worker("{tiny} --max-file 100", typical_helper, piecewise_url)),
+  )
+}
 
 // The server is ArtServer, unless another URL is given.
 fn command_line(options: Str, server: Str? = none) -> Text {
@@ -45,8 +65,148 @@ fn start_typical(options: Str = "", helper: Helper = typical_helper) -> HostProc
   start_worker(options, helper)
 }
 
-fn lines_of(output: Str, word: Str) -> List<Text> {
-  output.lines().filter(line => line.starts_with(word)).map(line => copy line)
+// The budget only has room for a few pictures, so that some are freed.
+fn output_for(lines: [TimedLine]) -> Text {
+  worker = start_worker("{tiny} --columns 2 --rows 1 --max-file 10 --budget 80 --timeout 1s")
+  type_lines(worker, lines)
+  worker.close_input()
+  expect worker.wait_for_exit(5s) is some(0 | 1)
+  worker.stdout()
+}
+
+// Lays out one row, and jumps to its title 200 after a pause. Returns how long it then takes until
+// a visible tile is painted.
+fn time_to_paint_after_jump(options: Str, helper: Helper, pause: Duration) -> Duration {
+  worker = start_worker("{tiny} {options}", helper)
+  get_first_answer(worker)
+  worker.type_text(numbered_row(0, "t", 300))
+  if pause > 0ms { wait(pause) }
+
+  worker.type_text("focus 0 200\n")
+  jumped = Clock.monotonic()
+  while not worker.stdout().contains("paint 0 20") and Clock.monotonic() - jumped < 20s {
+    wait(5ms)
+  }
+
+  time = Clock.monotonic() - jumped
+
+  worker.close_input()
+  expect worker.wait_for_exit(1m) == 0 and worker.stderr() == ""
+  expect lines_of(worker.stdout(), "paint 0 20").size == 12
+  time
+}
+
+// The small paints that fill the two rows below this one, in reading order.
+fn paints_below(row: Int) -> List<Text> {
+  [row + 1, row + 2].flat_map(below => {
+    List.filled_by(6, column => "paint {below} {column} t{below}-{column} small")
+  })
+}
+
+fn painted_below(worker: HostProcess, row: Int) -> List<Text> {
+  lines_of(worker.stdout(), "paint").filter(line => {
+    line.starts_with("paint {row + 1} ") or line.starts_with("paint {row + 2} ")
+  })
+}
+
+// Most of these decode as usual, and the rest try each thing that the fake helper can do.
+fn random_row(edit rng: random.Rng, row: Int) -> Text {
+  kinds = ["heavy", "stuck", "partial", "quit", "babble", "final", "twice", "broken"]
+  titles = List.filled_by(30, column => {
+    kind = kinds.get(rng.below(3 * kinds.size)) else "plain"
+    if kind == "broken" { "broken" } else { "{kind}-{row}-{column}" }
+  })
+
+  row_line(row, titles)
+}
+
+fn play_random_viewer(worker: HostProcess, edit rng: random.Rng) {
+  for row in 0..4 { worker.type_text(random_row(edit rng, row)) }
+  for _ in 0..8 {
+    row = rng.below(4)
+    match rng.below(6) {
+      0 => worker.type_text("focus {row} {rng.below(30)}\n")
+      1 => worker.type_text(random_row(edit rng, row))
+      else => hold(worker, ["right", "left", "down", "up"][row], 50ms * (1 + rng.below(15)))
+    }
+
+    wait(1ms * (1 + rng.below(700)))
+  }
+}
+
+const alien_in_three_shapes = "row 0:banner alien\nrow 1:poster alien\nrow 2 alien\n"
+
+// A typical helper, which does this with every small banner.
+fn helper_for_banners(behavior: Behavior) -> Helper {
+  small_banner = Dimensions { width: 160, height: 45 }
+  Helper { ..typical_helper, by_size: Map.of_pairs([(small_banner, behavior)]) }
+}
+
+// Both are sharp, and together they need a budget of 3,047,552.
+fn showing_b_after_a() -> HostProcess {
+  worker = start_typical("--columns 1 --rows 1")
+  for title in ["a", "b"] {
+    worker.type_text("row 0 {title}\n")
+    wait_for_line(worker, "paint 0 0 {title} sharp")
+  }
+
+  worker
+}
+
+// Holds `right` and lets go, with these lines after each press and while the viewer comes to rest.
+// Returns the files that were asked for by 320 ms after the last press.
+fn asked_in_flight(lines: Str) -> List<Text> {
+  Peers.asked = []
+  worker = start_worker("{tiny} --columns 2 --rows 2 --downloads 6")
+  _ = answer_to(worker, numbered_row(0, "hung", 50) + "row 1 a\n", 50ms)
+  for _ in 0..10 { _ = answer_to(worker, "right\n{lines}", 50ms) }
+  wait(200ms)
+  _ = answer_to(worker, lines, 70ms)
+  asked = Peers.asked.sorted()
+  _ = finish_with(worker, "remove 0\n")
+  asked
+}
+
+// Row 3 is just below the screen. This returns as the second press brings a-7 into view.
+fn press_twice_above(row_3: Str) -> HostProcess {
+  worker = start_typical()
+  worker.type_text(
+    numbered_row(0, "a", 20) + numbered_row(1, "b", 20) + numbered_row(2, "c", 20) + row_3
+  )
+  wait(2s)
+  worker.type_text("right\n")
+  wait(500ms)
+  worker.type_text("right\n")
+  worker
+}
+
+// Shows three rows, the last of which has titles of this kind. Returns the lines that would put a
+// new row above them, from the top down.
+fn show_three_rows(worker: HostProcess, kind: Str) -> List<Text> {
+  worker.type_text(numbered_row(0, "a", 6) + numbered_row(1, "b", 6) + numbered_row(2, kind, 6))
+  wait(1s)
+  [
+    numbered_row(0, "new", 6),
+    numbered_row(1, "a", 6),
+    numbered_row(2, "b", 6),
+    numbered_row(3, kind, 6),
+  ]
+}
+
+fn expect_new_row_painted(worker: HostProcess) {
+  lines = commands(worker)
+  for column in 0..6 { expect lines.has("paint 0 {column} new-{column} small") }
+}
+
+// The viewer goes on while the screen pauses, which is often for longer than --timeout.
+fn play_through_pauses(worker: HostProcess, edit rng: random.Rng) {
+  for _ in 0..3 {
+    type_lines(worker, List.filled_by(rng.below(10), _ => random_line(edit rng)))
+    ScreenPause.set(true)
+    type_lines(worker, List.filled_by(rng.below(100), _ => random_line(edit rng)))
+    wait(1s * (1 + rng.below(20)))
+    ScreenPause.set(false)
+  }
 }
 
 test "a title in two rows is fetched once, small and then sharp" with scenarios {
@@ -96,9 +256,6 @@ test "the least budget follows the options" with scenarios {
   })
 }
 
-const mixed =
-  "--columns 4 --rows 5 --shape banner:1:2:160x45:1280x360 " + "--shape poster:8:2:40x60:160x240"
-
 test "the least budget takes in every shape, and the plain one" with scenarios {
   (options, least) = each((mixed, 6167552), ("--shape icon:12:3:8x8:16x16 --downloads 1", 1244288))
   with_tool(() => {
@@ -125,9 +282,6 @@ test "a bad shape or a repeated name is refused" with scenarios {
     expect result.exit_code == 2 and result.stdout == "" and result.stderr.contains("--shape")
   })
 }
-
-const empty_report = "report shown=0 late=0 blank_ms=0 longest_blank_ms=0 "
-  + "downloads=0 canceled=0 spared=0 failed=0 picture_bytes=0\n"
 
 test "a row can have a declared shape, and a line with any other is refused" with scenarios {
   with_tool(() => {
@@ -210,11 +364,6 @@ test "each report is written, beside lines that show nothing or are refused" wit
   })
 }
 
-fn count_in(report: Str, name: Str) -> Int {
-  (_, some(rest)) = report.cut_text(" {name}=") else panic("a report has every count")
-  rest.cut(' ').0.to_int() else panic("a count is a number")
-}
-
 test "a report leaves out the later lines of the same write" with scenarios {
   with_tool(() => {
     input = "report\nrow 0 a b c d e f g h\nreport\nright\nright\nreport\n"
@@ -223,58 +372,6 @@ test "a report leaves out the later lines of the same write" with scenarios {
     expect reports.map(report => count_in(report, "shown")) == [0, 6, 8, 8]
     expect result.stdout.starts_with(empty_report) and count_in(reports[1], "downloads") == 4
   })
-}
-
-// A line that has no pause after it is in the same write as the next.
-data TimedLine { text: Text, pause: Duration }
-
-fn random_line(edit rng: random.Rng) -> TimedLine {
-  text = match rng.below(8) {
-    0..=1 => "report"
-    2..=3 => "row {rng.below(2)} {List.filled_by(rng.below(8), _ => "t{rng.below(12)}").join(" ")}"
-    4 => ["remove 0", "focus 0 4"][rng.below(2)]
-    else => ["right", "left", "down", "up"][rng.below(4)]
-  }
-
-  TimedLine { text, pause: random_pause(edit rng) }
-}
-
-fn random_pause(edit rng: random.Rng) -> Duration {
-  if rng.below(4) == 0 { 1ms * rng.below(400) } else { 0ms }
-}
-
-fn type_lines(worker: HostProcess, lines: [TimedLine]) {
-  var write = ""
-  for line in lines {
-    write.add("{line.text}\n")
-    if line.pause == 0ms { continue }
-
-    worker.type_text(replace(edit write, ""))
-    wait(line.pause)
-  }
-
-  worker.type_text(write)
-}
-
-// The budget only has room for a few pictures, so that some are freed.
-fn output_for(lines: [TimedLine]) -> Text {
-  worker = start_worker("{tiny} --columns 2 --rows 1 --max-file 10 --budget 80 --timeout 1s")
-  type_lines(worker, lines)
-  worker.close_input()
-  expect worker.wait_for_exit(5s) is some(0 | 1)
-  worker.stdout()
-}
-
-fn check_picture_bytes(output: Str) {
-  var bytes = 0
-  for line in output.lines() {
-    match line.words().list() {
-      ["load", _, quality, ..] => bytes += if quality == "small" { 4 } else { 8 }
-      ["free", _, quality] => bytes -= if quality == "small" { 4 } else { 8 }
-      ["report", ..] => expect count_in(line, "picture_bytes") == bytes
-      else => {}
-    }
-  }
 }
 
 test "a report is what it would be if no line came after it" (seed: u64) with scenarios {
@@ -319,10 +416,6 @@ test "each report is within the last budget before it" (seed: u64) with scenario
       expect count_in(report, "picture_bytes") + work_bytes <= budgets[index]
     }
   })
-}
-
-fn wait_for_line(worker: HostProcess, line: Str) {
-  expect becomes_true(1s, () => worker.stdout().lines().has(line))
 }
 
 // The budget only has room for one small picture.
@@ -377,34 +470,6 @@ test "a slow row that was left doesn't hold up the view after a turn" with scena
     wait(100ms + 200ms)
     expect worker.stdout().lines().has(paint)
   })
-}
-
-// Rule 7 only applies to a helper that has answered.
-fn get_first_answer(worker: HostProcess) {
-  worker.type_text("row 0 first\n")
-  expect becomes_true(5s, () => worker.stdout().contains("paint 0 0 first sharp"))
-}
-
-// Lays out one row, and jumps to its title 200 after a pause. Returns how long it then takes until
-// a visible tile is painted.
-fn time_to_paint_after_jump(options: Str, helper: Helper, pause: Duration) -> Duration {
-  worker = start_worker("{tiny} {options}", helper)
-  get_first_answer(worker)
-  worker.type_text(numbered_row(0, "t", 300))
-  if pause > 0ms { wait(pause) }
-
-  worker.type_text("focus 0 200\n")
-  jumped = Clock.monotonic()
-  while not worker.stdout().contains("paint 0 20") and Clock.monotonic() - jumped < 20s {
-    wait(5ms)
-  }
-
-  time = Clock.monotonic() - jumped
-
-  worker.close_input()
-  expect worker.wait_for_exit(1m) == 0 and worker.stderr() == ""
-  expect lines_of(worker.stdout(), "paint 0 20").size == 12
-  time
 }
 
 test "files that were left waiting for a slow helper don't hold up the view" with scenarios {
@@ -559,27 +624,6 @@ test "a viewer who flies past 300 titles sees no blank tile after the first scre
   })
 }
 
-// Presses a button again and again, beginning now.
-fn hold(worker: HostProcess, button: Str, time: Duration, repeat: Duration = 50ms) {
-  for _ in 0..time / repeat {
-    worker.type_text("{button}\n")
-    wait(repeat)
-  }
-}
-
-// The small paints that fill the two rows below this one, in reading order.
-fn paints_below(row: Int) -> List<Text> {
-  [row + 1, row + 2].flat_map(below => {
-    List.filled_by(6, column => "paint {below} {column} t{below}-{column} small")
-  })
-}
-
-fn painted_below(worker: HostProcess, row: Int) -> List<Text> {
-  lines_of(worker.stdout(), "paint").filter(line => {
-    line.starts_with("paint {row + 1} ") or line.starts_with("paint {row + 2} ")
-  })
-}
-
 test "the rows that stand still are painted while the first one flies by" with scenarios {
   (delay_ms, limit) = each((300, 1500ms), (150, 900ms))
   with_tool(() => {
@@ -724,31 +768,6 @@ test "a helper's first file is all that holds up the view, and a signal still st
   })
 }
 
-// Most of these decode as usual, and the rest try each thing that the fake helper can do.
-fn random_row(edit rng: random.Rng, row: Int) -> Text {
-  kinds = ["heavy", "stuck", "partial", "quit", "babble", "final", "twice", "broken"]
-  titles = List.filled_by(30, column => {
-    kind = kinds.get(rng.below(3 * kinds.size)) else "plain"
-    if kind == "broken" { "broken" } else { "{kind}-{row}-{column}" }
-  })
-
-  row_line(row, titles)
-}
-
-fn play_random_viewer(worker: HostProcess, edit rng: random.Rng) {
-  for row in 0..4 { worker.type_text(random_row(edit rng, row)) }
-  for _ in 0..8 {
-    row = rng.below(4)
-    match rng.below(6) {
-      0 => worker.type_text("focus {row} {rng.below(30)}\n")
-      1 => worker.type_text(random_row(edit rng, row))
-      else => hold(worker, ["right", "left", "down", "up"][row], 50ms * (1 + rng.below(15)))
-    }
-
-    wait(1ms * (1 + rng.below(700)))
-  }
-}
-
 test "each helper gives a first answer, unless it breaks or runs out of time" (seed: u64)
     with scenarios {
   var rng = random.new(seed)
@@ -793,25 +812,6 @@ test "a download that's nearly done is finished after the viewer has left" with 
       expect becomes_true(1s, () => worker.stdout().contains(" canceled=0 spared=1 "))
     },
   )
-}
-
-// Returns the lines without the loads' pixels, which can take megabytes.
-fn commands(worker: HostProcess) -> List<Text> {
-  worker.stdout().lines().map(line => {
-    if line.starts_with("load ") { copy line.cut_last(' ').0 } else { copy line }
-  })
-}
-
-// Sends the last lines, and returns the final report.
-fn finish_with(worker: HostProcess, input: Str, time_limit: Duration = 5s) -> Text {
-  worker.type_text(input)
-  worker.close_input()
-  expect worker.wait_for_exit(time_limit) == 0
-  last_report(worker)
-}
-
-fn last_report(worker: HostProcess) -> Text {
-  lines_of(worker.stdout(), "report").last() else panic("there's a report at the end")
 }
 
 test "a mixed page gets sharp, and scrolls by its rows' heights" with scenarios {
@@ -868,8 +868,6 @@ test "a sharp banner that can't fit isn't fetched, and doesn't hold up a poster"
   })
 }
 
-const alien_in_three_shapes = "row 0:banner alien\nrow 1:poster alien\nrow 2 alien\n"
-
 test "one download serves all of a title's shapes" with scenarios {
   more = each("", "--downloads 1")
   with_tool(() => {
@@ -895,12 +893,6 @@ test "a file that's missing fails once for all of its shapes" with scenarios {
     report = finish_with(worker, alien_in_three_shapes.replace("alien", "missing"))
     expect report.contains(" downloads=1 canceled=0 spared=0 failed=1 ")
   })
-}
-
-// A typical helper, which does this with every small banner.
-fn helper_for_banners(behavior: Behavior) -> Helper {
-  small_banner = Dimensions { width: 160, height: 45 }
-  Helper { ..typical_helper, by_size: Map.of_pairs([(small_banner, behavior)]) }
 }
 
 test "a failed decoding only fails its own shape's picture" with scenarios {
@@ -955,17 +947,6 @@ test "a budget line has no answer, and a bad one is refused" with scenarios {
   })
 }
 
-// Sends the input in one write, and returns the lines that come in that time. Of a report's counts,
-// only the last is kept.
-fn answer_to(worker: HostProcess, input: Str, time: Duration = 200ms) -> List<Text> {
-  earlier = commands(worker).size
-  worker.type_text(input)
-  wait(time)
-  commands(worker)[earlier..].map(line => {
-    if line.starts_with("report ") { "report {count_in(line, "picture_bytes")}" } else { line }
-  })
-}
-
 test "a higher budget fetches what had no room, without a press" with scenarios {
   with_tool(() => {
     worker = start_typical("--budget 2820000")
@@ -979,17 +960,6 @@ test "a higher budget fetches what had no room, without a press" with scenarios 
     report = finish_with(worker, "")
     expect count_in(report, "shown") == 3 and count_in(report, "picture_bytes") == 734400
   })
-}
-
-// Both are sharp, and together they need a budget of 3,047,552.
-fn showing_b_after_a() -> HostProcess {
-  worker = start_typical("--columns 1 --rows 1")
-  for title in ["a", "b"] {
-    worker.type_text("row 0 {title}\n")
-    wait_for_line(worker, "paint 0 0 {title} sharp")
-  }
-
-  worker
 }
 
 test "a lower budget frees its pictures between the reports around it" with scenarios {
@@ -1060,54 +1030,11 @@ test "sharp pictures on their way that no longer fit aren't loaded" with scenari
   })
 }
 
-// Holds `right` and lets go, with these lines after each press and while the viewer comes to rest.
-// Returns the files that were asked for by 320 ms after the last press.
-fn asked_in_flight(lines: Str) -> List<Text> {
-  Peers.asked = []
-  worker = start_worker("{tiny} --columns 2 --rows 2 --downloads 6")
-  _ = answer_to(worker, numbered_row(0, "hung", 50) + "row 1 a\n", 50ms)
-  for _ in 0..10 { _ = answer_to(worker, "right\n{lines}", 50ms) }
-  wait(200ms)
-  _ = answer_to(worker, lines, 70ms)
-  asked = Peers.asked.sorted()
-  _ = finish_with(worker, "remove 0\n")
-  asked
-}
-
 test "a budget line neither ends a held button nor delays sharp pictures" with scenarios {
   with_tool(() => {
     usual = asked_in_flight("")
     expect usual.has("a sharp") and asked_in_flight("budget 8000000\n") == usual
   })
-}
-
-// `shape` is a declared shape's name, or nothing for a plain row.
-fn row_line(row: Int, titles: [Text], shape: Str = "") -> Text {
-  suffix = if shape.is_empty() { "" } else { ":{shape}" }
-  "row {row}{suffix} {titles.join(" ")}\n"
-}
-
-// The titles are NAME-0, NAME-1 and so on.
-fn numbered_row(row: Int, name: Str, count: Size, shape: Str = "") -> Text {
-  row_line(row, List.filled_by(count, column => "{name}-{column}"), shape)
-}
-
-// Returns a line for each row. Each title is named after its tile, as tROW-COLUMN.
-fn grid(rows: Size, columns: Size) -> List<Text> {
-  List.filled_by(rows, row => numbered_row(row, "t{row}", columns))
-}
-
-// Row 3 is just below the screen. This returns as the second press brings a-7 into view.
-fn press_twice_above(row_3: Str) -> HostProcess {
-  worker = start_typical()
-  worker.type_text(
-    numbered_row(0, "a", 20) + numbered_row(1, "b", 20) + numbered_row(2, "c", 20) + row_3
-  )
-  wait(2s)
-  worker.type_text("right\n")
-  wait(500ms)
-  worker.type_text("right\n")
-  worker
 }
 
 test "a row that's only predicted gives its downloads to a blank tile" with scenarios {
@@ -1138,24 +1065,6 @@ test "a predicted title that gave way hasn't failed, and is fetched again" with 
 
     expect count_in(finish_with(worker, ""), "failed") == 0
   })
-}
-
-// Shows three rows, the last of which has titles of this kind. Returns the lines that would put a
-// new row above them, from the top down.
-fn show_three_rows(worker: HostProcess, kind: Str) -> List<Text> {
-  worker.type_text(numbered_row(0, "a", 6) + numbered_row(1, "b", 6) + numbered_row(2, kind, 6))
-  wait(1s)
-  [
-    numbered_row(0, "new", 6),
-    numbered_row(1, "a", 6),
-    numbered_row(2, "b", 6),
-    numbered_row(3, kind, 6),
-  ]
-}
-
-fn expect_new_row_painted(worker: HostProcess) {
-  lines = commands(worker)
-  for column in 0..6 { expect lines.has("paint 0 {column} new-{column} small") }
 }
 
 test "a row that was pushed off the screen doesn't hold up the one added at the top"
@@ -1213,16 +1122,6 @@ test "giving way costs a viewer who browses by single presses little blank time"
   })
 }
 
-fn with_pausing_screen(scene: fn(HostProcess)) {
-  scenarios.run(
-    () => with Stdout = ScreenPipe {} { main() },
-    autostart: false,
-    other_programs: helper_program,
-    beside: serve_dripping,
-    () => scene(start_worker("{tiny} --max-file 100", typical_helper, piecewise_url)),
-  )
-}
-
 test "a download that comes in many pieces doesn't fail while the screen pauses" with scenarios {
   with_pausing_screen(worker => {
     worker.type_text("row 0 a b c\n")
@@ -1248,17 +1147,6 @@ test "a download behind many lines only fails in a pause if it's really too late
     ScreenPause.set(false)
     expect worker.wait_for_exit(15s) == 0 and worker.stdout().ends_with(" {counts}\n")
   })
-}
-
-// The viewer goes on while the screen pauses, which is often for longer than --timeout.
-fn play_through_pauses(worker: HostProcess, edit rng: random.Rng) {
-  for _ in 0..3 {
-    type_lines(worker, List.filled_by(rng.below(10), _ => random_line(edit rng)))
-    ScreenPause.set(true)
-    type_lines(worker, List.filled_by(rng.below(100), _ => random_line(edit rng)))
-    wait(1s * (1 + rng.below(20)))
-    ScreenPause.set(false)
-  }
 }
 
 test "no picture fails for a pause, whenever it comes and however long it is" (seed: u64)
