@@ -1,4 +1,5 @@
-// These tests run the real main on a simulated machine, with a fake server and a fake helper.
+// Runs the real main on a simulated machine, with the fakes in harness/. This file starts it, and
+// tests how it begins and ends. Each other topic has a file in scenes/.
 import random
 import sim
 import server/scenarios {
@@ -9,32 +10,30 @@ import ./harness/fake_helper { Behavior, Helper, HelperLog, Helpers, helper_prog
 import ./harness/fake_screen { Pause, ScreenPause, ScreenPipe }
 import ./harness/fake_servers { ArtServer, piecewise_url, serve_dripping, serve_in_two_parts }
 import ./harness/output {
-  check_picture_bytes, commands, count_in, empty_report, last_report, lines_of, wait_for_line,
+  check_picture_bytes, commands, count_in, last_report, lines_of, wait_for_line,
 }
 import ./harness/viewer {
   TimedLine, answer_to, finish_with, get_first_answer, grid, hold, numbered_row, random_line,
   random_pause, row_line, type_lines,
 }
 
-with Peers = ArtServer {}
-with Helpers = HelperLog {}
-with ScreenPause = Pause {}
+with Peers = ArtServer {}, Helpers = HelperLog {}, ScreenPause = Pause {}
 
 // With these, a small picture takes 4 bytes and a sharp one 8, so a `load` line is short.
-const tiny = "--small 1x1 --sharp 2x1"
+pub const tiny = "--small 1x1 --sharp 2x1"
 
-const mixed =
+pub const mixed =
   "--columns 4 --rows 5 --shape banner:1:2:160x45:1280x360 " + "--shape poster:8:2:40x60:160x240"
 
-const typical_helper = Helper { per_picture: 10ms }
+pub const typical_helper = Helper { per_picture: 10ms }
 
-fn slow_helper(per_picture: Duration) -> Helper { Helper { start_up: 80ms, per_picture } }
+pub fn slow_helper(per_picture: Duration) -> Helper { Helper { start_up: 80ms, per_picture } }
 
-fn with_tool(scene: fn()) {
+pub fn with_tool(scene: fn()) {
   scenarios.run(main, autostart: false, other_programs: helper_program, scene)
 }
 
-fn with_pausing_screen(scene: fn(HostProcess)) {
+pub fn with_pausing_screen(scene: fn(HostProcess)) {
   scenarios.run(
     () => with Stdout = ScreenPipe {} { main() },
     autostart: false,
@@ -49,29 +48,20 @@ fn command_line(options: Str, server: Str? = none) -> Text {
   "--server {server else peer_address("art")} --decoder helper {options}"
 }
 
-fn run_worker(options: Str, input: Str = "", helper: Helper = Helper {}) -> CommandResult {
+pub fn run_worker(options: Str, input: Str = "", helper: Helper = Helper {}) -> CommandResult {
   Helpers.set_up(helper)
   run_command(command_line(options), input: input)
 }
 
-fn start_worker(options: Str, helper: Helper = Helper {}, server: Str? = none) -> HostProcess {
+pub fn start_worker(options: Str, helper: Helper = Helper {}, server: Str? = none) -> HostProcess {
   Helpers.set_up(helper)
   start_command(command_line(options, server))
 }
 
 // The same, with a server that answers in 60 ms.
-fn start_typical(options: Str = "", helper: Helper = typical_helper) -> HostProcess {
+pub fn start_typical(options: Str = "", helper: Helper = typical_helper) -> HostProcess {
   Peers.delay_ms = 60
   start_worker(options, helper)
-}
-
-// The budget only has room for a few pictures, so that some are freed.
-fn output_for(lines: [TimedLine]) -> Text {
-  worker = start_worker("{tiny} --columns 2 --rows 1 --max-file 10 --budget 80 --timeout 1s")
-  type_lines(worker, lines)
-  worker.close_input()
-  expect worker.wait_for_exit(5s) is some(0 | 1)
-  worker.stdout()
 }
 
 // Lays out one row, and jumps to its title 200 after a pause. Returns how long it then takes until
@@ -142,31 +132,6 @@ fn helper_for_banners(behavior: Behavior) -> Helper {
   Helper { ..typical_helper, by_size: Map.of_pairs([(small_banner, behavior)]) }
 }
 
-// Both are sharp, and together they need a budget of 3,047,552.
-fn showing_b_after_a() -> HostProcess {
-  worker = start_typical("--columns 1 --rows 1")
-  for title in ["a", "b"] {
-    worker.type_text("row 0 {title}\n")
-    wait_for_line(worker, "paint 0 0 {title} sharp")
-  }
-
-  worker
-}
-
-// Holds `right` and lets go, with these lines after each press and while the viewer comes to rest.
-// Returns the files that were asked for by 320 ms after the last press.
-fn asked_in_flight(lines: Str) -> List<Text> {
-  Peers.asked = []
-  worker = start_worker("{tiny} --columns 2 --rows 2 --downloads 6")
-  _ = answer_to(worker, numbered_row(0, "hung", 50) + "row 1 a\n", 50ms)
-  for _ in 0..10 { _ = answer_to(worker, "right\n{lines}", 50ms) }
-  wait(200ms)
-  _ = answer_to(worker, lines, 70ms)
-  asked = Peers.asked.sorted()
-  _ = finish_with(worker, "remove 0\n")
-  asked
-}
-
 // Row 3 is just below the screen. This returns as the second press brings a-7 into view.
 fn press_twice_above(row_3: Str) -> HostProcess {
   worker = start_typical()
@@ -223,198 +188,6 @@ test "a title in two rows is fetched once, small and then sharp" with scenarios 
       report shown=2 late=2 blank_ms=
       """)
     expect Peers.asked == ["alien small", "alien sharp"]
-  })
-}
-
-test "a refused line or a bad picture is reported, and the rest goes on" with scenarios {
-  with_tool(() => {
-    result = run_worker(tiny, "jump\nrow 5 x\nrow 0 missing broken alien\n")
-    expect result.exit_code == 1
-    expect result.stderr.contains("line 1: expected row")
-    expect result.stderr.contains("line 2: a new row has to come right after the last one")
-    expect result.stderr.contains("no small picture for missing")
-    expect result.stderr.contains("no small picture for broken: the decoder can't read it")
-    expect lines_of(result.stdout, "paint") == ["paint 0 2 alien small", "paint 0 2 alien sharp"]
-    expect result.stdout.contains(" failed=2 ")
-  })
-}
-
-test "a bad option is refused" with scenarios {
-  with_tool(() => {
-    stderr = "artwork: with these options, --budget has to be at least 2097240\n"
-    expect run_worker("{tiny} --budget 2097239") == CommandResult { exit_code: 2, stderr }
-    expect run_command("--server art --decoder helper").exit_code == 2
-    expect run_command("--server http://art --decoder helper --small 0x9").exit_code == 2
-  })
-}
-
-test "the least budget follows the options" with scenarios {
-  with_tool(() => {
-    result = run_command("--server http://art --decoder helper --downloads 1 --budget 1244287")
-    stderr = "artwork: with these options, --budget has to be at least 1244288\n"
-    expect result == CommandResult { exit_code: 2, stderr }
-  })
-}
-
-test "the least budget takes in every shape, and the plain one" with scenarios {
-  (options, least) = each((mixed, 6167552), ("--shape icon:12:3:8x8:16x16 --downloads 1", 1244288))
-  with_tool(() => {
-    stderr = "artwork: with these options, --budget has to be at least {least}\n"
-    expect run_worker("{options} --budget {least - 1}") == CommandResult { exit_code: 2, stderr }
-    expect run_worker("{options} --budget {least}") == CommandResult { stdout: empty_report }
-  })
-}
-
-test "a bad shape or a repeated name is refused" with scenarios {
-  options = each(
-    "--shape banner:1:4:160x45:1280x360",
-    "{mixed} --shape poster:6:1:40x60:160x240",
-    "--shape poster:0:2:40x60:160x240",
-    "--shape poster:8:0:40x60:160x240",
-    "--shape Poster:8:2:40x60:160x240",
-    "--shape :8:2:40x60:160x240",
-    "--shape poster:8:2:40x0:160x240",
-    "--shape poster:8:2:40x60",
-    "--shape poster:8:2:40x60:160x240:",
-  )
-  with_tool(() => {
-    result = run_worker(options)
-    expect result.exit_code == 2 and result.stdout == "" and result.stderr.contains("--shape")
-  })
-}
-
-test "a row can have a declared shape, and a line with any other is refused" with scenarios {
-  with_tool(() => {
-    input = "row 0:banner\nrow 1:poster\nrow 2\nrow 0:poster\nrow 1\ndown\nremove 0\nreport\n"
-    expect run_worker("{mixed} --budget 6167552", input)
-      == CommandResult { stdout: empty_report.repeat(2) }
-    expect run_worker("--shape banner:1:4:160x45:1280x360 --rows 4", "row 0:banner\n")
-      == CommandResult { stdout: empty_report }
-
-    refused = run_worker(mixed, "row 0:square alien\nrow 0: alien\nreport\n")
-    expect refused.exit_code == 1 and refused.stdout == empty_report.repeat(2)
-    expect refused.stderr.count("shape") == 2
-  })
-}
-
-test "a shape can have up to 65,535 columns" with scenarios {
-  with_tool(() => {
-    stderr = "artwork: with these options, --budget has to be at least 3344372\n"
-    expect run_worker("--shape wide:65535:1:1x1:1x1 --budget 3344371")
-      == CommandResult { exit_code: 2, stderr }
-
-    result = run_worker("--shape wide:65536:1:1x1:1x1")
-    expect result.exit_code == 2 and result.stdout == "" and result.stderr.contains("--shape")
-  })
-}
-
-test "a timeout of 0, or a server that isn't a URL, is refused by its option's name"
-    with scenarios {
-  (options, name) =
-    each(("--server http://art --timeout 0s", "--timeout"), ("--server art", "--server"))
-  with_tool(() => {
-    result = run_command("{options} --decoder helper")
-    expect result.exit_code == 2 and result.stdout == "" and result.stderr.contains(name)
-  })
-}
-
-test "blank lines, spare spaces and CR LF are accepted" with scenarios {
-  with_tool(() => {
-    expect run_worker("", "focus 0 0\r\n\r\n   \n  row   0 \r\nreport\r\n")
-      == CommandResult { stdout: empty_report.repeat(2) }
-  })
-}
-
-test "a refused line is logged with its reason, and a number that counts blank lines"
-    with scenarios {
-  (input, reports, error) =
-    each(("\n\nsideways\nreport\n", 2, "line 3"), ("row 0\nremove -1\nremove 0\n", 1, "number"))
-  with_tool(() => {
-    result = run_worker("", input)
-    expect result.stdout == empty_report.repeat(reports)
-    expect result.exit_code == 1 and result.stderr.contains(error)
-  })
-}
-
-test "a button that's held over no titles fetches nothing" with scenarios {
-  with_tool(() => {
-    expect run_worker(tiny, "right\nright\nright\n") == CommandResult { stdout: empty_report }
-
-    input = "row 0\nrow 1\nrow 2\nright\nright\ndown\nleft\nleft\nreport\n"
-    expect run_worker(tiny, input) == CommandResult { stdout: empty_report.repeat(2) }
-
-    refused = run_worker(tiny, "row 0\nrow 1\nright\nfocus 1 1\nright\n")
-    expect refused.exit_code == 1
-      and refused.stdout == empty_report
-      and refused.stderr.contains("tile")
-  })
-}
-
-test "each report is written, beside lines that show nothing or are refused" with scenarios {
-  (input, reports, exit_code, error) = each(
-    ("report\nrow 0\nreport\nreport\nremove 0\nreport\n", 5, 0, ""),
-    ("report\nreport now\nreport", 3, 1, "expected"),
-    ("report\nrow 1 alien\nreport\n", 3, 1, "row"),
-    ("row 0\nrow 1\ndown\nright\nright\n", 1, 0, ""),
-  )
-  with_tool(() => {
-    result = run_worker("{tiny} --timeout 1h", input)
-    expect result.stdout == empty_report.repeat(reports)
-    expect result.exit_code == exit_code and result.stderr.contains(error)
-  })
-}
-
-test "a report leaves out the later lines of the same write" with scenarios {
-  with_tool(() => {
-    input = "report\nrow 0 a b c d e f g h\nreport\nright\nright\nreport\n"
-    result = run_worker(tiny, input)
-    reports = lines_of(result.stdout, "report")
-    expect reports.map(report => count_in(report, "shown")) == [0, 6, 8, 8]
-    expect result.stdout.starts_with(empty_report) and count_in(reports[1], "downloads") == 4
-  })
-}
-
-test "a report is what it would be if no line came after it" (seed: u64) with scenarios {
-  var rng = random.new(seed)
-  before = List.filled_by(rng.below(30), _ => random_line(edit rng))
-  after = List.filled_by(rng.below(30), _ => random_line(edit rng))
-  asked = before + [TimedLine { text: "report", pause: 0ms }]
-  with_tool(() => {
-    index = before.count(line => line.text == "report")
-    at_end = lines_of(output_for(before), "report")[index]
-    output = output_for(asked + after)
-    expect count_in(lines_of(output, "report")[index], "shown") == count_in(at_end, "shown")
-    check_picture_bytes(output)
-
-    // An answer takes a few ms more or less in each run. Without any, two runs count the same.
-    Peers.delay_ms = 3_600_000
-    alone = lines_of(output_for(asked), "report")[index]
-    expect lines_of(output_for(asked + after), "report")[index] == alone
-  })
-}
-
-test "each report is within the last budget before it" (seed: u64) with scenarios {
-  work_bytes = 4 * 10 + 2 * 8
-  var rng = random.new(seed), lines = List<TimedLine>(), budget = 80, budgets = List<Int>()
-  for _ in 0..60 {
-    line = random_line(edit rng)
-    lines.push(line)
-    if line.text == "report" { budgets.push(budget) }
-    if rng.below(5) == 0 {
-      budget = work_bytes + 8 + rng.below(30)
-      lines.push(TimedLine { ..random_line(edit rng), text: "budget {budget}" })
-    }
-  }
-
-  budgets.push(budget)
-  with_tool(() => {
-    output = output_for(lines)
-    check_picture_bytes(output)
-    reports = lines_of(output, "report")
-    expect reports.size == budgets.size
-    for index, report in reports {
-      expect count_in(report, "picture_bytes") + work_bytes <= budgets[index]
-    }
   })
 }
 
@@ -922,118 +695,6 @@ test "a banner that hangs makes way for its title's other shape, which keeps the
     expect commands(worker).has("paint 0 0 alien small")
     expect finish_with(worker, "").contains(" canceled=0 spared=0 failed=0 ")
     expect Peers.asked.count(file => file == "alien small") == 1
-  })
-}
-
-test "a budget line has no answer, and a bad one is refused" with scenarios {
-  mixed_input = "row 0:banner\nrow 1:poster\nbudget 7000000\ndown\nreport\n"
-    + "budget 16777216\nremove 0\nreport\n"
-  larger_small = "--max-file 1000 --small 4x4 --sharp 2x2 --columns 2 --rows 1"
-  (options, input, reports, exit_code, error) = each(
-    ("", "budget 8000000\nreport\nbudget 8000000\nbudget 64000000", 2, 0, ""),
-    (mixed, mixed_input, 3, 0, ""),
-    ("", "budget 8000000\nbudget\nreport\n", 2, 1, "line 2"),
-    ("", "budget 8000000\nreport\nbudget 8MB\n", 2, 1, "line 3"),
-    ("", "budget 9000000\nbudget 8000000 now\n", 1, 1, "line 2"),
-    ("", "budget 9000000\nbudget 99999999999999999999\nreport\n", 2, 1, "line 2"),
-    (mixed, "budget 6167552\nbudget 72057594037927936\n", 1, 0, ""),
-    (mixed, "budget 6167551\nbudget 6167552\n", 1, 1, "line 1"),
-    (larger_small, "budget 04256\nreport\nbudget 4255\n", 2, 1, "4256"),
-  )
-  with_tool(() => {
-    result = run_worker(options, input)
-    expect result.stdout == empty_report.repeat(reports)
-    expect result.exit_code == exit_code and result.stderr.contains(error)
-  })
-}
-
-test "a higher budget fetches what had no room, without a press" with scenarios {
-  with_tool(() => {
-    worker = start_typical("--budget 2820000")
-    _ = answer_to(worker, "row 0 a b c\n", 1s)
-    expect answer_to(worker, "report\n") == ["report 43200"]
-
-    lines = answer_to(worker, "budget 16777216\n", 1s)
-    expect lines.filter(line => not line.starts_with("load ")).sorted()
-      == ["paint 0 0 a sharp", "paint 0 1 b sharp", "paint 0 2 c sharp"]
-
-    report = finish_with(worker, "")
-    expect count_in(report, "shown") == 3 and count_in(report, "picture_bytes") == 734400
-  })
-}
-
-test "a lower budget frees its pictures between the reports around it" with scenarios {
-  later = each("", "budget 16777216\n")
-  with_tool(() => {
-    expect answer_to(showing_b_after_a(), "report\nbudget 2802752\nreport\n{later}")
-      == ["report 489600", "free a sharp", "free a small", "report 244800"]
-  })
-}
-
-test "a lower budget at the end of the input frees before the last report" with scenarios {
-  with_tool(() => {
-    worker = showing_b_after_a()
-    report = finish_with(worker, "budget 2572352")
-    expect commands(worker).last_items(5)
-      == ["paint 0 0 b small", "free a sharp", "free a small", "free b sharp", report]
-    expect count_in(report, "picture_bytes") == 14400
-  })
-}
-
-test "a budget that just fits frees nothing, and a byte less frees one picture" with scenarios {
-  with_tool(() => {
-    worker = showing_b_after_a()
-    expect answer_to(worker, "budget 3047552\nreport\n") == ["report 489600"]
-    expect answer_to(worker, "budget 3047551\n") == ["free a sharp"]
-    expect answer_to(worker, "report\n") == ["report 259200"]
-  })
-}
-
-test "of the budgets in one write, only the last frees anything" with scenarios {
-  with_tool(() => {
-    expect answer_to(showing_b_after_a(), "budget 2572352\nbudget 3047551\n") == ["free a sharp"]
-  })
-}
-
-test "a budget that could leave a tile blank is refused, and changes nothing" with scenarios {
-  with_tool(() => {
-    worker = showing_b_after_a()
-    expect answer_to(worker, "budget 2572351\nreport\n") == ["report 489600"]
-    expect worker.stderr()
-      .contains("line 3: with these options, the budget has to be at least 2572352")
-    expect answer_to(worker, "budget 3047551\nbudget 0\n") == ["free a sharp"]
-    worker.close_input()
-    expect worker.wait_for_exit(1s) == 1
-  })
-}
-
-test "a lower budget frees a sharp banner, and stops there" with scenarios {
-  with_tool(() => {
-    worker = start_typical(mixed)
-    worker.type_text("row 0:banner alien\n")
-    wait_for_line(worker, "paint 0 0 alien sharp:banner")
-    worker.type_text("row 0:poster brazil\n")
-    wait_for_line(worker, "paint 0 0 brazil sharp:poster")
-    expect answer_to(worker, "budget 6200000\nreport\n")
-      == ["free alien sharp:banner", "report 192000"]
-  })
-}
-
-test "sharp pictures on their way that no longer fit aren't loaded" with scenarios {
-  with_tool(() => {
-    Peers.sharp_delay_ms = 1000
-    worker = start_typical()
-    _ = answer_to(worker, "row 0 a b c\n", 500ms)
-    expect answer_to(worker, "budget 2820000\n", 3s) == []
-    expect finish_with(worker, "")
-      .ends_with(" downloads=5 canceled=0 spared=0 failed=0 picture_bytes=43200")
-  })
-}
-
-test "a budget line neither ends a held button nor delays sharp pictures" with scenarios {
-  with_tool(() => {
-    usual = asked_in_flight("")
-    expect usual.has("a sharp") and asked_in_flight("budget 8000000\n") == usual
   })
 }
 
