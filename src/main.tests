@@ -3,8 +3,7 @@
 import random
 import sim
 import server/scenarios {
-  CommandResult, HostProcess, Peers, becomes_true, peer_address, run_command, set_peer,
-  start_command, wait,
+  CommandResult, HostProcess, Peers, peer_address, run_command, set_peer, start_command, wait,
 }
 import ./harness/fake_helper { Behavior, Helper, HelperLog, Helpers, helper_program }
 import ./harness/fake_screen { Pause, ScreenPause, ScreenPipe }
@@ -31,6 +30,16 @@ pub fn slow_helper(per_picture: Duration) -> Helper { Helper { start_up: 80ms, p
 
 pub fn with_tool(scene: fn()) {
   scenarios.run(main, autostart: false, other_programs: helper_program, scene)
+}
+
+pub fn with_two_part_server(scene: fn()) {
+  scenarios.run(
+    main,
+    autostart: false,
+    other_programs: helper_program,
+    beside: () => serve_in_two_parts() catch e { panic("the server broke: {e}") },
+    scene,
+  )
 }
 
 pub fn with_pausing_screen(scene: fn(HostProcess)) {
@@ -64,41 +73,6 @@ pub fn start_typical(options: Str = "", helper: Helper = typical_helper) -> Host
   start_worker(options, helper)
 }
 
-// Lays out one row, and jumps to its title 200 after a pause. Returns how long it then takes until
-// a visible tile is painted.
-fn time_to_paint_after_jump(options: Str, helper: Helper, pause: Duration) -> Duration {
-  worker = start_worker("{tiny} {options}", helper)
-  get_first_answer(worker)
-  worker.type_text(numbered_row(0, "t", 300))
-  if pause > 0ms { wait(pause) }
-
-  worker.type_text("focus 0 200\n")
-  jumped = Clock.monotonic()
-  while not worker.stdout().contains("paint 0 20") and Clock.monotonic() - jumped < 20s {
-    wait(5ms)
-  }
-
-  time = Clock.monotonic() - jumped
-
-  worker.close_input()
-  expect worker.wait_for_exit(1m) == 0 and worker.stderr() == ""
-  expect lines_of(worker.stdout(), "paint 0 20").size == 12
-  time
-}
-
-// The small paints that fill the two rows below this one, in reading order.
-fn paints_below(row: Int) -> List<Text> {
-  [row + 1, row + 2].flat_map(below => {
-    List.filled_by(6, column => "paint {below} {column} t{below}-{column} small")
-  })
-}
-
-fn painted_below(worker: HostProcess, row: Int) -> List<Text> {
-  lines_of(worker.stdout(), "paint").filter(line => {
-    line.starts_with("paint {row + 1} ") or line.starts_with("paint {row + 2} ")
-  })
-}
-
 // Most of these decode as usual, and the rest try each thing that the fake helper can do.
 fn random_row(edit rng: random.Rng, row: Int) -> Text {
   kinds = ["heavy", "stuck", "partial", "quit", "babble", "final", "twice", "broken"]
@@ -130,37 +104,6 @@ const alien_in_three_shapes = "row 0:banner alien\nrow 1:poster alien\nrow 2 ali
 fn helper_for_banners(behavior: Behavior) -> Helper {
   small_banner = Dimensions { width: 160, height: 45 }
   Helper { ..typical_helper, by_size: Map.of_pairs([(small_banner, behavior)]) }
-}
-
-// Row 3 is just below the screen. This returns as the second press brings a-7 into view.
-fn press_twice_above(row_3: Str) -> HostProcess {
-  worker = start_typical()
-  worker.type_text(
-    numbered_row(0, "a", 20) + numbered_row(1, "b", 20) + numbered_row(2, "c", 20) + row_3
-  )
-  wait(2s)
-  worker.type_text("right\n")
-  wait(500ms)
-  worker.type_text("right\n")
-  worker
-}
-
-// Shows three rows, the last of which has titles of this kind. Returns the lines that would put a
-// new row above them, from the top down.
-fn show_three_rows(worker: HostProcess, kind: Str) -> List<Text> {
-  worker.type_text(numbered_row(0, "a", 6) + numbered_row(1, "b", 6) + numbered_row(2, kind, 6))
-  wait(1s)
-  [
-    numbered_row(0, "new", 6),
-    numbered_row(1, "a", 6),
-    numbered_row(2, "b", 6),
-    numbered_row(3, kind, 6),
-  ]
-}
-
-fn expect_new_row_painted(worker: HostProcess) {
-  lines = commands(worker)
-  for column in 0..6 { expect lines.has("paint 0 {column} new-{column} small") }
 }
 
 // The viewer goes on while the screen pauses, which is often for longer than --timeout.
@@ -207,86 +150,6 @@ test "a tile that gets another title is cleared before its picture is freed" wit
       "load b small 1 1 YmJiYg==",
       "paint 0 0 b small",
     ]
-  })
-}
-
-test "slow downloads give up their lanes when the viewer leaves" with scenarios {
-  with_tool(() => {
-    worker = start_worker("{tiny} --columns 2 --rows 1 --downloads 2")
-    worker.type_text("row 0 slow1 slow2 c d e f g h\n")
-    wait(200ms)
-    worker.type_text("focus 0 6\n")
-    wait_for_line(worker, "paint 0 7 h sharp")
-
-    worker.close_input()
-    expect worker.wait_for_exit(1s) == 0
-    expect worker.stdout().contains(" canceled=2 spared=0 failed=0 ") and worker.stderr() == ""
-    expect not worker.stdout().contains("slow")
-  })
-}
-
-// With pauses, that row's downloads are canceled at first, and started again at rest.
-test "a slow row that was left doesn't hold up the view after a turn" with scenarios {
-  (has_pauses, paint) = each((false, "paint 1 2 f small"), (true, "paint 1 3 g small"))
-  with_tool(() => {
-    worker = start_worker("{tiny} --columns 2 --rows 1 --downloads 2")
-    worker.type_text("row 0 slow1 slow2\nrow 1 d e f g h\n")
-    wait(200ms)
-    worker.type_text("down\n")
-    if has_pauses {
-      wait(700ms)
-      worker.type_text("right\n")
-      wait(700ms)
-    }
-
-    worker.type_text("right\n")
-    wait(100ms + 200ms)
-    expect worker.stdout().lines().has(paint)
-  })
-}
-
-test "files that were left waiting for a slow helper don't hold up the view" with scenarios {
-  with_tool(() => {
-    helper = slow_helper(300ms)
-    fresh = time_to_paint_after_jump("", helper, 0ms)
-    expect 400ms <= fresh <= 420ms
-    expect time_to_paint_after_jump("", helper, 115ms) - fresh <= 200ms
-  })
-}
-
-// The jump comes while the first title is downloading, or at some point in its decoding. With one
-// download, the wait is the whole 200 ms, and the paint is only looked for every 5 ms.
-test "an abandoned decoding doesn't hold up the view, however slow it is" with scenarios {
-  (options, helper) = (each("", "--downloads 1"), slow_helper(each(150ms, 300ms, 2s)))
-  pause = each(50ms, 115ms, 390ms, 450ms)
-  with_tool(() => {
-    fresh = time_to_paint_after_jump(options, helper, 0ms)
-    expect time_to_paint_after_jump(options, helper, pause) - fresh <= 200ms + 5ms
-  })
-}
-
-// The helper would answer for "a" at about 400 ms, and is stopped 200 ms after the jump.
-test "a helper that's stopped just as it answers gives no title another's pixels" with scenarios {
-  pause = 1ms * each(100, 195, 199, 200, 201, 202, 205, 210)
-  with_tool(() => {
-    // This makes the fake server, which has to be listening before tasks are reordered.
-    _ = peer_address("art")
-    wait(1ms)
-    simulate(only: [], () => {
-      worker = start_worker("{tiny} --columns 1", slow_helper(300ms))
-      get_first_answer(worker)
-      worker.type_text("row 0 a b c d e f\n")
-      wait(pause)
-      worker.type_text("focus 0 5\n")
-      worker.close_input()
-      expect worker.wait_for_exit(1m) == 0 and worker.stderr() == ""
-
-      loads = lines_of(worker.stdout(), "load")[2..].filter(line => {
-        line != "load a small 1 1 YWFhYQ==" and line != "load b small 1 1 YmJiYg=="
-      })
-
-      expect loads == ["load f small 1 1 ZmZmZg==", "load f sharp 2 1 ZmZmZmZmZmY="]
-    })
   })
 }
 
@@ -381,105 +244,6 @@ test "whatever the server does, a tile only gets its own title's pixels" with sc
   })
 }
 
-test "a viewer who flies past 300 titles sees no blank tile after the first screen" with scenarios {
-  with_tool(() => {
-    worker = start_worker("{tiny} --rows 1")
-    worker.type_text(numbered_row(0, "t", 400))
-    wait(2s)
-    for _ in 0..300 {
-      worker.type_text("right\n")
-      wait(50ms)
-    }
-
-    worker.close_input()
-    expect worker.wait_for_exit(5s) == 0
-    expect worker.stdout().contains("report shown=306 late=6 ")
-  })
-}
-
-test "the rows that stand still are painted while the first one flies by" with scenarios {
-  (delay_ms, limit) = each((300, 1500ms), (150, 900ms))
-  with_tool(() => {
-    Peers.delay_ms = delay_ms
-    worker = start_worker(tiny)
-    worker.type_text(grid(10, 300).join(""))
-    hold(worker, "right", limit)
-    expect painted_below(worker, 0).sorted() == paints_below(0)
-  })
-}
-
-test "the rows that stand still are painted in a flight that follows a jump" with scenarios {
-  (column, button) = each((0, "right"), (200, "left"))
-  with_tool(() => {
-    Peers.delay_ms = 200
-    worker = start_worker(tiny)
-    worker.type_text(grid(10, 300).join(""))
-    wait(5s)
-    worker.type_text("focus 5 {column}\n")
-    wait(50ms)
-    hold(worker, button, 1250ms)
-    expect painted_below(worker, 5).sorted() == paints_below(5)
-  })
-}
-
-test "with one download, the rows that stand still are painted in reading order" with scenarios {
-  with_tool(() => {
-    worker = start_worker("{tiny} --downloads 1")
-    worker.type_text(grid(10, 300).join(""))
-    hold(worker, "right", 1800ms)
-    expect painted_below(worker, 0) == paints_below(0)
-  })
-}
-
-test "a missing picture holds up neither the rows that stand still nor the flight" with scenarios {
-  with_tool(() => {
-    Peers.delay_ms = 300
-    worker = start_worker(tiny)
-    worker.type_text(grid(10, 300).join("").replace(" t1-0 ", " missing "))
-    hold(worker, "right", 1500ms)
-    expect painted_below(worker, 0).sorted() == paints_below(0)[1..]
-
-    painted_so_far = lines_of(worker.stdout(), "paint 0 ").size
-    hold(worker, "right", 3500ms)
-    expect lines_of(worker.stdout(), "paint 0 ").size > painted_so_far
-  })
-}
-
-// The first screen's 18 tiles are always late. At 200 ms, it takes all four downloads to keep up
-// with the presses. At 300 ms they can't, and the limit is what was measured with all four at work.
-test "once the screen is filled, the rows that stand still cost a flight nothing" with scenarios {
-  (delay_ms, most_late) = each((200, 18), (300, 49))
-  with_tool(() => {
-    Peers.delay_ms = delay_ms
-    worker = start_worker(tiny)
-    worker.type_text(grid(10, 300).join(""))
-    wait(5s)
-    hold(worker, "right", 5s)
-    worker.close_input()
-    expect worker.wait_for_exit(5s) == 0
-
-    (_, some(counts)) = worker.stdout().cut_text("report shown=118 late=") else panic("no report")
-    late = counts.cut(' ').0.to_int() else panic("a count is a number")
-    expect late <= most_late
-  })
-}
-
-test "README.md's flight has only the first screen's tiles late" with scenarios {
-  with_tool(() => {
-    worker = start_worker(tiny)
-    for row in 0..5 {
-      titles = List.filled_by(400, column => "title-{row * 100 + column}")
-      worker.type_text(row_line(row, titles))
-    }
-
-    wait(1s)
-    hold(worker, "right", 15s)
-    worker.close_input()
-    expect worker.wait_for_exit(5s) == 0
-    expect worker.stdout().contains("report shown=318 late=18 ")
-  })
-}
-
 test "a helper that's slow to start comes up while a button is held" with scenarios {
   (start_up, time, fewest_paints) = each((1s, 5s, 50), (3s, 10s, 80))
   with_tool(() => {
@@ -567,24 +331,6 @@ test "each helper gives a first answer, unless it breaks or runs out of time" (s
       expect worker.stderr().contains(" picture for {title}: ")
     }
   })
-}
-
-test "a download that's nearly done is finished after the viewer has left" with scenarios {
-  scenarios.run(
-    main,
-    autostart: false,
-    other_programs: helper_program,
-    beside: () => serve_in_two_parts() catch e { panic("the server broke: {e}") },
-    () => {
-      worker = start_worker("--small 1x1 --columns 1 --downloads 1", server: piecewise_url)
-      worker.type_text("row 0 a b c d e f\n")
-      wait(450ms)
-      worker.type_text("focus 0 5\n")
-      wait_for_line(worker, "load a small 1 1 YWFhYQ==")
-      worker.type_text("report\n")
-      expect becomes_true(1s, () => worker.stdout().contains(" canceled=0 spared=1 "))
-    },
-  )
 }
 
 test "a mixed page gets sharp, and scrolls by its rows' heights" with scenarios {
@@ -695,91 +441,6 @@ test "a banner that hangs makes way for its title's other shape, which keeps the
     expect commands(worker).has("paint 0 0 alien small")
     expect finish_with(worker, "").contains(" canceled=0 spared=0 failed=0 ")
     expect Peers.asked.count(file => file == "alien small") == 1
-  })
-}
-
-test "a row that's only predicted gives its downloads to a blank tile" with scenarios {
-  with_tool(() => {
-    worker = press_twice_above(numbered_row(3, "hung", 20))
-    wait(500ms)
-    expect commands(worker).has("paint 0 7 a-7 small")
-  })
-}
-
-test "a predicted picture that hangs the helper gives way to a blank tile" with scenarios {
-  with_tool(() => {
-    worker = press_twice_above(numbered_row(3, "d", 20).replace("d-0", "stuck"))
-    wait(700ms)
-    expect commands(worker).has("paint 0 7 a-7 small")
-  })
-}
-
-test "a predicted title that gave way hasn't failed, and is fetched again" with scenarios {
-  with_tool(() => {
-    worker = press_twice_above(numbered_row(3, "tardy", 20))
-    wait(500ms)
-    expect commands(worker).has("paint 0 7 a-7 small")
-    wait(9500ms)
-    for column in 0..6 {
-      expect commands(worker).has("load tardy-{column} small 80 45")
-    }
-
-    expect count_in(finish_with(worker, ""), "failed") == 0
-  })
-}
-
-test "a row that was pushed off the screen doesn't hold up the one added at the top"
-    with scenarios {
-  (kind, limit) = each(("hung", 600ms), ("stuck", 800ms))
-  with_tool(() => {
-    worker = start_typical()
-    worker.type_text(show_three_rows(worker, kind).join(""))
-    wait(limit)
-    expect_new_row_painted(worker)
-  })
-}
-
-test "a row added at the top is painted in time, however its lines are ordered and split" (
-  seed: u64,
-) with scenarios {
-  var rng = random.new(seed)
-  (kind, limit) = [("hung", 600ms), ("stuck", 800ms)][rng.below(2)]
-  with_tool(() => {
-    worker = start_typical(tiny)
-    var lines = show_three_rows(worker, kind)
-    rng.shuffle(edit lines)
-    type_lines(worker, lines.map(line => TimedLine {
-      text: line.trim(),
-      pause: random_pause(edit rng),
-    }))
-
-    wait(limit)
-    expect_new_row_painted(worker)
-  })
-}
-
-// Each count is what was measured with predicted titles that never give way.
-test "giving way costs a viewer who browses by single presses little blank time" with scenarios {
-  quick = Helper { start_up: 50ms, per_picture: 10ms }
-  slow = Helper { start_up: 300ms, per_picture: 120ms }
-  (buttons, gap, delay_ms, helper, measured_ms) = each(
-    ("right", 500ms, 60, quick, 4_096),
-    ("down", 500ms, 300, quick, 31_906),
-    ("right", 350ms, 800, quick, 45_556),
-    ("right right right down", 400ms, 400, slow, 42_358),
-  )
-  with_tool(() => {
-    Peers.delay_ms = delay_ms
-    worker = start_worker(tiny, helper)
-    for line in grid(35, 40) { worker.type_text(line) }
-    wait(1ms * (5 * delay_ms + 100))
-    keys = buttons.words().list()
-    type_lines(worker, List.filled_by(30, press => TimedLine {
-      text: keys[press % keys.size],
-      pause: gap,
-    }))
-
-    expect count_in(finish_with(worker, "", time_limit: 1m), "blank_ms") <= measured_ms * 105 / 100
   })
 }
 
