@@ -1,22 +1,13 @@
 #!/usr/bin/env python3
 """Flies the built program past hundreds of titles, with the demo's real server and helper."""
 import base64
-import os
-import subprocess
-import sys
-import threading
 import time
-from http.server import ThreadingHTTPServer
 from pathlib import Path
 
-DEMO = Path(__file__).resolve().parent.parent / "demo"
-sys.dont_write_bytecode = True
-sys.path.insert(0, str(DEMO))
-import decoder
-import server
+from harness import assert_counts, demo_decoder, demo_server, running_worker, work_bytes
 
 # With the default sizes this leaves room for 80 small pictures, so it's always freeing some.
-WORK_BYTES = 4 * 524_288 + 2 * 230_400
+WORK_BYTES = work_bytes(largest_picture=230_400)
 BUDGET = WORK_BYTES + 80 * 14_400
 
 # Neither has a picture that's larger than a plain one, so the same budget serves.
@@ -28,12 +19,12 @@ SIZES = {
 
 
 def expected_pixels(title, quality):
-    size = server.SIZES[quality.partition(":")[0]]
+    size = demo_server.SIZES[quality.partition(":")[0]]
     if ":" not in quality:
-        return server.rgb_pixels(title, *size)
+        return demo_server.rgb_pixels(title, *size)
 
-    file = b"P6 %d %d 255 " % size + server.rgb_pixels(title, *size)
-    pixels = decoder.decode(file, *SIZES[quality])
+    file = b"P6 %d %d 255 " % size + demo_server.rgb_pixels(title, *size)
+    pixels = demo_decoder.decode(file, *SIZES[quality])
     del pixels[3::4]
     return pixels
 
@@ -47,12 +38,8 @@ def run(row_count, row_size, presses, pause, suffixes=("",), options=()):
 
     The rows take the suffixes in turn, each of which is :NAME or nothing.
     """
-    command = [
-        os.environ["PROGRAM"], "--server", f"http://127.0.0.1:{artwork.server_port}",
-        "--decoder", str(DEMO / "decoder.py"), "--budget", str(BUDGET), *options,
-    ]
-    with open("out", "w") as out:
-        worker = subprocess.Popen(command, stdin=subprocess.PIPE, stdout=out, text=True, bufsize=1)
+    options = ["--budget", str(BUDGET), *options]
+    with open("out", "w") as out, running_worker(demo_server.Handler, *options, stdout=out) as worker:
         for row in range(row_count):
             titles = " ".join(title_at(row, column) for column in range(row_size))
             worker.stdin.write(f"row {row}{suffixes[row % len(suffixes)]} {titles}\n")
@@ -87,8 +74,8 @@ def check(lines, last_column, suffixes=("",), visible_columns=(6, 6, 6)):
             case ["free", title, quality]:
                 assert (title, quality) not in painted.values()
                 del loaded[title, quality]
-            case ["report", *counts]:
-                assert "failed=0" in counts and f"picture_bytes={sum(loaded.values())}" in counts
+            case ["report", *_]:
+                assert_counts(line, failed=0, picture_bytes=sum(loaded.values()))
             case _:
                 raise AssertionError(line[:80])
 
@@ -99,9 +86,6 @@ def check(lines, last_column, suffixes=("",), visible_columns=(6, 6, 6)):
     assert lines[-1].startswith("report ")
     print(lines[-1])
 
-
-artwork = ThreadingHTTPServer(("127.0.0.1", 0), server.Handler)
-threading.Thread(target=artwork.serve_forever, daemon=True).start()
 
 check(run(row_count=5, row_size=400, presses=300, pause=0.03), last_column=300)
 

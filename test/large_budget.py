@@ -1,17 +1,14 @@
 #!/usr/bin/env python3
 """Has the built program load as many pictures as 290 MB would usually hold, and then free them."""
-import os
-import subprocess
-import threading
 import time
-from http.server import BaseHTTPRequestHandler, ThreadingHTTPServer
-from pathlib import Path
+from http.server import BaseHTTPRequestHandler
 
-DEMO = Path(__file__).resolve().parent.parent / "demo"
+from harness import assert_counts, running_worker, work_bytes
+
 COLUMNS, SCREENS = 10, 1000
 
 # Every picture is one pixel of 4 bytes, so that loading them is quick.
-LEAST_BUDGET = 4 * 524_288 + 2 * 4 + COLUMNS * 4
+LEAST_BUDGET = work_bytes(largest_picture=4) + COLUMNS * 4
 FILE = b"P6 1 1 255 rgb"
 
 
@@ -28,16 +25,8 @@ def show(worker, titles):
         next(line for line in worker.stdout if line.endswith(" sharp\n"))
 
 
-artwork = ThreadingHTTPServer(("127.0.0.1", 0), Handler)
-threading.Thread(target=artwork.serve_forever, daemon=True).start()
-
-command = [
-    os.environ["PROGRAM"], "--server", f"http://127.0.0.1:{artwork.server_port}",
-    "--decoder", str(DEMO / "decoder.py"), "--small", "1x1", "--sharp", "1x1",
-    "--columns", str(COLUMNS), "--rows", "1",
-]
-pipes = dict(stdin=subprocess.PIPE, stdout=subprocess.PIPE, text=True, bufsize=1)
-with subprocess.Popen(command, **pipes) as worker:
+options = ["--small", "1x1", "--sharp", "1x1", "--columns", str(COLUMNS), "--rows", "1"]
+with running_worker(Handler, *options) as worker:
     for screen in range(SCREENS):
         show(worker, [f"title-{screen}-{column}" for column in range(COLUMNS)])
 
@@ -48,5 +37,5 @@ with subprocess.Popen(command, **pipes) as worker:
 freed = 2 * SCREENS * COLUMNS - COLUMNS
 print(f"freed {freed} pictures in {seconds:.3f} s")
 assert [line.split()[0] for line in drawing] == ["paint"] * COLUMNS + ["free"] * freed
-assert report.endswith(f" failed=0 picture_bytes={COLUMNS * 4}")
+assert_counts(report, failed=0, picture_bytes=COLUMNS * 4)
 assert worker.returncode == 0 and seconds < 2
