@@ -20,6 +20,10 @@ COUNT_NAMES = [
 ]
 
 
+class Server(ThreadingHTTPServer):
+    request_queue_size = 64  # A connection that finds the queue full is held up for a second.
+
+
 def work_bytes(largest_picture):
     """Returns how much of the budget isn't for loaded pictures, with the default downloads."""
     return 4 * 524_288 + 2 * largest_picture
@@ -29,7 +33,7 @@ def work_bytes(largest_picture):
 def running_worker(handler, *options, stdout=PIPE, stderr=None, kill_after=300):
     """Starts the program with the demo's helper, and with a server of its own that uses `handler`."""
     with ExitStack() as cleanup:
-        server = cleanup.enter_context(ThreadingHTTPServer(("127.0.0.1", 0), handler))
+        server = cleanup.enter_context(Server(("127.0.0.1", 0), handler))
         threading.Thread(target=server.serve_forever, daemon=True).start()
         cleanup.callback(server.shutdown)
 
