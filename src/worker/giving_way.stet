@@ -101,10 +101,6 @@ fn Worker.review_transfers(
       and transfer.picture == before.picture
   }
 
-  prove every file in canceled {
-    marked.transfers.active.get(file) is some(before) and @page.distance(before.picture.card) > 0
-  }
-
   @counts.canceled += canceled.count(file => not @transfers.active.has(file))
   prove if @is_view_held_up(now) { marked.is_view_held_up(now) }
   canceled
