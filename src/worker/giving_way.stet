@@ -26,7 +26,7 @@ fn Worker.files_in_the_way(self, now: MonotonicTime) -> Set<File> {
 // A transfer is abandoned for as long as its picture doesn't matter. One in view always does, so a
 // sharp picture that has been started goes on through a press.
 fn Worker.matters(self, picture: Picture, wanted: [Picture], in_the_way: Set<File>) -> Bool {
-  @page.distance(picture.card) == 0 or (wanted.has(picture) and not in_the_way.has(picture.file()))
+  (wanted.has(picture) and not in_the_way.has(picture.file())) or @page.distance(picture.card) == 0
 }
 
 // Returns how many more lanes the blank tiles need than are free, which may be below 0.
@@ -110,7 +110,6 @@ fn Worker.review_transfers(
 // still need. If each press canceled all of those, a slow server might never finish one.
 fn Worker.files_to_cancel(self, wanted: [Picture], now: MonotonicTime) -> List<File> {
   claim every file in result { @may_be_canceled(file) }
-
   claim every file, transfer in @transfers.active {
     if has_view(wanted, @page) and @is_overstaying(transfer, now) {
       result.has(file) or transfer.stage is :returned(_, _)
@@ -120,9 +119,7 @@ fn Worker.files_to_cancel(self, wanted: [Picture], now: MonotonicTime) -> List<F
   var chosen = Set<File>(), optional = Set<Picture>()
   for file, transfer in @transfers.active {
     invariant every other in chosen { @may_be_canceled(other) }
-
     invariant every picture in optional { @may_be_canceled(picture.file()) }
-
     invariant every other, judged in @transfers.active {
       if not _rest.has(other) and has_view(wanted, @page) and @is_overstaying(judged, now) {
         chosen.has(other) or judged.stage is :returned(_, _)
@@ -141,7 +138,6 @@ fn Worker.files_to_cancel(self, wanted: [Picture], now: MonotonicTime) -> List<F
     by_urgency = wanted.filter(picture => optional.has(picture))
     least_urgent = by_urgency.last_items(needed).map(picture => picture.file())
     prove every file in least_urgent { @may_be_canceled(file) }
-
     chosen.extend(least_urgent)
   }
 
