@@ -38,6 +38,18 @@ def a_screen_that_never_reads_again_is_given_up(kind):
         assert "output was lost" in worker.communicate(timeout=5)[1]
 
 
+def a_write_that_is_half_done_is_given_up_before_the_signal_ends_the_worker():
+    with paused_in_large_picture() as worker:
+        time.sleep(0.5)
+        worker.stdout.buffer.raw.read(8192)
+        time.sleep(0.5)
+
+        # That write gets 2 s more than the usual 5 s.
+        worker.send_signal(SIGTERM)
+        assert worker.wait(8) == -SIGTERM
+        assert "output was lost" in worker.communicate(timeout=5)[1]
+
+
 def a_log_that_has_stalled_too_is_given_up_after_8_seconds():
     with paused_in_large_picture(log=STDOUT) as worker:
         worker.send_signal(SIGTERM)
@@ -90,6 +102,7 @@ for kind in SIGNALS:
 cases = [
     *(partial(a_screen_that_reads_again_gets_whole_lines_and_the_report, kind) for kind in SIGNALS),
     *(partial(a_screen_that_never_reads_again_is_given_up, kind) for kind in SIGNALS),
+    a_write_that_is_half_done_is_given_up_before_the_signal_ends_the_worker,
     a_log_that_has_stalled_too_is_given_up_after_8_seconds,
     a_lower_budget_is_obeyed_before_the_report_that_follows_a_signal,
     a_backlog_that_would_take_minutes_delays_neither_the_stop_nor_a_budget,

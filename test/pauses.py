@@ -45,10 +45,13 @@ def paused_in_large_picture(log=PIPE):
     options = ["--sharp", "960x540", "--timeout", "60s"]
     with running_worker(demo_server.Handler, *options, stderr=log, kill_after=90) as worker:
         worker.stdin.write("row 0 alien\n")
-        assert worker.stdout.readline().startswith("load alien small ")
-        assert worker.stdout.readline() == "paint 0 0 alien small\n"
-        start = "load alien sharp 960 540 "
-        assert worker.stdout.read(len(start)) == start
+
+        # A buffered read would take some pixels too, and could leave a write half done.
+        pipe = worker.stdout.buffer.raw
+        assert pipe.readline().startswith(b"load alien small ")
+        assert pipe.readline() == b"paint 0 0 alien small\n"
+        start = b"load alien sharp 960 540 "
+        assert pipe.read(len(start)) == start
         yield worker
 
 
